@@ -1,0 +1,30 @@
+# Notes
+
+## Open questions about the spec
+1. **What did a missed chore "actually save"?** We work the rent out again without it. On a $200 evening with chores of $150 and $100, missing the $100 chore adds $50, missing the $150 one adds $100, and missing both adds $200. So spare credit cushions a miss, and the order of marking doesn't change the total.
+2. **Does a group choose its cash?** It pays whatever rent its chores leave, and may add extra to make its offer stronger. It can't offer less than the price. Extra cash stays on top, and doesn't cushion a missed chore.
+3. **Whose is a missed chore?** The job still needs doing, so it leaves that booking and goes back on the list.
+4. **What is owed for work done on a booking that's then canceled?** The app counts nothing, since credit never turns into cash. The committee settles that with the group.
+
+## Rules that always hold
+**Who may see and do what**
+- Anyone, signed in or not, sees the evenings, the chores, and how many offers are waiting on each.
+- A renter makes offers for a group. Only they can revise or withdraw those.
+- Only its renter and the committee see what's in an offer, or its bill.
+- Only the committee posts evenings and chores, and changes the hall's details.
+- Only the committee accepts or declines an offer, marks its chores, records its money or cancels it. Nobody does any of that to their own offer.
+- Admins are on the committee, and also give out roles.
+
+**Money**
+- Chore credits never take the rent below zero. Spare credit isn't paid out or carried over.
+- A missed chore adds back only the cash that it saved.
+- Nobody is held to a price, hours or a chore that they didn't see. If the committee changes one, the offers that rest on it have to be revised before they can be accepted.
+- Once an offer is accepted, its price, hours, chores, credits and extra cash are fixed.
+- Nothing is erased from an offer's history, which includes its payments.
+
+**Evenings and chores**
+- An evening has at most one accepted offer.
+- A chore belongs to at most one accepted offer. Any other offer that includes it has to be revised before it can be accepted.
+- No offer counts a chore twice.
+- No offer is made, revised or accepted for a day that has passed at the hall.
+- A booked evening keeps its price and hours, and a promised or finished chore keeps its wording and credit. Neither can be removed.
