@@ -1,0 +1,94 @@
+// The hall's list of overdue jobs.
+import calls
+import icons { Icon }
+import locale
+import extra/data_table { column }
+import widgets/dialog
+import ../../share/money { dollars }
+import ../../src/chores { ListedChore }
+import ./chore_forms { EditChoreDialog, NewChoreDialog }
+import ./layout { Shell }
+import ../../src/account
+
+view ChoresScreen() at "/chores" in Shell {
+  live viewer = await Server.account.viewer()
+  live listed = await Server.chores.list()
+  var is_adding = false
+
+  <title>"Chores"</title>
+  <header>
+    <hgroup>
+      <h1>"Overdue chores"</h1>
+      <p>"Take one on, and its credit comes off your rent."</p>
+    </hgroup>
+    if @viewer.is_on_committee {
+      <button class="primary" on.click={@is_adding = true}>
+        <Icon name={icons.plus}/>"Add a chore"
+      </button>
+    }
+  </header>
+  <ChoreTable listed={@listed} may_change={@viewer.is_on_committee}/>
+  if @is_adding { <NewChoreDialog on.close={@is_adding = false}/> }
+}
+
+fn chore_columns(may_change: Bool) -> List<data_table.Column> {
+  var columns: List<data_table.Column> = [
+    column("chore.job.title", "Chore", cell_class: "wrap", also_shows: ["chore.job.details"]),
+    column("chore.due", "Was due"),
+    column("chore.job.credit", "Credit"),
+  ]
+
+  if may_change { columns.push(data_table.actions_column("Change", width: 96)) }
+  columns
+}
+
+view ChoreTable(listed: List<ListedChore>, may_change: Bool) {
+  live table = data_table.table(listed, it => it.id, chore_columns(may_change))
+  var edited_id: Text? = none
+
+  <div class="row"><data_table.Search table={@table} label="Search the chores"/></div>
+  <data_table.Table table={@table} label="Chores" empty="There are no chores on the list.">
+    view cell(row, field) {
+      match field {
+        "chore.job.title" => <ChoreText listed={row}/>
+        "chore.due" => "{locale.date(row.chore.due)}"
+        "chore.job.credit" => "{dollars(row.chore.job.credit)}"
+        else => <ChoreButtons listed={row} on.edit={@edited_id = row.id}/>
+      }
+    }
+  </data_table.Table>
+  if listed.size > 10 { <data_table.Footer table={@table}/> }
+  if listed.first_where(it => it.id == @edited_id) is some(edited) {
+    <EditChoreDialog listed={edited} on.close={@edited_id = none}/>
+  }
+}
+
+pub view ChoreText(listed: ListedChore) {
+  <span class="chore-text">
+    <span>
+      <strong>{listed.chore.job.title}</strong>
+      if listed.chore.is_urgent { " " <span class="badge danger">"Urgent"</span> }
+    </span>
+    <small class="muted">{listed.chore.job.details}</small>
+  </span>
+}
+
+view ChoreButtons(listed: ListedChore, on.edit) {
+  live title = listed.chore.job.title
+  live decision = calls.deciding_on(listed.chore)
+
+  <button class="ghost icon" aria-label="Edit {@title}" on.click={on.edit()}>
+    <Icon name={icons.pencil}/>
+  </button>
+  <button
+    class="ghost icon"
+    aria-label="Remove {@title}"
+    on.click={
+      if await dialog.confirm("Remove “{@title}”?", accept: "Remove it", is_destructive: true) {
+        await Server.chores.remove(listed.id, @decision.seen)
+      }
+    }
+  >
+    <Icon name={icons.trash}/>
+  </button>
+}
