@@ -1,25 +1,38 @@
 // What the server saves, and the rules that it follows. Rows are held in memory, and each change is
 // synced to a log on disk before the reply is sent.
 import time
+import tzdata
 import server/members
 import server/saved_state
 import server/store
 import ../share/deal { Job }
+import ../share/hall_details { HallDetails }
 import ./roles { Role }
 
 // A form shows the message that follows each `where`.
 pub type UserName = Text
   where not it.is_blank() and it.char_count() <= 100, "Enter a name of up to 100 characters."
 
+// The details are public, so anything that isn't goes beside them.
+pub data Hall { details: HallDetails = HallDetails {} }
+
 pub data Chore { job: Job, due: time.Date, is_urgent: Bool = false }
 
 pub type State {
+  pub hall: Hall = Hall {},
+
   // By user id. Show these to others, and not email addresses.
   pub names: store.Table<Text, UserName> = store.Table(),
   pub chores: store.Table<Text, Chore> = store.Table(),  // by id
 }
 
 pub State is store.Tables
+
+// The date at the hall.
+pub fn State.today(self, now: Moment) -> time.Date {
+  zone = tzdata.load(@hall.details.zone.iana_name) else panic("each Zone is in tzdata")
+  zone.to_local(now).date
+}
 
 pub const database = saved_state.Database<State>.new()
 
@@ -43,13 +56,14 @@ pub State is saved_state.Stored {
   // nothing is saved. To add a rule, copy one of these, and test it in state.tests.
   fn rules(before: State, after: State, edit tx: saved_state.Tx) {
     // A new table won't compile until it's listed here. Give it a rule, or write `name: _`.
-    State { names, chores } = after
+    State { hall, names, chores } = after
     is_committee = tx.role >= Role.committee.rank()
 
     only_own_name = names.all_changes(before.names, (member_id, _, _) => member_id == tx.user_id)
     tx.guard_rule("only the committee can set someone else's name", only_own_name or is_committee)
 
-    is_posted_by_committee = is_committee or chores.all_changes(before.chores, (_, _, _) => false)
+    is_posted_by_committee = is_committee
+      or (hall == before.hall and chores.all_changes(before.chores, (_, _, _) => false))
     tx.guard_rule("only the committee changes what's posted", is_posted_by_committee)
   }
 }

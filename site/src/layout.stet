@@ -6,6 +6,7 @@ import widgets/dialog
 import widgets/menus
 import widgets/toasts
 import ../../src/account { Viewer }
+import ../../src/hall
 import ./sign_in { SignInAgain }
 
 // Goes around every screen, including those for signing in.
@@ -27,12 +28,13 @@ pub view Doorway(children: view()) in Layout { <main class="flow narrow doorway"
 
 pub view Shell(children: view()) in Layout {
   live viewer = await Server.account.viewer()
+  live details = await Server.hall.details()
 
   task live { await Server.follow_changes() }
 
   <div class="shell">
     <header>
-      <a class="brand" href="/"><Icon name={icons.star}/>"Veterans' Hall"</a>
+      <a class="brand" href="/"><Icon name={icons.star}/>{@details.name}</a>
       <nav>
         <a href="/chores" aria-current={current("chores")}><Icon name={icons.hammer}/>"Chores"</a>
       </nav>
@@ -55,6 +57,7 @@ view AccountMenu(viewer: Viewer) {
       }
       <menus.MenuLink href="/account">"Your password"</menus.MenuLink>
       if viewer.is_on_committee {
+        <menus.MenuLink href="/hall">"Hall details"</menus.MenuLink>
         <menus.MenuLink href="/people">"People"</menus.MenuLink>
       }
       <menus.MenuItem on.click={Server.sign_out("/")}>"Sign out"</menus.MenuItem>
