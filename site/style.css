@@ -25,6 +25,68 @@ main { overflow-wrap: anywhere }
 .form-dialog > h2 { margin-bottom: 1rem }
 .field-row { display: grid; grid-template-columns: repeat(auto-fit, minmax(9rem, 1fr)); gap: 1rem }
 
+/* The banner on the first screen */
+.welcome {
+  display: grid;
+  grid-template-columns: repeat(auto-fit, minmax(min(20rem, 100%), 1fr));
+  align-items: center;
+  gap: 1.5rem 3rem;
+  padding: clamp(1.25rem, 4vw, 2.75rem);
+  border-bottom: 5px solid #c9962f;
+  border-radius: var(--radius);
+  background: #1b3157;
+  color: #d9e1f0;
+}
+.welcome h1 { font-size: clamp(1.9rem, 4.5vw, 3rem); line-height: 1.1; color: white }
+.welcome em { display: block; color: #ecc470 }
+.welcome p:not(:empty) { margin-top: 1rem; white-space: pre-line }
+.welcome ol { display: grid; gap: 1rem; margin: 0; padding: 0; list-style: none; counter-reset: step }
+.welcome li { display: grid; grid-template-columns: auto 1fr; column-gap: 1rem; margin: 0 }
+.welcome li b { color: white }
+.welcome li::before {
+  content: counter(step);
+  counter-increment: step;
+  grid-row: span 2;
+  align-self: center;
+  width: 2.25rem;
+  border: 1px solid;
+  border-radius: 50%;
+  color: #ecc470;
+  font: 700 1.1rem/2.125rem var(--font-heading);
+  text-align: center;
+}
+
+/* Evenings */
+.cards {
+  display: grid;
+  grid-template-columns: repeat(auto-fill, minmax(min(20rem, 100%), 1fr));
+  gap: 1rem;
+  margin: 0;
+  padding: 0;
+  list-style: none;
+}
+.cards > li { margin: 0 }
+.evening-card { position: relative; display: flex; align-items: start; gap: 1rem; padding: 1rem }
+.evening-card:hover { border-color: var(--cash) }
+.evening-card > div { flex: 1; display: grid; justify-items: start; gap: 0.15rem }
+.evening-card small:empty { display: none }
+.covering { color: inherit; font-weight: 600; text-decoration: none }
+.covering::after { content: ""; position: absolute; inset: 0 }
+.price { font: 700 1.35rem/1.1 var(--font-heading); white-space: nowrap }
+.date-tile {
+  flex: none;
+  display: grid;
+  width: 3.5rem;
+  overflow: hidden;
+  border: 1px solid var(--border);
+  border-radius: 6px;
+  background: var(--card);
+  text-align: center;
+}
+.date-tile span { background: #9c2b2e; color: white; font-size: 0.75rem; font-weight: 700; text-transform: uppercase }
+.date-tile b { font: 700 1.6rem/1.5 var(--font-heading) }
+
+/* Chores */
 .chore-text { display: grid; gap: 0.1rem }
 
 /* Signing in */

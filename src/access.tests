@@ -13,6 +13,7 @@ test "each route keeps users apart" with scenarios {
     :shared("/_calls/account/join"),
     :shared("/_calls/reset/*"),
     :shared("/_calls/chores/list"),
+    :shared("/_calls/evenings/upcoming /_calls/evenings/one"),
     :shared("/_calls/hall/details"),
   ])
 }
@@ -52,6 +53,7 @@ fn set_up_users(name: Str) -> Customer {
     staff_only: [
       "/_calls/people/*",
       "/_calls/hall/update",
+      "/_calls/evenings/* except /_calls/evenings/upcoming /_calls/evenings/one",
       "/_calls/chores/* except /_calls/chores/list",
     ],
     refused: [(signed_out, "/_calls/account/my_name"), (clerk, only_for_admins)],

@@ -5,7 +5,7 @@ import tzdata
 import server/members
 import server/saved_state
 import server/store
-import ../share/deal { Job }
+import ../share/deal { Job, Note, Terms }
 import ../share/hall_details { HallDetails }
 import ./roles { Role }
 
@@ -16,6 +16,7 @@ pub type UserName = Text
 // The details are public, so anything that isn't goes beside them.
 pub data Hall { details: HallDetails = HallDetails {} }
 
+pub data Evening { terms: Terms, note: Note = "" }
 pub data Chore { job: Job, due: time.Date, is_urgent: Bool = false }
 
 pub type State {
@@ -23,6 +24,7 @@ pub type State {
 
   // By user id. Show these to others, and not email addresses.
   pub names: store.Table<Text, UserName> = store.Table(),
+  pub evenings: store.Table<time.Date, Evening> = store.Table(),
   pub chores: store.Table<Text, Chore> = store.Table(),  // by id
 }
 
@@ -56,14 +58,15 @@ pub State is saved_state.Stored {
   // nothing is saved. To add a rule, copy one of these, and test it in state.tests.
   fn rules(before: State, after: State, edit tx: saved_state.Tx) {
     // A new table won't compile until it's listed here. Give it a rule, or write `name: _`.
-    State { hall, names, chores } = after
+    State { hall, names, evenings, chores } = after
     is_committee = tx.role >= Role.committee.rank()
 
     only_own_name = names.all_changes(before.names, (member_id, _, _) => member_id == tx.user_id)
     tx.guard_rule("only the committee can set someone else's name", only_own_name or is_committee)
 
-    is_posted_by_committee = is_committee
-      or (hall == before.hall and chores.all_changes(before.chores, (_, _, _) => false))
-    tx.guard_rule("only the committee changes what's posted", is_posted_by_committee)
+    is_posted_as_before = hall == before.hall
+      and evenings.all_changes(before.evenings, (_, _, _) => false)
+      and chores.all_changes(before.chores, (_, _, _) => false)
+    tx.guard_rule("only the committee changes what's posted", is_committee or is_posted_as_before)
   }
 }

@@ -1,6 +1,7 @@
 // These tests break each rule in `State.rules` on purpose. The mutations never do, so nothing else
 // would notice if a rule were weakened or removed.
 import ../share/money { Amount }
+import ./evenings { terms }
 import ./main { day }
 
 fn chore(title: Str, credit: Amount) -> Chore {
@@ -27,4 +28,8 @@ test "only the committee changes what's posted" {
   (role, is_committee) = each((0, false), (Role.committee.rank(), true))
   expect is_allowed("bo", role, db => db.chores.put("ramp", chore("Ramp", 60))) == is_committee
   expect is_allowed("bo", role, db => db.chores.remove("porch")) == is_committee
+  expect is_allowed("bo", role, db => { db.hall.details.name = "Bo's" }) == is_committee
+
+  cheap = Evening { terms: terms(1) }
+  expect is_allowed("bo", role, db => db.evenings.put(day("2027-05-01"), cheap)) == is_committee
 }

@@ -5,7 +5,9 @@ import site
 import ./layout { Doorway }
 import ./account_screen
 import ./chores_screen
+import ./evening_screen
 import ./hall_screen
+import ./home_screen
 import ./people_screen
 import ./reset_screens
 import ./sign_in { SignInForm }

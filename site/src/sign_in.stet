@@ -10,7 +10,7 @@ import ./layout { Doorway }
 view SignInScreen() at "/sign-in" in Doorway {
   live name = await Server.account.my_name()
 
-  task go_in { router.replace("/chores") }
+  task go_in { router.replace("/") }
 
   <p>"Welcome, {@name}."</p>
 }
