@@ -1,6 +1,7 @@
-// What the hall and a group agree on.
+// What the hall and a group agree on, and the cash that it comes to. The page and the server both
+// work that out here, so an offer comes to the same while it's being written as on its bill.
 import time { TimeOfDay }
-import ./money { Amount }
+import ./money { Amount, Extra, Usd }
 
 pub type Title = Text
   where not it.is_blank() and it.char_count() <= 80, "Enter from 1 to 80 characters."
@@ -13,3 +14,70 @@ pub data Job { title: Title, details: Note = "", credit: Amount }
 // An evening's hours and its rent. It may run on into the small hours.
 pub data Terms { starts: TimeOfDay, ends: TimeOfDay, price: Amount }
   where starts < ends or ends.hour < 4, "An evening has to end after it starts."
+
+pub type Outcome = to_do | done | missed
+
+// A chore in an offer. It has its own copy of the job, as the group saw it.
+pub data Pledge { key chore_id: Text, job: Job, outcome: Outcome = :to_do }
+
+// A chore counts from the start, and until it's marked as missed.
+pub fn Pledge.standing_credit(self) -> Usd {
+  if @outcome is :missed { 0 } else { @job.credit }
+}
+
+// The group pays in cash whatever rent its chores leave, and `extra` on top of that.
+pub data Deal { terms: Terms, pledges: List<Pledge>, extra: Extra = 0 }
+
+pub fn Deal.pledged_credit(self) -> Usd { @pledges.sum(pledge => pledge.job.credit) }
+
+// The worth of the work that the hall gains, even if that's more than the rent.
+pub fn Deal.work(self) -> Usd { @pledges.sum(pledge => pledge.standing_credit()) }
+
+// All the money that the hall raises.
+pub fn Deal.cash(self) -> Usd {
+  // Credits never take the rent below zero, and no miss takes it above the price.
+  claim @extra <= result <= @terms.price + @extra
+
+  // Each dollar of credit takes a dollar off, until there's no rent left.
+  claim if @work() <= @terms.price {
+    result + @work() == @terms.price + @extra
+  } else {
+    result == @extra
+  }
+
+  max(0, @terms.price - @work()) + @extra
+}
+
+// What the chores took off the rent when the deal was made.
+pub fn Deal.used_credit(self) -> Usd { min(@terms.price, @pledged_credit()) }
+
+// How much of that has been lost by missing chores.
+pub fn Deal.added_back(self) -> Usd {
+  claim 0 <= result <= @used_credit()
+
+  // The lines of a bill add up to its total.
+  claim @terms.price - @used_credit() + result + @extra == @cash()
+
+  @used_credit() - min(@terms.price, @work())
+}
+
+// The cash that one chore is saving. That's its credit, or the rent that the other chores leave if
+// that's less.
+pub fn Deal.saved_by(self, pledge: Pledge) -> Usd {
+  other_credit = @work() - pledge.standing_credit()
+  min(pledge.standing_credit(), max(0, @terms.price - other_credit))
+}
+
+pub fn Deal.mark(edit self, position: Size, outcome: Outcome) {
+  require position < @pledges.size
+  spec pledge = old @pledges[position]
+
+  // A missed chore adds back just what it saved, which is never more than its credit.
+  claim if outcome is :missed { @cash() == (old self).cash() + (old self).saved_by(pledge) }
+  claim @cash() <= (old self).cash() + pledge.job.credit
+
+  // Doing a chore never costs anything.
+  claim if outcome is not :missed { @cash() <= (old self).cash() }
+
+  @pledges[position].outcome = outcome
+}

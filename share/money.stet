@@ -4,6 +4,7 @@ pub type Usd = Decimal(2)
 
 // A form shows the message that follows each `where`.
 pub type Amount = Usd where 0 < it <= 100_000, "Enter an amount from $0.01 to $100,000."
+pub type Extra = Usd where 0 <= it <= 100_000, "Enter an amount from $0 to $100,000."
 
 // Leaves out the cents of a whole number of dollars, as in $1,200 and $37.50.
 pub fn dollars(amount: Usd) -> Text {

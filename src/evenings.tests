@@ -1,14 +1,12 @@
 import test_tabs { css, open_tab }
 import server/scenarios { anonymous, wait }
+import ../share/deal { terms }
 import ../share/money { Amount }
 import ./account { joined, signed_in }
 import ./main { day, play }
 
-pub fn terms(price: Amount) -> Terms { Terms { starts: oclock(18), ends: oclock(22), price } }
 pub fn evening(price: Amount) -> Evening { Evening { terms: terms(price) } }
 pub fn listed_evening(date: Date) -> ListedEvening { anonymous().send(Server.evenings.one(date)) }
-
-fn oclock(hour: Int) -> time.TimeOfDay { time.TimeOfDay.of(hour, 0, 0) else panic("no such hour") }
 
 test "the committee posts three Fridays, reprices one and takes one down"
     with scenarios, test_tabs {

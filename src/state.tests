@@ -1,7 +1,7 @@
 // These tests break each rule in `State.rules` on purpose. The mutations never do, so nothing else
 // would notice if a rule were weakened or removed.
+import ../share/deal { terms }
 import ../share/money { Amount }
-import ./evenings { terms }
 import ./main { day }
 
 fn chore(title: Str, credit: Amount) -> Chore {
