@@ -8,7 +8,7 @@
 
 ## Rules that always hold
 **Who may see and do what**
-- Anyone, signed in or not, sees the evenings, the chores, and how many offers are waiting on each.
+- Anyone, signed in or not, sees the evenings, the chores, and how many offers are waiting on each evening.
 - A renter makes offers for a group. Only they can revise or withdraw those.
 - Only its renter and the committee see what's in an offer, or its bill.
 - Only the committee posts evenings and chores, and changes the hall's details.

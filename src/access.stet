@@ -1,7 +1,57 @@
-// Who may see and do what. An export that takes `Staff` is only for the committee, and any other
-// asks these functions.
-import server/backend { User }
+// Who may see and do what. An export that takes `Staff` is only for the committee, and every export
+// gets its offers from these functions.
+import calls
+import server/backend { Tx, User }
+import server/private_rows { Private }
+import ../share/history { Event }
+import ./offer_row { Entry, Offer }
 import ./roles { Role }
+import ./state { State }
 
 pub fn is_on_committee(user: User) -> Bool { user.role >= Role.committee.rank() }
 pub fn is_admin(user: User) -> Bool { user.role >= Role.admin.rank() }
+
+// `change` is revising or withdrawing, and `decide` is all that the committee does to an offer.
+pub type Action = read | change | decide
+
+// Gives the reason for a refusal. The first row that matches wins.
+table refusal(action: Action, is_own: Bool, is_committee: Bool) -> Str? {
+  _       | false | false => "That isn't your offer."
+  :change | false | true  => "Only the person who made an offer can change it."
+  :decide | true  | true  => "This is your own offer, so someone else on the committee has to do that."
+  :decide | true  | false => "Only the committee can do that."
+  _       | _     | _     => none
+}
+
+// The only way that an export can look inside an offer.
+pub fn look_inside(user: User, stored: Private<Offer>) -> Offer? {
+  claim (result is not none) == (stored.owner == user.id or user.role >= Role.committee.rank())
+
+  if stored.owner != user.id and not is_on_committee(user) { return none }
+  stored.read(private_rows.read_as(stored.owner))
+}
+
+// A copy of an offer, for someone who is allowed it.
+pub type Opened { pub readonly id: Text, pub readonly renter_id: Text, pub offer: Offer }
+
+// Fails unless `user` may do `action` to this offer. A stranger isn't told that it exists.
+pub fn open(db: State, user: User, id: Str, action: Action) -> Opened {
+  stored = db.offers.get(id) else fail calls.not_found("There's no such offer.")
+  offer = look_inside(user, stored) else fail calls.not_found("There's no such offer.")
+  if refusal(action, stored.owner == user.id, is_on_committee(user)) is some(reason) {
+    fail calls.forbidden(reason)
+  }
+
+  Opened { id, renter_id: stored.owner, offer }
+}
+
+pub fn Opened.allows(self, user: User, action: Action) -> Bool {
+  refusal(action, @renter_id == user.id, is_on_committee(user)) is none
+}
+
+// Saves the copy in place of the offer, with what happened added to its history.
+pub fn Opened.save(self, edit db: State, tx: Tx, event: Event) {
+  var offer = copy @offer
+  offer.history.push(Entry { at: tx.now, user_id: tx.user_id, event })
+  db.offers.put(@id, Private(@renter_id, offer))
+}

@@ -3,13 +3,14 @@ import server/scenarios { anonymous }
 import server/two_worlds
 import ./account { joined, signed_in }
 import ./main { play }
+import ./offers { friday, newest, offer, open_hall, revise_to }
 import ./people { invited }
 
 // This fails if a user can see or change what's another's, or use what's only for staff. It finds
 // each export by itself. What the app is meant to share is listed here.
 test "each route keeps users apart" with scenarios {
   set_time_limit(5m)
-  access_test.run(play, set_up_users, [
+  access_test.run(play_open_hall, set_up_users, [
     :shared("/_calls/account/join"),
     :shared("/_calls/reset/*"),
     :shared("/_calls/chores/list"),
@@ -34,6 +35,13 @@ test "only staff can tell what a member's email address is" with scenarios {
   })
 }
 
+fn play_open_hall(scene: fn()) {
+  play(() => {
+    _ = open_hall()
+    scene()
+  })
+}
+
 // List what a lower role may use after `except`, so that a route that's added later is refused too.
 const only_for_admins = """
   /_calls/people/* except /_calls/people/list /_calls/people/invite /_calls/people/withdraw
@@ -47,6 +55,8 @@ fn set_up_users(name: Str) -> Customer {
   expect signed_out.post("/_calls/sign_out", "").status() == 204
   ((clerk, _), (leaver, leaver_id)) =
     (invited("clerk-{name}", :committee), invited("left-{name}", :committee))
+  _ = offer(user, friday, "{name} club", ["Porch"])
+  revise_to(user, newest(user), ["Ramp"])
   Customer {
     people: [user],
     staff: [copy admin, copy clerk],  // They may see every user's data.

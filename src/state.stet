@@ -3,10 +3,13 @@
 import time
 import tzdata
 import server/members
+import server/private_rows { Private }
 import server/saved_state
 import server/store
 import ../share/deal { Job, Note, Terms }
 import ../share/hall_details { HallDetails }
+import ./offer_row { Offer, OfferIndexes }
+import ./offer_rules { Change }
 import ./roles { Role }
 
 // A form shows the message that follows each `where`.
@@ -26,6 +29,9 @@ pub type State {
   pub names: store.Table<Text, UserName> = store.Table(),
   pub evenings: store.Table<time.Date, Evening> = store.Table(),
   pub chores: store.Table<Text, Chore> = store.Table(),  // by id
+
+  // By id. Each one's owner is the renter who made it.
+  pub offers: store.Table<Text, Private<Offer>, store.InMemory, OfferIndexes> = store.Table(),
 }
 
 pub State is store.Tables
@@ -58,7 +64,7 @@ pub State is saved_state.Stored {
   // nothing is saved. To add a rule, copy one of these, and test it in state.tests.
   fn rules(before: State, after: State, edit tx: saved_state.Tx) {
     // A new table won't compile until it's listed here. Give it a rule, or write `name: _`.
-    State { hall, names, evenings, chores } = after
+    State { hall, names, evenings, chores, offers } = after
     is_committee = tx.role >= Role.committee.rank()
 
     only_own_name = names.all_changes(before.names, (member_id, _, _) => member_id == tx.user_id)
@@ -68,5 +74,23 @@ pub State is saved_state.Stored {
       and evenings.all_changes(before.evenings, (_, _, _) => false)
       and chores.all_changes(before.chores, (_, _, _) => false)
     tx.guard_rule("only the committee changes what's posted", is_committee or is_posted_as_before)
+
+    none_erased = offers.all_changes(before.offers, (_, old_row, new_row) => {
+      new_row is some(row) and (old_row is none or old_row?.owner == row.owner)
+    })
+
+    tx.guard_rule("an offer is never erased, or given to someone else", none_erased)
+
+    var changes = List<Change>()
+    _ = offers.all_changes(before.offers, (_, old_row, new_row) => {
+      row = new_row else return true
+      reader = private_rows.read_as(row.owner)
+      was: Offer? = if old_row is some(earlier) { earlier.read(reader) } else { none }
+      offer = row.read(reader) else panic("the reader is its owner's")
+      changes.push(Change { was, offer, is_own: row.owner == tx.user_id })
+      true
+    })
+
+    for change in changes { change.guard(after, edit tx) }
   }
 }

@@ -1,0 +1,3 @@
+// What can happen to an offer.
+
+pub type Event = made | revised | withdrawn

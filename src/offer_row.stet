@@ -1,0 +1,37 @@
+// An offer as it's saved.
+import time { Date }
+import server/private_rows { Private }
+import server/store
+import ../share/deal { Deal, Note, Title }
+import ../share/history { Event }
+
+pub type Status = waiting | withdrawn
+
+pub data Entry { at: Moment, user_id: Text, event: Event }
+
+pub data Offer {
+  date: Date,
+  group: Title,
+  purpose: Note,
+  deal: Deal,
+  status: Status = :waiting,
+  history: List<Entry> = [],
+}
+
+// Any code can search an index, so these have no amounts or names in them.
+pub data OfferIndexes {
+  renter: store.Index<Text>,
+  waiting_date: store.Index<Date>,
+  waiting_renter: store.Index<(Text, Date)>,
+}
+
+pub OfferIndexes is store.Indexes<Text, Private<Offer>> {
+  fn add_keys(edit self, _id: Text, stored: Private<Offer>) {
+    offer = stored.read_for_index(@renter)
+    @renter.add(stored.owner)
+    if offer.status is :waiting {
+      @waiting_date.add(offer.date)
+      @waiting_renter.add_unique((stored.owner, offer.date))
+    }
+  }
+}

@@ -1,0 +1,100 @@
+// What a renter does: making an offer, revising it and withdrawing it.
+import calls { Edit, Seen }
+import time { Date }
+import server/backend { Now, Tx, User }
+import server/private_rows { Private }
+import ../share/deal { Deal, Note, Pledge, Title }
+import ../share/money { Extra }
+import ./access
+import ./offer_row { Entry, Offer }
+import ./state { State }
+import ./summary { Summary }
+
+// These two limits keep anyone from filling the server with one offer.
+pub type ChoreIds = List<Text> where it.size <= 50, "Pick up to 50 chores."
+const max_revisions = 100
+
+// What a renter chooses. The price and the credits come from what's posted.
+pub data Proposal { group: Title, purpose: Note = "", chore_ids: ChoreIds = [], extra: Extra = 0 }
+
+// Gives the newest first.
+export query mine(user: User, db: State, now: Now) -> List<Summary> {
+  ids = db.offers.all_with_key(it => it.renter, user.id).keys()
+  summary.of_each(db, user, now, ids.reversed())
+}
+
+// `shown` is the deal that was on their screen, so they're never held to one that they didn't see.
+export mutation make(
+  user: User,
+  edit db: State,
+  edit tx: Tx,
+  date: Date,
+  shown: Seen<Deal>,
+  proposal: Proposal,
+) -> Text {
+  if db.offers.count_by(it => it.waiting_renter, (user.id, date)) > 0 {
+    fail calls.invalid("You already have an offer in for that evening. Revise that one instead.")
+  }
+
+  deal = posted_deal(db, tx.now, date, proposal)
+  shown.check_unchanged(deal, message: deal_has_changed)
+  made = Entry { at: tx.now, user_id: user.id, event: :made }
+  offer = Offer { date, group: proposal.group, purpose: proposal.purpose, deal, history: [made] }
+  id = tx.new_id()
+  db.offers.insert(id, Private(user.id, offer))
+  id
+}
+
+export mutation revise(
+  user: User,
+  edit db: State,
+  edit tx: Tx,
+  id: Text,
+  shown: Seen<Deal>,
+  change: Edit<Proposal>,
+) -> Proposal {
+  var opened = access.open(db, user, id, :change)
+  summary.check_waiting(opened.offer)
+  if opened.offer.history.count(entry => entry.event is :revised) >= max_revisions {
+    fail calls.invalid("This offer can't be revised again. Withdraw it, and make a new one.")
+  }
+
+  proposal = change.over(proposal_in(opened.offer))
+  deal = posted_deal(db, tx.now, opened.offer.date, proposal)
+  shown.check_unchanged(deal, message: deal_has_changed)
+  opened.offer = Offer { ..opened.offer, group: proposal.group, purpose: proposal.purpose, deal }
+  opened.save(edit db, tx, :revised)
+  proposal
+}
+
+export mutation withdraw(user: User, edit db: State, edit tx: Tx, id: Text) {
+  var opened = access.open(db, user, id, :change)
+  summary.check_waiting(opened.offer)
+  opened.offer.status = :withdrawn
+  opened.save(edit db, tx, :withdrawn)
+}
+
+const deal_has_changed = "The committee has just changed this evening or one of these chores. Look it over, and send it again."
+
+fn proposal_in(offer: Offer) -> Proposal {
+  chore_ids = offer.deal.pledges.map(pledge => pledge.chore_id)
+  Proposal { group: offer.group, purpose: offer.purpose, chore_ids, extra: offer.deal.extra }
+}
+
+// What a proposal comes to, at the price and the credits that are posted now.
+fn posted_deal(db: State, now: Moment, date: Date, proposal: Proposal) -> Deal {
+  evening = db.evenings.get(date) else fail calls.invalid("That evening isn't for hire.")
+  if date < db.today(now) { fail calls.invalid("That evening has already passed.") }
+  if Set.of(proposal.chore_ids).size < proposal.chore_ids.size {
+    fail calls.invalid("A chore can only be in an offer once.")
+  }
+
+  pledges = proposal.chore_ids.map(id => pledge(db, id))
+  Deal { terms: evening.terms, pledges, extra: proposal.extra }
+}
+
+fn pledge(db: State, chore_id: Str) -> Pledge {
+  chore = db.chores.get(chore_id)
+    else fail calls.invalid("One of those chores has been taken off the list. Leave it out.")
+  Pledge { chore_id, job: chore.job }
+}

@@ -1,0 +1,133 @@
+import server/scenarios { TestClient, anonymous, kill, start, wait }
+import ./account { joined, signed_in }
+import ./chores { chore, listed_chore }
+import ./evenings { evening, listed_evening }
+import ./main { day, play }
+
+pub const friday = day("2027-03-05")
+pub const saturday = day("2027-03-06")
+
+// Posts a Friday at $200, a Saturday at $300 and three chores. Returns the admin who did.
+pub fn open_hall() -> TestClient {
+  admin = signed_in("admin")
+  _ = admin.send(Server.evenings.post(friday, evening(200)))
+  _ = admin.send(Server.evenings.post(saturday, evening(300)))
+  for listed in [chore("Porch", 150), chore("Gutters", 100), chore("Ramp", 60)] {
+    _ = admin.send(Server.chores.add(listed))
+  }
+
+  admin
+}
+
+// Returns what the page would send for these chores, as things are posted now.
+pub fn fill_in(date: Date, group: Str, titles: [Str], extra: Extra = 0) -> (Seen<Deal>, Proposal) {
+  picked = titles.map(title => listed_chore(title))
+  pledges = picked.map(it => Pledge { chore_id: it.id, job: it.chore.job })
+  deal = Deal { terms: listed_evening(date).evening.terms, pledges, extra }
+  (Seen.of(deal), Proposal { group, chore_ids: picked.map(it => it.id), extra })
+}
+
+pub fn offer(renter: TestClient, date: Date, group: Str, titles: [Str], extra: Extra = 0) -> Text {
+  (shown, proposal) = fill_in(date, group, titles, extra)
+  renter.send(Server.offers.make(date, shown, proposal))
+}
+
+pub fn newest(renter: TestClient) -> Summary { copy renter.send(Server.offers.mine())[0] }
+
+// Has `sender` try to swap an offer's chores for these.
+pub fn revise_to(sender: TestClient, made: Summary, titles: [Str]) {
+  chore_ids = made.deal.pledges.map(it => it.chore_id)
+  was = Proposal { group: made.group, chore_ids, extra: made.deal.extra }
+  (shown, proposal) = fill_in(made.date, made.group, titles)
+  _ = sender.send(Server.offers.revise(made.id, shown, Edit.of(was, proposal)))
+}
+
+test "a renter makes an offer, revises it, withdraws it and may then make another" with scenarios {
+  play(() => {
+    (_, ann) = (open_hall(), joined("ann"))
+    id = offer(ann, friday, "Scouts", ["Porch"], extra: 5)
+    expect newest(ann).deal.cash() == 55
+    expect offer(ann, friday, "Scouts", []) fails e and e.message.contains("already have an offer")
+
+    revise_to(ann, newest(ann), ["Gutters", "Ramp"])
+    expect newest(ann).deal.cash() == 40
+
+    ann.send(Server.offers.withdraw(id))
+    expect revise_to(ann, newest(ann), []) fails e
+      and e.message == "That offer has already been withdrawn."
+    _ = offer(ann, friday, "Scouts", [])
+    expect ann.send(Server.offers.mine()).map(it => it.standing) == [:waiting, :withdrawn]
+  })
+}
+
+test "nobody else can revise or withdraw an offer, even from the committee" with scenarios {
+  play(() => {
+    (admin, ann, bo) = (open_hall(), joined("ann"), joined("bo"))
+    id = offer(ann, friday, "Scouts", ["Porch"])
+    expect bo.send(Server.offers.mine()).is_empty()
+    expect bo.send(Server.offers.withdraw(id)) fails e and e.kind is :not_found
+    expect revise_to(bo, newest(ann), []) fails e and e.kind is :not_found
+    expect admin.send(Server.offers.withdraw(id)) fails e and e.kind is :forbidden
+    expect revise_to(admin, newest(ann), []) fails e and e.kind is :forbidden
+    expect offer(anonymous(), friday, "Nobody", []) fails e and e.kind is :signed_out
+  })
+}
+
+test "a caller can't name their own credit, or count a chore twice" with scenarios {
+  play(() => {
+    (_, ann) = (open_hall(), joined("ann"))
+    (shown, proposal) = fill_in(friday, "Scouts", ["Ramp"])
+    var forged = copy shown.value
+    forged.pledges[0].job.credit = 200
+    expect ann.send(Server.offers.make(friday, Seen.of(forged), proposal)) fails e
+      and e.code == "changed_elsewhere"
+    expect offer(ann, friday, "Scouts", ["Ramp", "Ramp"]) fails e
+      and e.message == "A chore can only be in an offer once."
+  })
+}
+
+test "an offer keeps the figures that its renter saw, and says what has changed" with scenarios {
+  play(() => {
+    (admin, ann) = (open_hall(), joined("ann"))
+    _ = offer(ann, friday, "Scouts", ["Gutters", "Ramp"])
+    (gutters, ramp) = (listed_chore("Gutters"), listed_chore("Ramp"))
+    _ = admin.send(Server.chores.update(gutters.id, Edit.of(gutters.chore, chore("Gutters", 80))))
+    admin.send(Server.chores.remove(ramp.id, Seen.of(ramp.chore)))
+    _ = admin.send(Server.evenings.update(friday, Edit.of(evening(200), evening(220))))
+    expect newest(ann).standing is :needs_revising and newest(ann).deal.cash() == 40
+    expect newest(ann).snags == [
+      "The wording or the credit of “Gutters” has changed.",
+      "“Ramp” has been taken off the list.",
+      "The evening's price or hours have changed.",
+    ]
+
+    revise_to(ann, newest(ann), ["Gutters"])
+    expect newest(ann).standing is :waiting and newest(ann).deal.cash() == 140
+  })
+}
+
+test "an evening takes offers until midnight at the hall, and then they lapse" with scenarios {
+  play(() => {
+    (admin, ann, monday) = (signed_in("admin"), joined("ann"), day("2027-03-01"))
+    _ = admin.send(Server.evenings.post(monday, evening(200)))
+    wait(19h)
+    _ = offer(ann, monday, "Scouts", [])
+    expect newest(ann).standing is :waiting
+    wait(1h)
+    expect newest(ann).standing is :lapsed
+    expect revise_to(ann, newest(ann), []) fails e and e.message.contains("already passed")
+    expect offer(joined("bo"), monday, "Choir", []) fails e and e.message.contains("already passed")
+  })
+}
+
+test "an offer is made once, even if it's sent again after the server is killed" with scenarios {
+  play(() => {
+    (_, ann) = (open_hall(), joined("ann"))
+    same_call = ann.with_header("idempotency-key", "first-offer")
+    id = offer(same_call, friday, "Scouts", ["Porch"])
+    kill()
+    start([])
+    expect offer(same_call, friday, "Scouts", ["Porch"]) == id
+    expect ann.send(Server.offers.mine()).size == 1
+  })
+}

@@ -1,0 +1,64 @@
+// How an offer stands. That's worked out each time from what's posted, so it can't go stale.
+import calls
+import time { Date }
+import server/backend { User }
+import ../share/deal { Deal, Note, Pledge, Title }
+import ./access { Opened }
+import ./offer_row { Offer }
+import ./state { State }
+
+// An offer has `lapsed` if its evening went by with no decision.
+pub type Standing = waiting | needs_revising | lapsed | withdrawn
+
+// An offer as the page gets it. `snags` are the reasons that it needs revising.
+pub data Summary {
+  key id: Text,
+  date: Date,
+  group: Title,
+  purpose: Note,
+  deal: Deal,
+  standing: Standing,
+  snags: List<Text>,
+}
+
+pub fn of_each(db: State, user: User, now: Moment, ids: [Text]) -> List<Summary> {
+  today = db.today(now)
+  ids.map(id => of(db, today, access.open(db, user, id, :read)))
+}
+
+pub fn of(db: State, today: Date, opened: Opened) -> Summary {
+  Offer { date, group, purpose, deal, .. } = opened.offer
+  standing = standing_of(db, today, opened.offer)
+  snags: List<Text> = if standing is :needs_revising { snags_in(db, opened.offer) } else { [] }
+  Summary { id: opened.id, date, group, purpose, deal, standing, snags }
+}
+
+fn standing_of(db: State, today: Date, offer: Offer) -> Standing {
+  match offer.status {
+    :waiting if offer.date < today => :lapsed
+    :waiting => if snags_in(db, offer).is_empty() { :waiting } else { :needs_revising }
+    :withdrawn => :withdrawn
+  }
+}
+
+fn snags_in(db: State, offer: Offer) -> List<Text> {
+  var snags = offer.deal.pledges.filter_map(pledge => snag_in(db, pledge))
+  if db.evenings.get(offer.date)?.terms != offer.deal.terms {
+    snags.push("The evening's price or hours have changed.")
+  }
+
+  snags
+}
+
+fn snag_in(db: State, pledge: Pledge) -> Text? {
+  title = pledge.job.title
+  chore = db.chores.get(pledge.chore_id) else return "“{title}” has been taken off the list."
+  if chore.job != pledge.job { return "The wording or the credit of “{title}” has changed." }
+  none
+}
+
+pub fn check_waiting(offer: Offer) {
+  if offer.status is not :waiting {
+    fail calls.invalid("That offer has already been {offer.status.name}.")
+  }
+}
