@@ -89,6 +89,41 @@ main { overflow-wrap: anywhere }
 /* Chores */
 .chore-text { display: grid; gap: 0.1rem }
 
+/* Offers */
+.badges { --gap: 0.35rem; margin-top: 0.35rem }
+h1 .badge { font-family: var(--font-sans); letter-spacing: 0; vertical-align: middle }
+.with-bill { display: grid; gap: 2rem 3rem; align-items: start }
+@media (min-width: 56rem) {
+  .with-bill { grid-template: auto 1fr / minmax(0, 1fr) 23rem }
+  .with-bill > aside { grid-area: 1 / 2 / span 2; position: sticky; top: 5rem }
+}
+.bill { display: grid; gap: 0.5rem; margin: 0; font-variant-numeric: tabular-nums }
+.bill > div { display: flex; align-items: baseline; justify-content: space-between; gap: 1rem }
+.bill dd { margin: 0; white-space: nowrap }
+.bill > :last-child { padding-top: 0.6rem; border-top: 3px double var(--input) }
+.bill > :last-child dt { color: inherit; font-weight: 600 }
+.bill > :last-child dd { font: 700 1.8rem/1.1 var(--font-heading) }
+
+.work { --color: var(--work) }
+.cash { --color: var(--cash) }
+.bar { display: flex; height: 0.75rem; overflow: hidden; border-radius: 3px; background: var(--secondary) }
+.bar span { background: var(--color); transition: width 0.2s; print-color-adjust: exact }
+.legend { display: flex; justify-content: space-between; margin-top: 0.4rem; font-size: 0.85rem }
+.legend span::before { content: "■ " / ""; color: var(--color) }
+
+.history { margin: 0; padding: 0 0 0 0.3rem; list-style: none }
+.history li { position: relative; margin: 0; padding: 0 0 1rem 1.25rem; border-left: 2px solid var(--border) }
+.history li:last-child { border-color: transparent }
+.history li::before {
+  content: "";
+  position: absolute;
+  inset: 0.4rem auto auto -6px;
+  width: 10px;
+  height: 10px;
+  border-radius: 50%;
+  background: var(--input);
+}
+
 /* Signing in */
 .doorway { padding-top: 8vh }
 .sign-in { width: 100%; max-width: 24rem; margin-inline: auto }

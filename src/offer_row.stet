@@ -13,6 +13,7 @@ pub data Offer {
   date: Date,
   group: Title,
   purpose: Note,
+  email: Text,
   deal: Deal,
   status: Status = :waiting,
   history: List<Entry> = [],

@@ -39,7 +39,16 @@ export mutation make(
   deal = posted_deal(db, tx.now, date, proposal)
   shown.check_unchanged(deal, message: deal_has_changed)
   made = Entry { at: tx.now, user_id: user.id, event: :made }
-  offer = Offer { date, group: proposal.group, purpose: proposal.purpose, deal, history: [made] }
+  email = tx.members.get(user.id)?.name else panic("whoever is signed in has an account")
+  offer = Offer {
+    date,
+    group: proposal.group,
+    purpose: proposal.purpose,
+    email,
+    deal,
+    history: [made],
+  }
+
   id = tx.new_id()
   db.offers.insert(id, Private(user.id, offer))
   id

@@ -8,6 +8,8 @@ import ./chores_screen
 import ./evening_screen
 import ./hall_screen
 import ./home_screen
+import ./my_offers_screen
+import ./offer_screen
 import ./people_screen
 import ./reset_screens
 import ./sign_in { SignInForm }

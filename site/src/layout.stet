@@ -35,13 +35,23 @@ pub view Shell(children: view()) in Layout {
   <div class="shell">
     <header>
       <a class="brand" href="/"><Icon name={icons.star}/>{@details.name}</a>
-      <nav>
-        <a href="/chores" aria-current={current("chores")}><Icon name={icons.hammer}/>"Chores"</a>
-      </nav>
+      <Navigation viewer={@viewer}/>
       <div class="row"><AccountMenu viewer={@viewer}/></div>
     </header>
     <main class="flow">children()</main>
   </div>
+}
+
+view Navigation(viewer: Viewer) {
+  <nav>
+    <a href="/" aria-current={current("evenings")}><Icon name={icons.calendar_days}/>"Evenings"</a>
+    <a href="/chores" aria-current={current("chores")}><Icon name={icons.hammer}/>"Chores"</a>
+    if viewer.name is not none {
+      <a href="/my-offers" aria-current={current("my-offers")}>
+        <Icon name={icons.handshake}/>"Your offers"
+      </a>
+    }
+  </nav>
 }
 
 fn current(section: Str) -> Literal? {

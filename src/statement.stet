@@ -1,0 +1,32 @@
+// All that there is to know about one offer, for its renter and the committee.
+import server/backend { Now, User }
+import ../share/history { Event }
+import ./access
+import ./account
+import ./state { State }
+import ./summary { Summary }
+
+pub data HistoryLine { at: Moment, name: Text, event: Event }
+
+pub data Statement {
+  summary: Summary,
+  renter: Text,
+  email: Text,
+  history: List<HistoryLine>,
+  may_change: Bool,
+}
+
+export query of_offer(user: User, db: State, now: Now, id: Text) -> Statement {
+  opened = access.open(db, user, id, :read)
+  Statement {
+    summary: summary.of(db, db.today(now), opened),
+    renter: account.name_of(db, opened.renter_id),
+    email: opened.offer.email,
+    history: opened.offer.history.map(entry => HistoryLine {
+      at: entry.at,
+      name: account.name_of(db, entry.user_id),
+      event: entry.event,
+    }),
+    may_change: opened.allows(user, :change),
+  }
+}
