@@ -88,6 +88,24 @@ main { overflow-wrap: anywhere }
 
 /* Chores */
 .chore-text { display: grid; gap: 0.1rem }
+.chore-choices { display: grid; gap: 0.5rem }
+.chore-choices label {
+  display: grid;
+  grid-template-columns: auto 1fr auto;
+  align-items: center;
+  gap: 1rem;
+  width: auto;
+  padding: 0.8rem 1rem;
+  border: 1px solid var(--border);
+  border-radius: var(--radius);
+  background: var(--card);
+  cursor: pointer;
+}
+.chore-choices label:hover { border-color: var(--work) }
+.chore-choices label:has(:checked) {
+  border-color: var(--work);
+  background: color-mix(in srgb, var(--work) 12%, var(--card));
+}
 
 /* Offers */
 .badges { --gap: 0.35rem; margin-top: 0.35rem }

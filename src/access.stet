@@ -1,6 +1,7 @@
 // Who may see and do what. An export that takes `Staff` is only for the committee, and every export
 // gets its offers from these functions.
 import calls
+import time { Date }
 import server/backend { Tx, User }
 import server/private_rows { Private }
 import ../share/history { Event }
@@ -29,6 +30,11 @@ pub fn look_inside(user: User, stored: Private<Offer>) -> Offer? {
 
   if stored.owner != user.id and not is_on_committee(user) { return none }
   stored.read(private_rows.read_as(stored.owner))
+}
+
+// The id of the offer that this user has in for an evening.
+pub fn own_offer_id(db: State, user: User?, date: Date) -> Text? {
+  db.offers.find(it => it.waiting_renter, ((try user).id, date))?.0
 }
 
 // A copy of an offer, for someone who is allowed it.

@@ -3,19 +3,30 @@ import calls { Edit, Seen }
 import time { Date }
 import server/backend { Now, Staff, User }
 import ../share/deal { Note, Terms }
+import ./access
 import ./state { State }
 
 pub data Evening { terms: Terms, note: Note = "" }
-pub data ListedEvening { key date: Date, evening: Evening }
+
+pub type Availability = open | passed
+
+pub data ListedEvening {
+  key date: Date,
+  evening: Evening,
+  availability: Availability,
+  waiting_count: Int,
+  own_offer_id: Text?,
+}
 
 pub type Weeks = Int where 1 <= it <= 26, "Choose from 1 to 26 weeks."
 
-export query upcoming(_user: User?, db: State, now: Now) -> List<ListedEvening> by anyone {
-  db.evenings.all().from(db.today(now)).keys().map(date => listed(db, date))
+export query upcoming(user: User?, db: State, now: Now) -> List<ListedEvening> by anyone {
+  today = db.today(now)
+  db.evenings.all().from(today).keys().map(date => listed(db, user, today, date))
 }
 
-export query one(_user: User?, db: State, date: Date) -> ListedEvening by anyone {
-  listed(db, date)
+export query one(user: User?, db: State, now: Now, date: Date) -> ListedEvening by anyone {
+  listed(db, user, db.today(now), date)
 }
 
 // Posts the same evening for several weeks in a row, leaving alone any that's already posted.
@@ -58,14 +69,19 @@ export mutation update(
   evening
 }
 
-export mutation take_down(_staff: Staff, edit db: State, seen: Seen<ListedEvening>) {
-  date = seen.value.date
-  seen.check_unchanged(listed(db, date))
+export mutation take_down(_staff: Staff, edit db: State, date: Date, seen: Seen<Evening>) {
+  seen.check_unchanged(posted(db, date))
   db.evenings.remove(date)
 }
 
-fn listed(db: State, date: Date) -> ListedEvening {
-  ListedEvening { date, evening: posted(db, date) }
+fn listed(db: State, user: User?, today: Date, date: Date) -> ListedEvening {
+  ListedEvening {
+    date,
+    evening: posted(db, date),
+    availability: if date < today { :passed } else { :open },
+    waiting_count: db.offers.count_by(it => it.waiting_date, date),
+    own_offer_id: access.own_offer_id(db, user, date),
+  }
 }
 
 fn posted(db: State, date: Date) -> Evening {

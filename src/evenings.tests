@@ -63,7 +63,7 @@ test "a renter can't post, change or take down an evening" with scenarios {
     expect ann.send(Server.evenings.post(date, evening(1), 2)) fails e and e.kind is :forbidden
     expect ann.send(Server.evenings.update(date, Edit.of(evening(200), evening(1)))) fails e
       and e.kind is :forbidden
-    expect ann.send(Server.evenings.take_down(Seen.of(listed_evening(date)))) fails e
+    expect ann.send(Server.evenings.take_down(date, Seen.of(evening(200)))) fails e
       and e.kind is :forbidden
   })
 }

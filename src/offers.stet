@@ -3,7 +3,7 @@ import calls { Edit, Seen }
 import time { Date }
 import server/backend { Now, Tx, User }
 import server/private_rows { Private }
-import ../share/deal { Deal, Note, Pledge, Title }
+import ../share/deal { Deal, Note, Pledge, Terms, Title }
 import ../share/money { Extra }
 import ./access
 import ./offer_row { Entry, Offer }
@@ -15,12 +15,31 @@ pub type ChoreIds = List<Text> where it.size <= 50, "Pick up to 50 chores."
 const max_revisions = 100
 
 // What a renter chooses. The price and the credits come from what's posted.
-pub data Proposal { group: Title, purpose: Note = "", chore_ids: ChoreIds = [], extra: Extra = 0 }
+pub data Proposal {
+  group: Title,
+  purpose: Note = "",
+  chore_ids: ChoreIds = [],
+  extra: Extra? = none,
+}
 
 // Gives the newest first.
 export query mine(user: User, db: State, now: Now) -> List<Summary> {
   ids = db.offers.all_with_key(it => it.renter, user.id).keys()
   summary.of_each(db, user, now, ids.reversed())
+}
+
+// What a revision starts from. `terms` are the ones that are posted now.
+pub data Revisable { date: Date, terms: Terms, proposal: Proposal, snags: List<Text> }
+
+export query to_revise(user: User, db: State, now: Now, id: Text) -> Revisable {
+  offer = access.open(db, user, id, :change).offer
+  summary.check_waiting(offer)
+  Revisable {
+    date: offer.date,
+    terms: open_terms(db, now, offer.date),
+    proposal: proposal_in(offer),
+    snags: summary.snags_in(db, offer),
+  }
 }
 
 // `shown` is the deal that was on their screen, so they're never held to one that they didn't see.
@@ -73,7 +92,7 @@ export mutation revise(
   shown.check_unchanged(deal, message: deal_has_changed)
   opened.offer = Offer { ..opened.offer, group: proposal.group, purpose: proposal.purpose, deal }
   opened.save(edit db, tx, :revised)
-  proposal
+  proposal_in(opened.offer)
 }
 
 export mutation withdraw(user: User, edit db: State, edit tx: Tx, id: Text) {
@@ -87,19 +106,26 @@ const deal_has_changed = "The committee has just changed this evening or one of 
 
 fn proposal_in(offer: Offer) -> Proposal {
   chore_ids = offer.deal.pledges.map(pledge => pledge.chore_id)
-  Proposal { group: offer.group, purpose: offer.purpose, chore_ids, extra: offer.deal.extra }
+  extra: Extra? = if offer.deal.extra > 0 { offer.deal.extra } else { none }
+  Proposal { group: offer.group, purpose: offer.purpose, chore_ids, extra }
 }
 
 // What a proposal comes to, at the price and the credits that are posted now.
 fn posted_deal(db: State, now: Moment, date: Date, proposal: Proposal) -> Deal {
-  evening = db.evenings.get(date) else fail calls.invalid("That evening isn't for hire.")
-  if date < db.today(now) { fail calls.invalid("That evening has already passed.") }
+  terms = open_terms(db, now, date)
   if Set.of(proposal.chore_ids).size < proposal.chore_ids.size {
     fail calls.invalid("A chore can only be in an offer once.")
   }
 
   pledges = proposal.chore_ids.map(id => pledge(db, id))
-  Deal { terms: evening.terms, pledges, extra: proposal.extra }
+  Deal { terms, pledges, extra: proposal.extra else 0 }
+}
+
+// Fails unless the evening is taking offers.
+fn open_terms(db: State, now: Moment, date: Date) -> Terms {
+  evening = db.evenings.get(date) else fail calls.invalid("That evening isn't for hire.")
+  if date < db.today(now) { fail calls.invalid("That evening has already passed.") }
+  evening.terms
 }
 
 fn pledge(db: State, chore_id: Str) -> Pledge {

@@ -1,8 +1,10 @@
+import test_tabs { css, open_tab }
 import server/scenarios { TestClient, anonymous, kill, start, wait }
-import ./account { joined, signed_in }
+import ./account { join_by_form, joined, signed_in }
 import ./chores { chore, listed_chore }
 import ./evenings { evening, listed_evening }
 import ./main { day, play }
+import ./statement { bill_on }
 
 pub const friday = day("2027-03-05")
 pub const saturday = day("2027-03-06")
@@ -36,9 +38,9 @@ pub fn newest(renter: TestClient) -> Summary { copy renter.send(Server.offers.mi
 
 // Has `sender` try to swap an offer's chores for these.
 pub fn revise_to(sender: TestClient, made: Summary, titles: [Str]) {
-  chore_ids = made.deal.pledges.map(it => it.chore_id)
-  was = Proposal { group: made.group, chore_ids, extra: made.deal.extra }
-  (shown, proposal) = fill_in(made.date, made.group, titles)
+  Summary { date, group, purpose, deal, .. } = made
+  was = proposal_in(Offer { date, group, purpose, deal, email: "" })
+  (shown, proposal) = fill_in(date, group, titles)
   _ = sender.send(Server.offers.revise(made.id, shown, Edit.of(was, proposal)))
 }
 
@@ -129,5 +131,68 @@ test "an offer is made once, even if it's sent again after the server is killed"
     start([])
     expect offer(same_call, friday, "Scouts", ["Porch"]) == id
     expect ann.send(Server.offers.mine()).size == 1
+  })
+}
+
+// ## Through the page
+
+test "a visitor tries out a mix, joins, and makes an offer" with scenarios, test_tabs {
+  play(() => {
+    (_, tab) = (open_hall(), open_tab("/"))
+    tab.click("Friday, March 5, 2027")
+    tab.click("Porch, $150")
+    expect bill_on(tab) == "Rent $200, Chore credit −$150, Cash still due $50"
+    tab.click("Gutters, $100")
+    expect bill_on(tab) == "Rent $200, Chore credit −$200, Cash still due $0"
+    expect tab.is_visible("The chores are worth $50 more than the rent. That isn't paid out.")
+    tab.click("Porch, $150")
+    tab.click("Gutters, $100")
+
+    tab.click("Sign in to make an offer")
+    join_by_form(tab, "ann")
+    tab.click("Ramp, $60")
+    tab.type("Your group", "Scouts")
+    tab.type("Extra dollars, to strengthen it", "-5")
+    tab.click("Send this offer")
+    expect tab.is_visible("Enter an amount from $0 to $100,000.")
+    tab.type("Extra dollars, to strengthen it", "5")
+    tab.click("Send this offer")
+    expect bill_on(tab) == "Rent $200, Chore credit −$60, Extra cash $5, Cash offered $145"
+
+    tab.click("Revise")
+    tab.click("Porch, $150")
+    tab.type("Extra dollars, to strengthen it", "")
+    tab.click("Send the revised offer")
+    expect bill_on(tab) == "Rent $200, Chore credit −$200, Cash offered $0"
+    tab.click("Evenings")
+    expect tab.texts(css(".badge")) == ["Open", "1 offer", "Yours is in", "Open"]
+  })
+}
+
+test "a price that goes up while an offer is being written stops it once"
+    with scenarios, test_tabs {
+  play(() => {
+    (admin, ann) = (open_hall(), joined("ann"))
+    tab = ann.open_tab("/evenings/{friday}")
+    tab.type("Your group", "Scouts")
+    _ = admin.send(Server.evenings.update(friday, Edit.of(evening(200), evening(900))))
+    wait(each(0s, 5s))
+    tab.click("Send this offer")
+    expect ann.send(Server.offers.mine()).is_empty() and tab.screen().contains("changed")
+    tab.click("Send this offer")
+    expect newest(ann).deal.cash() == 900
+  })
+}
+
+test "a renter agrees to a new price without changing anything else" with scenarios, test_tabs {
+  play(() => {
+    (admin, ann) = (open_hall(), joined("ann"))
+    id = offer(ann, friday, "Scouts", ["Porch"])
+    _ = admin.send(Server.evenings.update(friday, Edit.of(evening(200), evening(220))))
+    tab = ann.open_tab("/offers/{id}")
+    expect tab.is_visible("The evening's price or hours have changed.")
+    tab.click("Revise")
+    tab.click("Send the revised offer")
+    expect newest(ann).standing is :waiting and newest(ann).deal.cash() == 70
   })
 }

@@ -41,7 +41,7 @@ fn standing_of(db: State, today: Date, offer: Offer) -> Standing {
   }
 }
 
-fn snags_in(db: State, offer: Offer) -> List<Text> {
+pub fn snags_in(db: State, offer: Offer) -> List<Text> {
   var snags = offer.deal.pledges.filter_map(pledge => snag_in(db, pledge))
   if db.evenings.get(offer.date)?.terms != offer.deal.terms {
     snags.push("The evening's price or hours have changed.")

@@ -12,6 +12,7 @@ import ./my_offers_screen
 import ./offer_screen
 import ./people_screen
 import ./reset_screens
+import ./revise_screen
 import ./sign_in { SignInForm }
 
 // The page's settings, which an ordinary app leaves as they are.

@@ -6,14 +6,17 @@ import time { Date }
 import widgets/dialog
 import ../../share/money { dollars }
 import ../../src/account
+import ../../src/chores
 import ../../src/evenings { ListedEvening }
 import ./evening_forms { EditEveningDialog }
 import ./evening_parts { hours }
 import ./layout { Shell }
+import ./new_offer { NewOfferForm }
 
 view EveningScreen(date: Date) at "/evenings/{date}" in Shell {
   live viewer = await Server.account.viewer()
   live listed = await Server.evenings.one(date)
+  live choices = await Server.chores.list()
   live terms = @listed.evening.terms
 
   <title>{locale.date(date, :full)}</title>
@@ -27,10 +30,23 @@ view EveningScreen(date: Date) at "/evenings/{date}" in Shell {
     </hgroup>
     if @viewer.is_on_committee { <EveningButtons listed={@listed}/> }
   </header>
+  if @listed.own_offer_id is some(id) {
+    <div class="empty">
+      <p>"You have an offer in for this evening."</p>
+      <a class="button primary" href="/offers/{id}">"See your offer"</a>
+    </div>
+  } else if @listed.availability is :open {
+    <NewOfferForm listed={@listed} choices={@choices} is_signed_in={@viewer.name is not none}/>
+  } else {
+    <div class="empty">
+      <p>"This evening is no longer taking offers."</p>
+      <a class="button primary" href="/">"Pick another"</a>
+    </div>
+  }
 }
 
 view EveningButtons(listed: ListedEvening) {
-  live decision = calls.deciding_on(listed)
+  live decision = calls.deciding_on(listed.evening)
   var is_editing = false
 
   <div class="row">
@@ -42,7 +58,7 @@ view EveningButtons(listed: ListedEvening) {
           accept: "Take it down",
           is_destructive: true,
         ) {
-          await Server.evenings.take_down(@decision.seen)
+          await Server.evenings.take_down(listed.date, @decision.seen)
           router.push("/")
         }
       }

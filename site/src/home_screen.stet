@@ -78,7 +78,18 @@ view EveningCard(listed: ListedEvening) {
       </a>
       <small class="muted">{hours(listed.evening.terms)}</small>
       <small class="muted">{listed.evening.note}</small>
+      <EveningBadges listed={listed}/>
     </div>
     <span class="price">{dollars(listed.evening.terms.price)}</span>
   </li>
+}
+
+view EveningBadges(listed: ListedEvening) {
+  <div class="row badges">
+    <span class="badge success">"Open"</span>
+    if listed.waiting_count > 0 {
+      <span class="badge">{listed.waiting_count.with_noun("offer", "offers")}</span>
+    }
+    if listed.own_offer_id is not none { <span class="badge primary">"Yours is in"</span> }
+  </div>
 }

@@ -69,5 +69,6 @@ view RenterButtons(offer: Summary) {
     >
       "Withdraw"
     </button>
+    <a class="button primary" href="/offers/{offer.id}/revise">"Revise"</a>
   </div>
 }

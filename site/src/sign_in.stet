@@ -1,16 +1,19 @@
 // Signing in and joining. Either one loads the page afresh, at the same address.
 import calls
 import router
+import time
 import ../../share/joining { anyone_may_join }
 import ../../src/account
 import ./form_parts { Field }
 import ./layout { Doorway }
 
 // A visitor's query is refused, so they get the sign-in form in place of this screen.
-view SignInScreen() at "/sign-in" in Doorway {
+view SignInScreen(evening: time.Date? = none) at "/sign-in" in Doorway {
   live name = await Server.account.my_name()
 
-  task go_in { router.replace("/") }
+  task go_in {
+    if evening is some(date) { router.replace("/evenings/{date}") } else { router.replace("/") }
+  }
 
   <p>"Welcome, {@name}."</p>
 }

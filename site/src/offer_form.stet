@@ -1,0 +1,71 @@
+// The fields of an offer, with a bill that follows them as they're filled in.
+import editing { Draft }
+import ../../share/deal { Deal, Pledge, Terms }
+import ../../share/money { dollars }
+import ../../src/chores { ListedChore }
+import ../../src/offers { Proposal }
+import ./chores_screen { ChoreText }
+import ./form_parts { Field }
+import ./offer_parts { Bill, BillLine }
+
+// What the draft comes to, leaving out any chore that's no longer among the `choices`.
+pub fn deal_in(draft: Draft<Proposal>, terms: Terms, choices: [ListedChore]) -> Deal {
+  pledges = (draft.chore_ids.value() else []).filter_map(id => {
+    listed = try choices.first_where(it => it.id == id)
+    some(Pledge { chore_id: id, job: listed.chore.job })
+  })
+
+  Deal { terms, pledges, extra: draft.extra.value() else 0 }
+}
+
+// `children` are the form's buttons.
+pub view OfferFields(
+  edit draft: Draft<Proposal>,
+  deal: Deal,
+  choices: [ListedChore],
+  children: view(),
+) {
+  <div class="stack">
+    <h2>"Which chores will you take on?"</h2>
+    if deal.pledges.size < (@draft.chore_ids.value()?.size else 0) {
+      <div class="alert warning row" role="status">
+        <p>"Some of the work that you picked is no longer available."</p>
+        <button
+          type="button"
+          class="end"
+          on.click={@draft.chore_ids.set(deal.pledges.map(it => it.chore_id))}
+        >
+          "Leave it out"
+        </button>
+      </div>
+    }
+    if choices.is_empty() {
+      <p class="empty">"No chores are open, so this offer is all in cash."</p>
+    }
+    <div class="chore-choices">
+      for listed in choices {
+        <label>
+          <input
+            type="checkbox"
+            aria-label="{listed.chore.job.title}, {dollars(listed.chore.job.credit)}"
+            value={listed.id}
+            checked={edit @draft.chore_ids}
+          />
+          <ChoreText listed={listed}/>
+          <span class="price">{dollars(listed.chore.job.credit)}</span>
+        </label>
+      }
+    </div>
+  </div>
+  <aside class="card stack">
+    <h2>"Your offer"</h2>
+    <Field label="Your group" value={edit @draft.group} autocomplete="organization" required/>
+    <Field label="What it's for" value={edit @draft.purpose}/>
+    <Field label="Extra dollars, to strengthen it" inputmode="decimal" value={edit @draft.extra}/>
+    <Bill deal={deal}><BillLine label="Cash still due" amount={deal.cash()}/></Bill>
+    children()
+    <small class="muted">
+      "Other groups can't see your offer. If you miss a chore, you pay only the cash that it saved you."
+    </small>
+  </aside>
+}
