@@ -1,3 +1,4 @@
 // What can happen to an offer.
+import ./deal { Note }
 
-pub type Event = made | revised | withdrawn
+pub type Event = made | revised | withdrawn | accepted | declined(reason: Note)

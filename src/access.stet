@@ -16,7 +16,7 @@ pub fn is_admin(user: User) -> Bool { user.role >= Role.admin.rank() }
 pub type Action = read | change | decide
 
 // Gives the reason for a refusal. The first row that matches wins.
-table refusal(action: Action, is_own: Bool, is_committee: Bool) -> Str? {
+table refusal_for(action: Action, is_own: Bool, is_committee: Bool) -> Str? {
   _       | false | false => "That isn't your offer."
   :change | false | true  => "Only the person who made an offer can change it."
   :decide | true  | true  => "This is your own offer, so someone else on the committee has to do that."
@@ -32,9 +32,14 @@ pub fn look_inside(user: User, stored: Private<Offer>) -> Offer? {
   stored.read(private_rows.read_as(stored.owner))
 }
 
-// The id of the offer that this user has in for an evening.
+// The id of this user's booking for an evening, or of their offer that's waiting on it.
 pub fn own_offer_id(db: State, user: User?, date: Date) -> Text? {
-  db.offers.find(it => it.waiting_renter, ((try user).id, date))?.0
+  user_id = (try user).id
+  if db.offers.find(it => it.booked_date, date) is some((id, stored)) and stored.owner == user_id {
+    return id
+  }
+
+  db.offers.find(it => it.waiting_renter, (user_id, date))?.0
 }
 
 // A copy of an offer, for someone who is allowed it.
@@ -44,15 +49,29 @@ pub type Opened { pub readonly id: Text, pub readonly renter_id: Text, pub offer
 pub fn open(db: State, user: User, id: Str, action: Action) -> Opened {
   stored = db.offers.get(id) else fail calls.not_found("There's no such offer.")
   offer = look_inside(user, stored) else fail calls.not_found("There's no such offer.")
-  if refusal(action, stored.owner == user.id, is_on_committee(user)) is some(reason) {
-    fail calls.forbidden(reason)
-  }
-
-  Opened { id, renter_id: stored.owner, offer }
+  opened = Opened { id, renter_id: stored.owner, offer }
+  if opened.refusal(db, user, action) is some(reason) { fail calls.forbidden(reason) }
+  opened
 }
 
-pub fn Opened.allows(self, user: User, action: Action) -> Bool {
-  refusal(action, @renter_id == user.id, is_on_committee(user)) is none
+// Returns why `user` may not do `action`. Queries ask this too, so the page offers only what the
+// server would allow.
+pub fn Opened.refusal(self, db: State, user: User, action: Action) -> Text? {
+  claim if action is :change { (result is none) == (@renter_id == user.id) }
+  claim if action is :decide and result is none {
+    @renter_id != user.id and user.role >= Role.committee.rank()
+  }
+
+  if refusal_for(action, @renter_id == user.id, is_on_committee(user)) is some(reason) {
+    return reason
+  }
+
+  is_competing = db.offers.count_by(it => it.waiting_renter, (user.id, @offer.date)) > 0
+  if action is :decide and @offer.status is :waiting and is_competing {
+    return "You have an offer in for this evening, so someone else on the committee has to decide."
+  }
+
+  none
 }
 
 // Saves the copy in place of the offer, with what happened added to its history.

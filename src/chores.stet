@@ -7,13 +7,21 @@ import ../share/deal { Job }
 import ./state { State }
 
 pub data Chore { job: Job, due: time.Date, is_urgent: Bool = false }
-pub data ListedChore { key id: Text, chore: Chore }
+pub type Progress = open | promised
+
+pub data ListedChore { key id: Text, chore: Chore, progress: Progress }
 pub ListedChore is fields.Fields
 
-// Urgent chores come first, and then those that have waited longest.
+// Open chores come first. Among those it's the urgent ones, and then those that have waited
+// longest.
 export query list(_user: User?, db: State) -> List<ListedChore> by anyone {
-  listed = db.chores.all().map(row => ListedChore { id: row.key(), chore: shown(row.value()) })
-  listed.sorted_by(it => (not it.chore.is_urgent, it.chore.due))
+  listed = db.chores.all().map(row => ListedChore {
+    id: row.key(),
+    chore: shown(row.value()),
+    progress: progress_of(db, row.key()),
+  })
+
+  listed.sorted_by(it => (Int(it.progress), not it.chore.is_urgent, it.chore.due))
 }
 
 export mutation add(_staff: Staff, edit db: State, edit tx: Tx, chore: Chore) -> Text {
@@ -33,7 +41,15 @@ export mutation remove(_staff: Staff, edit db: State, id: Text, seen: Seen<Chore
   db.chores.remove(id)
 }
 
+fn progress_of(db: State, id: Str) -> Progress {
+  if db.is_held(id) { :promised } else { :open }
+}
+
 fn chore_to_change(db: State, id: Str) -> Chore {
+  if db.is_held(id) {
+    fail calls.invalid("That chore is part of a booking, so it can't be changed.")
+  }
+
   shown(db.chores.get(id) else fail calls.not_found("That chore has been taken off the list."))
 }
 

@@ -1,14 +1,15 @@
 // The evenings that are for hire. Anyone may see them, and the committee posts them.
 import calls { Edit, Seen }
 import time { Date }
-import server/backend { Now, Staff, User }
+import server/backend { Now, Staff, Tx, User }
 import ../share/deal { Note, Terms }
 import ./access
+import ./decisions
 import ./state { State }
 
 pub data Evening { terms: Terms, note: Note = "" }
 
-pub type Availability = open | passed
+pub type Availability = open | booked | passed
 
 pub data ListedEvening {
   key date: Date,
@@ -64,13 +65,20 @@ export mutation update(
   date: Date,
   change: Edit<Evening>,
 ) -> Evening {
-  evening = change.over(posted(db, date))
+  evening = change.over(evening_to_change(db, date))
   db.evenings.put(date, to_save(evening))
   evening
 }
 
-export mutation take_down(_staff: Staff, edit db: State, date: Date, seen: Seen<Evening>) {
-  seen.check_unchanged(posted(db, date))
+export mutation take_down(
+  staff: Staff,
+  edit db: State,
+  edit tx: Tx,
+  date: Date,
+  seen: Seen<Evening>,
+) {
+  seen.check_unchanged(evening_to_change(db, date))
+  decisions.decline_all(edit db, tx, User.of_staff(staff), date, "The evening was taken down.")
   db.evenings.remove(date)
 }
 
@@ -78,10 +86,18 @@ fn listed(db: State, user: User?, today: Date, date: Date) -> ListedEvening {
   ListedEvening {
     date,
     evening: posted(db, date),
-    availability: if date < today { :passed } else { :open },
+    availability: if db.is_booked(date) { :booked } else if date < today { :passed } else { :open },
     waiting_count: db.offers.count_by(it => it.waiting_date, date),
     own_offer_id: access.own_offer_id(db, user, date),
   }
+}
+
+fn evening_to_change(db: State, date: Date) -> Evening {
+  if db.is_booked(date) {
+    fail calls.invalid("That evening has been booked, so it can't be changed.")
+  }
+
+  posted(db, date)
 }
 
 fn posted(db: State, date: Date) -> Evening {

@@ -5,7 +5,7 @@ import server/store
 import ../share/deal { Deal, Note, Title }
 import ../share/history { Event }
 
-pub type Status = waiting | withdrawn
+pub type Status = waiting | withdrawn | accepted | declined
 
 pub data Entry { at: Moment, user_id: Text, event: Event }
 
@@ -24,6 +24,8 @@ pub data OfferIndexes {
   renter: store.Index<Text>,
   waiting_date: store.Index<Date>,
   waiting_renter: store.Index<(Text, Date)>,
+  booked_date: store.Index<Date>,
+  held_chore: store.Index<Text>,
 }
 
 pub OfferIndexes is store.Indexes<Text, Private<Offer>> {
@@ -33,6 +35,12 @@ pub OfferIndexes is store.Indexes<Text, Private<Offer>> {
     if offer.status is :waiting {
       @waiting_date.add(offer.date)
       @waiting_renter.add_unique((stored.owner, offer.date))
+    }
+
+    // These keys are unique, so the store won't give an evening or a chore to a second offer.
+    if offer.status is :accepted { @booked_date.add_unique(offer.date) }
+    for pledge in offer.deal.pledges {
+      if offer.status is :accepted { @held_chore.add_unique(pledge.chore_id) }
     }
   }
 }

@@ -125,11 +125,16 @@ fn posted_deal(db: State, now: Moment, date: Date, proposal: Proposal) -> Deal {
 fn open_terms(db: State, now: Moment, date: Date) -> Terms {
   evening = db.evenings.get(date) else fail calls.invalid("That evening isn't for hire.")
   if date < db.today(now) { fail calls.invalid("That evening has already passed.") }
+  if db.is_booked(date) { fail calls.invalid("That evening has been booked.") }
   evening.terms
 }
 
 fn pledge(db: State, chore_id: Str) -> Pledge {
   chore = db.chores.get(chore_id)
     else fail calls.invalid("One of those chores has been taken off the list. Leave it out.")
+  if db.is_held(chore_id) {
+    fail calls.invalid("“{chore.job.title}” has gone to another offer. Leave it out.")
+  }
+
   Pledge { chore_id, job: chore.job }
 }

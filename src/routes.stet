@@ -4,6 +4,7 @@ import server/http
 import ./account
 import ./account_mail
 import ./chores
+import ./decisions
 import ./evenings
 import ./hall
 import ./offers
@@ -23,6 +24,7 @@ pub fn config() -> http.Config {
 pub fn add(edit router: backend.Router) {
   account.add_routes(edit router)
   chores.add_routes(edit router)
+  decisions.add_routes(edit router)
   evenings.add_routes(edit router)
   hall.add_routes(edit router)
   offers.add_routes(edit router)

@@ -42,6 +42,15 @@ pub fn State.today(self, now: Moment) -> time.Date {
   zone.to_local(now).date
 }
 
+pub fn State.is_booked(self, date: time.Date) -> Bool {
+  @offers.count_by(it => it.booked_date, date) > 0
+}
+
+// Whether a chore belongs to an offer.
+pub fn State.is_held(self, chore_id: Str) -> Bool {
+  @offers.count_by(it => it.held_chore, chore_id) > 0
+}
+
 pub const database = saved_state.Database<State>.new()
 
 // Users sign in with an email address that they've shown is theirs. Their session is in a cookie.
@@ -75,6 +84,18 @@ pub State is saved_state.Stored {
       and chores.all_changes(before.chores, (_, _, _) => false)
     tx.guard_rule("only the committee changes what's posted", is_committee or is_posted_as_before)
 
+    is_booked_as_before = evenings.all_changes(before.evenings, (date, was, evening) => {
+      was?.terms == evening?.terms or not after.is_booked(date)
+    })
+
+    tx.guard_rule("a booked evening keeps its price and hours", is_booked_as_before)
+
+    is_held_as_before = chores.all_changes(before.chores, (id, was, chore) => {
+      was?.job == chore?.job or not after.is_held(id)
+    })
+
+    tx.guard_rule("a chore in a booking keeps its wording and credit", is_held_as_before)
+
     none_erased = offers.all_changes(before.offers, (_, old_row, new_row) => {
       new_row is some(row) and (old_row is none or old_row?.owner == row.owner)
     })
@@ -87,7 +108,7 @@ pub State is saved_state.Stored {
       reader = private_rows.read_as(row.owner)
       was: Offer? = if old_row is some(earlier) { earlier.read(reader) } else { none }
       offer = row.read(reader) else panic("the reader is its owner's")
-      changes.push(Change { was, offer, is_own: row.owner == tx.user_id })
+      changes.push(Change { was, offer, is_own: row.owner == tx.user_id, is_committee })
       true
     })
 

@@ -27,6 +27,6 @@ export query of_offer(user: User, db: State, now: Now, id: Text) -> Statement {
       name: account.name_of(db, entry.user_id),
       event: entry.event,
     }),
-    may_change: opened.allows(user, :change),
+    may_change: opened.refusal(db, user, :change) is none,
   }
 }

@@ -8,7 +8,7 @@ import ./offer_row { Offer }
 import ./state { State }
 
 // An offer has `lapsed` if its evening went by with no decision.
-pub type Standing = waiting | needs_revising | lapsed | withdrawn
+pub type Standing = waiting | needs_revising | lapsed | withdrawn | accepted | declined
 
 // An offer as the page gets it. `snags` are the reasons that it needs revising.
 pub data Summary {
@@ -38,6 +38,8 @@ fn standing_of(db: State, today: Date, offer: Offer) -> Standing {
     :waiting if offer.date < today => :lapsed
     :waiting => if snags_in(db, offer).is_empty() { :waiting } else { :needs_revising }
     :withdrawn => :withdrawn
+    :accepted => :accepted
+    :declined => :declined
   }
 }
 
@@ -53,6 +55,7 @@ pub fn snags_in(db: State, offer: Offer) -> List<Text> {
 fn snag_in(db: State, pledge: Pledge) -> Text? {
   title = pledge.job.title
   chore = db.chores.get(pledge.chore_id) else return "“{title}” has been taken off the list."
+  if db.is_held(pledge.chore_id) { return "“{title}” has gone to another offer." }
   if chore.job != pledge.job { return "The wording or the credit of “{title}” has changed." }
   none
 }

@@ -12,11 +12,13 @@ import ./evening_forms { EditEveningDialog }
 import ./evening_parts { hours }
 import ./layout { Shell }
 import ./new_offer { NewOfferForm }
+import ./offer_form { open_ones }
 
 view EveningScreen(date: Date) at "/evenings/{date}" in Shell {
   live viewer = await Server.account.viewer()
   live listed = await Server.evenings.one(date)
-  live choices = await Server.chores.list()
+  live all_chores = await Server.chores.list()
+  live choices = open_ones(@all_chores)
   live terms = @listed.evening.terms
 
   <title>{locale.date(date, :full)}</title>

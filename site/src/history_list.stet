@@ -19,5 +19,7 @@ fn describe(event: Event) -> Text {
     :made => "Offer made."
     :revised => "Offer revised."
     :withdrawn => "Offer withdrawn."
+    :accepted => "Offer accepted."
+    :declined(reason) => "Offer declined. {reason}"
   }
 }

@@ -8,6 +8,10 @@ import ./chores_screen { ChoreText }
 import ./form_parts { Field }
 import ./offer_parts { Bill, BillLine }
 
+pub fn open_ones(listed: [ListedChore]) -> List<ListedChore> {
+  listed.filter(it => it.progress is :open)
+}
+
 // What the draft comes to, leaving out any chore that's no longer among the `choices`.
 pub fn deal_in(draft: Draft<Proposal>, terms: Terms, choices: [ListedChore]) -> Deal {
   pledges = (draft.chore_ids.value() else []).filter_map(id => {

@@ -8,6 +8,8 @@ table standing_look(standing: Standing) -> (Literal, Literal) {
   :needs_revising => ("Needs revising", "warning")
   :lapsed         => ("Lapsed", "")
   :withdrawn      => ("Withdrawn", "")
+  :accepted       => ("Booked", "success")
+  :declined       => ("Declined", "")
 }
 
 pub view StandingBadge(standing: Standing) {

@@ -7,12 +7,13 @@ import ../../src/chores
 import ../../src/offers
 import ./evening_parts { hours }
 import ./layout { Shell }
-import ./offer_form { OfferFields, deal_in }
+import ./offer_form { OfferFields, deal_in, open_ones }
 import ./offer_parts { Snags }
 
 view ReviseScreen(id: Text) at "/offers/{id}/revise" in Shell {
   live offer = await Server.offers.to_revise(id)
-  live choices = await Server.chores.list()
+  live all_chores = await Server.chores.list()
+  live choices = open_ones(@all_chores)
   var draft = Draft.of(@offer.proposal)
   live deal = deal_in(@draft, @offer.terms, @choices)
   live decision = calls.deciding_on(@deal)

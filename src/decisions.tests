@@ -1,0 +1,133 @@
+import calls { Edit }
+import tasks
+import server/scenarios { TestClient, wait }
+import ./account { joined, signed_in }
+import ./chores { chore, listed_chore }
+import ./evenings { evening, listed_evening }
+import ./main { play }
+import ./offers { friday, newest, offer, open_hall, revise_to, saturday }
+import ./people { invited }
+import ./statement
+
+with scenarios
+
+pub fn summary_of(reader: TestClient, id: Str) -> Summary {
+  reader.send(Server.statement.of_offer(id)).summary
+}
+
+pub fn accept_as(decider: TestClient, id: Str) {
+  decider.send(Server.decisions.accept(Seen.of(summary_of(decider, id))))
+}
+
+test "accepting one offer books the evening, and declines only that evening's others" {
+  play(() => {
+    (admin, ann, bo) = (open_hall(), joined("ann"), joined("bo"))
+    (scouts, choir) = (offer(ann, friday, "Scouts", ["Porch"]), offer(bo, friday, "Choir", []))
+    _ = offer(bo, saturday, "Choir", ["Ramp"])
+    accept_as(admin, scouts)
+    expect newest(ann).standing is :accepted and listed_evening(friday).availability is :booked
+    expect bo.send(Server.offers.mine()).map(it => it.standing) == [:waiting, :declined]
+    expect listed_chore("Porch").progress is :promised and listed_chore("Ramp").progress is :open
+
+    expect accept_as(admin, choir) fails e and e.message == "That offer has already been declined."
+    expect offer(bo, friday, "Choir", []) fails e and e.message == "That evening has been booked."
+    too_late = "That offer has already been accepted."
+    expect ann.send(Server.offers.withdraw(scouts)) fails e and e.message == too_late
+    expect revise_to(ann, newest(ann), []) fails e and e.message == too_late
+    expect admin.send(Server.decisions.decline(Seen.of(newest(ann)), "")) fails e
+      and e.message == too_late
+  })
+}
+
+test "a rival that includes an accepted chore has to be revised before it's accepted" {
+  play(() => {
+    (admin, ann, bo) = (open_hall(), joined("ann"), joined("bo"))
+    choir = offer(bo, saturday, "Choir", ["Ramp", "Porch"])
+    accept_as(admin, offer(ann, friday, "Scouts", ["Porch"]))
+    expect newest(bo).snags == ["“Porch” has gone to another offer."]
+    expect accept_as(admin, choir) fails e and e.message.contains("has to be revised")
+    expect revise_to(bo, newest(bo), ["Porch"]) fails e and e.message.contains("another offer")
+    expect offer(ann, saturday, "Scouts", ["Porch"]) fails e and e.message.contains("another offer")
+
+    revise_to(bo, newest(bo), ["Ramp", "Gutters"])
+    accept_as(admin, choir)
+    expect newest(bo).standing is :accepted and newest(bo).deal.cash() == 140
+  })
+}
+
+test "when two people accept at once, an evening or a chore goes to just one offer" {
+  rival_date = each(friday, saturday)
+  play(() => {
+    (admin, (pat, _)) = (open_hall(), invited("pat", :committee))
+    ids = [
+      offer(joined("ann"), friday, "Scouts", ["Porch"]),
+      offer(
+        joined("bo"),
+        rival_date,
+        "Choir",
+        if rival_date == friday { ["Ramp"] } else { ["Porch"] },
+      ),
+    ]
+    (deciders, seen) = ([copy admin, pat], ids.map(id => summary_of(admin, id)))
+    simulate(only: [], () => {
+      replies =
+        tasks.map_index(2, i => deciders[i].post_call(Server.decisions.accept(Seen.of(seen[i]))))
+      expect replies.count(it => it.status() == 200) == 1 and replies.all(it => it.status() < 500)
+    })
+
+    expect ids.count(id => summary_of(admin, id).standing is :accepted) == 1
+  })
+}
+
+test "an offer isn't decided on if it has been revised since it was read" {
+  play(() => {
+    (admin, ann) = (open_hall(), joined("ann"))
+    seen = Seen.of(summary_of(admin, offer(ann, friday, "Scouts", [], extra: 500)))
+    revise_to(ann, newest(ann), [])
+    expect admin.send(Server.decisions.accept(seen)) fails e and e.code == "changed_elsewhere"
+    expect admin.send(Server.decisions.decline(seen, "")) fails e and e.code == "changed_elsewhere"
+  })
+}
+
+test "an offer isn't accepted once its evening has passed" {
+  play(() => {
+    _ = open_hall()
+    id = offer(joined("ann"), friday, "Scouts", [])
+    wait(24h * 5)
+    expect accept_as(signed_in("admin"), id) fails e and e.message.contains("already passed")
+  })
+}
+
+test "a renter decides nothing, and nobody decides an evening that they're offering for" {
+  play(() => {
+    (admin, ann, (pat, _)) = (open_hall(), joined("ann"), invited("pat", :committee))
+    (scouts, own) = (offer(ann, friday, "Scouts", []), offer(pat, friday, "Pat's band", []))
+    declining = Server.decisions.decline(Seen.of(newest(ann)), "")
+    expect accept_as(ann, scouts) fails e and e.kind is :forbidden
+    expect ann.send(declining) fails e and e.kind is :forbidden
+    expect accept_as(pat, own) fails e and e.message.contains("your own offer")
+    expect pat.send(declining) fails e and e.message.contains("You have an offer in")
+    accept_as(admin, own)
+  })
+}
+
+test "what's booked can't be changed, and taking an evening down declines its offers" {
+  play(() => {
+    (admin, ann) = (open_hall(), joined("ann"))
+    accept_as(admin, offer(ann, friday, "Scouts", ["Porch"]))
+    porch = listed_chore("Porch")
+    expect admin.send(
+      Server.chores.update(porch.id, Edit.of(porch.chore, chore("Porch", 1)))
+    ) fails e and e.message.contains("part of a booking")
+    expect admin.send(Server.chores.remove(porch.id, Seen.of(porch.chore))) fails e
+      and e.message.contains("part of a booking")
+    expect admin.send(Server.evenings.update(friday, Edit.of(evening(200), evening(900)))) fails e
+      and e.message.contains("has been booked")
+    expect admin.send(Server.evenings.take_down(friday, Seen.of(evening(200)))) fails e
+      and e.message.contains("has been booked")
+
+    _ = offer(ann, saturday, "Scouts", [])
+    admin.send(Server.evenings.take_down(saturday, Seen.of(evening(300))))
+    expect newest(ann).standing is :declined
+  })
+}
