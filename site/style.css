@@ -67,6 +67,8 @@ main { overflow-wrap: anywhere }
 }
 .cards > li { margin: 0 }
 .evening-card { position: relative; display: flex; align-items: start; gap: 1rem; padding: 1rem }
+.evening-card.booked { background: none; box-shadow: none }
+.evening-card.booked .date-tile { filter: grayscale(1) }
 .evening-card:hover { border-color: var(--cash) }
 .evening-card > div { flex: 1; display: grid; justify-items: start; gap: 0.15rem }
 .evening-card small:empty { display: none }
@@ -128,6 +130,13 @@ h1 .badge { font-family: var(--font-sans); letter-spacing: 0; vertical-align: mi
 .bar span { background: var(--color); transition: width 0.2s; print-color-adjust: exact }
 .legend { display: flex; justify-content: space-between; margin-top: 0.4rem; font-size: 0.85rem }
 .legend span::before { content: "■ " / ""; color: var(--color) }
+
+/* The cards in a row share their grid's rows, so that their bars line up. */
+.rival { display: grid; grid-row: span 5; grid-template-rows: subgrid }
+.rival h3 { font-size: 1.25rem }
+.rival h3 a { color: inherit }
+.gauge .row { --gap: 0.5rem; margin-bottom: 0.4rem }
+.rival-chores { display: grid; align-content: start; gap: 0.4rem }
 
 .history { margin: 0; padding: 0 0 0 0.3rem; list-style: none }
 .history li { position: relative; margin: 0; padding: 0 0 1rem 1.25rem; border-left: 2px solid var(--border) }

@@ -24,6 +24,7 @@ pub data OfferIndexes {
   renter: store.Index<Text>,
   waiting_date: store.Index<Date>,
   waiting_renter: store.Index<(Text, Date)>,
+  waiting_chore: store.Index<Text>,
   booked_date: store.Index<Date>,
   held_chore: store.Index<Text>,
 }
@@ -35,6 +36,7 @@ pub OfferIndexes is store.Indexes<Text, Private<Offer>> {
     if offer.status is :waiting {
       @waiting_date.add(offer.date)
       @waiting_renter.add_unique((stored.owner, offer.date))
+      for pledge in offer.deal.pledges { @waiting_chore.add(pledge.chore_id) }
     }
 
     // These keys are unique, so the store won't give an evening or a chore to a second offer.

@@ -4,6 +4,7 @@ import server/http
 import ./account
 import ./account_mail
 import ./chores
+import ./comparison
 import ./decisions
 import ./evenings
 import ./hall
@@ -24,6 +25,7 @@ pub fn config() -> http.Config {
 pub fn add(edit router: backend.Router) {
   account.add_routes(edit router)
   chores.add_routes(edit router)
+  comparison.add_routes(edit router)
   decisions.add_routes(edit router)
   evenings.add_routes(edit router)
   hall.add_routes(edit router)

@@ -1,4 +1,4 @@
-// One evening.
+// One evening, where a renter makes an offer and the committee compares them.
 import calls
 import locale
 import router
@@ -6,20 +6,23 @@ import time { Date }
 import widgets/dialog
 import ../../share/money { dollars }
 import ../../src/account
-import ../../src/chores
+import ../../src/chores { ListedChore }
+import ../../src/comparison
 import ../../src/evenings { ListedEvening }
 import ./evening_forms { EditEveningDialog }
 import ./evening_parts { hours }
 import ./layout { Shell }
 import ./new_offer { NewOfferForm }
+import ./offer_comparison { OfferComparison }
 import ./offer_form { open_ones }
 
-view EveningScreen(date: Date) at "/evenings/{date}" in Shell {
+// `offering` is for someone on the committee who also runs a group.
+view EveningScreen(date: Date, offering: Bool = false) at "/evenings/{date}" in Shell {
   live viewer = await Server.account.viewer()
   live listed = await Server.evenings.one(date)
   live all_chores = await Server.chores.list()
-  live choices = open_ones(@all_chores)
   live terms = @listed.evening.terms
+  live is_deciding = @viewer.is_on_committee and not offering
 
   <title>{locale.date(date, :full)}</title>
   <header>
@@ -30,15 +33,39 @@ view EveningScreen(date: Date) at "/evenings/{date}" in Shell {
         if not @listed.evening.note.is_blank() { " · {@listed.evening.note}" }
       </p>
     </hgroup>
-    if @viewer.is_on_committee { <EveningButtons listed={@listed}/> }
+    if @is_deciding and @listed.availability is :open { <EveningButtons listed={@listed}/> }
   </header>
-  if @listed.own_offer_id is some(id) {
+  if @is_deciding {
+    <Deciding date={date}/>
+  } else {
+    <Offering
+      listed={@listed}
+      choices={open_ones(@all_chores)}
+      is_signed_in={@viewer.name is not none}
+    />
+  }
+}
+
+view Deciding(date: Date) {
+  live compared = Server.comparison.for_evening(date)
+
+  if @compared is some(compared) { <OfferComparison compared={compared}/> }
+}
+
+view Offering(listed: ListedEvening, choices: [ListedChore], is_signed_in: Bool) {
+  if listed.own_offer_id is some(id) {
     <div class="empty">
-      <p>"You have an offer in for this evening."</p>
+      <p>
+        if listed.availability is :booked {
+          "This evening is yours."
+        } else {
+          "You have an offer in for this evening."
+        }
+      </p>
       <a class="button primary" href="/offers/{id}">"See your offer"</a>
     </div>
-  } else if @listed.availability is :open {
-    <NewOfferForm listed={@listed} choices={@choices} is_signed_in={@viewer.name is not none}/>
+  } else if listed.availability is :open {
+    <NewOfferForm listed={listed} choices={choices} is_signed_in={is_signed_in}/>
   } else {
     <div class="empty">
       <p>"This evening is no longer taking offers."</p>
@@ -52,11 +79,13 @@ view EveningButtons(listed: ListedEvening) {
   var is_editing = false
 
   <div class="row">
+    <a class="button ghost" href="/evenings/{listed.date}?offering=true">"Make your own offer"</a>
     <button on.click={@is_editing = true}>"Edit"</button>
     <button
       on.click={
         if await dialog.confirm(
           "Take down this evening?",
+          detail: "Any offer that's waiting on it is declined.",
           accept: "Take it down",
           is_destructive: true,
         ) {

@@ -66,7 +66,7 @@ view Months(upcoming: List<ListedEvening>) {
 }
 
 view EveningCard(listed: ListedEvening) {
-  <li class="card evening-card">
+  <li class="card evening-card" class.booked={listed.availability is :booked}>
     <DateTile date={listed.date}/>
     <div>
       <a
@@ -85,11 +85,19 @@ view EveningCard(listed: ListedEvening) {
 }
 
 view EveningBadges(listed: ListedEvening) {
+  live is_own = listed.own_offer_id is not none
+
   <div class="row badges">
-    <span class="badge success">"Open"</span>
-    if listed.waiting_count > 0 {
-      <span class="badge">{listed.waiting_count.with_noun("offer", "offers")}</span>
+    if listed.availability is :open {
+      <span class="badge success">"Open"</span>
+      if listed.waiting_count > 0 {
+        <span class="badge">{listed.waiting_count.with_noun("offer", "offers")}</span>
+      }
+      if @is_own { <span class="badge primary">"Yours is in"</span> }
+    } else if @is_own {
+      <span class="badge primary">"Booked for you"</span>
+    } else {
+      <span class="badge">"Booked"</span>
     }
-    if listed.own_offer_id is not none { <span class="badge primary">"Yours is in"</span> }
   </div>
 }

@@ -1,0 +1,68 @@
+// An evening's offers side by side, by the money that each raises and the work that it gains.
+import ../../share/deal { Deal }
+import ../../share/money { Usd }
+import ../../src/comparison { Comparison, Rival }
+import ./rival_card { Best, RivalCard }
+
+table Measure | label: Str {
+  total       | "Both together"
+  money       | "Money raised"
+  work        | "Work gained"
+}
+
+fn Measure.of(self, deal: Deal) -> Usd {
+  match self {
+    :total => deal.cash() + deal.work()
+    :money => deal.cash()
+    :work => deal.work()
+  }
+}
+
+fn Measure.highest(self, rivals: [Rival]) -> Usd {
+  rivals.map(rival => @of(rival.summary.deal)).max() else 0
+}
+
+// Only an offer that could be accepted is in the running, and it takes two to make a contest.
+fn best_of(rivals: [Rival]) -> Best? {
+  ready = rivals.filter(rival => rival.summary.standing is :waiting)
+  if ready.size < 2 { return none }
+  Best { money: Measure.money.highest(ready), work: Measure.work.highest(ready) }
+}
+
+pub view OfferComparison(compared: Comparison) {
+  if compared.booking is some(booking) {
+    <div class="empty">
+      <p>"This evening is booked for {booking.group}."</p>
+      <a class="button primary" href="/offers/{booking.id}">"Open the booking"</a>
+    </div>
+  } else if compared.rivals.is_empty() {
+    <p class="empty">"No offers are waiting on this evening."</p>
+  } else {
+    <Ranking rivals={compared.rivals}/>
+  }
+}
+
+view Ranking(rivals: [Rival]) {
+  var measure = Measure.total
+  live ranked =
+    rivals.sorted_by(it => (it.summary.standing is not :waiting, -@measure.of(it.summary.deal)))
+
+  // Every bar is drawn to one scale, so a dollar of work is as long as a dollar of cash.
+  live scale = max(Measure.money.highest(rivals), Measure.work.highest(rivals))
+
+  <div class="row">
+    <h2>{rivals.size.with_noun("offer", "offers")}</h2>
+    <div class="segmented end" role="group" aria-label="Rank by">
+      for choice in Measure.all {
+        <button aria-pressed={choice == @measure} on.click={@measure = choice}>
+          {choice.label}
+        </button>
+      }
+    </div>
+  </div>
+  <ol class="cards">
+    for rival in @ranked key rival.summary.id {
+      <RivalCard rival={rival} best={best_of(rivals)} scale={@scale}/>
+    }
+  </ol>
+}

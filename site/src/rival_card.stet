@@ -1,0 +1,122 @@
+// One of the offers that are being compared.
+import calls
+import locale
+import router
+import widgets/dialog
+import ../../share/money { Usd, dollars }
+import ../../src/comparison { Rival }
+import ../../src/decisions
+import ../../src/summary { Summary }
+import ./form_parts { Field, FormButtons, FormDialog }
+import ./offer_parts { Snags, StandingBadge, percent }
+
+// The most of each that any offer brings.
+pub data Best { money: Usd, work: Usd }
+
+pub view RivalCard(rival: Rival, best: Best?, scale: Usd) {
+  live offer = rival.summary
+  live to_beat: Best? = if @offer.standing is :waiting { best } else { none }
+
+  <li class="card rival">
+    <hgroup>
+      <h3><a href="/offers/{@offer.id}">{@offer.group}</a></h3>
+      <p>
+        {rival.renter}
+        if not @offer.purpose.is_blank() { " · {@offer.purpose}" }
+      </p>
+    </hgroup>
+    <Gauge
+      kind="cash"
+      label="Money raised"
+      amount={@offer.deal.cash()}
+      most={@to_beat?.money}
+      scale={scale}
+    />
+    <Gauge
+      kind="work"
+      label="Work gained"
+      amount={@offer.deal.work()}
+      most={@to_beat?.work}
+      scale={scale}
+    />
+    <RivalChores rival={rival}/>
+    if rival.refusal is some(reason) {
+      <p class="muted">{reason}</p>
+    } else {
+      <DecisionButtons offer={@offer}/>
+    }
+  </li>
+}
+
+view Gauge(kind: Literal, label: Str, amount: Usd, most: Usd?, scale: Usd) {
+  <div class="gauge {kind}">
+    <p class="row">
+      <span>{label}</span>
+      if amount > 0 and most == amount { <span class="badge success">"Most"</span> }
+      <span class="price end">{dollars(amount)}</span>
+    </p>
+    <div class="bar" aria-hidden="true"><span style.width="{percent(amount, scale)}%"></span></div>
+  </div>
+}
+
+view RivalChores(rival: Rival) {
+  live offer = rival.summary
+
+  <div class="rival-chores">
+    if @offer.deal.pledges.is_empty() { <p class="muted">"All in cash"</p> }
+    for pledge in @offer.deal.pledges {
+      <p class="row">
+        {pledge.job.title} <span class="muted end">{dollars(pledge.job.credit)}</span>
+      </p>
+    }
+    <div class="row badges">
+      if @offer.standing is :lapsed { <StandingBadge standing={@offer.standing}/> }
+      if rival.urgent_count > 0 {
+        <span class="badge primary">
+          "Clears {rival.urgent_count.with_noun("urgent chore", "urgent chores")}"
+        </span>
+      }
+    </div>
+    <Snags snags={@offer.snags}/>
+    for i, clash in rival.clashes if @offer.standing is :waiting key i {
+      <small class="clash warning">
+        "{clash.group} also offers “{clash.chore}”, for {locale.date(clash.date, :month_and_day)}, and would have to revise."
+      </small>
+    }
+  </div>
+}
+
+view DecisionButtons(offer: Summary) {
+  live decision = calls.deciding_on(offer)
+  var is_declining = false
+
+  <div class="row">
+    <button
+      class="primary"
+      aria-label="Accept {offer.group}"
+      disabled={offer.standing is not :waiting}
+      on.click={
+        detail = "The hall gets {dollars(offer.deal.cash())} in cash and {dollars(offer.deal.work())} in work. Any other offer for this evening is declined."
+        if await dialog.confirm(
+          "Book the hall for {offer.group}?",
+          detail: detail,
+          accept: "Book it",
+        ) {
+          await Server.decisions.accept(@decision.seen)
+          router.push("/offers/{offer.id}")
+        }
+      }
+    >
+      "Accept"
+    </button>
+    <button aria-label="Decline {offer.group}" on.click={@is_declining = true}>"Decline"</button>
+    if @is_declining {
+      <FormDialog title="Decline this offer?" on.close={@is_declining = false}>
+        <form on.submit={await Server.decisions.decline(@decision.seen, form)}>
+          <Field label="A reason for the group, if you like" name="reason"/>
+          <FormButtons submit="Decline it" on.cancel={@is_declining = false}/>
+        </form>
+      </FormDialog>
+    }
+  </div>
+}

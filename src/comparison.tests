@@ -1,0 +1,76 @@
+import test_tabs { BrowserTab, css }
+import server/scenarios { becomes_true }
+import ./account { joined }
+import ./chores { Chore, chore }
+import ./main { play }
+import ./offers { friday, newest, offer, open_hall, saturday }
+import ./statement { bill_on }
+
+fn has_bar(tab: BrowserTab, selector: Str, width: Str) -> Bool {
+  (tab.attribute(css("{selector} .bar span"), "style") else "").contains(width)
+}
+
+test "offers are compared by money, by work and by both" with scenarios, test_tabs {
+  play(() => {
+    admin = open_hall()
+    _ = admin.send(Server.chores.add(Chore { ..chore("Boiler", 20), is_urgent: true }))
+    _ = offer(joined("ann"), friday, "Scouts", ["Porch", "Gutters"])
+    _ = offer(joined("bo"), friday, "Choir", [], extra: 10)
+    _ = offer(joined("cy"), friday, "Quilters", ["Gutters", "Boiler"], extra: 70)
+    tab = admin.open_tab("/evenings/{friday}")
+    expect tab.texts(css(".rival h3")) == ["Quilters", "Scouts", "Choir"]
+    expect tab.texts(css(".gauge.cash .price")) == ["$150", "$0", "$210"]
+    expect tab.texts(css(".gauge.work .price")) == ["$120", "$250", "$0"]
+    expect tab.texts(css(".gauge .badge + .price")) == ["$250", "$210"]
+    expect has_bar(tab, ".rival:first-child .cash", "60%")
+      and has_bar(tab, ".rival:first-child .work", "48%")
+    expect tab.texts(css(".badges .primary")) == ["Clears 1 urgent chore"]
+    expect tab.count(css(".clash")) == 0
+
+    tab.click(css("button", text: "Money raised"))
+    expect tab.texts(css(".rival h3")) == ["Choir", "Quilters", "Scouts"]
+    tab.click(css("button", text: "Work gained"))
+    expect tab.texts(css(".rival h3")) == ["Scouts", "Quilters", "Choir"]
+  })
+}
+
+test "the committee is warned of a shared chore, and the rival revises" with scenarios, test_tabs {
+  play(() => {
+    (admin, bo) = (open_hall(), joined("bo"))
+    _ = offer(joined("ann"), friday, "Scouts", ["Porch"])
+    choir = bo.open_tab("/offers/{offer(bo, saturday, "Choir", ["Porch", "Ramp"], extra: 9)}")
+    _ = offer(joined("cy"), saturday, "Quilters", [])
+    office = admin.open_tab("/evenings/{friday}")
+    expect office.texts(css(".clash"))
+      == ["Choir also offers “Porch”, for Mar 6, and would have to revise."]
+    office.click("Accept Scouts")
+    office.click("Book it")
+    expect office.texts(css(".standing")) == ["Booked"]
+    office.visit("/evenings/{saturday}")
+    expect office.texts(css(".rival h3")) == ["Quilters", "Choir"]
+    expect office.is_disabled("Accept Choir") and not office.is_visible("Most")
+
+    expect becomes_true(15s, () => choir.is_visible("“Porch” has gone to another offer."))
+    choir.click("Revise")
+    expect not choir.is_visible("Porch, $150")
+    choir.click("Leave it out")
+    choir.click("Gutters, $100")
+    choir.click("Send the revised offer")
+    expect bill_on(choir) == "Rent $300, Chore credit −$160, Extra cash $9, Cash offered $149"
+    expect becomes_true(15s, () => office.is_enabled("Accept Choir"))
+  })
+}
+
+test "a renter is told why they were declined, and can't compare offers" with scenarios, test_tabs {
+  play(() => {
+    (admin, ann) = (open_hall(), joined("ann"))
+    id = offer(ann, friday, "Scouts", [])
+    expect ann.send(Server.comparison.for_evening(friday)) fails e and e.kind is :forbidden
+    office = admin.open_tab("/evenings/{friday}")
+    office.click("Decline Scouts")
+    office.type("A reason for the group, if you like", "No campfires indoors.")
+    office.click("Decline it")
+    expect office.is_visible("No offers are waiting on this evening.")
+    expect ann.open_tab("/offers/{id}").is_visible("Offer declined. No campfires indoors.")
+  })
+}
