@@ -63,6 +63,7 @@ fn set_up_users(name: Str) -> Customer {
     staff_only: [
       "/_calls/people/*",
       "/_calls/hall/update",
+      "/_calls/bookings/*",
       "/_calls/comparison/*",
       "/_calls/decisions/*",
       "/_calls/evenings/* except /_calls/evenings/upcoming /_calls/evenings/one",

@@ -7,7 +7,7 @@ import ../share/deal { Job }
 import ./state { State }
 
 pub data Chore { job: Job, due: time.Date, is_urgent: Bool = false }
-pub type Progress = open | promised
+pub type Progress = open | promised | done
 
 pub data ListedChore { key id: Text, chore: Chore, progress: Progress }
 pub ListedChore is fields.Fields
@@ -42,6 +42,7 @@ export mutation remove(_staff: Staff, edit db: State, id: Text, seen: Seen<Chore
 }
 
 fn progress_of(db: State, id: Str) -> Progress {
+  if db.offers.count_by(it => it.done_chore, id) > 0 { return :done }
   if db.is_held(id) { :promised } else { :open }
 }
 

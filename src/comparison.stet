@@ -9,10 +9,14 @@ import ./summary { Summary }
 // An offer for another evening that includes the same chore.
 pub data Clash { chore: Text, group: Text, date: Date }
 
+// How the chores in a renter's bookings have gone.
+pub data Record { done: Int, missed: Int }
+
 // `refusal` says why this person may not decide on it.
 pub data Rival {
   summary: Summary,
   renter: Text,
+  record: Record,
   urgent_count: Int,
   clashes: List<Clash>,
   refusal: Text?,
@@ -37,9 +41,19 @@ fn rival(db: State, user: User, now: Moment, id: Str) -> Rival {
   Rival {
     summary: shown,
     renter: account.name_of(db, opened.renter_id),
+    record: record_of(db, user, opened.renter_id),
     urgent_count: shown.deal.pledges.count(it => db.chores.get(it.chore_id)?.is_urgent == true),
     clashes: clashes_with(db, user, now, shown),
     refusal: opened.refusal(db, user, :decide),
+  }
+}
+
+fn record_of(db: State, user: User, renter_id: Str) -> Record {
+  ids = db.offers.all_with_key(it => it.renter, renter_id).keys()
+  pledges = ids.flat_map(id => access.open(db, user, id, :read).offer.deal.pledges)
+  Record {
+    done: pledges.count(pledge => pledge.outcome is :done),
+    missed: pledges.count(pledge => pledge.outcome is :missed),
   }
 }
 

@@ -2,7 +2,7 @@
 import time { Date }
 import server/private_rows { Private }
 import server/store
-import ../share/deal { Deal, Note, Title }
+import ../share/deal { Deal, Note, Pledge, Title }
 import ../share/history { Event }
 
 pub type Status = waiting | withdrawn | accepted | declined
@@ -19,6 +19,15 @@ pub data Offer {
   history: List<Entry> = [],
 }
 
+// Whether this chore of the offer's belongs to it, so that no other can have it.
+fn Offer.holds(self, pledge: Pledge) -> Bool {
+  match pledge.outcome {
+    :to_do => @status is :accepted
+    :done => true
+    :missed => false
+  }
+}
+
 // Any code can search an index, so these have no amounts or names in them.
 pub data OfferIndexes {
   renter: store.Index<Text>,
@@ -27,6 +36,7 @@ pub data OfferIndexes {
   waiting_chore: store.Index<Text>,
   booked_date: store.Index<Date>,
   held_chore: store.Index<Text>,
+  done_chore: store.Index<Text>,
 }
 
 pub OfferIndexes is store.Indexes<Text, Private<Offer>> {
@@ -42,7 +52,8 @@ pub OfferIndexes is store.Indexes<Text, Private<Offer>> {
     // These keys are unique, so the store won't give an evening or a chore to a second offer.
     if offer.status is :accepted { @booked_date.add_unique(offer.date) }
     for pledge in offer.deal.pledges {
-      if offer.status is :accepted { @held_chore.add_unique(pledge.chore_id) }
+      if offer.holds(pledge) { @held_chore.add_unique(pledge.chore_id) }
+      if pledge.outcome is :done { @done_chore.add(pledge.chore_id) }
     }
   }
 }

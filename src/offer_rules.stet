@@ -20,7 +20,8 @@ pub fn Change.guard(self, db: State, edit tx: Tx) {
 fn Change.is_by_right_person(self) -> Bool {
   match (@was?.status, @offer.status) {
     (none, :waiting) | (some(:waiting), :waiting | :withdrawn) => @is_own
-    (some(:waiting), :accepted | :declined) => @is_committee and not @is_own
+    (some(:waiting), :accepted | :declined) | (some(:accepted), :accepted) =>
+      @is_committee and not @is_own
     else => false
   }
 }

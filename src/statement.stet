@@ -14,6 +14,7 @@ pub data Statement {
   email: Text,
   history: List<HistoryLine>,
   may_change: Bool,
+  may_decide: Bool,
 }
 
 export query of_offer(user: User, db: State, now: Now, id: Text) -> Statement {
@@ -28,5 +29,6 @@ export query of_offer(user: User, db: State, now: Now, id: Text) -> Statement {
       event: entry.event,
     }),
     may_change: opened.refusal(db, user, :change) is none,
+    may_decide: opened.refusal(db, user, :decide) is none,
   }
 }

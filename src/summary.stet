@@ -10,9 +10,11 @@ import ./state { State }
 // An offer has `lapsed` if its evening went by with no decision.
 pub type Standing = waiting | needs_revising | lapsed | withdrawn | accepted | declined
 
-// An offer as the page gets it. `snags` are the reasons that it needs revising.
+// An offer as the page gets it. `snags` are the reasons that it needs revising. `version` goes
+// up with each change, so a late click can't undo one that was made and then reversed.
 pub data Summary {
   key id: Text,
+  version: Int,
   date: Date,
   group: Title,
   purpose: Note,
@@ -27,10 +29,10 @@ pub fn of_each(db: State, user: User, now: Moment, ids: [Text]) -> List<Summary>
 }
 
 pub fn of(db: State, today: Date, opened: Opened) -> Summary {
-  Offer { date, group, purpose, deal, .. } = opened.offer
+  Offer { date, group, purpose, deal, history, .. } = opened.offer
   standing = standing_of(db, today, opened.offer)
   snags: List<Text> = if standing is :needs_revising { snags_in(db, opened.offer) } else { [] }
-  Summary { id: opened.id, date, group, purpose, deal, standing, snags }
+  Summary { id: opened.id, version: history.size, date, group, purpose, deal, standing, snags }
 }
 
 fn standing_of(db: State, today: Date, offer: Offer) -> Standing {

@@ -5,7 +5,7 @@ import locale
 import extra/data_table { column }
 import widgets/dialog
 import ../../share/money { dollars }
-import ../../src/chores { ListedChore }
+import ../../src/chores { ListedChore, Progress }
 import ./chore_forms { EditChoreDialog, NewChoreDialog }
 import ./layout { Shell }
 import ../../src/account
@@ -31,9 +31,18 @@ view ChoresScreen() at "/chores" in Shell {
   if @is_adding { <NewChoreDialog on.close={@is_adding = false}/> }
 }
 
+table progress_look(progress: Progress) -> (Literal, Literal) {
+  :open     => ("Open", "warning")
+  :promised => ("Promised", "primary")
+  :done     => ("Done", "success")
+}
+
 fn chore_columns(may_change: Bool) -> List<data_table.Column> {
+  options =
+    Progress.all.map(it => data_table.FilterOption { value: it.name, label: progress_look(it).0 })
   var columns: List<data_table.Column> = [
     column("chore.job.title", "Chore", cell_class: "wrap", also_shows: ["chore.job.details"]),
+    column("progress", "Status", options: options),
     column("chore.due", "Was due"),
     column("chore.job.credit", "Credit"),
   ]
@@ -46,14 +55,23 @@ view ChoreTable(listed: List<ListedChore>, may_change: Bool) {
   live table = data_table.table(listed, it => it.id, chore_columns(may_change))
   var edited_id: Text? = none
 
-  <div class="row"><data_table.Search table={@table} label="Search the chores"/></div>
+  <div class="row">
+    <data_table.Search table={@table} label="Search the chores"/>
+    <data_table.Filter table={@table} field="progress"/>
+  </div>
   <data_table.Table table={@table} label="Chores" empty="There are no chores on the list.">
     view cell(row, field) {
       match field {
         "chore.job.title" => <ChoreText listed={row}/>
+        "progress" => {
+          (label, tone) = progress_look(row.progress)
+          <span class="status {tone}">{label}</span>
+        }
         "chore.due" => "{locale.date(row.chore.due)}"
         "chore.job.credit" => "{dollars(row.chore.job.credit)}"
-        else => <ChoreButtons listed={row} on.edit={@edited_id = row.id}/>
+        else => if row.progress is :open {
+          <ChoreButtons listed={row} on.edit={@edited_id = row.id}/>
+        }
       }
     }
   </data_table.Table>

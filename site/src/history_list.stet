@@ -1,6 +1,8 @@
 // What has happened to an offer, newest first.
 import locale
+import ../../share/deal { Outcome }
 import ../../share/history { Event }
+import ../../share/money { Usd, dollars }
 import ../../src/statement { HistoryLine }
 
 pub view HistoryList(lines: [HistoryLine]) {
@@ -21,5 +23,21 @@ fn describe(event: Event) -> Text {
     :withdrawn => "Offer withdrawn."
     :accepted => "Offer accepted."
     :declined(reason) => "Offer declined. {reason}"
+    :marked(chore, outcome, change) => "“{chore}” {outcome_words(outcome)}.{cost_words(change)}"
+  }
+}
+
+table outcome_words(outcome: Outcome) -> Str {
+  :to_do  => "is to be done after all"
+  :done   => "was done"
+  :missed => "was missed"
+}
+
+fn cost_words(change: Usd) -> Text {
+  if change == 0 { return "" }
+  if change > 0 {
+    " That adds back {dollars(change)}."
+  } else {
+    " That takes off {dollars(-change)}."
   }
 }

@@ -57,6 +57,9 @@ pub view Bill(deal: Deal, children: view()) {
   <dl class="bill">
     <BillLine label="Rent" amount={deal.terms.price}/>
     <BillLine label="Chore credit" amount={-deal.used_credit()}/>
+    if deal.pledges.any(pledge => pledge.outcome is :missed) {
+      <BillLine label="Missed chores" amount={deal.added_back()}/>
+    }
     if deal.extra > 0 { <BillLine label="Extra cash" amount={deal.extra}/> }
     children()
   </dl>

@@ -8,7 +8,7 @@ import ./evening_parts { hours }
 import ./history_list { HistoryList }
 import ./layout { Shell }
 import ./offer_parts { Bill, BillLine, Snags, StandingBadge }
-import ./pledge_row { PledgeRow }
+import ./pledge_list { PledgeList }
 
 view OfferScreen(id: Text) at "/offers/{id}" in Shell {
   live shown = await Server.statement.of_offer(id)
@@ -20,14 +20,16 @@ view OfferScreen(id: Text) at "/offers/{id}" in Shell {
   <div class="with-bill">
     <div class="stack">
       <h2>"Chores"</h2>
-      if @offer.deal.pledges.is_empty() { <p class="muted">"This offer is all in cash."</p> }
-      <ul class="list pledges">
-        for pledge in @offer.deal.pledges { <PledgeRow pledge={pledge}/> }
-      </ul>
+      <PledgeList offer={@offer} may_decide={@shown.may_decide}/>
     </div>
     <aside class="card stack">
       <h2>"The bill"</h2>
-      <Bill deal={@offer.deal}><BillLine label="Cash offered" amount={@offer.deal.cash()}/></Bill>
+      <Bill deal={@offer.deal}>
+        <BillLine
+          label={if @offer.standing is :accepted { "Cash still due" } else { "Cash offered" }}
+          amount={@offer.deal.cash()}
+        />
+      </Bill>
     </aside>
     <div class="stack">
       <h2>"History"</h2>

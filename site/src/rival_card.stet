@@ -71,6 +71,11 @@ view RivalChores(rival: Rival) {
     }
     <div class="row badges">
       if @offer.standing is :lapsed { <StandingBadge standing={@offer.standing}/> }
+      if rival.record.done + rival.record.missed > 0 {
+        <span class="badge">
+          "Past chores: {rival.record.done} done, {rival.record.missed} missed"
+        </span>
+      }
       if rival.urgent_count > 0 {
         <span class="badge primary">
           "Clears {rival.urgent_count.with_noun("urgent chore", "urgent chores")}"
