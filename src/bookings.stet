@@ -1,7 +1,8 @@
 // What the committee does with an offer once it's been accepted.
 import calls { Seen }
 import server/backend { Staff, Tx, User }
-import ../share/deal { Outcome }
+import ../share/deal { Note, Outcome }
+import ../share/money { Amount, dollars }
 import ./access { Opened }
 import ./state { State }
 import ./summary { Summary }
@@ -32,6 +33,55 @@ export mutation mark(
   opened.offer.deal.mark(position, outcome)
   cash_change = opened.offer.deal.cash() - cash_before
   opened.save(edit db, tx, :marked(pledge.job.title, outcome, cash_change))
+}
+
+// `seen` has what was already paid, so two people can't both record the same check.
+export mutation record_payment(
+  staff: Staff,
+  edit db: State,
+  edit tx: Tx,
+  seen: Seen<Summary>,
+  amount: Amount,
+  note: Note,
+) {
+  opened = open_as_seen(db, staff, tx.now, seen)
+  due = max(0, opened.offer.balance())
+  if amount > due {
+    fail calls.invalid("That's more than the {dollars(due)} that's due.", field: "amount")
+  }
+
+  opened.save(edit db, tx, :paid(amount, note))
+}
+
+export mutation record_refund(
+  staff: Staff,
+  edit db: State,
+  edit tx: Tx,
+  seen: Seen<Summary>,
+  amount: Amount,
+  note: Note,
+) {
+  opened = open_as_seen(db, staff, tx.now, seen)
+  paid = opened.offer.paid()
+  if amount > paid {
+    fail calls.invalid("That's more than the {dollars(paid)} that was paid.", field: "amount")
+  }
+
+  opened.save(edit db, tx, :refunded(amount, note))
+}
+
+// Frees the evening, and any of its chores that aren't done.
+export mutation cancel(
+  staff: Staff,
+  edit db: State,
+  edit tx: Tx,
+  seen: Seen<Summary>,
+  reason: Note,
+) {
+  var opened = open_as_seen(db, staff, tx.now, seen)
+  if opened.offer.status is not :accepted { fail calls.invalid("Only a booking can be canceled.") }
+  opened.offer.status = :canceled
+  opened.save(edit db, tx, :canceled(reason))
 }
 
 fn open_as_seen(db: State, staff: Staff, now: Moment, seen: Seen<Summary>) -> Opened {

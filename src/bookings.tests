@@ -1,3 +1,4 @@
+import tasks
 import test_tabs { css }
 import server/scenarios { TestClient }
 import ./account { joined }
@@ -13,6 +14,14 @@ with scenarios
 pub fn mark_as(marker: TestClient, id: Str, title: Str, outcome: Outcome) {
   seen = Seen.of(summary_of(marker, id))
   marker.send(Server.bookings.mark(seen, listed_chore(title).id, outcome))
+}
+
+pub fn pay_as(treasurer: TestClient, id: Str, amount: Amount) {
+  treasurer.send(Server.bookings.record_payment(Seen.of(summary_of(treasurer, id)), amount, ""))
+}
+
+pub fn cancel_as(decider: TestClient, id: Str) {
+  decider.send(Server.bookings.cancel(Seen.of(summary_of(decider, id)), ""))
 }
 
 // Books the $200 Friday for the Scouts. Returns the admin, their renter and the offer's id.
@@ -86,5 +95,85 @@ test "a chore is only marked on its booking, and never by the person who promise
     expect mark_as(admin, own, "Ramp", :done) fails e and e.message.contains("only be marked")
     accept_as(admin, own)
     expect mark_as(pat, own, "Ramp", :done) fails e and e.message.contains("your own offer")
+  })
+}
+
+// ## Money
+
+test "a payment lowers what's due, and is due back if the booking is canceled" with test_tabs {
+  play(() => {
+    (admin, ann, id) = book_scouts(["Ramp"])
+    tab = admin.open_tab("/offers/{id}")
+    tab.click("Record a payment")
+    expect tab.value("Amount, in dollars") == "140.00"
+    tab.type("Amount, in dollars", "140.01")
+    tab.click("Record it")
+    expect tab.has_text(css("dialog"), "That's more than the $140 that's due.")
+    tab.type("Amount, in dollars", "100")
+    tab.click("Record it")
+    expect bill_on(tab) == "Rent $200, Chore credit −$60, Paid −$100, Cash still due $40"
+    expect ann.open_tab("/my-offers").texts(css(".badge")) == ["Booked", "$40 still due"]
+
+    tab.click("Cancel the booking")
+    tab.click("Call it off")
+    expect bill_on(tab) == "Paid −$100, Refund due $100"
+    expect ann.open_tab("/my-offers").texts(css(".badge")) == ["Canceled", "$100 due back"]
+    tab.click("Refund or correct a payment")
+    tab.type("Amount, in dollars", "101")
+    tab.click("Record it")
+    expect tab.has_text(css("dialog"), "That's more than the $100 that was paid.")
+    tab.type("Amount, in dollars", "100")
+    tab.click("Record it")
+    expect bill_on(tab) == "Cash still due $0"
+  })
+}
+
+test "a payment is recorded once, whatever the network does" with test_tabs {
+  play(() => {
+    (admin, ann, id) = book_scouts([])
+    tab = admin.open_tab("/offers/{id}")
+    tab.click("Record a payment")
+    tab.type("Amount, in dollars", "50")
+    tab.set_network(each(:lost_request(1), :lost_reply(1), :repeat(5s)))
+    tab.click("Record it")
+    scenarios.wait(45s)
+    expect newest(ann).paid == 50 and not tab.is_visible("Record it")
+  })
+}
+
+test "if two people record the same check at once, it counts once" {
+  play(() => {
+    ((admin, ann, _), (pat, _)) = (book_scouts([]), invited("pat", :committee))
+    (treasurers, seen) = ([admin, pat], Seen.of(newest(ann)))
+    simulate(only: [], () => {
+      _ = tasks.map_index(
+        2,
+        i => treasurers[i].post_call(Server.bookings.record_payment(seen, 50, "")),
+      )
+    })
+
+    expect newest(ann).paid == 50
+  })
+}
+
+test "a renter can't record money on their booking, or cancel it" {
+  play(() => {
+    (admin, ann, id) = book_scouts([])
+    pay_as(admin, id, 50)
+    expect pay_as(ann, id, 150) fails e and e.kind is :forbidden
+    expect ann.send(Server.bookings.record_refund(Seen.of(newest(ann)), 50, "")) fails e
+      and e.kind is :forbidden
+    expect cancel_as(ann, id) fails e and e.kind is :forbidden
+  })
+}
+
+test "canceling frees the evening and the unfinished chores, but not the finished ones" {
+  play(() => {
+    (admin, ann, id) = book_scouts(["Porch", "Ramp"])
+    mark_as(admin, id, "Porch", :done)
+    cancel_as(admin, id)
+    expect cancel_as(admin, id) fails e and e.message == "Only a booking can be canceled."
+    expect listed_chore("Porch").progress is :done and newest(ann).balance == 0
+    accept_as(admin, offer(joined("bo"), friday, "Choir", ["Ramp"]))
   })
 }

@@ -4,8 +4,9 @@ import server/private_rows { Private }
 import server/store
 import ../share/deal { Deal, Note, Pledge, Title }
 import ../share/history { Event }
+import ../share/money { Usd }
 
-pub type Status = waiting | withdrawn | accepted | declined
+pub type Status = waiting | withdrawn | accepted | declined | canceled
 
 pub data Entry { at: Moment, user_id: Text, event: Event }
 
@@ -17,6 +18,17 @@ pub data Offer {
   deal: Deal,
   status: Status = :waiting,
   history: List<Entry> = [],
+}
+
+pub fn Offer.paid(self) -> Usd { @history.sum(entry => entry.event.received()) }
+
+// The cash that's still due. It's below zero if the hall has to give some back.
+pub fn Offer.balance(self) -> Usd {
+  // The hall never owes a group more than the group has paid.
+  claim -result <= @paid()
+
+  owed: Usd = if @status is :accepted { @deal.cash() } else { 0 }
+  owed - @paid()
 }
 
 // Whether this chore of the offer's belongs to it, so that no other can have it.

@@ -12,16 +12,19 @@ pub fn Change.guard(self, db: State, edit tx: Tx) {
   tx.guard_rule("each step of an offer is taken by the right person", @is_by_right_person())
   tx.guard_rule("only a revision changes what's offered", @keeps_what_was_offered())
   tx.guard_rule("every change adds to an offer's history, and erases nothing", @keeps_history())
+  tx.guard_rule("no more is refunded than was paid", @offer.paid() >= 0)
   tx.guard_rule("no offer counts a chore twice", @counts_chores_once())
   tx.guard_rule("nobody commits to a day that has passed", @is_in_time(db.today(tx.now)))
   tx.guard_rule("nobody commits to terms that aren't posted", @matches_what_is_posted(db))
 }
 
 fn Change.is_by_right_person(self) -> Bool {
-  match (@was?.status, @offer.status) {
-    (none, :waiting) | (some(:waiting), :waiting | :withdrawn) => @is_own
-    (some(:waiting), :accepted | :declined) | (some(:accepted), :accepted) =>
-      @is_committee and not @is_own
+  may_decide = @is_committee and not @is_own
+  was = @was else return @is_own and @offer.status is :waiting
+  match (was.status, @offer.status) {
+    (:waiting, :waiting | :withdrawn) => @is_own
+    (:waiting, :accepted | :declined) => may_decide
+    (:accepted, :accepted | :canceled) | (:canceled, :canceled) => may_decide
     else => false
   }
 }

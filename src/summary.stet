@@ -3,12 +3,13 @@ import calls
 import time { Date }
 import server/backend { User }
 import ../share/deal { Deal, Note, Pledge, Title }
+import ../share/money { Usd }
 import ./access { Opened }
 import ./offer_row { Offer }
 import ./state { State }
 
 // An offer has `lapsed` if its evening went by with no decision.
-pub type Standing = waiting | needs_revising | lapsed | withdrawn | accepted | declined
+pub type Standing = waiting | needs_revising | lapsed | withdrawn | accepted | declined | canceled
 
 // An offer as the page gets it. `snags` are the reasons that it needs revising. `version` goes
 // up with each change, so a late click can't undo one that was made and then reversed.
@@ -21,6 +22,8 @@ pub data Summary {
   deal: Deal,
   standing: Standing,
   snags: List<Text>,
+  paid: Usd,
+  balance: Usd,
 }
 
 pub fn of_each(db: State, user: User, now: Moment, ids: [Text]) -> List<Summary> {
@@ -32,7 +35,18 @@ pub fn of(db: State, today: Date, opened: Opened) -> Summary {
   Offer { date, group, purpose, deal, history, .. } = opened.offer
   standing = standing_of(db, today, opened.offer)
   snags: List<Text> = if standing is :needs_revising { snags_in(db, opened.offer) } else { [] }
-  Summary { id: opened.id, version: history.size, date, group, purpose, deal, standing, snags }
+  Summary {
+    id: opened.id,
+    version: history.size,
+    date,
+    group,
+    purpose,
+    deal,
+    standing,
+    snags,
+    paid: opened.offer.paid(),
+    balance: opened.offer.balance(),
+  }
 }
 
 fn standing_of(db: State, today: Date, offer: Offer) -> Standing {
@@ -42,6 +56,7 @@ fn standing_of(db: State, today: Date, offer: Offer) -> Standing {
     :withdrawn => :withdrawn
     :accepted => :accepted
     :declined => :declined
+    :canceled => :canceled
   }
 }
 

@@ -12,9 +12,9 @@ pub view FormDialog(title: Str, children: view(), on.close) {
   </dialog.AlertDialog>
 }
 
-pub view FormButtons(submit: Str, on.cancel) {
+pub view FormButtons(submit: Str, cancel: Str = "Cancel", on.cancel) {
   <footer>
-    <button type="button" on.click={on.cancel()}>"Cancel"</button>
+    <button type="button" on.click={on.cancel()}>{cancel}</button>
     <button class="primary">{submit}</button>
   </footer>
 }

@@ -24,6 +24,9 @@ fn describe(event: Event) -> Text {
     :accepted => "Offer accepted."
     :declined(reason) => "Offer declined. {reason}"
     :marked(chore, outcome, change) => "“{chore}” {outcome_words(outcome)}.{cost_words(change)}"
+    :paid(amount, note) => "{dollars(amount)} paid. {note}"
+    :refunded(amount, note) => "{dollars(amount)} refunded. {note}"
+    :canceled(reason) => "Booking canceled. {reason}"
   }
 }
 

@@ -32,7 +32,15 @@ view OfferCard(offer: Summary) {
       <small class="muted mix">
         "{offer.deal.pledges.size.with_noun("chore", "chores")} and {dollars(offer.deal.cash())} in cash"
       </small>
-      <div class="row badges"><StandingBadge standing={offer.standing}/></div>
+      <div class="row badges">
+        <StandingBadge standing={offer.standing}/>
+        if offer.balance > 0 {
+          <span class="badge warning">"{dollars(offer.balance)} still due"</span>
+        }
+        if offer.balance < 0 {
+          <span class="badge">"{dollars(-offer.balance)} due back"</span>
+        }
+      </div>
     </div>
   </li>
 }

@@ -10,6 +10,7 @@ table standing_look(standing: Standing) -> (Literal, Literal) {
   :withdrawn      => ("Withdrawn", "")
   :accepted       => ("Booked", "success")
   :declined       => ("Declined", "")
+  :canceled       => ("Canceled", "danger")
 }
 
 pub view StandingBadge(standing: Standing) {

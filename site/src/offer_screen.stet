@@ -1,17 +1,23 @@
 // One offer, with its chores, its bill and its history.
+import calls
 import locale
 import widgets/dialog
+import ../../src/bookings
+import ../../src/hall
 import ../../src/offers
 import ../../src/statement { Statement }
 import ../../src/summary { Summary }
+import ./bill_card { BillCard }
 import ./evening_parts { hours }
+import ./form_parts { Field, FormButtons, FormDialog }
 import ./history_list { HistoryList }
 import ./layout { Shell }
-import ./offer_parts { Bill, BillLine, Snags, StandingBadge }
+import ./offer_parts { Snags, StandingBadge }
 import ./pledge_list { PledgeList }
 
 view OfferScreen(id: Text) at "/offers/{id}" in Shell {
   live shown = await Server.statement.of_offer(id)
+  live details = await Server.hall.details()
   live offer = @shown.summary
 
   <title>"{@offer.group}, {locale.date(@offer.date)}"</title>
@@ -22,15 +28,7 @@ view OfferScreen(id: Text) at "/offers/{id}" in Shell {
       <h2>"Chores"</h2>
       <PledgeList offer={@offer} may_decide={@shown.may_decide}/>
     </div>
-    <aside class="card stack">
-      <h2>"The bill"</h2>
-      <Bill deal={@offer.deal}>
-        <BillLine
-          label={if @offer.standing is :accepted { "Cash still due" } else { "Cash offered" }}
-          amount={@offer.deal.cash()}
-        />
-      </Bill>
-    </aside>
+    <BillCard offer={@offer} how_to_pay={@details.how_to_pay} may_decide={@shown.may_decide}/>
     <div class="stack">
       <h2>"History"</h2>
       <HistoryList lines={@shown.history}/>
@@ -52,6 +50,10 @@ view OfferHeader(shown: Statement) {
     </hgroup>
     if shown.may_change and @offer.standing is :waiting | :needs_revising {
       <RenterButtons offer={@offer}/>
+    } else if shown.may_decide and @offer.standing is :waiting | :needs_revising {
+      <a class="button primary" href="/evenings/{@offer.date}">"Compare and decide"</a>
+    } else if shown.may_decide and @offer.standing is :accepted {
+      <CancelButton offer={@offer}/>
     }
   </header>
 }
@@ -73,4 +75,22 @@ view RenterButtons(offer: Summary) {
     </button>
     <a class="button primary" href="/offers/{offer.id}/revise">"Revise"</a>
   </div>
+}
+
+view CancelButton(offer: Summary) {
+  live decision = calls.deciding_on(offer)
+  var is_asking = false
+
+  <button on.click={@is_asking = true}>"Cancel the booking"</button>
+  if @is_asking {
+    <FormDialog title="Cancel this booking?" on.close={@is_asking = false}>
+      <form on.submit={await Server.bookings.cancel(@decision.seen, form)}>
+        <p>
+          "The evening and its unfinished chores open up again, and whatever was paid is due back. This can't be undone."
+        </p>
+        <Field label="A reason for the group, if you like" name="reason"/>
+        <FormButtons submit="Call it off" cancel="Keep it" on.cancel={@is_asking = false}/>
+      </form>
+    </FormDialog>
+  }
 }
