@@ -63,6 +63,7 @@ fn set_up_users(name: Str) -> Customer {
     staff_only: [
       "/_calls/people/*",
       "/_calls/hall/update",
+      "/_calls/desk/*",
       "/_calls/bookings/*",
       "/_calls/comparison/*",
       "/_calls/decisions/*",

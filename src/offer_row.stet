@@ -47,6 +47,7 @@ pub data OfferIndexes {
   waiting_renter: store.Index<(Text, Date)>,
   waiting_chore: store.Index<Text>,
   booked_date: store.Index<Date>,
+  ever_booked_date: store.Index<Date>,
   held_chore: store.Index<Text>,
   done_chore: store.Index<Text>,
 }
@@ -60,6 +61,8 @@ pub OfferIndexes is store.Indexes<Text, Private<Offer>> {
       @waiting_renter.add_unique((stored.owner, offer.date))
       for pledge in offer.deal.pledges { @waiting_chore.add(pledge.chore_id) }
     }
+
+    if offer.status is :accepted | :canceled { @ever_booked_date.add(offer.date) }
 
     // These keys are unique, so the store won't give an evening or a chore to a second offer.
     if offer.status is :accepted { @booked_date.add_unique(offer.date) }

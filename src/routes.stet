@@ -7,6 +7,7 @@ import ./bookings
 import ./chores
 import ./comparison
 import ./decisions
+import ./desk
 import ./evenings
 import ./hall
 import ./offers
@@ -29,6 +30,7 @@ pub fn add(edit router: backend.Router) {
   chores.add_routes(edit router)
   comparison.add_routes(edit router)
   decisions.add_routes(edit router)
+  desk.add_routes(edit router)
   evenings.add_routes(edit router)
   hall.add_routes(edit router)
   offers.add_routes(edit router)

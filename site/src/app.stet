@@ -5,6 +5,7 @@ import site
 import ./layout { Doorway }
 import ./account_screen
 import ./chores_screen
+import ./desk_screen
 import ./evening_screen
 import ./hall_screen
 import ./home_screen

@@ -44,6 +44,9 @@ pub view Shell(children: view()) in Layout {
 
 view Navigation(viewer: Viewer) {
   <nav>
+    if viewer.is_on_committee {
+      <a href="/desk" aria-current={current("desk")}><Icon name={icons.clipboard_list}/>"Desk"</a>
+    }
     <a href="/" aria-current={current("evenings")}><Icon name={icons.calendar_days}/>"Evenings"</a>
     <a href="/chores" aria-current={current("chores")}><Icon name={icons.hammer}/>"Chores"</a>
     if viewer.name is not none {

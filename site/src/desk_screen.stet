@@ -1,0 +1,80 @@
+// The committee's overview.
+import locale
+import time { Date }
+import ../../share/money { dollars }
+import ../../src/desk { Totals }
+import ../../src/summary { Summary }
+import ./bookings_table { BookingsTable }
+import ./evening_parts { DateTile }
+import ./layout { Shell }
+
+view DeskScreen() at "/desk" in Shell {
+  live overview = await Server.desk.overview()
+
+  <title>"Committee desk"</title>
+  <h1>"Committee desk"</h1>
+  <Figures totals={@overview.totals}/>
+  <div class="columns">
+    <section><h2>"Offers to decide"</h2><Undecided waiting={@overview.waiting}/></section>
+    <section>
+      <h2>"Chores to check"</h2><Unchecked bookings={@overview.bookings} today={@overview.today}/>
+    </section>
+  </div>
+  <section><h2>"Bookings"</h2><BookingsTable bookings={@overview.bookings}/></section>
+}
+
+view Figures(totals: Totals) {
+  <dl class="stats">
+    <div class="cash">
+      <dt>"Cash received"</dt>
+      <dd>{dollars(totals.received)}</dd>
+      if totals.due_back > 0 {
+        <dd class="warning">"{dollars(totals.due_back)} of it is due back"</dd>
+      }
+    </div>
+    <div class="cash"><dt>"Cash still due"</dt><dd>{dollars(totals.still_due)}</dd></div>
+    <div class="work"><dt>"Work done"</dt><dd>{dollars(totals.work_done)}</dd></div>
+    <div class="work"><dt>"Work promised"</dt><dd>{dollars(totals.work_promised)}</dd></div>
+  </dl>
+}
+
+view Undecided(waiting: [Summary]) {
+  if waiting.is_empty() { <p class="muted">"No offers are waiting."</p> }
+  <ul class="list undecided">
+    for date in Set.of(waiting.map(it => it.date)) key date {
+      offers = waiting.filter(it => it.date == date)
+      to_revise = offers.count(it => it.standing is :needs_revising)
+      <li>
+        <DateTile date={date}/>
+        <div>
+          <a href="/evenings/{date}">{locale.date(date, :full)}</a>
+          <small>{locale.list(offers.map(it => Text(it.group)))}</small>
+        </div>
+        if to_revise > 0 {
+          <span class="badge warning">"{to_revise} to be revised"</span>
+        }
+      </li>
+    }
+  </ul>
+}
+
+view Unchecked(bookings: [Summary], today: Date) {
+  live unfinished = bookings.filter(it => {
+    it.standing is :accepted and it.deal.pledges.any(pledge => pledge.outcome is :to_do)
+  })
+
+  if @unfinished.is_empty() { <p class="muted">"No chores are waiting to be marked."</p> }
+  <ul class="list unchecked">
+    for booking in @unfinished {
+      to_do = booking.deal.pledges.filter(pledge => pledge.outcome is :to_do)
+      <li>
+        <DateTile date={booking.date}/>
+        <div>
+          <a href="/offers/{booking.id}">{booking.group}</a>
+          <small>{to_do.map(pledge => Text(pledge.job.title)).join(" · ")}</small>
+        </div>
+        if booking.date < today { <span class="badge danger">"Evening is over"</span> }
+      </li>
+    }
+  </ul>
+}

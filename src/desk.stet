@@ -1,0 +1,41 @@
+// The committee's overview of what the hall has gained, and what needs attention.
+import time { Date }
+import server/backend { Now, Staff, User }
+import ../share/deal { Outcome }
+import ../share/money { Usd }
+import ./state { State }
+import ./summary { Summary }
+
+pub data Totals { received: Usd, still_due: Usd, due_back: Usd, work_done: Usd, work_promised: Usd }
+
+// Both lists are in order of date. `bookings` has the canceled ones too.
+pub data Overview { totals: Totals, waiting: List<Summary>, bookings: List<Summary>, today: Date }
+
+export query overview(staff: Staff, db: State, now: Now) -> Overview {
+  (user, today) = (User.of_staff(staff), db.today(now))
+  waiting_ids = db.offers.all_by(it => it.waiting_date).from(today).keys()
+  bookings = summary.of_each(db, user, now, db.offers.all_by(it => it.ever_booked_date).keys())
+  Overview {
+    totals: totals_of(bookings),
+    waiting: summary.of_each(db, user, now, waiting_ids),
+    bookings,
+    today,
+  }
+}
+
+// One group's refund doesn't pay another's rent, so the two are added up apart.
+fn totals_of(bookings: [Summary]) -> Totals {
+  Totals {
+    received: bookings.sum(it => it.paid),
+    still_due: bookings.sum(it => max(0, it.balance)),
+    due_back: bookings.sum(it => max(0, -it.balance)),
+    work_done: bookings.sum(it => credit_for(it, :done)),
+    work_promised: bookings
+      .filter(it => it.standing is :accepted)
+      .sum(it => credit_for(it, :to_do)),
+  }
+}
+
+fn credit_for(booking: Summary, outcome: Outcome) -> Usd {
+  booking.deal.pledges.filter(it => it.outcome == outcome).sum(it => it.job.credit)
+}
