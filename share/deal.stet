@@ -48,6 +48,8 @@ pub fn Deal.cash(self) -> Usd {
   max(0, @terms.price - @work()) + @extra
 }
 
+pub fn Deal.worth(self) -> Usd { @cash() + @work() }
+
 // What the chores took off the rent when the deal was made.
 pub fn Deal.used_credit(self) -> Usd { min(@terms.price, @pledged_credit()) }
 

@@ -7,17 +7,21 @@
   --font-size: 16px;
   --font-heading: Charter, Georgia, "Liberation Serif", serif;
   --radius: 8px;
+  --spacing: 4.5px;
   --background: light-dark(#fcfaf5, #15161a);
+  --card: light-dark(white, #1c1e24);
   --cash: light-dark(#27497f, #8fb0e8);
   --work: light-dark(#b9821c, #dfae52);
 }
 
 h1 { font-size: 2rem }
-h2 { font-size: 1.4rem }
+h2 { font-size: 1.45rem }
+h1, h2, h3 { font-family: var(--font-heading); letter-spacing: -0.01em }
 main { overflow-wrap: anywhere }
+.list small { white-space: normal }
 .shell > header { border-top: 4px solid var(--cash) }
 .brand { font-family: var(--font-heading); font-size: 1.2rem }
-.brand svg { color: var(--work); fill: currentColor }
+.brand svg { background: #1b3157; color: #ecc470; fill: currentColor }
 
 /* Forms */
 .form-card { max-width: 34rem }
@@ -57,6 +61,7 @@ main { overflow-wrap: anywhere }
 }
 
 /* Evenings */
+.month { --gap: 0.75rem; padding-top: 0.75rem }
 .cards {
   display: grid;
   grid-template-columns: repeat(auto-fill, minmax(min(20rem, 100%), 1fr));
@@ -89,7 +94,18 @@ main { overflow-wrap: anywhere }
 .date-tile b { font: 700 1.6rem/1.5 var(--font-heading) }
 
 /* Chores */
+.chore-buttons { display: inline-flex }
+.chore-buttons button { margin-inline: 0 }
 .chore-text { display: grid; gap: 0.1rem }
+.running-total {
+  position: sticky;
+  bottom: 4.75rem;
+  padding: 0.6rem 1rem;
+  border-radius: var(--radius);
+  border: 1px dashed var(--input);
+  background: var(--card);
+  text-align: center;
+}
 .chore-choices { display: grid; gap: 0.5rem }
 .chore-choices label {
   display: grid;
@@ -112,10 +128,15 @@ main { overflow-wrap: anywhere }
 /* Offers */
 .badges { --gap: 0.35rem; margin-top: 0.35rem }
 h1 .badge { font-family: var(--font-sans); letter-spacing: 0; vertical-align: middle }
-.with-bill { display: grid; gap: 2rem 3rem; align-items: start }
+.with-bill { display: grid; gap: 2rem 3rem; align-items: start; max-width: none }
+.with-bill > aside > :is(button, .button) { width: 100% }
+.with-bill > .form-error { grid-column: 1 / -1 }
 @media (min-width: 56rem) {
   .with-bill { grid-template: auto 1fr / minmax(0, 1fr) 23rem }
-  .with-bill > aside { grid-area: 1 / 2 / span 2; position: sticky; top: 5rem }
+  .with-bill > aside { grid-area: 1 / 2 / span 2 }
+}
+@media (min-width: 56rem) and (min-height: 54rem) {
+  .with-bill > aside { position: sticky; top: 4.5rem }
 }
 .bill { display: grid; gap: 0.5rem; margin: 0; font-variant-numeric: tabular-nums }
 .bill > div { display: flex; align-items: baseline; justify-content: space-between; gap: 1rem }
@@ -133,9 +154,12 @@ h1 .badge { font-family: var(--font-sans); letter-spacing: 0; vertical-align: mi
 
 /* The cards in a row share their grid's rows, so that their bars line up. */
 .rival { display: grid; grid-row: span 5; grid-template-rows: subgrid }
+.rival p, .history p, .legend { margin-bottom: 0 }
 .rival h3 { font-size: 1.25rem }
 .rival h3 a { color: inherit }
-.gauge .row { --gap: 0.5rem; margin-bottom: 0.4rem }
+.gauge .row { --gap: 0.5rem; min-height: 1.75rem; margin-bottom: 0.3rem }
+.rival-chores p { margin: 0 }
+.together { padding-bottom: 0.6rem; border-bottom: 1px solid var(--border); font-weight: 600 }
 .rival-chores { display: grid; align-content: start; gap: 0.4rem }
 
 .history { margin: 0; padding: 0 0 0 0.3rem; list-style: none }
@@ -151,7 +175,13 @@ h1 .badge { font-family: var(--font-sans); letter-spacing: 0; vertical-align: mi
   background: var(--input);
 }
 
+/* The desk */
+.stats > div { border-top: 4px solid var(--color) }
+:is(.undecided, .unchecked) li { align-items: center }
+
 /* Signing in */
+.sign-in form > button, .sign-in > button { width: 100% }
+.way-back { margin-inline: auto; text-align: center }
 .doorway { padding-top: 8vh }
 .sign-in { width: 100%; max-width: 24rem; margin-inline: auto }
 .signed-out { visibility: hidden }

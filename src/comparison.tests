@@ -21,6 +21,7 @@ test "offers are compared by money, by work and by both" with scenarios, test_ta
     expect tab.texts(css(".rival h3")) == ["Quilters", "Scouts", "Choir"]
     expect tab.texts(css(".gauge.cash .price")) == ["$150", "$0", "$210"]
     expect tab.texts(css(".gauge.work .price")) == ["$120", "$250", "$0"]
+    expect tab.texts(css(".together span")) == ["$270", "$250", "$210"]
     expect tab.texts(css(".gauge .badge + .price")) == ["$250", "$210"]
     expect has_bar(tab, ".rival:first-child .cash", "60%")
       and has_bar(tab, ".rival:first-child .work", "48%")

@@ -139,9 +139,11 @@ test "an offer is made once, even if it's sent again after the server is killed"
 test "a visitor tries out a mix, joins, and makes an offer" with scenarios, test_tabs {
   play(() => {
     (_, tab) = (open_hall(), open_tab("/"))
+    tab.resize(390, 800)
     tab.click("Friday, March 5, 2027")
     tab.click("Porch, $150")
     expect bill_on(tab) == "Rent $200, Chore credit −$150, Cash still due $50"
+    expect tab.texts(css(".running-total b")) == ["$50"]
     tab.click("Gutters, $100")
     expect bill_on(tab) == "Rent $200, Chore credit −$200, Cash still due $0"
     expect tab.is_visible("The chores are worth $50 more than the rent. That isn't paid out.")

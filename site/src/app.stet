@@ -25,6 +25,7 @@ view ErrorPage(error: CallError) at else in Doorway {
   // If a session has just ended, the layout is already offering a sign-in.
   if error.kind is :signed_out and not Server.session_ended {
     <SignInForm/>
+    <p class="way-back"><a href="/">"Back to the hall"</a></p>
   } else {
     <h1>{error.message}</h1>
     <a href="/">"Back to the hall"</a>

@@ -95,18 +95,20 @@ view ChoreButtons(listed: ListedChore, on.edit) {
   live title = listed.chore.job.title
   live decision = calls.deciding_on(listed.chore)
 
-  <button class="ghost icon" aria-label="Edit {@title}" on.click={on.edit()}>
-    <Icon name={icons.pencil}/>
-  </button>
-  <button
-    class="ghost icon"
-    aria-label="Remove {@title}"
-    on.click={
-      if await dialog.confirm("Remove “{@title}”?", accept: "Remove it", is_destructive: true) {
-        await Server.chores.remove(listed.id, @decision.seen)
+  <span class="chore-buttons">
+    <button class="ghost icon" aria-label="Edit {@title}" on.click={on.edit()}>
+      <Icon name={icons.pencil}/>
+    </button>
+    <button
+      class="ghost icon"
+      aria-label="Remove {@title}"
+      on.click={
+        if await dialog.confirm("Remove “{@title}”?", accept: "Remove it", is_destructive: true) {
+          await Server.chores.remove(listed.id, @decision.seen)
+        }
       }
-    }
-  >
-    <Icon name={icons.trash}/>
-  </button>
+    >
+      <Icon name={icons.trash}/>
+    </button>
+  </span>
 }

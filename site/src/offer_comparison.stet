@@ -5,14 +5,14 @@ import ../../src/comparison { Comparison, Rival }
 import ./rival_card { Best, RivalCard }
 
 table Measure | label: Str {
-  total       | "Both together"
+  total       | "Together"
   money       | "Money raised"
   work        | "Work gained"
 }
 
 fn Measure.of(self, deal: Deal) -> Usd {
   match self {
-    :total => deal.cash() + deal.work()
+    :total => deal.worth()
     :money => deal.cash()
     :work => deal.work()
   }
@@ -52,7 +52,8 @@ view Ranking(rivals: [Rival]) {
 
   <div class="row">
     <h2>{rivals.size.with_noun("offer", "offers")}</h2>
-    <div class="segmented end" role="group" aria-label="Rank by">
+    <span class="muted end wide-only">"Rank by"</span>
+    <div class="segmented" role="group" aria-label="Rank by">
       for choice in Measure.all {
         <button aria-pressed={choice == @measure} on.click={@measure = choice}>
           {choice.label}

@@ -60,6 +60,10 @@ pub view OfferFields(
         </label>
       }
     </div>
+    // On a phone the bill is out of sight, below the chores.
+    <p class="running-total narrow-only">
+      "That leaves " <b>{dollars(deal.cash())}</b> " in cash."
+    </p>
   </div>
   <aside class="card stack">
     <h2>"Your offer"</h2>

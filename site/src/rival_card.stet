@@ -63,6 +63,7 @@ view RivalChores(rival: Rival) {
   live offer = rival.summary
 
   <div class="rival-chores">
+    <p class="row together">"Together" <span class="end">{dollars(@offer.deal.worth())}</span></p>
     if @offer.deal.pledges.is_empty() { <p class="muted">"All in cash"</p> }
     for pledge in @offer.deal.pledges {
       <p class="row">

@@ -22,7 +22,9 @@ pub view SignInForm() {
   var is_joining = false
 
   <div class="card stack sign-in">
-    <h1>"Welcome"</h1>
+    <hgroup>
+      <h1>"Come on in"</h1><p>"Make offers for your group, and follow how they do."</p>
+    </hgroup>
     if @is_joining {
       <JoinForm/>
     } else {
