@@ -1,6 +1,6 @@
-// What can happen to an offer.
+// What can happen to an offer, and the words for it on the page and in mail.
 import ./deal { Note, Outcome, Title }
-import ./money { Amount, Usd }
+import ./money { Amount, Usd, dollars }
 
 pub type Event =
   | made
@@ -19,5 +19,34 @@ pub fn Event.received(self) -> Usd {
     :paid(amount, _) => amount
     :refunded(amount, _) => -amount
     else => 0
+  }
+}
+
+pub fn Event.describe(self) -> Text {
+  match self {
+    :made => "Offer made."
+    :revised => "Offer revised."
+    :withdrawn => "Offer withdrawn."
+    :accepted => "Offer accepted."
+    :declined(reason) => "Offer declined. {reason}"
+    :marked(chore, outcome, change) => "“{chore}” {outcome_words(outcome)}.{cost_words(change)}"
+    :paid(amount, note) => "{dollars(amount)} paid. {note}"
+    :refunded(amount, note) => "{dollars(amount)} refunded. {note}"
+    :canceled(reason) => "Booking canceled. {reason}"
+  }
+}
+
+table outcome_words(outcome: Outcome) -> Str {
+  :to_do  => "is to be done after all"
+  :done   => "was done"
+  :missed => "was missed"
+}
+
+fn cost_words(change: Usd) -> Text {
+  if change == 0 { return "" }
+  if change > 0 {
+    " That adds back {dollars(change)}."
+  } else {
+    " That takes off {dollars(-change)}."
   }
 }

@@ -5,6 +5,7 @@ import time { Date }
 import server/backend { Tx, User }
 import server/private_rows { Private }
 import ../share/history { Event }
+import ./offer_mail
 import ./offer_row { Entry, Offer }
 import ./roles { Role }
 import ./state { State }
@@ -74,9 +75,11 @@ pub fn Opened.refusal(self, db: State, user: User, action: Action) -> Text? {
   none
 }
 
-// Saves the copy in place of the offer, with what happened added to its history.
-pub fn Opened.save(self, edit db: State, tx: Tx, event: Event) {
+// Saves the copy in place of the offer, with what happened added to its history. If someone else
+// did that, the renter is told.
+pub fn Opened.save(self, edit db: State, edit tx: Tx, event: Event) {
   var offer = copy @offer
   offer.history.push(Entry { at: tx.now, user_id: tx.user_id, event })
+  if @renter_id != tx.user_id { offer_mail.queue(edit tx, @id, offer, event.describe()) }
   db.offers.put(@id, Private(@renter_id, offer))
 }

@@ -4,6 +4,7 @@ import server/backend { Staff, Tx, User }
 import ../share/deal { Note, Outcome }
 import ../share/money { Amount, dollars }
 import ./access { Opened }
+import ./revision_requests
 import ./state { State }
 import ./summary { Summary }
 
@@ -32,7 +33,8 @@ export mutation mark(
   cash_before = opened.offer.deal.cash()
   opened.offer.deal.mark(position, outcome)
   cash_change = opened.offer.deal.cash() - cash_before
-  opened.save(edit db, tx, :marked(pledge.job.title, outcome, cash_change))
+  opened.save(edit db, edit tx, :marked(pledge.job.title, outcome, cash_change))
+  if pledge.outcome is :missed { revision_requests.for_chores(db, edit tx, staff, [chore_id]) }
 }
 
 // `seen` has what was already paid, so two people can't both record the same check.
@@ -50,7 +52,7 @@ export mutation record_payment(
     fail calls.invalid("That's more than the {dollars(due)} that's due.", field: "amount")
   }
 
-  opened.save(edit db, tx, :paid(amount, note))
+  opened.save(edit db, edit tx, :paid(amount, note))
 }
 
 export mutation record_refund(
@@ -67,7 +69,7 @@ export mutation record_refund(
     fail calls.invalid("That's more than the {dollars(paid)} that was paid.", field: "amount")
   }
 
-  opened.save(edit db, tx, :refunded(amount, note))
+  opened.save(edit db, edit tx, :refunded(amount, note))
 }
 
 // Frees the evening, and any of its chores that aren't done.
@@ -81,7 +83,7 @@ export mutation cancel(
   var opened = open_as_seen(db, staff, tx.now, seen)
   if opened.offer.status is not :accepted { fail calls.invalid("Only a booking can be canceled.") }
   opened.offer.status = :canceled
-  opened.save(edit db, tx, :canceled(reason))
+  opened.save(edit db, edit tx, :canceled(reason))
 }
 
 fn open_as_seen(db: State, staff: Staff, now: Moment, seen: Seen<Summary>) -> Opened {

@@ -4,6 +4,7 @@ import fields
 import time
 import server/backend { Staff, Tx, User }
 import ../share/deal { Job }
+import ./revision_requests
 import ./state { State }
 
 pub data Chore { job: Job, due: time.Date, is_urgent: Bool = false }
@@ -30,15 +31,23 @@ export mutation add(_staff: Staff, edit db: State, edit tx: Tx, chore: Chore) ->
   id
 }
 
-export mutation update(_staff: Staff, edit db: State, id: Text, change: Edit<Chore>) -> Chore {
+export mutation update(
+  staff: Staff,
+  edit db: State,
+  edit tx: Tx,
+  id: Text,
+  change: Edit<Chore>,
+) -> Chore {
   chore = change.over(chore_to_change(db, id))
   db.chores.put(id, to_save(chore))
+  revision_requests.for_chores(db, edit tx, staff, [id])
   chore
 }
 
-export mutation remove(_staff: Staff, edit db: State, id: Text, seen: Seen<Chore>) {
+export mutation remove(staff: Staff, edit db: State, edit tx: Tx, id: Text, seen: Seen<Chore>) {
   seen.check_unchanged(chore_to_change(db, id))
   db.chores.remove(id)
+  revision_requests.for_chores(db, edit tx, staff, [id])
 }
 
 fn progress_of(db: State, id: Str) -> Progress {

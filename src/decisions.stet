@@ -4,6 +4,7 @@ import time { Date }
 import server/backend { Staff, Tx, User }
 import ../share/deal { Note }
 import ./access { Opened }
+import ./revision_requests
 import ./state { State }
 import ./summary { Summary }
 
@@ -21,8 +22,9 @@ export mutation accept(staff: Staff, edit db: State, edit tx: Tx, seen: Seen<Sum
 
   seen.check_unchanged(current)
   opened.offer.status = :accepted
-  opened.save(edit db, tx, :accepted)
-  decline_all(edit db, tx, user, current.date, "The evening went to another group.")
+  opened.save(edit db, edit tx, :accepted)
+  decline_all(edit db, edit tx, user, current.date, "The evening went to another group.")
+  revision_requests.for_chores(db, edit tx, staff, current.deal.pledges.map(it => it.chore_id))
 }
 
 export mutation decline(
@@ -35,18 +37,18 @@ export mutation decline(
   opened = access.open(db, User.of_staff(staff), seen.value.id, :decide)
   summary.check_waiting(opened.offer)
   seen.check_unchanged(summary.of(db, db.today(tx.now), opened))
-  save_declined(edit db, tx, opened, reason)
+  save_declined(edit db, edit tx, opened, reason)
 }
 
 // Declines every offer that's waiting on an evening.
-pub fn decline_all(edit db: State, tx: Tx, user: User, date: Date, reason: Note) {
+pub fn decline_all(edit db: State, edit tx: Tx, user: User, date: Date, reason: Note) {
   for id in db.offers.all_with_key(it => it.waiting_date, date).keys() {
     opened = access.open(db, user, id, :decide)
-    save_declined(edit db, tx, opened, reason)
+    save_declined(edit db, edit tx, opened, reason)
   }
 }
 
-fn save_declined(edit db: State, tx: Tx, take opened: Opened, reason: Note) {
+fn save_declined(edit db: State, edit tx: Tx, take opened: Opened, reason: Note) {
   opened.offer.status = :declined
-  opened.save(edit db, tx, :declined(reason))
+  opened.save(edit db, edit tx, :declined(reason))
 }

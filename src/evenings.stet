@@ -5,6 +5,7 @@ import server/backend { Now, Staff, Tx, User }
 import ../share/deal { Note, Terms }
 import ./access
 import ./decisions
+import ./revision_requests
 import ./state { State }
 
 pub data Evening { terms: Terms, note: Note = "" }
@@ -60,13 +61,15 @@ export mutation post(
 }
 
 export mutation update(
-  _staff: Staff,
+  staff: Staff,
   edit db: State,
+  edit tx: Tx,
   date: Date,
   change: Edit<Evening>,
 ) -> Evening {
   evening = change.over(evening_to_change(db, date))
   db.evenings.put(date, to_save(evening))
+  revision_requests.for_evening(db, edit tx, staff, date)
   evening
 }
 
@@ -78,7 +81,7 @@ export mutation take_down(
   seen: Seen<Evening>,
 ) {
   seen.check_unchanged(evening_to_change(db, date))
-  decisions.decline_all(edit db, tx, User.of_staff(staff), date, "The evening was taken down.")
+  decisions.decline_all(edit db, edit tx, User.of_staff(staff), date, "The evening was taken down.")
   db.evenings.remove(date)
 }
 

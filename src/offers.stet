@@ -91,7 +91,7 @@ export mutation revise(
   deal = posted_deal(db, tx.now, opened.offer.date, proposal)
   shown.check_unchanged(deal, message: deal_has_changed)
   opened.offer = Offer { ..opened.offer, group: proposal.group, purpose: proposal.purpose, deal }
-  opened.save(edit db, tx, :revised)
+  opened.save(edit db, edit tx, :revised)
   proposal_in(opened.offer)
 }
 
@@ -99,7 +99,7 @@ export mutation withdraw(user: User, edit db: State, edit tx: Tx, id: Text) {
   var opened = access.open(db, user, id, :change)
   summary.check_waiting(opened.offer)
   opened.offer.status = :withdrawn
-  opened.save(edit db, tx, :withdrawn)
+  opened.save(edit db, edit tx, :withdrawn)
 }
 
 const deal_has_changed = "The committee has just changed this evening or one of these chores. Look it over, and send it again."

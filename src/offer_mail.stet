@@ -1,0 +1,51 @@
+// The mail that tells a renter what has happened to their offer. It's queued in the change that it
+// reports, so a crash can't lose it.
+import error
+import json { Json }
+import smtp
+import zone
+import server/backend { Tx }
+import server/jobs
+import server/mail
+import ./mail_settings { Mailer }
+import ./offer_row { Offer }
+import ./state { database }
+
+data Letter { to: Text, offer_id: Text, subject: Text, news: Text }
+Letter is Json { is_saved = true }
+
+data Letters {}
+
+Letters is jobs.Queue {
+  name = "offer_mail"
+  Value = Letter
+}
+
+pub fn queue(edit tx: Tx, offer_id: Str, offer: Offer, news: Str) {
+  subject = "Your offer for {zone.format("%A, %B %-d", offer.date.start_of_day())}"
+  Letters {}.add(edit tx, offer_id, Letter { to: offer.email, offer_id, subject, news })
+}
+
+// Sends until the server stops. `account_mail.send_links` logs what's wrong with the settings.
+pub fn send_queued() {
+  (mailer, site_url) = (mail_settings.mailer(), mail_settings.site_url()) catch _ { return }
+  Letters {}.run_calls(database, :one_peer, job => send(mailer, site_url, job))
+}
+
+// If this fails, it's called again later.
+fn send(mailer: Mailer, site_url: Href, job: jobs.Job<Letter>) {
+  letter = job.value
+  address =
+    smtp.Address.parse_international(letter.to) else fail jobs.give_up(error.other("bad address"))
+  link: Href = "{site_url}/offers/{letter.offer_id}"
+  message = smtp.Mail {
+    sender: smtp.Mailbox { name: "", address: mailer.sender },
+    to: [smtp.Mailbox { name: "", address }],
+    subject: letter.subject,
+    text: "{letter.news.trim()}\n\n{link}\n",
+  }
+
+  with mail.Transport = mailer.relay {
+    jobs.require_sent(mail.try_send(job.idempotency_key, message))
+  }
+}

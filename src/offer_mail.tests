@@ -1,0 +1,51 @@
+import calls { Edit, Seen }
+import server/scenarios { Checkpoint, checkpoint, last_as_reply, wait }
+import ./account { joined }
+import ./chores { chore, listed_chore }
+import ./decisions { accept_as }
+import ./evenings { evening }
+import ./main { play }
+import ./offers { friday, offer, open_hall, saturday }
+
+with scenarios
+
+fn only_mail_to(name: Str, since: Checkpoint) -> Text {
+  wait(20s)
+  sent = since.outgoing_calls("MAIL {name}@example.com")
+  expect sent.size == 1
+  last_as_reply(sent).body
+}
+
+test "an acceptance is mailed to the winner, the loser and the rival who has to revise" {
+  play(() => {
+    admin = open_hall()
+    id = offer(joined("ann"), friday, "Scouts", ["Porch", "Ramp"])
+    _ = offer(joined("bo"), friday, "Choir", ["Porch"])
+    _ = offer(joined("cy"), saturday, "Quilters", ["Porch", "Ramp"])
+    _ = offer(joined("di"), saturday, "Dancers", ["Gutters"])
+    since = checkpoint()
+    accept_as(admin, id)
+    expect only_mail_to("ann", since).lines()[..3]
+      == ["Offer accepted.", "", "https://app.example/offers/{id}"]
+    expect only_mail_to("bo", since).contains("The evening went to another group.")
+    expect only_mail_to("cy", since).contains("“Ramp” has gone to another offer.")
+    expect since.outgoing_calls("MAIL di@example.com").is_empty()
+  })
+}
+
+test "a renter is mailed if the committee changes what their offer rests on" {
+  change = each("price", "credit", "removal")
+  play(() => {
+    admin = open_hall()
+    _ = offer(joined("ann"), friday, "Scouts", ["Ramp"])
+    (ramp, since) = (listed_chore("Ramp"), checkpoint())
+    match change {
+      "price" => _ = admin.send(Server.evenings.update(friday, Edit.of(evening(200), evening(9))))
+      "credit" =>
+        _ = admin.send(Server.chores.update(ramp.id, Edit.of(ramp.chore, chore("Ramp", 9))))
+      else => admin.send(Server.chores.remove(ramp.id, Seen.of(ramp.chore)))
+    }
+
+    expect only_mail_to("ann", since).contains("Please revise your offer")
+  })
+}
