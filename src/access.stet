@@ -25,11 +25,16 @@ table refusal_for(action: Action, is_own: Bool, is_committee: Bool) -> Str? {
   _       | _     | _     => none
 }
 
-// The only way that an export can look inside an offer.
-pub fn look_inside(user: User, stored: Private<Offer>) -> Offer? {
-  claim (result is not none) == (stored.owner == user.id or user.role >= Role.committee.rank())
+// Who is asking. Only this module can make one.
+pub type Caller { id: Text, is_committee: Bool }
 
-  if stored.owner != user.id and not is_on_committee(user) { return none }
+fn Caller.new(user: User) -> Caller { Caller { id: user.id, is_committee: is_on_committee(user) } }
+
+// The only way that an export can look inside an offer.
+pub fn look_inside(caller: Caller, stored: Private<Offer>) -> Offer? {
+  claim (result is not none) == (stored.owner == caller.id or caller.is_committee)
+
+  if stored.owner != caller.id and not caller.is_committee { return none }
   stored.read(private_rows.read_as(stored.owner))
 }
 
@@ -46,29 +51,38 @@ pub fn own_offer_id(db: State, user: User?, date: Date) -> Text? {
 // A copy of an offer, for someone who is allowed it.
 pub type Opened { pub readonly id: Text, pub readonly renter_id: Text, pub offer: Offer }
 
-// Fails unless `user` may do `action` to this offer. A stranger isn't told that it exists.
+// For a query. Fails unless `user` may do `action` to this offer.
 pub fn open(db: State, user: User, id: Str, action: Action) -> Opened {
+  Caller(user).open(db, id, action)
+}
+
+// The same for a mutation. It goes by the transaction's user, as `State.rules` does.
+pub fn open_in(db: State, tx: Tx, id: Str, action: Action) -> Opened {
+  Caller { id: tx.user_id, is_committee: tx.role >= Role.committee.rank() }.open(db, id, action)
+}
+
+// A stranger isn't told that the offer exists.
+fn Caller.open(self, db: State, id: Str, action: Action) -> Opened {
   stored = db.offers.get(id) else fail calls.not_found("There's no such offer.")
-  offer = look_inside(user, stored) else fail calls.not_found("There's no such offer.")
+  offer = look_inside(self, stored) else fail calls.not_found("There's no such offer.")
   opened = Opened { id, renter_id: stored.owner, offer }
-  if opened.refusal(db, user, action) is some(reason) { fail calls.forbidden(reason) }
+  if @refusal(db, opened, action) is some(reason) { fail calls.forbidden(reason) }
   opened
 }
 
-// Returns why `user` may not do `action`. Queries ask this too, so the page offers only what the
-// server would allow.
+// Returns why `user` may not do `action`, so that the page offers only what the server would allow.
 pub fn Opened.refusal(self, db: State, user: User, action: Action) -> Text? {
-  claim if action is :change { (result is none) == (@renter_id == user.id) }
-  claim if action is :decide and result is none {
-    @renter_id != user.id and user.role >= Role.committee.rank()
-  }
+  Caller(user).refusal(db, self, action)
+}
 
-  if refusal_for(action, @renter_id == user.id, is_on_committee(user)) is some(reason) {
-    return reason
-  }
+fn Caller.refusal(self, db: State, opened: Opened, action: Action) -> Text? {
+  claim if action is :change { (result is none) == (opened.renter_id == @id) }
+  claim if action is :decide and result is none { opened.renter_id != @id and @is_committee }
 
-  is_competing = db.offers.count_by(it => it.waiting_renter, (user.id, @offer.date)) > 0
-  if action is :decide and @offer.status is :waiting and is_competing {
+  if refusal_for(action, opened.renter_id == @id, @is_committee) is some(reason) { return reason }
+
+  is_competing = db.offers.count_by(it => it.waiting_renter, (@id, opened.offer.date)) > 0
+  if action is :decide and opened.offer.status is :waiting and is_competing {
     return "You have an offer in for this evening, so someone else on the committee has to decide."
   }
 

@@ -10,17 +10,15 @@ import ./summary { Summary }
 
 // A mark can be corrected later, unless a missed chore has gone to another offer meanwhile.
 export mutation mark(
-  staff: Staff,
+  _staff: Staff,
   edit db: State,
   edit tx: Tx,
   seen: Seen<Summary>,
   chore_id: Text,
   outcome: Outcome,
 ) {
-  var opened = open_as_seen(db, staff, tx.now, seen)
-  if opened.offer.status is not :accepted {
-    fail calls.invalid("Chores can only be marked on a booking.")
-  }
+  var opened = open_booking(db, tx, seen)
+  if opened.offer.status is :canceled { fail calls.invalid("That booking has been canceled.") }
 
   position = opened.offer.deal.pledges.find_where(pledge => pledge.chore_id == chore_id)
     else fail calls.invalid("That chore isn't part of this booking.")
@@ -34,19 +32,19 @@ export mutation mark(
   opened.offer.deal.mark(position, outcome)
   cash_change = opened.offer.deal.cash() - cash_before
   opened.save(edit db, edit tx, :marked(pledge.job.title, outcome, cash_change))
-  if pledge.outcome is :missed { revision_requests.for_chores(db, edit tx, staff, [chore_id]) }
+  if pledge.outcome is :missed { revision_requests.for_chores(db, edit tx, [chore_id]) }
 }
 
 // `seen` has what was already paid, so two people can't both record the same check.
 export mutation record_payment(
-  staff: Staff,
+  _staff: Staff,
   edit db: State,
   edit tx: Tx,
   seen: Seen<Summary>,
   amount: Amount,
   note: Note,
 ) {
-  opened = open_as_seen(db, staff, tx.now, seen)
+  opened = open_booking(db, tx, seen)
   due = max(0, opened.offer.balance())
   if amount > due {
     fail calls.invalid("That's more than the {dollars(due)} that's due.", field: "amount")
@@ -56,14 +54,14 @@ export mutation record_payment(
 }
 
 export mutation record_refund(
-  staff: Staff,
+  _staff: Staff,
   edit db: State,
   edit tx: Tx,
   seen: Seen<Summary>,
   amount: Amount,
   note: Note,
 ) {
-  opened = open_as_seen(db, staff, tx.now, seen)
+  opened = open_booking(db, tx, seen)
   paid = opened.offer.paid()
   if amount > paid {
     fail calls.invalid("That's more than the {dollars(paid)} that was paid.", field: "amount")
@@ -74,20 +72,24 @@ export mutation record_refund(
 
 // Frees the evening, and any of its chores that aren't done.
 export mutation cancel(
-  staff: Staff,
+  _staff: Staff,
   edit db: State,
   edit tx: Tx,
   seen: Seen<Summary>,
   reason: Note,
 ) {
-  var opened = open_as_seen(db, staff, tx.now, seen)
-  if opened.offer.status is not :accepted { fail calls.invalid("Only a booking can be canceled.") }
+  var opened = open_booking(db, tx, seen)
+  if opened.offer.status is :canceled { fail calls.invalid("That booking has been canceled.") }
   opened.offer.status = :canceled
   opened.save(edit db, edit tx, :canceled(reason))
 }
 
-fn open_as_seen(db: State, staff: Staff, now: Moment, seen: Seen<Summary>) -> Opened {
-  opened = access.open(db, User.of_staff(staff), seen.value.id, :decide)
-  seen.check_unchanged(summary.of(db, db.today(now), opened))
+fn open_booking(db: State, tx: Tx, seen: Seen<Summary>) -> Opened {
+  opened = access.open_in(db, tx, seen.value.id, :decide)
+  seen.check_unchanged(summary.of(db, db.today(tx.now), opened))
+  if opened.offer.status is not :accepted | :canceled {
+    fail calls.invalid("That offer hasn't been accepted.")
+  }
+
   opened
 }

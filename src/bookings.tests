@@ -92,7 +92,7 @@ test "a chore is only marked on its booking, and never by the person who promise
     expect mark_as(admin, scouts, "Ramp", :done) fails e and e.message.contains("isn't part of")
 
     own = offer(pat, saturday, "Pat's band", ["Ramp"])
-    expect mark_as(admin, own, "Ramp", :done) fails e and e.message.contains("only be marked")
+    expect mark_as(admin, own, "Ramp", :done) fails e and e.message.contains("hasn't been accepted")
     accept_as(admin, own)
     expect mark_as(pat, own, "Ramp", :done) fails e and e.message.contains("your own offer")
   })
@@ -172,7 +172,8 @@ test "canceling frees the evening and the unfinished chores, but not the finishe
     (admin, ann, id) = book_scouts(["Porch", "Ramp"])
     mark_as(admin, id, "Porch", :done)
     cancel_as(admin, id)
-    expect cancel_as(admin, id) fails e and e.message == "Only a booking can be canceled."
+    expect cancel_as(admin, id) fails e and e.message == "That booking has been canceled."
+    expect mark_as(admin, id, "Ramp", :done) fails e and e.message.contains("canceled")
     expect listed_chore("Porch").progress is :done and newest(ann).balance == 0
     accept_as(admin, offer(joined("bo"), friday, "Choir", ["Ramp"]))
   })

@@ -61,7 +61,7 @@ export mutation post(
 }
 
 export mutation update(
-  staff: Staff,
+  _staff: Staff,
   edit db: State,
   edit tx: Tx,
   date: Date,
@@ -69,19 +69,19 @@ export mutation update(
 ) -> Evening {
   evening = change.over(evening_to_change(db, date))
   db.evenings.put(date, to_save(evening))
-  revision_requests.for_evening(db, edit tx, staff, date)
+  revision_requests.for_evening(db, edit tx, date)
   evening
 }
 
 export mutation take_down(
-  staff: Staff,
+  _staff: Staff,
   edit db: State,
   edit tx: Tx,
   date: Date,
   seen: Seen<Evening>,
 ) {
   seen.check_unchanged(evening_to_change(db, date))
-  decisions.decline_all(edit db, edit tx, User.of_staff(staff), date, "The evening was taken down.")
+  decisions.decline_all(edit db, edit tx, date, "The evening was taken down.")
   db.evenings.remove(date)
 }
 

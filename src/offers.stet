@@ -74,14 +74,13 @@ export mutation make(
 }
 
 export mutation revise(
-  user: User,
   edit db: State,
   edit tx: Tx,
   id: Text,
   shown: Seen<Deal>,
   change: Edit<Proposal>,
 ) -> Proposal {
-  var opened = access.open(db, user, id, :change)
+  var opened = access.open_in(db, tx, id, :change)
   summary.check_waiting(opened.offer)
   if opened.offer.history.count(entry => entry.event is :revised) >= max_revisions {
     fail calls.invalid("This offer can't be revised again. Withdraw it, and make a new one.")
@@ -95,8 +94,8 @@ export mutation revise(
   proposal_in(opened.offer)
 }
 
-export mutation withdraw(user: User, edit db: State, edit tx: Tx, id: Text) {
-  var opened = access.open(db, user, id, :change)
+export mutation withdraw(edit db: State, edit tx: Tx, id: Text) {
+  var opened = access.open_in(db, tx, id, :change)
   summary.check_waiting(opened.offer)
   opened.offer.status = :withdrawn
   opened.save(edit db, edit tx, :withdrawn)

@@ -82,7 +82,9 @@ pub State is saved_state.Stored {
     is_posted_as_before = hall == before.hall
       and evenings.all_changes(before.evenings, (_, _, _) => false)
       and chores.all_changes(before.chores, (_, _, _) => false)
-    tx.guard_rule("only the committee changes what's posted", is_committee or is_posted_as_before)
+    kept_posted =
+      tx.keeps_rule("only the committee changes what's posted", is_committee or is_posted_as_before)
+    proved require kept_posted
 
     is_booked_as_before = evenings.all_changes(before.evenings, (date, was, evening) => {
       was?.terms == evening?.terms or not after.is_booked(date)
@@ -91,27 +93,54 @@ pub State is saved_state.Stored {
     tx.guard_rule("a booked evening keeps its price and hours", is_booked_as_before)
 
     is_held_as_before = chores.all_changes(before.chores, (id, was, chore) => {
-      was?.job == chore?.job or not after.is_held(id)
+      was is none or was?.job == chore?.job or not after.is_held(id)
     })
 
-    tx.guard_rule("a chore in a booking keeps its wording and credit", is_held_as_before)
+    kept_held =
+      tx.keeps_rule("a chore in a booking keeps its wording and credit", is_held_as_before)
+    proved require kept_held
 
     none_erased = offers.all_changes(before.offers, (_, old_row, new_row) => {
       new_row is some(row) and (old_row is none or old_row?.owner == row.owner)
     })
 
-    tx.guard_rule("an offer is never erased, or given to someone else", none_erased)
+    kept_none_erased =
+      tx.keeps_rule("an offer is never erased, or given to someone else", none_erased)
+    proved require kept_none_erased
+
+    is_by_right_person = offers.all_changes(before.offers, (_, old_row, new_row) => {
+      row = new_row else return true
+      change = Change(old_row, row, private_rows.read_as(row.owner))
+      change.is_by_right_person(row.owner == tx.user_id, is_committee)
+    })
+
+    kept_right_person =
+      tx.keeps_rule("each step of an offer is taken by the right person", is_by_right_person)
+    proved require kept_right_person
 
     var changes = List<Change>()
     _ = offers.all_changes(before.offers, (_, old_row, new_row) => {
-      row = new_row else return true
-      reader = private_rows.read_as(row.owner)
-      was: Offer? = if old_row is some(earlier) { earlier.read(reader) } else { none }
-      offer = row.read(reader) else panic("the reader is its owner's")
-      changes.push(Change { was, offer, is_own: row.owner == tx.user_id, is_committee })
+      if new_row is some(row) {
+        changes.push(Change(old_row, row, private_rows.read_as(row.owner)))
+      }
+
       true
     })
 
-    for change in changes { change.guard(after, edit tx) }
+    tx.guard_rule(
+      "only a revision changes what's offered",
+      changes.all(it => it.keeps_what_was_offered()),
+    )
+    tx.guard_rule("an offer's history only grows", changes.all(it => it.keeps_history()))
+    tx.guard_rule("no more is refunded than was paid", changes.all(it => it.offer.paid() >= 0))
+    tx.guard_rule("no offer counts a chore twice", changes.all(it => it.counts_chores_once()))
+    tx.guard_rule(
+      "nobody commits to a day that has passed",
+      changes.all(it => it.is_in_time(after.today(tx.now))),
+    )
+    tx.guard_rule(
+      "nobody commits to terms that aren't posted",
+      changes.all(it => it.matches_what_is_posted(after)),
+    )
   }
 }

@@ -1,35 +1,133 @@
 // These tests break each rule in `State.rules` on purpose. The mutations never do, so nothing else
 // would notice if a rule were weakened or removed.
-import ../share/deal { terms }
+import ../share/deal { Deal, Pledge, terms }
+import ../share/history { Event }
 import ../share/money { Amount }
 import ./main { day }
+import ./offer_row { Entry, Status }
+import ./offers { friday, saturday }
 
-fn chore(title: Str, credit: Amount) -> Chore {
-  Chore { job: Job { title, credit }, due: day("2026-10-01") }
+fn porch(credit: Amount) -> Chore { Chore { job: Job { title: "Porch", credit }, due: friday } }
+
+fn porch_offer(date: time.Date) -> Offer {
+  deal = Deal { terms: terms(200), pledges: [Pledge { chore_id: "porch", job: porch(150).job }] }
+  Offer { date, group: "Scouts", purpose: "", email: "", deal }
 }
 
-// Returns whether the rules let `user_id` make this edit, starting from a State with one chore.
-fn is_allowed(user_id: Str, role: Int = 0, make_edit: fn(edit State)) -> Bool {
-  var before = State {}
-  before.chores.insert("porch", chore("Porch", 150))
-  var after = copy before, tx = saved_state.fake_tx(user_id, Moment.epoch(), role)
+// Takes an offer one step on, with a line in its history.
+fn step(take offer: Offer, status: Status, event: Event = :revised) -> Offer {
+  offer.history.push(Entry { at: Moment.epoch(), user_id: "", event })
+  Offer { ..offer, status }
+}
+
+fn waiting() -> Offer { porch_offer(friday) }
+fn accepted() -> Offer { step(waiting(), :accepted, :accepted) }
+
+fn hall_with(anns_offer: Offer) -> State {
+  var db = State {}
+  for date in [day("2027-02-26"), friday, saturday] {
+    db.evenings.insert(date, Evening { terms: terms(200) })
+  }
+
+  db.chores.insert("porch", porch(150))
+  db.offers.insert("1", Private("ann", anns_offer))
+  db
+}
+
+// Returns the rule that this edit breaks, or "" if there's none. Pat is on the committee.
+fn broken_by(user_id: Str, before: State, make_edit: fn(edit State)) -> Text {
+  role = if user_id == "pat" { Role.committee } else { Role.renter }
+  var after = copy before
+  var tx = saved_state.fake_tx(user_id, day("2027-03-01").start_of_day(), role.rank())
   make_edit(edit after)
   saved_state.run_rules(before, after, edit tx)
-  tx.broken_rule is none  // It's an Error, whose text() is the rule's message, or else its name.
+  if tx.broken_rule is some(rule) { "{rule.text()}" } else { "" }
+}
+
+fn broken_by_step(user_id: Str, was: Offer, offer: Offer) -> Text {
+  broken_by(user_id, hall_with(was), db => db.offers.put("1", Private("ann", offer)))
 }
 
 test "only the committee can set someone else's name" {
-  expect is_allowed("ann", current => current.names.put("ann", "Ann"))
-  expect not is_allowed("bo", current => current.names.put("ann", "Ann"))
-  expect is_allowed("bo", Role.committee.rank(), current => current.names.put("ann", "Ann"))
+  expect broken_by(each("ann", "pat"), State {}, db => db.names.put("ann", "Ann")) == ""
+  expect broken_by("bo", State {}, db => db.names.put("ann", "Ann")).contains("name")
 }
 
 test "only the committee changes what's posted" {
-  (role, is_committee) = each((0, false), (Role.committee.rank(), true))
-  expect is_allowed("bo", role, db => db.chores.put("ramp", chore("Ramp", 60))) == is_committee
-  expect is_allowed("bo", role, db => db.chores.remove("porch")) == is_committee
-  expect is_allowed("bo", role, db => { db.hall.details.name = "Bo's" }) == is_committee
+  (user_id, rule) = each(("pat", ""), ("bo", "only the committee changes what's posted"))
+  before = hall_with(waiting())
+  expect broken_by(user_id, before, db => db.chores.put("porch", porch(900))) == rule
+  expect broken_by(user_id, before, db => db.evenings.remove(saturday)) == rule
+  expect broken_by(user_id, before, db => { db.hall.details.name = "Bo's" }) == rule
+}
 
-  cheap = Evening { terms: terms(1) }
-  expect is_allowed("bo", role, db => db.evenings.put(day("2027-05-01"), cheap)) == is_committee
+test "what's booked stays as it was posted" {
+  before = hall_with(accepted())
+  dearer = Evening { terms: terms(900) }
+  expect broken_by("pat", before, db => db.evenings.put(friday, dearer)).contains("booked evening")
+  expect broken_by("pat", before, db => db.evenings.remove(friday)).contains("booked evening")
+  expect broken_by("pat", before, db => db.chores.put("porch", porch(1))).contains("in a booking")
+  expect broken_by("pat", before, db => db.chores.remove("porch")).contains("in a booking")
+}
+
+test "an offer is never erased, or given to someone else" {
+  before = hall_with(waiting())
+  expect broken_by("ann", before, db => db.offers.remove("1")).contains("never erased")
+  expect broken_by("bo", before, db => db.offers.put("1", Private("bo", waiting())))
+    .contains("never erased")
+}
+
+test "each step of an offer is taken by the right person" {
+  rule = "each step of an offer is taken by the right person"
+  (status, right, wrong) = each(
+    (Status.waiting, "ann", "pat"),
+    (Status.withdrawn, "ann", "pat"),
+    (Status.accepted, "pat", "ann"),
+    (Status.declined, "pat", "bo"),
+  )
+  expect broken_by_step(right, waiting(), step(waiting(), status)) == ""
+  expect broken_by_step(wrong, waiting(), step(waiting(), status)) == rule
+  expect broken_by_step("ann", accepted(), step(accepted(), status)) == rule
+}
+
+test "nobody accepts their own offer, or makes one in another's name" {
+  var before = hall_with(waiting())
+  before.offers.put("1", Private("pat", waiting()))
+  expect broken_by("pat", before, db => db.offers.put("1", Private("pat", accepted())))
+    .contains("right person")
+  expect broken_by("pat", before, db => db.offers.put("2", Private("bo", waiting())))
+    .contains("right person")
+}
+
+test "an accepted offer's terms and history are fixed" {
+  var dearer = step(accepted(), :accepted)
+  dearer.deal.pledges[0].job.credit = 1
+  expect broken_by_step("pat", accepted(), dearer).contains("only a revision")
+
+  rewritten = step(step(waiting(), :accepted, :made), :accepted)
+  expect broken_by_step("pat", accepted(), rewritten).contains("history")
+
+  refunded = step(accepted(), :accepted, :refunded(1, ""))
+  expect broken_by_step("pat", accepted(), refunded).contains("refunded")
+}
+
+test "an offer has each chore once, at the posted terms, for a day that's still to come" {
+  var doubled = step(waiting(), :waiting), inflated = copy doubled, cheap = copy doubled
+  doubled.deal.pledges += waiting().deal.pledges
+  inflated.deal.pledges[0].job.credit = 200
+  cheap.deal.terms = terms(1)
+  expect broken_by_step("ann", waiting(), doubled).contains("twice")
+  expect broken_by_step("ann", waiting(), inflated).contains("aren't posted")
+  expect broken_by_step("pat", cheap, step(cheap, :accepted)).contains("aren't posted")
+
+  late = porch_offer(day("2027-02-26"))
+  expect broken_by_step("pat", late, step(late, :accepted)).contains("has passed")
+}
+
+test "the store won't give an evening or a chore to a second accepted offer" {
+  (date, has_porch) = (each(friday, saturday), each(true, false))
+  db = hall_with(accepted())
+  var rival = step(porch_offer(date), :accepted)
+  if not has_porch { rival.deal.pledges.clear() }
+  expect db.offers.has_conflict("2", Private("bo", rival)) == (date == friday or has_porch)
 }

@@ -65,6 +65,7 @@ view TransferButton(label: Str, is_offered: Bool, usual: Usd, on.record: Transfe
   }
   if @is_open {
     <FormDialog title={label} on.close={@is_open = false}>
+      // allow(unchecked-edit): The amount is only a suggestion, for a new entry.
       <form
         on.submit={
           await on.record(form)
