@@ -1,16 +1,21 @@
+import calls { Seen }
 import server/access_test { Customer }
-import server/scenarios { anonymous }
+import server/scenarios { TestClient, anonymous }
 import server/two_worlds
 import ./account { joined, signed_in }
-import ./main { play }
-import ./offers { friday, newest, offer, open_hall, revise_to }
+import ./bookings { mark_as, pay_as }
+import ./chores { chore }
+import ./decisions { accept_as }
+import ./evenings { evening }
+import ./main { day, play }
+import ./offers { fill_in, friday, newest, offer, open_hall, revise_to }
 import ./people { invited }
 
 // This fails if a user can see or change what's another's, or use what's only for staff. It finds
 // each export by itself. What the app is meant to share is listed here.
 test "each route keeps users apart" with scenarios {
   set_time_limit(5m)
-  access_test.run(play_open_hall, set_up_users, [
+  access_test.run(play, set_up_users, [
     :shared("/_calls/account/join"),
     :shared("/_calls/reset/*"),
     :shared("/_calls/chores/list"),
@@ -20,9 +25,8 @@ test "each route keeps users apart" with scenarios {
 }
 
 // The test above lets a `:shared` route send anything. This one plays a scene twice, changing only
-// a secret, and fails if any route then sends an outsider something different. Copy it for each
-// thing that your app hides, such as a private title or a bid.
-test "only staff can tell what a member's email address is" with scenarios {
+// a secret, and fails if any route then sends an outsider something different.
+test "only the committee can tell what a renter's email address is" with scenarios {
   set_time_limit(5m)
   two_worlds.run(play, worlds => {
     (admin, (bo, _)) = (signed_in("admin"), invited("bo"))
@@ -35,10 +39,20 @@ test "only staff can tell what a member's email address is" with scenarios {
   })
 }
 
-fn play_open_hall(scene: fn()) {
-  play(() => {
-    _ = open_hall()
-    scene()
+test "a rival can't tell what's in an offer, or whose group it's for" with scenarios {
+  set_time_limit(5m)
+  two_worlds.run(play, worlds => {
+    (_, ann, bo) = (open_hall(), joined("ann"), joined("bo"))
+    in_work = fill_in(friday, "Scouts", ["Porch", "Ramp"])
+    in_cash = fill_in(friday, "Quilters", [], extra: 75)
+    _ = worlds.secretly_either(
+      owner: ann,
+      outsiders: [bo, anonymous()],
+      () => ann.post_call(Server.offers.make(friday, in_work.0, in_work.1)),
+      () => ann.post_call(Server.offers.make(friday, in_cash.0, in_cash.1)),
+    )
+    _ = offer(bo, friday, "Choir", ["Porch"])
+    revise_to(bo, newest(bo), ["Ramp"])
   })
 }
 
@@ -55,8 +69,7 @@ fn set_up_users(name: Str) -> Customer {
   expect signed_out.post("/_calls/sign_out", "").status() == 204
   ((clerk, _), (leaver, leaver_id)) =
     (invited("clerk-{name}", :committee), invited("left-{name}", :committee))
-  _ = offer(user, friday, "{name} club", ["Porch"])
-  revise_to(user, newest(user), ["Ramp"])
+  make_offers(admin, user, name)
   Customer {
     people: [user],
     staff: [copy admin, copy clerk],  // They may see every user's data.
@@ -73,4 +86,22 @@ fn set_up_users(name: Str) -> Customer {
     refused: [(signed_out, "/_calls/account/my_name"), (clerk, only_for_admins)],
     leavers: [(leaver, admin.new_call(Server.people.set_disabled(leaver_id, true)))],
   }
+}
+
+// Gives a renter a booking that's under way, and an offer that's waiting. Each has evenings and
+// chores of their own, since the test may have changed the first renter's before the second comes.
+fn make_offers(admin: TestClient, renter: TestClient, name: Str) {
+  number = if name == access_test.names[0] { 1 } else { 2 }
+  (first_date, next_week) = (day("2027-04-0{number}"), day("2027-04-0{number + 7}"))
+  (porch, ramp) = ("Porch {number}", "Ramp {number}")
+  _ = admin.send(Server.evenings.post(first_date, evening(200), 2))
+  _ = admin.send(Server.chores.add(chore(porch, 150)))
+  _ = admin.send(Server.chores.add(chore(ramp, 60)))
+
+  id = offer(renter, first_date, "{name} band", [porch])
+  accept_as(admin, id)
+  mark_as(admin, id, porch, :done)
+  pay_as(admin, id, 10)
+  _ = offer(renter, next_week, "{name} club", [])
+  revise_to(renter, newest(renter), [ramp])
 }
