@@ -67,7 +67,7 @@ export mutation update(
   date: Date,
   change: Edit<Evening>,
 ) -> Evening {
-  evening = change.over(evening_to_change(db, date))
+  evening = change.over(evening_to_change(db, tx.now, date))
   db.evenings.put(date, to_save(evening))
   revision_requests.for_evening(db, edit tx, date)
   evening
@@ -80,7 +80,7 @@ export mutation take_down(
   date: Date,
   seen: Seen<Evening>,
 ) {
-  seen.check_unchanged(evening_to_change(db, date))
+  seen.check_unchanged(evening_to_change(db, tx.now, date))
   decisions.decline_all(edit db, edit tx, date, "The evening was taken down.")
   db.evenings.remove(date)
 }
@@ -95,7 +95,8 @@ fn listed(db: State, user: User?, today: Date, date: Date) -> ListedEvening {
   }
 }
 
-fn evening_to_change(db: State, date: Date) -> Evening {
+fn evening_to_change(db: State, now: Moment, date: Date) -> Evening {
+  if date < db.today(now) { fail calls.invalid("That evening has already passed.") }
   if db.is_booked(date) {
     fail calls.invalid("That evening has been booked, so it can't be changed.")
   }

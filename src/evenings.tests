@@ -53,6 +53,8 @@ test "posting never replaces an evening, and one is listed until its day is over
       == [evening(200), evening(90)]
     wait(20h)
     expect anonymous().send(Server.evenings.upcoming()).map(it => it.date) == [day("2027-03-08")]
+    expect admin.send(Server.evenings.take_down(today, Seen.of(evening(200)))) fails e
+      and e.message == "That evening has already passed."
   })
 }
 

@@ -97,6 +97,7 @@ export mutation revise(
 export mutation withdraw(edit db: State, edit tx: Tx, id: Text) {
   var opened = access.open_in(db, tx, id, :change)
   summary.check_waiting(opened.offer)
+  if opened.offer.date < db.today(tx.now) { fail calls.invalid("That evening has already passed.") }
   opened.offer.status = :withdrawn
   opened.save(edit db, edit tx, :withdrawn)
 }

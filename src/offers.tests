@@ -117,6 +117,7 @@ test "an evening takes offers until midnight at the hall, and then they lapse" w
     expect newest(ann).standing is :waiting
     wait(1h)
     expect newest(ann).standing is :lapsed
+    expect ann.send(Server.offers.withdraw(newest(ann).id)) fails e and e.message.contains("passed")
     expect revise_to(ann, newest(ann), []) fails e and e.message.contains("already passed")
     expect offer(joined("bo"), monday, "Choir", []) fails e and e.message.contains("already passed")
   })

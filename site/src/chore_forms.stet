@@ -34,6 +34,9 @@ pub view EditChoreDialog(listed: ListedChore, on.close) {
       }
     >
       <ChoreFields chore={edit @draft}/>
+      <small class="muted">
+        "If the wording or credit changes, offers that include it have to be revised."
+      </small>
       <FormButtons submit="Save" on.cancel={on.close()}/>
     </form>
   </FormDialog>

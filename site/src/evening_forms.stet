@@ -51,6 +51,9 @@ pub view EditEveningDialog(listed: ListedEvening, on.close) {
         required
       />
       <Field label="Note" value={edit @draft.note}/>
+      <small class="muted">
+        "If the price or hours change, each waiting offer has to be revised."
+      </small>
       <FormButtons submit="Save" on.cancel={on.close()}/>
     </form>
   </FormDialog>
