@@ -1,9 +1,12 @@
+import calls { Edit }
 import tasks
 import test_tabs { css }
 import server/scenarios { TestClient }
+import ../share/hall_details { HallDetails }
 import ./account { joined }
 import ./chores { listed_chore }
 import ./decisions { accept_as, summary_of }
+import ./hall
 import ./main { play }
 import ./offers { friday, newest, offer, open_hall, saturday }
 import ./people { invited }
@@ -38,6 +41,7 @@ test "a missed chore adds back only what it saved, and the mark can be undone" w
     tab = admin.open_tab("/offers/{id}")
     expect tab.texts(css(".stake"))
       == ["Missing it now would add $100.", "Missing it now would add $50."]
+    expect tab.texts(css(".legend span")) == ["100% in work", "0% in cash"]
     tab.click("Mark Gutters missed")
     expect bill_on(tab) == "Rent $200, Chore credit −$200, Missed chores $50, Cash still due $50"
     expect tab.texts(css(".stake")) == ["Missing it now would add $150."]
@@ -98,7 +102,31 @@ test "a chore is only marked on its booking, and never by the person who promise
   })
 }
 
+test "a booked evening says so, and is only linked to its booking for its own renter"
+    with test_tabs {
+  play(() => {
+    (_, ann, _) = book_scouts([])
+    expect ann.open_tab("/").texts(css(".badge")) == ["Booked for you", "Open"]
+    other = joined("bo").open_tab("/")
+    expect other.texts(css(".badge")) == ["Booked", "Open"]
+    other.click("Friday, March 5, 2027")
+    expect other.is_visible("This evening is no longer taking offers.")
+  })
+}
+
 // ## Money
+
+test "a bill says how to pay, until it has been paid" with test_tabs {
+  play(() => {
+    (admin, ann, id) = book_scouts([])
+    _ = admin.send(
+      Server.hall.update(Edit.of(HallDetails {}, HallDetails { how_to_pay: "See Walt." }))
+    )
+    expect ann.open_tab("/offers/{id}").is_visible("See Walt.")
+    pay_as(admin, id, 200)
+    expect not ann.open_tab("/offers/{id}").is_visible("See Walt.")
+  })
+}
 
 test "a payment lowers what's due, and is due back if the booking is canceled" with test_tabs {
   play(() => {

@@ -1,6 +1,6 @@
 import test_tabs { BrowserTab, css }
-import server/scenarios { becomes_true }
-import ./account { joined }
+import server/scenarios { becomes_true, wait }
+import ./account { joined, signed_in }
 import ./chores { Chore, chore }
 import ./main { play }
 import ./offers { friday, newest, offer, open_hall, saturday }
@@ -73,5 +73,16 @@ test "a renter is told why they were declined, and can't compare offers" with sc
     office.click("Decline it")
     expect office.is_visible("No offers are waiting on this evening.")
     expect ann.open_tab("/offers/{id}").is_visible("Offer declined. No campfires indoors.")
+  })
+}
+
+test "an offer that has lapsed doesn't count as a clash" with scenarios {
+  play(() => {
+    (_, ann) = (open_hall(), joined("ann"))
+    for date in [friday, saturday] { _ = offer(ann, date, "Scouts", ["Porch"]) }
+    wait(24h * 5)
+    expect signed_in("admin")
+      .send(Server.comparison.for_evening(saturday)).rivals[0].clashes
+      .is_empty()
   })
 }

@@ -56,3 +56,13 @@ test "the desk adds up the money and the work, before and after a restart" with 
     expect later.is_visible("No offers are waiting.") and later.is_visible("Evening is over")
   })
 }
+
+test "a booking isn't settled until its chores have been marked" with test_tabs {
+  play(() => {
+    (admin, _, id) = book_scouts(["Porch"])
+    pay_as(admin, id, 50)
+    expect admin.open_tab("/desk").texts(css("tbody .status")) == ["Work due"]
+    mark_as(admin, id, "Porch", :done)
+    expect admin.open_tab("/desk").texts(css("tbody .status")) == ["Settled"]
+  })
+}
