@@ -24,6 +24,7 @@ main { overflow-wrap: anywhere }
 .brand svg { background: #1b3157; color: #ecc470; fill: currentColor }
 
 /* Forms */
+form > p { margin: 0 }
 .form-card { max-width: 34rem }
 .form-dialog { width: 32rem }
 .form-dialog > h2 { margin-bottom: 1rem }
@@ -138,6 +139,7 @@ h1 .badge { font-family: var(--font-sans); letter-spacing: 0; vertical-align: mi
 @media (min-width: 56rem) and (min-height: 54rem) {
   .with-bill > aside { position: sticky; top: 4.5rem }
 }
+.pledges li > div { flex: 1 1 12rem }
 .bill { display: grid; gap: 0.5rem; margin: 0; font-variant-numeric: tabular-nums }
 .bill > div { display: flex; align-items: baseline; justify-content: space-between; gap: 1rem }
 .bill dd { margin: 0; white-space: nowrap }
