@@ -31,7 +31,12 @@ pub data Deal { terms: Terms, pledges: List<Pledge>, extra: Extra = 0 }
 pub fn Deal.pledged_credit(self) -> Usd { @pledges.sum(pledge => pledge.job.credit) }
 
 // The worth of the work that the hall gains, even if that's more than the rent.
-pub fn Deal.work(self) -> Usd { @pledges.sum(pledge => pledge.standing_credit()) }
+pub fn Deal.work(self) -> Usd {
+  // The claims below rest on this, so it has one of its own.
+  claim result == @pledges.sum(it => if it.outcome is :to_do | :done { it.job.credit } else { 0 })
+
+  @pledges.sum(pledge => pledge.standing_credit())
+}
 
 // All the money that the hall raises.
 pub fn Deal.cash(self) -> Usd {

@@ -118,6 +118,7 @@ pub State is saved_state.Stored {
       tx.keeps_rule("each step of an offer is taken by the right person", is_by_right_person)
     proved require kept_right_person
 
+    // The rest are checked on every change, and not proved.
     var changes = List<Change>()
     _ = offers.all_changes(before.offers, (_, old_row, new_row) => {
       if new_row is some(row) {
