@@ -28,3 +28,15 @@
 - No offer counts a chore twice.
 - No offer is made, revised or accepted for a day that has passed at the hall.
 - A booked evening keeps its price and hours, and a promised or finished chore keeps its wording and credit. Neither can be removed.
+
+## Other rules that a user would notice
+- There's one evening to a date. It can be posted for up to 26 weeks in a row, which skips dates that are already posted. It may end after midnight, but before 4 AM.
+- A day ends at midnight in the hall's time zone, which starts as US Eastern. An offer that's still waiting then has lapsed.
+- An offer belongs to one account, which has at most one waiting on each evening. It may have up to 50 chores, and be revised 100 times.
+- Accepting an offer declines the evening's others, and taking an evening down declines them all.
+- Someone on the committee may make an offer. While it waits, they can see that evening's other offers, but can't decide on them or take the evening down.
+- "Work gained" is the chores' full credit, even beyond the rent. Offers that can't be accepted are ranked last, and a tie keeps the earlier offer first.
+- Chores can be marked before or after the evening, and count as credit until they're marked missed. A mark can be undone, unless a missed chore has since gone to another offer.
+- A payment can't be more than what's due. A mistaken one is corrected by recording a refund.
+- Only the committee cancels a booking, even after its evening. That frees the evening and its unfinished chores, and whatever was paid is due back.
+- Amounts are in US dollars, up to $100,000 each.
