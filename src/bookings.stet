@@ -8,7 +8,8 @@ import ./revision_requests
 import ./state { State }
 import ./summary { Summary }
 
-// A mark can be corrected later, unless a missed chore has gone to another offer meanwhile.
+// A mark can be corrected later. Undoing a miss takes the chore back, so it has to be free, and
+// still listed as the group saw it.
 export mutation mark(
   _staff: Staff,
   edit db: State,
@@ -24,8 +25,8 @@ export mutation mark(
     else fail calls.invalid("That chore isn't part of this booking.")
   pledge = copy opened.offer.deal.pledges[position]
   if pledge.outcome == outcome { return }
-  if pledge.outcome is :missed and db.is_held(chore_id) {
-    fail calls.invalid("“{pledge.job.title}” has since gone to another offer, so it stays missed.")
+  if pledge.outcome is :missed and summary.snag_in(db, pledge) is some(snag) {
+    fail calls.invalid("{snag} It stays missed.")
   }
 
   cash_before = opened.offer.deal.cash()

@@ -4,7 +4,7 @@ import test_tabs { css }
 import server/scenarios { TestClient }
 import ../share/hall_details { HallDetails }
 import ./account { joined }
-import ./chores { listed_chore }
+import ./chores { chore, listed_chore }
 import ./decisions { accept_as, summary_of }
 import ./hall
 import ./main { play }
@@ -76,6 +76,32 @@ test "a done chore stays taken, and a missed one can go to another offer" with t
     expect offer(bo, saturday, "Choir", ["Porch"]) fails e and e.message.contains("another offer")
     accept_as(admin, offer(bo, saturday, "Choir", ["Gutters"]))
     expect mark_as(admin, scouts, "Gutters", :done) fails e and e.message.contains("stays missed")
+  })
+}
+
+test "a miss isn't undone while its chore is reworded, repriced or off the list" {
+  (outcome, changed) =
+    (each(Outcome.to_do, :done), each(chore("Rebuild", 150), chore("Porch", 900)))
+  play(() => {
+    (admin, ann, id) = book_scouts(["Porch", "Gutters"])
+    (porch, gutters) = (listed_chore("Porch"), listed_chore("Gutters"))
+    for title in ["Porch", "Gutters"] { mark_as(admin, id, title, :missed) }
+    _ = admin.send(Server.chores.update(porch.id, Edit.of(porch.chore, changed)))
+    admin.send(Server.chores.remove(gutters.id, Seen.of(gutters.chore)))
+
+    seen = Seen.of(newest(ann))
+    expect admin.send(Server.bookings.mark(seen, porch.id, outcome)) fails e
+      and e.message == "The wording or the credit of “Porch” has changed. It stays missed."
+    expect admin.send(Server.bookings.mark(seen, gutters.id, outcome)) fails e
+      and e.message == "“Gutters” has been taken off the list. It stays missed."
+    expect listed_chore(changed.job.title).progress is :open and newest(ann).balance == 200
+
+    // How urgent a chore is isn't part of the deal.
+    var restored = copy porch.chore
+    restored.is_urgent = true
+    _ = admin.send(Server.chores.update(porch.id, Edit.of(changed, restored)))
+    mark_as(admin, id, "Porch", outcome)
+    expect newest(ann).balance == 50
   })
 }
 

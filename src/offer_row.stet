@@ -32,12 +32,16 @@ pub fn Offer.balance(self) -> Usd {
 }
 
 // Whether this chore of the offer's belongs to it, so that no other can have it.
-fn Offer.holds(self, pledge: Pledge) -> Bool {
+pub fn Offer.holds(self, pledge: Pledge) -> Bool {
   match pledge.outcome {
     :to_do => @status is :accepted
     :done => true
     :missed => false
   }
+}
+
+pub fn Offer.has_chore(self, chore_id: Str) -> Bool {
+  @deal.pledges.any(pledge => pledge.chore_id == chore_id and @holds(pledge))
 }
 
 // Any code can search an index, so these have no amounts or names in them.

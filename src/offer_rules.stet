@@ -2,6 +2,7 @@
 // made it.
 import time { Date }
 import server/private_rows { Private, Reader }
+import ../share/deal { Pledge }
 import ./offer_row { Offer }
 import ./state { State }
 
@@ -56,4 +57,16 @@ pub fn Change.matches_what_is_posted(self, db: State) -> Bool {
   if not @is_commitment() { return true }
   db.evenings.get(@offer.date)?.terms == @offer.deal.terms
     and @offer.deal.pledges.all(pledge => db.chores.get(pledge.chore_id)?.job == pledge.job)
+}
+
+// Whether each chore that the offer gains, by being accepted or by a miss being undone, is on the
+// list just as the offer has it.
+pub fn Change.gains_only_listed_chores(self, db: State) -> Bool {
+  @offer.deal.pledges.all(pledge => {
+    not @gains(pledge) or db.chores.get(pledge.chore_id)?.job == pledge.job
+  })
+}
+
+fn Change.gains(self, pledge: Pledge) -> Bool {
+  @offer.holds(pledge) and not (@was is some(was) and was.has_chore(pledge.chore_id))
 }

@@ -143,5 +143,9 @@ pub State is saved_state.Stored {
       "nobody commits to terms that aren't posted",
       changes.all(it => it.matches_what_is_posted(after)),
     )
+    tx.guard_rule(
+      "a booking only gains a chore as it's listed",
+      changes.all(it => it.gains_only_listed_chores(after)),
+    )
   }
 }

@@ -1,6 +1,6 @@
 // These tests break each rule in `State.rules` on purpose. The mutations never do, so nothing else
 // would notice if a rule were weakened or removed.
-import ../share/deal { Deal, Pledge, terms }
+import ../share/deal { Deal, Outcome, Pledge, terms }
 import ../share/history { Event }
 import ../share/money { Amount }
 import ./main { day }
@@ -22,6 +22,11 @@ fn step(take offer: Offer, status: Status, event: Event = :revised) -> Offer {
 
 fn waiting() -> Offer { porch_offer(friday) }
 fn accepted() -> Offer { step(waiting(), :accepted, :accepted) }
+
+fn marked(take offer: Offer, outcome: Outcome) -> Offer {
+  offer.deal.pledges[0].outcome = outcome
+  step(offer, :accepted, :marked("Porch", outcome, 0))
+}
 
 fn hall_with(anns_offer: Offer) -> State {
   var db = State {}
@@ -122,6 +127,21 @@ test "an offer has each chore once, at the posted terms, for a day that's still 
 
   late = porch_offer(day("2027-02-26"))
   expect broken_by_step("pat", late, step(late, :accepted)).contains("has passed")
+}
+
+test "a miss is only undone if the chore is listed as the booking has it" {
+  (before, undone) = (hall_with(marked(accepted(), :missed)), each(Outcome.to_do, :done))
+  row = Private("ann", marked(marked(accepted(), :missed), undone))
+  expect broken_by("pat", before, db => db.offers.put("1", row)) == ""
+
+  var changed = copy before
+  if each(true, false) {
+    changed.chores.put("porch", porch(900))
+  } else {
+    changed.chores.remove("porch")
+  }
+
+  expect broken_by("pat", changed, db => db.offers.put("1", row)).contains("as it's listed")
 }
 
 test "the store won't give an evening or a chore to a second accepted offer" {

@@ -69,7 +69,8 @@ pub fn snags_in(db: State, offer: Offer) -> List<Text> {
   snags
 }
 
-fn snag_in(db: State, pledge: Pledge) -> Text? {
+// Why an offer can't be given this chore.
+pub fn snag_in(db: State, pledge: Pledge) -> Text? {
   title = pledge.job.title
   chore = db.chores.get(pledge.chore_id) else return "“{title}” has been taken off the list."
   if db.is_held(pledge.chore_id) { return "“{title}” has gone to another offer." }
