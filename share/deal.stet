@@ -79,6 +79,11 @@ pub fn Deal.mark(edit self, position: Size, outcome: Outcome) {
   require position < @pledges.size
   spec pledge = old @pledges[position]
 
+  claim @terms == old @terms and @extra == old @extra and @pledges.size == old @pledges.size
+  claim every i in 0..@pledges.size {
+    @pledges[i] == if i == position { Pledge { ..pledge, outcome } } else { (old @pledges)[i] }
+  }
+
   // A missed chore adds back just what it saved, which is never more than its credit.
   claim if outcome is :missed { @cash() == (old self).cash() + (old self).saved_by(pledge) }
   claim @cash() <= (old self).cash() + pledge.job.credit

@@ -51,6 +51,14 @@ pub fn own_offer_id(db: State, user: User?, date: Date) -> Text? {
 // A copy of an offer, for someone who is allowed it.
 pub type Opened { pub readonly id: Text, pub readonly renter_id: Text, pub offer: Offer }
 
+pub spec fn Opened.is_as_saved(self, db: State) -> Bool {
+  db.offers.row(@id)?.owner == @renter_id and identical(db.saved_offer(@id), some(@offer))
+}
+
+pub spec fn Opened.is_for_deciding(self, tx: Tx) -> Bool {
+  @renter_id != tx.user_id and tx.role >= Role.committee.rank()
+}
+
 // For a query. Fails unless `user` may do `action` to this offer.
 pub fn open(db: State, user: User, id: Str, action: Action) -> Opened {
   Caller(user).open(db, id, action)
@@ -58,6 +66,10 @@ pub fn open(db: State, user: User, id: Str, action: Action) -> Opened {
 
 // The same for a mutation. It goes by the transaction's user, as `State.rules` does.
 pub fn open_in(db: State, tx: Tx, id: Str, action: Action) -> Opened {
+  claim if succeeds { result.id == id and result.is_as_saved(db) }
+  claim if succeeds and action is :change { result.renter_id == tx.user_id }
+  claim if succeeds and action is :decide { result.is_for_deciding(tx) }
+
   Caller { id: tx.user_id, is_committee: tx.role >= Role.committee.rank() }.open(db, id, action)
 }
 
@@ -92,8 +104,17 @@ fn Caller.refusal(self, db: State, opened: Opened, action: Action) -> Text? {
 // Saves the copy in place of the offer, with what happened added to its history. If someone else
 // did that, the renter is told.
 pub fn Opened.save(self, edit db: State, edit tx: Tx, event: Event) {
+  claim identical(db, State { ..old db, offers: db.offers })
+  claim db.offers.differs_only_at(old db.offers, @id)
+  claim tx.user_id == old tx.user_id and tx.role == old tx.role and tx.now == old tx.now
+  claim if succeeds {
+    db.offers.row(@id)?.owner == @renter_id
+      and db.saved_offer(@id) is some(saved)
+      and saved.follows(@offer, event)
+  }
+
   var offer = copy @offer
-  offer.history.push(Entry { at: tx.now, user_id: tx.user_id, event })
+  offer.record(Entry { at: tx.now, user_id: tx.user_id, event })
   if @renter_id != tx.user_id { offer_mail.queue(edit tx, @id, offer, event.describe()) }
   db.offers.put(@id, Private(@renter_id, offer))
 }

@@ -4,6 +4,7 @@ import server/backend { Staff, Tx, User }
 import ../share/deal { Note, Outcome }
 import ../share/money { Amount, dollars }
 import ./access { Opened }
+import ./bill_spec
 import ./revision_requests
 import ./state { State }
 import ./summary { Summary }
@@ -18,6 +19,15 @@ export mutation mark(
   chore_id: Text,
   outcome: Outcome,
 ) {
+  // A miss adds to the bill just what that chore was saving, and any other mark adds nothing.
+  claim if succeeds and outcome is not :missed { added_to_bill(old db, db, seen.value.id) <= 0 }
+  claim if succeeds and outcome is :missed {
+    (old db).saved_offer(seen.value.id) is some(was) and any pledge in was.deal.pledges {
+      pledge.chore_id == chore_id
+        and added_to_bill(old db, db, seen.value.id) == was.deal.saved_by(pledge).units
+    }
+  }
+
   var opened = open_booking(db, tx, seen)
   if opened.offer.status is :canceled { fail calls.invalid("That booking has been canceled.") }
 
@@ -29,9 +39,9 @@ export mutation mark(
     fail calls.invalid("{snag} It stays missed.")
   }
 
-  cash_before = opened.offer.deal.cash()
+  due_before = opened.offer.balance()
   opened.offer.deal.mark(position, outcome)
-  cash_change = opened.offer.deal.cash() - cash_before
+  cash_change = opened.offer.balance() - due_before
   opened.save(edit db, edit tx, :marked(pledge.job.title, outcome, cash_change))
   if pledge.outcome is :missed { revision_requests.for_chores(db, edit tx, [chore_id]) }
 }
@@ -45,6 +55,10 @@ export mutation record_payment(
   amount: Amount,
   note: Note,
 ) {
+  claim if succeeds { added_to_bill(old db, db, seen.value.id) == -amount.units }
+
+  claim if succeeds { cents_due(db, seen.value.id) >= 0 }
+
   opened = open_booking(db, tx, seen)
   due = max(0, opened.offer.balance())
   if amount > due {
@@ -62,6 +76,8 @@ export mutation record_refund(
   amount: Amount,
   note: Note,
 ) {
+  claim if succeeds { added_to_bill(old db, db, seen.value.id) == amount.units }
+
   opened = open_booking(db, tx, seen)
   paid = opened.offer.paid()
   if amount > paid {
@@ -86,6 +102,13 @@ export mutation cancel(
 }
 
 fn open_booking(db: State, tx: Tx, seen: Seen<Summary>) -> Opened {
+  claim if succeeds {
+    result.id == seen.value.id
+      and result.is_as_saved(db)
+      and result.is_for_deciding(tx)
+      and result.offer.status is :accepted | :canceled
+  }
+
   opened = access.open_in(db, tx, seen.value.id, :decide)
   seen.check_unchanged(summary.of(db, db.today(tx.now), opened))
   if opened.offer.status is not :accepted | :canceled {
@@ -93,4 +116,12 @@ fn open_booking(db: State, tx: Tx, seen: Seen<Summary>) -> Opened {
   }
 
   opened
+}
+
+spec fn cents_due(db: State, id: Str) -> Int {
+  if db.saved_offer(id) is some(offer) { bill_spec.due(offer) } else { 0 }
+}
+
+spec fn added_to_bill(before: State, after: State, id: Str) -> Int {
+  cents_due(after, id) - cents_due(before, id)
 }

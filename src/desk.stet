@@ -12,6 +12,10 @@ pub data Totals { received: Usd, still_due: Usd, due_back: Usd, work_done: Usd, 
 pub data Overview { totals: Totals, waiting: List<Summary>, bookings: List<Summary>, today: Date }
 
 export query overview(staff: Staff, db: State, now: Now) -> Overview {
+  claim if succeeds {
+    every shown in result.bookings { shown.has_right_bill(db) }
+  }
+
   (user, today) = (User.of_staff(staff), db.today(now))
   waiting_ids = db.offers.all_by(it => it.waiting_date).from(today).keys()
   bookings = summary.of_each(db, user, now, db.offers.all_by(it => it.ever_booked_date).keys())

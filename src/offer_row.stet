@@ -5,6 +5,7 @@ import server/store
 import ../share/deal { Deal, Note, Pledge, Title }
 import ../share/history { Event }
 import ../share/money { Usd }
+import ./bill_spec
 
 pub type Status = waiting | withdrawn | accepted | declined | canceled
 
@@ -20,10 +21,36 @@ pub data Offer {
   history: List<Entry> = [],
 }
 
-pub fn Offer.paid(self) -> Usd { @history.sum(entry => entry.event.received()) }
+pub fn Offer.paid(self) -> Usd {
+  claim result.units == bill_spec.paid(self)
+
+  @history.sum(entry => entry.event.received())
+}
+
+pub fn Offer.record(edit self, entry: Entry) {
+  claim @follows(old self, entry.event)
+
+  @history.push(entry)
+}
+
+// Whether this is `was`, with one more event in its history.
+pub spec fn Offer.follows(self, was: Offer, event: Event) -> Bool {
+  identical(self, Offer { ..was, history: @history })
+    and @history.size == was.history.size + 1
+    and @history[..was.history.size] == was.history
+    and bill_spec.paid(self) == bill_spec.paid(was) + event.received().units
+}
 
 // The cash that's still due. It's below zero if the hall has to give some back.
 pub fn Offer.balance(self) -> Usd {
+  claim result.units == bill_spec.due(self)
+
+  // A group that misses nothing is never asked for more cash than it offered.
+  claim if every pledge in @deal.pledges { pledge.outcome is not :missed } {
+    result + @paid()
+      <= max(0, @deal.terms.price - @deal.pledges.sum(it => it.job.credit)) + @deal.extra
+  }
+
   // The hall never owes a group more than the group has paid.
   claim -result <= @paid()
 

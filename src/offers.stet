@@ -24,6 +24,10 @@ pub data Proposal {
 
 // Gives the newest first.
 export query mine(user: User, db: State, now: Now) -> List<Summary> {
+  claim if succeeds {
+    every shown in result { shown.has_right_bill(db) }
+  }
+
   ids = db.offers.all_with_key(it => it.renter, user.id).keys()
   summary.of_each(db, user, now, ids.reversed())
 }

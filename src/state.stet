@@ -51,6 +51,12 @@ pub fn State.is_held(self, chore_id: Str) -> Bool {
   @offers.count_by(it => it.held_chore, chore_id) > 0
 }
 
+// For claims, which may look inside any offer.
+pub spec fn State.saved_offer(self, id: Str) -> Offer? {
+  row = try @offers.row(id)
+  row.read(private_rows.read_as(row.owner))
+}
+
 pub const database = saved_state.Database<State>.new()
 
 // Users sign in with an email address that they've shown is theirs. Their session is in a cookie.

@@ -18,6 +18,10 @@ pub data Statement {
 }
 
 export query of_offer(user: User, db: State, now: Now, id: Text) -> Statement {
+  claim if succeeds {
+    result.summary.id == id and result.summary.has_right_bill(db)
+  }
+
   opened = access.open(db, user, id, :read)
   Statement {
     summary: summary.of(db, db.today(now), opened),

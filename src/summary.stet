@@ -5,6 +5,7 @@ import server/backend { User }
 import ../share/deal { Deal, Note, Pledge, Title }
 import ../share/money { Usd }
 import ./access { Opened }
+import ./bill_spec
 import ./offer_row { Offer }
 import ./state { State }
 
@@ -26,7 +27,19 @@ pub data Summary {
   balance: Usd,
 }
 
+// Whether this shows the saved offer's own deal, with the right figures for it.
+pub spec fn Summary.has_right_bill(self, db: State) -> Bool {
+  db.saved_offer(@id) is some(offer)
+    and @deal == offer.deal
+    and @paid.units == bill_spec.paid(offer)
+    and @balance.units == bill_spec.due(offer)
+}
+
 pub fn of_each(db: State, user: User, now: Moment, ids: [Text]) -> List<Summary> {
+  claim if succeeds {
+    every shown in result { shown.has_right_bill(db) }
+  }
+
   today = db.today(now)
   ids.map(id => of(db, today, access.open(db, user, id, :read)))
 }

@@ -1,0 +1,31 @@
+// What a bill has to come to, written from the brief. Only claims use this. It calls none of the
+// code that works a bill out, so that one slip can't change both.
+import ../share/deal { Deal }
+import ./offer_row { Offer }
+
+// These are all in cents.
+pub spec fn credit(deal: Deal) -> Int {
+  deal.pledges.sum(it => if it.outcome is :to_do | :done { it.job.credit.units } else { 0 })
+}
+
+pub spec fn rent_left(deal: Deal) -> Int { max(0, deal.terms.price.units - credit(deal)) }
+
+// The payments, less the refunds.
+pub spec fn paid(offer: Offer) -> Int {
+  offer.history.sum(entry => match entry.event {
+    :paid(amount, _) => amount.units
+    :refunded(amount, _) => -amount.units
+    else => 0
+  })
+}
+
+// Only a booking is charged for, so after a cancellation all that was paid is due back.
+pub spec fn due(offer: Offer) -> Int {
+  charged = if offer.status is :accepted {
+    rent_left(offer.deal) + offer.deal.extra.units
+  } else {
+    0
+  }
+
+  charged - paid(offer)
+}
