@@ -104,17 +104,22 @@ fn Caller.refusal(self, db: State, opened: Opened, action: Action) -> Text? {
 // Saves the copy in place of the offer, with what happened added to its history. If someone else
 // did that, the renter is told.
 pub fn Opened.save(self, edit db: State, edit tx: Tx, event: Event) {
-  claim identical(db, State { ..old db, offers: db.offers })
+  claim changes_only_offers(old db, db, old tx, tx)
   claim db.offers.differs_only_at(old db.offers, @id)
-  claim tx.user_id == old tx.user_id and tx.role == old tx.role and tx.now == old tx.now
   claim if succeeds {
     db.offers.row(@id)?.owner == @renter_id
       and db.saved_offer(@id) is some(saved)
-      and saved.follows(@offer, event)
+      and saved.follows(@offer, event.received().units)
   }
 
   var offer = copy @offer
   offer.record(Entry { at: tx.now, user_id: tx.user_id, event })
   if @renter_id != tx.user_id { offer_mail.queue(edit tx, @id, offer, event.describe()) }
   db.offers.put(@id, Private(@renter_id, offer))
+}
+
+// Whether the other tables are as they were, and so are who is asking and when.
+pub spec fn changes_only_offers(before: State, after: State, tx_before: Tx, tx: Tx) -> Bool {
+  identical(after, State { ..before, offers: after.offers })
+    and (tx.user_id, tx.role, tx.now) == (tx_before.user_id, tx_before.role, tx_before.now)
 }

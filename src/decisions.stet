@@ -2,10 +2,10 @@
 import calls { Seen }
 import time { Date }
 import server/backend { Staff, Tx, User }
-import server/private_rows { Private }
 import ../share/deal { Note }
 import ../share/history { Event }
 import ./access { Opened }
+import ./booking_spec { is_on }
 import ./offer_row { Offer, Status }
 import ./revision_requests
 import ./roles { Role }
@@ -43,13 +43,27 @@ export mutation decline(
 
 // Declines every offer that's waiting on an evening.
 pub fn decline_all(edit db: State, edit tx: Tx, date: Date, reason: Note) {
-  spec before = db.offers
-  spec (user_id, rank) = (tx.user_id, tx.role)
-  for id in db.offers.all_with_key(it => it.waiting_date, date).keys() {
-    invariant tx.user_id == user_id and tx.role == rank
+  claim access.changes_only_offers(old db, db, old tx, tx)
+  claim if succeeds {
+    every id: Text {
+      if is_on((old db).saved_offer(id), date, :waiting) {
+        was_decided(old db, db, old tx, id, :declined)
+      } else {
+        identical(db.offers.row(id), (old db).offers.row(id))
+      }
+    }
+  }
+
+  ids = db.offers.all_with_key(it => it.waiting_date, date).keys()
+  prove every id: Text { ids.has(id) == is_on(db.saved_offer(id), date, :waiting) }
+  for done, id in ids {
+    invariant access.changes_only_offers(old db, db, old tx, tx)
     invariant every key: Text {
-      identical(before.row(key), db.offers.row(key))
-        or was_decided(before.row(key), db.offers.row(key), :declined, user_id, rank)
+      if ids[..done].has(key) {
+        was_decided(old db, db, old tx, key, :declined)
+      } else {
+        identical(db.offers.row(key), (old db).offers.row(key))
+      }
     }
 
     decide(edit db, edit tx, id, :declined, :declined(reason))
@@ -57,11 +71,10 @@ pub fn decline_all(edit db: State, edit tx: Tx, date: Date, reason: Note) {
 }
 
 fn decide(edit db: State, edit tx: Tx, id: Text, status: Status, event: Event) {
+  proved require event is :accepted | :declined(_)
+  claim access.changes_only_offers(old db, db, old tx, tx)
   claim db.offers.differs_only_at(old db.offers, id)
-  claim tx.user_id == old tx.user_id and tx.role == old tx.role
-  claim if succeeds {
-    was_decided((old db.offers).row(id), db.offers.row(id), status, tx.user_id, tx.role)
-  }
+  claim if succeeds { was_decided(old db, db, old tx, id, status) }
 
   var opened = access.open_in(db, tx, id, :decide)
   summary.check_waiting(opened.offer)
@@ -69,20 +82,15 @@ fn decide(edit db: State, edit tx: Tx, id: Text, status: Status, event: Event) {
   opened.save(edit db, edit tx, event)
 }
 
-// Whether a committee member has given someone else's waiting offer this status. The proof of
-// `State.rules` needs this, to follow a change that decides several offers.
-spec fn was_decided(
-  old_row: Private<Offer>?,
-  new_row: Private<Offer>?,
-  status: Status,
-  user_id: Str,
-  rank: Int,
-) -> Bool {
-  old_row is some(was)
-    and new_row is some(row)
-    and was.owner == row.owner
-    and row.owner != user_id
-    and rank >= Role.committee.rank()
-    and was.read(private_rows.read_as(row.owner))?.status == :waiting
-    and row.read(private_rows.read_as(row.owner))?.status == status
+// Whether a committee member has given someone else's waiting offer this status, and left its deal
+// and its money alone. The proof of `State.rules` needs this, to follow a change that decides
+// several offers.
+spec fn was_decided(before: State, after: State, tx: Tx, id: Str, status: Status) -> Bool {
+  before.saved_offer(id) is some(was)
+    and after.saved_offer(id) is some(offer)
+    and was.status is :waiting
+    and offer.follows(Offer { ..was, status }, 0)
+    and after.offers.row(id)?.owner == before.offers.row(id)?.owner
+    and after.offers.row(id)?.owner != tx.user_id
+    and tx.role >= Role.committee.rank()
 }

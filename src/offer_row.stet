@@ -6,6 +6,7 @@ import ../share/deal { Deal, Note, Pledge, Title }
 import ../share/history { Event }
 import ../share/money { Usd }
 import ./bill_spec
+import ./booking_spec { is_on }
 
 pub type Status = waiting | withdrawn | accepted | declined | canceled
 
@@ -28,17 +29,17 @@ pub fn Offer.paid(self) -> Usd {
 }
 
 pub fn Offer.record(edit self, entry: Entry) {
-  claim @follows(old self, entry.event)
+  claim @follows(old self, entry.event.received().units)
 
   @history.push(entry)
 }
 
-// Whether this is `was`, with one more event in its history.
-pub spec fn Offer.follows(self, was: Offer, event: Event) -> Bool {
+// Whether this is `was`, with one more event in its history, which brought the hall these cents.
+pub spec fn Offer.follows(self, was: Offer, cents: Int) -> Bool {
   identical(self, Offer { ..was, history: @history })
     and @history.size == was.history.size + 1
     and @history[..was.history.size] == was.history
-    and bill_spec.paid(self) == bill_spec.paid(was) + event.received().units
+    and bill_spec.paid(self) == bill_spec.paid(was) + cents
 }
 
 // The cash that's still due. It's below zero if the hall has to give some back.
@@ -85,6 +86,17 @@ pub data OfferIndexes {
 
 pub OfferIndexes is store.Indexes<Text, Private<Offer>> {
   fn add_keys(edit self, _id: Text, stored: Private<Offer>) {
+    spec saved = stored.read(private_rows.read_as(stored.owner))
+    claim every id: Text {
+      @held_chore.has(id) == ((old @held_chore).has(id) or booking_spec.has_chore(saved, id))
+    }
+
+    claim every date: Date {
+      @booked_date.has(date) == ((old @booked_date).has(date) or is_on(saved, date, :accepted))
+        and @waiting_date.has(date)
+          == ((old @waiting_date).has(date) or is_on(saved, date, :waiting))
+    }
+
     offer = stored.read_for_index(@renter)
     @renter.add(stored.owner)
     if offer.status is :waiting {

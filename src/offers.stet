@@ -6,6 +6,7 @@ import server/private_rows { Private }
 import ../share/deal { Deal, Note, Pledge, Terms, Title }
 import ../share/money { Extra }
 import ./access
+import ./booking_spec
 import ./offer_row { Entry, Offer }
 import ./state { State }
 import ./summary { Summary }
@@ -116,12 +117,26 @@ fn proposal_in(offer: Offer) -> Proposal {
 
 // What a proposal comes to, at the price and the credits that are posted now.
 fn posted_deal(db: State, now: Moment, date: Date, proposal: Proposal) -> Deal {
+  claim if succeeds {
+    date >= db.today(now) and db.evenings.row(date)?.terms == result.terms
+  }
+
+  claim if succeeds {
+    every id: Text { not booking_spec.is_on(db.saved_offer(id), date, :accepted) }
+  }
+
+  claim if succeeds {
+    every pledge in result.pledges {
+      pledge.outcome is :to_do and db.chores.row(pledge.chore_id)?.job == pledge.job
+    }
+  }
+
   terms = open_terms(db, now, date)
   if Set.of(proposal.chore_ids).size < proposal.chore_ids.size {
     fail calls.invalid("A chore can only be in an offer once.")
   }
 
-  pledges = proposal.chore_ids.map(id => pledge(db, id))
+  pledges = proposal.chore_ids.map(id => open_pledge(db, id))
   Deal { terms, pledges, extra: proposal.extra else 0 }
 }
 
@@ -133,7 +148,8 @@ fn open_terms(db: State, now: Moment, date: Date) -> Terms {
   evening.terms
 }
 
-fn pledge(db: State, chore_id: Str) -> Pledge {
+// Fails unless the chore is listed, and free.
+fn open_pledge(db: State, chore_id: Str) -> Pledge {
   chore = db.chores.get(chore_id)
     else fail calls.invalid("One of those chores has been taken off the list. Leave it out.")
   if db.is_held(chore_id) {

@@ -8,6 +8,7 @@ import server/saved_state
 import server/store
 import ../share/deal { Job, Note, Terms }
 import ../share/hall_details { HallDetails }
+import ./booking_spec
 import ./offer_row { Offer, OfferIndexes }
 import ./offer_rules { Change }
 import ./roles { Role }
@@ -43,11 +44,15 @@ pub fn State.today(self, now: Moment) -> time.Date {
 }
 
 pub fn State.is_booked(self, date: time.Date) -> Bool {
+  claim result == any id: Text { booking_spec.is_on(@saved_offer(id), date, :accepted) }
+
   @offers.count_by(it => it.booked_date, date) > 0
 }
 
 // Whether a chore belongs to an offer.
 pub fn State.is_held(self, chore_id: Str) -> Bool {
+  claim result == any id: Text { booking_spec.has_chore(@saved_offer(id), chore_id) }
+
   @offers.count_by(it => it.held_chore, chore_id) > 0
 }
 
@@ -153,5 +158,25 @@ pub State is saved_state.Stored {
       "a booking only gains a chore as it's listed",
       changes.all(it => it.gains_only_listed_chores(after)),
     )
+
+    // These are about all the rows, so they're proved and never run. Only tests can skip a proof.
+    if not tx.skips_proof {
+      proved require not booking_spec.accepts_unrevised_rival(before, after)
+      proved require if booking_spec.no_chore_is_shared(before) {
+        booking_spec.no_chore_is_shared(after)
+      }
+
+      proved require if booking_spec.no_evening_is_shared(before) {
+        booking_spec.no_evening_is_shared(after)
+      }
+
+      proved require if booking_spec.kept_chores_are_listed(before) {
+        booking_spec.kept_chores_are_listed(after)
+      }
+
+      proved require if booking_spec.booked_evenings_are_posted(before) {
+        booking_spec.booked_evenings_are_posted(after)
+      }
+    }
   }
 }

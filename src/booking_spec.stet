@@ -1,0 +1,78 @@
+// Who has each evening and each chore, written from the brief. Only claims use this. It reads the
+// rows themselves, and none of the indexes or helpers that the code goes by.
+import time { Date }
+import ../share/deal { Pledge }
+import ./offer_row { Offer, Status }
+import ./state { State }
+
+// A chore is the offer's from its acceptance until it's missed, and for good once it's done.
+spec fn is_kept(offer: Offer, pledge: Pledge) -> Bool {
+  pledge.outcome is :done or (offer.status is :accepted and pledge.outcome is not :missed)
+}
+
+pub spec fn has_chore(saved: Offer?, chore_id: Str) -> Bool {
+  saved is some(offer)
+    and any pledge in offer.deal.pledges { pledge.chore_id == chore_id and is_kept(offer, pledge) }
+}
+
+pub spec fn is_on(saved: Offer?, date: Date, status: Status) -> Bool {
+  saved is some(offer) and offer.date == date and offer.status == status
+}
+
+// ## What's always true
+
+pub spec fn no_chore_is_shared(db: State) -> Bool {
+  every id: Text, other: Text, chore_id: Text {
+    if has_chore(db.saved_offer(id), chore_id) and has_chore(db.saved_offer(other), chore_id) {
+      id == other
+    }
+  }
+}
+
+// A booked evening has no second booking, and no offer that's still waiting to become one.
+pub spec fn no_evening_is_shared(db: State) -> Bool {
+  every id: Text, other: Text {
+    if db.saved_offer(id) is some(booking) and booking.status is :accepted and other != id {
+      not is_on(db.saved_offer(other), booking.date, :accepted)
+        and not is_on(db.saved_offer(other), booking.date, :waiting)
+    }
+  }
+}
+
+pub spec fn kept_chores_are_listed(db: State) -> Bool {
+  every id: Text {
+    if db.saved_offer(id) is some(offer) {
+      every pledge in offer.deal.pledges {
+        if is_kept(offer, pledge) { db.chores.row(pledge.chore_id)?.job == pledge.job }
+      }
+    }
+  }
+}
+
+pub spec fn booked_evenings_are_posted(db: State) -> Bool {
+  every id: Text {
+    if db.saved_offer(id) is some(offer) and offer.status is :accepted {
+      db.evenings.row(offer.date)?.terms == offer.deal.terms
+    }
+  }
+}
+
+// `State.rules` has the other half, that every change keeps these true.
+pub proof fn true_of_a_new_hall() {
+  claim no_chore_is_shared(State {}) and no_evening_is_shared(State {})
+  claim kept_chores_are_listed(State {}) and booked_evenings_are_posted(State {})
+}
+
+// ## What no change does
+
+// Whether this change accepted an offer that still included another offer's chore.
+pub spec fn accepts_unrevised_rival(before: State, after: State) -> Bool {
+  any id: Text {
+    before.saved_offer(id) is some(rival)
+      and rival.status is not :accepted
+      and after.saved_offer(id)?.status == :accepted
+      and any pledge in rival.deal.pledges {
+        any other: Text { has_chore(before.saved_offer(other), pledge.chore_id) }
+      }
+  }
+}
