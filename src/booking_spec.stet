@@ -2,6 +2,7 @@
 // rows themselves, and none of the indexes or helpers that the code goes by.
 import time { Date }
 import ../share/deal { Pledge }
+import ./bill_spec
 import ./offer_row { Offer, Status }
 import ./state { State }
 
@@ -49,7 +50,7 @@ pub spec fn kept_chores_are_listed(db: State) -> Bool {
   }
 }
 
-pub spec fn booked_evenings_are_posted(db: State) -> Bool {
+pub spec fn bookings_are_as_posted(db: State) -> Bool {
   every id: Text {
     if db.saved_offer(id) is some(offer) and offer.status is :accepted {
       db.evenings.row(offer.date)?.terms == offer.deal.terms
@@ -57,10 +58,29 @@ pub spec fn booked_evenings_are_posted(db: State) -> Bool {
   }
 }
 
+pub spec fn no_chore_counts_twice(db: State) -> Bool {
+  every id: Text {
+    if db.saved_offer(id) is some(offer) { are_different_chores(offer.deal.pledges) }
+  }
+}
+
+pub spec fn are_different_chores(pledges: [Pledge]) -> Bool {
+  every i in 0..pledges.size {
+    every j in 0..i { pledges[i].chore_id != pledges[j].chore_id }
+  }
+}
+
+pub spec fn refunds_are_covered(db: State) -> Bool {
+  every id: Text {
+    if db.saved_offer(id) is some(offer) { bill_spec.paid(offer) >= 0 }
+  }
+}
+
 // `State.rules` has the other half, that every change keeps these true.
 pub proof fn true_of_a_new_hall() {
   claim no_chore_is_shared(State {}) and no_evening_is_shared(State {})
-  claim kept_chores_are_listed(State {}) and booked_evenings_are_posted(State {})
+  claim kept_chores_are_listed(State {}) and bookings_are_as_posted(State {})
+  claim no_chore_counts_twice(State {}) and refunds_are_covered(State {})
 }
 
 // ## What no change does

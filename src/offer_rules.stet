@@ -2,20 +2,33 @@
 // made it.
 import time { Date }
 import server/private_rows { Private, Reader }
-import ../share/deal { Pledge }
+import ../share/deal { Deal, Pledge }
 import ./offer_row { Offer }
 import ./state { State }
 
 // One offer's change. `was` is none for a new offer.
-pub data Change { was: Offer?, offer: Offer }
+pub data Change { renter_id: Text, was: Offer?, offer: Offer }
 
-pub fn Change.new(old_row: Private<Offer>?, row: Private<Offer>, reader: Reader) -> Change {
+fn Change.new(old_row: Private<Offer>?, row: Private<Offer>) -> Change {
+  reader = private_rows.read_as(row.owner)
   was: Offer? = if old_row is some(earlier) { earlier.read(reader) } else { none }
-  Change { was, offer: row.read(reader) else panic("the reader is its owner's") }
+  Change {
+    renter_id: row.owner,
+    was,
+    offer: row.read(reader) else panic("the reader is its owner's"),
+  }
 }
 
-// `is_own` says that it was changed by its own renter.
-pub fn Change.is_by_right_person(self, is_own: Bool, is_committee: Bool) -> Bool {
+// Whether `rule` is true of each offer that was added or edited.
+pub fn each_change(before: State, after: State, rule: fn(Change) -> Bool) -> Bool {
+  after.offers.all_changes(before.offers, (_, old_row, new_row) => {
+    row = new_row else return true
+    rule(Change(old_row, row))
+  })
+}
+
+pub fn Change.is_by_right_person(self, user_id: Str, is_committee: Bool) -> Bool {
+  is_own = @renter_id == user_id
   may_decide = is_committee and not is_own
   was = @was else return is_own and @offer.status is :waiting
   match (was.status, @offer.status) {
@@ -28,13 +41,38 @@ pub fn Change.is_by_right_person(self, is_own: Bool, is_committee: Bool) -> Bool
 
 pub fn Change.keeps_what_was_offered(self) -> Bool {
   was = @was else return true
-  @offer.status is :waiting or as_offered(@offer) == as_offered(was)
+  if @offer.status is :waiting { return true }
+
+  // A new field won't compile until it's listed here.
+  Offer { date, group, purpose, email, deal, status: _, history: _ } = @offer
+  Deal { terms, pledges, extra } = deal
+  date == was.date
+    and group == was.group
+    and purpose == was.purpose
+    and email == was.email
+    and terms == was.deal.terms
+    and extra == was.deal.extra
+    and are_same_chores(pledges, was.deal.pledges)
 }
 
-// An offer without anything that has happened to it.
-fn as_offered(take offer: Offer) -> Offer {
-  for edit pledge in offer.deal.pledges { pledge.outcome = :to_do }
-  Offer { ..offer, status: :waiting, history: [] }
+// Ignores how they've been marked.
+fn are_same_chores(these: [Pledge], those: [Pledge]) -> Bool {
+  these.size == those.size and every i in 0..these.size {
+    these[i].chore_id == those[i].chore_id and these[i].job == those[i].job
+  }
+}
+
+// Only the committee changes a booking, so these two keep a renter from doing either themselves.
+pub fn Change.marks_only_a_booking(self) -> Bool {
+  if @offer.status is :waiting { return @offer.deal.pledges.all(it => it.outcome is :to_do) }
+  was = @was else return false
+  (was.status is :accepted and @offer.status is :accepted)
+    or @offer.deal.pledges == was.deal.pledges
+}
+
+pub fn Change.pays_only_on_a_booking(self) -> Bool {
+  was = @was else return @offer.paid() == 0
+  was.status is :accepted | :canceled or @offer.paid() == was.paid()
 }
 
 pub fn Change.keeps_history(self) -> Bool {

@@ -6,6 +6,7 @@ import server/private_rows { Private }
 import ../share/deal { Deal, Note, Pledge, Terms, Title }
 import ../share/money { Extra }
 import ./access
+import ./bill_spec
 import ./booking_spec
 import ./offer_row { Entry, Offer }
 import ./state { State }
@@ -56,6 +57,22 @@ export mutation make(
   shown: Seen<Deal>,
   proposal: Proposal,
 ) -> Text {
+  claim if succeeds { db.saved_offer(result)?.deal == shown.value }
+
+  // The proof of `State.rules` goes by these.
+  claim access.changes_only_offers(old db, db, old tx, tx)
+  claim if succeeds {
+    db.offers.differs_only_at(old db.offers, result)
+      and (old db).offers.row(result) is none
+      and db.offers.row(result)?.owner == user.id
+      and db.saved_offer(result) is some(saved)
+      and saved.status is :waiting
+      and saved.date == date
+      and date >= (old db).today(tx.now)
+      and may_be_offered(old db, date, saved.deal)
+      and bill_spec.paid(saved) == 0
+  }
+
   if db.offers.count_by(it => it.waiting_renter, (user.id, date)) > 0 {
     fail calls.invalid("You already have an offer in for that evening. Revise that one instead.")
   }
@@ -85,6 +102,8 @@ export mutation revise(
   shown: Seen<Deal>,
   change: Edit<Proposal>,
 ) -> Proposal {
+  claim if succeeds { db.saved_offer(id)?.deal == shown.value }
+
   var opened = access.open_in(db, tx, id, :change)
   summary.check_waiting(opened.offer)
   if opened.offer.history.count(entry => entry.event is :revised) >= max_revisions {
@@ -117,19 +136,7 @@ fn proposal_in(offer: Offer) -> Proposal {
 
 // What a proposal comes to, at the price and the credits that are posted now.
 fn posted_deal(db: State, now: Moment, date: Date, proposal: Proposal) -> Deal {
-  claim if succeeds {
-    date >= db.today(now) and db.evenings.row(date)?.terms == result.terms
-  }
-
-  claim if succeeds {
-    every id: Text { not booking_spec.is_on(db.saved_offer(id), date, :accepted) }
-  }
-
-  claim if succeeds {
-    every pledge in result.pledges {
-      pledge.outcome is :to_do and db.chores.row(pledge.chore_id)?.job == pledge.job
-    }
-  }
+  claim if succeeds { date >= db.today(now) and may_be_offered(db, date, result) }
 
   terms = open_terms(db, now, date)
   if Set.of(proposal.chore_ids).size < proposal.chore_ids.size {
@@ -137,7 +144,21 @@ fn posted_deal(db: State, now: Moment, date: Date, proposal: Proposal) -> Deal {
   }
 
   pledges = proposal.chore_ids.map(id => open_pledge(db, id))
+  prove booking_spec.are_different_chores(pledges)
   Deal { terms, pledges, extra: proposal.extra else 0 }
+}
+
+// What the proof of `State.rules` needs to know of a deal that's being offered.
+spec fn may_be_offered(db: State, date: Date, deal: Deal) -> Bool {
+  is_free = every id: Text { not booking_spec.is_on(db.saved_offer(id), date, :accepted) }
+  are_as_listed = every pledge in deal.pledges {
+    pledge.outcome is :to_do and db.chores.row(pledge.chore_id)?.job == pledge.job
+  }
+
+  is_free
+    and are_as_listed
+    and db.evenings.row(date)?.terms == deal.terms
+    and booking_spec.are_different_chores(deal.pledges)
 }
 
 // Fails unless the evening is taking offers.

@@ -8,9 +8,12 @@ import server/saved_state
 import server/store
 import ../share/deal { Job, Note, Terms }
 import ../share/hall_details { HallDetails }
-import ./booking_spec
+import ./booking_spec {
+  accepts_unrevised_rival, bookings_are_as_posted, kept_chores_are_listed, no_chore_counts_twice,
+  no_chore_is_shared, no_evening_is_shared, refunds_are_covered,
+}
 import ./offer_row { Offer, OfferIndexes }
-import ./offer_rules { Change }
+import ./offer_rules { each_change }
 import ./roles { Role }
 
 // A form shows the message that follows each `where`.
@@ -97,12 +100,6 @@ pub State is saved_state.Stored {
       tx.keeps_rule("only the committee changes what's posted", is_committee or is_posted_as_before)
     proved require kept_posted
 
-    is_booked_as_before = evenings.all_changes(before.evenings, (date, was, evening) => {
-      was?.terms == evening?.terms or not after.is_booked(date)
-    })
-
-    tx.guard_rule("a booked evening keeps its price and hours", is_booked_as_before)
-
     is_held_as_before = chores.all_changes(before.chores, (id, was, chore) => {
       was is none or was?.job == chore?.job or not after.is_held(id)
     })
@@ -119,64 +116,78 @@ pub State is saved_state.Stored {
       tx.keeps_rule("an offer is never erased, or given to someone else", none_erased)
     proved require kept_none_erased
 
-    is_by_right_person = offers.all_changes(before.offers, (_, old_row, new_row) => {
-      row = new_row else return true
-      change = Change(old_row, row, private_rows.read_as(row.owner))
-      change.is_by_right_person(row.owner == tx.user_id, is_committee)
-    })
-
-    kept_right_person =
-      tx.keeps_rule("each step of an offer is taken by the right person", is_by_right_person)
+    kept_right_person = tx.keeps_rule(
+      "each step of an offer is taken by the right person",
+      each_change(before, after, it => it.is_by_right_person(tx.user_id, is_committee)),
+    )
     proved require kept_right_person
 
-    // The rest are checked on every change, and not proved.
-    var changes = List<Change>()
-    _ = offers.all_changes(before.offers, (_, old_row, new_row) => {
-      if new_row is some(row) {
-        changes.push(Change(old_row, row, private_rows.read_as(row.owner)))
-      }
+    kept_offered = tx.keeps_rule(
+      "only a revision changes what's offered",
+      each_change(before, after, it => it.keeps_what_was_offered()),
+    )
+    proved require kept_offered
 
-      true
+    kept_marks = tx.keeps_rule(
+      "only a booking's chores are marked",
+      each_change(before, after, it => it.marks_only_a_booking()),
+    )
+    proved require kept_marks
+
+    kept_money = tx.keeps_rule(
+      "money is only recorded on a booking",
+      each_change(before, after, it => it.pays_only_on_a_booking()),
+    )
+    proved require kept_money
+
+    kept_history = tx.keeps_rule(
+      "an offer's history only grows",
+      each_change(before, after, it => it.keeps_history()),
+    )
+    proved require kept_history
+
+    kept_in_time = tx.keeps_rule(
+      "nobody commits to a day that has passed",
+      each_change(before, after, it => it.is_in_time(after.today(tx.now))),
+    )
+    proved require kept_in_time
+
+    kept_terms = tx.keeps_rule(
+      "nobody commits to terms that aren't posted",
+      each_change(before, after, it => it.matches_what_is_posted(after)),
+    )
+    proved require kept_terms
+
+    kept_listed = tx.keeps_rule(
+      "a booking only gains a chore as it's listed",
+      each_change(before, after, it => it.gains_only_listed_chores(after)),
+    )
+    proved require kept_listed
+
+    // These three rest on the earlier rows being right, so their proofs are among those below.
+    is_booked_as_before = evenings.all_changes(before.evenings, (date, was, evening) => {
+      was?.terms == evening?.terms or not after.is_booked(date)
     })
 
+    tx.guard_rule("a booked evening keeps its price and hours", is_booked_as_before)
     tx.guard_rule(
-      "only a revision changes what's offered",
-      changes.all(it => it.keeps_what_was_offered()),
-    )
-    tx.guard_rule("an offer's history only grows", changes.all(it => it.keeps_history()))
-    tx.guard_rule("no more is refunded than was paid", changes.all(it => it.offer.paid() >= 0))
-    tx.guard_rule("no offer counts a chore twice", changes.all(it => it.counts_chores_once()))
-    tx.guard_rule(
-      "nobody commits to a day that has passed",
-      changes.all(it => it.is_in_time(after.today(tx.now))),
+      "no more is refunded than was paid",
+      each_change(before, after, it => it.offer.paid() >= 0),
     )
     tx.guard_rule(
-      "nobody commits to terms that aren't posted",
-      changes.all(it => it.matches_what_is_posted(after)),
-    )
-    tx.guard_rule(
-      "a booking only gains a chore as it's listed",
-      changes.all(it => it.gains_only_listed_chores(after)),
+      "no offer counts a chore twice",
+      each_change(before, after, it => it.counts_chores_once()),
     )
 
     // These are about all the rows, so they're proved and never run. Only tests can skip a proof.
     if not tx.skips_proof {
-      proved require not booking_spec.accepts_unrevised_rival(before, after)
-      proved require if booking_spec.no_chore_is_shared(before) {
-        booking_spec.no_chore_is_shared(after)
-      }
-
-      proved require if booking_spec.no_evening_is_shared(before) {
-        booking_spec.no_evening_is_shared(after)
-      }
-
-      proved require if booking_spec.kept_chores_are_listed(before) {
-        booking_spec.kept_chores_are_listed(after)
-      }
-
-      proved require if booking_spec.booked_evenings_are_posted(before) {
-        booking_spec.booked_evenings_are_posted(after)
-      }
+      proved require not accepts_unrevised_rival(before, after)
+      proved require if no_chore_is_shared(before) { no_chore_is_shared(after) }
+      proved require if no_evening_is_shared(before) { no_evening_is_shared(after) }
+      proved require if kept_chores_are_listed(before) { kept_chores_are_listed(after) }
+      proved require if bookings_are_as_posted(before) { bookings_are_as_posted(after) }
+      proved require if no_chore_counts_twice(before) { no_chore_counts_twice(after) }
+      proved require if refunds_are_covered(before) { refunds_are_covered(after) }
     }
   }
 }

@@ -116,6 +116,14 @@ test "an accepted offer's terms and history are fixed" {
   expect broken_by_step("pat", accepted(), refunded).contains("refunded")
 }
 
+test "a renter can't mark a chore or record a payment, by way of a revision or a withdrawal" {
+  status = each(Status.waiting, :withdrawn)
+  expect broken_by_step("ann", waiting(), Offer { ..marked(waiting(), :done), status })
+    == "only a booking's chores are marked"
+  expect broken_by_step("ann", waiting(), step(waiting(), status, :paid(50, "")))
+    == "money is only recorded on a booking"
+}
+
 test "an offer has each chore once, at the posted terms, for a day that's still to come" {
   var doubled = step(waiting(), :waiting), inflated = copy doubled, cheap = copy doubled
   doubled.deal.pledges += waiting().deal.pledges
