@@ -1,76 +1,208 @@
-// Plays generated seasons at the hall, and checks the brief's rules after every step. The checks
-// use only what the server shows, and do their own arithmetic.
-import server/scenarios { TestClient }
-import ../share/deal { Outcome }
-import ../share/money { Usd }
-import ./account { joined }
-import ./bookings { cancel_as, mark_as, pay_as }
-import ./decisions { accept_as, summary_of }
+// Plays generated seasons on the server and on paper, side by side. Each step has to be allowed by
+// both or refused by both, and then both have to show the same evenings, chores, bills and totals.
+import calls { Edit, Seen }
+import time { Date }
+import server/scenarios { TestClient, anonymous, wait }
+import ../share/deal { Deal, Job, Outcome, Pledge, terms }
+import ../share/money { Extra, Usd }
+import ./account { joined, signed_in }
+import ./chores { Chore, chore }
+import ./decisions { summary_of }
+import ./desk { Totals }
+import ./evenings { Evening, evening }
 import ./main { play }
-import ./offers { friday, newest, offer, open_hall, revise_to, saturday }
+import ./offers { Proposal }
+import ./paper_hall { Act, Hall, Person, Picks, Refusal, Slip, Step }
+import ./people { invited }
 import ./summary { Summary }
 
-type Renter = Int where 0 <= it < 3
-type Picks = Int where 0 <= it < 8  // a bit for each of the three chores
-type ChoreNumber = Int where 0 <= it < 3
-
-type Step = offer(Bool, Picks) | revise(Picks) | accept | mark(ChoreNumber, Outcome) | pay | cancel
-
-const titles: [Str] = ["Porch", "Gutters", "Ramp"]
-
-fn picked(picks: Picks) -> List<Str> {
-  var chosen = List<Str>()
-  for i in 0..3 {
-    if (picks >> i) & 1 == 1 { chosen.push(titles[i]) }
-  }
-
-  chosen
+// The ids are the server's, in the order of the paper's numbers.
+data Season {
+  clients: List<TestClient>,
+  paper: Hall = Hall {},
+  chore_ids: List<Text> = [],
+  offer_ids: List<Text> = [],
 }
 
-fn take_step(admin: TestClient, renter: TestClient, step: Step) {
-  latest = newest(renter)
-  match step {
-    :offer(is_friday, picks) =>
-      _ = offer(renter, if is_friday { friday } else { saturday }, "Club", picked(picks))
-    :revise(picks) => revise_to(renter, latest, picked(picks))
-    :accept => accept_as(admin, latest.id)
-    :mark(number, outcome) => mark_as(admin, latest.id, titles[number], outcome)
-    :pay => pay_as(admin, latest.id, 25)
-    :cancel => cancel_as(admin, latest.id)
-  }
-}
+// A booking for Friday, and two rivals for Saturday that each share a chore with it.
+const opening: List<(Person, Step)> = [
+  (:admin, :post(4, 200)),
+  (:admin, :post(5, 300)),
+  (:admin, :add_chore(Job { title: "Porch", credit: 150 })),
+  (:admin, :add_chore(Job { title: "Gutters", credit: 100 })),
+  (:admin, :add_chore(Job { title: "Ramp", credit: 60 })),
+  (:ann, :make(4, [0, 1], 0)),
+  (:bo, :make(5, [1, 2], 0)),
+  (:pat, :make(5, [0], 0)),
+  (:admin, :on_offer(0, :accept)),
+]
 
-fn check_rules(offers: [Summary]) {
-  booked = offers.filter(it => it.standing is :accepted)
-  for date in [friday, saturday] { expect booked.count(it => it.date == date) <= 1 }
-
-  held = booked.flat_map(it => it.deal.pledges.filter(pledge => pledge.outcome is not :missed))
-  for title in titles { expect held.count(pledge => pledge.job.title == title) <= 1 }
-
-  for booking in booked {
-    var rent: Usd = if booking.date == friday { 200 } else { 300 }
-    for pledge in booking.deal.pledges {
-      if pledge.outcome is not :missed { rent -= min(rent, pledge.job.credit) }
-    }
-
-    expect booking.balance == rent - booking.paid
-  }
-}
-
-test "whatever people do, nothing is given out twice and every bill is right" (
-  steps: List<(Renter, Step)>,
-) with scenarios {
-  set_time_limit(5m)
+fn play_season(steps: [(Person, Step)]) {
   play(() => {
-    (admin, renters) = (open_hall(), ["ann", "bo", "cy"].map(name => joined(name)))
-    first = offer(renters[0], friday, "Scouts", ["Porch", "Gutters"])
-    _ = offer(renters[1], saturday, "Choir", ["Gutters", "Ramp"])
-    _ = offer(renters[2], saturday, "Quilters", ["Porch"])
-    accept_as(admin, first)
-    for (renter, step) in steps {
-      // A step may be refused, but only with a reason, and never by a broken rule or a panic.
-      take_step(admin, renters[renter], step) catch e { expect e.kind is :invalid }
-      check_rules(renters.flat_map(it => it.send(Server.offers.mine())))
+    clients = [joined("ann"), joined("bo"), invited("pat", :committee).0, signed_in("admin")]
+    var season = Season { clients }
+    for (who, step) in opening + steps {
+      season.take_step(who, step)
+      season.compare_offers()
+      season.compare_postings()
+      season.compare_desk()
     }
   })
+}
+
+test "whatever people do, the server answers as the paper does" (steps: List<(Person, Step)>)
+    with scenarios {
+  set_time_limit(5m)
+  play_season(steps)
+}
+
+// ## Taking a step
+
+table kind_of(refusal: Refusal) -> calls.CallErrorKind {
+  :not_committee or :not_theirs or :own_offer or :competing => :forbidden
+  :hidden or :no_such_evening or :no_such_chore => :not_found
+  else => :invalid
+}
+
+fn Season.take_step(edit self, who: Person, step: Step) {
+  var next = copy @paper
+  next.take_step(who, step) catch refusal {
+    expect @send(who, step) fails e and e.kind == kind_of(refusal)
+    return
+  }
+
+  @send(who, step)
+  @paper = next
+}
+
+fn Season.send(edit self, who: Person, step: Step) {
+  client = copy @clients[Int(who)]
+  match step {
+    :post(day, price) => _ = client.send(Server.evenings.post(date_of(day), evening(price)))
+    :reprice(day, price) => _ =
+      client.send(Server.evenings.update(date_of(day), Edit.of(@evening_on(day), evening(price))))
+    :take_down(day) =>
+      client.send(Server.evenings.take_down(date_of(day), Seen.of(@evening_on(day))))
+    :add_chore(job) => @chore_ids.push(client.send(Server.chores.add(chore_for(job))))
+    :edit_chore(number, job) => _ =
+      client.send(Server.chores.update(@chore_id(number), Edit.of(@listed(number), chore_for(job))))
+    :remove_chore(number) =>
+      client.send(Server.chores.remove(@chore_id(number), Seen.of(@listed(number))))
+    :make(day, picks, extra) => {
+      deal = @deal_on_screen(day, picks, extra)
+      @offer_ids.push(
+        client.send(Server.offers.make(date_of(day), Seen.of(deal), proposal_for(deal)))
+      )
+    }
+    :on_offer(number, act) => @send_act(client, number % @offer_ids.size, act)
+    :next_day => {
+      wait(24h)
+      @clients = Person.all.map(person => signed_in(person.name))
+    }
+  }
+}
+
+fn Season.send_act(self, client: TestClient, position: Int, act: Act) {
+  id = @offer_ids[position]
+  seen = Seen.of(summary_of(@clients[Int(Person.admin)], id))
+  match act {
+    :revise(picks, extra) => {
+      deal = @deal_on_screen(@paper.slips[position].day, picks, extra)
+      change = Edit.of(proposal_for(seen.value.deal), proposal_for(deal))
+      _ = client.send(Server.offers.revise(id, Seen.of(deal), change))
+    }
+    :withdraw => client.send(Server.offers.withdraw(id))
+    :accept => client.send(Server.decisions.accept(seen))
+    :decline => client.send(Server.decisions.decline(seen, ""))
+    :mark(number, outcome) => client.send(Server.bookings.mark(seen, @chore_id(number), outcome))
+    :pay(amount) => client.send(Server.bookings.record_payment(seen, amount, ""))
+    :refund(amount) => client.send(Server.bookings.record_refund(seen, amount, ""))
+    :cancel => client.send(Server.bookings.cancel(seen, ""))
+  }
+}
+
+// ## What a page would send
+// An evening or a chore that isn't posted gets a stand-in, so that the server is still asked.
+
+fn date_of(day: Int) -> Date {
+  main.day("2027-03-01").plus_days(day) else panic("that's this year")
+}
+
+fn chore_for(job: Job) -> Chore { Chore { ..chore("Chore", 1), job } }
+
+fn Season.chore_id(self, number: Int) -> Text { @chore_ids[number % @chore_ids.size] }
+fn Season.evening_on(self, day: Int) -> Evening { evening(@paper.prices.get(day) else 1) }
+
+fn Season.listed(self, number: Int) -> Chore {
+  chore_for(@paper.chores[number % @chore_ids.size] else Job { title: "Removed", credit: 1 })
+}
+
+fn Season.deal_on_screen(self, day: Int, picks: Picks, extra: Extra) -> Deal {
+  pledges = picks.map(it => Pledge { chore_id: @chore_id(it), job: @listed(it).job })
+  Deal { terms: @evening_on(day).terms, pledges, extra }
+}
+
+fn proposal_for(deal: Deal) -> Proposal {
+  extra: Extra? = if deal.extra > 0 { deal.extra } else { none }
+  Proposal { group: "Club", chore_ids: deal.pledges.map(it => it.chore_id), extra }
+}
+
+// ## Comparing
+
+fn Season.compare_offers(self) {
+  var everyones = List<Summary>()
+  for person in Person.all {
+    shown = @clients[Int(person)].send(Server.offers.mine()).reversed()
+    slips = @paper.slips.filter(it => it.renter == person)
+    expect shown.map(it => (it.date, it.standing, it.deal, it.paid, it.balance))
+      == slips.map(it => (date_of(it.day), @paper.standing(it), @deal_in(it), it.paid, it.due()))
+    everyones += shown
+  }
+
+  // Whatever the paper says, nothing is given out twice.
+  booked = everyones.filter(it => it.standing is :accepted)
+  expect Set.of(booked.map(it => it.date)).size == booked.size
+  held = booked.flat_map(it => it.deal.pledges.filter(pledge => pledge.outcome is not :missed))
+  expect Set.of(held.map(it => it.chore_id)).size == held.size
+}
+
+fn Season.deal_in(self, slip: Slip) -> Deal {
+  pledges = slip.promises.map(it => Pledge {
+    chore_id: @chore_id(it.chore),
+    job: it.job,
+    outcome: it.outcome,
+  })
+
+  Deal { terms: terms(slip.price), pledges, extra: slip.extra }
+}
+
+fn Season.compare_postings(self) {
+  days = @paper.prices.keys().filter(day => day >= @paper.today).sorted()
+  upcoming = anonymous().send(Server.evenings.upcoming())
+  expect upcoming.map(it => (it.date, it.evening)) == days.map(it => (date_of(it), @evening_on(it)))
+  for i, shown in upcoming {
+    expect (shown.availability is :booked) == (@paper.count_on(days[i], :accepted) > 0)
+    expect shown.waiting_count == @paper.count_on(days[i], :waiting)
+  }
+
+  list = Map.of(anonymous().send(Server.chores.list()), it => (it.id, (it.chore.job, it.progress)))
+  for number, job in @paper.chores {
+    expect list.get(@chore_id(number)) == job.map(it => (it, @paper.progress(number)))
+  }
+}
+
+fn Season.compare_desk(self) {
+  var totals = Totals { received: 0, still_due: 0, due_back: 0, work_done: 0, work_promised: 0 }
+  for slip in @paper.slips {
+    totals.received += slip.paid
+    if slip.due() > 0 { totals.still_due += slip.due() } else { totals.due_back -= slip.due() }
+    for promise in slip.promises {
+      if promise.outcome is :done { totals.work_done += promise.job.credit }
+      if promise.outcome is :to_do and slip.status is :accepted {
+        totals.work_promised += promise.job.credit
+      }
+    }
+  }
+
+  expect @clients[Int(Person.admin)].send(Server.desk.overview()).totals == totals
 }

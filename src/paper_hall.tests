@@ -1,0 +1,242 @@
+// The hall as a clerk would run it on paper, for routes.tests to compare the server with. It's
+// written from SPEC.md and NOTES.md, and shares only plain types with the server.
+import ../share/deal { Job, Outcome }
+import ../share/money { Amount, Extra, Usd }
+import ./chores { Progress }
+import ./summary { Standing }
+
+pub table Person | is_committee: Bool {
+  ann   | false
+  bo    | false
+  pat   | true
+  admin | true
+}
+
+// Days count from the first Monday. Chores and offers are numbered in the order that they came, and
+// a number that's too big wraps round.
+pub type Day = Int where 0 <= it < 8
+pub type Number = Int where 0 <= it < 100
+pub type Picks = List<Number> where it.size <= 3
+
+pub type Step =
+  | post(day: Day, price: Amount)
+  | reprice(day: Day, price: Amount)
+  | take_down(day: Day)
+  | add_chore(job: Job)
+  | edit_chore(chore: Number, job: Job)
+  | remove_chore(chore: Number)
+  | make(day: Day, picks: Picks, extra: Extra)
+  | on_offer(offer: Number, act: Act)
+  | next_day
+
+pub type Act =
+  | revise(picks: Picks, extra: Extra)
+  | withdraw
+  | accept
+  | decline
+  | mark(chore: Number, outcome: Outcome)
+  | pay(amount: Amount)
+  | refund(amount: Amount)
+  | cancel
+
+pub type Refusal =
+  | not_committee | not_theirs | hidden | own_offer | competing
+  | passed | already_posted | no_such_evening | not_for_hire | booked | price_changed
+  | no_such_chore | chore_in_booking | chore_twice | chore_removed | chore_taken | chore_changed
+  | second_offer | not_waiting | not_booked | not_pledged
+  | missed_and_removed | missed_and_taken | missed_and_changed | overpaid | over_refunded
+
+pub data Promise { chore: Int, job: Job, outcome: Outcome = :to_do }
+
+// `status` is never `needs_revising` or `lapsed`, which `Hall.standing` works out.
+pub data Slip {
+  renter: Person,
+  day: Day,
+  price: Amount,
+  promises: List<Promise>,
+  extra: Extra,
+  status: Standing = :waiting,
+  paid: Usd = 0,
+}
+
+pub fn Slip.due(self) -> Usd {
+  if @status is not :accepted { return -@paid }
+  var rent: Usd = @price
+  for promise in @promises {
+    if promise.outcome is not :missed { rent -= min(rent, promise.job.credit) }
+  }
+
+  rent + @extra - @paid
+}
+
+// A chore that has been removed leaves a none in its place.
+pub data Hall {
+  today: Int = 0,
+  prices: Map<Int, Amount> = Map(),
+  chores: List<Job?> = [],
+  slips: List<Slip> = [],
+}
+
+pub fn Hall.count_on(self, day: Int, status: Standing) -> Int {
+  @slips.count(it => it.day == day and it.status == status)
+}
+
+pub fn Hall.progress(self, chore: Int) -> Progress {
+  for slip in @slips {
+    for promise in slip.promises {
+      if promise.chore != chore { continue }
+      if promise.outcome is :done { return :done }
+      if promise.outcome is :to_do and slip.status is :accepted { return :promised }
+    }
+  }
+
+  :open
+}
+
+pub fn Hall.standing(self, slip: Slip) -> Standing {
+  if slip.status is not :waiting { return slip.status }
+  if slip.day < @today { return :lapsed }
+  @check_still_good(slip) catch _ { return :needs_revising }
+  :waiting
+}
+
+// Takes the step, or fails with the reason that it's refused.
+pub fn Hall.take_step(edit self, who: Person, step: Step) {
+  if step is not :make(..) | :on_offer(_, :revise(..) | :withdraw) | :next_day {
+    insist(who.is_committee, :not_committee)
+  }
+
+  match step {
+    :post(day, price) => {
+      insist(day >= @today, :passed)
+      insist(not @prices.has(day), :already_posted)
+      @prices[day] = price
+    }
+    :reprice(day, price) => {
+      @check_open(day, :no_such_evening)
+      @prices[day] = price
+    }
+    :take_down(day) => {
+      @check_open(day, :no_such_evening)
+      insist(not @is_offering(who, day), :competing)
+      @decline_waiting(day)
+      _ = @prices.swap_remove(day)
+    }
+    :add_chore(job) => @chores.push(job)
+    :edit_chore(chore, job) => @change_chore(chore % @chores.size, job)
+    :remove_chore(chore) => @change_chore(chore % @chores.size, none)
+    :make(day, picks, extra) => {
+      insist(not @is_offering(who, day), :second_offer)
+      @slips.push(@write_slip(who, day, picks, extra))
+    }
+    :on_offer(offer, act) => {
+      position = offer % @slips.size
+      var slip = copy @slips[position]
+      @check_person(who, slip, act)
+      @act_on(edit slip, act)
+      if act is :accept { @decline_waiting(slip.day) }
+      @slips[position] = slip
+    }
+    :next_day => @today += 1
+  }
+}
+
+fn Hall.check_person(self, who: Person, slip: Slip, act: Act) {
+  if act is :revise(..) | :withdraw {
+    return insist(who == slip.renter, if who.is_committee { :not_theirs } else { :hidden })
+  }
+
+  insist(who != slip.renter, :own_offer)
+  insist(slip.status is not :waiting or not @is_offering(who, slip.day), :competing)
+}
+
+fn Hall.act_on(self, edit slip: Slip, act: Act) {
+  match act {
+    :revise(..) | :withdraw | :accept | :decline => insist(slip.status is :waiting, :not_waiting)
+    :mark(..) | :cancel => insist(slip.status is :accepted, :not_booked)
+    :pay(_) | :refund(_) => insist(slip.status is :accepted | :canceled, :not_booked)
+  }
+
+  match act {
+    :revise(picks, extra) => slip = @write_slip(slip.renter, slip.day, picks, extra)
+    :withdraw => {
+      insist(slip.day >= @today, :passed)
+      slip.status = :withdrawn
+    }
+    :accept => {
+      @check_open(slip.day, :not_for_hire)
+      @check_still_good(slip)
+      slip.status = :accepted
+    }
+    :decline => slip.status = :declined
+    :mark(chore, outcome) => @mark(edit slip, chore % @chores.size, outcome)
+    :pay(amount) => {
+      insist(amount <= slip.due(), :overpaid)
+      slip.paid += amount
+    }
+    :refund(amount) => {
+      insist(amount <= slip.paid, :over_refunded)
+      slip.paid -= amount
+    }
+    :cancel => slip.status = :canceled
+  }
+}
+
+fn Hall.mark(self, edit slip: Slip, chore: Int, outcome: Outcome) {
+  position = slip.promises.find_where(it => it.chore == chore) else fail Refusal.not_pledged
+  edit promise = slip.promises[position]
+  if promise.outcome is :missed and outcome is not :missed {
+    insist(@chores[chore] is not none, :missed_and_removed)
+    insist(@progress(chore) is :open, :missed_and_taken)
+    insist(@chores[chore] == promise.job, :missed_and_changed)
+  }
+
+  promise.outcome = outcome
+}
+
+fn Hall.write_slip(self, renter: Person, day: Day, picks: Picks, extra: Extra) -> Slip {
+  @check_open(day, :not_for_hire)
+  var promises = List<Promise>()
+  for pick in picks {
+    chore = pick % @chores.size
+    insist(promises.all(it => it.chore != chore), :chore_twice)
+    insist(@progress(chore) is :open, :chore_taken)
+    promises.push(Promise { chore, job: @chores[chore] else fail Refusal.chore_removed })
+  }
+
+  Slip { renter, day, price: @prices[day], promises, extra }
+}
+
+fn Hall.check_still_good(self, slip: Slip) {
+  insist(@prices.get(slip.day) == slip.price, :price_changed)
+  for promise in slip.promises {
+    insist(@progress(promise.chore) is :open, :chore_taken)
+    insist(@chores[promise.chore] == promise.job, :chore_changed)
+  }
+}
+
+fn Hall.check_open(self, day: Day, if_missing: Refusal) {
+  insist(day >= @today, :passed)
+  insist(@prices.has(day), if_missing)
+  insist(@count_on(day, :accepted) == 0, :booked)
+}
+
+fn Hall.change_chore(edit self, chore: Int, job: Job?) {
+  insist(@chores[chore] is not none, :no_such_chore)
+  insist(@progress(chore) is :open, :chore_in_booking)
+  @chores[chore] = job
+}
+
+fn Hall.is_offering(self, who: Person, day: Day) -> Bool {
+  @slips.any(it => it.renter == who and it.day == day and it.status is :waiting)
+}
+
+fn Hall.decline_waiting(edit self, day: Day) {
+  for edit slip in @slips {
+    if slip.day == day and slip.status is :waiting { slip.status = :declined }
+  }
+}
+
+fn insist(is_so: Bool, otherwise: Refusal) {
+  if not is_so { fail otherwise }
+}
