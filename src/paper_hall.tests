@@ -6,10 +6,10 @@ import ./chores { Progress }
 import ./summary { Standing }
 
 pub table Person | is_committee: Bool {
-  ann   | false
-  bo    | false
-  pat   | true
-  admin | true
+  ann            | false
+  bo             | false
+  pat            | true
+  admin          | true
 }
 
 // Days count from the first Monday. Chores and offers are numbered in the order that they came, and
@@ -40,11 +40,32 @@ pub type Act =
   | cancel
 
 pub type Refusal =
-  | not_committee | not_theirs | hidden | own_offer | competing
-  | passed | already_posted | no_such_evening | not_for_hire | booked | price_changed
-  | no_such_chore | chore_in_booking | chore_twice | chore_removed | chore_taken | chore_changed
-  | second_offer | not_waiting | not_booked | not_pledged
-  | missed_and_removed | missed_and_taken | missed_and_changed | overpaid | over_refunded
+  | not_committee
+  | not_theirs
+  | hidden
+  | own_offer
+  | competing
+  | passed
+  | already_posted
+  | no_such_evening
+  | not_for_hire
+  | booked
+  | price_changed
+  | no_such_chore
+  | chore_in_booking
+  | chore_twice
+  | chore_removed
+  | chore_taken
+  | chore_changed
+  | second_offer
+  | not_waiting
+  | not_booked
+  | not_pledged
+  | missed_and_removed
+  | missed_and_taken
+  | missed_and_changed
+  | overpaid
+  | over_refunded
 
 pub data Promise { chore: Int, job: Job, outcome: Outcome = :to_do }
 

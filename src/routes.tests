@@ -14,6 +14,7 @@ import ./main { play }
 import ./offers { Proposal }
 import ./paper_hall { Act, Hall, Person, Picks, Refusal, Slip, Step }
 import ./people { invited }
+import ./season_steps { long_season, opening }
 import ./summary { Summary }
 
 // The ids are the server's, in the order of the paper's numbers.
@@ -23,19 +24,6 @@ data Season {
   chore_ids: List<Text> = [],
   offer_ids: List<Text> = [],
 }
-
-// A booking for Friday, and two rivals for Saturday that each share a chore with it.
-const opening: List<(Person, Step)> = [
-  (:admin, :post(4, 200)),
-  (:admin, :post(5, 300)),
-  (:admin, :add_chore(Job { title: "Porch", credit: 150 })),
-  (:admin, :add_chore(Job { title: "Gutters", credit: 100 })),
-  (:admin, :add_chore(Job { title: "Ramp", credit: 60 })),
-  (:ann, :make(4, [0, 1], 0)),
-  (:bo, :make(5, [1, 2], 0)),
-  (:pat, :make(5, [0], 0)),
-  (:admin, :on_offer(0, :accept)),
-]
 
 fn play_season(steps: [(Person, Step)]) {
   play(() => {
@@ -54,6 +42,31 @@ test "whatever people do, the server answers as the paper does" (steps: List<(Pe
     with scenarios {
   set_time_limit(5m)
   play_season(steps)
+}
+
+const season_count = 24
+
+test "the server answers as the paper does, all through a long season" with scenarios {
+  set_time_limit(5m)
+  play_season(long_season(u8(each(0..season_count))))
+}
+
+test "between them, the long seasons get each kind of step through, and meet each refusal" {
+  var allowed = Set<Text>(), refusals = Set<Refusal>()
+  for seed in 0..season_count {
+    var paper = Hall {}
+    for (who, step) in opening + long_season(u8(seed)) {
+      paper.take_step(who, step) catch refusal {
+        _ = refusals.add(refusal)
+        continue
+      }
+
+      _ = allowed.add(if step is :on_offer(_, act) { act.name } else { step.name })
+    }
+  }
+
+  expect Refusal.all.filter(it => not refusals.has(it)) == []
+  expect allowed.size == 16  // eight acts on an offer, and eight other steps
 }
 
 // ## Taking a step

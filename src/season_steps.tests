@@ -1,0 +1,108 @@
+// Makes up long seasons. Steps that are drawn blindly are mostly refused, so these look at the
+// paper, and lean toward the right person, a live offer and an amount that's right at its limit.
+import random { Rng }
+import ../share/deal { Job, Outcome }
+import ../share/money { Amount, Extra, Usd }
+import ./paper_hall { Act, Day, Hall, Person, Picks, Slip, Step }
+
+// A booking for Friday, and two rivals for Saturday that each share a chore with it.
+pub const opening: List<(Person, Step)> = [
+  (:admin, :post(4, 200)),
+  (:admin, :post(5, 300)),
+  (:admin, :add_chore(Job { title: "Porch", credit: 150 })),
+  (:admin, :add_chore(Job { title: "Gutters", credit: 100 })),
+  (:admin, :add_chore(Job { title: "Ramp", credit: 60 })),
+  (:ann, :make(4, [0, 1], 0)),
+  (:bo, :make(5, [1, 2], 0)),
+  (:pat, :make(5, [0], 0)),
+  (:admin, :on_offer(0, :accept)),
+]
+
+const amounts: List<Amount> = [12.50, 60, 100, 150, 200, 300]
+const extras: List<Extra> = [0, 0.01, 25]
+
+// The steps that follow the opening.
+pub fn long_season(seed: u8) -> List<(Person, Step)> {
+  var rng = random.new(seed), paper = Hall {}, steps = List<(Person, Step)>()
+  for (who, step) in opening {
+    paper.take_step(who, step) catch _ { panic("the opening is fair") }
+  }
+
+  for _ in 0..90 {
+    step = any_step(edit rng, paper)
+    who = any_person(edit rng, paper, step)
+    paper.take_step(who, step) catch _ {}
+    steps.push((who, step))
+  }
+
+  steps
+}
+
+fn any_person(edit rng: Rng, paper: Hall, step: Step) -> Person {
+  if step is :make(..) or rng.below(8) == 0 { return one_of(edit rng, Person.all) }
+  if step is :on_offer(number, :revise(..) | :withdraw) { return paper.slips[number].renter }
+  one_of(edit rng, [Person.admin, :pat])
+}
+
+fn any_step(edit rng: Rng, paper: Hall) -> Step {
+  chore = rng.below(paper.chores.size)
+  day = mostly(edit rng, paper.prices.keys(), 8)
+  amount = one_of(edit rng, amounts)
+  job = Job { title: if rng.below(2) == 0 { "Porch" } else { "Gutters" }, credit: amount }
+  match rng.below(40) {
+    0..=2 => :post(rng.below(8), amount)
+    3..=4 => :reprice(day, amount)
+    5 => :take_down(day)
+    6..=7 => :add_chore(job)
+    8..=10 => :edit_chore(chore, job)
+    11 => :remove_chore(chore)
+    12..=13 => :next_day
+    14..=20 => :make(day, any_picks(edit rng, paper), one_of(edit rng, extras))
+    else => {
+      live_offers = numbers_below(paper.slips.size)
+        .filter(it => paper.slips[it].status is :waiting | :accepted or paper.slips[it].paid > 0)
+      number = mostly(edit rng, live_offers, paper.slips.size)
+      :on_offer(number, any_act(edit rng, paper, paper.slips[number]))
+    }
+  }
+}
+
+fn any_act(edit rng: Rng, paper: Hall, slip: Slip) -> Act {
+  is_out_of_turn = rng.below(10) == 0
+  if (slip.status is :waiting) != is_out_of_turn {
+    return match rng.below(10) {
+      0..=2 => :revise(any_picks(edit rng, paper), one_of(edit rng, extras))
+      3 => :withdraw
+      4 => :decline
+      else => :accept
+    }
+  }
+
+  chore = mostly(edit rng, slip.promises.map(it => it.chore), paper.chores.size)
+  match rng.below(12) {
+    0..=2 => :pay(near(edit rng, slip.due()))
+    3..=4 => :refund(near(edit rng, slip.paid))
+    5 => :cancel
+    else => :mark(chore, one_of(edit rng, [Outcome.to_do, :done, :missed, :missed]))
+  }
+}
+
+fn any_picks(edit rng: Rng, paper: Hall) -> Picks {
+  free = numbers_below(paper.chores.size)
+    .filter(it => paper.chores[it] is not none and paper.progress(it) is :open)
+  count = rng.below(3)
+  List.filled_by(count, _ => mostly(edit rng, free, paper.chores.size))
+}
+
+// The limit itself, a cent over it, or half of it.
+fn near(edit rng: Rng, limit: Usd) -> Amount {
+  Amount.of(one_of(edit rng, [limit, limit + 0.01, Usd.units(limit.units / 2)])) else 0.01
+}
+
+// Usually one of the likely numbers, and otherwise any that's below `count`.
+fn mostly(edit rng: Rng, likely: [Int], count: Int) -> Int {
+  if likely.is_empty() or rng.below(8) == 0 { rng.below(count) } else { one_of(edit rng, likely) }
+}
+
+fn one_of<T: Copy>(edit rng: Rng, choices: [T]) -> T { choices[rng.below(choices.size)] }
+fn numbers_below(count: Size) -> List<Int> { List.filled_by(count, i => i) }
