@@ -59,8 +59,16 @@ pub spec fn Opened.is_for_deciding(self, tx: Tx) -> Bool {
   @renter_id != tx.user_id and tx.role >= Role.committee.rank()
 }
 
+pub spec fn may_see(db: State, user: User, offer_id: Str) -> Bool {
+  db.offers.row(offer_id)?.owner == user.id or user.role >= Role.committee.rank()
+}
+
 // For a query. Fails unless `user` may do `action` to this offer.
 pub fn open(db: State, user: User, id: Str, action: Action) -> Opened {
+  claim if succeeds {
+    result.id == id and result.is_as_saved(db) and may_see(db, user, id)
+  }
+
   Caller(user).open(db, id, action)
 }
 

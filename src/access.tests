@@ -2,14 +2,16 @@ import calls { Seen }
 import server/access_test { Customer }
 import server/scenarios { TestClient, anonymous }
 import server/two_worlds
+import ../share/money { Amount, Extra }
 import ./account { joined, signed_in }
-import ./bookings { mark_as, pay_as }
+import ./bookings { book_scouts, cancel_as, mark_as, pay_as }
 import ./chores { chore }
 import ./decisions { accept_as }
 import ./evenings { evening }
 import ./main { day, play }
-import ./offers { fill_in, friday, newest, offer, open_hall, revise_to }
+import ./offers { fill_in, friday, newest, offer, open_hall, revise_to, saturday }
 import ./people { invited }
+import ./summary { Summary }
 
 // This fails if a user can see or change what's another's, or use what's only for staff. It finds
 // each export by itself. What the app is meant to share is listed here.
@@ -54,6 +56,70 @@ test "a rival can't tell what's in an offer, or whose group it's for" with scena
     _ = offer(bo, friday, "Choir", ["Porch"])
     revise_to(bo, newest(bo), ["Ramp"])
   })
+}
+
+test "a rival can't tell a booking's extra cash, or whose group it's for" with scenarios {
+  set_time_limit(5m)
+  is_canceled = each(false, true)
+  two_worlds.run(play, worlds => {
+    (admin, ann, bo) = (open_hall(), joined("ann"), joined("bo"))
+
+    // The chores cover the rent, so only one of these leaves anything due.
+    plain = fill_in(friday, "Scouts", ["Porch", "Gutters"])
+    generous = fill_in(friday, "Quilters", ["Porch", "Gutters"], extra: 75)
+    _ = worlds.secretly_either(
+      owner: ann,
+      outsiders: [bo, anonymous()],
+      () => ann.post_call(Server.offers.make(friday, plain.0, plain.1)),
+      () => ann.post_call(Server.offers.make(friday, generous.0, generous.1)),
+    )
+    accept_as(admin, newest(ann).id)
+    if is_canceled { cancel_as(admin, newest(ann).id) }
+    pry(bo, Summary { ..newest(ann), group: "Scouts", deal: plain.0.value, balance: 0 })
+  })
+}
+
+// The Scouts owe $50. In the other world, this payment or refund is never recorded.
+type Transfer = payment(Amount) | refund(Amount)
+
+test "a rival can't tell what has been paid or refunded on a booking" with scenarios {
+  set_time_limit(5m)
+  (transfer, is_canceled) = each(
+    (Transfer.payment(50), false),
+    (Transfer.payment(20), true),
+    (Transfer.refund(20), false),
+    (Transfer.refund(50), true),
+  )
+  two_worlds.run(play, worlds => {
+    ((admin, ann, id), bo) = (book_scouts(["Porch"]), joined("bo"))
+    if transfer is :refund(_) { pay_as(admin, id, 50) }
+    earlier = Seen.of(newest(ann))
+    _ = worlds.secretly(owner: ann, outsiders: [bo, anonymous()], () => match transfer {
+      :payment(amount) => admin.post_call(Server.bookings.record_payment(earlier, amount, "Check"))
+      :refund(amount) => admin.post_call(Server.bookings.record_refund(earlier, amount, "Check"))
+    })
+
+    if is_canceled { cancel_as(admin, id) }
+    pry(bo, earlier.value)
+  })
+}
+
+// Has a rival try the writes that touch someone else's booking, its evening or its chores. `guess`
+// is the same in both worlds, and at best right in one. The test compares the replies.
+fn pry(rival: TestClient, guess: Summary) {
+  (seen, chore_id) = (Seen.of(guess), guess.deal.pledges[0].chore_id)
+  _ = rival.post_call(Server.offers.withdraw(guess.id))
+  revise_to(rival, guess, []) catch _ {}
+  _ = rival.post_call(Server.decisions.accept(seen))
+  _ = rival.post_call(Server.decisions.decline(seen, ""))
+  _ = rival.post_call(Server.bookings.mark(seen, chore_id, :missed))
+  _ = rival.post_call(Server.bookings.record_payment(seen, 999, ""))
+  _ = rival.post_call(Server.bookings.record_refund(seen, 999, ""))
+  _ = rival.post_call(Server.bookings.cancel(seen, ""))
+  for (date, title) in [(friday, "Ramp"), (saturday, "Porch"), (saturday, "Ramp")] {
+    (shown, proposal) = fill_in(date, "Choir", [title])
+    _ = rival.post_call(Server.offers.make(date, shown, proposal))
+  }
 }
 
 // List what a lower role may use after `except`, so that a route that's added later is refused too.

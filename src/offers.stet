@@ -27,7 +27,9 @@ pub data Proposal {
 // Gives the newest first.
 export query mine(user: User, db: State, now: Now) -> List<Summary> {
   claim if succeeds {
-    every shown in result { shown.has_right_bill(db) }
+    every shown in result {
+      shown.has_right_bill(db) and access.may_see(db, user, shown.id)
+    }
   }
 
   ids = db.offers.all_with_key(it => it.renter, user.id).keys()

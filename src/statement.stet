@@ -18,6 +18,7 @@ pub data Statement {
 }
 
 export query of_offer(user: User, db: State, now: Now, id: Text) -> Statement {
+  claim succeeds == (db.offers.row(id) is not none and access.may_see(db, user, id))
   claim if succeeds {
     result.summary.id == id and result.summary.has_right_bill(db)
   }

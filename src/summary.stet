@@ -37,7 +37,9 @@ pub spec fn Summary.has_right_bill(self, db: State) -> Bool {
 
 pub fn of_each(db: State, user: User, now: Moment, ids: [Text]) -> List<Summary> {
   claim if succeeds {
-    every shown in result { shown.has_right_bill(db) }
+    every shown in result {
+      shown.has_right_bill(db) and access.may_see(db, user, shown.id)
+    }
   }
 
   today = db.today(now)
