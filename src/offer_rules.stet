@@ -1,7 +1,7 @@
 // How a saved offer may change. `State.rules` tests every change with these, whichever mutation
 // made it.
 import time { Date }
-import server/private_rows { Private, Reader }
+import server/private_rows { Private }
 import ../share/deal { Deal, Pledge }
 import ./offer_row { Offer }
 import ./state { State }

@@ -116,6 +116,24 @@ test "an accepted offer's terms and history are fixed" {
   expect broken_by_step("pat", accepted(), refunded).contains("refunded")
 }
 
+test "no part of an offer changes as it's accepted, or afterward" {
+  was = each(waiting(), accepted())
+  var offer = step(was, :accepted)
+  expect broken_by_step("pat", was, offer) == ""
+  match each("date", "group", "purpose", "email", "price", "extra", "other chore", "no chore") {
+    "date" => offer.date = saturday
+    "group" => offer.group = "Cubs"
+    "purpose" => offer.purpose = "A dance"
+    "email" => offer.email = "bo@example.com"
+    "price" => offer.deal.terms = terms(1)
+    "extra" => offer.deal.extra = 5
+    "other chore" => offer.deal.pledges[0].chore_id = "ramp"
+    else => offer.deal.pledges.clear()
+  }
+
+  expect broken_by_step("pat", was, offer) == "only a revision changes what's offered"
+}
+
 test "a renter can't mark a chore or record a payment, by way of a revision or a withdrawal" {
   status = each(Status.waiting, :withdrawn)
   expect broken_by_step("ann", waiting(), Offer { ..marked(waiting(), :done), status })
