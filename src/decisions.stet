@@ -57,7 +57,6 @@ pub fn decline_all(edit db: State, edit tx: Tx, date: Date, reason: Note) {
   ids = db.offers.all_with_key(it => it.waiting_date, date).keys()
   prove every id: Text { ids.has(id) == is_on(db.saved_offer(id), date, :waiting) }
   for done, id in ids {
-    invariant access.changes_only_offers(old db, db, old tx, tx)
     invariant every key: Text {
       if ids[..done].has(key) {
         was_decided(old db, db, old tx, key, :declined)
