@@ -5,10 +5,12 @@
 2. **Does a group choose its cash?** It pays whatever rent its chores leave, and may add extra to make its offer stronger. It can't offer less than the price. Extra cash stays on top, and doesn't cushion a missed chore.
 3. **Whose is a missed chore?** The job still needs doing, so it leaves that booking and goes back on the list.
 4. **What is owed for work done on a booking that's then canceled?** The app counts nothing, since credit never turns into cash. The committee settles that with the group.
+5. **Can a miss be undone after its chore has been changed or removed?** No, since the booking would have credit for a job that isn't listed. Putting the wording and credit back allows it again. A removed chore can't be put back, so its miss stays on the bill even if it was a mistake.
+6. **Are a booking's chores private?** Not wholly. The public list says which are promised or done, so someone who watches it can tell which went with an evening. It doesn't name the group or show its cash.
 
 ## Rules that always hold
 **Who may see and do what**
-- Anyone, signed in or not, sees the evenings, the chores, and how many offers are waiting on each evening.
+- Anyone, signed in or not, sees the evenings and the chores, which of them are taken, and how many offers are waiting on each evening.
 - A renter makes offers for a group. Only they can revise or withdraw those.
 - Only its renter and the committee see what's in an offer, or its bill.
 - Only the committee posts evenings and chores, and changes the hall's details.
@@ -20,6 +22,7 @@
 - A missed chore adds back only the cash that it saved.
 - Nobody is held to a price, hours or a chore that they didn't see. If the committee changes one, the offers that rest on it have to be revised before they can be accepted.
 - Once an offer is accepted, its price, hours, chores, credits and extra cash are fixed.
+- Chores are only marked, and money only recorded, on a booking. No more is refunded than was paid.
 - Nothing is erased from an offer's history, which includes its payments.
 
 **Evenings and chores**
@@ -28,6 +31,7 @@
 - No offer counts a chore twice.
 - No offer is made, revised or accepted for a day that has passed at the hall.
 - A booked evening keeps its price and hours, and a promised or finished chore keeps its wording and credit. Neither can be removed.
+- A booking only gains a chore, by being accepted or by a miss being undone, while it's free and listed as the group saw it.
 
 ## Other rules that a user would notice
 - There's one evening to a date. It can be posted for up to 26 weeks in a row, which skips dates that are already posted. It may end after midnight, but before 4 AM.
@@ -36,7 +40,7 @@
 - Accepting an offer declines the evening's others, and taking an evening down declines them all.
 - Someone on the committee may make an offer. While it waits, they can see that evening's other offers, but can't decide on them or take the evening down.
 - "Work gained" is the chores' full credit, even beyond the rent. Offers that can't be accepted are ranked last, and a tie keeps the earlier offer first.
-- Chores can be marked before or after the evening, and count as credit until they're marked missed. A mark can be undone. A miss can't while its chore belongs to another offer, is off the list, or is listed with another wording or credit.
+- Chores can be marked before or after the evening, and count as credit until they're marked missed. A mark can be undone, unless a missed chore has since been taken, changed or removed.
 - A payment can't be more than what's due. A mistaken one is corrected by recording a refund.
 - Only the committee cancels a booking, even after its evening. That frees the evening and its unfinished chores, and whatever was paid is due back.
 - Amounts are in US dollars, up to $100,000 each.

@@ -19,23 +19,38 @@ Open http://127.0.0.1:8081 and sign in. Set the hall's name and time zone under 
 Start reading at share/deal.stet for the money, src/state.stet for the data and its rules, and src/access.stet for who may do what. The page is in site/src.
 
 ## What's proved and what's tested
-**Proved of the arithmetic.** That the screens show its answers is only tested.
+**Proved of the money.** src/bill_spec.stet says what a bill has to come to.
 - Each dollar of credit that isn't missed takes a dollar off the rent, and the rent never goes below zero or above the price.
-- Missing a chore adds back exactly the cash that it was saving, which is never more than its credit. Doing one never adds any.
 - The rent, less the credit, plus missed chores and extra cash, comes to the cash total.
+- A booking's cash still due is that total, less payments, plus refunds. Once it's canceled, just what was paid and not refunded is due back. A group that misses nothing never owes more than it offered.
+- Marking a chore missed adds to the saved bill exactly the cash that it was saving, which is never more than its credit. No other mark adds any.
+- A payment or a refund moves the saved bill by the amount that was sent, and a payment never takes it below zero.
+- Each bill in an offer's statement, a renter's list or the desk's bookings has those figures for the saved offer.
 
-**Proved of every change that the server can make.** These say what can't happen. That the right people succeed is tested.
+These stop at the server's reply. That no offer is left off a list, and that the screens and the mail show the figures, is only tested.
+
+**Proved of every change that the server can make.** These say what can't happen. That a valid request succeeds is tested.
+- A chore belongs to one offer at most, and a rival that includes it can't be accepted.
+- An evening has one accepted offer at most, and then none that's waiting.
+- A promised or done chore is on the list, with the wording and credit that its booking has. A booked evening is posted at its booking's price and hours.
+- An offer is only made, revised or accepted at the posted terms, with each chore once, for a day that hasn't passed. Working out the hall's date is only tested.
+- Only a revision changes what's offered. An offer is never erased or given to someone else, and its history only grows.
+- Chores are only marked, and money only recorded, on a booking. No more is refunded than was paid.
 - Only the committee changes evenings, chores or the hall's details.
 - Only its renter makes, revises or withdraws an offer. Any other change to it is made by someone else, on the committee.
-- An offer is never erased or given to someone else.
-- While a chore is promised or done, it stays on the list with the same wording and credit.
 
-**Checked on every save, and tested, but not proved.**
-- An evening or a chore belongs to one accepted offer at most.
-- An offer is only made, revised or accepted at the posted terms, with each chore once, for a day that hasn't passed.
-- An accepted offer and its evening keep their terms, its history only grows, and no more is refunded than was paid.
+The rules about all the rows are in src/booking_spec.stet. They're true of a new hall, and each change keeps them true. That says nothing of rows that an earlier release saved, which a start only checks for a shared chore or evening. The proofs trust Stet's store and its sign-in.
 
-**Only tested.** That one renter can't learn what's in another's offer, the comparison, the desk's totals, the mail, the screens, and what happens with stale screens, races, lost replies and restarts.
+**Proved of single requests.**
+- Making or revising an offer saves just the deal that the page says it showed.
+- An offer's statement is sent to its renter and the committee, and to nobody else. A renter's list has only their own offers.
+
+**Checked on every save, and not proved.** Only the committee sets someone else's name.
+
+**Only tested.**
+- Which steps are allowed and which refused, including that nobody decides on an evening that they're offering for. src/routes.tests plays generated seasons on the server and on a plain model, and compares every offer, chore, evening and desk total after each step.
+- That no other reply or refusal tells an outsider what's in a waiting offer, or a booking's group, extra cash, payments or refunds. Those tests don't compare timing or mail.
+- The comparison, the mail, the screens, and what happens with stale screens, races, lost replies and restarts.
 
 ## Page parts
 The tables are extra/data_table, and the dialogs, menus and toasts are Stet's widgets. Three parts might have fitted, and were left:
