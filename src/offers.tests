@@ -135,6 +135,22 @@ test "an offer is made once, even if it's sent again after the server is killed"
   })
 }
 
+test "an account makes up to ten offers for an evening, which limits nothing else" with scenarios {
+  play(() => {
+    (_, ann) = (open_hall(), joined("ann"))
+    for _ in 0..10 {
+      ann.send(Server.offers.withdraw(offer(ann, friday, "Scouts", ["Porch"])))
+    }
+
+    kill()
+    start([])
+    expect offer(ann, friday, "Scouts", []) fails e
+      and e.message == "You've made 10 offers for that evening, and can't make another."
+    _ = offer(ann, saturday, "Scouts", [])
+    _ = offer(joined("bo"), friday, "Choir", [])
+  })
+}
+
 // ## Through the page
 
 test "a visitor tries out a mix, joins, and makes an offer" with scenarios, test_tabs {
