@@ -75,6 +75,7 @@ pub fn Offer.has_chore(self, chore_id: Str) -> Bool {
 // Any code can search an index, so these have no amounts or names in them.
 pub data OfferIndexes {
   renter: store.Index<Text>,
+  renter_date: store.Index<(Text, Date)>,
   waiting_date: store.Index<Date>,
   waiting_renter: store.Index<(Text, Date)>,
   waiting_chore: store.Index<Text>,
@@ -99,6 +100,7 @@ pub OfferIndexes is store.Indexes<Text, Private<Offer>> {
 
     offer = stored.read_for_index(@renter)
     @renter.add(stored.owner)
+    @renter_date.add((stored.owner, offer.date))
     if offer.status is :waiting {
       @waiting_date.add(offer.date)
       @waiting_renter.add_unique((stored.owner, offer.date))

@@ -6,6 +6,11 @@ import ../share/deal { Deal, Pledge }
 import ./offer_row { Offer }
 import ./state { State }
 
+// Anyone can join, and no offer is erased, so these limit what one account can make the server
+// keep.
+pub const max_offers_per_evening = 10
+pub const max_revisions = 100
+
 // One offer's change. `was` is none for a new offer.
 pub data Change { renter_id: Text, was: Offer?, offer: Offer }
 
@@ -82,6 +87,16 @@ pub fn Change.keeps_history(self) -> Bool {
 
 pub fn Change.counts_chores_once(self) -> Bool {
   Set.of(@offer.deal.pledges.map(pledge => pledge.chore_id)).size == @offer.deal.pledges.size
+}
+
+// A renter can only add to what's saved by making an offer, or by changing one that's waiting.
+pub fn Change.is_within_limits(self, db: State) -> Bool {
+  if @was is none {
+    return db.offers.count_by(it => it.renter_date, (@renter_id, @offer.date))
+      <= max_offers_per_evening
+  }
+
+  @offer.status is not :waiting or @offer.history.size <= 1 + max_revisions
 }
 
 // Whether the offer is being made, revised or accepted.

@@ -9,12 +9,12 @@ import ./access
 import ./bill_spec
 import ./booking_spec
 import ./offer_row { Entry, Offer }
+import ./offer_rules { max_revisions }
 import ./state { State }
 import ./summary { Summary }
 
-// These two limits keep anyone from filling the server with one offer.
+// This keeps anyone from filling the server with one offer.
 pub type ChoreIds = List<Text> where it.size <= 50, "Pick up to 50 chores."
-const max_revisions = 100
 
 // What a renter chooses. The price and the credits come from what's posted.
 pub data Proposal {

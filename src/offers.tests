@@ -151,6 +151,16 @@ test "an account makes up to ten offers for an evening, which limits nothing els
   })
 }
 
+test "an offer is revised up to 100 times, and can then still be withdrawn" with scenarios {
+  play(() => {
+    (_, ann) = (open_hall(), joined("ann"))
+    id = offer(ann, friday, "Scouts", [])
+    for _ in 0..100 { revise_to(ann, newest(ann), []) }
+    expect revise_to(ann, newest(ann), []) fails e and e.message.contains("can't be revised again")
+    ann.send(Server.offers.withdraw(id))
+  })
+}
+
 // ## Through the page
 
 test "a visitor tries out a mix, joins, and makes an offer" with scenarios, test_tabs {

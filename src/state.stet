@@ -93,6 +93,11 @@ pub State is saved_state.Stored {
     only_own_name = names.all_changes(before.names, (member_id, _, _) => member_id == tx.user_id)
     tx.guard_rule("only the committee can set someone else's name", only_own_name or is_committee)
 
+    tx.guard_rule(
+      "a renter's offers for an evening, and their revisions, are limited",
+      each_change(before, after, it => it.is_within_limits(after)),
+    )
+
     is_posted_as_before = hall == before.hall
       and evenings.all_changes(before.evenings, (_, _, _) => false)
       and chores.all_changes(before.chores, (_, _, _) => false)

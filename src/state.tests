@@ -155,6 +155,25 @@ test "an offer has each chore once, at the posted terms, for a day that's still 
   expect broken_by_step("pat", late, step(late, :accepted)).contains("has passed")
 }
 
+test "a renter can't pile up offers or revisions" {
+  var before = hall_with(step(waiting(), :withdrawn)), revised = waiting()
+  for id in 2..=9 {
+    before.offers.put("{id}", Private("ann", step(waiting(), :declined)))
+  }
+
+  expect broken_by("ann", before, db => db.offers.put("new", Private("ann", waiting()))) == ""
+  before.offers.put("10", Private("ann", step(waiting(), :withdrawn)))
+  expect broken_by("ann", before, db => db.offers.put("new", Private("ann", waiting())))
+    .contains("limited")
+
+  // An earlier release may have saved more, and those can still be decided.
+  before.offers.put("11", Private("ann", waiting()))
+  expect broken_by("pat", before, db => db.offers.put("11", Private("ann", accepted()))) == ""
+
+  for _ in 0..=100 { revised = step(revised, :waiting) }
+  expect broken_by_step("ann", revised, step(revised, :waiting)).contains("limited")
+}
+
 test "a miss is only undone if the chore is listed as the booking has it" {
   (before, undone) = (hall_with(marked(accepted(), :missed)), each(Outcome.to_do, :done))
   row = Private("ann", marked(marked(accepted(), :missed), undone))
