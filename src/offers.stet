@@ -9,7 +9,7 @@ import ./access
 import ./bill_spec
 import ./booking_spec
 import ./offer_row { Entry, Offer }
-import ./offer_rules { max_revisions }
+import ./offer_rules { max_offers_per_evening, max_revisions }
 import ./state { State }
 import ./summary { Summary }
 
@@ -77,6 +77,12 @@ export mutation make(
 
   if db.offers.count_by(it => it.waiting_renter, (user.id, date)) > 0 {
     fail calls.invalid("You already have an offer in for that evening. Revise that one instead.")
+  }
+
+  if db.offers.count_by(it => it.renter_date, (user.id, date)) >= max_offers_per_evening {
+    fail calls.invalid(
+      "You've made {max_offers_per_evening} offers for that evening, and can't make another."
+    )
   }
 
   deal = posted_deal(db, tx.now, date, proposal)

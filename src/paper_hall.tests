@@ -57,7 +57,7 @@ pub type Refusal =
   | chore_removed
   | chore_taken
   | chore_changed
-  | second_offer
+  | too_many_offers
   | not_waiting
   | not_booked
   | not_pledged
@@ -147,7 +147,8 @@ pub fn Hall.take_step(edit self, who: Person, step: Step) {
     :edit_chore(chore, job) => @change_chore(chore % @chores.size, job)
     :remove_chore(chore) => @change_chore(chore % @chores.size, none)
     :make(day, picks, extra) => {
-      insist(not @is_offering(who, day), :second_offer)
+      insist(not @is_offering(who, day), :too_many_offers)
+      insist(@slips.count(it => it.renter == who and it.day == day) < 10, :too_many_offers)
       @slips.push(@write_slip(who, day, picks, extra))
     }
     :on_offer(offer, act) => {
