@@ -2,7 +2,8 @@ import test_tabs { BrowserTab, css }
 import server/scenarios { becomes_true, wait }
 import ./account { joined, signed_in }
 import ./chores { Chore, chore }
-import ./main { play }
+import ./evenings { evening }
+import ./main { day, play }
 import ./offers { friday, newest, offer, open_hall, saturday }
 import ./statement { bill_on }
 
@@ -84,5 +85,23 @@ test "an offer that has lapsed doesn't count as a clash" with scenarios {
     expect signed_in("admin")
       .send(Server.comparison.for_evening(saturday)).rivals[0].clashes
       .is_empty()
+  })
+}
+
+test "a chore that's offered all season gets one warning on each card" with scenarios, test_tabs {
+  play(() => {
+    (admin, ann, bo) = (open_hall(), joined("ann"), joined("bo"))
+    _ = admin.send(Server.evenings.post(day("2027-03-12"), evening(200), 26))
+    for listed in admin.send(Server.evenings.upcoming()).reversed() {
+      _ = offer(ann, listed.date, "Scouts", ["Porch", "Ramp"])
+      _ = offer(bo, listed.date, "Choir", ["Porch"])
+    }
+
+    porch =
+      "Scouts also offers “Porch”, for Mar 6, and would have to revise. So would 53 other offers."
+    ramp =
+      "Scouts also offers “Ramp”, for Mar 6, and would have to revise. So would 26 other offers."
+    warnings = admin.open_tab("/evenings/{friday}").texts(css(".clash"))
+    expect warnings.size == 3 and warnings == [porch, ramp, porch]
   })
 }
