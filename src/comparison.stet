@@ -26,6 +26,11 @@ pub data Rival {
 pub data Comparison { rivals: List<Rival>, booking: Summary? }
 
 export query for_evening(staff: Staff, db: State, now: Now, date: Date) -> Comparison {
+  // A card's length depends on its own offer, however many others there are.
+  claim if succeeds {
+    every shown in result.rivals { shown.clashes.size <= shown.summary.deal.pledges.size }
+  }
+
   user = User.of_staff(staff)
   waiting = db.offers.all_with_key(it => it.waiting_date, date).keys()
   booked = db.offers.all_with_key(it => it.booked_date, date).keys()
