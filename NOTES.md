@@ -40,6 +40,7 @@
 - Accepting an offer declines the evening's others, and taking an evening down declines them all.
 - Someone on the committee may make an offer. While it waits, they can see that evening's other offers, but can't decide on them or take the evening down.
 - "Work gained" is the chores' full credit, even beyond the rent. Offers that can't be accepted are ranked last, and a tie keeps the earlier offer first.
+- If offers for other evenings have one of an offer's chores, its card names the soonest and counts the rest.
 - Chores can be marked before or after the evening, and count as credit until they're marked missed. A mark can be undone, unless a missed chore has since been taken, changed or removed.
 - A payment can't be more than what's due. A mistaken one is corrected by recording a refund.
 - Only the committee cancels a booking, even after its evening. That frees the evening and its unfinished chores, and whatever was paid is due back.

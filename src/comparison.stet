@@ -6,8 +6,9 @@ import ./account
 import ./state { State }
 import ./summary { Summary }
 
-// An offer for another evening that includes the same chore.
-pub data Clash { chore: Text, group: Text, date: Date }
+// The offers for other evenings that include the same chore. The soonest is named, and the rest are
+// counted.
+pub data Clash { chore: Text, group: Text, date: Date, offer_count: Int }
 
 // How the chores in a renter's bookings have gone.
 pub data Record { done: Int, missed: Int }
@@ -34,13 +35,16 @@ export query for_evening(staff: Staff, db: State, now: Now, date: Date) -> Compa
   user = User.of_staff(staff)
   waiting = db.offers.all_with_key(it => it.waiting_date, date).keys()
   booked = db.offers.all_with_key(it => it.booked_date, date).keys()
+  clashes = clashes_by_chore(db, user, now, date)
   Comparison {
-    rivals: waiting.map(id => rival(db, user, now, id)),
+    rivals: waiting.map(id => rival(db, user, now, id, clashes)),
     booking: summary.of_each(db, user, now, booked).first(),
   }
 }
 
-fn rival(db: State, user: User, now: Moment, id: Str) -> Rival {
+fn rival(db: State, user: User, now: Moment, id: Str, clashes: Map<Text, Clash>) -> Rival {
+  claim if succeeds { result.clashes.size <= result.summary.deal.pledges.size }
+
   opened = access.open(db, user, id, :read)
   shown = summary.of(db, db.today(now), opened)
   Rival {
@@ -48,7 +52,7 @@ fn rival(db: State, user: User, now: Moment, id: Str) -> Rival {
     renter: account.name_of(db, opened.renter_id),
     record: record_of(db, user, opened.renter_id),
     urgent_count: shown.deal.pledges.count(it => db.chores.get(it.chore_id)?.is_urgent == true),
-    clashes: clashes_with(db, user, now, shown),
+    clashes: shown.deal.pledges.filter_map(it => copy clashes.get(it.chore_id)),
     refusal: opened.refusal(db, user, :decide),
   }
 }
@@ -62,14 +66,23 @@ fn record_of(db: State, user: User, renter_id: Str) -> Record {
   }
 }
 
-// Who would have to revise their offer if this one were accepted.
-fn clashes_with(db: State, user: User, now: Moment, offer: Summary) -> List<Clash> {
-  var clashes = List<Clash>()
-  for pledge in offer.deal.pledges {
-    ids = db.offers.all_with_key(it => it.waiting_chore, pledge.chore_id).keys()
-    for other in summary.of_each(db, user, now, ids) {
-      if other.date == offer.date or other.standing is :lapsed { continue }
-      clashes.push(Clash { chore: pledge.job.title, group: other.group, date: other.date })
+// Who would have to revise their offer, if a chore went to an offer for this evening.
+fn clashes_by_chore(db: State, user: User, now: Moment, date: Date) -> Map<Text, Clash> {
+  var clashes = Map<Text, Clash>()
+  for id in db.offers.all_by(it => it.waiting_date).from(db.today(now)).keys() {
+    other = access.open(db, user, id, :read).offer
+    if other.date == date { continue }
+    for pledge in other.deal.pledges {
+      // The offer may have an earlier wording, or a chore that has been removed.
+      listed = db.chores.get(pledge.chore_id) else continue
+      first = Clash {
+        chore: listed.job.title,
+        group: other.group,
+        date: other.date,
+        offer_count: 0,
+      }
+
+      clashes.get_or_insert(pledge.chore_id, first).offer_count += 1
     }
   }
 

@@ -87,6 +87,9 @@ view RivalChores(rival: Rival) {
     for i, clash in rival.clashes if @offer.standing is :waiting key i {
       <small class="clash warning">
         "{clash.group} also offers “{clash.chore}”, for {locale.date(clash.date, :month_and_day)}, and would have to revise."
+        if clash.offer_count > 1 {
+          " So would {(clash.offer_count - 1).with_noun("other offer", "other offers")}."
+        }
       </small>
     }
   </div>
