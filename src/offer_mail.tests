@@ -1,6 +1,7 @@
 import calls { Edit, Seen }
-import server/scenarios { Checkpoint, checkpoint, last_as_reply, wait }
+import server/scenarios { Checkpoint, checkpoint, last_as_reply, set_peer, wait }
 import ./account { joined }
+import ./bookings { cancel_as }
 import ./chores { chore, listed_chore }
 import ./decisions { accept_as }
 import ./evenings { evening }
@@ -47,5 +48,26 @@ test "a renter is mailed if the committee changes what their offer rests on" {
     }
 
     expect only_mail_to("ann", since).contains("Please revise your offer")
+  })
+}
+
+// The first line of each mail that has reached them, in order.
+fn news_for(name: Str, since: Checkpoint) -> List<Text> {
+  since.outgoing_calls("MAIL {name}@example.com").map(it => Text(it.body.lines()[0]))
+}
+
+test "a cancellation is mailed after its acceptance, even if the relay was down" {
+  play(() => {
+    admin = open_hall()
+    id = offer(joined("ann"), friday, "Scouts", [])
+    since = checkpoint()
+    set_peer("smtp", :down)
+    accept_as(admin, id)
+    wait(3s)
+    cancel_as(admin, id)
+    wait(2s)
+    set_peer("smtp", :ok)
+    wait(30m)
+    expect news_for("ann", since) == ["Offer accepted.", "Booking canceled."]
   })
 }
