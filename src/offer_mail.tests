@@ -1,7 +1,8 @@
 import calls { Edit, Seen }
-import server/scenarios { Checkpoint, checkpoint, last_as_reply, set_peer, wait }
+import server/scenarios { Checkpoint, checkpoint, kill, last_as_reply, set_peer, start, wait }
+import ../share/money { Usd }
 import ./account { joined }
-import ./bookings { cancel_as }
+import ./bookings { book_scouts, cancel_as, pay_as }
 import ./chores { chore, listed_chore }
 import ./decisions { accept_as }
 import ./evenings { evening }
@@ -69,5 +70,39 @@ test "a cancellation is mailed after its acceptance, even if the relay was down"
     set_peer("smtp", :ok)
     wait(30m)
     expect news_for("ann", since) == ["Offer accepted.", "Booking canceled."]
+  })
+}
+
+type Trouble = relay_down | relay_slow | relay_back | restart
+type Troubles = List<(Trouble, u8)> where it.size <= 6
+
+test "whatever goes wrong, all of an offer's news is mailed, and in order" (troubles: Troubles) {
+  set_time_limit(5m)
+  play(() => {
+    (admin, _, id) = book_scouts([])
+    wait(20s)
+    since = checkpoint()
+    for i, (trouble, seconds) in troubles {
+      match trouble {
+        :relay_down => set_peer("smtp", :down, optional: true)
+        :relay_slow => set_peer("smtp", :slow(5s), optional: true)
+        :relay_back => set_peer("smtp", :ok)
+        :restart => {
+          kill()
+          start([])
+        }
+      }
+
+      pay_as(admin, id, Usd.units(100 * (i + 1)))
+      wait(1s * Int(seconds))
+    }
+
+    set_peer("smtp", :ok)
+    wait(30m)
+
+    // A letter that was on its way at a restart may come twice running.
+    news = news_for("ann", since)
+    expect news == news.sorted()
+    expect Set.of(news) == Set.of(List.filled_by(troubles.size, i => Text("${i + 1} paid.")))
   })
 }
