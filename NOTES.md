@@ -44,4 +44,5 @@
 - Chores can be marked before or after the evening, and count as credit until they're marked missed. A mark can be undone, unless a missed chore has since been taken, changed or removed.
 - A payment can't be more than what's due. A mistaken one is corrected by recording a refund.
 - Only the committee cancels a booking, even after its evening. That frees the evening and its unfinished chores, and whatever was paid is due back.
+- An offer's news is mailed in order. If more comes before a mail has gone, one mail has both, and may repeat what was already on its way.
 - Amounts are in US dollars, up to $100,000 each.

@@ -21,15 +21,27 @@ Letters is jobs.Queue {
   Value = Letter
 }
 
+// The queue retries its jobs in any order, so an acceptance could arrive after its cancellation. An
+// offer therefore has one letter waiting at most, and later news goes at the end of that.
 pub fn queue(edit tx: Tx, offer_id: Str, offer: Offer, news: Str) {
   subject = "Your offer for {zone.format("%A, %B %-d", offer.date.start_of_day())}"
-  Letters {}.add(edit tx, offer_id, Letter { to: offer.email, offer_id, subject, news })
+  var letter = Letter { to: offer.email, offer_id, subject, news }
+  unsent = Letters {}.first_for(tx, offer_id)
+  if unsent is some(job) {
+    letter.news = "{job.value.news.trim()}\n{news}"
+    Letters {}.cancel(edit tx, job)
+  }
+
+  Letters {}.add(edit tx, offer_id, letter)
 }
 
 // Sends until the server stops. `account_mail.send_links` logs what's wrong with the settings.
 pub fn send_queued() {
   (mailer, site_url) = (mail_settings.mailer(), mail_settings.site_url()) catch _ { return }
-  Letters {}.run_calls(database, :one_peer, job => send(mailer, site_url, job))
+
+  // So that a letter can't overtake the one that it replaced, which may be on its way already.
+  options = jobs.Options { max_concurrent_per_owner: 1 }
+  Letters {}.run_calls(database, :one_peer, job => send(mailer, site_url, job), options: options)
 }
 
 // If this fails, it's called again later.

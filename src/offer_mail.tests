@@ -52,9 +52,10 @@ test "a renter is mailed if the committee changes what their offer rests on" {
   })
 }
 
-// The first line of each mail that has reached them, in order.
-fn news_for(name: Str, since: Checkpoint) -> List<Text> {
-  since.outgoing_calls("MAIL {name}@example.com").map(it => Text(it.body.lines()[0]))
+// The lines above the link, in each mail that has reached them.
+fn news_for(name: Str, since: Checkpoint) -> List<List<Text>> {
+  sent = since.outgoing_calls("MAIL {name}@example.com")
+  sent.map(it => it.body.cut_text("\n\n").0.lines().map(line => Text(line)))
 }
 
 test "a cancellation is mailed after its acceptance, even if the relay was down" {
@@ -69,7 +70,7 @@ test "a cancellation is mailed after its acceptance, even if the relay was down"
     wait(2s)
     set_peer("smtp", :ok)
     wait(30m)
-    expect news_for("ann", since) == ["Offer accepted.", "Booking canceled."]
+    expect news_for("ann", since) == [["Offer accepted.", "Booking canceled."]]
   })
 }
 
@@ -100,9 +101,11 @@ test "whatever goes wrong, all of an offer's news is mailed, and in order" (trou
     set_peer("smtp", :ok)
     wait(30m)
 
-    // A letter that was on its way at a restart may come twice running.
-    news = news_for("ann", since)
-    expect news == news.sorted()
-    expect Set.of(news) == Set.of(List.filled_by(troubles.size, i => Text("${i + 1} paid.")))
+    // News that was on its way may come again, but no mail ends on older news than the last did.
+    letters = news_for("ann", since)
+    endings = letters.map(lines => copy lines[lines.size - 1])
+    expect endings == endings.sorted() and letters.all(lines => lines == lines.sorted())
+    expect Set.of(letters.flat_map(lines => copy lines))
+      == Set.of(List.filled_by(troubles.size, i => Text("${i + 1} paid.")))
   })
 }
