@@ -174,11 +174,12 @@ test "a visitor tries out a mix, joins, and makes an offer" with scenarios, test
     tab.click("Gutters, $100")
     expect bill_on(tab) == "Rent $200, Chore credit −$200, Cash still due $0"
     expect tab.is_visible("The chores are worth $50 more than the rent. That isn't paid out.")
-    tab.click("Porch, $150")
-    tab.click("Gutters, $100")
 
     tab.click("Sign in to make an offer")
     join_by_form(tab, "ann")
+    expect bill_on(tab) == "Rent $200, Chore credit −$200, Cash still due $0"
+    tab.click("Porch, $150")
+    tab.click("Gutters, $100")
     tab.click("Ramp, $60")
     tab.type("Your group", "Scouts")
     tab.type("Extra dollars, to strengthen it", "-5")
