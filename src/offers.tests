@@ -1,6 +1,6 @@
-import test_tabs { css, open_tab }
+import test_tabs { BrowserTab, css, open_tab }
 import server/scenarios { TestClient, anonymous, kill, start, wait }
-import ./account { join_by_form, joined, signed_in }
+import ./account { join_by_form, joined, sign_in_by_form, signed_in }
 import ./chores { chore, listed_chore }
 import ./evenings { evening, listed_evening }
 import ./main { day, play }
@@ -196,6 +196,35 @@ test "a visitor tries out a mix, joins, and makes an offer" with scenarios, test
     expect bill_on(tab) == "Rent $200, Chore credit −$200, Cash offered $0"
     tab.click("Evenings")
     expect tab.texts(css(".badge")) == ["Open", "1 offer", "Yours is in", "Open"]
+  })
+}
+
+const text_fields: [Str] = ["Your group", "What it's for", "Extra dollars, to strengthen it"]
+
+fn entries_on(tab: BrowserTab) -> List<Text> {
+  text_fields.map(label => tab.value(label)) + [bill_on(tab)]
+}
+
+test "all that a visitor entered is there after they sign in, and isn't left for the next person"
+    with scenarios, test_tabs {
+  link = each("Sign in to make an offer", "Sign in")
+  typed = each(["Scouts", "A \"big\" dance", "12.50"], ["", "", ""], ["", "Unfinished", "five"])
+  play(() => {
+    (_, _, _, tab) = (open_hall(), joined("ann"), joined("bo"), open_tab("/evenings/{friday}"))
+    tab.click("Ramp, $60")
+    for i, label in text_fields { tab.type(label, typed[i]) }
+    entered = entries_on(tab)
+    tab.click(link)
+    sign_in_by_form(tab, "ann", "a-password")
+    if link == "Sign in" { tab.click("Friday, March 5, 2027") }
+    expect entries_on(tab) == entered
+
+    tab.click("Account")
+    tab.click("Sign out")
+    tab.click("Sign in")
+    sign_in_by_form(tab, "bo", "a-password")
+    tab.click("Friday, March 5, 2027")
+    expect entries_on(tab) == ["", "", "", "Rent $200, Chore credit $0, Cash still due $200"]
   })
 }
 
