@@ -37,6 +37,7 @@
 - There's one evening to a date. It can be posted for up to 26 weeks in a row, which skips dates that are already posted. It may end after midnight, but before 4 AM.
 - A day ends at midnight in the hall's time zone, which starts as US Eastern. An offer that's still waiting then has lapsed.
 - An offer belongs to one account, which may make 10 for each evening, and have one of those waiting. An offer may have up to 50 chores, and be revised 100 times.
+- What a visitor enters in an offer stays in their tab, and is filled in for whoever next signs in there and opens that evening.
 - Accepting an offer declines the evening's others, and taking an evening down declines them all.
 - Someone on the committee may make an offer. While it waits, they can see that evening's other offers, but can't decide on them or take the evening down.
 - "Work gained" is the chores' full credit, even beyond the rent. Offers that can't be accepted are ranked last, and a tie keeps the earlier offer first.

@@ -218,6 +218,8 @@ test "all that a visitor entered is there after they sign in, and isn't left for
     sign_in_by_form(tab, "ann", "a-password")
     if link == "Sign in" { tab.click("Friday, March 5, 2027") }
     expect entries_on(tab) == entered
+    tab.reload()
+    expect entries_on(tab) == entered
 
     tab.click("Account")
     tab.click("Sign out")
@@ -225,6 +227,24 @@ test "all that a visitor entered is there after they sign in, and isn't left for
     sign_in_by_form(tab, "bo", "a-password")
     tab.click("Friday, March 5, 2027")
     expect entries_on(tab) == ["", "", "", "Rent $200, Chore credit $0, Cash still due $200"]
+  })
+}
+
+test "a visitor's offer is sent as it was entered, and then forgotten" with scenarios, test_tabs {
+  play(() => {
+    (_, ann, tab) = (open_hall(), joined("ann"), open_tab("/evenings/{friday}"))
+    tab.click("Ramp, $60")
+    tab.type("Your group", "Scouts")
+    tab.type("Extra dollars, to strengthen it", each("", "12.50", "1,000"))
+    cash = tab.texts(css(".bill dd")).last()
+    tab.click("Sign in to make an offer")
+    sign_in_by_form(tab, "ann", "a-password")
+    tab.click("Send this offer")
+    expect newest(ann).group == "Scouts" and tab.texts(css(".bill dd")).last() == cash
+
+    ann.send(Server.offers.withdraw(newest(ann).id))
+    tab.visit("/evenings/{friday}")
+    expect tab.value("Your group") == ""
   })
 }
 

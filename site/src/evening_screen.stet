@@ -39,6 +39,7 @@ view EveningScreen(date: Date, offering: Bool = false) at "/evenings/{date}" in 
     <Deciding date={date}/>
   } else {
     <Offering
+      key={date}
       listed={@listed}
       choices={open_ones(@all_chores)}
       is_signed_in={@viewer.name is not none}
