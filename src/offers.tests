@@ -275,3 +275,23 @@ test "a renter agrees to a new price without changing anything else" with scenar
     expect newest(ann).standing is :waiting and newest(ann).deal.cash() == 70
   })
 }
+
+test "the bill follows each tick, even past the most chores that an offer can have"
+    with scenarios, test_tabs {
+  play(() => {
+    (admin, ann) = (open_hall(), joined("ann"))
+    for n in 1..=51 { _ = admin.send(Server.chores.add(chore("Chair {n}", 1))) }
+    tab = ann.open_tab("/evenings/{friday}")
+    tab.type("Your group", "Scouts")
+    for n in 1..=51 {
+      tab.click("Chair {n}, $1")
+      expect bill_on(tab) == "Rent $200, Chore credit −${n}, Cash still due ${200 - n}"
+    }
+
+    tab.click("Send this offer")
+    expect tab.is_visible("Pick up to 50 chores.")
+    tab.click("Chair 1, $1")
+    tab.click("Send this offer")
+    expect newest(ann).deal.cash() == 150
+  })
+}
