@@ -12,9 +12,14 @@ pub fn open_ones(listed: [ListedChore]) -> List<ListedChore> {
   listed.filter(it => it.progress is :open)
 }
 
+// This reads them one by one, since a list with too many has no `value()`.
+pub fn ticked_in(draft: Draft<Proposal>) -> List<Text> {
+  draft.chore_ids.map(id => Text(id.text()))
+}
+
 // What the draft comes to, leaving out any chore that's no longer among the `choices`.
 pub fn deal_in(draft: Draft<Proposal>, terms: Terms, choices: [ListedChore]) -> Deal {
-  pledges = (draft.chore_ids.value() else []).filter_map(id => {
+  pledges = ticked_in(draft).filter_map(id => {
     listed = try choices.first_where(it => it.id == id)
     some(Pledge { chore_id: id, job: listed.chore.job })
   })
@@ -31,13 +36,13 @@ pub view OfferFields(
 ) {
   <div class="stack">
     <h2>"Which chores will you take on?"</h2>
-    if deal.pledges.size < (@draft.chore_ids.value()?.size else 0) {
+    if deal.pledges.size < @draft.chore_ids.size {
       <div class="alert warning row" role="status">
         <p>"Some of the work that you picked is no longer available."</p>
         <button
           type="button"
           class="end"
-          on.click={@draft.chore_ids.set(deal.pledges.map(it => it.chore_id))}
+          on.click={@draft.chore_ids.retain(id => choices.any(it => it.id == id.text()))}
         >
           "Leave it out"
         </button>

@@ -4,6 +4,7 @@ import editing { Draft }
 import json { Json }
 import time { Date }
 import ../../src/offers { Proposal }
+import ./offer_form { ticked_in }
 
 // What's in each field, whether or not it's valid yet.
 pub type Entries { group: Text, purpose: Text, chore_ids: List<Text>, extra: Text }
@@ -15,7 +16,7 @@ pub fn keep(date: Date, draft: Draft<Proposal>) {
   entries = Entries {
     group: draft.group.text(),
     purpose: draft.purpose.text(),
-    chore_ids: draft.chore_ids.map(id => Text(id.text())),
+    chore_ids: ticked_in(draft),
     // `editing.enter` reads 1000.00, and not 1,000.
     extra: if draft.extra.value() is some(amount) { amount.text() } else { draft.extra.text() },
   }
