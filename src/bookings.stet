@@ -19,6 +19,14 @@ export mutation mark(
   chore_id: Text,
   outcome: Outcome,
 ) {
+  claim if succeeds {
+    db.saved_offer(seen.value.id) is some(booking) and any pledge in booking.deal.pledges {
+      pledge.chore_id == chore_id and pledge.outcome == outcome
+    }
+  }
+
+  claim db.offers.differs_only_at(old db.offers, seen.value.id)
+
   // A miss adds to the bill just what that chore was saving, and any other mark adds nothing.
   claim if succeeds and outcome is not :missed { added_to_bill(old db, db, seen.value.id) <= 0 }
   claim if succeeds and outcome is :missed {
@@ -56,8 +64,8 @@ export mutation record_payment(
   note: Note,
 ) {
   claim if succeeds { added_to_bill(old db, db, seen.value.id) == -amount.units }
-
   claim if succeeds { cents_due(db, seen.value.id) >= 0 }
+  claim db.offers.differs_only_at(old db.offers, seen.value.id)
 
   opened = open_booking(db, tx, seen)
   due = max(0, opened.offer.balance())
@@ -77,6 +85,7 @@ export mutation record_refund(
   note: Note,
 ) {
   claim if succeeds { added_to_bill(old db, db, seen.value.id) == amount.units }
+  claim db.offers.differs_only_at(old db.offers, seen.value.id)
 
   opened = open_booking(db, tx, seen)
   paid = opened.offer.paid()
@@ -95,6 +104,9 @@ export mutation cancel(
   seen: Seen<Summary>,
   reason: Note,
 ) {
+  claim if succeeds { db.saved_offer(seen.value.id)?.status == :canceled }
+  claim db.offers.differs_only_at(old db.offers, seen.value.id)
+
   var opened = open_booking(db, tx, seen)
   if opened.offer.status is :canceled { fail calls.invalid("That booking has been canceled.") }
   opened.offer.status = :canceled

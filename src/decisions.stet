@@ -15,6 +15,14 @@ import ./summary { Summary }
 // Books the evening and the chores, and declines the evening's other offers. An offer for another
 // evening isn't touched, but needs revising from now on if it has one of these chores.
 export mutation accept(_staff: Staff, edit db: State, edit tx: Tx, seen: Seen<Summary>) {
+  // The hall is booked for just the evening and the deal that the committee was shown.
+  claim if succeeds {
+    db.saved_offer(seen.value.id) is some(booking)
+      and booking.status is :accepted
+      and booking.date == seen.value.date
+      and booking.deal == seen.value.deal
+  }
+
   opened = access.open_in(db, tx, seen.value.id, :decide)
   summary.check_waiting(opened.offer)
   current = summary.of(db, db.today(tx.now), opened)
@@ -36,6 +44,9 @@ export mutation decline(
   seen: Seen<Summary>,
   reason: Note,
 ) {
+  claim if succeeds { db.saved_offer(seen.value.id)?.status == :declined }
+  claim db.offers.differs_only_at(old db.offers, seen.value.id)
+
   opened = access.open_in(db, tx, seen.value.id, :decide)
   seen.check_unchanged(summary.of(db, db.today(tx.now), opened))
   decide(edit db, edit tx, opened.id, :declined, :declined(reason))

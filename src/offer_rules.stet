@@ -46,7 +46,7 @@ pub fn Change.is_by_right_person(self, user_id: Str, is_committee: Bool) -> Bool
 
 pub fn Change.keeps_what_was_offered(self) -> Bool {
   was = @was else return true
-  if @offer.status is :waiting { return true }
+  if @offer.status is :waiting { return @offer.date == was.date and @offer.email == was.email }
 
   // A new field won't compile until it's listed here.
   Offer { date, group, purpose, email, deal, status: _, history: _ } = @offer

@@ -127,6 +127,9 @@ export mutation revise(
 }
 
 export mutation withdraw(edit db: State, edit tx: Tx, id: Text) {
+  claim if succeeds { db.saved_offer(id)?.status == :withdrawn }
+  claim db.offers.differs_only_at(old db.offers, id)
+
   var opened = access.open_in(db, tx, id, :change)
   summary.check_waiting(opened.offer)
   if opened.offer.date < db.today(tx.now) { fail calls.invalid("That evening has already passed.") }

@@ -134,6 +134,12 @@ test "no part of an offer changes as it's accepted, or afterward" {
   expect broken_by_step("pat", was, offer) == "only a revision changes what's offered"
 }
 
+test "a revision can't move an offer to another evening, or send its mail elsewhere" {
+  revised =
+    each(Offer { ..waiting(), date: saturday }, Offer { ..waiting(), email: "bo@example.com" })
+  expect broken_by_step("ann", waiting(), step(revised, :waiting)).contains("what's offered")
+}
+
 test "a renter can't mark a chore or record a payment, by way of a revision or a withdrawal" {
   status = each(Status.waiting, :withdrawn)
   expect broken_by_step("ann", waiting(), Offer { ..marked(waiting(), :done), status })
