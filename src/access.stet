@@ -5,6 +5,7 @@ import time { Date }
 import server/backend { Tx, User }
 import server/private_rows { Private }
 import ../share/history { Event }
+import ./booking_spec
 import ./offer_mail
 import ./offer_row { Entry, Offer }
 import ./roles { Role }
@@ -77,6 +78,9 @@ pub fn open_in(db: State, tx: Tx, id: Str, action: Action) -> Opened {
   claim if succeeds { result.id == id and result.is_as_saved(db) }
   claim if succeeds and action is :change { result.renter_id == tx.user_id }
   claim if succeeds and action is :decide { result.is_for_deciding(tx) }
+  claim if succeeds and action is :decide and result.offer.status is :waiting {
+    not booking_spec.is_competing(db, tx.user_id, id)
+  }
 
   Caller { id: tx.user_id, is_committee: tx.role >= Role.committee.rank() }.open(db, id, action)
 }

@@ -20,6 +20,13 @@ pub spec fn is_on(saved: Offer?, date: Date, status: Status) -> Bool {
   saved is some(offer) and offer.date == date and offer.status == status
 }
 
+// Whether this person has an offer waiting on the same evening as that one.
+pub spec fn is_competing(db: State, user_id: Str, offer_id: Str) -> Bool {
+  db.saved_offer(offer_id) is some(offer) and any id: Text {
+    db.offers.row(id)?.owner == user_id and is_on(db.saved_offer(id), offer.date, :waiting)
+  }
+}
+
 // ## What's always true
 
 pub spec fn no_chore_is_shared(db: State) -> Bool {

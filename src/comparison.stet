@@ -3,6 +3,7 @@ import time { Date }
 import server/backend { Now, Staff, User }
 import ./access
 import ./account
+import ./booking_spec { is_on }
 import ./state { State }
 import ./summary { Summary }
 
@@ -27,6 +28,18 @@ pub data Rival {
 pub data Comparison { rivals: List<Rival>, booking: Summary? }
 
 export query for_evening(staff: Staff, db: State, now: Now, date: Date) -> Comparison {
+  // The committee chooses from just the offers that are waiting on this evening, as they're saved.
+  claim if succeeds {
+    every id: Text {
+      is_on(db.saved_offer(id), date, :waiting)
+        == any shown in result.rivals { shown.summary.id == id }
+    }
+  }
+
+  claim if succeeds {
+    every shown in result.rivals { shown.summary.has_right_bill(db) }
+  }
+
   // A card's length depends on its own offer, however many others there are.
   claim if succeeds {
     every shown in result.rivals { shown.clashes.size <= shown.summary.deal.pledges.size }
@@ -43,6 +56,10 @@ export query for_evening(staff: Staff, db: State, now: Now, date: Date) -> Compa
 }
 
 fn rival(db: State, user: User, now: Moment, id: Str, clashes: Map<Text, Clash>) -> Rival {
+  claim if succeeds {
+    result.summary.id == id and result.summary.has_right_bill(db)
+  }
+
   claim if succeeds { result.clashes.size <= result.summary.deal.pledges.size }
 
   opened = access.open(db, user, id, :read)

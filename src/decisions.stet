@@ -5,7 +5,7 @@ import server/backend { Staff, Tx, User }
 import ../share/deal { Note }
 import ../share/history { Event }
 import ./access { Opened }
-import ./booking_spec { is_on }
+import ./booking_spec { is_competing, is_on }
 import ./offer_row { Offer, Status }
 import ./revision_requests
 import ./roles { Role }
@@ -22,6 +22,8 @@ export mutation accept(_staff: Staff, edit db: State, edit tx: Tx, seen: Seen<Su
       and booking.date == seen.value.date
       and booking.deal == seen.value.deal
   }
+
+  claim if succeeds { not is_competing(old db, (old tx).user_id, seen.value.id) }
 
   opened = access.open_in(db, tx, seen.value.id, :decide)
   summary.check_waiting(opened.offer)
@@ -45,6 +47,7 @@ export mutation decline(
   reason: Note,
 ) {
   claim if succeeds { db.saved_offer(seen.value.id)?.status == :declined }
+  claim if succeeds { not is_competing(old db, (old tx).user_id, seen.value.id) }
   claim db.offers.differs_only_at(old db.offers, seen.value.id)
 
   opened = access.open_in(db, tx, seen.value.id, :decide)

@@ -98,6 +98,14 @@ pub OfferIndexes is store.Indexes<Text, Private<Offer>> {
           == ((old @waiting_date).has(date) or is_on(saved, date, :waiting))
     }
 
+    claim every id: Text {
+      @renter.has(id) == ((old @renter).has(id) or id == stored.owner)
+    }
+
+    claim if saved is some(added) and added.status is :waiting {
+      @waiting_renter.has((stored.owner, added.date))
+    }
+
     offer = stored.read_for_index(@renter)
     @renter.add(stored.owner)
     @renter_date.add((stored.owner, offer.date))

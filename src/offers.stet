@@ -32,6 +32,14 @@ export query mine(user: User, db: State, now: Now) -> List<Summary> {
     }
   }
 
+  claim if succeeds {
+    every id: Text {
+      if db.offers.row(id)?.owner == user.id {
+        any shown in result { shown.id == id }
+      }
+    }
+  }
+
   ids = db.offers.all_with_key(it => it.renter, user.id).keys()
   summary.of_each(db, user, now, ids.reversed())
 }

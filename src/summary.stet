@@ -42,6 +42,10 @@ pub fn of_each(db: State, user: User, now: Moment, ids: [Text]) -> List<Summary>
     }
   }
 
+  claim if succeeds {
+    result.size == ids.size and every i in 0..ids.size { result[i].id == ids[i] }
+  }
+
   today = db.today(now)
   ids.map(id => of(db, today, access.open(db, user, id, :read)))
 }
