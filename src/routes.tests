@@ -7,6 +7,7 @@ import ../share/deal { Deal, Job, Outcome, Pledge, terms }
 import ../share/money { Extra, Usd }
 import ./account { joined, signed_in }
 import ./chores { Chore, chore }
+import ./comparison { Record }
 import ./decisions { summary_of }
 import ./desk { Totals }
 import ./evenings { Evening, evening }
@@ -33,6 +34,7 @@ fn play_season(steps: [(Person, Step)]) {
       season.take_step(who, step)
       season.compare_offers()
       season.compare_postings()
+      season.compare_rivals()
       season.compare_desk()
     }
   })
@@ -202,6 +204,40 @@ fn Season.compare_postings(self) {
   for number, job in @paper.chores {
     expect list.get(@chore_id(number)) == job.map(it => (it, @paper.progress(number)))
   }
+}
+
+fn Season.compare_rivals(self) {
+  waiting = @paper.slips.filter(it => it.status is :waiting)
+  for day in Set.of(waiting.map(it => it.day)) {
+    rivals = @clients[Int(Person.admin)].send(Server.comparison.for_evening(date_of(day))).rivals
+    slips = waiting.filter(it => it.day == day)
+    expect rivals.map(it => (it.renter.lower_ascii(), it.summary.deal, it.record))
+      == slips.map(it => (Text(it.renter.name), @deal_in(it), @record_of(it.renter)))
+    for i, rival in rivals {
+      expect rival.clashes.map(it => (it.chore, it.date, it.offer_count)) == @clashes_with(slips[i])
+    }
+  }
+}
+
+fn Season.record_of(self, renter: Person) -> Record {
+  promises = @paper.slips.filter(it => it.renter == renter).flat_map(it => it.promises)
+  Record {
+    done: promises.count(it => it.outcome is :done),
+    missed: promises.count(it => it.outcome is :missed),
+  }
+}
+
+// For each chore that other evenings' offers have too: its title, the soonest, and how many.
+fn Season.clashes_with(self, slip: Slip) -> List<(Text, Date, Int)> {
+  others = @paper.slips.filter(
+    it => it.day != slip.day and @paper.standing(it) is :waiting | :needs_revising
+  )
+  slip.promises.filter_map(promise => {
+    job = try @paper.chores[promise.chore]
+    days =
+      others.filter(it => it.promises.any(other => other.chore == promise.chore)).map(it => it.day)
+    some((Text(job.title), date_of(try days.min()), Int(days.size)))
+  })
 }
 
 fn Season.compare_desk(self) {
