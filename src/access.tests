@@ -1,9 +1,9 @@
-import calls { Seen }
+import calls { Edit, Seen }
 import server/access_test { Customer }
-import server/scenarios { TestClient, anonymous }
+import server/scenarios { TestClient, anonymous, checkpoint }
 import server/two_worlds
 import ../share/money { Amount, Extra }
-import ./account { joined, signed_in }
+import ./account { joined, mailed_code, signed_in }
 import ./bookings { book_scouts, cancel_as, mark_as, pay_as }
 import ./chores { chore }
 import ./decisions { accept_as }
@@ -12,6 +12,7 @@ import ./main { day, play }
 import ./offers { fill_in, friday, newest, offer, open_hall, revise_to, saturday }
 import ./people { invited }
 import ./summary { Summary }
+import ./reset
 
 // This fails if a user can see or change what's another's, or use what's only for staff. It finds
 // each export by itself. What the app is meant to share is listed here.
@@ -31,13 +32,16 @@ test "each route keeps users apart" with scenarios {
 test "only the committee can tell what a renter's email address is" with scenarios {
   set_time_limit(5m)
   two_worlds.run(play, worlds => {
-    (admin, (bo, _)) = (signed_in("admin"), invited("bo"))
+    (admin, (bo, _)) = (open_hall(), invited("bo"))
     _ = worlds.secretly_either(
       owner: admin,
       outsiders: [bo, anonymous()],
       () => admin.post_call(Server.people.invite("Ann", "ann@example.com", :renter)),
       () => admin.post_call(Server.people.invite("Ann", "amy@example.com", :renter)),
     )
+    _ = offer(bo, friday, "Choir", ["Porch"])
+    revise_to(bo, newest(bo), ["Ramp"])
+    pry(bo, newest(bo))
   })
 }
 
@@ -55,6 +59,7 @@ test "a rival can't tell what's in an offer, or whose group it's for" with scena
     )
     _ = offer(bo, friday, "Choir", ["Porch"])
     revise_to(bo, newest(bo), ["Ramp"])
+    reset_a_password()
   })
 }
 
@@ -116,10 +121,22 @@ fn pry(rival: TestClient, guess: Summary) {
   _ = rival.post_call(Server.bookings.record_payment(seen, 999, ""))
   _ = rival.post_call(Server.bookings.record_refund(seen, 999, ""))
   _ = rival.post_call(Server.bookings.cancel(seen, ""))
+  _ = rival.post_call(Server.evenings.post(friday, evening(1)))
+  _ = rival.post_call(Server.evenings.update(friday, Edit.of(evening(200), evening(1))))
+  _ = rival.post_call(Server.evenings.take_down(friday, Seen.of(evening(200))))
   for (date, title) in [(friday, "Ramp"), (saturday, "Porch"), (saturday, "Ramp")] {
     (shown, proposal) = fill_in(date, "Choir", [title])
     _ = rival.post_call(Server.offers.make(date, shown, proposal))
   }
+
+  reset_a_password()
+}
+
+// two_worlds can't make up a link's code, so a visitor uses a real one.
+fn reset_a_password() {
+  (_, since) = (joined("cy"), checkpoint())
+  anonymous().send(Server.reset.send_link("cy@example.com"))
+  anonymous().send(Server.reset.set_password(mailed_code("cy", since), "another-password"))
 }
 
 // List what a lower role may use after `except`, so that a route that's added later is refused too.
