@@ -78,7 +78,7 @@ pub view OfferFields(
     <Bill deal={deal}><BillLine label="Cash still due" amount={deal.cash()}/></Bill>
     children()
     <small class="muted">
-      "Other groups can't see your offer. If you miss a chore, you pay only the cash that it saved you."
+      "Only you and the committee can see your offer. If you miss a chore, you pay only the cash that it saved you."
     </small>
   </aside>
 }
