@@ -7,6 +7,11 @@
 4. **What is owed for work done on a booking that's then canceled?** The app counts nothing, since credit never turns into cash. The committee settles that with the group.
 5. **Can a miss be undone after its chore has been changed or removed?** No, since the booking would have credit for a job that isn't listed. Putting the wording and credit back allows it again. A removed chore can't be put back, so its miss stays on the bill even if it was a mistake.
 6. **Are a booking's chores private?** Not wholly. The public list says which are promised or done, so someone who watches it can tell which went with an evening. It doesn't name the group or show its cash.
+7. **Should someone on the committee be able to offer at all?** They can, and someone else has to accept. But they can read their rivals' offers, reprice that evening, remove a chore from under a rival or disable the rival's account. They can also withdraw, decline the rivals and offer again. Otherwise their group would offer through someone who isn't on the committee.
+8. **Must a rival still revise if its chore comes free again?** Not now. Once the chore is missed or its booking is canceled, the rival can be accepted as it stands, though its last mail said that it couldn't be. Otherwise it would wait until its renter sent it again.
+9. **Can a canceled booking's mistakes be corrected?** Not now. A chore that was wrongly marked done stays on the list as done. A refund that was entered as too large can't be reversed, so the bill understates what the hall owes. Otherwise both could be undone after a cancellation.
+10. **What becomes of a disabled renter's waiting offers?** They can still be accepted, though the renter can't sign in to withdraw them or read the bill. Otherwise disabling would decline them.
+11. **Is ten offers for one evening enough for an account?** No offer is erased, so that limit keeps one account from filling the server. Someone with many addresses still could, unless joining is by invitation (share/joining.stet).
 
 ## Rules that always hold
 **Who may see and do what**
@@ -21,6 +26,7 @@
 - Chore credits never take the rent below zero. Spare credit isn't paid out or carried over.
 - A missed chore adds back only the cash that it saved.
 - Nobody is held to a price, hours or a chore that they didn't see. If the committee changes one, the offers that rest on it have to be revised before they can be accepted.
+- An offer stays with the evening that it was made for.
 - Once an offer is accepted, its price, hours, chores, credits and extra cash are fixed.
 - Chores are only marked, and money only recorded, on a booking. No more is refunded than was paid.
 - Nothing is erased from an offer's history, which includes its payments.
@@ -42,7 +48,7 @@
 - Someone on the committee may make an offer. While it waits, they can see that evening's other offers, but can't decide on them or take the evening down.
 - "Work gained" is the chores' full credit, even beyond the rent. Offers that can't be accepted are ranked last, and a tie keeps the earlier offer first.
 - If offers for other evenings have one of an offer's chores, its card names the soonest and counts the rest.
-- Chores can be marked before or after the evening, and count as credit until they're marked missed. A mark can be undone, unless a missed chore has since been taken, changed or removed.
+- Chores can be marked before or after the evening, and count as credit until they're marked missed. A mark can be undone, unless the booking has been canceled, or a missed chore has since been taken, changed or removed.
 - A payment can't be more than what's due. A mistaken one is corrected by recording a refund.
 - Only the committee cancels a booking, even after its evening. That frees the evening and its unfinished chores, and whatever was paid is due back.
 - An offer's news is mailed in order. If more comes before a mail has gone, one mail has both, and may repeat what was already on its way.

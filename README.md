@@ -25,9 +25,9 @@ Start reading at share/deal.stet for the money, src/state.stet for the data and 
 - A booking's cash still due is that total, less payments, plus refunds. Once it's canceled, just what was paid and not refunded is due back. A group that misses nothing never owes more than it offered.
 - Marking a chore missed adds to the saved bill exactly the cash that it was saving, which is never more than its credit. No other mark adds any.
 - A payment or a refund moves the saved bill by the amount that was sent, and a payment never takes it below zero.
-- Each bill in an offer's statement, a renter's list or the desk's bookings has those figures for the saved offer.
+- Each bill in an offer's statement, a renter's list, an evening's rivals or the desk's bookings has those figures for the saved offer.
 
-These stop at the server's reply. That no offer is left off a list, and that the screens and the mail show the figures, is only tested.
+These stop at the server's reply. That the desk leaves no offer out, and that its totals, an offer's history, the screens and the mail show the right figures, is only tested.
 
 **Proved of every change that the server can make.** These say what can't happen. That a valid request succeeds is tested.
 - A chore belongs to one offer at most, and a rival that includes it can't be accepted.
@@ -43,14 +43,18 @@ The rules about all the rows are in src/booking_spec.stet. They're true of a new
 
 **Proved of single requests.**
 - Making or revising an offer saves just the deal that the page says it showed.
-- An offer's statement is sent to its renter and the committee, and to nobody else. A renter's list has only their own offers.
+- An offer's statement is sent to its renter and the committee, and to nobody else. A renter's list has all of their own offers, and none that they may not see.
+- An evening's comparison has every offer that's waiting on it, and no other rival.
+- Accepting an offer books just the evening and the deal that the page says it showed.
+- A withdrawal, a decline, a cancellation or a mark that succeeds is saved. None of those, nor a payment or a refund, changes another offer.
+- Nobody accepts or declines an offer while their own is waiting on that evening.
 
-**Checked on every save, and not proved.** Only the committee sets someone else's name.
+**Checked on every save, and not proved.** Only the committee sets someone else's name. An account's offers for an evening, and their revisions, stay within their limits.
 
 **Only tested.**
-- Which steps are allowed and which refused, including that nobody decides on an evening that they're offering for. src/routes.tests plays generated seasons on the server and on a plain model, and compares every offer, chore, evening and desk total after each step.
+- Which steps are allowed and which refused, including that nobody takes down an evening that they're offering for. src/routes.tests plays generated seasons on the server and on a plain model, and compares every offer, chore, evening, comparison and desk total after each step.
 - That no other reply or refusal tells an outsider what's in a waiting offer, or a booking's group, extra cash, payments or refunds. Those tests don't compare timing or mail.
-- The comparison, the mail, the screens, and what happens with stale screens, races, lost replies and restarts.
+- The ranking of rivals, the mail and its order, the screens, and what happens with stale screens, races, lost replies and restarts.
 
 ## Page parts
 The tables are extra/data_table, and the dialogs, menus and toasts are Stet's widgets. Three parts might have fitted, and were left:
