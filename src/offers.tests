@@ -248,6 +248,24 @@ test "a visitor's offer is sent as it was entered, and then forgotten" with scen
   })
 }
 
+test "changes to a visitor's offer after they sign in last through a refresh and a reload"
+    with scenarios, test_tabs {
+  play(() => {
+    (admin, _, tab) = (open_hall(), joined("ann"), open_tab("/evenings/{friday}"))
+    tab.click("Ramp, $60")
+    tab.type("Your group", "Scouts")
+    tab.click("Sign in to make an offer")
+    sign_in_by_form(tab, "ann", "a-password")
+    tab.click("Ramp, $60")
+    tab.click("Porch, $150")
+    tab.type("Your group", "Cubs")
+    _ = admin.send(Server.evenings.post(day("2027-03-12"), evening(200)))
+    wait(15s)
+    if each(false, true) { tab.reload() }
+    expect entries_on(tab) == ["Cubs", "", "", "Rent $200, Chore credit −$150, Cash still due $50"]
+  })
+}
+
 test "a price that goes up while an offer is being written stops it once"
     with scenarios, test_tabs {
   play(() => {
