@@ -1,12 +1,13 @@
 import calls { Edit }
 import tasks
+import test_tabs { css }
 import server/scenarios { TestClient, wait }
 import ./account { joined, signed_in }
 import ./chores { chore, listed_chore }
 import ./evenings { evening, listed_evening }
 import ./main { play }
 import ./offers { friday, newest, offer, open_hall, revise_to, saturday }
-import ./people { invited }
+import ./people { give_role, invited }
 import ./statement
 
 with scenarios
@@ -108,6 +109,33 @@ test "a renter decides nothing, and nobody decides an evening that they're offer
     expect accept_as(pat, own) fails e and e.message.contains("your own offer")
     expect pat.send(declining) fails e and e.message.contains("You have an offer in")
     accept_as(admin, own)
+  })
+}
+
+test "an offer isn't accepted or revised while its renter is on the committee" with test_tabs {
+  role = each(Role.committee, :admin)
+  play(() => {
+    (admin, ann, bo) = (open_hall(), joined("ann"), joined("bo"))
+    (scouts, choir) = (offer(ann, friday, "Scouts", [], extra: 50), offer(bo, friday, "Choir", []))
+    office = admin.open_tab("/evenings/{friday}")
+    expect office.texts(css(".rival h3")) == ["Scouts", "Choir"]
+    give_role(admin, "ann", role)
+    expect accept_as(admin, scouts) fails e and e.message.contains("is on the committee")
+    expect revise_to(ann, newest(ann), []) fails e and e.kind is :forbidden
+    expect accept_as(ann, choir) fails e and e.message.contains("You have an offer in")
+    expect ann.send(Server.decisions.decline(Seen.of(newest(bo)), "")) fails e
+      and e.message.contains("You have an offer in")
+
+    wait(15s)
+    expect office.texts(css(".rival h3")) == ["Choir", "Scouts"]
+    expect office.texts(css(".rival .alert"))
+      == ["This offer can't be accepted while its renter is on the committee."]
+    expect office.is_disabled("Accept Scouts") and office.is_enabled("Decline Scouts")
+    expect not office.is_visible("Most")
+
+    give_role(admin, "ann", :renter)
+    accept_as(admin, scouts)
+    expect newest(ann).standing is :accepted and newest(ann).balance == 250
   })
 }
 

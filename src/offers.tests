@@ -1,19 +1,21 @@
 import test_tabs { BrowserTab, css, open_tab }
 import server/scenarios { TestClient, anonymous, kill, start, wait }
+import ../share/money { Amount }
 import ./account { join_by_form, joined, sign_in_by_form, signed_in }
 import ./chores { chore, listed_chore }
 import ./evenings { evening, listed_evening }
 import ./main { day, play }
+import ./people { invited }
 import ./statement { bill_on }
 
 pub const friday = day("2027-03-05")
 pub const saturday = day("2027-03-06")
 
-// Posts a Friday at $200, a Saturday at $300 and three chores. Returns the admin who did.
-pub fn open_hall() -> TestClient {
+// Posts a Friday at $200, a Saturday and three chores. Returns the admin who did.
+pub fn open_hall(saturday_price: Amount = 300) -> TestClient {
   admin = signed_in("admin")
   _ = admin.send(Server.evenings.post(friday, evening(200)))
-  _ = admin.send(Server.evenings.post(saturday, evening(300)))
+  _ = admin.send(Server.evenings.post(saturday, evening(saturday_price)))
   for listed in [chore("Porch", 150), chore("Gutters", 100), chore("Ramp", 60)] {
     _ = admin.send(Server.chores.add(listed))
   }
@@ -72,6 +74,18 @@ test "nobody else can revise or withdraw an offer, even from the committee" with
     expect admin.send(Server.offers.withdraw(id)) fails e and e.kind is :forbidden
     expect revise_to(admin, newest(ann), []) fails e and e.kind is :forbidden
     expect offer(anonymous(), friday, "Nobody", []) fails e and e.kind is :signed_out
+  })
+}
+
+test "nobody on the committee makes an offer, even an admin" with scenarios {
+  play(() => {
+    (admin, (tess, _)) = (open_hall(), invited("tess", :committee))
+    for member in [tess, admin] {
+      expect offer(member, friday, "Band", []) fails e and e.kind is :forbidden
+      expect member.send(Server.offers.mine()).is_empty()
+    }
+
+    expect listed_evening(friday).waiting_count == 0
   })
 }
 
@@ -196,6 +210,21 @@ test "a visitor tries out a mix, joins, and makes an offer" with scenarios, test
     expect bill_on(tab) == "Rent $200, Chore credit −$200, Cash offered $0"
     tab.click("Evenings")
     expect tab.texts(css(".badge")) == ["Open", "1 offer", "Yours is in", "Open"]
+  })
+}
+
+test "in place of the form, the committee is told who has to offer" with scenarios, test_tabs {
+  play(() => {
+    (_, _, tab) = (open_hall(), invited("tess", :committee), open_tab("/evenings/{friday}"))
+    tab.type("Your group", "Band")
+    tab.click("Sign in to make an offer")
+    sign_in_by_form(tab, "tess", "a-password")
+
+    // An earlier release linked to the form at this address.
+    if each(false, true) { tab.visit("/evenings/{friday}?offering=true") }
+    expect tab.screen().contains("someone else in your group has to offer")
+    expect not tab.is_visible("Send this offer")
+    expect tab.is_visible("No offers are waiting on this evening.")
   })
 }
 

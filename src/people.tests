@@ -14,6 +14,10 @@ pub fn invited(name: Str, role: Role = :renter) -> (TestClient, Text) {
   (signed_in(name), id_of(admin, name))
 }
 
+pub fn give_role(admin: TestClient, name: Str, role: Role) {
+  admin.send(Server.people.set_role(id_of(admin, name), role))
+}
+
 fn id_of(staff: TestClient, name: Str) -> Text {
   everyone = staff.send(Server.people.list())
   copy (everyone.first_where(it => it.email == "{name}@example.com") else panic("not listed")).id
