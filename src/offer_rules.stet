@@ -1,9 +1,11 @@
 // How a saved offer may change. `State.rules` tests every change with these, whichever mutation
 // made it.
 import time { Date }
+import server/members { Members }
 import server/private_rows { Private }
 import ../share/deal { Deal, Pledge }
 import ./offer_row { Offer }
+import ./roles { Role }
 import ./state { State }
 
 // Anyone can join, and no offer is erased, so these limit what one account can make the server
@@ -99,9 +101,14 @@ pub fn Change.is_within_limits(self, db: State) -> Bool {
   @offer.status is not :waiting or @offer.history.size <= 1 + max_revisions
 }
 
+fn Change.is_acceptance(self) -> Bool { @offer.status is :accepted and @was?.status != :accepted }
+
 // Whether the offer is being made, revised or accepted.
-fn Change.is_commitment(self) -> Bool {
-  @offer.status is :waiting or (@offer.status is :accepted and @was?.status != :accepted)
+fn Change.is_commitment(self) -> Bool { @offer.status is :waiting or @is_acceptance() }
+
+pub fn Change.books_an_eligible_renter(self, members: Members) -> Bool {
+  renter = members.get(@renter_id) else return true
+  not @is_acceptance() or renter.role < Role.committee.rank()
 }
 
 pub fn Change.is_in_time(self, today: Date) -> Bool { not @is_commitment() or @offer.date >= today }

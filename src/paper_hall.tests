@@ -5,12 +5,7 @@ import ../share/money { Amount, Extra, Usd }
 import ./chores { Progress }
 import ./summary { Standing }
 
-pub table Person | is_committee: Bool {
-  ann            | false
-  bo             | false
-  pat            | true
-  admin          | true
-}
+pub type Person = ann | bo | pat | admin
 
 // Days count from the first Monday. Chores and offers are numbered in the order that they came, and
 // a number that's too big wraps round.
@@ -28,6 +23,7 @@ pub type Step =
   | make(day: Day, picks: Picks, extra: Extra)
   | on_offer(offer: Number, act: Act)
   | next_day
+  | seat(person: Person, is_on_committee: Bool)
 
 pub type Act =
   | revise(picks: Picks, extra: Extra)
@@ -41,6 +37,10 @@ pub type Act =
 
 pub type Refusal =
   | not_committee
+  | not_admin
+  | own_account
+  | on_committee
+  | renter_on_committee
   | not_theirs
   | hidden
   | own_offer
@@ -93,6 +93,7 @@ pub fn Slip.due(self) -> Usd {
 // A chore that has been removed leaves a none in its place.
 pub data Hall {
   today: Int = 0,
+  committee: List<Person> = [:admin],
   prices: Map<Int, Amount> = Map(),
   chores: List<Job?> = [],
   slips: List<Slip> = [],
@@ -121,10 +122,15 @@ pub fn Hall.standing(self, slip: Slip) -> Standing {
   :waiting
 }
 
+// Why an offer of this person's can't be accepted, whatever is in it.
+pub fn Hall.bar_on(self, renter: Person) -> Refusal? {
+  if @committee.has(renter) { :renter_on_committee } else { none }
+}
+
 // Takes the step, or fails with the reason that it's refused.
 pub fn Hall.take_step(edit self, who: Person, step: Step) {
   if step is not :make(..) | :on_offer(_, :revise(..) | :withdraw) | :next_day {
-    insist(who.is_committee, :not_committee)
+    insist(@committee.has(who), :not_committee)
   }
 
   match step {
@@ -147,6 +153,7 @@ pub fn Hall.take_step(edit self, who: Person, step: Step) {
     :edit_chore(chore, job) => @change_chore(chore % @chores.size, job)
     :remove_chore(chore) => @change_chore(chore % @chores.size, none)
     :make(day, picks, extra) => {
+      insist(not @committee.has(who), :on_committee)
       insist(not @is_offering(who, day), :too_many_offers)
       insist(@slips.count(it => it.renter == who and it.day == day) < 10, :too_many_offers)
       @slips.push(@write_slip(who, day, picks, extra))
@@ -160,12 +167,19 @@ pub fn Hall.take_step(edit self, who: Person, step: Step) {
       @slips[position] = slip
     }
     :next_day => @today += 1
+    :seat(person, is_on_committee) => {
+      insist(who is :admin, :not_admin)
+      insist(person != who, :own_account)
+      @committee.retain(it => it != person)
+      if is_on_committee { @committee.push(person) }
+    }
   }
 }
 
 fn Hall.check_person(self, who: Person, slip: Slip, act: Act) {
   if act is :revise(..) | :withdraw {
-    return insist(who == slip.renter, if who.is_committee { :not_theirs } else { :hidden })
+    insist(who == slip.renter, if @committee.has(who) { :not_theirs } else { :hidden })
+    return insist(act is :withdraw or not @committee.has(who), :on_committee)
   }
 
   insist(who != slip.renter, :own_offer)
@@ -187,6 +201,7 @@ fn Hall.act_on(self, edit slip: Slip, act: Act) {
     }
     :accept => {
       @check_open(slip.day, :not_for_hire)
+      if @bar_on(slip.renter) is some(bar) { fail bar }
       @check_still_good(slip)
       slip.status = :accepted
     }

@@ -14,7 +14,7 @@ import ./evenings { Evening, evening }
 import ./main { play }
 import ./offers { Proposal }
 import ./paper_hall { Act, Hall, Person, Picks, Refusal, Slip, Step }
-import ./people { invited }
+import ./people { give_role }
 import ./season_steps { long_season, opening }
 import ./summary { Summary }
 
@@ -28,7 +28,7 @@ data Season {
 
 fn play_season(steps: [(Person, Step)]) {
   play(() => {
-    clients = [joined("ann"), joined("bo"), invited("pat", :committee).0, signed_in("admin")]
+    clients = [joined("ann"), joined("bo"), joined("pat"), signed_in("admin")]
     var season = Season { clients }
     for (who, step) in opening + steps {
       season.take_step(who, step)
@@ -68,15 +68,16 @@ test "between them, the long seasons get each kind of step through, and meet eac
   }
 
   expect Refusal.all.filter(it => not refusals.has(it)) == []
-  expect allowed.size == 16  // eight acts on an offer, and eight other steps
+  expect allowed.size == 17  // eight acts on an offer, and nine other steps
 }
 
 // ## Taking a step
 
 table kind_of(refusal: Refusal) -> calls.CallErrorKind {
   :not_committee or :not_theirs or :own_offer or :competing => :forbidden
+  :not_admin or :own_account or :on_committee => :forbidden
   :hidden or :no_such_evening or :no_such_chore => :not_found
-  else => :invalid
+  else                                        => :invalid
 }
 
 fn Season.take_step(edit self, who: Person, step: Step) {
@@ -114,6 +115,8 @@ fn Season.send(edit self, who: Person, step: Step) {
       wait(24h)
       @clients = Person.all.map(person => signed_in(person.name))
     }
+    :seat(person, is_on_committee) =>
+      give_role(client, person.name, if is_on_committee { :committee } else { :renter })
   }
 }
 

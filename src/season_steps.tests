@@ -5,7 +5,8 @@ import ../share/deal { Job, Outcome }
 import ../share/money { Amount, Extra, Usd }
 import ./paper_hall { Act, Day, Hall, Person, Picks, Slip, Step }
 
-// A booking for Friday, and two rivals for Saturday that each share a chore with it.
+// A booking for Friday, and two rivals for Saturday that each share a chore with it. Pat joins
+// the committee with one of those waiting.
 pub const opening: List<(Person, Step)> = [
   (:admin, :post(4, 200)),
   (:admin, :post(5, 300)),
@@ -15,6 +16,7 @@ pub const opening: List<(Person, Step)> = [
   (:ann, :make(4, [0, 1], 0)),
   (:bo, :make(5, [1, 2], 0)),
   (:pat, :make(5, [0], 0)),
+  (:admin, :seat(:pat, true)),
   (:admin, :on_offer(0, :accept)),
 ]
 
@@ -41,23 +43,25 @@ pub fn long_season(seed: u8) -> List<(Person, Step)> {
 fn any_person(edit rng: Rng, paper: Hall, step: Step) -> Person {
   if step is :make(..) or rng.below(8) == 0 { return one_of(edit rng, Person.all) }
   if step is :on_offer(number, :revise(..) | :withdraw) { return paper.slips[number].renter }
-  one_of(edit rng, [Person.admin, :pat])
+  if step is :seat(..) { :admin } else { one_of(edit rng, paper.committee) }
 }
 
 fn any_step(edit rng: Rng, paper: Hall) -> Step {
-  chore = rng.below(paper.chores.size)
+  pledged = paper.slips.flat_map(slip => slip.promises.map(it => it.chore))
+  chore = mostly(edit rng, pledged, paper.chores.size)
   day = mostly(edit rng, paper.prices.keys(), 8)
   amount = one_of(edit rng, amounts)
   job = Job { title: if rng.below(2) == 0 { "Porch" } else { "Gutters" }, credit: amount }
-  match rng.below(40) {
+  match rng.below(46) {
     0..=2 => :post(rng.below(8), amount)
     3..=4 => :reprice(day, amount)
     5 => :take_down(day)
     6..=7 => :add_chore(job)
     8..=10 => :edit_chore(chore, job)
-    11 => :remove_chore(chore)
+    11 | 24 => :remove_chore(chore)
     12..=13 => :next_day
     14..=20 => :make(day, any_picks(edit rng, paper), one_of(edit rng, extras))
+    21..=23 => :seat(one_of(edit rng, Person.all), rng.below(3) == 0)
     else => {
       live_offers = numbers_below(paper.slips.size)
         .filter(it => paper.slips[it].status is :waiting | :accepted or paper.slips[it].paid > 0)

@@ -127,6 +127,18 @@ pub State is saved_state.Stored {
     )
     proved require kept_right_person
 
+    kept_committee_out = tx.keeps_rule(
+      "nobody on the committee makes or revises an offer",
+      not is_committee or each_change(before, after, it => it.offer.status is not :waiting),
+    )
+    proved require kept_committee_out
+
+    kept_eligible = tx.keeps_rule(
+      "no offer is accepted while its renter is on the committee",
+      each_change(before, after, it => it.books_an_eligible_renter(tx.members)),
+    )
+    proved require kept_eligible
+
     kept_offered = tx.keeps_rule(
       "only a revision changes what's offered",
       each_change(before, after, it => it.keeps_what_was_offered()),

@@ -104,6 +104,32 @@ test "nobody accepts their own offer, or makes one in another's name" {
     .contains("right person")
 }
 
+test "nobody on the committee makes or revises an offer, but they may withdraw one" {
+  rule = "nobody on the committee makes or revises an offer"
+  var before = hall_with(waiting())
+  pats = Private("pat", waiting())
+  expect broken_by("pat", before, db => db.offers.put("2", pats)) == rule
+  before.offers.put("2", pats)
+  for (status, broken) in [(Status.waiting, rule), (:withdrawn, "")] {
+    row = Private("pat", step(waiting(), status))
+    expect broken_by("pat", before, db => db.offers.put("2", row)) == broken
+  }
+}
+
+test "an offer may be declined while its renter is on the committee, but not accepted" {
+  (role, status) = (each(Role.all), each(Status.accepted, :declined))
+  var tx = saved_state.fake_tx("pat", day("2027-03-01").start_of_day(), Role.committee.rank())
+  id = members.add_account(edit tx, "ann@example.com", members.no_password(), database).id
+  members.set_role(edit tx, id, role.rank(), members.allowed_by_app(), database)
+
+  var before = hall_with(waiting())
+  before.offers.put("1", Private(id, waiting()))
+  var after = copy before
+  after.offers.put("1", Private(id, step(waiting(), status)))
+  saved_state.run_rules(before, after, edit tx)
+  expect (tx.broken_rule is none) == (status is :declined or role is :renter)
+}
+
 test "an accepted offer's terms and history are fixed" {
   var dearer = step(accepted(), :accepted)
   dearer.deal.pledges[0].job.credit = 1
