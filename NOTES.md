@@ -7,7 +7,6 @@
 4. **What is owed for work done on a booking that's then canceled?** The app counts nothing, since credit never turns into cash. The committee settles that with the group.
 5. **Can a miss be undone after its chore has been changed or removed?** No, since the booking would have credit for a job that isn't listed. Putting the wording and credit back allows it again. A removed chore can't be put back, so its miss stays on the bill even if it was a mistake.
 6. **Are a booking's chores private?** Not wholly. The public list says which are promised or done, so someone who watches it can tell which went with an evening. It doesn't name the group or show its cash.
-7. **Should someone on the committee be able to offer at all?** They can, and someone else has to accept. But they can read their rivals' offers, reprice that evening, remove a chore from under a rival or disable the rival's account. They can also withdraw, decline the rivals and offer again. Otherwise their group would offer through someone who isn't on the committee.
 8. **Must a rival still revise if its chore comes free again?** Not now. Once the chore is missed or its booking is canceled, the rival can be accepted as it stands, though its last mail said that it couldn't be. Otherwise it would wait until its renter sent it again.
 9. **Can a canceled booking's mistakes be corrected?** Not now. A chore that was wrongly marked done stays on the list as done. A refund that was entered as too large can't be reversed, so the bill understates what the hall owes. Otherwise both could be undone after a cancellation.
 10. **What becomes of a disabled renter's waiting offers?** They can still be accepted, though the renter can't sign in to withdraw them or read the bill. Otherwise disabling would decline them.
@@ -17,6 +16,7 @@
 **Who may see and do what**
 - Anyone, signed in or not, sees the evenings and the chores, which of them are taken, and how many offers are waiting on each evening.
 - A renter makes offers for a group. Only they can revise or withdraw those.
+- Nobody on the committee makes or revises an offer, and no offer is accepted while its renter is on the committee.
 - Only its renter and the committee see what's in an offer, or its bill.
 - Only the committee posts evenings and chores, and changes the hall's details.
 - Only the committee accepts or declines an offer, marks its chores, records its money or cancels it. Nobody does any of that to their own offer.
@@ -43,9 +43,9 @@
 - There's one evening to a date. It can be posted for up to 26 weeks in a row, which skips dates that are already posted. It may end after midnight, but before 4 AM.
 - A day ends at midnight in the hall's time zone, which starts as US Eastern. An offer that's still waiting then has lapsed.
 - An offer belongs to one account, which may make 10 for each evening, and have one of those waiting. An offer may have up to 50 chores, and be revised 100 times.
-- What a visitor enters in an offer stays in their tab, and is filled in for whoever next signs in there and opens that evening.
+- What a visitor enters in an offer stays in their tab, and is filled in for the next renter who signs in there and opens that evening.
 - Accepting an offer declines the evening's others, and taking an evening down declines them all.
-- Someone on the committee may make an offer. While it waits, they can see that evening's other offers, but can't decide on them or take the evening down.
+- A renter who joins the committee keeps their bookings, and can withdraw a waiting offer. While it waits, they can see that evening's other offers, but can't decide on them or take the evening down. It can be declined, and once they've left the committee it can be accepted as it stands.
 - "Work gained" is the chores' full credit, even beyond the rent. Offers that can't be accepted are ranked last, and a tie keeps the earlier offer first.
 - If offers for other evenings have one of an offer's chores, its card names the soonest and counts the rest.
 - Chores can be marked before or after the evening, and count as credit until they're marked missed. A mark can be undone, unless the booking has been canceled, or a missed chore has since been taken, changed or removed.

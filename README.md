@@ -4,8 +4,10 @@ A veterans' hall lets its evenings for a mix of cash and overdue repairs.
 
 - **Anyone** can see the evenings and the chores, and try out what a mix would cost.
 - **A renter** joins with a mailed code, and makes offers for their group. They're mailed when one is decided or needs revising, and when its bill changes.
-- **The committee** posts evenings and chores, compares offers by money raised and work gained, accepts one, marks its chores as done or missed, and records the cash. The app takes no payments itself.
+- **The committee** posts evenings and chores, compares offers by money raised and work gained, accepts one, marks its chores as done or missed, and records the cash. The app takes no payments itself. Nobody on the committee can make an offer, so someone else in their group has to.
 - **Admins** are on the committee, and choose the rest of it. They can demote or disable each other.
+
+The app can't know that two accounts are one person. So it can't stop someone on the committee from offering through a second account, and even accepting that offer.
 
 NOTES.md has the rules, and the open questions about them.
 

@@ -3,8 +3,10 @@
 import calls
 import time { Date }
 import server/backend { Tx, User }
+import server/members { Members }
 import server/private_rows { Private }
 import ../share/history { Event }
+import ../share/offering { committee_cannot_offer }
 import ./booking_spec
 import ./offer_mail
 import ./offer_row { Entry, Offer }
@@ -14,16 +16,32 @@ import ./state { State }
 pub fn is_on_committee(user: User) -> Bool { user.role >= Role.committee.rank() }
 pub fn is_admin(user: User) -> Bool { user.role >= Role.admin.rank() }
 
-// `change` is revising or withdrawing, and `decide` is all that the committee does to an offer.
-pub type Action = read | change | decide
+// The committee sees every offer and sets the prices, so none of them may compete.
+pub fn check_may_offer(tx: Tx) {
+  if tx.role >= Role.committee.rank() { fail calls.forbidden(committee_cannot_offer) }
+}
+
+// Why none of this renter's offers can be accepted for now, whatever is in them.
+pub fn bar_on(members: Members, renter_id: Str) -> Text? {
+  renter = members.get(renter_id) else panic("an account that has made an offer is never removed")
+  if renter.role >= Role.committee.rank() {
+    return "This offer can't be accepted while its renter is on the committee."
+  }
+
+  none
+}
+
+// `decide` is all that the committee does to an offer.
+pub type Action = read | revise | withdraw | decide
 
 // Gives the reason for a refusal. The first row that matches wins.
 table refusal_for(action: Action, is_own: Bool, is_committee: Bool) -> Str? {
-  _       | false | false => "That isn't your offer."
-  :change | false | true  => "Only the person who made an offer can change it."
-  :decide | true  | true  => "This is your own offer, so someone else on the committee has to do that."
-  :decide | true  | false => "Only the committee can do that."
-  _       | _     | _     => none
+  _                    | false | false => "That isn't your offer."
+  :revise or :withdraw | false | true  => "Only the person who made an offer can change it."
+  :revise              | true  | true  => committee_cannot_offer
+  :decide              | true  | true  => "This is your own offer, so someone else on the committee has to do that."
+  :decide              | true  | false => "Only the committee can do that."
+  _                    | _     | _     => none
 }
 
 // Who is asking. Only this module can make one.
@@ -76,7 +94,8 @@ pub fn open(db: State, user: User, id: Str, action: Action) -> Opened {
 // The same for a mutation. It goes by the transaction's user, as `State.rules` does.
 pub fn open_in(db: State, tx: Tx, id: Str, action: Action) -> Opened {
   claim if succeeds { result.id == id and result.is_as_saved(db) }
-  claim if succeeds and action is :change { result.renter_id == tx.user_id }
+  claim if succeeds and action is :revise | :withdraw { result.renter_id == tx.user_id }
+  claim if succeeds and action is :revise { tx.role < Role.committee.rank() }
   claim if succeeds and action is :decide { result.is_for_deciding(tx) }
   claim if succeeds and action is :decide and result.offer.status is :waiting {
     not booking_spec.is_competing(db, tx.user_id, id)
@@ -100,7 +119,11 @@ pub fn Opened.refusal(self, db: State, user: User, action: Action) -> Text? {
 }
 
 fn Caller.refusal(self, db: State, opened: Opened, action: Action) -> Text? {
-  claim if action is :change { (result is none) == (opened.renter_id == @id) }
+  claim if action is :withdraw { (result is none) == (opened.renter_id == @id) }
+  claim if action is :revise {
+    (result is none) == (opened.renter_id == @id and not @is_committee)
+  }
+
   claim if action is :decide and result is none { opened.renter_id != @id and @is_committee }
 
   if refusal_for(action, opened.renter_id == @id, @is_committee) is some(reason) { return reason }
@@ -130,8 +153,9 @@ pub fn Opened.save(self, edit db: State, edit tx: Tx, event: Event) {
   db.offers.put(@id, Private(@renter_id, offer))
 }
 
-// Whether the other tables are as they were, and so are who is asking and when.
+// Whether the other tables are as they were, and so are the accounts, who is asking and when.
 pub spec fn changes_only_offers(before: State, after: State, tx_before: Tx, tx: Tx) -> Bool {
   identical(after, State { ..before, offers: after.offers })
     and (tx.user_id, tx.role, tx.now) == (tx_before.user_id, tx_before.role, tx_before.now)
+    and identical(tx.members, tx_before.members)
 }

@@ -9,7 +9,7 @@ import ./decisions { accept_as, summary_of }
 import ./hall
 import ./main { play }
 import ./offers { friday, newest, offer, open_hall, saturday }
-import ./people { invited }
+import ./people { give_role, invited }
 import ./statement { bill_on }
 
 with scenarios
@@ -117,14 +117,16 @@ test "the committee sees how a renter's earlier chores went" with test_tabs {
 
 test "a chore is only marked on its booking, and never by the person who promised it" {
   play(() => {
-    ((admin, ann, scouts), (pat, _)) = (book_scouts(["Porch"]), invited("pat", :committee))
+    ((admin, ann, scouts), pat) = (book_scouts(["Porch"]), joined("pat"))
     expect mark_as(ann, scouts, "Porch", :done) fails e and e.kind is :forbidden
     expect mark_as(admin, scouts, "Ramp", :done) fails e and e.message.contains("isn't part of")
 
     own = offer(pat, saturday, "Pat's band", ["Ramp"])
     expect mark_as(admin, own, "Ramp", :done) fails e and e.message.contains("hasn't been accepted")
     accept_as(admin, own)
+    give_role(admin, "pat", :committee)
     expect mark_as(pat, own, "Ramp", :done) fails e and e.message.contains("your own offer")
+    mark_as(admin, own, "Ramp", :done)
   })
 }
 

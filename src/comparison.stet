@@ -1,10 +1,12 @@
 // The offers that are competing for one evening, for the committee to choose from.
 import time { Date }
 import server/backend { Now, Staff, User }
+import server/http
+import server/members { Members }
 import ./access
 import ./account
 import ./booking_spec { is_on }
-import ./state { State }
+import ./state { State, database }
 import ./summary { Summary }
 
 // The offers for other evenings that include the same chore. The soonest is named, and the rest are
@@ -14,20 +16,27 @@ pub data Clash { chore: Text, group: Text, date: Date, offer_count: Int }
 // How the chores in a renter's bookings have gone.
 pub data Record { done: Int, missed: Int }
 
-// `refusal` says why this person may not decide on it.
+// `bar` says why its renter can't be booked, and `refusal` why this person may not decide on it.
 pub data Rival {
   summary: Summary,
   renter: Text,
   record: Record,
   urgent_count: Int,
   clashes: List<Clash>,
+  bar: Text?,
   refusal: Text?,
 }
 
 // The rivals are in the order that they were made.
 pub data Comparison { rivals: List<Rival>, booking: Summary? }
 
-export query for_evening(staff: Staff, db: State, now: Now, date: Date) -> Comparison {
+// A query that takes `db` can't look at the accounts.
+export query for_evening(request: http.Request, staff: Staff, now: Now, date: Date) -> Comparison {
+  members = database.members()
+  database.read(request, db => compare(db, members, User.of_staff(staff), now, date))
+}
+
+fn compare(db: State, members: Members, user: User, now: Moment, date: Date) -> Comparison {
   // The committee chooses from just the offers that are waiting on this evening, as they're saved.
   claim if succeeds {
     every id: Text {
@@ -45,17 +54,23 @@ export query for_evening(staff: Staff, db: State, now: Now, date: Date) -> Compa
     every shown in result.rivals { shown.clashes.size <= shown.summary.deal.pledges.size }
   }
 
-  user = User.of_staff(staff)
   waiting = db.offers.all_with_key(it => it.waiting_date, date).keys()
   booked = db.offers.all_with_key(it => it.booked_date, date).keys()
   clashes = clashes_by_chore(db, user, now, date)
   Comparison {
-    rivals: waiting.map(id => rival(db, user, now, id, clashes)),
+    rivals: waiting.map(id => rival(db, members, user, now, id, clashes)),
     booking: summary.of_each(db, user, now, booked).first(),
   }
 }
 
-fn rival(db: State, user: User, now: Moment, id: Str, clashes: Map<Text, Clash>) -> Rival {
+fn rival(
+  db: State,
+  members: Members,
+  user: User,
+  now: Moment,
+  id: Str,
+  clashes: Map<Text, Clash>,
+) -> Rival {
   claim if succeeds {
     result.summary.id == id and result.summary.has_right_bill(db)
   }
@@ -70,6 +85,7 @@ fn rival(db: State, user: User, now: Moment, id: Str, clashes: Map<Text, Clash>)
     record: record_of(db, user, opened.renter_id),
     urgent_count: shown.deal.pledges.count(it => db.chores.get(it.chore_id)?.is_urgent == true),
     clashes: shown.deal.pledges.filter_map(it => copy clashes.get(it.chore_id)),
+    bar: access.bar_on(members, opened.renter_id),
     refusal: opened.refusal(db, user, :decide),
   }
 }

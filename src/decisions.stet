@@ -29,6 +29,7 @@ export mutation accept(_staff: Staff, edit db: State, edit tx: Tx, seen: Seen<Su
   summary.check_waiting(opened.offer)
   current = summary.of(db, db.today(tx.now), opened)
   if current.standing is :lapsed { fail calls.invalid("That evening has already passed.") }
+  if access.bar_on(tx.members, opened.renter_id) is some(bar) { fail calls.invalid(bar) }
   if current.snags.first() is some(snag) {
     fail calls.invalid("{snag} This offer has to be revised before it can be accepted.")
   }

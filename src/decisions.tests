@@ -101,14 +101,18 @@ test "an offer isn't accepted once its evening has passed" {
 
 test "a renter decides nothing, and nobody decides an evening that they're offering for" {
   play(() => {
-    (admin, ann, (pat, _)) = (open_hall(), joined("ann"), invited("pat", :committee))
+    (admin, ann, pat) = (open_hall(), joined("ann"), joined("pat"))
     (scouts, own) = (offer(ann, friday, "Scouts", []), offer(pat, friday, "Pat's band", []))
+    give_role(admin, "pat", :committee)
     declining = Server.decisions.decline(Seen.of(newest(ann)), "")
     expect accept_as(ann, scouts) fails e and e.kind is :forbidden
     expect ann.send(declining) fails e and e.kind is :forbidden
     expect accept_as(pat, own) fails e and e.message.contains("your own offer")
     expect pat.send(declining) fails e and e.message.contains("You have an offer in")
-    accept_as(admin, own)
+    expect pat.send(Server.evenings.take_down(friday, Seen.of(evening(200)))) fails e
+      and e.kind is :forbidden
+    admin.send(Server.decisions.decline(Seen.of(newest(pat)), ""))
+    accept_as(pat, scouts)
   })
 }
 

@@ -10,6 +10,7 @@ import ./bill_spec
 import ./booking_spec
 import ./offer_row { Entry, Offer }
 import ./offer_rules { max_offers_per_evening, max_revisions }
+import ./roles { Role }
 import ./state { State }
 import ./summary { Summary }
 
@@ -48,7 +49,7 @@ export query mine(user: User, db: State, now: Now) -> List<Summary> {
 pub data Revisable { date: Date, terms: Terms, proposal: Proposal, snags: List<Text> }
 
 export query to_revise(user: User, db: State, now: Now, id: Text) -> Revisable {
-  offer = access.open(db, user, id, :change).offer
+  offer = access.open(db, user, id, :revise).offer
   summary.check_waiting(offer)
   Revisable {
     date: offer.date,
@@ -73,6 +74,7 @@ export mutation make(
   claim access.changes_only_offers(old db, db, old tx, tx)
   claim if succeeds {
     db.offers.differs_only_at(old db.offers, result)
+      and tx.role < Role.committee.rank()
       and (old db).offers.row(result) is none
       and db.offers.row(result)?.owner == user.id
       and db.saved_offer(result) is some(saved)
@@ -83,6 +85,7 @@ export mutation make(
       and bill_spec.paid(saved) == 0
   }
 
+  access.check_may_offer(tx)
   if db.offers.count_by(it => it.waiting_renter, (user.id, date)) > 0 {
     fail calls.invalid("You already have an offer in for that evening. Revise that one instead.")
   }
@@ -120,7 +123,7 @@ export mutation revise(
 ) -> Proposal {
   claim if succeeds { db.saved_offer(id)?.deal == shown.value }
 
-  var opened = access.open_in(db, tx, id, :change)
+  var opened = access.open_in(db, tx, id, :revise)
   summary.check_waiting(opened.offer)
   if opened.offer.history.count(entry => entry.event is :revised) >= max_revisions {
     fail calls.invalid("This offer can't be revised again. Withdraw it, and make a new one.")
@@ -138,7 +141,7 @@ export mutation withdraw(edit db: State, edit tx: Tx, id: Text) {
   claim if succeeds { db.saved_offer(id)?.status == :withdrawn }
   claim db.offers.differs_only_at(old db.offers, id)
 
-  var opened = access.open_in(db, tx, id, :change)
+  var opened = access.open_in(db, tx, id, :withdraw)
   summary.check_waiting(opened.offer)
   if opened.offer.date < db.today(tx.now) { fail calls.invalid("That evening has already passed.") }
   opened.offer.status = :withdrawn

@@ -5,7 +5,7 @@ import ./account { join_by_form, joined, sign_in_by_form, signed_in }
 import ./chores { chore, listed_chore }
 import ./evenings { evening, listed_evening }
 import ./main { day, play }
-import ./people { invited }
+import ./people { give_role, invited }
 import ./statement { bill_on }
 
 pub const friday = day("2027-03-05")
@@ -225,6 +225,29 @@ test "in place of the form, the committee is told who has to offer" with scenari
     expect tab.screen().contains("someone else in your group has to offer")
     expect not tab.is_visible("Send this offer")
     expect tab.is_visible("No offers are waiting on this evening.")
+  })
+}
+
+test "a renter who joins the committee can't send a form that was open, and can still withdraw"
+    with scenarios, test_tabs {
+  play(() => {
+    (admin, ann) = (open_hall(), joined("ann"))
+    id = offer(ann, saturday, "Scouts", [])
+    tab = ann.open_tab("/evenings/{friday}")
+    tab.type("Your group", "Scouts")
+    give_role(admin, "ann", :committee)
+    tab.click("Send this offer")
+    expect tab.screen().contains("someone else in your group has to offer")
+    expect listed_evening(friday).waiting_count == 0
+
+    tab.visit("/offers/{id}/revise")
+    expect tab.screen().contains("someone else in your group has to offer")
+    tab.visit("/offers/{id}")
+    expect tab.screen().contains("This can't be accepted while you're on the committee.")
+    expect not tab.is_visible("Revise")
+    tab.click("Withdraw")
+    tab.click("Withdraw it")
+    expect newest(ann).standing is :withdrawn
   })
 }
 

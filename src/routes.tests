@@ -217,6 +217,7 @@ fn Season.compare_rivals(self) {
     expect rivals.map(it => (it.renter.lower_ascii(), it.summary.deal, it.record))
       == slips.map(it => (Text(it.renter.name), @deal_in(it), @record_of(it.renter)))
     for i, rival in rivals {
+      expect (rival.bar is none) == (@paper.bar_on(slips[i].renter) is none)
       expect rival.clashes.map(it => (it.chore, it.date, it.offer_count)) == @clashes_with(slips[i])
     }
   }

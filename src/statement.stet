@@ -13,7 +13,8 @@ pub data Statement {
   renter: Text,
   email: Text,
   history: List<HistoryLine>,
-  may_change: Bool,
+  may_revise: Bool,
+  may_withdraw: Bool,
   may_decide: Bool,
 }
 
@@ -33,7 +34,8 @@ export query of_offer(user: User, db: State, now: Now, id: Text) -> Statement {
       name: account.name_of(db, entry.user_id),
       event: entry.event,
     }),
-    may_change: opened.refusal(db, user, :change) is none,
+    may_revise: opened.refusal(db, user, :revise) is none,
+    may_withdraw: opened.refusal(db, user, :withdraw) is none,
     may_decide: opened.refusal(db, user, :decide) is none,
   }
 }

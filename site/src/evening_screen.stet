@@ -5,6 +5,7 @@ import router
 import time { Date }
 import widgets/dialog
 import ../../share/money { dollars }
+import ../../share/offering { committee_cannot_offer }
 import ../../src/account
 import ../../src/chores { ListedChore }
 import ../../src/comparison
@@ -16,13 +17,12 @@ import ./new_offer { NewOfferForm }
 import ./offer_comparison { OfferComparison }
 import ./offer_form { open_ones }
 
-// `offering` is for someone on the committee who also runs a group.
-view EveningScreen(date: Date, offering: Bool = false) at "/evenings/{date}" in Shell {
+view EveningScreen(date: Date) at "/evenings/{date}" in Shell {
   live viewer = await Server.account.viewer()
   live listed = await Server.evenings.one(date)
   live all_chores = await Server.chores.list()
   live terms = @listed.evening.terms
-  live is_deciding = @viewer.is_on_committee and not offering
+  live is_deciding = @viewer.is_on_committee
 
   <title>{locale.date(date, :full)}</title>
   <header>
@@ -37,6 +37,7 @@ view EveningScreen(date: Date, offering: Bool = false) at "/evenings/{date}" in 
   </header>
   if @is_deciding {
     <Deciding date={date}/>
+    if @listed.availability is :open { <p class="muted">{committee_cannot_offer}</p> }
   } else {
     <Offering
       key={date}
@@ -80,7 +81,6 @@ view EveningButtons(listed: ListedEvening) {
   var is_editing = false
 
   <div class="row">
-    <a class="button ghost" href="/evenings/{listed.date}?offering=true">"Make your own offer"</a>
     <button on.click={@is_editing = true}>"Edit"</button>
     <button
       on.click={

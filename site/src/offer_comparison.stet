@@ -2,7 +2,7 @@
 import ../../share/deal { Deal }
 import ../../share/money { Usd }
 import ../../src/comparison { Comparison, Rival }
-import ./rival_card { Best, RivalCard }
+import ./rival_card { Best, RivalCard, can_be_accepted }
 
 table Measure | label: Str {
   total       | "Together"
@@ -24,7 +24,7 @@ fn Measure.highest(self, rivals: [Rival]) -> Usd {
 
 // Only an offer that could be accepted is in the running, and it takes two to make a contest.
 fn best_of(rivals: [Rival]) -> Best? {
-  ready = rivals.filter(rival => rival.summary.standing is :waiting)
+  ready = rivals.filter(can_be_accepted)
   if ready.size < 2 { return none }
   Best { money: Measure.money.highest(ready), work: Measure.work.highest(ready) }
 }
@@ -44,8 +44,7 @@ pub view OfferComparison(compared: Comparison) {
 
 view Ranking(rivals: [Rival]) {
   var measure = Measure.total
-  live ranked =
-    rivals.sorted_by(it => (it.summary.standing is not :waiting, -@measure.of(it.summary.deal)))
+  live ranked = rivals.sorted_by(it => (not can_be_accepted(it), -@measure.of(it.summary.deal)))
 
   // Every bar is drawn to one scale, so a dollar of work is as long as a dollar of cash.
   live scale = max(Measure.money.highest(rivals), Measure.work.highest(rivals))

@@ -2,6 +2,7 @@
 import calls
 import locale
 import widgets/dialog
+import ../../share/offering { committee_cannot_offer }
 import ../../src/bookings
 import ../../src/hall
 import ../../src/offers
@@ -22,6 +23,13 @@ view OfferScreen(id: Text) at "/offers/{id}" in Shell {
 
   <title>"{@offer.group}, {locale.date(@offer.date)}"</title>
   <OfferHeader shown={@shown}/>
+  if @shown.may_withdraw
+      and not @shown.may_revise
+      and @offer.standing is :waiting | :needs_revising {
+    <p class="alert warning">
+      "This can't be accepted while you're on the committee. {committee_cannot_offer}"
+    </p>
+  }
   <Snags snags={@offer.snags}/>
   <div class="with-bill">
     <div class="stack">
@@ -48,8 +56,8 @@ view OfferHeader(shown: Statement) {
         "{shown.renter}, " <a href="mailto:{shown.email}">{shown.email}</a>
       </p>
     </hgroup>
-    if shown.may_change and @offer.standing is :waiting | :needs_revising {
-      <RenterButtons offer={@offer}/>
+    if shown.may_withdraw and @offer.standing is :waiting | :needs_revising {
+      <RenterButtons offer={@offer} may_revise={shown.may_revise}/>
     } else if shown.may_decide and @offer.standing is :waiting | :needs_revising {
       <a class="button primary" href="/evenings/{@offer.date}">"Compare and decide"</a>
     } else if shown.may_decide and @offer.standing is :accepted {
@@ -58,7 +66,7 @@ view OfferHeader(shown: Statement) {
   </header>
 }
 
-view RenterButtons(offer: Summary) {
+view RenterButtons(offer: Summary, may_revise: Bool) {
   <div class="row">
     <button
       on.click={
@@ -73,7 +81,9 @@ view RenterButtons(offer: Summary) {
     >
       "Withdraw"
     </button>
-    <a class="button primary" href="/offers/{offer.id}/revise">"Revise"</a>
+    if may_revise {
+      <a class="button primary" href="/offers/{offer.id}/revise">"Revise"</a>
+    }
   </div>
 }
 

@@ -13,9 +13,13 @@ import ./offer_parts { Snags, StandingBadge, percent }
 // The most of each that any offer brings.
 pub data Best { money: Usd, work: Usd }
 
+pub fn can_be_accepted(rival: Rival) -> Bool {
+  rival.summary.standing is :waiting and rival.bar is none
+}
+
 pub view RivalCard(rival: Rival, best: Best?, scale: Usd) {
   live offer = rival.summary
-  live to_beat: Best? = if @offer.standing is :waiting { best } else { none }
+  live to_beat: Best? = if can_be_accepted(rival) { best } else { none }
 
   <li class="card rival">
     <hgroup>
@@ -43,7 +47,7 @@ pub view RivalCard(rival: Rival, best: Best?, scale: Usd) {
     if rival.refusal is some(reason) {
       <p class="muted">{reason}</p>
     } else {
-      <DecisionButtons offer={@offer}/>
+      <DecisionButtons offer={@offer} may_accept={can_be_accepted(rival)}/>
     }
   </li>
 }
@@ -83,8 +87,9 @@ view RivalChores(rival: Rival) {
         </span>
       }
     </div>
+    if rival.bar is some(bar) { <p class="alert warning">{bar}</p> }
     <Snags snags={@offer.snags}/>
-    for i, clash in rival.clashes if @offer.standing is :waiting key i {
+    for i, clash in rival.clashes if can_be_accepted(rival) key i {
       <small class="clash warning">
         "{clash.group} also offers “{clash.chore}”, for {locale.date(clash.date, :month_and_day)}, and would have to revise."
         if clash.offer_count > 1 {
@@ -95,7 +100,7 @@ view RivalChores(rival: Rival) {
   </div>
 }
 
-view DecisionButtons(offer: Summary) {
+view DecisionButtons(offer: Summary, may_accept: Bool) {
   live decision = calls.deciding_on(offer)
   var is_declining = false
 
@@ -103,7 +108,7 @@ view DecisionButtons(offer: Summary) {
     <button
       class="primary"
       aria-label="Accept {offer.group}"
-      disabled={offer.standing is not :waiting}
+      disabled={not may_accept}
       on.click={
         detail = "The hall gets {dollars(offer.deal.cash())} in cash and {dollars(offer.deal.work())} in work. Any other offer for this evening is declined."
         if await dialog.confirm(
