@@ -3,11 +3,12 @@ import tasks
 import test_tabs { css }
 import server/scenarios { TestClient, wait }
 import ./account { joined, signed_in }
+import ./bookings { mark_as }
 import ./chores { chore, listed_chore }
 import ./evenings { evening, listed_evening }
 import ./main { play }
 import ./offers { friday, newest, offer, open_hall, revise_to, saturday }
-import ./people { give_role, invited }
+import ./people { disable, give_role, invited }
 import ./statement
 
 with scenarios
@@ -140,6 +141,29 @@ test "an offer isn't accepted or revised while its renter is on the committee" w
     give_role(admin, "ann", :renter)
     accept_as(admin, scouts)
     expect newest(ann).standing is :accepted and newest(ann).balance == 250
+  })
+}
+
+test "a disabled renter's offer waits until they're enabled, and their booking carries on"
+    with test_tabs {
+  play(() => {
+    (admin, bo) = (open_hall(), joined("bo"))
+    (choir, booking) = (offer(bo, friday, "Choir", []), offer(bo, saturday, "Choir", ["Ramp"]))
+    _ = offer(joined("ann"), friday, "Scouts", [])
+    accept_as(admin, booking)
+    disable(admin, "bo")
+    expect accept_as(admin, choir) fails e and e.message.contains("is disabled")
+    office = admin.open_tab("/evenings/{friday}")
+    expect office.texts(css(".rival h3")) == ["Scouts", "Choir"]
+    expect office.texts(css(".rival .alert"))
+      == ["This offer can't be accepted while its renter's account is disabled."]
+    expect office.is_disabled("Accept Choir") and office.is_enabled("Decline Choir")
+    mark_as(admin, booking, "Ramp", :missed)
+    expect summary_of(admin, booking).balance == 300
+
+    disable(admin, "bo", is_disabled: false)
+    accept_as(admin, choir)
+    expect summary_of(admin, choir).balance == 200
   })
 }
 

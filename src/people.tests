@@ -18,6 +18,10 @@ pub fn give_role(admin: TestClient, name: Str, role: Role) {
   admin.send(Server.people.set_role(id_of(admin, name), role))
 }
 
+pub fn disable(staff: TestClient, name: Str, is_disabled: Bool = true) {
+  staff.send(Server.people.set_disabled(id_of(staff, name), is_disabled))
+}
+
 fn id_of(staff: TestClient, name: Str) -> Text {
   everyone = staff.send(Server.people.list())
   copy (everyone.first_where(it => it.email == "{name}@example.com") else panic("not listed")).id
