@@ -108,7 +108,7 @@ fn Change.is_commitment(self) -> Bool { @offer.status is :waiting or @is_accepta
 
 pub fn Change.books_an_eligible_renter(self, members: Members) -> Bool {
   renter = members.get(@renter_id) else return true
-  not @is_acceptance() or renter.role < Role.committee.rank()
+  not @is_acceptance() or (renter.role < Role.committee.rank() and not renter.disabled)
 }
 
 pub fn Change.is_in_time(self, today: Date) -> Bool { not @is_commitment() or @offer.date >= today }

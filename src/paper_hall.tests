@@ -24,6 +24,7 @@ pub type Step =
   | on_offer(offer: Number, act: Act)
   | next_day
   | seat(person: Person, is_on_committee: Bool)
+  | disable(person: Person, is_disabled: Bool)
 
 pub type Act =
   | revise(picks: Picks, extra: Extra)
@@ -36,11 +37,13 @@ pub type Act =
   | cancel
 
 pub type Refusal =
+  | signed_out
   | not_committee
   | not_admin
   | own_account
   | on_committee
   | renter_on_committee
+  | renter_disabled
   | not_theirs
   | hidden
   | own_offer
@@ -94,6 +97,7 @@ pub fn Slip.due(self) -> Usd {
 pub data Hall {
   today: Int = 0,
   committee: List<Person> = [:admin],
+  disabled: List<Person> = [],
   prices: Map<Int, Amount> = Map(),
   chores: List<Job?> = [],
   slips: List<Slip> = [],
@@ -124,11 +128,13 @@ pub fn Hall.standing(self, slip: Slip) -> Standing {
 
 // Why an offer of this person's can't be accepted, whatever is in it.
 pub fn Hall.bar_on(self, renter: Person) -> Refusal? {
-  if @committee.has(renter) { :renter_on_committee } else { none }
+  if @committee.has(renter) { return :renter_on_committee }
+  if @disabled.has(renter) { :renter_disabled } else { none }
 }
 
 // Takes the step, or fails with the reason that it's refused.
 pub fn Hall.take_step(edit self, who: Person, step: Step) {
+  insist(step is :next_day or not @disabled.has(who), :signed_out)
   if step is not :make(..) | :on_offer(_, :revise(..) | :withdraw) | :next_day {
     insist(@committee.has(who), :not_committee)
   }
@@ -172,6 +178,12 @@ pub fn Hall.take_step(edit self, who: Person, step: Step) {
       insist(person != who, :own_account)
       @committee.retain(it => it != person)
       if is_on_committee { @committee.push(person) }
+    }
+    :disable(person, is_disabled) => {
+      insist(person != who, :own_account)
+      insist(who is :admin or not @committee.has(person), :not_admin)
+      @disabled.retain(it => it != person)
+      if is_disabled { @disabled.push(person) }
     }
   }
 }

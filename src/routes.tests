@@ -14,7 +14,7 @@ import ./evenings { Evening, evening }
 import ./main { play }
 import ./offers { Proposal }
 import ./paper_hall { Act, Hall, Person, Picks, Refusal, Slip, Step }
-import ./people { give_role }
+import ./people { disable, give_role }
 import ./season_steps { long_season, opening }
 import ./summary { Summary }
 
@@ -68,7 +68,7 @@ test "between them, the long seasons get each kind of step through, and meet eac
   }
 
   expect Refusal.all.filter(it => not refusals.has(it)) == []
-  expect allowed.size == 17  // eight acts on an offer, and nine other steps
+  expect allowed.size == 18  // eight acts on an offer, and ten other steps
 }
 
 // ## Taking a step
@@ -76,6 +76,7 @@ test "between them, the long seasons get each kind of step through, and meet eac
 table kind_of(refusal: Refusal) -> calls.CallErrorKind {
   :not_committee or :not_theirs or :own_offer or :competing => :forbidden
   :not_admin or :own_account or :on_committee => :forbidden
+  :signed_out                                 => :signed_out
   :hidden or :no_such_evening or :no_such_chore => :not_found
   else                                        => :invalid
 }
@@ -113,12 +114,20 @@ fn Season.send(edit self, who: Person, step: Step) {
     :on_offer(number, act) => @send_act(client, number % @offer_ids.size, act)
     :next_day => {
       wait(24h)
-      @clients = Person.all.map(person => signed_in(person.name))
+      for person in Person.all {
+        if not @paper.disabled.has(person) { @sign_in(person) }
+      }
     }
     :seat(person, is_on_committee) =>
       give_role(client, person.name, if is_on_committee { :committee } else { :renter })
+    :disable(person, is_disabled) => {
+      disable(client, person.name, is_disabled)
+      if not is_disabled and @paper.disabled.has(person) { @sign_in(person) }
+    }
   }
 }
+
+fn Season.sign_in(edit self, person: Person) { @clients[Int(person)] = signed_in(person.name) }
 
 fn Season.send_act(self, client: TestClient, position: Int, act: Act) {
   id = @offer_ids[position]
@@ -170,7 +179,7 @@ fn proposal_for(deal: Deal) -> Proposal {
 fn Season.compare_offers(self) {
   var everyones = List<Summary>()
   for person in Person.all {
-    shown = @clients[Int(person)].send(Server.offers.mine()).reversed()
+    shown = @offers_of(person)
     slips = @paper.slips.filter(it => it.renter == person)
     expect shown.map(it => (it.date, it.standing, it.deal, it.paid, it.balance))
       == slips.map(it => (date_of(it.day), @paper.standing(it), @deal_in(it), it.paid, it.due()))
@@ -182,6 +191,22 @@ fn Season.compare_offers(self) {
   expect Set.of(booked.map(it => it.date)).size == booked.size
   held = booked.flat_map(it => it.deal.pledges.filter(pledge => pledge.outcome is not :missed))
   expect Set.of(held.map(it => it.chore_id)).size == held.size
+}
+
+// Someone who is disabled can't ask, so the admin reads theirs.
+fn Season.offers_of(self, person: Person) -> List<Summary> {
+  if not @paper.disabled.has(person) {
+    return @clients[Int(person)].send(Server.offers.mine()).reversed()
+  }
+
+  var shown = List<Summary>()
+  for i, slip in @paper.slips {
+    if slip.renter == person {
+      shown.push(summary_of(@clients[Int(Person.admin)], @offer_ids[i]))
+    }
+  }
+
+  shown
 }
 
 fn Season.deal_in(self, slip: Slip) -> Deal {

@@ -30,7 +30,7 @@ pub fn long_season(seed: u8) -> List<(Person, Step)> {
     paper.take_step(who, step) catch _ { panic("the opening is fair") }
   }
 
-  for _ in 0..90 {
+  for _ in 0..140 {
     step = any_step(edit rng, paper)
     who = any_person(edit rng, paper, step)
     paper.take_step(who, step) catch _ {}
@@ -52,7 +52,7 @@ fn any_step(edit rng: Rng, paper: Hall) -> Step {
   day = mostly(edit rng, paper.prices.keys(), 8)
   amount = one_of(edit rng, amounts)
   job = Job { title: if rng.below(2) == 0 { "Porch" } else { "Gutters" }, credit: amount }
-  match rng.below(46) {
+  match rng.below(60) {
     0..=2 => :post(rng.below(8), amount)
     3..=4 => :reprice(day, amount)
     5 => :take_down(day)
@@ -62,6 +62,8 @@ fn any_step(edit rng: Rng, paper: Hall) -> Step {
     12..=13 => :next_day
     14..=20 => :make(day, any_picks(edit rng, paper), one_of(edit rng, extras))
     21..=23 => :seat(one_of(edit rng, Person.all), rng.below(3) == 0)
+    25 => :disable(one_of(edit rng, Person.all), true)
+    26..=27 => :disable(paper.disabled.first() else :bo, false)
     else => {
       live_offers = numbers_below(paper.slips.size)
         .filter(it => paper.slips[it].status is :waiting | :accepted or paper.slips[it].paid > 0)

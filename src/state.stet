@@ -134,7 +134,7 @@ pub State is saved_state.Stored {
     proved require kept_committee_out
 
     kept_eligible = tx.keeps_rule(
-      "no offer is accepted while its renter is on the committee",
+      "no offer is accepted while its renter is on the committee or disabled",
       each_change(before, after, it => it.books_an_eligible_renter(tx.members)),
     )
     proved require kept_eligible

@@ -116,18 +116,22 @@ test "nobody on the committee makes or revises an offer, but they may withdraw o
   }
 }
 
-test "an offer may be declined while its renter is on the committee, but not accepted" {
-  (role, status) = (each(Role.all), each(Status.accepted, :declined))
+test "an offer may be declined while its renter is on the committee or disabled, but not accepted" {
+  (role, is_disabled, status) =
+    (each(Role.all), each(false, true), each(Status.accepted, :declined))
   var tx = saved_state.fake_tx("pat", day("2027-03-01").start_of_day(), Role.committee.rank())
   id = members.add_account(edit tx, "ann@example.com", members.no_password(), database).id
   members.set_role(edit tx, id, role.rank(), members.allowed_by_app(), database)
+  if is_disabled {
+    members.disable(edit tx, id, members.allowed_by_app(), database)
+  }
 
   var before = hall_with(waiting())
   before.offers.put("1", Private(id, waiting()))
   var after = copy before
   after.offers.put("1", Private(id, step(waiting(), status)))
   saved_state.run_rules(before, after, edit tx)
-  expect (tx.broken_rule is none) == (status is :declined or role is :renter)
+  expect (tx.broken_rule is none) == (status is :declined or (role is :renter and not is_disabled))
 }
 
 test "an accepted offer's terms and history are fixed" {
