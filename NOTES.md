@@ -9,14 +9,13 @@
 6. **Are a booking's chores private?** Not wholly. The public list says which are promised or done, so someone who watches it can tell which went with an evening. It doesn't name the group or show its cash.
 8. **Must a rival still revise if its chore comes free again?** Not now. Once the chore is missed or its booking is canceled, the rival can be accepted as it stands, though its last mail said that it couldn't be. Otherwise it would wait until its renter sent it again.
 9. **Can a canceled booking's mistakes be corrected?** Not now. A chore that was wrongly marked done stays on the list as done. A refund that was entered as too large can't be reversed, so the bill understates what the hall owes. Otherwise both could be undone after a cancellation.
-10. **What becomes of a disabled renter's waiting offers?** They can still be accepted, though the renter can't sign in to withdraw them or read the bill. Otherwise disabling would decline them.
 11. **Is ten offers for one evening enough for an account?** No offer is erased, so that limit keeps one account from filling the server. Someone with many addresses still could, unless joining is by invitation (share/joining.stet).
 
 ## Rules that always hold
 **Who may see and do what**
 - Anyone, signed in or not, sees the evenings and the chores, which of them are taken, and how many offers are waiting on each evening.
 - A renter makes offers for a group. Only they can revise or withdraw those.
-- Nobody on the committee makes or revises an offer, and no offer is accepted while its renter is on the committee.
+- Nobody on the committee makes or revises an offer, and no offer is accepted while its renter is on the committee or disabled.
 - Only its renter and the committee see what's in an offer, or its bill.
 - Only the committee posts evenings and chores, and changes the hall's details.
 - Only the committee accepts or declines an offer, marks its chores, records its money or cancels it. Nobody does any of that to their own offer.
@@ -46,6 +45,7 @@
 - What a visitor enters in an offer stays in their tab, and is filled in for the next renter who signs in there and opens that evening.
 - Accepting an offer declines the evening's others, and taking an evening down declines them all.
 - A renter who joins the committee keeps their bookings, and can withdraw a waiting offer. While it waits, they can see that evening's other offers, but can't decide on them or take the evening down. It can be declined, and once they've left the committee it can be accepted as it stands.
+- A disabled renter's bookings carry on. Their waiting offers can be declined, and once they're enabled can be accepted as they stand.
 - "Work gained" is the chores' full credit, even beyond the rent. Offers that can't be accepted are ranked last, and a tie keeps the earlier offer first.
 - If offers for other evenings have one of an offer's chores, its card names the soonest and counts the rest.
 - Chores can be marked before or after the evening, and count as credit until they're marked missed. A mark can be undone, unless the booking has been canceled, or a missed chore has since been taken, changed or removed.
