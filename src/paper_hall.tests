@@ -60,6 +60,7 @@ pub type Refusal =
   | chore_removed
   | chore_taken
   | chore_changed
+  | not_sent_again
   | too_many_offers
   | not_waiting
   | not_booked
@@ -72,7 +73,11 @@ pub type Refusal =
 
 pub data Promise { chore: Int, job: Job, outcome: Outcome = :to_do }
 
-// `status` is never `needs_revising` or `lapsed`, which `Hall.standing` works out.
+// A reason to revise an offer, and the chore that it's about.
+pub data Reason { refusal: Refusal, chore: Int? = none }
+
+// `status` is never `needs_revising` or `lapsed`, which `Hall.standing` works out. `reasons` are all
+// that it has had since its renter last sent it.
 pub data Slip {
   renter: Person,
   day: Day,
@@ -81,6 +86,7 @@ pub data Slip {
   extra: Extra,
   status: Standing = :waiting,
   paid: Usd = 0,
+  reasons: List<Reason> = [],
 }
 
 pub fn Slip.due(self) -> Usd {
@@ -93,7 +99,8 @@ pub fn Slip.due(self) -> Usd {
   rent + @extra - @paid
 }
 
-// A chore that has been removed leaves a none in its place.
+// A chore that has been removed leaves a none in its place. `asked_to_revise` has a name for each
+// request that has been mailed.
 pub data Hall {
   today: Int = 0,
   committee: List<Person> = [:admin],
@@ -101,6 +108,7 @@ pub data Hall {
   prices: Map<Int, Amount> = Map(),
   chores: List<Job?> = [],
   slips: List<Slip> = [],
+  asked_to_revise: List<Person> = [],
 }
 
 pub fn Hall.count_on(self, day: Int, status: Standing) -> Int {
@@ -122,8 +130,7 @@ pub fn Hall.progress(self, chore: Int) -> Progress {
 pub fn Hall.standing(self, slip: Slip) -> Standing {
   if slip.status is not :waiting { return slip.status }
   if slip.day < @today { return :lapsed }
-  @check_still_good(slip) catch _ { return :needs_revising }
-  :waiting
+  if slip.reasons.is_empty() { :waiting } else { :needs_revising }
 }
 
 // Why an offer of this person's can't be accepted, whatever is in it.
@@ -186,6 +193,19 @@ pub fn Hall.take_step(edit self, who: Person, step: Step) {
       if is_disabled { @disabled.push(person) }
     }
   }
+
+  @look_over_slips()
+}
+
+// After each step, the clerk reads every waiting slip against the board.
+fn Hall.look_over_slips(edit self) {
+  for i in 0..@slips.size {
+    slip = copy @slips[i]
+    unheard = @reasons_against(slip).filter(it => not slip.reasons.has(it))
+    if slip.status is not :waiting or unheard.is_empty() { continue }
+    @slips[i].reasons += unheard
+    if slip.day >= @today { @asked_to_revise.push(slip.renter) }
+  }
 }
 
 fn Hall.check_person(self, who: Person, slip: Slip, act: Act) {
@@ -214,7 +234,8 @@ fn Hall.act_on(self, edit slip: Slip, act: Act) {
     :accept => {
       @check_open(slip.day, :not_for_hire)
       if @bar_on(slip.renter) is some(bar) { fail bar }
-      @check_still_good(slip)
+      if @reasons_against(slip).first() is some(reason) { fail reason.refusal }
+      insist(slip.reasons.is_empty(), :not_sent_again)
       slip.status = :accepted
     }
     :decline => slip.status = :declined
@@ -256,12 +277,21 @@ fn Hall.write_slip(self, renter: Person, day: Day, picks: Picks, extra: Extra) -
   Slip { renter, day, price: @prices[day], promises, extra }
 }
 
-fn Hall.check_still_good(self, slip: Slip) {
-  insist(@prices.get(slip.day) == slip.price, :price_changed)
+fn Hall.reasons_against(self, slip: Slip) -> List<Reason> {
+  var reasons = List<Reason>()
+  if @prices.get(slip.day) != slip.price { reasons.push(Reason { refusal: :price_changed }) }
   for promise in slip.promises {
-    insist(@progress(promise.chore) is :open, :chore_taken)
-    insist(@chores[promise.chore] == promise.job, :chore_changed)
+    chore = promise.chore
+    if @chores[chore] is none {
+      reasons.push(Reason { refusal: :chore_removed, chore })
+    } else if @progress(chore) is not :open {
+      reasons.push(Reason { refusal: :chore_taken, chore })
+    } else if @chores[chore] != promise.job {
+      reasons.push(Reason { refusal: :chore_changed, chore })
+    }
   }
+
+  reasons
 }
 
 fn Hall.check_open(self, day: Day, if_missing: Refusal) {

@@ -1,8 +1,9 @@
 // Plays generated seasons on the server and on paper, side by side. Each step has to be allowed by
-// both or refused by both, and then both have to show the same evenings, chores, bills and totals.
+// both or refused by both, and then both have to show the same evenings, chores, bills and totals,
+// and have asked the same people to revise.
 import calls { Edit, Seen }
 import time { Date }
-import server/scenarios { TestClient, anonymous, wait }
+import server/scenarios { Checkpoint, TestClient, anonymous, checkpoint, wait }
 import ../share/deal { Deal, Job, Outcome, Pledge, terms }
 import ../share/money { Extra, Usd }
 import ./account { joined, signed_in }
@@ -31,7 +32,9 @@ fn play_season(steps: [(Person, Step)]) {
     clients = [joined("ann"), joined("bo"), joined("pat"), signed_in("admin")]
     var season = Season { clients }
     for (who, step) in opening + steps {
+      (since, asked_before) = (checkpoint(), season.paper.asked_to_revise.size)
       season.take_step(who, step)
+      compare_requests(since, season.paper.asked_to_revise[asked_before..])
       season.compare_offers()
       season.compare_postings()
       season.compare_rivals()
@@ -175,6 +178,14 @@ fn proposal_for(deal: Deal) -> Proposal {
 }
 
 // ## Comparing
+
+fn compare_requests(since: Checkpoint, asked: [Person]) {
+  wait(5s)
+  for person in Person.all {
+    sent = since.outgoing_calls("MAIL {person.name}@example.com")
+    expect sent.count(it => it.body.contains("Please revise")) == asked.count(it => it == person)
+  }
+}
 
 fn Season.compare_offers(self) {
   var everyones = List<Summary>()
