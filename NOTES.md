@@ -7,7 +7,6 @@
 4. **What is owed for work done on a booking that's then canceled?** The app counts nothing, since credit never turns into cash. The committee settles that with the group.
 5. **Can a miss be undone after its chore has been changed or removed?** No, since the booking would have credit for a job that isn't listed. Putting the wording and credit back allows it again. A removed chore can't be put back, so its miss stays on the bill even if it was a mistake.
 6. **Are a booking's chores private?** Not wholly. The public list says which are promised or done, so someone who watches it can tell which went with an evening. It doesn't name the group or show its cash.
-8. **Must a rival still revise if its chore comes free again?** Not now. Once the chore is missed or its booking is canceled, the rival can be accepted as it stands, though its last mail said that it couldn't be. Otherwise it would wait until its renter sent it again.
 9. **Can a canceled booking's mistakes be corrected?** Not now. A chore that was wrongly marked done stays on the list as done. A refund that was entered as too large can't be reversed, so the bill understates what the hall owes. Otherwise both could be undone after a cancellation.
 11. **Is ten offers for one evening enough for an account?** No offer is erased, so that limit keeps one account from filling the server. Someone with many addresses still could, unless joining is by invitation (share/joining.stet).
 
@@ -33,6 +32,7 @@
 **Evenings and chores**
 - An evening has at most one accepted offer.
 - A chore belongs to at most one accepted offer. Any other offer that includes it has to be revised before it can be accepted.
+- An offer that has needed revising, for any reason, is never accepted until its renter has sent it again.
 - No offer counts a chore twice.
 - No offer is made, revised or accepted for a day that has passed at the hall.
 - A booked evening keeps its price and hours, and a promised or finished chore keeps its wording and credit. Neither can be removed.
@@ -51,5 +51,7 @@
 - Chores can be marked before or after the evening, and count as credit until they're marked missed. A mark can be undone, unless the booking has been canceled, or a missed chore has since been taken, changed or removed.
 - A payment can't be more than what's due. A mistaken one is corrected by recording a refund.
 - Only the committee cancels a booking, even after its evening. That frees the evening and its unfinished chores, and whatever was paid is due back.
+- An offer that needs revising may be sent again unchanged, if it fits what's posted. It says so once its reasons have gone.
+- A request to revise is only mailed for a reason that the offer hasn't had since it was last sent. A change of price or hours is one reason, however often it happens, and each chore's being taken, changed or removed is another.
 - An offer's news is mailed in order. If more comes before a mail has gone, one mail has both, and may repeat what was already on its way.
 - Amounts are in US dollars, up to $100,000 each.

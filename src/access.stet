@@ -28,7 +28,10 @@ pub fn bar_on(members: Members, renter_id: Str) -> Text? {
     return "This offer can't be accepted while its renter is on the committee."
   }
 
-  if renter.disabled { return "This offer can't be accepted while its renter's account is disabled." }
+  if renter.disabled {
+    return "This offer can't be accepted while its renter's account is disabled."
+  }
+
   none
 }
 

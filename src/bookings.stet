@@ -44,14 +44,14 @@ export mutation mark(
   pledge = copy opened.offer.deal.pledges[position]
   if pledge.outcome == outcome { return }
   if pledge.outcome is :missed and summary.snag_in(db, pledge) is some(snag) {
-    fail calls.invalid("{snag} It stays missed.")
+    fail calls.invalid("{snag.describe()} It stays missed.")
   }
 
   due_before = opened.offer.balance()
   opened.offer.deal.mark(position, outcome)
   cash_change = opened.offer.balance() - due_before
   opened.save(edit db, edit tx, :marked(pledge.job.title, outcome, cash_change))
-  if pledge.outcome is :missed { revision_requests.for_chores(db, edit tx, [chore_id]) }
+  if pledge.outcome is :missed { revision_requests.for_chores(edit db, edit tx, [chore_id]) }
 }
 
 // `seen` has what was already paid, so two people can't both record the same check.

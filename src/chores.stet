@@ -40,14 +40,14 @@ export mutation update(
 ) -> Chore {
   chore = change.over(chore_to_change(db, id))
   db.chores.put(id, to_save(chore))
-  revision_requests.for_chores(db, edit tx, [id])
+  revision_requests.for_chores(edit db, edit tx, [id])
   chore
 }
 
 export mutation remove(_staff: Staff, edit db: State, edit tx: Tx, id: Text, seen: Seen<Chore>) {
   seen.check_unchanged(chore_to_change(db, id))
   db.chores.remove(id)
-  revision_requests.for_chores(db, edit tx, [id])
+  revision_requests.for_chores(edit db, edit tx, [id])
 }
 
 fn progress_of(db: State, id: Str) -> Progress {

@@ -37,7 +37,7 @@ export mutation accept(_staff: Staff, edit db: State, edit tx: Tx, seen: Seen<Su
   seen.check_unchanged(current)
   decide(edit db, edit tx, opened.id, :accepted, :accepted)
   decline_all(edit db, edit tx, current.date, "The evening went to another group.")
-  revision_requests.for_chores(db, edit tx, current.deal.pledges.map(it => it.chore_id))
+  revision_requests.for_chores(edit db, edit tx, current.deal.pledges.map(it => it.chore_id))
 }
 
 export mutation decline(

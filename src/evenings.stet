@@ -69,7 +69,7 @@ export mutation update(
 ) -> Evening {
   evening = change.over(evening_to_change(db, tx.now, date))
   db.evenings.put(date, to_save(evening))
-  revision_requests.for_evening(db, edit tx, date)
+  revision_requests.for_evening(edit db, edit tx, date)
   evening
 }
 

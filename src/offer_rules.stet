@@ -14,12 +14,13 @@ pub const max_offers_per_evening = 10
 pub const max_revisions = 100
 
 // One offer's change. `was` is none for a new offer.
-pub data Change { renter_id: Text, was: Offer?, offer: Offer }
+pub data Change { id: Text, renter_id: Text, was: Offer?, offer: Offer }
 
-fn Change.new(old_row: Private<Offer>?, row: Private<Offer>) -> Change {
+fn Change.new(id: Str, old_row: Private<Offer>?, row: Private<Offer>) -> Change {
   reader = private_rows.read_as(row.owner)
   was: Offer? = if old_row is some(earlier) { earlier.read(reader) } else { none }
   Change {
+    id,
     renter_id: row.owner,
     was,
     offer: row.read(reader) else panic("the reader is its owner's"),
@@ -28,10 +29,17 @@ fn Change.new(old_row: Private<Offer>?, row: Private<Offer>) -> Change {
 
 // Whether `rule` is true of each offer that was added or edited.
 pub fn each_change(before: State, after: State, rule: fn(Change) -> Bool) -> Bool {
-  after.offers.all_changes(before.offers, (_, old_row, new_row) => {
+  after.offers.all_changes(before.offers, (id, old_row, new_row) => {
     row = new_row else return true
-    rule(Change(old_row, row))
+    rule(Change(id, old_row, row))
   })
+}
+
+// Whether an offer has changed and is still waiting, which only its renter can bring about.
+pub fn is_sent_again(before: State, after: State, id: Str) -> Bool {
+  row = after.offers.get(id) else return false
+  Change { was, offer, .. } = Change(id, before.offers.get(id), row)
+  offer.status is :waiting and was?.history.size != offer.history.size
 }
 
 pub fn Change.is_by_right_person(self, user_id: Str, is_committee: Bool) -> Bool {
@@ -101,7 +109,9 @@ pub fn Change.is_within_limits(self, db: State) -> Bool {
   @offer.status is not :waiting or @offer.history.size <= 1 + max_revisions
 }
 
-fn Change.is_acceptance(self) -> Bool { @offer.status is :accepted and @was?.status != :accepted }
+pub fn Change.is_acceptance(self) -> Bool {
+  @offer.status is :accepted and @was?.status != :accepted
+}
 
 // Whether the offer is being made, revised or accepted.
 fn Change.is_commitment(self) -> Bool { @offer.status is :waiting or @is_acceptance() }

@@ -49,13 +49,14 @@ export query mine(user: User, db: State, now: Now) -> List<Summary> {
 pub data Revisable { date: Date, terms: Terms, proposal: Proposal, snags: List<Text> }
 
 export query to_revise(user: User, db: State, now: Now, id: Text) -> Revisable {
-  offer = access.open(db, user, id, :revise).offer
+  opened = access.open(db, user, id, :revise)
+  offer = opened.offer
   summary.check_waiting(offer)
   Revisable {
     date: offer.date,
     terms: open_terms(db, now, offer.date),
     proposal: proposal_in(offer),
-    snags: summary.snags_in(db, offer),
+    snags: summary.reasons_to_revise(db, opened),
   }
 }
 
@@ -134,6 +135,7 @@ export mutation revise(
   shown.check_unchanged(deal, message: deal_has_changed)
   opened.offer = Offer { ..opened.offer, group: proposal.group, purpose: proposal.purpose, deal }
   opened.save(edit db, edit tx, :revised)
+  db.revision_requests.remove(id)
   proposal_in(opened.offer)
 }
 

@@ -76,8 +76,8 @@ pub data Promise { chore: Int, job: Job, outcome: Outcome = :to_do }
 // A reason to revise an offer, and the chore that it's about.
 pub data Reason { refusal: Refusal, chore: Int? = none }
 
-// `status` is never `needs_revising` or `lapsed`, which `Hall.standing` works out. `reasons` are all
-// that it has had since its renter last sent it.
+// `status` is never `needs_revising` or `lapsed`, which `Hall.standing` works out. `reasons` are
+// all that it has had since its renter last sent it.
 pub data Slip {
   renter: Person,
   day: Day,

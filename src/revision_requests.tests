@@ -1,12 +1,15 @@
 import calls { Edit }
 import test_tabs { css }
 import server/scenarios { Checkpoint, TestClient, checkpoint, kill, start, wait }
+import ../share/deal { terms }
 import ./account { joined }
 import ./bookings { cancel_as, mark_as }
+import ./chores { chore, listed_chore }
 import ./decisions { accept_as }
 import ./evenings { Evening, evening, listed_evening }
 import ./main { play }
 import ./offers { friday, newest, offer, open_hall, revise_to, saturday }
+import ./state { hall_with, waiting }
 
 with scenarios
 
@@ -70,4 +73,35 @@ test "an edit of an evening's note doesn't mail the same request again" {
     change_evening(admin, saturday, Evening { ..evening(200), note: "Use the side door." })
     expect mail_count("bo", since) == 1
   })
+}
+
+test "a request is mailed for each new reason, until the offer is sent again" {
+  play(() => {
+    (admin, bo) = (open_hall(), joined("bo"))
+    _ = offer(bo, friday, "Choir", ["Porch"])
+    since = checkpoint()
+    for changed in [evening(250), evening(300), evening(200), evening(250)] {
+      change_evening(admin, friday, changed)
+      expect mail_count("bo", since) == 1
+    }
+
+    porch = listed_chore("Porch")
+    _ = admin.send(Server.chores.update(porch.id, Edit.of(porch.chore, chore("Porch", 9))))
+    expect mail_count("bo", since) == 2
+    revise_to(bo, newest(bo), ["Porch"])
+    change_evening(admin, friday, evening(200))
+    expect mail_count("bo", since) == 3
+  })
+}
+
+test "a start saves the request for an offer that an earlier release left snagged" {
+  var db = hall_with(waiting())
+  save_earlier_ones(edit db)
+  expect db.revision_requests.size() == 0
+
+  for changed in [terms(250), terms(200)] {
+    db.evenings.put(friday, state.Evening { terms: changed })
+    save_earlier_ones(edit db)
+    expect db.revision_requests.get("1") == RevisionRequest { snags: [:terms] }
+  }
 }

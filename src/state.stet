@@ -15,6 +15,7 @@ import ./booking_spec {
 import ./offer_row { Offer, OfferIndexes }
 import ./offer_rules { each_change }
 import ./roles { Role }
+import ./snag { Snag }
 
 // A form shows the message that follows each `where`.
 pub type UserName = Text
@@ -26,6 +27,9 @@ pub data Hall { details: HallDetails = HallDetails {} }
 pub data Evening { terms: Terms, note: Note = "" }
 pub data Chore { job: Job, due: time.Date, is_urgent: Bool = false }
 
+// Every snag that an offer has had since its renter last sent it, including those that have gone.
+pub data RevisionRequest { snags: List<Snag> }
+
 pub type State {
   pub hall: Hall = Hall {},
 
@@ -36,6 +40,9 @@ pub type State {
 
   // By id. Each one's owner is the renter who made it.
   pub offers: store.Table<Text, Private<Offer>, store.InMemory, OfferIndexes> = store.Table(),
+
+  // By offer id. Any code can read these, so they have no amounts or names in them.
+  pub revision_requests: store.Table<Text, RevisionRequest> = store.Table(),
 }
 
 pub State is store.Tables
@@ -87,7 +94,7 @@ pub State is saved_state.Stored {
   // nothing is saved. To add a rule, copy one of these, and test it in state.tests.
   fn rules(before: State, after: State, edit tx: saved_state.Tx) {
     // A new table won't compile until it's listed here. Give it a rule, or write `name: _`.
-    State { hall, names, evenings, chores, offers } = after
+    State { hall, names, evenings, chores, offers, revision_requests } = after
     is_committee = tx.role >= Role.committee.rank()
 
     only_own_name = names.all_changes(before.names, (member_id, _, _) => member_id == tx.user_id)
@@ -138,6 +145,24 @@ pub State is saved_state.Stored {
       each_change(before, after, it => it.books_an_eligible_renter(tx.members)),
     )
     proved require kept_eligible
+
+    requests_stand = revision_requests.all_changes(before.revision_requests, (id, _, request) => {
+      request is not none or offer_rules.is_sent_again(before, after, id)
+    })
+
+    kept_requests =
+      tx.keeps_rule("a request to revise stands until the offer is sent again", requests_stand)
+    proved require kept_requests
+
+    kept_unrevised_out = tx.keeps_rule(
+      "no offer is accepted while a request to revise it stands",
+      each_change(
+        before,
+        after,
+        it => not it.is_acceptance() or not before.revision_requests.has(it.id),
+      ),
+    )
+    proved require kept_unrevised_out
 
     kept_offered = tx.keeps_rule(
       "only a revision changes what's offered",

@@ -20,7 +20,7 @@ fn step(take offer: Offer, status: Status, event: Event = :revised) -> Offer {
   Offer { ..offer, status }
 }
 
-fn waiting() -> Offer { porch_offer(friday) }
+pub fn waiting() -> Offer { porch_offer(friday) }
 fn accepted() -> Offer { step(waiting(), :accepted, :accepted) }
 
 fn marked(take offer: Offer, outcome: Outcome) -> Offer {
@@ -28,7 +28,7 @@ fn marked(take offer: Offer, outcome: Outcome) -> Offer {
   step(offer, :accepted, :marked("Porch", outcome, 0))
 }
 
-fn hall_with(anns_offer: Offer) -> State {
+pub fn hall_with(anns_offer: Offer) -> State {
   var db = State {}
   for date in [day("2027-02-26"), friday, saturday] {
     db.evenings.insert(date, Evening { terms: terms(200) })
@@ -132,6 +132,19 @@ test "an offer may be declined while its renter is on the committee or disabled,
   after.offers.put("1", Private(id, step(waiting(), status)))
   saved_state.run_rules(before, after, edit tx)
   expect (tx.broken_rule is none) == (status is :declined or (role is :renter and not is_disabled))
+}
+
+test "a request to revise keeps an offer from being accepted, and only a revision ends it" {
+  var before = hall_with(waiting())
+  before.revision_requests.put("1", RevisionRequest { snags: [:terms] })
+  expect broken_by("pat", before, db => db.offers.put("1", Private("ann", accepted())))
+    == "no offer is accepted while a request to revise it stands"
+  expect broken_by(each("ann", "pat"), before, db => db.revision_requests.remove("1"))
+    == "a request to revise stands until the offer is sent again"
+  expect broken_by("ann", before, db => {
+    db.offers.put("1", Private("ann", step(waiting(), :waiting)))
+    db.revision_requests.remove("1")
+  }) == ""
 }
 
 test "an accepted offer's terms and history are fixed" {

@@ -1,4 +1,5 @@
-// How an offer stands. That's worked out each time from what's posted, so it can't go stale.
+// How an offer stands. That's worked out each time, from what's posted and any request to revise
+// it.
 import calls
 import time { Date }
 import server/backend { User }
@@ -7,6 +8,7 @@ import ../share/money { Usd }
 import ./access { Opened }
 import ./bill_spec
 import ./offer_row { Offer }
+import ./snag { Snag }
 import ./state { State }
 
 // An offer has `lapsed` if its evening went by with no decision.
@@ -52,8 +54,8 @@ pub fn of_each(db: State, user: User, now: Moment, ids: [Text]) -> List<Summary>
 
 pub fn of(db: State, today: Date, opened: Opened) -> Summary {
   Offer { date, group, purpose, deal, history, .. } = opened.offer
-  standing = standing_of(db, today, opened.offer)
-  snags: List<Text> = if standing is :needs_revising { snags_in(db, opened.offer) } else { [] }
+  standing = standing_of(db, today, opened)
+  snags: List<Text> = if standing is :needs_revising { reasons_to_revise(db, opened) } else { [] }
   Summary {
     id: opened.id,
     version: history.size,
@@ -68,10 +70,10 @@ pub fn of(db: State, today: Date, opened: Opened) -> Summary {
   }
 }
 
-fn standing_of(db: State, today: Date, offer: Offer) -> Standing {
-  match offer.status {
-    :waiting if offer.date < today => :lapsed
-    :waiting => if snags_in(db, offer).is_empty() { :waiting } else { :needs_revising }
+fn standing_of(db: State, today: Date, opened: Opened) -> Standing {
+  match opened.offer.status {
+    :waiting if opened.offer.date < today => :lapsed
+    :waiting => if reasons_to_revise(db, opened).is_empty() { :waiting } else { :needs_revising }
     :withdrawn => :withdrawn
     :accepted => :accepted
     :declined => :declined
@@ -79,21 +81,28 @@ fn standing_of(db: State, today: Date, offer: Offer) -> Standing {
   }
 }
 
-pub fn snags_in(db: State, offer: Offer) -> List<Text> {
-  var snags = offer.deal.pledges.filter_map(pledge => snag_in(db, pledge))
-  if db.evenings.get(offer.date)?.terms != offer.deal.terms {
-    snags.push("The evening's price or hours have changed.")
+pub fn reasons_to_revise(db: State, opened: Opened) -> List<Text> {
+  snags = snags_in(db, opened.offer)
+  if snags.is_empty() and db.revision_requests.has(opened.id) {
+    return ["It fits what's posted now, so it only has to be sent again."]
   }
 
+  snags.map(snag => snag.describe())
+}
+
+// Where an offer doesn't fit what's posted now.
+pub fn snags_in(db: State, offer: Offer) -> List<Snag> {
+  var snags = offer.deal.pledges.filter_map(pledge => snag_in(db, pledge))
+  if db.evenings.get(offer.date)?.terms != offer.deal.terms { snags.push(:terms) }
   snags
 }
 
 // Why an offer can't be given this chore.
-pub fn snag_in(db: State, pledge: Pledge) -> Text? {
-  title = pledge.job.title
-  chore = db.chores.get(pledge.chore_id) else return "“{title}” has been taken off the list."
-  if db.is_held(pledge.chore_id) { return "“{title}” has gone to another offer." }
-  if chore.job != pledge.job { return "The wording or the credit of “{title}” has changed." }
+pub fn snag_in(db: State, pledge: Pledge) -> Snag? {
+  Pledge { chore_id, job, .. } = pledge
+  chore = db.chores.get(chore_id) else return :chore(chore_id, job.title, :removed)
+  if db.is_held(chore_id) { return :chore(chore_id, job.title, :taken) }
+  if chore.job != job { return :chore(chore_id, job.title, :changed) }
   none
 }
 
