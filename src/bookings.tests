@@ -4,7 +4,7 @@ import test_tabs { css }
 import server/scenarios { TestClient }
 import ../share/hall_details { HallDetails }
 import ./account { joined }
-import ./chores { chore, listed_chore }
+import ./chores { Chore, Progress, chore, listed_chore }
 import ./decisions { accept_as, summary_of }
 import ./hall
 import ./main { play }
@@ -102,6 +102,33 @@ test "a miss isn't undone while its chore is reworded, repriced or off the list"
     _ = admin.send(Server.chores.update(porch.id, Edit.of(changed, restored)))
     mark_as(admin, id, "Porch", outcome)
     expect newest(ann).balance == 50
+  })
+}
+
+test "undoing a miss puts a removed chore back on the list, for just one booking" {
+  (outcome, progress) = each((Outcome.done, Progress.done), (Outcome.to_do, Progress.promised))
+  play(() => {
+    (admin, ann, bo) = (open_hall(saturday_price: 200), joined("ann"), joined("bo"))
+    for (renter, date) in [(copy ann, friday), (copy bo, saturday)] {
+      id = offer(renter, date, "Club", ["Porch"])
+      accept_as(admin, id)
+      mark_as(admin, id, "Porch", :missed)
+      expect newest(renter).balance == 200
+    }
+
+    porch = listed_chore("Porch")
+    urgent = Chore { ..porch.chore, is_urgent: true }
+    _ = admin.send(Server.chores.update(porch.id, Edit.of(porch.chore, urgent)))
+    admin.send(Server.chores.remove(porch.id, Seen.of(urgent)))
+    admin.send(Server.bookings.mark(Seen.of(newest(ann)), porch.id, outcome))
+    expect newest(ann).balance == 50
+    listed = admin.send(Server.chores.list()).filter(it => it.chore.job.title == "Porch")
+    expect listed.map(it => (it.chore, it.progress))
+      == [(Chore { job: porch.chore.job, due: friday, is_urgent: false }, progress)]
+
+    expect mark_as(admin, newest(bo).id, "Porch", outcome) fails e
+      and e.message == "“Porch” has gone to another offer. It stays missed."
+    expect newest(bo).balance == 200
   })
 }
 
