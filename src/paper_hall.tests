@@ -65,7 +65,6 @@ pub type Refusal =
   | not_waiting
   | not_booked
   | not_pledged
-  | missed_and_removed
   | missed_and_taken
   | missed_and_changed
   | overpaid
@@ -99,14 +98,15 @@ pub fn Slip.due(self) -> Usd {
   rent + @extra - @paid
 }
 
-// A chore that has been removed leaves a none in its place. `asked_to_revise` has a name for each
-// request that has been mailed.
+// A chore that has been removed leaves a none in its place, and `due_days` has those that were put
+// back. `asked_to_revise` has a name for each request that has been mailed.
 pub data Hall {
   today: Int = 0,
   committee: List<Person> = [:admin],
   disabled: List<Person> = [],
   prices: Map<Int, Amount> = Map(),
   chores: List<Job?> = [],
+  due_days: Map<Int, Day> = Map(),
   slips: List<Slip> = [],
   asked_to_revise: List<Person> = [],
 }
@@ -218,7 +218,7 @@ fn Hall.check_person(self, who: Person, slip: Slip, act: Act) {
   insist(slip.status is not :waiting or not @is_offering(who, slip.day), :competing)
 }
 
-fn Hall.act_on(self, edit slip: Slip, act: Act) {
+fn Hall.act_on(edit self, edit slip: Slip, act: Act) {
   match act {
     :revise(..) | :withdraw | :accept | :decline => insist(slip.status is :waiting, :not_waiting)
     :mark(..) | :cancel => insist(slip.status is :accepted, :not_booked)
@@ -252,12 +252,16 @@ fn Hall.act_on(self, edit slip: Slip, act: Act) {
   }
 }
 
-fn Hall.mark(self, edit slip: Slip, chore: Int, outcome: Outcome) {
+fn Hall.mark(edit self, edit slip: Slip, chore: Int, outcome: Outcome) {
   position = slip.promises.find_where(it => it.chore == chore) else fail Refusal.not_pledged
   edit promise = slip.promises[position]
   if promise.outcome is :missed and outcome is not :missed {
-    insist(@chores[chore] is not none, :missed_and_removed)
     insist(@progress(chore) is :open, :missed_and_taken)
+    if @chores[chore] is none {
+      @chores[chore] = promise.job
+      @due_days[chore] = slip.day
+    }
+
     insist(@chores[chore] == promise.job, :missed_and_changed)
   }
 
@@ -304,6 +308,7 @@ fn Hall.change_chore(edit self, chore: Int, job: Job?) {
   insist(@chores[chore] is not none, :no_such_chore)
   insist(@progress(chore) is :open, :chore_in_booking)
   @chores[chore] = job
+  _ = @due_days.swap_remove(chore)
 }
 
 fn Hall.is_offering(self, who: Person, day: Day) -> Bool {

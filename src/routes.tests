@@ -57,7 +57,7 @@ test "the server answers as the paper does, all through a long season" with scen
 }
 
 test "between them, the long seasons get each kind of step through, and meet each refusal" {
-  var allowed = Set<Text>(), refusals = Set<Refusal>()
+  var allowed = Set<Text>(), refusals = Set<Refusal>(), puts_a_chore_back = false
   for seed in 0..season_count {
     var paper = Hall {}
     for (who, step) in opening + long_season(u8(seed)) {
@@ -67,10 +67,12 @@ test "between them, the long seasons get each kind of step through, and meet eac
       }
 
       _ = allowed.add(if step is :on_offer(_, act) { act.name } else { step.name })
+      if paper.due_days.size > 0 { puts_a_chore_back = true }
     }
   }
 
   expect Refusal.all.filter(it => not refusals.has(it)) == []
+  expect puts_a_chore_back
   expect allowed.size == 18  // eight acts on an offer, and ten other steps
 }
 
@@ -164,7 +166,13 @@ fn Season.chore_id(self, number: Int) -> Text { @chore_ids[number % @chore_ids.s
 fn Season.evening_on(self, day: Int) -> Evening { evening(@paper.prices.get(day) else 1) }
 
 fn Season.listed(self, number: Int) -> Chore {
-  chore_for(@paper.chores[number % @chore_ids.size] else Job { title: "Removed", credit: 1 })
+  position = number % @chore_ids.size
+  usual = chore_for(@paper.chores[position] else Job { title: "Removed", credit: 1 })
+  if @paper.due_days.get(position) is some(day) {
+    Chore { ..usual, due: date_of(day) }
+  } else {
+    usual
+  }
 }
 
 fn Season.deal_on_screen(self, day: Int, picks: Picks, extra: Extra) -> Deal {
@@ -239,9 +247,9 @@ fn Season.compare_postings(self) {
     expect shown.waiting_count == @paper.count_on(days[i], :waiting)
   }
 
-  list = Map.of(anonymous().send(Server.chores.list()), it => (it.id, (it.chore.job, it.progress)))
+  list = Map.of(anonymous().send(Server.chores.list()), it => (it.id, (it.chore, it.progress)))
   for number, job in @paper.chores {
-    expect list.get(@chore_id(number)) == job.map(it => (it, @paper.progress(number)))
+    expect list.get(@chore_id(number)) == job.map(_ => (@listed(number), @paper.progress(number)))
   }
 }
 
