@@ -5,7 +5,6 @@
 2. **Does a group choose its cash?** It pays whatever rent its chores leave, and may add extra to make its offer stronger. It can't offer less than the price. Extra cash stays on top, and doesn't cushion a missed chore.
 3. **Whose is a missed chore?** The job still needs doing, so it leaves that booking and goes back on the list.
 4. **What is owed for work done on a booking that's then canceled?** The app counts nothing, since credit never turns into cash. The committee settles that with the group.
-5. **Can a miss be undone after its chore has been changed or removed?** No, since the booking would have credit for a job that isn't listed. Putting the wording and credit back allows it again. A removed chore can't be put back, so its miss stays on the bill even if it was a mistake.
 6. **Are a booking's chores private?** Not wholly. The public list says which are promised or done, so someone who watches it can tell which went with an evening. It doesn't name the group or show its cash.
 9. **Can a canceled booking's mistakes be corrected?** Not now. A chore that was wrongly marked done stays on the list as done. A refund that was entered as too large can't be reversed, so the bill understates what the hall owes. Otherwise both could be undone after a cancellation.
 11. **Is ten offers for one evening enough for an account?** No offer is erased, so that limit keeps one account from filling the server. Someone with many addresses still could, unless joining is by invitation (share/joining.stet).
@@ -36,7 +35,7 @@
 - No offer counts a chore twice.
 - No offer is made, revised or accepted for a day that has passed at the hall.
 - A booked evening keeps its price and hours, and a promised or finished chore keeps its wording and credit. Neither can be removed.
-- A booking only gains a chore, by being accepted or by a miss being undone, while it's free and listed as the group saw it.
+- A booking only gains a chore, by being accepted or by a miss being undone, while it's free. It's then listed as the group saw it.
 
 ## Other rules that a user would notice
 - There's one evening to a date. It can be posted for up to 26 weeks in a row, which skips dates that are already posted. It may end after midnight, but before 4 AM.
@@ -48,7 +47,8 @@
 - A disabled renter's bookings carry on. Their waiting offers can be declined, and once they're enabled can be accepted as they stand.
 - "Work gained" is the chores' full credit, even beyond the rent. Offers that can't be accepted are ranked last, and a tie keeps the earlier offer first.
 - If offers for other evenings have one of an offer's chores, its card names the soonest and counts the rest.
-- Chores can be marked before or after the evening, and count as credit until they're marked missed. A mark can be undone, unless the booking has been canceled, or a missed chore has since been taken, changed or removed.
+- Chores can be marked before or after the evening, and count as credit until they're marked missed. A mark can be undone, unless the booking has been canceled, or a missed chore has since gone to another booking or is listed with other wording or credit.
+- Undoing a miss puts a removed chore back on the list as that booking's, with the booking's wording and credit, due on its evening and not urgent. A chore that was posted anew in the meantime is a separate one, even if it has the same title.
 - A payment can't be more than what's due. A mistaken one is corrected by recording a refund.
 - Only the committee cancels a booking, even after its evening. That frees the evening and its unfinished chores, and whatever was paid is due back.
 - An offer that needs revising may be sent again unchanged, if it fits what's posted. It says so once its reasons have gone.

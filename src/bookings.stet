@@ -6,11 +6,11 @@ import ../share/money { Amount, dollars }
 import ./access { Opened }
 import ./bill_spec
 import ./revision_requests
-import ./state { State }
+import ./state { Chore, State }
 import ./summary { Summary }
 
 // A mark can be corrected later. Undoing a miss takes the chore back, so it has to be free, and
-// still listed as the group saw it.
+// not listed with other wording or credit. If it has been removed, it goes back on the list.
 export mutation mark(
   _staff: Staff,
   edit db: State,
@@ -43,8 +43,14 @@ export mutation mark(
     else fail calls.invalid("That chore isn't part of this booking.")
   pledge = copy opened.offer.deal.pledges[position]
   if pledge.outcome == outcome { return }
-  if pledge.outcome is :missed and summary.snag_in(db, pledge) is some(snag) {
-    fail calls.invalid("{snag.describe()} It stays missed.")
+  if pledge.outcome is :missed {
+    if not db.chores.has(chore_id) {
+      db.chores.insert(chore_id, Chore { job: pledge.job, due: opened.offer.date })
+    }
+
+    if summary.snag_in(db, pledge) is some(snag) {
+      fail calls.invalid("{snag.describe()} It stays missed.")
+    }
   }
 
   due_before = opened.offer.balance()

@@ -4,7 +4,7 @@ import test_tabs { css }
 import server/scenarios { TestClient }
 import ../share/hall_details { HallDetails }
 import ./account { joined }
-import ./chores { Chore, Progress, chore, listed_chore }
+import ./chores { Progress, chore, listed_chore }
 import ./decisions { accept_as, summary_of }
 import ./hall
 import ./main { play }
@@ -79,21 +79,17 @@ test "a done chore stays taken, and a missed one can go to another offer" with t
   })
 }
 
-test "a miss isn't undone while its chore is reworded, repriced or off the list" {
+test "a miss isn't undone while its chore is reworded or repriced" {
   (outcome, changed) =
     (each(Outcome.to_do, :done), each(chore("Rebuild", 150), chore("Porch", 900)))
   play(() => {
-    (admin, ann, id) = book_scouts(["Porch", "Gutters"])
-    (porch, gutters) = (listed_chore("Porch"), listed_chore("Gutters"))
-    for title in ["Porch", "Gutters"] { mark_as(admin, id, title, :missed) }
+    ((admin, ann, id), porch) = (book_scouts(["Porch"]), listed_chore("Porch"))
+    mark_as(admin, id, "Porch", :missed)
     _ = admin.send(Server.chores.update(porch.id, Edit.of(porch.chore, changed)))
-    admin.send(Server.chores.remove(gutters.id, Seen.of(gutters.chore)))
 
     seen = Seen.of(newest(ann))
     expect admin.send(Server.bookings.mark(seen, porch.id, outcome)) fails e
       and e.message == "The wording or the credit of “Porch” has changed. It stays missed."
-    expect admin.send(Server.bookings.mark(seen, gutters.id, outcome)) fails e
-      and e.message == "“Gutters” has been taken off the list. It stays missed."
     expect listed_chore(changed.job.title).progress is :open and newest(ann).balance == 200
 
     // How urgent a chore is isn't part of the deal.
@@ -117,14 +113,14 @@ test "undoing a miss puts a removed chore back on the list, for just one booking
     }
 
     porch = listed_chore("Porch")
-    urgent = Chore { ..porch.chore, is_urgent: true }
+    urgent = chores.Chore { ..porch.chore, is_urgent: true }
     _ = admin.send(Server.chores.update(porch.id, Edit.of(porch.chore, urgent)))
     admin.send(Server.chores.remove(porch.id, Seen.of(urgent)))
     admin.send(Server.bookings.mark(Seen.of(newest(ann)), porch.id, outcome))
     expect newest(ann).balance == 50
     listed = admin.send(Server.chores.list()).filter(it => it.chore.job.title == "Porch")
     expect listed.map(it => (it.chore, it.progress))
-      == [(Chore { job: porch.chore.job, due: friday, is_urgent: false }, progress)]
+      == [(chores.Chore { job: porch.chore.job, due: friday, is_urgent: false }, progress)]
 
     expect mark_as(admin, newest(bo).id, "Porch", outcome) fails e
       and e.message == "“Porch” has gone to another offer. It stays missed."
