@@ -1,7 +1,7 @@
 import calls { Edit }
 import tasks
-import test_tabs { css }
-import server/scenarios { TestClient }
+import test_tabs { BrowserTab, css }
+import server/scenarios { TestClient, checkpoint, last_as_reply, wait }
 import ../share/hall_details { HallDetails }
 import ./account { joined }
 import ./chores { Progress, chore, listed_chore }
@@ -207,6 +207,47 @@ test "a payment lowers what's due, and is due back if the booking is canceled" w
   })
 }
 
+fn enter(tab: BrowserTab, button: Str, amount: Str, note: Str = "") {
+  tab.click(button)
+  tab.type("Amount, in dollars", amount)
+  tab.type("Note", note)
+  tab.click("Record it")
+}
+
+test "an overstated refund is taken back, up to what's left of it" with test_tabs {
+  play(() => {
+    (admin, ann, id) = book_scouts(["Porch"])
+    mark_as(admin, id, "Porch", :missed)
+    pay_as(admin, id, 200)
+    mark_as(admin, id, "Porch", :done)
+    tab = admin.open_tab("/offers/{id}")
+    expect not tab.is_visible("Take back a refund")
+    enter(tab, "Refund or correct a payment", "150")
+    expect bill_on(tab) == "Rent $200, Chore credit −$150, Paid −$50, Cash still due $0"
+
+    enter(tab, "Take back a refund", "150.01")
+    expect tab.has_text(css("dialog"), "That's more than the $150 that can be taken back.")
+    tab.click("Cancel")
+    wait(20s)
+    since = checkpoint()
+    enter(tab, "Take back a refund", "135", note: "It was $15.")
+    own = ann.open_tab("/offers/{id}")
+    expect bill_on(own) == "Rent $200, Chore credit −$150, Paid −$185, Refund due $135"
+    expect own.texts(css(".history p"))[..2]
+      == ["$135 of refunds taken back. It was $15.", "$150 refunded."]
+    expect not own.is_visible("Take back a refund")
+    expect admin.open_tab("/desk").texts(css(".stats .cash dd"))
+      == ["$185", "$135 of it is due back", "$0"]
+    wait(20s)
+    expect last_as_reply(since.outgoing_calls("MAIL ann@example.com")).body
+      .starts_with("$135 of refunds taken back. It was $15.")
+
+    enter(tab, "Take back a refund", "15.01")
+    expect tab.has_text(css("dialog"), "That's more than the $15 that can be taken back.")
+    expect newest(ann).paid == 185
+  })
+}
+
 test "a payment is recorded once, whatever the network does" with test_tabs {
   play(() => {
     (admin, ann, id) = book_scouts([])
@@ -215,7 +256,7 @@ test "a payment is recorded once, whatever the network does" with test_tabs {
     tab.type("Amount, in dollars", "50")
     tab.set_network(each(:lost_request(1), :lost_reply(1), :repeat(5s)))
     tab.click("Record it")
-    scenarios.wait(45s)
+    wait(45s)
     expect newest(ann).paid == 50 and not tab.is_visible("Record it")
   })
 }
