@@ -248,6 +248,37 @@ test "an overstated refund is taken back, up to what's left of it" with test_tab
   })
 }
 
+table Entry   | button: Str                   | remedy: Str {
+  payment     | "Record a payment"            | "Refund or correct a payment"
+  refund      | "Refund or correct a payment" | "Take back a refund"
+  taking_back | "Take back a refund"          | "Refund or correct a payment"
+}
+
+type Dollars = Int where 1 <= it <= 50
+
+test "any money that's entered by mistake can be corrected, and both lines stay" (slip: Dollars)
+    with test_tabs {
+  set_time_limit(5m)
+  (entry, is_canceled) = (each(Entry.all), each(false, true))
+  play(() => {
+    (admin, ann, id) = book_scouts([])
+    pay_as(admin, id, 150)
+    tab = admin.open_tab("/offers/{id}")
+    enter(tab, Entry.refund.button, "50")
+    (bill, lines) = (bill_on(tab), tab.count(css(".history p")))
+    enter(tab, entry.button, "{slip}")
+    expect bill_on(tab) != bill
+    if is_canceled {
+      tab.click("Cancel the booking")
+      tab.click("Call it off")
+    }
+
+    enter(tab, entry.remedy, "{slip}")
+    expect newest(ann).paid == 100 and newest(ann).balance == if is_canceled { -100 } else { 100 }
+    expect tab.count(css(".history p")) == lines + if is_canceled { 3 } else { 2 }
+  })
+}
+
 test "a payment is recorded once, whatever the network does" with test_tabs {
   play(() => {
     (admin, ann, id) = book_scouts([])
