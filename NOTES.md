@@ -25,8 +25,8 @@
 - Nobody is held to a price, hours or a chore that they didn't see. If the committee changes one, the offers that rest on it have to be revised before they can be accepted.
 - An offer stays with the evening that it was made for.
 - Once an offer is accepted, its price, hours, chores, credits and extra cash are fixed.
-- Chores are only marked, and money only recorded, on a booking. No more is refunded than was paid.
-- Nothing is erased from an offer's history, which includes its payments.
+- Chores are only marked, and money only recorded, on a booking. No more is refunded than was paid, and no more is taken back than was refunded.
+- Nothing is erased from an offer's history, which includes its payments. A correction is a new line.
 
 **Evenings and chores**
 - An evening has at most one accepted offer.
@@ -50,6 +50,7 @@
 - Chores can be marked before or after the evening, and count as credit until they're marked missed. A mark can be undone, unless the booking has been canceled, or a missed chore has since gone to another booking or is listed with other wording or credit.
 - Undoing a miss puts a removed chore back on the list as that booking's, with the booking's wording and credit, due on its evening and not urgent. A chore that was posted anew in the meantime is a separate one, even if it has the same title.
 - A payment can't be more than what's due. A mistaken one is corrected by recording a refund.
+- A mistaken refund is taken back, on any booking, canceled or not. That can be from a cent up to what has been refunded and not yet taken back, and it counts as paid again, even if the hall then owes some back. Its note may be blank, as a payment's may.
 - Only the committee cancels a booking, even after its evening. That frees the evening and its unfinished chores, and whatever was paid is due back.
 - An offer that needs revising may be sent again unchanged, if it fits what's posted. It says so once its reasons have gone.
 - A request to revise is only mailed for a reason that the offer hasn't had since it was last sent. A change of price or hours is one reason, however often it happens, and each chore's being taken, changed or removed is another.

@@ -11,13 +11,22 @@ pub type Event =
   | marked(chore: Title, outcome: Outcome, cash_change: Usd)
   | paid(amount: Amount, note: Note)
   | refunded(amount: Amount, note: Note)
+  | refund_taken_back(amount: Amount, note: Note)
   | canceled(reason: Note)
 
 // The money that this brought the hall.
 pub fn Event.received(self) -> Usd {
   match self {
     :paid(amount, _) => amount
-    :refunded(amount, _) => -amount
+    else => -@given_back()
+  }
+}
+
+// What this added to the refunds.
+pub fn Event.given_back(self) -> Usd {
+  match self {
+    :refunded(amount, _) => amount
+    :refund_taken_back(amount, _) => -amount
     else => 0
   }
 }
@@ -32,6 +41,7 @@ pub fn Event.describe(self) -> Text {
     :marked(chore, outcome, change) => "“{chore}” {outcome_words(outcome)}.{cost_words(change)}"
     :paid(amount, note) => "{dollars(amount)} paid. {note}"
     :refunded(amount, note) => "{dollars(amount)} refunded. {note}"
+    :refund_taken_back(amount, note) => "{dollars(amount)} of refunds taken back. {note}"
     :canceled(reason) => "Booking canceled. {reason}"
   }
 }

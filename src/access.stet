@@ -148,7 +148,7 @@ pub fn Opened.save(self, edit db: State, edit tx: Tx, event: Event) {
   claim if succeeds {
     db.offers.row(@id)?.owner == @renter_id
       and db.saved_offer(@id) is some(saved)
-      and saved.follows(@offer, event.received().units)
+      and saved.follows(@offer, event.received().units, event.given_back().units)
   }
 
   var offer = copy @offer

@@ -4,7 +4,7 @@ import server/scenarios { TestClient, anonymous, checkpoint }
 import server/two_worlds
 import ../share/money { Amount, Extra }
 import ./account { joined, mailed_code, signed_in }
-import ./bookings { book_scouts, cancel_as, mark_as, pay_as }
+import ./bookings { book_scouts, cancel_as, mark_as, pay_as, refund_as }
 import ./chores { chore }
 import ./decisions { accept_as }
 import ./evenings { evening }
@@ -84,8 +84,8 @@ test "a rival can't tell a booking's extra cash, or whose group it's for" with s
   })
 }
 
-// The Scouts owe $50. In the other world, this payment or refund is never recorded.
-type Transfer = payment(Amount) | refund(Amount)
+// The Scouts owe $50. In the other world, this transfer is never recorded.
+type Transfer = payment(Amount) | refund(Amount) | taking_back(Amount)
 
 test "a rival can't tell what has been paid or refunded on a booking" with scenarios {
   set_time_limit(5m)
@@ -94,14 +94,18 @@ test "a rival can't tell what has been paid or refunded on a booking" with scena
     (Transfer.payment(20), true),
     (Transfer.refund(20), false),
     (Transfer.refund(50), true),
+    (Transfer.taking_back(50), false),
   )
   two_worlds.run(play, worlds => {
     ((admin, ann, id), bo) = (book_scouts(["Porch"]), joined("bo"))
-    if transfer is :refund(_) { pay_as(admin, id, 50) }
+    if transfer is not :payment(_) { pay_as(admin, id, 50) }
+    if transfer is :taking_back(_) { refund_as(admin, id, 50) }
     earlier = Seen.of(newest(ann))
     _ = worlds.secretly(owner: ann, outsiders: [bo, anonymous()], () => match transfer {
       :payment(amount) => admin.post_call(Server.bookings.record_payment(earlier, amount, "Check"))
       :refund(amount) => admin.post_call(Server.bookings.record_refund(earlier, amount, "Check"))
+      :taking_back(amount) =>
+        admin.post_call(Server.bookings.take_back_refund(earlier, amount, "Slip"))
     })
 
     if is_canceled { cancel_as(admin, id) }
@@ -120,6 +124,7 @@ fn pry(rival: TestClient, guess: Summary) {
   _ = rival.post_call(Server.bookings.mark(seen, chore_id, :missed))
   _ = rival.post_call(Server.bookings.record_payment(seen, 999, ""))
   _ = rival.post_call(Server.bookings.record_refund(seen, 999, ""))
+  _ = rival.post_call(Server.bookings.take_back_refund(seen, 999, ""))
   _ = rival.post_call(Server.bookings.cancel(seen, ""))
   _ = rival.post_call(Server.evenings.post(friday, evening(1)))
   _ = rival.post_call(Server.evenings.update(friday, Edit.of(evening(200), evening(1))))
@@ -185,6 +190,7 @@ fn make_offers(admin: TestClient, renter: TestClient, name: Str) {
   accept_as(admin, id)
   mark_as(admin, id, porch, :done)
   pay_as(admin, id, 10)
+  refund_as(admin, id, 5)
   _ = offer(renter, next_week, "{name} club", [])
   revise_to(renter, newest(renter), [ramp])
 }

@@ -10,10 +10,19 @@ pub spec fn credit(deal: Deal) -> Int {
 
 pub spec fn rent_left(deal: Deal) -> Int { max(0, deal.terms.price.units - credit(deal)) }
 
-// The payments, less the refunds.
+// The refunds, less what has been taken back.
+pub spec fn refunded(offer: Offer) -> Int {
+  offer.history.sum(entry => match entry.event {
+    :refunded(amount, _) => amount.units
+    :refund_taken_back(amount, _) => -amount.units
+    else => 0
+  })
+}
+
+// The payments, less the refunds. What's taken back counts as paid again.
 pub spec fn paid(offer: Offer) -> Int {
   offer.history.sum(entry => match entry.event {
-    :paid(amount, _) => amount.units
+    :paid(amount, _) | :refund_taken_back(amount, _) => amount.units
     :refunded(amount, _) => -amount.units
     else => 0
   })

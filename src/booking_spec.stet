@@ -83,11 +83,18 @@ pub spec fn refunds_are_covered(db: State) -> Bool {
   }
 }
 
+pub spec fn only_refunds_are_taken_back(db: State) -> Bool {
+  every id: Text {
+    if db.saved_offer(id) is some(offer) { bill_spec.refunded(offer) >= 0 }
+  }
+}
+
 // `State.rules` has the other half, that every change keeps these true.
 pub proof fn true_of_a_new_hall() {
   claim no_chore_is_shared(State {}) and no_evening_is_shared(State {})
   claim kept_chores_are_listed(State {}) and bookings_are_as_posted(State {})
   claim no_chore_counts_twice(State {}) and refunds_are_covered(State {})
+  claim only_refunds_are_taken_back(State {})
 }
 
 // ## What no change does

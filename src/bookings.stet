@@ -102,6 +102,30 @@ export mutation record_refund(
   opened.save(edit db, edit tx, :refunded(amount, note))
 }
 
+// Corrects a refund that was entered as too large. The amount counts as paid again.
+export mutation take_back_refund(
+  _staff: Staff,
+  edit db: State,
+  edit tx: Tx,
+  seen: Seen<Summary>,
+  amount: Amount,
+  note: Note,
+) {
+  claim if succeeds { added_to_bill(old db, db, seen.value.id) == -amount.units }
+  claim db.offers.differs_only_at(old db.offers, seen.value.id)
+
+  opened = open_booking(db, tx, seen)
+  refunded = opened.offer.refunded()
+  if amount > refunded {
+    fail calls.invalid(
+      "That's more than the {dollars(refunded)} that can be taken back.",
+      field: "amount",
+    )
+  }
+
+  opened.save(edit db, edit tx, :refund_taken_back(amount, note))
+}
+
 // Frees the evening, and any of its chores that aren't done.
 export mutation cancel(
   _staff: Staff,

@@ -10,6 +10,7 @@ import ./hall
 import ./main { play }
 import ./offers { friday, newest, offer, open_hall, saturday }
 import ./people { give_role, invited }
+import ./roles { Role }
 import ./statement { bill_on }
 
 with scenarios
@@ -21,6 +22,14 @@ pub fn mark_as(marker: TestClient, id: Str, title: Str, outcome: Outcome) {
 
 pub fn pay_as(treasurer: TestClient, id: Str, amount: Amount) {
   treasurer.send(Server.bookings.record_payment(Seen.of(summary_of(treasurer, id)), amount, ""))
+}
+
+pub fn refund_as(treasurer: TestClient, id: Str, amount: Amount) {
+  treasurer.send(Server.bookings.record_refund(Seen.of(summary_of(treasurer, id)), amount, ""))
+}
+
+fn take_back_as(treasurer: TestClient, id: Str, amount: Amount) {
+  treasurer.send(Server.bookings.take_back_refund(Seen.of(summary_of(treasurer, id)), amount, ""))
 }
 
 pub fn cancel_as(decider: TestClient, id: Str) {
@@ -304,6 +313,35 @@ test "if two people record the same check at once, it counts once" {
     })
 
     expect newest(ann).paid == 50
+  })
+}
+
+test "if two people take back the same refund at once, it counts once" {
+  play(() => {
+    ((admin, ann, id), (pat, _)) = (book_scouts([]), invited("pat", :committee))
+    pay_as(admin, id, 200)
+    refund_as(admin, id, 150)
+    (treasurers, seen) = ([admin, pat], Seen.of(newest(ann)))
+    simulate(only: [], () => {
+      _ = tasks.map_index(
+        2,
+        i => treasurers[i].post_call(Server.bookings.take_back_refund(seen, 50, "")),
+      )
+    })
+
+    expect newest(ann).paid == 100
+  })
+}
+
+test "nobody takes back a refund on their own booking, even from the committee" {
+  play(() => {
+    (admin, ann, id) = book_scouts([])
+    pay_as(admin, id, 50)
+    refund_as(admin, id, 50)
+    give_role(admin, "ann", each(Role.all))
+    expect take_back_as(ann, id, 50) fails e and e.kind is :forbidden
+    take_back_as(admin, id, 0.01)
+    expect newest(ann).paid == 0.01
   })
 }
 

@@ -103,7 +103,7 @@ spec fn was_decided(before: State, after: State, tx: Tx, id: Str, status: Status
   before.saved_offer(id) is some(was)
     and after.saved_offer(id) is some(offer)
     and was.status is :waiting
-    and offer.follows(Offer { ..was, status }, 0)
+    and offer.follows(Offer { ..was, status }, 0, 0)
     and after.offers.row(id)?.owner == before.offers.row(id)?.owner
     and after.offers.row(id)?.owner != tx.user_id
     and tx.role >= Role.committee.rank()

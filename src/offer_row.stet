@@ -28,18 +28,27 @@ pub fn Offer.paid(self) -> Usd {
   @history.sum(entry => entry.event.received())
 }
 
+// What has been refunded, and not taken back.
+pub fn Offer.refunded(self) -> Usd {
+  claim result.units == bill_spec.refunded(self)
+
+  @history.sum(entry => entry.event.given_back())
+}
+
 pub fn Offer.record(edit self, entry: Entry) {
-  claim @follows(old self, entry.event.received().units)
+  claim @follows(old self, entry.event.received().units, entry.event.given_back().units)
 
   @history.push(entry)
 }
 
-// Whether this is `was`, with one more event in its history, which brought the hall these cents.
-pub spec fn Offer.follows(self, was: Offer, cents: Int) -> Bool {
+// Whether this is `was`, with one more event in its history, which added these cents to what's paid
+// and to what's refunded.
+pub spec fn Offer.follows(self, was: Offer, paid: Int, refunded: Int) -> Bool {
   identical(self, Offer { ..was, history: @history })
     and @history.size == was.history.size + 1
     and @history[..was.history.size] == was.history
-    and bill_spec.paid(self) == bill_spec.paid(was) + cents
+    and bill_spec.paid(self) == bill_spec.paid(was) + paid
+    and bill_spec.refunded(self) == bill_spec.refunded(was) + refunded
 }
 
 // The cash that's still due. It's below zero if the hall has to give some back.

@@ -84,6 +84,7 @@ export mutation make(
       and date >= (old db).today(tx.now)
       and may_be_offered(old db, date, saved.deal)
       and bill_spec.paid(saved) == 0
+      and bill_spec.refunded(saved) == 0
   }
 
   access.check_may_offer(tx)

@@ -34,6 +34,7 @@ pub type Act =
   | mark(chore: Number, outcome: Outcome)
   | pay(amount: Amount)
   | refund(amount: Amount)
+  | take_back(amount: Amount)
   | cancel
 
 pub type Refusal =
@@ -69,6 +70,7 @@ pub type Refusal =
   | missed_and_changed
   | overpaid
   | over_refunded
+  | too_much_taken_back
 
 pub data Promise { chore: Int, job: Job, outcome: Outcome = :to_do }
 
@@ -85,6 +87,7 @@ pub data Slip {
   extra: Extra,
   status: Standing = :waiting,
   paid: Usd = 0,
+  refunded: Usd = 0,
   reasons: List<Reason> = [],
 }
 
@@ -222,7 +225,8 @@ fn Hall.act_on(edit self, edit slip: Slip, act: Act) {
   match act {
     :revise(..) | :withdraw | :accept | :decline => insist(slip.status is :waiting, :not_waiting)
     :mark(..) | :cancel => insist(slip.status is :accepted, :not_booked)
-    :pay(_) | :refund(_) => insist(slip.status is :accepted | :canceled, :not_booked)
+    :pay(_) | :refund(_) | :take_back(_) =>
+      insist(slip.status is :accepted | :canceled, :not_booked)
   }
 
   match act {
@@ -247,6 +251,12 @@ fn Hall.act_on(edit self, edit slip: Slip, act: Act) {
     :refund(amount) => {
       insist(amount <= slip.paid, :over_refunded)
       slip.paid -= amount
+      slip.refunded += amount
+    }
+    :take_back(amount) => {
+      insist(amount <= slip.refunded, :too_much_taken_back)
+      slip.paid += amount
+      slip.refunded -= amount
     }
     :cancel => slip.status = :canceled
   }

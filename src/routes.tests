@@ -73,7 +73,7 @@ test "between them, the long seasons get each kind of step through, and meet eac
 
   expect Refusal.all.filter(it => not refusals.has(it)) == []
   expect puts_a_chore_back
-  expect allowed.size == 18  // eight acts on an offer, and ten other steps
+  expect allowed.size == 19  // nine acts on an offer, and ten other steps
 }
 
 // ## Taking a step
@@ -149,6 +149,7 @@ fn Season.send_act(self, client: TestClient, position: Int, act: Act) {
     :mark(number, outcome) => client.send(Server.bookings.mark(seen, @chore_id(number), outcome))
     :pay(amount) => client.send(Server.bookings.record_payment(seen, amount, ""))
     :refund(amount) => client.send(Server.bookings.record_refund(seen, amount, ""))
+    :take_back(amount) => client.send(Server.bookings.take_back_refund(seen, amount, ""))
     :cancel => client.send(Server.bookings.cancel(seen, ""))
   }
 }
@@ -202,6 +203,7 @@ fn Season.compare_offers(self) {
     slips = @paper.slips.filter(it => it.renter == person)
     expect shown.map(it => (it.date, it.standing, it.deal, it.paid, it.balance))
       == slips.map(it => (date_of(it.day), @paper.standing(it), @deal_in(it), it.paid, it.due()))
+    expect shown.map(it => it.refunded) == slips.map(it => it.refunded)
     everyones += shown
   }
 

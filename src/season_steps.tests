@@ -30,7 +30,7 @@ pub fn long_season(seed: u8) -> List<(Person, Step)> {
     paper.take_step(who, step) catch _ { panic("the opening is fair") }
   }
 
-  for _ in 0..140 {
+  for _ in 0..160 {
     step = any_step(edit rng, paper)
     who = any_person(edit rng, paper, step)
     paper.take_step(who, step) catch _ {}
@@ -41,36 +41,52 @@ pub fn long_season(seed: u8) -> List<(Person, Step)> {
 }
 
 fn any_person(edit rng: Rng, paper: Hall, step: Step) -> Person {
-  if step is :make(..) or rng.below(8) == 0 { return one_of(edit rng, Person.all) }
+  renters = Person.all.filter(it => not paper.committee.has(it))
+  if renters.is_empty() or rng.below(8) == 0 { return one_of(edit rng, Person.all) }
+  if step is :make(..) { return one_of(edit rng, renters) }
   if step is :on_offer(number, :revise(..) | :withdraw) { return paper.slips[number].renter }
   if step is :seat(..) { :admin } else { one_of(edit rng, paper.committee) }
 }
 
 fn any_step(edit rng: Rng, paper: Hall) -> Step {
-  pledged = paper.slips.flat_map(slip => slip.promises.map(it => it.chore))
+  pledged = paper.slips
+    .filter(it => it.status is :waiting | :accepted)
+    .flat_map(slip => slip.promises.map(it => it.chore))
   chore = mostly(edit rng, pledged, paper.chores.size)
-  day = mostly(edit rng, paper.prices.keys(), 8)
+  open_days = paper.prices.keys().filter(it => it >= paper.today and paper.count_on(it, :accepted) == 0)
+  day = mostly(edit rng, open_days, 8)
   amount = one_of(edit rng, amounts)
   job = Job { title: if rng.below(2) == 0 { "Porch" } else { "Gutters" }, credit: amount }
-  match rng.below(60) {
+  match rng.below(70) {
     0..=2 => :post(rng.below(8), amount)
     3..=4 => :reprice(day, amount)
     5 => :take_down(day)
     6..=7 => :add_chore(job)
     8..=10 => :edit_chore(chore, job)
-    11 | 24 => :remove_chore(chore)
-    12..=13 => :next_day
-    14..=20 => :make(day, any_picks(edit rng, paper), one_of(edit rng, extras))
-    21..=23 => :seat(one_of(edit rng, Person.all), rng.below(3) == 0)
-    25 => :disable(one_of(edit rng, Person.all), true)
-    26..=27 => :disable(paper.disabled.first() else :bo, false)
+    11..=12 => :remove_chore(chore)
+    13..=14 => :next_day
+    15..=24 => :make(day, any_picks(edit rng, paper), one_of(edit rng, extras))
+    25..=27 => :seat(one_of(edit rng, Person.all), rng.below(3) == 0)
+    28 => :disable(one_of(edit rng, Person.all), true)
+    29..=30 => :disable(paper.disabled.first() else :bo, false)
+    31..=33 => putting_back(edit rng, paper)
     else => {
-      live_offers = numbers_below(paper.slips.size)
-        .filter(it => paper.slips[it].status is :waiting | :accepted or paper.slips[it].paid > 0)
+      live_offers = numbers_below(paper.slips.size).filter(
+        it => paper.slips[it].status is :waiting | :accepted
+          or paper.slips[it].paid + paper.slips[it].refunded > 0
+      )
       number = mostly(edit rng, live_offers, paper.slips.size)
       :on_offer(number, any_act(edit rng, paper, paper.slips[number]))
     }
   }
+}
+
+// Posts a price or a chore as an offer has it.
+fn putting_back(edit rng: Rng, paper: Hall) -> Step {
+  snagged = numbers_below(paper.slips.size).filter(it => paper.standing(paper.slips[it]) is :needs_revising)
+  slip = paper.slips[mostly(edit rng, snagged, paper.slips.size)]
+  promise = slip.promises.first_where(it => paper.chores[it.chore] != it.job) else return :reprice(slip.day, slip.price)
+  :edit_chore(promise.chore, promise.job)
 }
 
 fn any_act(edit rng: Rng, paper: Hall, slip: Slip) -> Act {
@@ -85,10 +101,11 @@ fn any_act(edit rng: Rng, paper: Hall, slip: Slip) -> Act {
   }
 
   chore = mostly(edit rng, slip.promises.map(it => it.chore), paper.chores.size)
-  match rng.below(12) {
+  match rng.below(16) {
     0..=2 => :pay(near(edit rng, slip.due()))
     3..=4 => :refund(near(edit rng, slip.paid))
     5 => :cancel
+    6..=7 => :take_back(near(edit rng, slip.refunded))
     else => :mark(chore, one_of(edit rng, [Outcome.to_do, :done, :missed, :missed]))
   }
 }

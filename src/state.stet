@@ -10,7 +10,7 @@ import ../share/deal { Job, Note, Terms }
 import ../share/hall_details { HallDetails }
 import ./booking_spec {
   accepts_unrevised_rival, bookings_are_as_posted, kept_chores_are_listed, no_chore_counts_twice,
-  no_chore_is_shared, no_evening_is_shared, refunds_are_covered,
+  no_chore_is_shared, no_evening_is_shared, only_refunds_are_taken_back, refunds_are_covered,
 }
 import ./offer_row { Offer, OfferIndexes }
 import ./offer_rules { each_change }
@@ -206,7 +206,7 @@ pub State is saved_state.Stored {
     )
     proved require kept_listed
 
-    // These three rest on the earlier rows being right, so their proofs are among those below.
+    // These four rest on the earlier rows being right, so their proofs are among those below.
     is_booked_as_before = evenings.all_changes(before.evenings, (date, was, evening) => {
       was?.terms == evening?.terms or not after.is_booked(date)
     })
@@ -215,6 +215,10 @@ pub State is saved_state.Stored {
     tx.guard_rule(
       "no more is refunded than was paid",
       each_change(before, after, it => it.offer.paid() >= 0),
+    )
+    tx.guard_rule(
+      "no more is taken back than was refunded",
+      each_change(before, after, it => it.offer.refunded() >= 0),
     )
     tx.guard_rule(
       "no offer counts a chore twice",
@@ -230,6 +234,7 @@ pub State is saved_state.Stored {
       proved require if bookings_are_as_posted(before) { bookings_are_as_posted(after) }
       proved require if no_chore_counts_twice(before) { no_chore_counts_twice(after) }
       proved require if refunds_are_covered(before) { refunds_are_covered(after) }
+      proved require if only_refunds_are_taken_back(before) { only_refunds_are_taken_back(after) }
     }
   }
 }

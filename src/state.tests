@@ -159,6 +159,13 @@ test "an accepted offer's terms and history are fixed" {
   expect broken_by_step("pat", accepted(), refunded).contains("refunded")
 }
 
+test "no more is taken back than was refunded" {
+  was = step(step(accepted(), :accepted, :paid(50, "")), :accepted, :refunded(20, ""))
+  expect broken_by_step("pat", was, step(was, :accepted, :refund_taken_back(20, ""))) == ""
+  expect broken_by_step("pat", was, step(was, :accepted, :refund_taken_back(20.01, "")))
+    == "no more is taken back than was refunded"
+}
+
 test "no part of an offer changes as it's accepted, or afterward" {
   was = each(waiting(), accepted())
   var offer = step(was, :accepted)

@@ -26,6 +26,7 @@ pub data Summary {
   standing: Standing,
   snags: List<Text>,
   paid: Usd,
+  refunded: Usd,
   balance: Usd,
 }
 
@@ -34,6 +35,7 @@ pub spec fn Summary.has_right_bill(self, db: State) -> Bool {
   db.saved_offer(@id) is some(offer)
     and @deal == offer.deal
     and @paid.units == bill_spec.paid(offer)
+    and @refunded.units == bill_spec.refunded(offer)
     and @balance.units == bill_spec.due(offer)
 }
 
@@ -66,6 +68,7 @@ pub fn of(db: State, today: Date, opened: Opened) -> Summary {
     standing,
     snags,
     paid: opened.offer.paid(),
+    refunded: opened.offer.refunded(),
     balance: opened.offer.balance(),
   }
 }

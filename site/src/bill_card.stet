@@ -52,6 +52,12 @@ view MoneyButtons(offer: Summary) {
     usual={-offer.balance}
     on.record={await Server.bookings.record_refund(@decision.seen, value.amount, value.note)}
   />
+  <TransferButton
+    label="Take back a refund"
+    is_offered={offer.refunded > 0}
+    usual={0}
+    on.record={await Server.bookings.take_back_refund(@decision.seen, value.amount, value.note)}
+  />
 }
 
 data Transfer { amount: Amount, note: Note }
