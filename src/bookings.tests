@@ -367,3 +367,35 @@ test "canceling frees the evening and the unfinished chores, but not the finishe
     accept_as(admin, offer(joined("bo"), friday, "Choir", ["Ramp"]))
   })
 }
+
+test "a wrong done is undone after a cancellation, and the chore can be offered again"
+    with test_tabs {
+  play(() => {
+    (admin, ann, bo) = (open_hall(saturday_price: 200), joined("ann"), joined("bo"))
+    id = offer(ann, friday, "Scouts", ["Porch"])
+    accept_as(admin, id)
+    mark_as(admin, id, "Porch", :done)
+    pay_as(admin, id, 50)
+    cancel_as(admin, id)
+    refund_as(admin, id, 50)
+    take_back_as(admin, id, 45)
+    expect admin.open_tab("/desk").texts(css(".stats .work dd")) == ["$150", "$0"]
+    expect mark_as(admin, id, "Porch", :missed) fails e and e.message.contains("canceled")
+    expect ann.open_tab("/offers/{id}").count(css(".pledges button")) == 0
+
+    tab = admin.open_tab("/offers/{id}")
+    expect bill_on(tab) == "Paid −$45, Refund due $45"
+    tab.click("Undo Porch")
+    tab.click("Undo it")
+    expect bill_on(tab) == "Paid −$45, Refund due $45"
+    expect tab.texts(css(".history p"))[0] == "“Porch” no longer counts as done."
+    expect tab.count(css(".pledges button")) == 0 and listed_chore("Porch").progress is :open
+    expect admin.open_tab("/desk").texts(css(".stats .work dd")) == ["$0", "$0"]
+    for outcome in Outcome.all {
+      expect mark_as(admin, id, "Porch", outcome) fails e and e.message.contains("canceled")
+    }
+
+    accept_as(admin, offer(bo, saturday, "Choir", ["Porch"]))
+    expect newest(bo).balance == 50
+  })
+}
