@@ -66,6 +66,7 @@ pub type Refusal =
   | not_waiting
   | not_booked
   | not_pledged
+  | canceled
   | missed_and_taken
   | missed_and_changed
   | overpaid
@@ -224,8 +225,8 @@ fn Hall.check_person(self, who: Person, slip: Slip, act: Act) {
 fn Hall.act_on(edit self, edit slip: Slip, act: Act) {
   match act {
     :revise(..) | :withdraw | :accept | :decline => insist(slip.status is :waiting, :not_waiting)
-    :mark(..) | :cancel => insist(slip.status is :accepted, :not_booked)
-    :pay(_) | :refund(_) | :take_back(_) =>
+    :cancel => insist(slip.status is :accepted, :not_booked)
+    :mark(..) | :pay(_) | :refund(_) | :take_back(_) =>
       insist(slip.status is :accepted | :canceled, :not_booked)
   }
 
@@ -265,6 +266,7 @@ fn Hall.act_on(edit self, edit slip: Slip, act: Act) {
 fn Hall.mark(edit self, edit slip: Slip, chore: Int, outcome: Outcome) {
   position = slip.promises.find_where(it => it.chore == chore) else fail Refusal.not_pledged
   edit promise = slip.promises[position]
+  if slip.status is :canceled { insist(promise.outcome is :done and outcome is :to_do, :canceled) }
   if promise.outcome is :missed and outcome is not :missed {
     insist(@progress(chore) is :open, :missed_and_taken)
     if @chores[chore] is none {

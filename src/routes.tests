@@ -57,7 +57,10 @@ test "the server answers as the paper does, all through a long season" with scen
 }
 
 test "between them, the long seasons get each kind of step through, and meet each refusal" {
-  var allowed = Set<Text>(), refusals = Set<Refusal>(), puts_a_chore_back = false
+  var allowed = Set<Text>()
+  var refusals = Set<Refusal>()
+  var puts_a_chore_back = false
+  var undoes_after_canceling = false
   for seed in 0..season_count {
     var paper = Hall {}
     for (who, step) in opening + long_season(u8(seed)) {
@@ -68,11 +71,14 @@ test "between them, the long seasons get each kind of step through, and meet eac
 
       _ = allowed.add(if step is :on_offer(_, act) { act.name } else { step.name })
       if paper.due_days.size > 0 { puts_a_chore_back = true }
+      if step is :on_offer(number, :mark(..)) and paper.slips[number].status is :canceled {
+        undoes_after_canceling = true
+      }
     }
   }
 
   expect Refusal.all.filter(it => not refusals.has(it)) == []
-  expect puts_a_chore_back
+  expect puts_a_chore_back and undoes_after_canceling
   expect allowed.size == 19  // nine acts on an offer, and ten other steps
 }
 

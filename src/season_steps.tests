@@ -90,6 +90,11 @@ fn putting_back(edit rng: Rng, paper: Hall) -> Step {
 }
 
 fn any_act(edit rng: Rng, paper: Hall, slip: Slip) -> Act {
+  done = slip.promises.first_where(it => it.outcome is :done)
+  if slip.status is :canceled and done is some(promise) and rng.below(2) == 0 {
+    return :mark(promise.chore, one_of(edit rng, Outcome.all))
+  }
+
   is_out_of_turn = rng.below(10) == 0
   if (slip.status is :waiting) != is_out_of_turn {
     return match rng.below(10) {
