@@ -6,7 +6,6 @@
 3. **Whose is a missed chore?** The job still needs doing, so it leaves that booking and goes back on the list.
 4. **What is owed for work done on a booking that's then canceled?** The app counts nothing, since credit never turns into cash. The committee settles that with the group.
 6. **Are a booking's chores private?** Not wholly. The public list says which are promised or done, so someone who watches it can tell which went with an evening. It doesn't name the group or show its cash.
-9. **Can a canceled booking's mistakes be corrected?** Not now. A chore that was wrongly marked done stays on the list as done. A refund that was entered as too large can't be reversed, so the bill understates what the hall owes. Otherwise both could be undone after a cancellation.
 11. **Is ten offers for one evening enough for an account?** No offer is erased, so that limit keeps one account from filling the server. Someone with many addresses still could, unless joining is by invitation (share/joining.stet).
 
 ## Rules that always hold
@@ -47,7 +46,8 @@
 - A disabled renter's bookings carry on. Their waiting offers can be declined, and once they're enabled can be accepted as they stand.
 - "Work gained" is the chores' full credit, even beyond the rent. Offers that can't be accepted are ranked last, and a tie keeps the earlier offer first.
 - If offers for other evenings have one of an offer's chores, its card names the soonest and counts the rest.
-- Chores can be marked before or after the evening, and count as credit until they're marked missed. A mark can be undone, unless the booking has been canceled, or a missed chore has since gone to another booking or is listed with other wording or credit.
+- Chores can be marked before or after the evening, and count as credit until they're marked missed. A mark can be undone, unless a missed chore has since gone to another booking or is listed with other wording or credit.
+- On a canceled booking, the only mark is to undo a "done". The chore is then open again and no longer counts as work done, and the bill doesn't change.
 - Undoing a miss puts a removed chore back on the list as that booking's, with the booking's wording and credit, due on its evening and not urgent. A chore that was posted anew in the meantime is a separate one, even if it has the same title.
 - A payment can't be more than what's due. A mistaken one is corrected by recording a refund.
 - A mistaken refund is taken back, on any booking, canceled or not. That can be from a cent up to what has been refunded and not yet taken back, and it counts as paid again, even if the hall then owes some back. Its note may be blank, as a payment's may.

@@ -13,6 +13,7 @@ pub type Event =
   | refunded(amount: Amount, note: Note)
   | refund_taken_back(amount: Amount, note: Note)
   | canceled(reason: Note)
+  | released(chore: Title)  // A "done" was undone after a cancellation, so the group owes no work.
 
 // The money that this brought the hall.
 pub fn Event.received(self) -> Usd {
@@ -43,6 +44,7 @@ pub fn Event.describe(self) -> Text {
     :refunded(amount, note) => "{dollars(amount)} refunded. {note}"
     :refund_taken_back(amount, note) => "{dollars(amount)} of refunds taken back. {note}"
     :canceled(reason) => "Booking canceled. {reason}"
+    :released(chore) => "“{chore}” no longer counts as done."
   }
 }
 

@@ -6,7 +6,7 @@ import ./bill_spec
 import ./offer_row { Offer, Status }
 import ./state { State }
 
-// A chore is the offer's from its acceptance until it's missed, and for good once it's done.
+// A chore is the offer's from its acceptance until it's missed, and while it's marked done.
 spec fn is_kept(offer: Offer, pledge: Pledge) -> Bool {
   pledge.outcome is :done or (offer.status is :accepted and pledge.outcome is not :missed)
 }

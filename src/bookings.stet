@@ -11,6 +11,7 @@ import ./summary { Summary }
 
 // A mark can be corrected later. Undoing a miss takes the chore back, so it has to be free, and
 // not listed with other wording or credit. If it has been removed, it goes back on the list.
+// Once a booking is canceled, a "done" can still be undone, which frees the chore.
 export mutation mark(
   _staff: Staff,
   edit db: State,
@@ -36,12 +37,19 @@ export mutation mark(
     }
   }
 
-  var opened = open_booking(db, tx, seen)
-  if opened.offer.status is :canceled { fail calls.invalid("That booking has been canceled.") }
+  claim if succeeds and (old db).saved_offer(seen.value.id)?.status == :canceled {
+    added_to_bill(old db, db, seen.value.id) == 0
+  }
 
+  var opened = open_booking(db, tx, seen)
   position = opened.offer.deal.pledges.find_where(pledge => pledge.chore_id == chore_id)
     else fail calls.invalid("That chore isn't part of this booking.")
   pledge = copy opened.offer.deal.pledges[position]
+  is_canceled = opened.offer.status is :canceled
+  if is_canceled and not (pledge.outcome is :done and outcome is :to_do) {
+    fail calls.invalid("That booking has been canceled.")
+  }
+
   if pledge.outcome == outcome { return }
   if pledge.outcome is :missed {
     if not db.chores.has(chore_id) {
@@ -56,7 +64,12 @@ export mutation mark(
   due_before = opened.offer.balance()
   opened.offer.deal.mark(position, outcome)
   cash_change = opened.offer.balance() - due_before
-  opened.save(edit db, edit tx, :marked(pledge.job.title, outcome, cash_change))
+  title = pledge.job.title
+  opened.save(
+    edit db,
+    edit tx,
+    if is_canceled { :released(title) } else { :marked(title, outcome, cash_change) },
+  )
   if pledge.outcome is :missed { revision_requests.for_chores(edit db, edit tx, [chore_id]) }
 }
 

@@ -81,8 +81,18 @@ fn are_same_chores(these: [Pledge], those: [Pledge]) -> Bool {
 pub fn Change.marks_only_a_booking(self) -> Bool {
   if @offer.status is :waiting { return @offer.deal.pledges.all(it => it.outcome is :to_do) }
   was = @was else return false
-  (was.status is :accepted and @offer.status is :accepted)
-    or @offer.deal.pledges == was.deal.pledges
+  match (was.status, @offer.status) {
+    (:accepted, :accepted) => true
+    (:canceled, :canceled) => only_undoes_done(was.deal.pledges, @offer.deal.pledges)
+    else => @offer.deal.pledges == was.deal.pledges
+  }
+}
+
+fn only_undoes_done(before: [Pledge], after: [Pledge]) -> Bool {
+  before.size == after.size and every i in 0..before.size {
+    after[i].outcome == before[i].outcome
+      or (before[i].outcome is :done and after[i].outcome is :to_do)
+  }
 }
 
 pub fn Change.pays_only_on_a_booking(self) -> Bool {

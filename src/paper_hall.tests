@@ -266,7 +266,10 @@ fn Hall.act_on(edit self, edit slip: Slip, act: Act) {
 fn Hall.mark(edit self, edit slip: Slip, chore: Int, outcome: Outcome) {
   position = slip.promises.find_where(it => it.chore == chore) else fail Refusal.not_pledged
   edit promise = slip.promises[position]
-  if slip.status is :canceled { insist(promise.outcome is :done and outcome is :to_do, :canceled) }
+  if slip.status is :canceled {
+    insist(promise.outcome is :done and outcome is :to_do, :canceled)
+  }
+
   if promise.outcome is :missed and outcome is not :missed {
     insist(@progress(chore) is :open, :missed_and_taken)
     if @chores[chore] is none {

@@ -53,7 +53,8 @@ fn any_step(edit rng: Rng, paper: Hall) -> Step {
     .filter(it => it.status is :waiting | :accepted)
     .flat_map(slip => slip.promises.map(it => it.chore))
   chore = mostly(edit rng, pledged, paper.chores.size)
-  open_days = paper.prices.keys().filter(it => it >= paper.today and paper.count_on(it, :accepted) == 0)
+  open_days =
+    paper.prices.keys().filter(it => it >= paper.today and paper.count_on(it, :accepted) == 0)
   day = mostly(edit rng, open_days, 8)
   amount = one_of(edit rng, amounts)
   job = Job { title: if rng.below(2) == 0 { "Porch" } else { "Gutters" }, credit: amount }
@@ -83,9 +84,11 @@ fn any_step(edit rng: Rng, paper: Hall) -> Step {
 
 // Posts a price or a chore as an offer has it.
 fn putting_back(edit rng: Rng, paper: Hall) -> Step {
-  snagged = numbers_below(paper.slips.size).filter(it => paper.standing(paper.slips[it]) is :needs_revising)
+  snagged =
+    numbers_below(paper.slips.size).filter(it => paper.standing(paper.slips[it]) is :needs_revising)
   slip = paper.slips[mostly(edit rng, snagged, paper.slips.size)]
-  promise = slip.promises.first_where(it => paper.chores[it.chore] != it.job) else return :reprice(slip.day, slip.price)
+  promise = slip.promises.first_where(it => paper.chores[it.chore] != it.job)
+    else return :reprice(slip.day, slip.price)
   :edit_chore(promise.chore, promise.job)
 }
 

@@ -198,6 +198,14 @@ test "a renter can't mark a chore or record a payment, by way of a revision or a
     == "money is only recorded on a booking"
 }
 
+test "the only mark on a canceled booking is to undo a done" {
+  (earlier, later) = (each(Outcome.all), each(Outcome.all))
+  was = step(marked(accepted(), earlier), :canceled)
+  rule = broken_by_step("pat", was, Offer { ..marked(was, later), status: :canceled })
+  is_allowed = earlier == later or (earlier, later) == (Outcome.done, Outcome.to_do)
+  expect rule == if is_allowed { "" } else { "only a booking's chores are marked" }
+}
+
 test "an offer has each chore once, at the posted terms, for a day that's still to come" {
   var doubled = step(waiting(), :waiting), inflated = copy doubled, cheap = copy doubled
   doubled.deal.pledges += waiting().deal.pledges

@@ -1,6 +1,7 @@
 // The chores in an offer, which the committee marks as done or missed once it's accepted.
 import calls
 import icons { Icon }
+import widgets/dialog
 import ../../share/deal { Outcome, Pledge }
 import ../../share/money { dollars }
 import ../../src/bookings
@@ -19,6 +20,8 @@ pub view PledgeList(offer: Summary, may_decide: Bool) {
             pledge={pledge}
             on.mark={await Server.bookings.mark(@decision.seen, pledge.chore_id, value)}
           />
+        } else if may_decide and offer.standing is :canceled and pledge.outcome is :done {
+          <ReleaseButton offer={offer} pledge={pledge}/>
         }
       </li>
     }
@@ -54,4 +57,26 @@ view MarkButtons(pledge: Pledge, on.mark: Outcome) {
       "Undo"
     </button>
   }
+}
+
+// This asks first, since nothing is marked done on a canceled booking.
+view ReleaseButton(offer: Summary, pledge: Pledge) {
+  live decision = calls.deciding_on(offer)
+
+  <button
+    class="ghost"
+    aria-label="Undo {pledge.job.title}"
+    on.click={
+      if await dialog.confirm(
+        "Undo the “done” on {pledge.job.title}?",
+        detail: "The chore is open again, and the bill doesn't change. It can't be marked done again on this booking.",
+        accept: "Undo it",
+        is_destructive: true,
+      ) {
+        await Server.bookings.mark(@decision.seen, pledge.chore_id, :to_do)
+      }
+    }
+  >
+    "Undo"
+  </button>
 }
