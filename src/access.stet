@@ -157,9 +157,12 @@ pub fn Opened.save(self, edit db: State, edit tx: Tx, event: Event) {
   db.offers.put(@id, Private(@renter_id, offer))
 }
 
-// Whether the other tables are as they were, and so are the accounts, who is asking and when.
 pub spec fn changes_only_offers(before: State, after: State, tx_before: Tx, tx: Tx) -> Bool {
-  identical(after, State { ..before, offers: after.offers })
-    and (tx.user_id, tx.role, tx.now) == (tx_before.user_id, tx_before.role, tx_before.now)
-    and identical(tx.members, tx_before.members)
+  identical(after, State { ..before, offers: after.offers }) and is_same_change(tx_before, tx)
+}
+
+// Whether who is asking, the time and the accounts are as they were.
+pub spec fn is_same_change(before: Tx, after: Tx) -> Bool {
+  (after.user_id, after.role, after.now) == (before.user_id, before.role, before.now)
+    and identical(after.members, before.members)
 }

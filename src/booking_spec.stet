@@ -27,6 +27,30 @@ pub spec fn is_competing(db: State, user_id: Str, offer_id: Str) -> Bool {
   }
 }
 
+// Whether an offer is at the posted price and hours, and each of its chores is free and listed as
+// the offer has it.
+pub spec fn fits_what_is_posted(db: State, offer: Offer) -> Bool {
+  db.evenings.row(offer.date)?.terms == offer.deal.terms and every pledge in offer.deal.pledges {
+    db.chores.row(pledge.chore_id)?.job == pledge.job and is_free(db, pledge.chore_id)
+  }
+}
+
+pub spec fn is_free(db: State, chore_id: Str) -> Bool {
+  every id: Text { not has_chore(db.saved_offer(id), chore_id) }
+}
+
+pub spec fn is_waiting_with(saved: Offer?, chore_id: Str) -> Bool {
+  saved is some(offer)
+    and offer.status is :waiting
+    and any pledge in offer.deal.pledges { pledge.chore_id == chore_id }
+}
+
+pub spec fn has_request_if_snagged(db: State, id: Str) -> Bool {
+  if db.saved_offer(id) is some(offer) and offer.status is :waiting {
+    fits_what_is_posted(db, offer) or db.revision_requests.row(id) is not none
+  }
+}
+
 // ## What's always true
 
 pub spec fn no_chore_is_shared(db: State) -> Bool {
@@ -89,12 +113,18 @@ pub spec fn only_refunds_are_taken_back(db: State) -> Bool {
   }
 }
 
+// `State.rules` says that a request stands until the offer is sent again, and that it isn't
+// accepted meanwhile.
+pub spec fn snagged_offers_have_requests(db: State) -> Bool {
+  every id: Text { has_request_if_snagged(db, id) }
+}
+
 // `State.rules` has the other half, that every change keeps these true.
 pub proof fn true_of_a_new_hall() {
   claim no_chore_is_shared(State {}) and no_evening_is_shared(State {})
   claim kept_chores_are_listed(State {}) and bookings_are_as_posted(State {})
   claim no_chore_counts_twice(State {}) and refunds_are_covered(State {})
-  claim only_refunds_are_taken_back(State {})
+  claim only_refunds_are_taken_back(State {}) and snagged_offers_have_requests(State {})
 }
 
 // ## What no change does

@@ -5,6 +5,7 @@ import ../share/deal { Note, Outcome }
 import ../share/money { Amount, dollars }
 import ./access { Opened }
 import ./bill_spec
+import ./booking_spec { has_request_if_snagged, is_free }
 import ./revision_requests
 import ./state { Chore, State }
 import ./summary { Summary }
@@ -70,7 +71,14 @@ export mutation mark(
     edit tx,
     if is_canceled { :released(title) } else { :marked(title, outcome, cash_change) },
   )
+  prove every id: Text {
+    if is_free(old db, id) and (id != chore_id or pledge.outcome is not :missed) { is_free(db, id) }
+  }
+
   if pledge.outcome is :missed { revision_requests.for_chores(edit db, edit tx, [chore_id]) }
+  prove every id: Text {
+    if has_request_if_snagged(old db, id) { has_request_if_snagged(db, id) }
+  }
 }
 
 // `seen` has what was already paid, so two people can't both record the same check.

@@ -5,7 +5,7 @@ import server/backend { Staff, Tx, User }
 import ../share/deal { Note }
 import ../share/history { Event }
 import ./access { Opened }
-import ./booking_spec { is_competing, is_on }
+import ./booking_spec { has_request_if_snagged, is_competing, is_free, is_on }
 import ./offer_row { Offer, Status }
 import ./revision_requests
 import ./roles { Role }
@@ -25,6 +25,25 @@ export mutation accept(_staff: Staff, edit db: State, edit tx: Tx, seen: Seen<Su
 
   claim if succeeds { not is_competing(old db, (old tx).user_id, seen.value.id) }
 
+  // The proof of `State.rules` goes by these.
+  claim access.is_same_change(old tx, tx)
+  claim revision_requests.only_adds_requests(State { ..old db, offers: db.offers }, db)
+  claim if succeeds {
+    may_be_accepted(old db, old tx, seen.value.id) and every id: Text {
+      if is_on((old db).saved_offer(id), seen.value.date, :waiting) {
+        was_decided(old db, db, old tx, id, if id == seen.value.id { :accepted } else { :declined })
+      } else {
+        identical(db.offers.row(id), (old db).offers.row(id))
+      }
+    }
+  }
+
+  claim if succeeds {
+    every id: Text {
+      if has_request_if_snagged(old db, id) { has_request_if_snagged(db, id) }
+    }
+  }
+
   opened = access.open_in(db, tx, seen.value.id, :decide)
   summary.check_waiting(opened.offer)
   current = summary.of(db, db.today(tx.now), opened)
@@ -35,9 +54,15 @@ export mutation accept(_staff: Staff, edit db: State, edit tx: Tx, seen: Seen<Su
   }
 
   seen.check_unchanged(current)
+  prove booking_spec.fits_what_is_posted(db, opened.offer)
   decide(edit db, edit tx, opened.id, :accepted, :accepted)
   decline_all(edit db, edit tx, current.date, "The evening went to another group.")
-  revision_requests.for_chores(edit db, edit tx, current.deal.pledges.map(it => it.chore_id))
+  chore_ids = current.deal.pledges.map(it => it.chore_id)
+  prove every id: Text {
+    if not chore_ids.has(id) and is_free(old db, id) { is_free(db, id) }
+  }
+
+  revision_requests.for_chores(edit db, edit tx, chore_ids)
 }
 
 export mutation decline(
@@ -94,6 +119,18 @@ fn decide(edit db: State, edit tx: Tx, id: Text, status: Status, event: Event) {
   summary.check_waiting(opened.offer)
   opened.offer.status = status
   opened.save(edit db, edit tx, event)
+}
+
+spec fn may_be_accepted(db: State, tx: Tx, id: Str) -> Bool {
+  db.offers.row(id) is some(row)
+    and tx.members.get(row.owner) is some(renter)
+    and renter.role < Role.committee.rank()
+    and not renter.disabled
+    and db.saved_offer(id) is some(offer)
+    and offer.status is :waiting
+    and offer.date >= db.today(tx.now)
+    and booking_spec.fits_what_is_posted(db, offer)
+    and db.revision_requests.row(id) is none
 }
 
 // Whether a committee member has given someone else's waiting offer this status, and left its deal

@@ -101,6 +101,11 @@ pub OfferIndexes is store.Indexes<Text, Private<Offer>> {
       @held_chore.has(id) == ((old @held_chore).has(id) or booking_spec.has_chore(saved, id))
     }
 
+    claim every id: Text {
+      @waiting_chore.has(id)
+        == ((old @waiting_chore).has(id) or booking_spec.is_waiting_with(saved, id))
+    }
+
     claim every date: Date {
       @booked_date.has(date) == ((old @booked_date).has(date) or is_on(saved, date, :accepted))
         and @waiting_date.has(date)

@@ -177,7 +177,9 @@ fn posted_deal(db: State, now: Moment, date: Date, proposal: Proposal) -> Deal {
 spec fn may_be_offered(db: State, date: Date, deal: Deal) -> Bool {
   is_free = every id: Text { not booking_spec.is_on(db.saved_offer(id), date, :accepted) }
   are_as_listed = every pledge in deal.pledges {
-    pledge.outcome is :to_do and db.chores.row(pledge.chore_id)?.job == pledge.job
+    pledge.outcome is :to_do
+      and db.chores.row(pledge.chore_id)?.job == pledge.job
+      and booking_spec.is_free(db, pledge.chore_id)
   }
 
   is_free

@@ -4,30 +4,80 @@ import time { Date }
 import server/backend { Staff, Tx, User }
 import server/private_rows
 import ./access
+import ./booking_spec { has_request_if_snagged, is_on, is_waiting_with }
 import ./offer_mail
 import ./offer_row { Offer }
 import ./state { RevisionRequest, State }
 import ./summary
 
 pub fn for_evening(edit db: State, edit tx: Tx, date: Date) {
-  for id in db.offers.all_with_key(it => it.waiting_date, date).keys() { ask(edit db, edit tx, id) }
+  claim only_adds_requests(old db, db) and access.is_same_change(old tx, tx)
+  claim if succeeds {
+    every id: Text {
+      if is_on(db.saved_offer(id), date, :waiting) { has_request_if_snagged(db, id) }
+    }
+  }
+
+  ask_each(edit db, edit tx, db.offers.all_with_key(it => it.waiting_date, date).keys())
 }
 
 pub fn for_chores(edit db: State, edit tx: Tx, chore_ids: [Text]) {
-  offer_ids = chore_ids.flat_map(id => db.offers.all_with_key(it => it.waiting_chore, id).keys())
-  for id in Set.of(offer_ids) { ask(edit db, edit tx, id) }
+  claim only_adds_requests(old db, db) and access.is_same_change(old tx, tx)
+  claim if succeeds {
+    every chore_id in chore_ids {
+      every id: Text {
+        if is_waiting_with(db.saved_offer(id), chore_id) { has_request_if_snagged(db, id) }
+      }
+    }
+  }
+
+  var offer_ids = Set<Text>()
+  for done, chore_id in chore_ids {
+    invariant every earlier in chore_ids[..done] {
+      every id: Text {
+        if is_waiting_with(db.saved_offer(id), earlier) { offer_ids.has(id) }
+      }
+    }
+
+    offer_ids.extend(db.offers.all_with_key(it => it.waiting_chore, chore_id).keys())
+  }
+
+  ask_each(edit db, edit tx, offer_ids.keys())
 }
 
 // For a start. An earlier release mailed its requests, but didn't save them.
 pub fn save_earlier_ones(edit db: State) {
-  for id in db.offers.all().keys() {
+  claim only_adds_requests(old db, db) and booking_spec.snagged_offers_have_requests(db)
+
+  ids = db.offers.all().keys()
+  for done, id in ids {
+    invariant only_adds_requests(old db, db)
+    invariant every i in 0..done { has_request_if_snagged(db, ids[i]) }
+
     row = db.offers.get(id) else panic("that's one of its keys")
     offer = row.read(private_rows.read_as(row.owner)) else panic("the reader is its owner's")
     if offer.status is :waiting { _ = add_new_snags(edit db, id, offer) }
   }
 }
 
+fn ask_each(edit db: State, edit tx: Tx, offer_ids: [Text]) {
+  claim only_adds_requests(old db, db) and access.is_same_change(old tx, tx)
+  claim if succeeds {
+    every id in offer_ids { has_request_if_snagged(db, id) }
+  }
+
+  for done, id in offer_ids {
+    invariant only_adds_requests(old db, db) and access.is_same_change(old tx, tx)
+    invariant every i in 0..done { has_request_if_snagged(db, offer_ids[i]) }
+
+    ask(edit db, edit tx, id)
+  }
+}
+
 fn ask(edit db: State, edit tx: Tx, offer_id: Str) {
+  claim only_adds_requests(old db, db) and access.is_same_change(old tx, tx)
+  claim if succeeds { has_request_if_snagged(db, offer_id) }
+
   offer = access.open_in(db, tx, offer_id, :read).offer
   is_news = add_new_snags(edit db, offer_id, offer)
   if not is_news or offer.date < db.today(tx.now) { return }
@@ -38,9 +88,22 @@ fn ask(edit db: State, edit tx: Tx, offer_id: Str) {
 
 // Returns false if there are none.
 fn add_new_snags(edit db: State, offer_id: Str, offer: Offer) -> Bool {
+  claim only_adds_requests(old db, db)
+  claim booking_spec.fits_what_is_posted(db, offer)
+    or db.revision_requests.row(offer_id) is not none
+
   known = db.revision_requests.get(offer_id)?.snags else []
   new_snags = summary.snags_in(db, offer).filter(snag => not known.has(snag))
   if new_snags.is_empty() { return false }
   db.revision_requests.put(offer_id, RevisionRequest { snags: known + new_snags })
   true
+}
+
+pub spec fn only_adds_requests(before: State, after: State) -> Bool {
+  identical(after, State { ..before, revision_requests: after.revision_requests })
+    and every id: Text {
+      if before.revision_requests.row(id) is not none {
+        after.revision_requests.row(id) is not none
+      }
+    }
 }

@@ -11,6 +11,7 @@ import ../share/hall_details { HallDetails }
 import ./booking_spec {
   accepts_unrevised_rival, bookings_are_as_posted, kept_chores_are_listed, no_chore_counts_twice,
   no_chore_is_shared, no_evening_is_shared, only_refunds_are_taken_back, refunds_are_covered,
+  snagged_offers_have_requests,
 }
 import ./offer_row { Offer, OfferIndexes }
 import ./offer_rules { each_change }
@@ -235,6 +236,7 @@ pub State is saved_state.Stored {
       proved require if no_chore_counts_twice(before) { no_chore_counts_twice(after) }
       proved require if refunds_are_covered(before) { refunds_are_covered(after) }
       proved require if only_refunds_are_taken_back(before) { only_refunds_are_taken_back(after) }
+      proved require if snagged_offers_have_requests(before) { snagged_offers_have_requests(after) }
     }
   }
 }

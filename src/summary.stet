@@ -7,6 +7,7 @@ import ../share/deal { Deal, Note, Pledge, Title }
 import ../share/money { Usd }
 import ./access { Opened }
 import ./bill_spec
+import ./booking_spec
 import ./offer_row { Offer }
 import ./snag { Snag }
 import ./state { State }
@@ -95,6 +96,8 @@ pub fn reasons_to_revise(db: State, opened: Opened) -> List<Text> {
 
 // Where an offer doesn't fit what's posted now.
 pub fn snags_in(db: State, offer: Offer) -> List<Snag> {
+  claim result.is_empty() == booking_spec.fits_what_is_posted(db, offer)
+
   var snags = offer.deal.pledges.filter_map(pledge => snag_in(db, pledge))
   if db.evenings.get(offer.date)?.terms != offer.deal.terms { snags.push(:terms) }
   snags
