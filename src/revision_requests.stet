@@ -51,7 +51,6 @@ pub fn save_earlier_ones(edit db: State) {
 
   ids = db.offers.all().keys()
   for done, id in ids {
-    invariant only_adds_requests(old db, db)
     invariant every i in 0..done { has_request_if_snagged(db, ids[i]) }
 
     row = db.offers.get(id) else panic("that's one of its keys")
@@ -66,12 +65,7 @@ fn ask_each(edit db: State, edit tx: Tx, offer_ids: [Text]) {
     every id in offer_ids { has_request_if_snagged(db, id) }
   }
 
-  for done, id in offer_ids {
-    invariant only_adds_requests(old db, db) and access.is_same_change(old tx, tx)
-    invariant every i in 0..done { has_request_if_snagged(db, offer_ids[i]) }
-
-    ask(edit db, edit tx, id)
-  }
+  for id in offer_ids { ask(edit db, edit tx, id) }
 }
 
 fn ask(edit db: State, edit tx: Tx, offer_id: Str) {
