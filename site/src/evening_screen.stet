@@ -36,8 +36,8 @@ view EveningScreen(date: Date) at "/evenings/{date}" in Shell {
     if @is_deciding and @listed.availability is :open { <EveningButtons listed={@listed}/> }
   </header>
   if @is_deciding {
-    <Deciding date={date}/>
     if @listed.availability is :open { <p class="muted">{committee_cannot_offer}</p> }
+    <Deciding date={date}/>
   } else {
     <Offering
       key={date}
