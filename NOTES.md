@@ -1,26 +1,23 @@
 # Notes
 
 ## Open questions about the spec
-1. **What did a missed chore "actually save"?** We work the rent out again without it. On a $200 evening with chores of $150 and $100, missing the $100 chore adds $50, missing the $150 one adds $100, and missing both adds $200. So spare credit cushions a miss, and the order of marking doesn't change the total.
-2. **Does a group choose its cash?** It pays whatever rent its chores leave, and may add extra to make its offer stronger. It can't offer less than the price. Extra cash stays on top, and doesn't cushion a missed chore.
-3. **Whose is a missed chore?** The job still needs doing, so it leaves that booking and goes back on the list.
-4. **What is owed for work done on a booking that's then canceled?** The app counts nothing, since credit never turns into cash. The committee settles that with the group.
-6. **Are a booking's chores private?** Not wholly. The public list says which are promised or done, so someone who watches it can tell which went with an evening. It doesn't name the group or show its cash.
-11. **Is ten offers for one evening enough for an account?** No offer is erased, so that limit keeps one account from filling the server. Someone with many addresses still could, unless joining is by invitation (share/joining.stet).
+None.
 
 ## Rules that always hold
 **Who may see and do what**
 - Anyone, signed in or not, sees the evenings and the chores, which of them are taken, and how many offers are waiting on each evening.
 - A renter makes offers for a group. Only they can revise or withdraw those.
 - Nobody on the committee makes or revises an offer, and no offer is accepted while its renter is on the committee or disabled.
-- Only its renter and the committee see what's in an offer, or its bill.
+- Only its renter and the committee see what's in an offer, or its bill. But the public list says which chores are promised or done, so someone who watches it can tell which went with an evening. It doesn't name the group or show its cash.
 - Only the committee posts evenings and chores, and changes the hall's details.
-- Only the committee accepts or declines an offer, marks its chores, records its money or cancels it. Nobody does any of that to their own offer.
+- Only the committee accepts or declines an offer, marks its chores, records or corrects its money, or cancels it. Nobody does any of that to their own offer.
 - Admins are on the committee, and also give out roles.
 
 **Money**
 - Chore credits never take the rent below zero. Spare credit isn't paid out or carried over.
-- A missed chore adds back only the cash that it saved.
+- A missed chore adds back only the cash that it saved, which is found by working the rent out again without it. On a $200 evening with chores of $150 and $100, missing the $100 chore adds $50, missing the $150 one adds $100, and missing both adds $200, in either order.
+- A group pays whatever rent its chores leave, and can't offer less than the price. Extra cash stays on top, and doesn't cushion a missed chore.
+- Credit never turns into cash. The app counts nothing as owed for work on a booking that's then canceled, and the committee settles that with the group.
 - Nobody is held to a price, hours or a chore that they didn't see. If the committee changes one, the offers that rest on it have to be revised before they can be accepted.
 - An offer stays with the evening that it was made for.
 - Once an offer is accepted, its price, hours, chores, credits and extra cash are fixed.
@@ -31,6 +28,7 @@
 - An evening has at most one accepted offer.
 - A chore belongs to at most one accepted offer. Any other offer that includes it has to be revised before it can be accepted.
 - An offer that has needed revising, for any reason, is never accepted until its renter has sent it again.
+- A missed chore leaves its booking, and is open again.
 - No offer counts a chore twice.
 - No offer is made, revised or accepted for a day that has passed at the hall.
 - A booked evening keeps its price and hours, and a promised or finished chore keeps its wording and credit. Neither can be removed.
@@ -39,7 +37,7 @@
 ## Other rules that a user would notice
 - There's one evening to a date. It can be posted for up to 26 weeks in a row, which skips dates that are already posted. It may end after midnight, but before 4 AM.
 - A day ends at midnight in the hall's time zone, which starts as US Eastern. An offer that's still waiting then has lapsed.
-- An offer belongs to one account, which may make 10 for each evening, and have one of those waiting. An offer may have up to 50 chores, and be revised 100 times.
+- An offer belongs to one account, which may make 10 for each evening, and have one of those waiting. An offer may have up to 50 chores, and be revised 100 times. Those limits keep one account from filling the server. Someone with many addresses still could, unless joining is by invitation (share/joining.stet).
 - What a visitor enters in an offer stays in their tab, and is filled in for the next renter who signs in there and opens that evening.
 - Accepting an offer declines the evening's others, and taking an evening down declines them all.
 - A renter who joins the committee keeps their bookings, and can withdraw a waiting offer. While it waits, they can see that evening's other offers, but can't decide on them or take the evening down. It can be declined, and once they've left the committee it can be accepted as it stands.
