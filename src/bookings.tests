@@ -263,9 +263,9 @@ table Entry   | button: Str                   | remedy: Str {
   taking_back | "Take back a refund"          | "Refund or correct a payment"
 }
 
-type Dollars = Int where 1 <= it <= 50
+type Tens = Int where 1 <= it <= 5
 
-test "any money that's entered by mistake can be corrected, and both lines stay" (slip: Dollars)
+test "any money that's entered by mistake can be corrected, and both lines stay" (tens: Tens)
     with test_tabs {
   set_time_limit(5m)
   (entry, is_canceled) = (each(Entry.all), each(false, true))
@@ -275,14 +275,14 @@ test "any money that's entered by mistake can be corrected, and both lines stay"
     tab = admin.open_tab("/offers/{id}")
     enter(tab, Entry.refund.button, "50")
     (bill, lines) = (bill_on(tab), tab.count(css(".history p")))
-    enter(tab, entry.button, "{slip}")
+    enter(tab, entry.button, "{10 * tens}")
     expect bill_on(tab) != bill
     if is_canceled {
       tab.click("Cancel the booking")
       tab.click("Call it off")
     }
 
-    enter(tab, entry.remedy, "{slip}")
+    enter(tab, entry.remedy, "{10 * tens}")
     expect newest(ann).paid == 100 and newest(ann).balance == if is_canceled { -100 } else { 100 }
     expect tab.count(css(".history p")) == lines + if is_canceled { 3 } else { 2 }
   })
