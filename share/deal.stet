@@ -1,6 +1,6 @@
 // What the hall and a group agree on, and the cash that it comes to. The page and the server both
 // work that out here, so an offer comes to the same while it's being written as on its bill.
-import time { TimeOfDay }
+import time { Date, TimeOfDay }
 import ./money { Amount, Extra, Usd }
 
 pub type Title = Text
@@ -15,6 +15,9 @@ pub data Job { title: Title, details: Note = "", credit: Amount }
 pub data Terms { starts: TimeOfDay, ends: TimeOfDay, price: Amount }
   where starts < ends or ends.hour < 4, "An evening has to end after it starts."
 
+// An evening in an offer. It has its own copy of the terms, as the group saw them.
+pub data Slot { key date: Date, terms: Terms }
+
 pub type Outcome = to_do | done | missed
 
 // A chore in an offer. It has its own copy of the job, as the group saw it.
@@ -26,7 +29,23 @@ pub fn Pledge.standing_credit(self) -> Usd {
 }
 
 // The group pays in cash whatever rent its chores leave, and `extra` on top of that.
-pub data Deal { terms: Terms, pledges: List<Pledge>, extra: Extra = 0 }
+pub data Deal { evenings: List<Slot>, pledges: List<Pledge>, extra: Extra = 0 }
+
+pub fn Deal.dates(self) -> List<Date> { @evenings.map(slot => slot.date) }
+pub fn Deal.has_evening(self, date: Date) -> Bool { @evenings.any(slot => slot.date == date) }
+
+// Whether it has at least one evening, and has each once, soonest first. An offer's deal always
+// does, but one that's still being written may not.
+pub fn Deal.has_evenings_in_order(self) -> Bool {
+  not @evenings.is_empty() and every i in 0..@evenings.size {
+    every j in 0..i { @evenings[j].date < @evenings[i].date }
+  }
+}
+
+pub fn Deal.first_date(self) -> Date { @evenings[0].date }
+pub fn Deal.last_date(self) -> Date { @evenings[@evenings.size - 1].date }
+
+pub fn Deal.rent(self) -> Usd { @evenings.sum(slot => slot.terms.price) }
 
 pub fn Deal.pledged_credit(self) -> Usd { @pledges.sum(pledge => pledge.job.credit) }
 
@@ -40,46 +59,42 @@ pub fn Deal.work(self) -> Usd {
 
 // All the money that the hall raises.
 pub fn Deal.cash(self) -> Usd {
-  // Credits never take the rent below zero, and no miss takes it above the price.
-  claim @extra <= result <= @terms.price + @extra
+  // Credits never take the rent below zero, and no miss takes it above the prices.
+  claim @extra <= result <= @rent() + @extra
 
   // Each dollar of credit takes a dollar off, until there's no rent left.
-  claim if @work() <= @terms.price {
-    result + @work() == @terms.price + @extra
-  } else {
-    result == @extra
-  }
+  claim if @work() <= @rent() { result + @work() == @rent() + @extra } else { result == @extra }
 
-  max(0, @terms.price - @work()) + @extra
+  max(0, @rent() - @work()) + @extra
 }
 
 pub fn Deal.worth(self) -> Usd { @cash() + @work() }
 
-// What the chores took off the rent when the deal was made.
-pub fn Deal.used_credit(self) -> Usd { min(@terms.price, @pledged_credit()) }
+// What the chores take off the rent if none is missed.
+pub fn Deal.used_credit(self) -> Usd { min(@rent(), @pledged_credit()) }
 
 // How much of that has been lost by missing chores.
 pub fn Deal.added_back(self) -> Usd {
   claim 0 <= result <= @used_credit()
 
   // The lines of a bill add up to its total.
-  claim @terms.price - @used_credit() + result + @extra == @cash()
+  claim @rent() - @used_credit() + result + @extra == @cash()
 
-  @used_credit() - min(@terms.price, @work())
+  @used_credit() - min(@rent(), @work())
 }
 
 // The cash that one chore is saving. That's its credit, or the rent that the other chores leave if
 // that's less.
 pub fn Deal.saved_by(self, pledge: Pledge) -> Usd {
   other_credit = @work() - pledge.standing_credit()
-  min(pledge.standing_credit(), max(0, @terms.price - other_credit))
+  min(pledge.standing_credit(), max(0, @rent() - other_credit))
 }
 
 pub fn Deal.mark(edit self, position: Size, outcome: Outcome) {
   require position < @pledges.size
   spec pledge = old @pledges[position]
 
-  claim @terms == old @terms and @extra == old @extra and @pledges.size == old @pledges.size
+  claim @evenings == old @evenings and @extra == old @extra and @pledges.size == old @pledges.size
   claim every i in 0..@pledges.size {
     @pledges[i] == if i == position { Pledge { ..pledge, outcome } } else { (old @pledges)[i] }
   }

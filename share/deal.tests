@@ -1,10 +1,16 @@
 pub fn terms(price: Amount) -> Terms { Terms { starts: oclock(18), ends: oclock(22), price } }
 
+pub fn slot(date: Date, price: Amount) -> Slot { Slot { date, terms: terms(price) } }
+
+fn march(day: Int) -> Date {
+  Date.parse("2027-03-{day.zero_pad(2)}") else panic("that's no day")
+}
+
 fn oclock(hour: Int) -> TimeOfDay { TimeOfDay.of(hour, 0, 0) else panic("there's no such hour") }
 
 fn deal(price: Amount, credits: [Amount], extra: Extra = 0) -> Deal {
   pledges = credits.map(credit => Pledge { chore_id: "", job: Job { title: "Chore", credit } })
-  Deal { terms: terms(price), pledges, extra }
+  Deal { evenings: [slot(march(5), price)], pledges, extra }
 }
 
 test "chores lower the rent, but not below zero, and leave extra cash alone" {
@@ -13,6 +19,13 @@ test "chores lower the rent, but not below zero, and leave extra cash alone" {
   expect deal(200, [150, 50]).cash() == 0
   expect deal(200, [150, 100]).cash() == 0
   expect deal(200, [150, 100], extra: 20).cash() == 20
+}
+
+test "the rent is the sum of the evenings' prices, and credit and extra cash count once" {
+  var agreed = deal(200, [150, 100], extra: 20)
+  agreed.evenings.push(slot(march(6), 300))
+  expect agreed.rent() == 500 and agreed.cash() == 270
+  expect agreed.first_date() == march(5) and agreed.last_date() == march(6)
 }
 
 test "spare credit cushions the first miss, whichever chore that is" {

@@ -132,7 +132,7 @@ fn Caller.refusal(self, db: State, opened: Opened, action: Action) -> Text? {
 
   if refusal_for(action, opened.renter_id == @id, @is_committee) is some(reason) { return reason }
 
-  is_competing = db.offers.count_by(it => it.waiting_renter, (@id, opened.offer.date)) > 0
+  is_competing = opened.offer.deal.evenings.any(slot => db.is_offering(@id, slot.date))
   if action is :decide and opened.offer.status is :waiting and is_competing {
     return "You have an offer in for this evening, so someone else on the committee has to decide."
   }

@@ -8,7 +8,8 @@ pub spec fn credit(deal: Deal) -> Int {
   deal.pledges.sum(it => if it.outcome is :to_do | :done { it.job.credit.units } else { 0 })
 }
 
-pub spec fn rent_left(deal: Deal) -> Int { max(0, deal.terms.price.units - credit(deal)) }
+pub spec fn rent(deal: Deal) -> Int { deal.evenings.sum(it => it.terms.price.units) }
+pub spec fn rent_left(deal: Deal) -> Int { max(0, rent(deal) - credit(deal)) }
 
 // The refunds, less what has been taken back.
 pub spec fn refunded(offer: Offer) -> Int {

@@ -1,7 +1,7 @@
 // Who has each evening and each chore, written from the brief. Only claims use this. It reads the
 // rows themselves, and none of the indexes or helpers that the code goes by.
 import time { Date }
-import ../share/deal { Pledge }
+import ../share/deal { Deal, Pledge }
 import ./bill_spec
 import ./offer_row { Offer, Status }
 import ./state { State }
@@ -17,20 +17,31 @@ pub spec fn has_chore(saved: Offer?, chore_id: Str) -> Bool {
 }
 
 pub spec fn is_on(saved: Offer?, date: Date, status: Status) -> Bool {
-  saved is some(offer) and offer.date == date and offer.status == status
+  saved is some(offer)
+    and offer.status == status
+    and any slot in offer.deal.evenings { slot.date == date }
 }
 
-// Whether this person has an offer waiting on the same evening as that one.
+// Whether this person has an offer waiting on any of that one's evenings.
 pub spec fn is_competing(db: State, user_id: Str, offer_id: Str) -> Bool {
-  db.saved_offer(offer_id) is some(offer) and any id: Text {
-    db.offers.row(id)?.owner == user_id and is_on(db.saved_offer(id), offer.date, :waiting)
+  db.saved_offer(offer_id) is some(offer)
+    and any slot in offer.deal.evenings { is_offering(db, user_id, slot.date) }
+}
+
+pub spec fn is_offering(db: State, user_id: Str, date: Date) -> Bool {
+  any id: Text {
+    db.offers.row(id)?.owner == user_id and is_on(db.saved_offer(id), date, :waiting)
   }
+}
+
+pub spec fn is_as_posted(db: State, deal: Deal) -> Bool {
+  every slot in deal.evenings { db.evenings.row(slot.date)?.terms == slot.terms }
 }
 
 // Whether an offer is at the posted price and hours, and each of its chores is free and listed as
 // the offer has it.
 pub spec fn fits_what_is_posted(db: State, offer: Offer) -> Bool {
-  db.evenings.row(offer.date)?.terms == offer.deal.terms and every pledge in offer.deal.pledges {
+  is_as_posted(db, offer.deal) and every pledge in offer.deal.pledges {
     db.chores.row(pledge.chore_id)?.job == pledge.job and is_free(db, pledge.chore_id)
   }
 }
@@ -65,8 +76,10 @@ pub spec fn no_chore_is_shared(db: State) -> Bool {
 pub spec fn no_evening_is_shared(db: State) -> Bool {
   every id: Text, other: Text {
     if db.saved_offer(id) is some(booking) and booking.status is :accepted and other != id {
-      not is_on(db.saved_offer(other), booking.date, :accepted)
-        and not is_on(db.saved_offer(other), booking.date, :waiting)
+      every slot in booking.deal.evenings {
+        not is_on(db.saved_offer(other), slot.date, :accepted)
+          and not is_on(db.saved_offer(other), slot.date, :waiting)
+      }
     }
   }
 }
@@ -84,7 +97,7 @@ pub spec fn kept_chores_are_listed(db: State) -> Bool {
 pub spec fn bookings_are_as_posted(db: State) -> Bool {
   every id: Text {
     if db.saved_offer(id) is some(offer) and offer.status is :accepted {
-      db.evenings.row(offer.date)?.terms == offer.deal.terms
+      is_as_posted(db, offer.deal)
     }
   }
 }

@@ -54,7 +54,7 @@ export mutation mark(
   if pledge.outcome == outcome { return }
   if pledge.outcome is :missed {
     if not db.chores.has(chore_id) {
-      db.chores.insert(chore_id, Chore { job: pledge.job, due: opened.offer.date })
+      db.chores.insert(chore_id, Chore { job: pledge.job, due: opened.offer.deal.first_date() })
     }
 
     if summary.snag_in(db, pledge) is some(snag) {

@@ -104,14 +104,14 @@ fn clashes_by_chore(db: State, user: User, now: Moment, date: Date) -> Map<Text,
   var clashes = Map<Text, Clash>()
   for id in db.offers.all_by(it => it.waiting_date).from(db.today(now)).keys() {
     other = access.open(db, user, id, :read).offer
-    if other.date == date { continue }
+    if other.deal.has_evening(date) { continue }
     for pledge in other.deal.pledges {
       // The offer may have an earlier wording, or a chore that has been removed.
       listed = db.chores.get(pledge.chore_id) else continue
       first = Clash {
         chore: listed.job.title,
         group: other.group,
-        date: other.date,
+        date: other.deal.first_date(),
         offer_count: 0,
       }
 

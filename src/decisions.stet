@@ -19,7 +19,6 @@ export mutation accept(_staff: Staff, edit db: State, edit tx: Tx, seen: Seen<Su
   claim if succeeds {
     db.saved_offer(seen.value.id) is some(booking)
       and booking.status is :accepted
-      and booking.date == seen.value.date
       and booking.deal == seen.value.deal
   }
 
@@ -30,7 +29,7 @@ export mutation accept(_staff: Staff, edit db: State, edit tx: Tx, seen: Seen<Su
   claim revision_requests.only_adds_requests(State { ..old db, offers: db.offers }, db)
   claim if succeeds {
     may_be_accepted(old db, old tx, seen.value.id) and every id: Text {
-      if is_on((old db).saved_offer(id), seen.value.date, :waiting) {
+      if is_on((old db).saved_offer(id), seen.value.deal.first_date(), :waiting) {
         was_decided(old db, db, old tx, id, if id == seen.value.id { :accepted } else { :declined })
       } else {
         identical(db.offers.row(id), (old db).offers.row(id))
@@ -56,7 +55,7 @@ export mutation accept(_staff: Staff, edit db: State, edit tx: Tx, seen: Seen<Su
   seen.check_unchanged(current)
   prove booking_spec.fits_what_is_posted(db, opened.offer)
   decide(edit db, edit tx, opened.id, :accepted, :accepted)
-  decline_all(edit db, edit tx, current.date, "The evening went to another group.")
+  decline_all(edit db, edit tx, current.deal.first_date(), "The evening went to another group.")
   chore_ids = current.deal.pledges.map(it => it.chore_id)
   prove every id: Text {
     if not chore_ids.has(id) and is_free(old db, id) { is_free(db, id) }
@@ -128,7 +127,7 @@ spec fn may_be_accepted(db: State, tx: Tx, id: Str) -> Bool {
     and not renter.disabled
     and db.saved_offer(id) is some(offer)
     and offer.status is :waiting
-    and offer.date >= db.today(tx.now)
+    and offer.deal.first_date() >= db.today(tx.now)
     and booking_spec.fits_what_is_posted(db, offer)
     and db.revision_requests.row(id) is none
 }

@@ -24,7 +24,7 @@ Letters is jobs.Queue {
 // The queue retries its jobs in any order, so an acceptance could arrive after its cancellation. An
 // offer therefore has one letter waiting at most, and later news goes at the end of that.
 pub fn queue(edit tx: Tx, offer_id: Str, offer: Offer, news: Str) {
-  subject = "Your offer for {zone.format("%A, %B %-d", offer.date.start_of_day())}"
+  subject = "Your offer for {zone.format("%A, %B %-d", offer.deal.first_date().start_of_day())}"
   var letter = Letter { to: offer.email, offer_id, subject, news }
   unsent = Letters {}.first_for(tx, offer_id)
   if unsent is some(job) {

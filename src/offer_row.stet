@@ -2,9 +2,9 @@
 import time { Date }
 import server/private_rows { Private }
 import server/store
-import ../share/deal { Deal, Note, Pledge, Title }
+import ../share/deal { Deal, Note, Pledge, Slot, Terms, Title }
 import ../share/history { Event }
-import ../share/money { Usd }
+import ../share/money { Extra, Usd }
 import ./bill_spec
 import ./booking_spec { is_on }
 
@@ -13,14 +13,44 @@ pub type Status = waiting | withdrawn | accepted | declined | canceled
 pub data Entry { at: Moment, user_id: Text, event: Event }
 
 pub data Offer {
-  date: Date,
   group: Title,
   purpose: Note,
   email: Text,
   deal: Deal,
   status: Status = :waiting,
   history: List<Entry> = [],
+} where deal.has_evenings_in_order()
+
+pub Offer is store.Row {
+  version = 2
+
+  fn upgrade(take old: OfferV1) -> Offer {
+    evenings: List<Slot> = [Slot { date: old.date, terms: old.deal.terms }]
+    Offer {
+      group: old.group,
+      purpose: old.purpose,
+      email: old.email,
+      deal: Deal { evenings, pledges: old.deal.pledges, extra: old.deal.extra },
+      status: old.status,
+      history: old.history,
+    }
+  }
 }
+
+// An offer as it was saved when each was for one evening.
+data OfferV1 {
+  date: Date,
+  group: Title,
+  purpose: Note,
+  email: Text,
+  deal: DealV1,
+  status: Status = :waiting,
+  history: List<Entry> = [],
+}
+
+pub OfferV1 is store.Row
+
+data DealV1 { terms: Terms, pledges: List<Pledge>, extra: Extra = 0 }
 
 pub fn Offer.paid(self) -> Usd {
   claim result.units == bill_spec.paid(self)
@@ -57,8 +87,7 @@ pub fn Offer.balance(self) -> Usd {
 
   // A group that misses nothing is never asked for more cash than it offered.
   claim if every pledge in @deal.pledges { pledge.outcome is not :missed } {
-    result + @paid()
-      <= max(0, @deal.terms.price - @deal.pledges.sum(it => it.job.credit)) + @deal.extra
+    result + @paid() <= max(0, @deal.rent() - @deal.pledges.sum(it => it.job.credit)) + @deal.extra
   }
 
   // The hall never owes a group more than the group has paid.
@@ -89,7 +118,7 @@ pub data OfferIndexes {
   waiting_renter: store.Index<(Text, Date)>,
   waiting_chore: store.Index<Text>,
   booked_date: store.Index<Date>,
-  ever_booked_date: store.Index<Date>,
+  ever_booked_date: store.Index<Date>,  // Only its first, so that a walk has each booking once.
   held_chore: store.Index<Text>,
   done_chore: store.Index<Text>,
 }
@@ -116,23 +145,27 @@ pub OfferIndexes is store.Indexes<Text, Private<Offer>> {
       @renter.has(id) == ((old @renter).has(id) or id == stored.owner)
     }
 
-    claim if saved is some(added) and added.status is :waiting {
-      @waiting_renter.has((stored.owner, added.date))
+    claim every date: Date {
+      if is_on(saved, date, :waiting) { @waiting_renter.has((stored.owner, date)) }
     }
 
     offer = stored.read_for_index(@renter)
     @renter.add(stored.owner)
-    @renter_date.add((stored.owner, offer.date))
+    if offer.status is :accepted | :canceled { @ever_booked_date.add(offer.deal.first_date()) }
     if offer.status is :waiting {
-      @waiting_date.add(offer.date)
-      @waiting_renter.add_unique((stored.owner, offer.date))
       for pledge in offer.deal.pledges { @waiting_chore.add(pledge.chore_id) }
     }
 
-    if offer.status is :accepted | :canceled { @ever_booked_date.add(offer.date) }
+    // The store won't give a unique key, and so an evening or a chore, to a second offer.
+    for slot in offer.deal.evenings {
+      @renter_date.add((stored.owner, slot.date))
+      if offer.status is :accepted { @booked_date.add_unique(slot.date) }
+      if offer.status is :waiting {
+        @waiting_date.add(slot.date)
+        @waiting_renter.add_unique((stored.owner, slot.date))
+      }
+    }
 
-    // These keys are unique, so the store won't give an evening or a chore to a second offer.
-    if offer.status is :accepted { @booked_date.add_unique(offer.date) }
     for pledge in offer.deal.pledges {
       if offer.holds(pledge) { @held_chore.add_unique(pledge.chore_id) }
       if pledge.outcome is :done { @done_chore.add(pledge.chore_id) }

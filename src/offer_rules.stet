@@ -56,16 +56,17 @@ pub fn Change.is_by_right_person(self, user_id: Str, is_committee: Bool) -> Bool
 
 pub fn Change.keeps_what_was_offered(self) -> Bool {
   was = @was else return true
-  if @offer.status is :waiting { return @offer.date == was.date and @offer.email == was.email }
+  if @offer.status is :waiting {
+    return @offer.deal.dates() == was.deal.dates() and @offer.email == was.email
+  }
 
   // A new field won't compile until it's listed here.
-  Offer { date, group, purpose, email, deal, status: _, history: _ } = @offer
-  Deal { terms, pledges, extra } = deal
-  date == was.date
-    and group == was.group
+  Offer { group, purpose, email, deal, status: _, history: _ } = @offer
+  Deal { evenings, pledges, extra } = deal
+  group == was.group
     and purpose == was.purpose
     and email == was.email
-    and terms == was.deal.terms
+    and evenings == was.deal.evenings
     and extra == was.deal.extra
     and are_same_chores(pledges, was.deal.pledges)
 }
@@ -112,8 +113,9 @@ pub fn Change.counts_chores_once(self) -> Bool {
 // A renter can only add to what's saved by making an offer, or by changing one that's waiting.
 pub fn Change.is_within_limits(self, db: State) -> Bool {
   if @was is none {
-    return db.offers.count_by(it => it.renter_date, (@renter_id, @offer.date))
-      <= max_offers_per_evening
+    return @offer.deal.evenings.all(slot => {
+      db.offers.count_by(it => it.renter_date, (@renter_id, slot.date)) <= max_offers_per_evening
+    })
   }
 
   @offer.status is not :waiting or @offer.history.size <= 1 + max_revisions
@@ -131,11 +133,13 @@ pub fn Change.books_an_eligible_renter(self, members: Members) -> Bool {
   not @is_acceptance() or (renter.role < Role.committee.rank() and not renter.disabled)
 }
 
-pub fn Change.is_in_time(self, today: Date) -> Bool { not @is_commitment() or @offer.date >= today }
+pub fn Change.is_in_time(self, today: Date) -> Bool {
+  not @is_commitment() or @offer.deal.evenings.all(slot => slot.date >= today)
+}
 
 pub fn Change.matches_what_is_posted(self, db: State) -> Bool {
   if not @is_commitment() { return true }
-  db.evenings.get(@offer.date)?.terms == @offer.deal.terms
+  @offer.deal.evenings.all(slot => db.evenings.get(slot.date)?.terms == slot.terms)
     and @offer.deal.pledges.all(pledge => db.chores.get(pledge.chore_id)?.job == pledge.job)
 }
 

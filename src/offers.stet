@@ -3,7 +3,7 @@ import calls { Edit, Seen }
 import time { Date }
 import server/backend { Now, Tx, User }
 import server/private_rows { Private }
-import ../share/deal { Deal, Note, Pledge, Terms, Title }
+import ../share/deal { Deal, Note, Pledge, Slot, Terms, Title }
 import ../share/money { Extra }
 import ./access
 import ./bill_spec
@@ -53,8 +53,8 @@ export query to_revise(user: User, db: State, now: Now, id: Text) -> Revisable {
   offer = opened.offer
   summary.check_waiting(offer)
   Revisable {
-    date: offer.date,
-    terms: open_terms(db, now, offer.date),
+    date: offer.deal.first_date(),
+    terms: open_terms(db, now, offer.deal.first_date()),
     proposal: proposal_in(offer),
     snags: summary.reasons_to_revise(db, opened),
   }
@@ -80,15 +80,13 @@ export mutation make(
       and db.offers.row(result)?.owner == user.id
       and db.saved_offer(result) is some(saved)
       and saved.status is :waiting
-      and saved.date == date
-      and date >= (old db).today(tx.now)
-      and may_be_offered(old db, date, saved.deal)
+      and may_be_offered(old db, (old db).today(tx.now), saved.deal)
       and bill_spec.paid(saved) == 0
       and bill_spec.refunded(saved) == 0
   }
 
   access.check_may_offer(tx)
-  if db.offers.count_by(it => it.waiting_renter, (user.id, date)) > 0 {
+  if db.is_offering(user.id, date) {
     fail calls.invalid("You already have an offer in for that evening. Revise that one instead.")
   }
 
@@ -102,14 +100,7 @@ export mutation make(
   shown.check_unchanged(deal, message: deal_has_changed)
   made = Entry { at: tx.now, user_id: user.id, event: :made }
   email = tx.members.get(user.id)?.name else panic("whoever is signed in has an account")
-  offer = Offer {
-    date,
-    group: proposal.group,
-    purpose: proposal.purpose,
-    email,
-    deal,
-    history: [made],
-  }
+  offer = Offer { group: proposal.group, purpose: proposal.purpose, email, deal, history: [made] }
 
   id = tx.new_id()
   db.offers.insert(id, Private(user.id, offer))
@@ -132,7 +123,7 @@ export mutation revise(
   }
 
   proposal = change.over(proposal_in(opened.offer))
-  deal = posted_deal(db, tx.now, opened.offer.date, proposal)
+  deal = posted_deal(db, tx.now, opened.offer.deal.first_date(), proposal)
   shown.check_unchanged(deal, message: deal_has_changed)
   opened.offer = Offer { ..opened.offer, group: proposal.group, purpose: proposal.purpose, deal }
   opened.save(edit db, edit tx, :revised)
@@ -146,7 +137,10 @@ export mutation withdraw(edit db: State, edit tx: Tx, id: Text) {
 
   var opened = access.open_in(db, tx, id, :withdraw)
   summary.check_waiting(opened.offer)
-  if opened.offer.date < db.today(tx.now) { fail calls.invalid("That evening has already passed.") }
+  if opened.offer.deal.last_date() < db.today(tx.now) {
+    fail calls.invalid("That evening has already passed.")
+  }
+
   opened.offer.status = :withdrawn
   opened.save(edit db, edit tx, :withdrawn)
 }
@@ -161,7 +155,7 @@ fn proposal_in(offer: Offer) -> Proposal {
 
 // What a proposal comes to, at the price and the credits that are posted now.
 fn posted_deal(db: State, now: Moment, date: Date, proposal: Proposal) -> Deal {
-  claim if succeeds { date >= db.today(now) and may_be_offered(db, date, result) }
+  claim if succeeds { may_be_offered(db, db.today(now), result) }
 
   terms = open_terms(db, now, date)
   if Set.of(proposal.chore_ids).size < proposal.chore_ids.size {
@@ -170,21 +164,26 @@ fn posted_deal(db: State, now: Moment, date: Date, proposal: Proposal) -> Deal {
 
   pledges = proposal.chore_ids.map(id => open_pledge(db, id))
   prove booking_spec.are_different_chores(pledges)
-  Deal { terms, pledges, extra: proposal.extra else 0 }
+  Deal { evenings: [Slot { date, terms }], pledges, extra: proposal.extra else 0 }
 }
 
 // What the proof of `State.rules` needs to know of a deal that's being offered.
-spec fn may_be_offered(db: State, date: Date, deal: Deal) -> Bool {
-  is_free = every id: Text { not booking_spec.is_on(db.saved_offer(id), date, :accepted) }
+spec fn may_be_offered(db: State, today: Date, deal: Deal) -> Bool {
+  are_open = every slot in deal.evenings {
+    slot.date >= today and every id: Text {
+      not booking_spec.is_on(db.saved_offer(id), slot.date, :accepted)
+    }
+  }
+
   are_as_listed = every pledge in deal.pledges {
     pledge.outcome is :to_do
       and db.chores.row(pledge.chore_id)?.job == pledge.job
       and booking_spec.is_free(db, pledge.chore_id)
   }
 
-  is_free
+  are_open
     and are_as_listed
-    and db.evenings.row(date)?.terms == deal.terms
+    and booking_spec.is_as_posted(db, deal)
     and booking_spec.are_different_chores(deal.pledges)
 }
 

@@ -27,7 +27,12 @@ pub fn open_hall(saturday_price: Amount = 300) -> TestClient {
 pub fn fill_in(date: Date, group: Str, titles: [Str], extra: Extra = 0) -> (Seen<Deal>, Proposal) {
   picked = titles.map(title => listed_chore(title))
   pledges = picked.map(it => Pledge { chore_id: it.id, job: it.chore.job })
-  deal = Deal { terms: listed_evening(date).evening.terms, pledges, extra }
+  deal = Deal {
+    evenings: [Slot { date, terms: listed_evening(date).evening.terms }],
+    pledges,
+    extra,
+  }
+
   (Seen.of(deal), Proposal { group, chore_ids: picked.map(it => it.id), extra })
 }
 
@@ -40,9 +45,9 @@ pub fn newest(renter: TestClient) -> Summary { copy renter.send(Server.offers.mi
 
 // Has `sender` try to swap an offer's chores for these.
 pub fn revise_to(sender: TestClient, made: Summary, titles: [Str]) {
-  Summary { date, group, purpose, deal, .. } = made
-  was = proposal_in(Offer { date, group, purpose, deal, email: "" })
-  (shown, proposal) = fill_in(date, group, titles)
+  Summary { group, purpose, deal, .. } = made
+  was = proposal_in(Offer { group, purpose, deal, email: "" })
+  (shown, proposal) = fill_in(deal.first_date(), group, titles)
   _ = sender.send(Server.offers.revise(made.id, shown, Edit.of(was, proposal)))
 }
 

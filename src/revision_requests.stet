@@ -74,7 +74,7 @@ fn ask(edit db: State, edit tx: Tx, offer_id: Str) {
 
   offer = access.open_in(db, tx, offer_id, :read).offer
   is_news = add_new_snags(edit db, offer_id, offer)
-  if not is_news or offer.date < db.today(tx.now) { return }
+  if not is_news or offer.deal.last_date() < db.today(tx.now) { return }
   reasons = summary.snags_in(db, offer).map(snag => snag.describe())
   news = "{reasons.join("\n")}\nPlease revise your offer, so that the committee can consider it."
   offer_mail.queue(edit tx, offer_id, offer, news)

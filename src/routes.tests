@@ -4,7 +4,7 @@
 import calls { Edit, Seen }
 import time { Date }
 import server/scenarios { Checkpoint, TestClient, anonymous, checkpoint, wait }
-import ../share/deal { Deal, Job, Outcome, Pledge, terms }
+import ../share/deal { Deal, Job, Outcome, Pledge, slot }
 import ../share/money { Extra, Usd }
 import ./account { joined, signed_in }
 import ./chores { Chore, chore }
@@ -184,7 +184,7 @@ fn Season.listed(self, number: Int) -> Chore {
 
 fn Season.deal_on_screen(self, day: Int, picks: Picks, extra: Extra) -> Deal {
   pledges = picks.map(it => Pledge { chore_id: @chore_id(it), job: @listed(it).job })
-  Deal { terms: @evening_on(day).terms, pledges, extra }
+  Deal { evenings: [slot(date_of(day), @evening_on(day).terms.price)], pledges, extra }
 }
 
 fn proposal_for(deal: Deal) -> Proposal {
@@ -207,15 +207,16 @@ fn Season.compare_offers(self) {
   for person in Person.all {
     shown = @offers_of(person)
     slips = @paper.slips.filter(it => it.renter == person)
-    expect shown.map(it => (it.date, it.standing, it.deal, it.paid, it.balance))
-      == slips.map(it => (date_of(it.day), @paper.standing(it), @deal_in(it), it.paid, it.due()))
+    expect shown.map(it => (it.standing, it.deal, it.paid, it.balance))
+      == slips.map(it => (@paper.standing(it), @deal_in(it), it.paid, it.due()))
     expect shown.map(it => it.refunded) == slips.map(it => it.refunded)
     everyones += shown
   }
 
   // Whatever the paper says, nothing is given out twice.
   booked = everyones.filter(it => it.standing is :accepted)
-  expect Set.of(booked.map(it => it.date)).size == booked.size
+  dates = booked.flat_map(it => it.deal.dates())
+  expect Set.of(dates).size == dates.size
   held = booked.flat_map(it => it.deal.pledges.filter(pledge => pledge.outcome is not :missed))
   expect Set.of(held.map(it => it.chore_id)).size == held.size
 }
@@ -243,7 +244,7 @@ fn Season.deal_in(self, slip: Slip) -> Deal {
     outcome: it.outcome,
   })
 
-  Deal { terms: terms(slip.price), pledges, extra: slip.extra }
+  Deal { evenings: [slot(date_of(slip.day), slip.price)], pledges, extra: slip.extra }
 }
 
 fn Season.compare_postings(self) {

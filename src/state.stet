@@ -60,6 +60,13 @@ pub fn State.is_booked(self, date: time.Date) -> Bool {
   @offers.count_by(it => it.booked_date, date) > 0
 }
 
+// Whether this person has an offer waiting on an evening.
+pub fn State.is_offering(self, user_id: Str, date: time.Date) -> Bool {
+  claim if booking_spec.is_offering(self, user_id, date) { result }
+
+  @offers.count_by(it => it.waiting_renter, (user_id, date)) > 0
+}
+
 // Whether a chore belongs to an offer.
 pub fn State.is_held(self, chore_id: Str) -> Bool {
   claim result == any id: Text { booking_spec.has_chore(@saved_offer(id), chore_id) }

@@ -1,6 +1,6 @@
 // These tests break each rule in `State.rules` on purpose. The mutations never do, so nothing else
 // would notice if a rule were weakened or removed.
-import ../share/deal { Deal, Outcome, Pledge, terms }
+import ../share/deal { Deal, Outcome, Pledge, slot, terms }
 import ../share/history { Event }
 import ../share/money { Amount }
 import ./main { day }
@@ -10,8 +10,12 @@ import ./offers { friday, saturday }
 fn porch(credit: Amount) -> Chore { Chore { job: Job { title: "Porch", credit }, due: friday } }
 
 fn porch_offer(date: time.Date) -> Offer {
-  deal = Deal { terms: terms(200), pledges: [Pledge { chore_id: "porch", job: porch(150).job }] }
-  Offer { date, group: "Scouts", purpose: "", email: "", deal }
+  deal = Deal {
+    evenings: [slot(date, 200)],
+    pledges: [Pledge { chore_id: "porch", job: porch(150).job }],
+  }
+
+  Offer { group: "Scouts", purpose: "", email: "", deal }
 }
 
 // Takes an offer one step on, with a line in its history.
@@ -171,11 +175,11 @@ test "no part of an offer changes as it's accepted, or afterward" {
   var offer = step(was, :accepted)
   expect broken_by_step("pat", was, offer) == ""
   match each("date", "group", "purpose", "email", "price", "extra", "other chore", "no chore") {
-    "date" => offer.date = saturday
+    "date" => offer.deal.evenings[0].date = saturday
     "group" => offer.group = "Cubs"
     "purpose" => offer.purpose = "A dance"
     "email" => offer.email = "bo@example.com"
-    "price" => offer.deal.terms = terms(1)
+    "price" => offer.deal.evenings[0].terms = terms(1)
     "extra" => offer.deal.extra = 5
     "other chore" => offer.deal.pledges[0].chore_id = "ramp"
     else => offer.deal.pledges.clear()
@@ -185,8 +189,7 @@ test "no part of an offer changes as it's accepted, or afterward" {
 }
 
 test "a revision can't move an offer to another evening, or send its mail elsewhere" {
-  revised =
-    each(Offer { ..waiting(), date: saturday }, Offer { ..waiting(), email: "bo@example.com" })
+  revised = each(porch_offer(saturday), Offer { ..waiting(), email: "bo@example.com" })
   expect broken_by_step("ann", waiting(), step(revised, :waiting)).contains("what's offered")
 }
 
@@ -210,7 +213,7 @@ test "an offer has each chore once, at the posted terms, for a day that's still 
   var doubled = step(waiting(), :waiting), inflated = copy doubled, cheap = copy doubled
   doubled.deal.pledges += waiting().deal.pledges
   inflated.deal.pledges[0].job.credit = 200
-  cheap.deal.terms = terms(1)
+  cheap.deal.evenings[0].terms = terms(1)
   expect broken_by_step("ann", waiting(), doubled).contains("twice")
   expect broken_by_step("ann", waiting(), inflated).contains("aren't posted")
   expect broken_by_step("pat", cheap, step(cheap, :accepted)).contains("aren't posted")

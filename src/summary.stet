@@ -20,7 +20,6 @@ pub type Standing = waiting | needs_revising | lapsed | withdrawn | accepted | d
 pub data Summary {
   key id: Text,
   version: Int,
-  date: Date,
   group: Title,
   purpose: Note,
   deal: Deal,
@@ -56,13 +55,12 @@ pub fn of_each(db: State, user: User, now: Moment, ids: [Text]) -> List<Summary>
 }
 
 pub fn of(db: State, today: Date, opened: Opened) -> Summary {
-  Offer { date, group, purpose, deal, history, .. } = opened.offer
+  Offer { group, purpose, deal, history, .. } = opened.offer
   standing = standing_of(db, today, opened)
   snags: List<Text> = if standing is :needs_revising { reasons_to_revise(db, opened) } else { [] }
   Summary {
     id: opened.id,
     version: history.size,
-    date,
     group,
     purpose,
     deal,
@@ -76,7 +74,7 @@ pub fn of(db: State, today: Date, opened: Opened) -> Summary {
 
 fn standing_of(db: State, today: Date, opened: Opened) -> Standing {
   match opened.offer.status {
-    :waiting if opened.offer.date < today => :lapsed
+    :waiting if opened.offer.deal.last_date() < today => :lapsed
     :waiting => if reasons_to_revise(db, opened).is_empty() { :waiting } else { :needs_revising }
     :withdrawn => :withdrawn
     :accepted => :accepted
@@ -99,7 +97,10 @@ pub fn snags_in(db: State, offer: Offer) -> List<Snag> {
   claim result.is_empty() == booking_spec.fits_what_is_posted(db, offer)
 
   var snags = offer.deal.pledges.filter_map(pledge => snag_in(db, pledge))
-  if db.evenings.get(offer.date)?.terms != offer.deal.terms { snags.push(:terms) }
+  if offer.deal.evenings.any(slot => db.evenings.get(slot.date)?.terms != slot.terms) {
+    snags.push(:terms)
+  }
+
   snags
 }
 

@@ -10,10 +10,10 @@ data Row { id: Text, group: Text, date: Date, state: Text, chores: Text, paid: U
 Row is fields.Fields
 
 fn row_for(booking: Summary) -> Row {
-  Summary { id, group, date, deal, paid, balance, .. } = booking
+  Summary { id, group, deal, paid, balance, .. } = booking
   done = deal.pledges.count(pledge => pledge.outcome is :done)
   chores: Text = if deal.pledges.is_empty() { "None" } else { "{done} of {deal.pledges.size} done" }
-  Row { id, group, date, state: state_of(booking), chores, paid, balance }
+  Row { id, group, date: deal.first_date(), state: state_of(booking), chores, paid, balance }
 }
 
 fn state_of(booking: Summary) -> Text {

@@ -41,8 +41,8 @@ view Figures(totals: Totals) {
 view Undecided(waiting: [Summary]) {
   if waiting.is_empty() { <p class="muted">"No offers are waiting."</p> }
   <ul class="list undecided">
-    for date in Set.of(waiting.map(it => it.date)) key date {
-      offers = waiting.filter(it => it.date == date)
+    for date in Set.of(waiting.map(it => it.deal.first_date())) key date {
+      offers = waiting.filter(it => it.deal.first_date() == date)
       to_revise = offers.count(it => it.standing is :needs_revising)
       <li>
         <DateTile date={date}/>
@@ -68,12 +68,12 @@ view Unchecked(bookings: [Summary], today: Date) {
     for booking in @unfinished {
       to_do = booking.deal.pledges.filter(pledge => pledge.outcome is :to_do)
       <li>
-        <DateTile date={booking.date}/>
+        <DateTile date={booking.deal.first_date()}/>
         <div>
           <a href="/offers/{booking.id}">{booking.group}</a>
           <small>{to_do.map(pledge => Text(pledge.job.title)).join(" · ")}</small>
         </div>
-        if booking.date < today { <span class="badge danger">"Evening is over"</span> }
+        if booking.deal.last_date() < today { <span class="badge danger">"Evening is over"</span> }
       </li>
     }
   </ul>

@@ -25,10 +25,10 @@ view MyOffersScreen() at "/my-offers" in Shell {
 
 view OfferCard(offer: Summary) {
   <li class="card evening-card">
-    <DateTile date={offer.date}/>
+    <DateTile date={offer.deal.first_date()}/>
     <div>
       <a class="covering" href="/offers/{offer.id}">{offer.group}</a>
-      <small class="muted">{locale.date(offer.date, :full)}</small>
+      <small class="muted">{locale.date(offer.deal.first_date(), :full)}</small>
       <small class="muted mix">
         "{offer.deal.pledges.size.with_noun("chore", "chores")} and {dollars(offer.deal.cash())} in cash"
       </small>

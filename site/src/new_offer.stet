@@ -3,6 +3,7 @@ import calls
 import editing { Draft }
 import router
 import widgets/toasts
+import ../../share/deal { Slot }
 import ../../src/chores { ListedChore }
 import ../../src/evenings { ListedEvening }
 import ../../src/offers { Proposal }
@@ -13,7 +14,7 @@ pub view NewOfferForm(listed: ListedEvening, choices: [ListedChore], is_signed_i
   var carried: Entries? = if is_signed_in { visitor_offer.adopt(listed.date) } else { none }
   var draft = Draft<Proposal>.blank()
     .preset((edit new) => if @carried is some(entries) { entries.fill(edit new) })
-  live deal = deal_in(@draft, listed.evening.terms, choices)
+  live deal = deal_in(@draft, Slot { date: listed.date, terms: listed.evening.terms }, choices)
   live decision = calls.deciding_on(@deal)
 
   // This doesn't follow `is_signed_in`, so a session that ends doesn't leave an offer in the tab.

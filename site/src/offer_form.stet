@@ -1,6 +1,6 @@
 // The fields of an offer, with a bill that follows them as they're filled in.
 import editing { Draft }
-import ../../share/deal { Deal, Pledge, Terms }
+import ../../share/deal { Deal, Pledge, Slot }
 import ../../share/money { dollars }
 import ../../src/chores { ListedChore }
 import ../../src/offers { Proposal }
@@ -18,13 +18,13 @@ pub fn ticked_in(draft: Draft<Proposal>) -> List<Text> {
 }
 
 // What the draft comes to, leaving out any chore that's no longer among the `choices`.
-pub fn deal_in(draft: Draft<Proposal>, terms: Terms, choices: [ListedChore]) -> Deal {
+pub fn deal_in(draft: Draft<Proposal>, slot: Slot, choices: [ListedChore]) -> Deal {
   pledges = ticked_in(draft).filter_map(id => {
     listed = try choices.first_where(it => it.id == id)
     some(Pledge { chore_id: id, job: listed.chore.job })
   })
 
-  Deal { terms, pledges, extra: draft.extra.value() else 0 }
+  Deal { evenings: [slot], pledges, extra: draft.extra.value() else 0 }
 }
 
 // `children` are the form's buttons.

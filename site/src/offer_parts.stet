@@ -36,7 +36,7 @@ pub fn percent(part: Usd, whole: Usd) -> Int {
 
 // Shows how much of the rent is met by work, and how much by cash.
 view RentBar(deal: Deal) {
-  live in_work = percent(min(deal.work(), deal.terms.price), deal.terms.price)
+  live in_work = percent(min(deal.work(), deal.rent()), deal.rent())
 
   <div class="rent-bar">
     <div class="bar" aria-hidden="true">
@@ -52,11 +52,11 @@ view RentBar(deal: Deal) {
 
 // Works from the rent down to the cash. `children` are the lines at its foot.
 pub view Bill(deal: Deal, children: view()) {
-  live spare_credit = deal.work() - deal.terms.price
+  live spare_credit = deal.work() - deal.rent()
 
   <RentBar deal={deal}/>
   <dl class="bill">
-    <BillLine label="Rent" amount={deal.terms.price}/>
+    <BillLine label="Rent" amount={deal.rent()}/>
     <BillLine label="Chore credit" amount={-deal.used_credit()}/>
     if deal.pledges.any(pledge => pledge.outcome is :missed) {
       <BillLine label="Missed chores" amount={deal.added_back()}/>

@@ -21,7 +21,7 @@ view OfferScreen(id: Text) at "/offers/{id}" in Shell {
   live details = await Server.hall.details()
   live offer = @shown.summary
 
-  <title>"{@offer.group}, {locale.date(@offer.date)}"</title>
+  <title>"{@offer.group}, {locale.date(@offer.deal.first_date())}"</title>
   <OfferHeader shown={@shown}/>
   if @shown.may_withdraw
       and not @shown.may_revise
@@ -50,7 +50,9 @@ view OfferHeader(shown: Statement) {
   <header>
     <hgroup>
       <h1>"{@offer.group} " <StandingBadge standing={@offer.standing}/></h1>
-      <p>"{locale.date(@offer.date, :full)}, {hours(@offer.deal.terms)}"</p>
+      <p>
+        "{locale.date(@offer.deal.first_date(), :full)}, {hours(@offer.deal.evenings[0].terms)}"
+      </p>
       <p>
         if not @offer.purpose.is_blank() { "{@offer.purpose} · " }
         "{shown.renter}, " <a href="mailto:{shown.email}">{shown.email}</a>
@@ -59,7 +61,7 @@ view OfferHeader(shown: Statement) {
     if shown.may_withdraw and @offer.standing is :waiting | :needs_revising {
       <RenterButtons offer={@offer} may_revise={shown.may_revise}/>
     } else if shown.may_decide and @offer.standing is :waiting | :needs_revising {
-      <a class="button primary" href="/evenings/{@offer.date}">"Compare and decide"</a>
+      <a class="button primary" href="/evenings/{@offer.deal.first_date()}">"Compare and decide"</a>
     } else if shown.may_decide and @offer.standing is :accepted {
       <CancelButton offer={@offer}/>
     }

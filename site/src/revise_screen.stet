@@ -3,6 +3,7 @@ import calls
 import editing { Draft }
 import locale
 import router
+import ../../share/deal { Slot }
 import ../../src/chores
 import ../../src/offers
 import ./evening_parts { hours }
@@ -15,7 +16,7 @@ view ReviseScreen(id: Text) at "/offers/{id}/revise" in Shell {
   live all_chores = await Server.chores.list()
   live choices = open_ones(@all_chores)
   var draft = Draft.of(@offer.proposal)
-  live deal = deal_in(@draft, @offer.terms, @choices)
+  live deal = deal_in(@draft, Slot { date: @offer.date, terms: @offer.terms }, @choices)
   live decision = calls.deciding_on(@deal)
 
   <title>"Revise your offer"</title>
