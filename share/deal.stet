@@ -15,6 +15,8 @@ pub data Job { title: Title, details: Note = "", credit: Amount }
 pub data Terms { starts: TimeOfDay, ends: TimeOfDay, price: Amount }
   where starts < ends or ends.hour < 4, "An evening has to end after it starts."
 
+pub const max_evenings = 26
+
 // An evening in an offer. It has its own copy of the terms, as the group saw them.
 pub data Slot { key date: Date, terms: Terms }
 

@@ -134,7 +134,7 @@ fn Caller.refusal(self, db: State, opened: Opened, action: Action) -> Text? {
 
   is_competing = opened.offer.deal.evenings.any(slot => db.is_offering(@id, slot.date))
   if action is :decide and opened.offer.status is :waiting and is_competing {
-    return "You have an offer in for this evening, so someone else on the committee has to decide."
+    return "You have an offer in for the same evening, so someone else on the committee has to decide."
   }
 
   none

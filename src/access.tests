@@ -49,13 +49,13 @@ test "a rival can't tell what's in an offer, or whose group it's for" with scena
   set_time_limit(5m)
   two_worlds.run(play, worlds => {
     (_, ann, bo) = (open_hall(), joined("ann"), joined("bo"))
-    in_work = fill_in(friday, "Scouts", ["Porch", "Ramp"])
-    in_cash = fill_in(friday, "Quilters", [], extra: 75)
+    in_work = fill_in([friday], "Scouts", ["Porch", "Ramp"])
+    in_cash = fill_in([friday], "Quilters", [], extra: 75)
     _ = worlds.secretly_either(
       owner: ann,
       outsiders: [bo, anonymous()],
-      () => ann.post_call(Server.offers.make(friday, in_work.0, in_work.1)),
-      () => ann.post_call(Server.offers.make(friday, in_cash.0, in_cash.1)),
+      () => ann.post_call(Server.offers.make(in_work.0, in_work.1)),
+      () => ann.post_call(Server.offers.make(in_cash.0, in_cash.1)),
     )
     _ = offer(bo, friday, "Choir", ["Porch"])
     revise_to(bo, newest(bo), ["Ramp"])
@@ -70,13 +70,13 @@ test "a rival can't tell a booking's extra cash, or whose group it's for" with s
     (admin, ann, bo) = (open_hall(), joined("ann"), joined("bo"))
 
     // The chores cover the rent, so only one of these leaves anything due.
-    plain = fill_in(friday, "Scouts", ["Porch", "Gutters"])
-    generous = fill_in(friday, "Quilters", ["Porch", "Gutters"], extra: 75)
+    plain = fill_in([friday], "Scouts", ["Porch", "Gutters"])
+    generous = fill_in([friday], "Quilters", ["Porch", "Gutters"], extra: 75)
     _ = worlds.secretly_either(
       owner: ann,
       outsiders: [bo, anonymous()],
-      () => ann.post_call(Server.offers.make(friday, plain.0, plain.1)),
-      () => ann.post_call(Server.offers.make(friday, generous.0, generous.1)),
+      () => ann.post_call(Server.offers.make(plain.0, plain.1)),
+      () => ann.post_call(Server.offers.make(generous.0, generous.1)),
     )
     accept_as(admin, newest(ann).id)
     if is_canceled { cancel_as(admin, newest(ann).id) }
@@ -130,8 +130,8 @@ fn pry(rival: TestClient, guess: Summary) {
   _ = rival.post_call(Server.evenings.update(friday, Edit.of(evening(200), evening(1))))
   _ = rival.post_call(Server.evenings.take_down(friday, Seen.of(evening(200))))
   for (date, title) in [(friday, "Ramp"), (saturday, "Porch"), (saturday, "Ramp")] {
-    (shown, proposal) = fill_in(date, "Choir", [title])
-    _ = rival.post_call(Server.offers.make(date, shown, proposal))
+    (shown, proposal) = fill_in([date], "Choir", [title])
+    _ = rival.post_call(Server.offers.make(shown, proposal))
   }
 
   reset_a_password()

@@ -12,10 +12,10 @@ import ./roles { Role }
 import ./state { State }
 import ./summary { Summary }
 
-// Books the evening and the chores, and declines the evening's other offers. An offer for another
-// evening isn't touched, but needs revising from now on if it has one of these chores.
+// Books the evenings and the chores, and declines those evenings' other offers. An offer for
+// another evening isn't touched, but needs revising from now on if it has one of these chores.
 export mutation accept(_staff: Staff, edit db: State, edit tx: Tx, seen: Seen<Summary>) {
-  // The hall is booked for just the evening and the deal that the committee was shown.
+  // The hall is booked for just the evenings and the deal that the committee was shown.
   claim if succeeds {
     db.saved_offer(seen.value.id) is some(booking)
       and booking.status is :accepted
@@ -55,7 +55,10 @@ export mutation accept(_staff: Staff, edit db: State, edit tx: Tx, seen: Seen<Su
   seen.check_unchanged(current)
   prove booking_spec.fits_what_is_posted(db, opened.offer)
   decide(edit db, edit tx, opened.id, :accepted, :accepted)
-  decline_all(edit db, edit tx, current.deal.first_date(), "The evening went to another group.")
+  for date in current.deal.dates() {
+    decline_all(edit db, edit tx, date, "The evening went to another group.")
+  }
+
   chore_ids = current.deal.pledges.map(it => it.chore_id)
   prove every id: Text {
     if not chore_ids.has(id) and is_free(old db, id) { is_free(db, id) }

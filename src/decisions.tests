@@ -7,7 +7,10 @@ import ./bookings { mark_as }
 import ./chores { chore, listed_chore }
 import ./evenings { evening, listed_evening }
 import ./main { play }
-import ./offers { friday, newest, offer, open_hall, revise_to, saturday }
+import ./offers {
+  friday, friday_number, fridays, newest, offer, offer_for, open_hall, open_season, revise_for,
+  revise_to, saturday,
+}
 import ./people { disable, give_role, invited }
 import ./statement
 
@@ -185,5 +188,46 @@ test "what's booked can't be changed, and taking an evening down declines its of
     _ = offer(ann, saturday, "Scouts", [])
     admin.send(Server.evenings.take_down(saturday, Seen.of(evening(300))))
     expect newest(ann).standing is :declined
+  })
+}
+
+// ## Several evenings
+
+pub fn are_booked(dates: [Date]) -> List<Bool> {
+  dates.map(date => listed_evening(date).availability is :booked)
+}
+
+test "accepting books every evening of an offer, and declining ends it for them all" {
+  play(() => {
+    (admin, ann, bo) = (open_season(), joined("ann"), joined("bo"))
+    _ = offer_for(ann, fridays(1, 2), "Scouts", [])
+    admin.send(Server.decisions.decline(Seen.of(newest(ann)), ""))
+    expect offers.waiting_counts(fridays(1, 2)) == [0, 0]
+
+    _ = offer(bo, friday_number(3), "Choir", [])
+    accept_as(admin, offer_for(ann, fridays(1, 3), "Scouts", []))
+    expect are_booked(fridays(1, 4)) == [true, true, true, false]
+    expect newest(ann).balance == 600 and newest(bo).standing is :declined
+  })
+}
+
+test "nobody decides on an offer that shares any evening with their own" with test_tabs {
+  play(() => {
+    (admin, ann, bo) = (open_season(), joined("ann"), joined("bo"))
+    _ = offer_for(ann, fridays(1, 2), "Scouts", [])
+    choir = offer_for(bo, fridays(2, 3), "Choir", [])
+    give_role(admin, "ann", :committee)
+    expect accept_as(ann, choir) fails e and e.message.contains("You have an offer in")
+    expect ann.send(Server.decisions.decline(Seen.of(newest(bo)), "")) fails e
+      and e.message.contains("You have an offer in")
+    for date in fridays(1, 2) {
+      expect ann.send(Server.evenings.take_down(date, Seen.of(evening(200)))) fails e
+        and e.kind is :forbidden
+    }
+
+    tab = ann.open_tab("/evenings/{friday_number(3)}")
+    expect tab.texts(css(".rival h3")) == ["Choir"] and tab.count(css(".rival button")) == 0
+    revise_for(bo, newest(bo), fridays(3, 4), [])
+    accept_as(ann, choir)
   })
 }

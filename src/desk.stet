@@ -17,7 +17,7 @@ export query overview(staff: Staff, db: State, now: Now) -> Overview {
   }
 
   (user, today) = (User.of_staff(staff), db.today(now))
-  waiting_ids = db.offers.all_by(it => it.waiting_date).from(today).keys()
+  waiting_ids = Set.of(db.offers.all_by(it => it.waiting_date).from(today).keys()).keys()
   bookings = summary.of_each(db, user, now, db.offers.all_by(it => it.ever_booked_date).keys())
   Overview {
     totals: totals_of(bookings),

@@ -3,7 +3,7 @@
 import time { Date }
 import server/members { Members }
 import server/private_rows { Private }
-import ../share/deal { Deal, Pledge }
+import ../share/deal { Deal, Pledge, max_evenings }
 import ./offer_row { Offer }
 import ./roles { Role }
 import ./state { State }
@@ -56,9 +56,7 @@ pub fn Change.is_by_right_person(self, user_id: Str, is_committee: Bool) -> Bool
 
 pub fn Change.keeps_what_was_offered(self) -> Bool {
   was = @was else return true
-  if @offer.status is :waiting {
-    return @offer.deal.dates() == was.deal.dates() and @offer.email == was.email
-  }
+  if @offer.status is :waiting { return @offer.email == was.email }
 
   // A new field won't compile until it's listed here.
   Offer { group, purpose, email, deal, status: _, history: _ } = @offer
@@ -112,13 +110,15 @@ pub fn Change.counts_chores_once(self) -> Bool {
 
 // A renter can only add to what's saved by making an offer, or by changing one that's waiting.
 pub fn Change.is_within_limits(self, db: State) -> Bool {
-  if @was is none {
-    return @offer.deal.evenings.all(slot => {
-      db.offers.count_by(it => it.renter_date, (@renter_id, slot.date)) <= max_offers_per_evening
-    })
-  }
+  if @offer.status is not :waiting { return true }
+  has_room = @offer.deal.evenings.all(slot => {
+    (@was is some(was) and was.deal.has_evening(slot.date))
+      or db.offers.count_by(it => it.renter_date, (@renter_id, slot.date)) <= max_offers_per_evening
+  })
 
-  @offer.status is not :waiting or @offer.history.size <= 1 + max_revisions
+  has_room
+    and @offer.deal.evenings.size <= max_evenings
+    and @offer.history.size <= 1 + max_revisions
 }
 
 pub fn Change.is_acceptance(self) -> Bool {

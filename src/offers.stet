@@ -3,7 +3,8 @@ import calls { Edit, Seen }
 import time { Date }
 import server/backend { Now, Tx, User }
 import server/private_rows { Private }
-import ../share/deal { Deal, Note, Pledge, Slot, Terms, Title }
+import ../share/dates { date_words }
+import ../share/deal { Deal, Note, Pledge, Slot, Title, max_evenings }
 import ../share/money { Extra }
 import ./access
 import ./bill_spec
@@ -17,10 +18,11 @@ import ./summary { Summary }
 // This keeps anyone from filling the server with one offer.
 pub type ChoreIds = List<Text> where it.size <= 50, "Pick up to 50 chores."
 
-// What a renter chooses. The price and the credits come from what's posted.
+// What a renter chooses. The prices and the credits come from what's posted.
 pub data Proposal {
   group: Title,
   purpose: Note = "",
+  dates: List<Date> = [],
   chore_ids: ChoreIds = [],
   extra: Extra? = none,
 }
@@ -45,19 +47,14 @@ export query mine(user: User, db: State, now: Now) -> List<Summary> {
   summary.of_each(db, user, now, ids.reversed())
 }
 
-// What a revision starts from. `terms` are the ones that are posted now.
-pub data Revisable { date: Date, terms: Terms, proposal: Proposal, snags: List<Text> }
+// What a revision starts from.
+pub data Revisable { proposal: Proposal, snags: List<Text> }
 
 export query to_revise(user: User, db: State, now: Now, id: Text) -> Revisable {
   opened = access.open(db, user, id, :revise)
   offer = opened.offer
-  summary.check_waiting(offer)
-  Revisable {
-    date: offer.deal.first_date(),
-    terms: open_terms(db, now, offer.deal.first_date()),
-    proposal: proposal_in(offer),
-    snags: summary.reasons_to_revise(db, opened),
-  }
+  check_changeable(offer, db.today(now))
+  Revisable { proposal: proposal_in(offer), snags: summary.reasons_to_revise(db, opened) }
 }
 
 // `shown` is the deal that was on their screen, so they're never held to one that they didn't see.
@@ -65,7 +62,6 @@ export mutation make(
   user: User,
   edit db: State,
   edit tx: Tx,
-  date: Date,
   shown: Seen<Deal>,
   proposal: Proposal,
 ) -> Text {
@@ -86,17 +82,8 @@ export mutation make(
   }
 
   access.check_may_offer(tx)
-  if db.is_offering(user.id, date) {
-    fail calls.invalid("You already have an offer in for that evening. Revise that one instead.")
-  }
-
-  if db.offers.count_by(it => it.renter_date, (user.id, date)) >= max_offers_per_evening {
-    fail calls.invalid(
-      "You've made {max_offers_per_evening} offers for that evening, and can't make another."
-    )
-  }
-
-  deal = posted_deal(db, tx.now, date, proposal)
+  deal = posted_deal(db, tx.now, proposal)
+  check_room(db, user.id, proposal.dates, proposal.dates)
   shown.check_unchanged(deal, message: deal_has_changed)
   made = Entry { at: tx.now, user_id: user.id, event: :made }
   email = tx.members.get(user.id)?.name else panic("whoever is signed in has an account")
@@ -117,13 +104,15 @@ export mutation revise(
   claim if succeeds { db.saved_offer(id)?.deal == shown.value }
 
   var opened = access.open_in(db, tx, id, :revise)
-  summary.check_waiting(opened.offer)
+  check_changeable(opened.offer, db.today(tx.now))
   if opened.offer.history.count(entry => entry.event is :revised) >= max_revisions {
     fail calls.invalid("This offer can't be revised again. Withdraw it, and make a new one.")
   }
 
   proposal = change.over(proposal_in(opened.offer))
-  deal = posted_deal(db, tx.now, opened.offer.deal.first_date(), proposal)
+  deal = posted_deal(db, tx.now, proposal)
+  added = proposal.dates.filter(date => not opened.offer.deal.has_evening(date))
+  check_room(db, opened.renter_id, proposal.dates, added)
   shown.check_unchanged(deal, message: deal_has_changed)
   opened.offer = Offer { ..opened.offer, group: proposal.group, purpose: proposal.purpose, deal }
   opened.save(edit db, edit tx, :revised)
@@ -136,35 +125,70 @@ export mutation withdraw(edit db: State, edit tx: Tx, id: Text) {
   claim db.offers.differs_only_at(old db.offers, id)
 
   var opened = access.open_in(db, tx, id, :withdraw)
-  summary.check_waiting(opened.offer)
-  if opened.offer.deal.last_date() < db.today(tx.now) {
-    fail calls.invalid("That evening has already passed.")
-  }
-
+  check_changeable(opened.offer, db.today(tx.now))
   opened.offer.status = :withdrawn
   opened.save(edit db, edit tx, :withdrawn)
 }
 
-const deal_has_changed = "The committee has just changed this evening or one of these chores. Look it over, and send it again."
+const deal_has_changed =
+  "The committee has just changed one of these evenings or chores. Look it over, and send it again."
+
+// Fails if the offer has ended or lapsed.
+fn check_changeable(offer: Offer, today: Date) {
+  summary.check_waiting(offer)
+  if offer.deal.last_date() < today { fail calls.invalid("That evening has already passed.") }
+}
+
+// Fails unless this account may have one more offer for each evening that's `added`.
+fn check_room(db: State, renter_id: Str, dates: [Date], added: [Date]) {
+  for date in added {
+    if db.is_offering(renter_id, date) {
+      fail refusal(
+        dates,
+        date,
+        "You already have an offer in for that evening. Revise that one instead.",
+      )
+    }
+
+    if db.offers.count_by(it => it.renter_date, (renter_id, date)) >= max_offers_per_evening {
+      fail refusal(
+        dates,
+        date,
+        "You've made {max_offers_per_evening} offers for that evening, and can't make another.",
+      )
+    }
+  }
+}
+
+// If the offer has several evenings, this says which one is at fault.
+fn refusal(dates: [Date], date: Date, reason: Str) -> calls.CallError {
+  calls.invalid(if dates.size > 1 { "{date_words(date)}: {reason}" } else { reason })
+}
 
 fn proposal_in(offer: Offer) -> Proposal {
   chore_ids = offer.deal.pledges.map(pledge => pledge.chore_id)
   extra: Extra? = if offer.deal.extra > 0 { offer.deal.extra } else { none }
-  Proposal { group: offer.group, purpose: offer.purpose, chore_ids, extra }
+  Proposal {
+    group: offer.group,
+    purpose: offer.purpose,
+    dates: offer.deal.dates(),
+    chore_ids,
+    extra,
+  }
 }
 
-// What a proposal comes to, at the price and the credits that are posted now.
-fn posted_deal(db: State, now: Moment, date: Date, proposal: Proposal) -> Deal {
+// What a proposal comes to, at the prices and the credits that are posted now.
+fn posted_deal(db: State, now: Moment, proposal: Proposal) -> Deal {
   claim if succeeds { may_be_offered(db, db.today(now), result) }
 
-  terms = open_terms(db, now, date)
+  evenings = open_slots(db, db.today(now), proposal.dates)
   if Set.of(proposal.chore_ids).size < proposal.chore_ids.size {
     fail calls.invalid("A chore can only be in an offer once.")
   }
 
   pledges = proposal.chore_ids.map(id => open_pledge(db, id))
   prove booking_spec.are_different_chores(pledges)
-  Deal { evenings: [Slot { date, terms }], pledges, extra: proposal.extra else 0 }
+  Deal { evenings, pledges, extra: proposal.extra else 0 }
 }
 
 // What the proof of `State.rules` needs to know of a deal that's being offered.
@@ -187,12 +211,31 @@ spec fn may_be_offered(db: State, today: Date, deal: Deal) -> Bool {
     and booking_spec.are_different_chores(deal.pledges)
 }
 
+// Gives the soonest first.
+fn open_slots(db: State, today: Date, dates: [Date]) -> List<Slot> {
+  if dates.is_empty() or dates.size > max_evenings {
+    fail calls.invalid("Pick from 1 to {max_evenings} evenings.")
+  }
+
+  in_order = dates.sorted()
+  for i in 1..in_order.size {
+    if in_order[i - 1] == in_order[i] {
+      fail calls.invalid("An evening can only be in an offer once.")
+    }
+  }
+
+  in_order.map(date => open_slot(db, today, dates, date))
+}
+
 // Fails unless the evening is taking offers.
-fn open_terms(db: State, now: Moment, date: Date) -> Terms {
-  evening = db.evenings.get(date) else fail calls.invalid("That evening isn't for hire.")
-  if date < db.today(now) { fail calls.invalid("That evening has already passed.") }
-  if db.is_booked(date) { fail calls.invalid("That evening has been booked.") }
-  evening.terms
+fn open_slot(db: State, today: Date, dates: [Date], date: Date) -> Slot {
+  evening = db.evenings.get(date) else fail refusal(dates, date, "That evening isn't for hire.")
+  if date < today {
+    fail refusal(dates, date, "That evening has already passed.")
+  }
+
+  if db.is_booked(date) { fail refusal(dates, date, "That evening has been booked.") }
+  Slot { date, terms: evening.terms }
 }
 
 // Fails unless the chore is listed, and free.

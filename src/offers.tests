@@ -3,6 +3,7 @@ import server/scenarios { TestClient, anonymous, kill, start, wait }
 import ../share/money { Amount }
 import ./account { join_by_form, joined, sign_in_by_form, signed_in }
 import ./chores { chore, listed_chore }
+import ./decisions { accept_as }
 import ./evenings { evening, listed_evening }
 import ./main { day, play }
 import ./people { give_role, invited }
@@ -23,31 +24,64 @@ pub fn open_hall(saturday_price: Amount = 300) -> TestClient {
   admin
 }
 
-// Returns what the page would send for these chores, as things are posted now.
-pub fn fill_in(date: Date, group: Str, titles: [Str], extra: Extra = 0) -> (Seen<Deal>, Proposal) {
+// Friday 1 is `friday`, and the others follow it week by week.
+pub fn friday_number(number: Int) -> Date {
+  friday.plus_days(7 * (number - 1)) else panic("that's too far off")
+}
+
+pub fn fridays(first: Int, last: Int) -> List<Date> {
+  List.filled_by(last - first + 1, i => friday_number(first + i))
+}
+
+// The same hall with six Fridays at $200, and a roof to mend.
+pub fn open_season() -> TestClient {
+  admin = open_hall()
+  _ = admin.send(Server.evenings.post(friday, evening(200), 6))
+  _ = admin.send(Server.chores.add(chore("Roof", 900)))
+  admin
+}
+
+// Returns what the page would send for these evenings and chores, as things are posted now.
+pub fn fill_in(
+  dates: [Date],
+  group: Str,
+  titles: [Str],
+  extra: Extra = 0,
+) -> (Seen<Deal>, Proposal) {
   picked = titles.map(title => listed_chore(title))
   pledges = picked.map(it => Pledge { chore_id: it.id, job: it.chore.job })
-  deal = Deal {
-    evenings: [Slot { date, terms: listed_evening(date).evening.terms }],
-    pledges,
-    extra,
-  }
+  evenings = dates.sorted().map(date => Slot { date, terms: listed_evening(date).evening.terms })
+  deal = Deal { evenings, pledges, extra }
+  (Seen.of(deal), Proposal { group, dates, chore_ids: picked.map(it => it.id), extra })
+}
 
-  (Seen.of(deal), Proposal { group, chore_ids: picked.map(it => it.id), extra })
+pub fn offer_for(
+  renter: TestClient,
+  dates: [Date],
+  group: Str,
+  titles: [Str],
+  extra: Extra = 0,
+) -> Text {
+  (shown, proposal) = fill_in(dates, group, titles, extra)
+  renter.send(Server.offers.make(shown, proposal))
 }
 
 pub fn offer(renter: TestClient, date: Date, group: Str, titles: [Str], extra: Extra = 0) -> Text {
-  (shown, proposal) = fill_in(date, group, titles, extra)
-  renter.send(Server.offers.make(date, shown, proposal))
+  offer_for(renter, [date], group, titles, extra)
 }
 
 pub fn newest(renter: TestClient) -> Summary { copy renter.send(Server.offers.mine())[0] }
 
 // Has `sender` try to swap an offer's chores for these.
 pub fn revise_to(sender: TestClient, made: Summary, titles: [Str]) {
+  revise_for(sender, made, made.deal.dates(), titles)
+}
+
+// The same for its evenings too.
+pub fn revise_for(sender: TestClient, made: Summary, dates: [Date], titles: [Str]) {
   Summary { group, purpose, deal, .. } = made
   was = proposal_in(Offer { group, purpose, deal, email: "" })
-  (shown, proposal) = fill_in(deal.first_date(), group, titles)
+  (shown, proposal) = fill_in(dates, group, titles)
   _ = sender.send(Server.offers.revise(made.id, shown, Edit.of(was, proposal)))
 }
 
@@ -97,10 +131,10 @@ test "nobody on the committee makes an offer, even an admin" with scenarios {
 test "a caller can't name their own credit, or count a chore twice" with scenarios {
   play(() => {
     (_, ann) = (open_hall(), joined("ann"))
-    (shown, proposal) = fill_in(friday, "Scouts", ["Ramp"])
+    (shown, proposal) = fill_in([friday], "Scouts", ["Ramp"])
     var forged = copy shown.value
     forged.pledges[0].job.credit = 200
-    expect ann.send(Server.offers.make(friday, Seen.of(forged), proposal)) fails e
+    expect ann.send(Server.offers.make(Seen.of(forged), proposal)) fails e
       and e.code == "changed_elsewhere"
     expect offer(ann, friday, "Scouts", ["Ramp", "Ramp"]) fails e
       and e.message == "A chore can only be in an offer once."
@@ -177,6 +211,90 @@ test "an offer is revised up to 100 times, and can then still be withdrawn" with
     for _ in 0..100 { revise_to(ann, newest(ann), []) }
     expect revise_to(ann, newest(ann), []) fails e and e.message.contains("can't be revised again")
     ann.send(Server.offers.withdraw(id))
+  })
+}
+
+// ## Several evenings
+
+pub fn waiting_counts(dates: [Date]) -> List<Int> {
+  dates.map(it => listed_evening(it).waiting_count)
+}
+
+test "an offer has from 1 to 26 open evenings, each once, and none that the account is waiting on"
+    with scenarios {
+  play(() => {
+    (admin, ann) = (open_season(), joined("ann"))
+    accept_as(admin, offer(joined("bo"), friday_number(6), "Choir", []))
+    _ = offer(ann, friday_number(5), "Scouts", [])
+    _ = admin.send(Server.evenings.post(friday_number(7), evening(200), 23))
+    refusals: List<(List<Date>, Text)> = [
+      ([], "Pick from 1 to 26 evenings."),
+      ([friday, saturday, friday], "An evening can only be in an offer once."),
+      ([friday, friday], "An evening can only be in an offer once."),
+      ([friday, friday_number(6)], "Friday, April 9, 2027: That evening has been booked."),
+      (
+        [friday, friday_number(5)],
+        "Friday, April 2, 2027: You already have an offer in for that evening. Revise that one instead.",
+      ),
+      (fridays(1, 4) + fridays(7, 29), "Pick from 1 to 26 evenings."),
+    ]
+    for (dates, message) in refusals {
+      expect offer_for(ann, dates, "Scouts", []) fails e and e.message == message
+      expect ann.send(Server.offers.mine()).size == 1 and waiting_counts([friday]) == [0]
+    }
+
+    // A revision is held to the same.
+    _ = offer(ann, saturday, "Scouts", [])
+    for (dates, message) in refusals {
+      expect revise_for(ann, newest(ann), dates, []) fails e and e.message == message
+      expect newest(ann).deal.dates() == [saturday]
+    }
+
+    _ = offer_for(ann, fridays(7, 28) + fridays(1, 4), "Scouts", [])
+    expect newest(ann).deal.dates() == fridays(1, 4) + fridays(7, 28)
+    expect newest(ann).deal.cash() == 5200
+  })
+}
+
+test "a revision adds and drops evenings, and a withdrawal ends the offer for them all"
+    with scenarios {
+  play(() => {
+    (_, ann, dates) = (open_season(), joined("ann"), [friday, saturday, friday_number(2)])
+    id = offer_for(ann, fridays(1, 2), "Scouts", ["Porch"])
+    expect waiting_counts(dates) == [1, 0, 1]
+    revise_for(ann, newest(ann), [friday_number(2), saturday], ["Porch"])
+    expect waiting_counts(dates) == [0, 1, 1] and newest(ann).deal.cash() == 350
+    ann.send(Server.offers.withdraw(id))
+    expect waiting_counts(dates) == [0, 0, 0]
+  })
+}
+
+test "an offer counts toward the account's ten on each of its evenings" with scenarios {
+  play(() => {
+    (_, ann) = (open_season(), joined("ann"))
+    for _ in 0..9 {
+      ann.send(Server.offers.withdraw(offer_for(ann, fridays(1, 2), "Scouts", [])))
+    }
+
+    tenth = offer_for(ann, fridays(1, 2), "Scouts", [])
+    revise_for(ann, newest(ann), fridays(1, 3), [])
+    ann.send(Server.offers.withdraw(tenth))
+
+    full = "Friday, March 12, 2027: You've made 10 offers for that evening, and can't make another."
+    expect offer_for(ann, fridays(2, 3), "Scouts", []) fails e and e.message == full
+    _ = offer_for(ann, fridays(3, 3), "Scouts", [])
+    expect revise_for(ann, newest(ann), fridays(2, 3), []) fails e and e.message == full
+  })
+}
+
+test "a caller can't name their own price for any of the evenings" with scenarios {
+  play(() => {
+    (_, ann) = (open_season(), joined("ann"))
+    (shown, proposal) = fill_in(fridays(1, 2), "Scouts", [])
+    var forged = copy shown.value
+    forged.evenings[each(0, 1)].terms.price = 1
+    expect ann.send(Server.offers.make(Seen.of(forged), proposal)) fails e
+      and e.code == "changed_elsewhere"
   })
 }
 

@@ -118,9 +118,7 @@ fn Season.send(edit self, who: Person, step: Step) {
       client.send(Server.chores.remove(@chore_id(number), Seen.of(@listed(number))))
     :make(day, picks, extra) => {
       deal = @deal_on_screen(day, picks, extra)
-      @offer_ids.push(
-        client.send(Server.offers.make(date_of(day), Seen.of(deal), proposal_for(deal)))
-      )
+      @offer_ids.push(client.send(Server.offers.make(Seen.of(deal), proposal_for(deal))))
     }
     :on_offer(number, act) => @send_act(client, number % @offer_ids.size, act)
     :next_day => {
@@ -189,7 +187,12 @@ fn Season.deal_on_screen(self, day: Int, picks: Picks, extra: Extra) -> Deal {
 
 fn proposal_for(deal: Deal) -> Proposal {
   extra: Extra? = if deal.extra > 0 { deal.extra } else { none }
-  Proposal { group: "Club", chore_ids: deal.pledges.map(it => it.chore_id), extra }
+  Proposal {
+    group: "Club",
+    dates: deal.dates(),
+    chore_ids: deal.pledges.map(it => it.chore_id),
+    extra,
+  }
 }
 
 // ## Comparing

@@ -109,7 +109,7 @@ pub State is saved_state.Stored {
     tx.guard_rule("only the committee can set someone else's name", only_own_name or is_committee)
 
     tx.guard_rule(
-      "a renter's offers for an evening, and their revisions, are limited",
+      "a renter's offers for an evening, and each one's evenings and revisions, are limited",
       each_change(before, after, it => it.is_within_limits(after)),
     )
 

@@ -5,7 +5,7 @@ import ../share/history { Event }
 import ../share/money { Amount }
 import ./main { day }
 import ./offer_row { Entry, Status }
-import ./offers { friday, saturday }
+import ./offers { friday, fridays, saturday }
 
 fn porch(credit: Amount) -> Chore { Chore { job: Job { title: "Porch", credit }, due: friday } }
 
@@ -188,9 +188,22 @@ test "no part of an offer changes as it's accepted, or afterward" {
   expect broken_by_step("pat", was, offer) == "only a revision changes what's offered"
 }
 
-test "a revision can't move an offer to another evening, or send its mail elsewhere" {
-  revised = each(porch_offer(saturday), Offer { ..waiting(), email: "bo@example.com" })
+test "a revision can change an offer's evenings, but can't send its mail elsewhere" {
+  expect broken_by_step("ann", waiting(), step(porch_offer(saturday), :waiting)) == ""
+  revised = Offer { ..waiting(), email: "bo@example.com" }
   expect broken_by_step("ann", waiting(), step(revised, :waiting)).contains("what's offered")
+}
+
+test "each of an offer's evenings is at the posted terms, and is still to come" {
+  (evenings, rule) = each(
+    ([slot(friday, 200), slot(saturday, 200)], ""),
+    ([slot(friday, 200), slot(saturday, 1)], "nobody commits to terms that aren't posted"),
+    ([slot(day("2027-02-26"), 200), slot(friday, 200)], "nobody commits to a day that has passed"),
+  )
+  var offer = waiting()
+  offer.deal.evenings = evenings[..]
+  expect broken_by_step("ann", waiting(), step(offer, :waiting)) == rule
+  expect broken_by_step("pat", offer, step(offer, :accepted)) == rule
 }
 
 test "a renter can't mark a chore or record a payment, by way of a revision or a withdrawal" {
@@ -232,6 +245,14 @@ test "a renter can't pile up offers or revisions" {
   before.offers.put("10", Private("ann", step(waiting(), :withdrawn)))
   expect broken_by("ann", before, db => db.offers.put("new", Private("ann", waiting())))
     .contains("limited")
+
+  before.offers.put("other", Private("ann", porch_offer(saturday)))
+  moved = Private("ann", step(waiting(), :waiting))
+  expect broken_by("ann", before, db => db.offers.put("other", moved)).contains("limited")
+
+  var long = step(waiting(), :waiting)
+  long.deal.evenings = fridays(1, 27).map(date => slot(date, 200))
+  expect broken_by_step("ann", waiting(), long).contains("limited")
 
   // An earlier release may have saved more, and those can still be decided.
   before.offers.put("11", Private("ann", waiting()))

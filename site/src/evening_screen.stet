@@ -4,6 +4,7 @@ import locale
 import router
 import time { Date }
 import widgets/dialog
+import ../../share/deal { Slot }
 import ../../share/money { dollars }
 import ../../share/offering { committee_cannot_offer }
 import ../../src/account
@@ -15,11 +16,12 @@ import ./evening_parts { hours }
 import ./layout { Shell }
 import ./new_offer { NewOfferForm }
 import ./offer_comparison { OfferComparison }
-import ./offer_form { open_ones }
+import ./offer_form { open_for, open_ones }
 
 view EveningScreen(date: Date) at "/evenings/{date}" in Shell {
   live viewer = await Server.account.viewer()
   live listed = await Server.evenings.one(date)
+  live upcoming = await Server.evenings.upcoming()
   live all_chores = await Server.chores.list()
   live terms = @listed.evening.terms
   live is_deciding = @viewer.is_on_committee
@@ -42,6 +44,7 @@ view EveningScreen(date: Date) at "/evenings/{date}" in Shell {
     <Offering
       key={date}
       listed={@listed}
+      slots={open_for(@upcoming, none)}
       choices={open_ones(@all_chores)}
       is_signed_in={@viewer.name is not none}
     />
@@ -54,7 +57,7 @@ view Deciding(date: Date) {
   if @compared is some(compared) { <OfferComparison compared={compared}/> }
 }
 
-view Offering(listed: ListedEvening, choices: [ListedChore], is_signed_in: Bool) {
+view Offering(listed: ListedEvening, slots: [Slot], choices: [ListedChore], is_signed_in: Bool) {
   if listed.own_offer_id is some(id) {
     <div class="empty">
       <p>
@@ -67,7 +70,7 @@ view Offering(listed: ListedEvening, choices: [ListedChore], is_signed_in: Bool)
       <a class="button primary" href="/offers/{id}">"See your offer"</a>
     </div>
   } else if listed.availability is :open {
-    <NewOfferForm listed={listed} choices={choices} is_signed_in={is_signed_in}/>
+    <NewOfferForm date={listed.date} slots={slots} choices={choices} is_signed_in={is_signed_in}/>
   } else {
     <div class="empty">
       <p>"This evening is no longer taking offers."</p>

@@ -1,8 +1,10 @@
 // The fields of an offer, with a bill that follows them as they're filled in.
 import editing { Draft }
+import time { Date }
 import ../../share/deal { Deal, Pledge, Slot }
 import ../../share/money { dollars }
 import ../../src/chores { ListedChore }
+import ../../src/evenings { ListedEvening }
 import ../../src/offers { Proposal }
 import ./chores_screen { ChoreText }
 import ./form_parts { Field }
@@ -12,19 +14,37 @@ pub fn open_ones(listed: [ListedChore]) -> List<ListedChore> {
   listed.filter(it => it.progress is :open)
 }
 
+// The evenings that this person's offer may have. Its id is none if it's a new one.
+pub fn open_for(upcoming: [ListedEvening], offer_id: Text?) -> List<Slot> {
+  upcoming
+    .filter(
+      it => it.availability is :open and (it.own_offer_id is none or it.own_offer_id == offer_id)
+    )
+    .map(it => Slot { date: it.date, terms: it.evening.terms })
+}
+
+pub fn dates_in(draft: Draft<Proposal>) -> List<Date> {
+  draft.dates.filter_map(date => date.value())
+}
+
 // This reads them one by one, since a list with too many has no `value()`.
 pub fn ticked_in(draft: Draft<Proposal>) -> List<Text> {
   draft.chore_ids.map(id => Text(id.text()))
 }
 
-// What the draft comes to, leaving out any chore that's no longer among the `choices`.
-pub fn deal_in(draft: Draft<Proposal>, slot: Slot, choices: [ListedChore]) -> Deal {
+// What the draft comes to, leaving out any evening or chore that's no longer on offer.
+pub fn deal_in(draft: Draft<Proposal>, slots: [Slot], choices: [ListedChore]) -> Deal {
   pledges = ticked_in(draft).filter_map(id => {
     listed = try choices.first_where(it => it.id == id)
     some(Pledge { chore_id: id, job: listed.chore.job })
   })
 
-  Deal { evenings: [slot], pledges, extra: draft.extra.value() else 0 }
+  dates = dates_in(draft)
+  Deal {
+    evenings: slots.filter(it => dates.has(it.date)),
+    pledges,
+    extra: draft.extra.value() else 0,
+  }
 }
 
 // `children` are the form's buttons.

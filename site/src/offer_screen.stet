@@ -9,7 +9,7 @@ import ../../src/offers
 import ../../src/statement { Statement }
 import ../../src/summary { Summary }
 import ./bill_card { BillCard }
-import ./evening_parts { hours }
+import ./evening_parts { when }
 import ./form_parts { Field, FormButtons, FormDialog }
 import ./history_list { HistoryList }
 import ./layout { Shell }
@@ -50,9 +50,7 @@ view OfferHeader(shown: Statement) {
   <header>
     <hgroup>
       <h1>"{@offer.group} " <StandingBadge standing={@offer.standing}/></h1>
-      <p>
-        "{locale.date(@offer.deal.first_date(), :full)}, {hours(@offer.deal.evenings[0].terms)}"
-      </p>
+      <p>{when(@offer.deal)}</p>
       <p>
         if not @offer.purpose.is_blank() { "{@offer.purpose} · " }
         "{shown.renter}, " <a href="mailto:{shown.email}">{shown.email}</a>
