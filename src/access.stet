@@ -21,6 +21,13 @@ pub fn check_may_offer(tx: Tx) {
   if tx.role >= Role.committee.rank() { fail calls.forbidden(committee_cannot_offer) }
 }
 
+pub fn check_may_take_down(db: State, tx: Tx, date: Date) {
+  if db.is_offering(tx.user_id, date) { fail calls.forbidden(has_a_rival_offer) }
+}
+
+const has_a_rival_offer =
+  "You have an offer in for the same evening, so someone else on the committee has to decide."
+
 // Why none of this renter's offers can be accepted for now, whatever is in them.
 pub fn bar_on(members: Members, renter_id: Str) -> Text? {
   renter = members.get(renter_id) else panic("an account that has made an offer is never removed")
@@ -35,16 +42,17 @@ pub fn bar_on(members: Members, renter_id: Str) -> Text? {
   none
 }
 
-// `decide` is all that the committee does to an offer.
-pub type Action = read | revise | withdraw | decide
+// `decide` is all that the committee chooses to do to an offer. `close` is declining one that has
+// just lost its last open evening, which is nobody's choice.
+pub type Action = read | revise | withdraw | decide | close
 
 // Gives the reason for a refusal. The first row that matches wins.
 table refusal_for(action: Action, is_own: Bool, is_committee: Bool) -> Str? {
   _                    | false | false => "That isn't your offer."
   :revise or :withdraw | false | true  => "Only the person who made an offer can change it."
   :revise              | true  | true  => committee_cannot_offer
-  :decide              | true  | true  => "This is your own offer, so someone else on the committee has to do that."
-  :decide              | true  | false => "Only the committee can do that."
+  :decide or :close    | true  | true  => "This is your own offer, so someone else on the committee has to do that."
+  :decide or :close    | true  | false => "Only the committee can do that."
   _                    | _     | _     => none
 }
 
@@ -61,11 +69,12 @@ pub fn look_inside(caller: Caller, stored: Private<Offer>) -> Offer? {
   stored.read(private_rows.read_as(stored.owner))
 }
 
-// The id of this user's booking for an evening, or of their offer that's waiting on it.
+// The id of this user's booking for an evening or, if it isn't booked, of their offer that's
+// waiting on it.
 pub fn own_offer_id(db: State, user: User?, date: Date) -> Text? {
   user_id = (try user).id
-  if db.offers.find(it => it.booked_date, date) is some((id, stored)) and stored.owner == user_id {
-    return id
+  if db.offers.find(it => it.booked_date, date) is some((id, stored)) {
+    return if stored.owner == user_id { id } else { none }
   }
 
   db.offers.find(it => it.waiting_renter, (user_id, date))?.0
@@ -100,7 +109,7 @@ pub fn open_in(db: State, tx: Tx, id: Str, action: Action) -> Opened {
   claim if succeeds { result.id == id and result.is_as_saved(db) }
   claim if succeeds and action is :revise | :withdraw { result.renter_id == tx.user_id }
   claim if succeeds and action is :revise { tx.role < Role.committee.rank() }
-  claim if succeeds and action is :decide { result.is_for_deciding(tx) }
+  claim if succeeds and action is :decide | :close { result.is_for_deciding(tx) }
   claim if succeeds and action is :decide and result.offer.status is :waiting {
     not booking_spec.is_competing(db, tx.user_id, id)
   }
@@ -128,13 +137,15 @@ fn Caller.refusal(self, db: State, opened: Opened, action: Action) -> Text? {
     (result is none) == (opened.renter_id == @id and not @is_committee)
   }
 
-  claim if action is :decide and result is none { opened.renter_id != @id and @is_committee }
+  claim if action is :decide | :close and result is none {
+    opened.renter_id != @id and @is_committee
+  }
 
   if refusal_for(action, opened.renter_id == @id, @is_committee) is some(reason) { return reason }
 
   is_competing = opened.offer.deal.evenings.any(slot => db.is_offering(@id, slot.date))
   if action is :decide and opened.offer.status is :waiting and is_competing {
-    return "You have an offer in for the same evening, so someone else on the committee has to decide."
+    return has_a_rival_offer
   }
 
   none

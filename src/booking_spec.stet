@@ -34,14 +34,29 @@ pub spec fn is_offering(db: State, user_id: Str, date: Date) -> Bool {
   }
 }
 
+pub spec fn is_unbooked(db: State, date: Date) -> Bool {
+  every id: Text { not is_on(db.saved_offer(id), date, :accepted) }
+}
+
+pub spec fn is_open(db: State, today: Date, date: Date) -> Bool {
+  date >= today and db.evenings.row(date) is not none and is_unbooked(db, date)
+}
+
+// Whether a waiting offer wanted one of the `lost` evenings, and has no open one left.
+pub spec fn is_stranded(db: State, today: Date, lost: [Date], id: Str) -> Bool {
+  db.saved_offer(id) is some(offer)
+    and any date in lost { is_on(db.saved_offer(id), date, :waiting) }
+    and every slot in offer.deal.evenings { not is_open(db, today, slot.date) }
+}
+
 pub spec fn is_as_posted(db: State, deal: Deal) -> Bool {
   every slot in deal.evenings { db.evenings.row(slot.date)?.terms == slot.terms }
 }
 
-// Whether an offer is at the posted price and hours, and each of its chores is free and listed as
-// the offer has it.
+// Whether each of an offer's evenings and chores is free, and is posted as the offer has it.
 pub spec fn fits_what_is_posted(db: State, offer: Offer) -> Bool {
-  is_as_posted(db, offer.deal) and every pledge in offer.deal.pledges {
+  are_unbooked = every slot in offer.deal.evenings { is_unbooked(db, slot.date) }
+  are_unbooked and is_as_posted(db, offer.deal) and every pledge in offer.deal.pledges {
     db.chores.row(pledge.chore_id)?.job == pledge.job and is_free(db, pledge.chore_id)
   }
 }
@@ -72,14 +87,12 @@ pub spec fn no_chore_is_shared(db: State) -> Bool {
   }
 }
 
-// A booked evening has no second booking, and no offer that's still waiting to become one.
+// A booked evening has no second booking. An offer may still be waiting with that date, but then it
+// doesn't fit what's posted.
 pub spec fn no_evening_is_shared(db: State) -> Bool {
   every id: Text, other: Text {
     if db.saved_offer(id) is some(booking) and booking.status is :accepted and other != id {
-      every slot in booking.deal.evenings {
-        not is_on(db.saved_offer(other), slot.date, :accepted)
-          and not is_on(db.saved_offer(other), slot.date, :waiting)
-      }
+      every slot in booking.deal.evenings { not is_on(db.saved_offer(other), slot.date, :accepted) }
     }
   }
 }

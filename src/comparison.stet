@@ -5,7 +5,7 @@ import server/http
 import server/members { Members }
 import ./access
 import ./account
-import ./booking_spec { is_on }
+import ./booking_spec { is_on, is_unbooked }
 import ./state { State, database }
 import ./summary { Summary }
 
@@ -38,9 +38,10 @@ export query for_evening(request: http.Request, staff: Staff, now: Now, date: Da
 
 fn compare(db: State, members: Members, user: User, now: Moment, date: Date) -> Comparison {
   // The committee chooses from just the offers that are waiting on this evening, as they're saved.
+  // A booked evening has none.
   claim if succeeds {
     every id: Text {
-      is_on(db.saved_offer(id), date, :waiting)
+      (is_on(db.saved_offer(id), date, :waiting) and is_unbooked(db, date))
         == any shown in result.rivals { shown.summary.id == id }
     }
   }
@@ -54,7 +55,8 @@ fn compare(db: State, members: Members, user: User, now: Moment, date: Date) -> 
     every shown in result.rivals { shown.clashes.size <= shown.summary.deal.pledges.size }
   }
 
-  waiting = db.offers.all_with_key(it => it.waiting_date, date).keys()
+  // An offer keeps a date that it has lost until it's revised, but isn't a rival there.
+  waiting: List<Text> = if db.is_booked(date) { [] } else { db.offers_wanting([date]) }
   booked = db.offers.all_with_key(it => it.booked_date, date).keys()
   clashes = clashes_by_chore(db, user, now, date)
   Comparison {

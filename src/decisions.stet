@@ -5,15 +5,15 @@ import server/backend { Staff, Tx, User }
 import ../share/deal { Note }
 import ../share/history { Event }
 import ./access { Opened }
-import ./booking_spec { has_request_if_snagged, is_competing, is_free, is_on }
+import ./booking_spec { has_request_if_snagged, is_competing, is_free, is_stranded }
 import ./offer_row { Offer, Status }
 import ./revision_requests
 import ./roles { Role }
 import ./state { State }
 import ./summary { Summary }
 
-// Books the evenings and the chores, and declines those evenings' other offers. An offer for
-// another evening isn't touched, but needs revising from now on if it has one of these chores.
+// Books the evenings and the chores. Another offer that wanted one of these evenings is declined if
+// it has no open evening left. Any other that wanted one, or one of the chores, needs revising.
 export mutation accept(_staff: Staff, edit db: State, edit tx: Tx, seen: Seen<Summary>) {
   // The hall is booked for just the evenings and the deal that the committee was shown.
   claim if succeeds {
@@ -28,13 +28,13 @@ export mutation accept(_staff: Staff, edit db: State, edit tx: Tx, seen: Seen<Su
   claim access.is_same_change(old tx, tx)
   claim revision_requests.only_adds_requests(State { ..old db, offers: db.offers }, db)
   claim if succeeds {
-    may_be_accepted(old db, old tx, seen.value.id) and every id: Text {
-      if is_on((old db).saved_offer(id), seen.value.deal.first_date(), :waiting) {
-        was_decided(old db, db, old tx, id, if id == seen.value.id { :accepted } else { :declined })
-      } else {
-        identical(db.offers.row(id), (old db).offers.row(id))
+    may_be_accepted(old db, old tx, seen.value.id)
+      and was_decided(old db, db, old tx, seen.value.id, :accepted)
+      and every id: Text {
+        id == seen.value.id
+          or was_decided(old db, db, old tx, id, :declined)
+          or identical(db.offers.row(id), (old db).offers.row(id))
       }
-    }
   }
 
   claim if succeeds {
@@ -54,11 +54,10 @@ export mutation accept(_staff: Staff, edit db: State, edit tx: Tx, seen: Seen<Su
 
   seen.check_unchanged(current)
   prove booking_spec.fits_what_is_posted(db, opened.offer)
-  decide(edit db, edit tx, opened.id, :accepted, :accepted)
-  for date in current.deal.dates() {
-    decline_all(edit db, edit tx, date, "The evening went to another group.")
-  }
-
+  decide(edit db, edit tx, opened, :accepted, :accepted)
+  dates = current.deal.dates()
+  decline_stranded(edit db, edit tx, dates, "The evening went to another group.")
+  revision_requests.for_evenings(edit db, edit tx, dates)
   chore_ids = current.deal.pledges.map(it => it.chore_id)
   prove every id: Text {
     if not chore_ids.has(id) and is_free(old db, id) { is_free(db, id) }
@@ -80,15 +79,16 @@ export mutation decline(
 
   opened = access.open_in(db, tx, seen.value.id, :decide)
   seen.check_unchanged(summary.of(db, db.today(tx.now), opened))
-  decide(edit db, edit tx, opened.id, :declined, :declined(reason))
+  decide(edit db, edit tx, opened, :declined, :declined(reason))
 }
 
-// Declines every offer that's waiting on an evening.
-pub fn decline_all(edit db: State, edit tx: Tx, date: Date, reason: Note) {
+// Declines each offer that wanted one of these evenings, and has no open evening left. Call it once
+// they've been booked or taken down.
+pub fn decline_stranded(edit db: State, edit tx: Tx, lost: [Date], reason: Note) {
   claim access.changes_only_offers(old db, db, old tx, tx)
   claim if succeeds {
     every id: Text {
-      if is_on((old db).saved_offer(id), date, :waiting) {
+      if is_stranded(old db, (old db).today((old tx).now), lost, id) {
         was_decided(old db, db, old tx, id, :declined)
       } else {
         identical(db.offers.row(id), (old db).offers.row(id))
@@ -96,8 +96,13 @@ pub fn decline_all(edit db: State, edit tx: Tx, date: Date, reason: Note) {
     }
   }
 
-  ids = db.offers.all_with_key(it => it.waiting_date, date).keys()
-  prove every id: Text { ids.has(id) == is_on(db.saved_offer(id), date, :waiting) }
+  today = db.today(tx.now)
+  ids = db.offers_wanting(lost).filter(id => {
+    evenings = access.open_in(db, tx, id, :read).offer.deal.evenings
+    not evenings.any(slot => db.is_open(today, slot.date))
+  })
+
+  prove every id: Text { ids.has(id) == is_stranded(db, today, lost, id) }
   for done, id in ids {
     invariant every key: Text {
       if ids[..done].has(key) {
@@ -107,17 +112,20 @@ pub fn decline_all(edit db: State, edit tx: Tx, date: Date, reason: Note) {
       }
     }
 
-    decide(edit db, edit tx, id, :declined, :declined(reason))
+    opened = access.open_in(db, tx, id, :close)
+    is_for_one = opened.offer.deal.evenings.size == 1
+    why: Note = if is_for_one { reason } else { "None of its evenings is still open." }
+    decide(edit db, edit tx, opened, :declined, :declined(why))
   }
 }
 
-fn decide(edit db: State, edit tx: Tx, id: Text, status: Status, event: Event) {
+fn decide(edit db: State, edit tx: Tx, take opened: Opened, status: Status, event: Event) {
+  proved require opened.is_as_saved(db) and opened.is_for_deciding(tx)
   proved require event is :accepted | :declined(_)
   claim access.changes_only_offers(old db, db, old tx, tx)
-  claim db.offers.differs_only_at(old db.offers, id)
-  claim if succeeds { was_decided(old db, db, old tx, id, status) }
+  claim db.offers.differs_only_at(old db.offers, old opened.id)
+  claim if succeeds { was_decided(old db, db, old tx, old opened.id, status) }
 
-  var opened = access.open_in(db, tx, id, :decide)
   summary.check_waiting(opened.offer)
   opened.offer.status = status
   opened.save(edit db, edit tx, event)
@@ -130,7 +138,7 @@ spec fn may_be_accepted(db: State, tx: Tx, id: Str) -> Bool {
     and not renter.disabled
     and db.saved_offer(id) is some(offer)
     and offer.status is :waiting
-    and offer.deal.first_date() >= db.today(tx.now)
+    and every slot in offer.deal.evenings { slot.date >= db.today(tx.now) }
     and booking_spec.fits_what_is_posted(db, offer)
     and db.revision_requests.row(id) is none
 }

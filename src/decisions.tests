@@ -24,6 +24,10 @@ pub fn accept_as(decider: TestClient, id: Str) {
   decider.send(Server.decisions.accept(Seen.of(summary_of(decider, id))))
 }
 
+pub fn take_down_as(decider: TestClient, date: Date) {
+  decider.send(Server.evenings.take_down(date, Seen.of(listed_evening(date).evening)))
+}
+
 test "accepting one offer books the evening, and declines only that evening's others" {
   play(() => {
     (admin, ann, bo) = (open_hall(), joined("ann"), joined("bo"))
@@ -221,13 +225,71 @@ test "nobody decides on an offer that shares any evening with their own" with te
     expect ann.send(Server.decisions.decline(Seen.of(newest(bo)), "")) fails e
       and e.message.contains("You have an offer in")
     for date in fridays(1, 2) {
-      expect ann.send(Server.evenings.take_down(date, Seen.of(evening(200)))) fails e
-        and e.kind is :forbidden
+      expect take_down_as(ann, date) fails e and e.kind is :forbidden
     }
 
     tab = ann.open_tab("/evenings/{friday_number(3)}")
     expect tab.texts(css(".rival h3")) == ["Choir"] and tab.count(css(".rival button")) == 0
     revise_for(bo, newest(bo), fridays(3, 4), [])
     accept_as(ann, choir)
+  })
+}
+
+test "an offer is declined when it loses its last open evening, and not before" {
+  play(() => {
+    (admin, ann) = (open_season(), joined("ann"))
+    _ = offer_for(ann, fridays(1, 2), "Scouts", [])
+    take_down_as(admin, friday)
+    expect newest(ann).standing is :needs_revising
+    expect newest(ann).snags == ["Friday, March 5, 2027 is no longer available."]
+    accept_as(admin, offer(joined("bo"), friday_number(2), "Choir", []))
+    expect newest(ann).standing is :declined
+  })
+}
+
+test "an evening that has passed isn't an open one" {
+  play(() => {
+    _ = open_season()
+    id = offer_for(joined("ann"), fridays(1, 2), "Scouts", [])
+    wait(24h * 5)
+    admin = signed_in("admin")
+    take_down_as(admin, friday_number(2))
+    expect summary_of(admin, id).standing is :declined
+  })
+}
+
+test "an offer that loses its last evening is declined, even if it shares a lost one with the decider" {
+  play(() => {
+    (admin, ann, bo) = (open_season(), joined("ann"), joined("bo"))
+    _ = offer_for(ann, fridays(1, 2), "Scouts", [])
+    _ = offer_for(bo, fridays(2, 3), "Choir", [])
+    take_down_as(admin, friday_number(2))
+    give_role(admin, "ann", :committee)
+    accept_as(ann, offer(joined("cy"), friday_number(3), "Quilters", []))
+    expect newest(bo).standing is :declined
+  })
+}
+
+test "when two people accept overlapping offers at once, one gets all of its evenings" {
+  play(() => {
+    (admin, (pat, _)) = (open_season(), invited("pat", :committee))
+    ids = [
+      offer_for(joined("ann"), fridays(1, 2), "Scouts", []),
+      offer_for(joined("bo"), fridays(2, 3), "Choir", []),
+    ]
+    (deciders, seen) = ([copy admin, pat], ids.map(id => summary_of(admin, id)))
+    simulate(only: [], () => {
+      replies =
+        tasks.map_index(2, i => deciders[i].post_call(Server.decisions.accept(Seen.of(seen[i]))))
+      expect replies.count(it => it.status() == 200) == 1 and replies.all(it => it.status() < 500)
+    })
+
+    standings = ids.map(id => summary_of(admin, id).standing)
+    if standings[0] is :accepted {
+      expect standings[1] is :needs_revising and are_booked(fridays(1, 3)) == [true, true, false]
+    } else {
+      expect standings == [:needs_revising, :accepted]
+      expect are_booked(fridays(1, 3)) == [false, true, true]
+    }
   })
 }

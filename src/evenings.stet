@@ -4,6 +4,7 @@ import time { Date }
 import server/backend { Now, Staff, Tx, User }
 import ../share/deal { Note, Terms }
 import ./access
+import ./booking_spec
 import ./decisions
 import ./revision_requests
 import ./state { State }
@@ -36,28 +37,30 @@ export query one(user: User?, db: State, now: Now, date: Date) -> ListedEvening 
 export mutation post(
   _staff: Staff,
   edit db: State,
-  now: Now,
+  edit tx: Tx,
   date: Date,
   evening: Evening,
   weeks: Weeks = 1,
 ) -> Int {
-  if date < db.today(now) {
+  if date < db.today(tx.now) {
     fail calls.invalid("That day has already passed.", field: "date")
   }
 
-  var count = 0
+  var added = List<Date>()
   for week in 0..weeks {
     next = date.plus_days(7 * week) else fail calls.invalid("That's too far off.", field: "date")
     if db.evenings.has(next) { continue }
     db.evenings.insert(next, to_save(evening))
-    count += 1
+    added.push(next)
   }
 
-  if count == 0 {
+  if added.is_empty() {
     fail calls.invalid("That evening is already posted.", field: "date")
   }
 
-  count
+  // An offer may have kept one of these dates since it was taken down, at other terms.
+  revision_requests.for_evenings(edit db, edit tx, added)
+  added.size
 }
 
 export mutation update(
@@ -69,7 +72,7 @@ export mutation update(
 ) -> Evening {
   evening = change.over(evening_to_change(db, tx.now, date))
   db.evenings.put(date, to_save(evening))
-  revision_requests.for_evening(edit db, edit tx, date)
+  revision_requests.for_evenings(edit db, edit tx, [date])
   evening
 }
 
@@ -80,17 +83,22 @@ export mutation take_down(
   date: Date,
   seen: Seen<Evening>,
 ) {
+  claim if succeeds { not booking_spec.is_offering(old db, (old tx).user_id, date) }
+
   seen.check_unchanged(evening_to_change(db, tx.now, date))
-  decisions.decline_all(edit db, edit tx, date, "The evening was taken down.")
+  access.check_may_take_down(db, tx, date)
   db.evenings.remove(date)
+  decisions.decline_stranded(edit db, edit tx, [date], "The evening was taken down.")
+  revision_requests.for_evenings(edit db, edit tx, [date])
 }
 
 fn listed(db: State, user: User?, today: Date, date: Date) -> ListedEvening {
+  is_booked = db.is_booked(date)
   ListedEvening {
     date,
     evening: posted(db, date),
-    availability: if db.is_booked(date) { :booked } else if date < today { :passed } else { :open },
-    waiting_count: db.offers.count_by(it => it.waiting_date, date),
+    availability: if is_booked { :booked } else if date < today { :passed } else { :open },
+    waiting_count: if is_booked { 0 } else { db.offers.count_by(it => it.waiting_date, date) },
     own_offer_id: access.own_offer_id(db, user, date),
   }
 }

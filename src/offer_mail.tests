@@ -11,7 +11,7 @@ import ./offers { friday, offer, open_hall, saturday }
 
 with scenarios
 
-fn only_mail_to(name: Str, since: Checkpoint) -> Text {
+pub fn only_mail_to(name: Str, since: Checkpoint) -> Text {
   wait(20s)
   sent = since.outgoing_calls("MAIL {name}@example.com")
   expect sent.size == 1

@@ -54,7 +54,10 @@ export query to_revise(user: User, db: State, now: Now, id: Text) -> Revisable {
   opened = access.open(db, user, id, :revise)
   offer = opened.offer
   check_changeable(offer, db.today(now))
-  Revisable { proposal: proposal_in(offer), snags: summary.reasons_to_revise(db, opened) }
+  Revisable {
+    proposal: proposal_in(offer),
+    snags: summary.reasons_to_revise(db, db.today(now), opened),
+  }
 }
 
 // `shown` is the deal that was on their screen, so they're never held to one that they didn't see.
@@ -193,11 +196,7 @@ fn posted_deal(db: State, now: Moment, proposal: Proposal) -> Deal {
 
 // What the proof of `State.rules` needs to know of a deal that's being offered.
 spec fn may_be_offered(db: State, today: Date, deal: Deal) -> Bool {
-  are_open = every slot in deal.evenings {
-    slot.date >= today and every id: Text {
-      not booking_spec.is_on(db.saved_offer(id), slot.date, :accepted)
-    }
-  }
+  are_open = every slot in deal.evenings { booking_spec.is_open(db, today, slot.date) }
 
   are_as_listed = every pledge in deal.pledges {
     pledge.outcome is :to_do

@@ -10,15 +10,17 @@ import ./offer_row { Offer }
 import ./state { RevisionRequest, State }
 import ./summary
 
-pub fn for_evening(edit db: State, edit tx: Tx, date: Date) {
+pub fn for_evenings(edit db: State, edit tx: Tx, dates: [Date]) {
   claim only_adds_requests(old db, db) and access.is_same_change(old tx, tx)
   claim if succeeds {
-    every id: Text {
-      if is_on(db.saved_offer(id), date, :waiting) { has_request_if_snagged(db, id) }
+    every date in dates {
+      every id: Text {
+        if is_on(db.saved_offer(id), date, :waiting) { has_request_if_snagged(db, id) }
+      }
     }
   }
 
-  ask_each(edit db, edit tx, db.offers.all_with_key(it => it.waiting_date, date).keys())
+  ask_each(edit db, edit tx, db.offers_wanting(dates))
 }
 
 pub fn for_chores(edit db: State, edit tx: Tx, chore_ids: [Text]) {

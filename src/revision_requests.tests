@@ -1,15 +1,21 @@
-import calls { Edit }
+import calls { Edit, Seen }
 import test_tabs { css }
 import server/scenarios { Checkpoint, TestClient, checkpoint, kill, start, wait }
 import ../share/deal { terms }
-import ./account { joined }
+import ../share/money { Usd }
+import ./account { joined, signed_in }
 import ./bookings { cancel_as, mark_as }
 import ./chores { chore, listed_chore }
-import ./decisions { accept_as }
+import ./decisions { accept_as, are_booked, take_down_as }
 import ./evenings { Evening, evening, listed_evening }
 import ./main { play }
-import ./offers { friday, newest, offer, open_hall, revise_to, saturday }
+import ./offer_mail { only_mail_to }
+import ./offers {
+  friday, friday_number, fridays, newest, offer, offer_for, open_hall, open_season, revise_for,
+  revise_to, saturday, waiting_counts,
+}
 import ./state { hall_with, waiting }
+import ./comparison
 
 with scenarios
 
@@ -104,4 +110,99 @@ test "a start saves the request for an offer that an earlier release left snagge
     save_earlier_ones(edit db)
     expect db.revision_requests.get("1") == RevisionRequest { snags: [:terms] }
   }
+}
+
+// ## Several evenings
+
+test "an offer that loses one evening is told which, and waits until it's revised" with test_tabs {
+  play(() => {
+    (admin, ann, second) = (open_season(), joined("ann"), friday_number(2))
+    scouts = offer_for(ann, fridays(1, 3), "Scouts", ["Porch"])
+    choir = offer(joined("bo"), second, "Choir", [])
+    since = checkpoint()
+    accept_as(admin, choir)
+    expect only_mail_to("ann", since).lines()[..2] == [
+      "Friday, March 12, 2027 is no longer available.",
+      "Please revise your offer, so that the committee can consider it.",
+    ]
+    expect waiting_counts(fridays(1, 3)) == [1, 0, 1] and newest(ann).deal.dates() == fridays(1, 3)
+    expect admin.send(Server.comparison.for_evening(second)).rivals.is_empty()
+    expect ann.open_tab("/evenings/{second}").is_visible("This evening is no longer taking offers.")
+    expect accept_as(admin, scouts) fails e and e.message.contains("has to be revised")
+    expect are_booked(fridays(1, 3)) == [false, true, false]
+
+    cancel_as(admin, choir)
+    expect accept_as(admin, scouts) fails e and e.message.contains("has to be revised")
+    revise_for(ann, newest(ann), [friday, saturday, friday_number(3)], ["Porch"])
+    expect mail_count("ann", since) == 1
+    accept_as(admin, scouts)
+    expect newest(ann).balance == 550 and listed_evening(second).availability is :open
+  })
+}
+
+test "an offer needs revising once a day has passed, with no mail, and lapses after the last" {
+  play(() => {
+    (_, cy, di) = (open_season(), joined("cy"), joined("di"))
+    ids = [
+      offer_for(cy, fridays(3, 4), "Quilters", []),
+      offer_for(di, [friday_number(3), friday_number(5)], "Dancers", []),
+    ]
+    since = checkpoint()
+    wait(24h * 18)
+    expect newest(signed_in("cy")).standing is :waiting
+    wait(24h)
+    (clerk, later_cy) = (signed_in("admin"), signed_in("cy"))
+    for id in ids {
+      expect decisions.summary_of(clerk, id).standing is :needs_revising
+      expect accept_as(clerk, id) fails e
+        and e.message.starts_with("Friday, March 19, 2027 has passed.")
+    }
+
+    change_evening(clerk, friday_number(5), Evening { ..evening(200), note: "Side door" })
+    expect mail_count("cy", since) == 0 and mail_count("di", since) == 0
+    expect revise_to(later_cy, newest(later_cy), []) fails e and e.message.contains("passed")
+    revise_for(later_cy, newest(later_cy), fridays(4, 4), [])
+    accept_as(clerk, ids[0])
+    expect newest(later_cy).balance == 200
+
+    wait(24h * 13)
+    expect newest(signed_in("di")).standing is :needs_revising
+    wait(24h)
+    last_di = signed_in("di")
+    expect newest(last_di).standing is :lapsed
+    expect revise_for(last_di, newest(last_di), fridays(6, 6), []) fails e
+      and e.message.contains("passed")
+  })
+}
+
+test "each evening's loss or change is mailed once" {
+  play(() => {
+    (admin, ann, bo) = (open_season(), joined("ann"), joined("bo"))
+    _ = offer_for(ann, fridays(1, 5), "Scouts", ["Porch"])
+    since = checkpoint()
+    for (number, price, count) in [(1, 250, 1), (1, 300, 1), (2, 250, 2)] {
+      change_evening(admin, friday_number(number), evening(Usd.units(price * 100)))
+      expect mail_count("ann", since) == count
+    }
+
+    expect newest(ann).snags == [
+      "The price or hours of Friday, March 5, 2027 have changed.",
+      "The price or hours of Friday, March 12, 2027 have changed.",
+    ]
+
+    // Two evenings and a chore go at once, in one mail.
+    accept_as(admin, offer_for(bo, fridays(2, 3), "Choir", ["Porch"]))
+    expect mail_count("ann", since) == 3
+    cancel_as(admin, newest(bo).id)
+    take_down_as(admin, friday_number(3))
+    expect mail_count("ann", since) == 3
+    take_down_as(admin, friday_number(4))
+    expect mail_count("ann", since) == 4
+
+    // Putting one back is only news if its terms have changed.
+    _ = admin.send(Server.evenings.post(friday_number(3), evening(200)))
+    expect mail_count("ann", since) == 4
+    _ = admin.send(Server.evenings.post(friday_number(4), evening(250)))
+    expect mail_count("ann", since) == 5
+  })
 }

@@ -60,6 +60,32 @@ pub fn State.is_booked(self, date: time.Date) -> Bool {
   @offers.count_by(it => it.booked_date, date) > 0
 }
 
+// Whether an evening is taking offers.
+pub fn State.is_open(self, today: time.Date, date: time.Date) -> Bool {
+  claim result == booking_spec.is_open(self, today, date)
+
+  date >= today and @evenings.has(date) and not @is_booked(date)
+}
+
+// The ids of the waiting offers that have any of these dates, each once.
+pub fn State.offers_wanting(self, dates: [time.Date]) -> List<Text> {
+  claim every id: Text {
+    result.has(id) == any date in dates { booking_spec.is_on(@saved_offer(id), date, :waiting) }
+  }
+
+  var ids = Set<Text>()
+  for done, date in dates {
+    invariant every id: Text {
+      ids.has(id)
+        == any earlier in dates[..done] { booking_spec.is_on(@saved_offer(id), earlier, :waiting) }
+    }
+
+    ids.extend(@offers.all_with_key(it => it.waiting_date, date).keys())
+  }
+
+  ids.keys()
+}
+
 // Whether this person has an offer waiting on an evening.
 pub fn State.is_offering(self, user_id: Str, date: time.Date) -> Bool {
   claim if booking_spec.is_offering(self, user_id, date) { result }

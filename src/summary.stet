@@ -3,7 +3,8 @@
 import calls
 import time { Date }
 import server/backend { User }
-import ../share/deal { Deal, Note, Pledge, Title }
+import ../share/dates { date_words }
+import ../share/deal { Deal, Note, Pledge, Slot, Title }
 import ../share/money { Usd }
 import ./access { Opened }
 import ./bill_spec
@@ -12,7 +13,7 @@ import ./offer_row { Offer }
 import ./snag { Snag }
 import ./state { State }
 
-// An offer has `lapsed` if its evening went by with no decision.
+// An offer has `lapsed` if its last evening went by with no decision.
 pub type Standing = waiting | needs_revising | lapsed | withdrawn | accepted | declined | canceled
 
 // An offer as the page gets it. `snags` are the reasons that it needs revising. `version` goes
@@ -57,7 +58,12 @@ pub fn of_each(db: State, user: User, now: Moment, ids: [Text]) -> List<Summary>
 pub fn of(db: State, today: Date, opened: Opened) -> Summary {
   Offer { group, purpose, deal, history, .. } = opened.offer
   standing = standing_of(db, today, opened)
-  snags: List<Text> = if standing is :needs_revising { reasons_to_revise(db, opened) } else { [] }
+  snags: List<Text> = if standing is :needs_revising {
+    reasons_to_revise(db, today, opened)
+  } else {
+    []
+  }
+
   Summary {
     id: opened.id,
     version: history.size,
@@ -75,7 +81,11 @@ pub fn of(db: State, today: Date, opened: Opened) -> Summary {
 fn standing_of(db: State, today: Date, opened: Opened) -> Standing {
   match opened.offer.status {
     :waiting if opened.offer.deal.last_date() < today => :lapsed
-    :waiting => if reasons_to_revise(db, opened).is_empty() { :waiting } else { :needs_revising }
+    :waiting => if reasons_to_revise(db, today, opened).is_empty() {
+      :waiting
+    } else {
+      :needs_revising
+    }
     :withdrawn => :withdrawn
     :accepted => :accepted
     :declined => :declined
@@ -83,25 +93,33 @@ fn standing_of(db: State, today: Date, opened: Opened) -> Standing {
   }
 }
 
-pub fn reasons_to_revise(db: State, opened: Opened) -> List<Text> {
-  snags = snags_in(db, opened.offer)
-  if snags.is_empty() and db.revision_requests.has(opened.id) {
+// A day that has passed isn't a snag, since no change brings it about and nobody is mailed.
+pub fn reasons_to_revise(db: State, today: Date, opened: Opened) -> List<Text> {
+  passed = opened.offer.deal.evenings.filter(slot => slot.date < today)
+  reasons = snags_in(db, opened.offer).map(snag => snag.describe())
+    + passed.map(slot => "{date_words(slot.date)} has passed.")
+  if reasons.is_empty() and db.revision_requests.has(opened.id) {
     return ["It fits what's posted now, so it only has to be sent again."]
   }
 
-  snags.map(snag => snag.describe())
+  reasons
 }
 
 // Where an offer doesn't fit what's posted now.
 pub fn snags_in(db: State, offer: Offer) -> List<Snag> {
   claim result.is_empty() == booking_spec.fits_what_is_posted(db, offer)
 
-  var snags = offer.deal.pledges.filter_map(pledge => snag_in(db, pledge))
-  if offer.deal.evenings.any(slot => db.evenings.get(slot.date)?.terms != slot.terms) {
-    snags.push(:terms)
-  }
+  Deal { evenings, pledges, .. } = offer.deal
+  pledges.filter_map(pledge => snag_in(db, pledge))
+    + evenings.filter_map(slot => snag_on(db, slot, evenings.size == 1))
+}
 
-  snags
+// Why an offer can't be given this evening.
+fn snag_on(db: State, slot: Slot, is_only: Bool) -> Snag? {
+  evening = db.evenings.get(slot.date) else return :lost(slot.date)
+  if db.is_booked(slot.date) { return :lost(slot.date) }
+  if evening.terms == slot.terms { return none }
+  if is_only { :terms } else { :terms_on(slot.date) }
 }
 
 // Why an offer can't be given this chore.

@@ -89,7 +89,7 @@ view EveningButtons(listed: ListedEvening) {
       on.click={
         if await dialog.confirm(
           "Take down this evening?",
-          detail: "Any offer that's waiting on it is declined.",
+          detail: "An offer that's waiting on it is declined, or has to be revised if it has another open evening.",
           accept: "Take it down",
           is_destructive: true,
         ) {
