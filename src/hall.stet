@@ -1,12 +1,20 @@
 // The hall's name and other details.
 import calls { Edit }
-import server/backend { Staff, User }
+import server/backend { Staff, Tx, User }
 import ../share/hall_details { HallDetails }
+import ./revision_requests
 import ./state { State }
 
 export query details(_user: User?, db: State) -> HallDetails by anyone { db.hall.details }
 
-export mutation update(_staff: Staff, edit db: State, change: Edit<HallDetails>) -> HallDetails {
+export mutation update(
+  _staff: Staff,
+  edit db: State,
+  edit tx: Tx,
+  change: Edit<HallDetails>,
+) -> HallDetails {
+  was_today = db.today(tx.now)
   db.hall.details = change.over(db.hall.details)
+  revision_requests.for_days_brought_back(edit db, tx, was_today)
   db.hall.details
 }

@@ -47,6 +47,22 @@ pub fn for_chores(edit db: State, edit tx: Tx, chore_ids: [Text]) {
   ask_each(edit db, edit tx, offer_ids.keys())
 }
 
+// A new time zone can bring back a day that had passed. An offer that needed revising for it
+// still has to be sent again, and as before there's no mail.
+pub fn for_days_brought_back(edit db: State, tx: Tx, was_today: Date) {
+  claim only_adds_requests(old db, db)
+
+  for id in db.offers
+      .all_by(it => it.waiting_date)
+      .from(db.today(tx.now))
+      .before(was_today)
+      .keys() {
+    had_lapsed = access.open_in(db, tx, id, :read).offer.deal.last_date() < was_today
+    if had_lapsed or db.revision_requests.has(id) { continue }
+    db.revision_requests.put(id, RevisionRequest { snags: [] })
+  }
+}
+
 // For a start. An earlier release mailed its requests, but didn't save them.
 pub fn save_earlier_ones(edit db: State) {
   claim only_adds_requests(old db, db) and booking_spec.snagged_offers_have_requests(db)

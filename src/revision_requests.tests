@@ -2,12 +2,14 @@ import calls { Edit, Seen }
 import test_tabs { css }
 import server/scenarios { Checkpoint, TestClient, checkpoint, kill, start, wait }
 import ../share/deal { terms }
+import ../share/hall_details { HallDetails }
 import ../share/money { Usd }
 import ./account { joined, signed_in }
 import ./bookings { cancel_as, mark_as }
 import ./chores { chore, listed_chore }
 import ./decisions { accept_as, are_booked, take_down_as }
 import ./evenings { Evening, evening, listed_evening }
+import ./hall
 import ./main { play }
 import ./offer_mail { only_mail_to }
 import ./offers {
@@ -204,5 +206,22 @@ test "each evening's loss or change is mailed once" {
     expect mail_count("ann", since) == 4
     _ = admin.send(Server.evenings.post(friday_number(4), evening(250)))
     expect mail_count("ann", since) == 5
+  })
+}
+
+test "an offer still has to be sent again if a new time zone brings its day back" {
+  play(() => {
+    _ = open_season()
+    id = offer_for(joined("ann"), fridays(1, 2), "Scouts", [])
+
+    // It's 1 AM on Saturday in New York, and still Friday in Los Angeles.
+    wait(24h * 4 + 21h)
+    (admin, ann, since) = (signed_in("admin"), signed_in("ann"), checkpoint())
+    expect newest(ann).standing is :needs_revising
+    _ = admin.send(Server.hall.update(Edit.of(HallDetails {}, HallDetails { zone: :pacific })))
+    expect accept_as(admin, id) fails e and e.message.contains("has to be revised")
+    expect mail_count("ann", since) == 0
+    revise_to(ann, newest(ann), [])
+    accept_as(admin, id)
   })
 }
