@@ -94,6 +94,28 @@ form > p { margin: 0 }
 .date-tile span { background: #9c2b2e; color: white; font-size: 0.75rem; font-weight: 700; text-transform: uppercase }
 .date-tile b { font: 700 1.6rem/1.5 var(--font-heading) }
 
+.evening-choices .choices { display: grid; grid-template-columns: repeat(auto-fill, minmax(min(18rem, 100%), 1fr)); gap: 0.4rem }
+.evening-choices label {
+  display: grid;
+  grid-template-columns: auto 1fr auto;
+  align-items: center;
+  gap: 0.75rem;
+  width: auto;
+  padding: 0.4rem 0.75rem;
+  border: 1px solid var(--border);
+  border-radius: var(--radius);
+  background: var(--card);
+  cursor: pointer;
+}
+.evening-choices label:has(:checked) {
+  border-color: var(--cash);
+  background: color-mix(in srgb, var(--cash) 10%, var(--card));
+}
+.evening-choices label .muted { display: block; font-size: 0.875rem }
+.evening-list ul { margin: 0; padding: 0; list-style: none; font-variant-numeric: tabular-nums }
+.evening-list li { display: grid; grid-template-columns: 1fr auto; column-gap: 1rem; margin: 0; padding-block: 0.2rem }
+.evening-list small { order: 1 }
+
 /* Chores */
 .chore-buttons { display: inline-flex }
 .chore-buttons button { margin-inline: 0 }

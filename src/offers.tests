@@ -1,13 +1,15 @@
 import test_tabs { BrowserTab, css, open_tab }
+import time { TimeOfDay }
 import server/scenarios { TestClient, anonymous, kill, start, wait }
+import ../share/deal { Terms, terms }
 import ../share/money { Amount }
 import ./account { join_by_form, joined, sign_in_by_form, signed_in }
 import ./chores { chore, listed_chore }
 import ./decisions { accept_as }
-import ./evenings { evening, listed_evening }
+import ./evenings { Evening, evening, listed_evening }
 import ./main { day, play }
 import ./people { give_role, invited }
-import ./statement { bill_on }
+import ./statement { bill_on, evenings_on }
 
 pub const friday = day("2027-03-05")
 pub const saturday = day("2027-03-06")
@@ -486,5 +488,101 @@ test "the bill follows each tick, even past the most chores that an offer can ha
     tab.click("Chair 1, $1")
     tab.click("Send this offer")
     expect newest(ann).deal.cash() == 150
+  })
+}
+
+fn tick(tab: BrowserTab, date: Date, price: Str = "$200") {
+  tab.click("{date_words(date)}, {price}")
+}
+
+pub fn offer_six_fridays(tab: BrowserTab) {
+  tab.click("Add more evenings")
+  for date in fridays(2, 6) { tick(tab, date) }
+  tab.click("Roof, $900")
+  tab.type("Your group", "Choir")
+  expect bill_on(tab) == "Rent $1,200, Chore credit −$900, Cash still due $300"
+  tab.click("Send this offer")
+}
+
+test "a renter ticks other evenings, and the offer waits on each" with scenarios, test_tabs {
+  play(() => {
+    (_, ann) = (open_season(), joined("ann"))
+    tab = ann.open_tab("/evenings/{friday}")
+    offer_six_fridays(tab)
+    expect bill_on(tab) == "Rent $1,200, Chore credit −$900, Cash offered $300"
+    expect tab.is_visible("6 evenings, from Friday, March 5, 2027") and evenings_on(tab).size == 6
+    tab.click("Evenings")
+    expect tab.texts(css(".badge")).count(it => it == "1 offer") == 6
+    expect waiting_counts(fridays(1, 6) + [saturday]) == [1, 1, 1, 1, 1, 1, 0]
+  })
+}
+
+test "a visitor tries several evenings, and keeps those that they may have once they sign in"
+    with scenarios, test_tabs {
+  play(() => {
+    (admin, ann, sunday) = (open_season(), joined("ann"), day("2027-03-07"))
+    late = Terms {
+      ..terms(75),
+      starts: terms(75).ends,
+      ends: TimeOfDay.of(1, 0, 0) else panic("1 AM"),
+    }
+
+    _ = admin.send(Server.evenings.post(sunday, Evening { terms: late }))
+    _ = offer(ann, friday_number(2), "Scouts", [])
+    tab = open_tab("/evenings/{saturday}")
+    tab.click("Add more evenings")
+    for (date, price) in [(friday_number(2), "$200"), (sunday, "$75"), (friday, "$200")] {
+      tick(tab, date, price)
+    }
+
+    expect bill_on(tab) == "Rent $775, Chore credit $0, Cash still due $775"
+    tab.type("Your group", "Scouts")
+    tab.click("Sign in to make an offer")
+    sign_in_by_form(tab, "ann", "a-password")
+    tab.click("Leave them out")
+    tab.click("Send this offer")
+    expect evenings_on(tab) == [
+      "Fri, Mar 5, 2027 | 6:00 PM to 10:00 PM | $200",
+      "Sat, Mar 6, 2027 | 6:00 PM to 10:00 PM | $300",
+      "Sun, Mar 7, 2027 | 10:00 PM to 1:00 AM | $75",
+    ]
+    expect bill_on(tab) == "Rent $575, Chore credit $0, Cash offered $575"
+  })
+}
+
+test "a renter swaps an evening that has gone, and has to keep at least one"
+    with scenarios, test_tabs {
+  play(() => {
+    (admin, ann) = (open_season(), joined("ann"))
+    id = offer_for(ann, fridays(1, 2), "Scouts", ["Porch"])
+    accept_as(admin, offer(joined("bo"), friday_number(2), "Choir", []))
+    tab = ann.open_tab("/offers/{id}/revise")
+    expect tab.is_visible("Friday, March 12, 2027 is no longer available.")
+    tab.click("Leave them out")
+    tick(tab, friday)
+    tab.click("Send the revised offer")
+    expect tab.is_visible("Pick from 1 to 26 evenings.")
+    tick(tab, saturday, "$300")
+    tick(tab, friday)
+    tab.click("Send the revised offer")
+    expect bill_on(tab) == "Rent $500, Chore credit −$150, Cash offered $350"
+    expect newest(ann).deal.dates() == [friday, saturday] and newest(ann).standing is :waiting
+  })
+}
+
+test "another evening's price that goes up while an offer is being written stops it once"
+    with scenarios, test_tabs {
+  play(() => {
+    (admin, ann) = (open_hall(), joined("ann"))
+    tab = ann.open_tab("/evenings/{friday}")
+    tab.type("Your group", "Scouts")
+    tab.click("Add more evenings")
+    tick(tab, saturday, "$300")
+    _ = admin.send(Server.evenings.update(saturday, Edit.of(evening(300), evening(900))))
+    wait(each(0s, 5s))
+    tab.click("Send this offer")
+    expect ann.send(Server.offers.mine()).is_empty() and tab.screen().contains("changed")
+    tab.click("Send this offer")
+    expect newest(ann).deal.cash() == 1100
   })
 }

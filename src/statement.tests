@@ -10,6 +10,11 @@ pub fn bill_on(tab: BrowserTab) -> Text {
   List.filled_by(labels.size, i => "{labels[i]} {amounts[i]}").join(", ")
 }
 
+// Each evening's date, hours and price, as the screen lists them.
+pub fn evenings_on(tab: BrowserTab) -> List<Text> {
+  tab.texts(css(".evening-list li > *")).chunks(3).map(parts => parts.join(" | "))
+}
+
 test "a renter finds their offer, reads its bill and withdraws it" with scenarios, test_tabs {
   play(() => {
     (_, ann) = (open_hall(), joined("ann"))

@@ -4,6 +4,7 @@ import ../../share/deal { Note }
 import ../../share/money { Amount, Usd }
 import ../../src/bookings
 import ../../src/summary { Summary }
+import ./evening_parts { EveningList }
 import ./form_parts { Field, FormButtons, FormDialog }
 import ./offer_parts { Bill, BillLine }
 
@@ -13,6 +14,7 @@ pub view BillCard(offer: Summary, how_to_pay: Str, may_decide: Bool) {
     match offer.standing {
       :accepted => <Bill deal={offer.deal}><Balance offer={offer}/></Bill>
       :canceled => {
+        <EveningList evenings={offer.deal.evenings}/>
         <p class="muted">"The booking was canceled, so there's no rent to pay."</p>
         <dl class="bill"><Balance offer={offer}/></dl>
       }

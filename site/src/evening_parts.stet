@@ -1,7 +1,8 @@
 // How an evening is shown, wherever it comes up.
 import locale
 import time { Date }
-import ../../share/deal { Deal, Terms }
+import ../../share/deal { Deal, Slot, Terms }
+import ../../share/money { dollars }
 
 pub fn hours(terms: Terms) -> Text { "{locale.time(terms.starts)} to {locale.time(terms.ends)}" }
 
@@ -11,6 +12,25 @@ pub fn when(deal: Deal) -> Text {
     [] => ""
     [only] => "{locale.date(only.date, :full)}, {hours(only.terms)}"
     [first, ..] => "{deal.evenings.size} evenings, from {locale.date(first.date, :full)}"
+  }
+}
+
+// Each evening of an offer that has several. A long list starts folded, so that the sums below it
+// stay in sight on a phone.
+pub view EveningList(evenings: [Slot]) {
+  if evenings.size > 1 {
+    <details class="evening-list" open={evenings.size <= 6}>
+      <summary>"{evenings.size} evenings"</summary>
+      <ul>
+        for slot in evenings {
+          <li>
+            <span>"{locale.date(slot.date, :short_weekday)}, {locale.date(slot.date)}"</span>
+            <small class="muted">{hours(slot.terms)}</small>
+            <span>{dollars(slot.terms.price)}</span>
+          </li>
+        }
+      </ul>
+    </details>
   }
 }
 

@@ -7,14 +7,14 @@ import widgets/toasts
 import ../../share/deal { Slot }
 import ../../src/chores { ListedChore }
 import ../../src/offers { Proposal }
-import ./offer_form { OfferFields, deal_in }
+import ./offer_form { OfferFields, dates_in, deal_in }
 import ./visitor_offer { Entries }
 
 pub view NewOfferForm(date: Date, slots: [Slot], choices: [ListedChore], is_signed_in: Bool) {
   var carried: Entries? = if is_signed_in { visitor_offer.adopt(date) } else { none }
   var draft = Draft<Proposal>.blank().preset((edit new) => {
-    new.dates.add().set(date)
     if @carried is some(entries) { entries.fill(edit new) }
+    if not dates_in(new).has(date) { new.dates.add().set(date) }
   })
 
   live deal = deal_in(@draft, slots, choices)
@@ -41,7 +41,7 @@ pub view NewOfferForm(date: Date, slots: [Slot], choices: [ListedChore], is_sign
       router.push("/offers/{id}")
     }
   >
-    <OfferFields draft={edit @draft} deal={@deal} choices={choices}>
+    <OfferFields draft={edit @draft} deal={@deal} slots={slots} fixed={date} choices={choices}>
       if is_signed_in {
         <button class="primary">"Send this offer"</button>
       } else {

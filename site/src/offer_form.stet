@@ -7,6 +7,7 @@ import ../../src/chores { ListedChore }
 import ../../src/evenings { ListedEvening }
 import ../../src/offers { Proposal }
 import ./chores_screen { ChoreText }
+import ./evening_choices { EveningChoices }
 import ./form_parts { Field }
 import ./offer_parts { Bill, BillLine }
 
@@ -51,10 +52,13 @@ pub fn deal_in(draft: Draft<Proposal>, slots: [Slot], choices: [ListedChore]) ->
 pub view OfferFields(
   edit draft: Draft<Proposal>,
   deal: Deal,
+  slots: [Slot],
+  fixed: Date? = none,
   choices: [ListedChore],
   children: view(),
 ) {
   <div class="stack">
+    <EveningChoices draft={edit @draft} deal={deal} slots={slots} fixed={fixed}/>
     <h2>"Which chores will you take on?"</h2>
     if deal.pledges.size < @draft.chore_ids.size {
       <div class="alert warning row" role="status">

@@ -2,6 +2,7 @@
 import ../../share/deal { Deal }
 import ../../share/money { Usd, dollars }
 import ../../src/summary { Standing }
+import ./evening_parts { EveningList }
 
 table standing_look(standing: Standing) -> (Literal, Literal) {
   :waiting        => ("Waiting for the committee", "primary")
@@ -54,6 +55,7 @@ view RentBar(deal: Deal) {
 pub view Bill(deal: Deal, children: view()) {
   live spare_credit = deal.work() - deal.rent()
 
+  <EveningList evenings={deal.evenings}/>
   <RentBar deal={deal}/>
   <dl class="bill">
     <BillLine label="Rent" amount={deal.rent()}/>

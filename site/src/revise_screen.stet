@@ -35,7 +35,7 @@ view ReviseScreen(id: Text) at "/offers/{id}/revise" in Shell {
       router.push("/offers/{id}")
     }
   >
-    <OfferFields draft={edit @draft} deal={@deal} choices={@choices}>
+    <OfferFields draft={edit @draft} deal={@deal} slots={@slots} choices={@choices}>
       <button class="primary">"Send the revised offer"</button>
       <button type="button" on.click={router.push("/offers/{id}")}>"Cancel"</button>
     </OfferFields>

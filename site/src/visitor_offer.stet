@@ -4,10 +4,10 @@ import editing { Draft }
 import json { Json }
 import time { Date }
 import ../../src/offers { Proposal }
-import ./offer_form { ticked_in }
+import ./offer_form { dates_in, ticked_in }
 
 // What's in each field, whether or not it's valid yet.
-pub type Entries { group: Text, purpose: Text, chore_ids: List<Text>, extra: Text }
+pub type Entries { group: Text, purpose: Text, dates: List<Date> = [], chore_ids: List<Text>, extra: Text }
 Entries is Json
 
 fn key_for(date: Date) -> Text { "visitor's offer for {date}" }
@@ -16,6 +16,7 @@ pub fn keep(date: Date, draft: Draft<Proposal>) {
   entries = Entries {
     group: draft.group.text(),
     purpose: draft.purpose.text(),
+    dates: dates_in(draft),
     chore_ids: ticked_in(draft),
     // `editing.enter` reads 1000.00, and not 1,000.
     extra: if draft.extra.value() is some(amount) { amount.text() } else { draft.extra.text() },
@@ -41,5 +42,6 @@ pub fn Entries.fill(self, edit draft: Draft<Proposal>) {
   editing.enter(edit draft.group, @group)
   editing.enter(edit draft.purpose, @purpose)
   editing.enter(edit draft.extra, @extra)
+  for date in @dates { draft.dates.add().set(date) }
   for id in @chore_ids { draft.chore_ids.add().set(id) }
 }
