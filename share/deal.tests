@@ -2,7 +2,7 @@ pub fn terms(price: Amount) -> Terms { Terms { starts: oclock(18), ends: oclock(
 
 pub fn slot(date: Date, price: Amount) -> Slot { Slot { date, terms: terms(price) } }
 
-fn march(day: Int) -> Date {
+pub fn march(day: Int) -> Date {
   Date.parse("2027-03-{day.zero_pad(2)}") else panic("that's no day")
 }
 

@@ -3,22 +3,23 @@ import time { Date }
 import server/backend { Now, Staff, User }
 import server/http
 import server/members { Members }
+import ../share/evening_share { Share }
 import ./access
 import ./account
 import ./booking_spec { is_on, is_unbooked }
+import ./other_offers { Clash, OtherOffers }
 import ./state { State, database }
 import ./summary { Summary }
-
-// The offers for other evenings that include the same chore. The soonest is named, and the rest are
-// counted.
-pub data Clash { chore: Text, group: Text, date: Date, offer_count: Int }
 
 // How the chores in a renter's bookings have gone.
 pub data Record { done: Int, missed: Int }
 
-// `bar` says why its renter can't be booked, and `refusal` why this person may not decide on it.
+// `overlap_count` is how many other offers want any of its evenings. `bar` says why its renter
+// can't be booked, and `refusal` why this person may not decide on it.
 pub data Rival {
   summary: Summary,
+  share: Share,
+  overlap_count: Int,
   renter: Text,
   record: Record,
   urgent_count: Int,
@@ -58,9 +59,9 @@ fn compare(db: State, members: Members, user: User, now: Moment, date: Date) -> 
   // An offer keeps a date that it has lost until it's revised, but isn't a rival there.
   waiting: List<Text> = if db.is_booked(date) { [] } else { db.offers_wanting([date]) }
   booked = db.offers.all_with_key(it => it.booked_date, date).keys()
-  clashes = clashes_by_chore(db, user, now, date)
+  others = OtherOffers(db, user, db.today(now), date)
   Comparison {
-    rivals: waiting.map(id => rival(db, members, user, now, id, clashes)),
+    rivals: waiting.map(id => rival(db, members, user, now, id, others)),
     booking: summary.of_each(db, user, now, booked).first(),
   }
 }
@@ -71,7 +72,7 @@ fn rival(
   user: User,
   now: Moment,
   id: Str,
-  clashes: Map<Text, Clash>,
+  others: OtherOffers,
 ) -> Rival {
   claim if succeeds {
     result.summary.id == id and result.summary.has_right_bill(db)
@@ -83,10 +84,12 @@ fn rival(
   shown = summary.of(db, db.today(now), opened)
   Rival {
     summary: shown,
+    share: evening_share.of(shown.deal, others.date),
+    overlap_count: others.overlap_count(shown.deal),
     renter: account.name_of(db, opened.renter_id),
     record: record_of(db, user, opened.renter_id),
     urgent_count: shown.deal.pledges.count(it => db.chores.get(it.chore_id)?.is_urgent == true),
-    clashes: shown.deal.pledges.filter_map(it => copy clashes.get(it.chore_id)),
+    clashes: others.clashes(db, shown.deal),
     bar: access.bar_on(members, opened.renter_id),
     refusal: opened.refusal(db, user, :decide),
   }
@@ -99,27 +102,4 @@ fn record_of(db: State, user: User, renter_id: Str) -> Record {
     done: pledges.count(pledge => pledge.outcome is :done),
     missed: pledges.count(pledge => pledge.outcome is :missed),
   }
-}
-
-// Who would have to revise their offer, if a chore went to an offer for this evening.
-fn clashes_by_chore(db: State, user: User, now: Moment, date: Date) -> Map<Text, Clash> {
-  var clashes = Map<Text, Clash>()
-  for id in db.offers.all_by(it => it.waiting_date).from(db.today(now)).keys() {
-    other = access.open(db, user, id, :read).offer
-    if other.deal.has_evening(date) { continue }
-    for pledge in other.deal.pledges {
-      // The offer may have an earlier wording, or a chore that has been removed.
-      listed = db.chores.get(pledge.chore_id) else continue
-      first = Clash {
-        chore: listed.job.title,
-        group: other.group,
-        date: other.deal.first_date(),
-        offer_count: 0,
-      }
-
-      clashes.get_or_insert(pledge.chore_id, first).offer_count += 1
-    }
-  }
-
-  clashes
 }

@@ -4,8 +4,10 @@ import ./account { joined, signed_in }
 import ./chores { Chore, chore }
 import ./evenings { evening }
 import ./main { day, play }
-import ./offers { friday, newest, offer, open_hall, saturday }
-import ./statement { bill_on }
+import ./offers {
+  friday, friday_number, fridays, newest, offer, offer_for, open_hall, open_season, saturday,
+}
+import ./statement { bill_on, evenings_on }
 
 fn has_bar(tab: BrowserTab, selector: Str, width: Str) -> Bool {
   (tab.attribute(css("{selector} .bar span"), "style") else "").contains(width)
@@ -103,5 +105,79 @@ test "a chore that's offered all season gets one warning on each card" with scen
       "Scouts also offers “Ramp”, for Mar 6, and would have to revise. So would 26 other offers."
     warnings = admin.open_tab("/evenings/{friday}").texts(css(".clash"))
     expect warnings.size == 3 and warnings == [porch, ramp, porch]
+  })
+}
+
+// ## Several evenings
+
+fn figures_on(tab: BrowserTab) -> List<Text> {
+  tab.texts(css(".rival h3, .gauge .price, .together span")).chunks(4).map(card => card.join(" "))
+}
+
+test "an offer for several evenings is ranked on each by that evening's share"
+    with scenarios, test_tabs {
+  play(() => {
+    (admin, ann, bo, cy) = (open_season(), joined("ann"), joined("bo"), joined("cy"))
+    _ = offer_for(cy, fridays(1, 3), "Cy", ["Gutters"])
+    _ = offer(bo, friday, "Bo", [], extra: 10)
+    _ = offer_for(ann, [friday, saturday], "Ann", ["Porch"], extra: 50)
+    tab = admin.open_tab("/evenings/{friday}")
+    expect figures_on(tab) == ["Ann $160 $60 $220", "Bo $210 $0 $210", "Cy $166.67 $33.33 $200"]
+    expect tab.texts(css(".gauge .badge + .price")) == ["$60", "$210"]
+    expect tab.texts(css(".whole p")) == [
+      "In all, it raises $400 and gains $150 in work, which is $550 together.",
+      "In all, it raises $500 and gains $100 in work, which is $600 together.",
+    ]
+    tab.click(css("button", text: "Money raised"))
+    expect tab.texts(css(".rival h3")) == ["Bo", "Cy", "Ann"]
+    tab.click(css("button", text: "Work gained"))
+    expect tab.texts(css(".rival h3")) == ["Ann", "Cy", "Bo"]
+
+    tab.visit("/evenings/{saturday}")
+    expect figures_on(tab) == ["Ann $240 $90 $330"]
+    expect evenings_on(tab) == [
+      "Fri, Mar 5, 2027 | 6:00 PM to 10:00 PM | $200",
+      "Sat, Mar 6, 2027 | 6:00 PM to 10:00 PM | $300",
+    ]
+    tab.click("Accept Ann")
+    expect tab.screen().contains(
+      "The hall gets $400 in cash and $150 in work, for 2 evenings. 2 other offers want one or more of them."
+    )
+    tab.click("Book it")
+    expect newest(ann).balance == 400
+    expect newest(bo).standing is :declined and newest(cy).standing is :needs_revising
+  })
+}
+
+test "before any acceptance, each other offer that shares an evening is counted once"
+    with scenarios, test_tabs {
+  (date, group, told) = each(
+    (friday, "Ann", "1 other offer wants one or more of them."),
+    (friday_number(2), "Bo", "2 other offers want one or more of them."),
+    (friday_number(4), "Cy", "1 other offer wants this evening."),
+    (saturday, "Di", "No other offer wants this evening."),
+  )
+  play(() => {
+    admin = open_season()
+    _ = offer_for(joined("ann"), fridays(1, 3), "Ann", [])
+    _ = offer_for(joined("bo"), fridays(2, 4), "Bo", [])
+    _ = offer_for(joined("cy"), fridays(4, 4), "Cy", [])
+    _ = offer(joined("di"), saturday, "Di", [])
+    tab = admin.open_tab("/evenings/{date}")
+    tab.click("Accept {group}")
+    expect tab.screen().contains(told)
+  })
+}
+
+test "a shared chore is only a clash with an offer that would go on waiting" with scenarios {
+  play(() => {
+    admin = open_season()
+    _ = offer_for(joined("ann"), fridays(1, 2), "Ann", ["Porch"])
+    _ = offer_for(joined("bo"), fridays(2, 2), "Bo", ["Porch"])
+    _ = offer_for(joined("cy"), fridays(1, 4), "Cy", ["Porch"])
+    rivals = admin.send(Server.comparison.for_evening(friday)).rivals
+    expect rivals[0].clashes
+      == [Clash { chore: "Porch", group: "Cy", date: friday_number(3), offer_count: 1 }]
+    expect rivals[1].clashes.is_empty()
   })
 }

@@ -17,11 +17,10 @@ export query overview(staff: Staff, db: State, now: Now) -> Overview {
   }
 
   (user, today) = (User.of_staff(staff), db.today(now))
-  waiting_ids = Set.of(db.offers.all_by(it => it.waiting_date).from(today).keys()).keys()
   bookings = summary.of_each(db, user, now, db.offers.all_by(it => it.ever_booked_date).keys())
   Overview {
     totals: totals_of(bookings),
-    waiting: summary.of_each(db, user, now, waiting_ids),
+    waiting: summary.of_each(db, user, now, db.live_offers(today)),
     bookings,
     today,
   }

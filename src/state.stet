@@ -67,6 +67,11 @@ pub fn State.is_open(self, today: time.Date, date: time.Date) -> Bool {
   date >= today and @evenings.has(date) and not @is_booked(date)
 }
 
+// The ids of the waiting offers that haven't lapsed, each once, by their next date.
+pub fn State.live_offers(self, today: time.Date) -> List<Text> {
+  Set.of(@offers.all_by(it => it.waiting_date).from(today).keys()).into_list()
+}
+
 // The ids of the waiting offers that have any of these dates, each once.
 pub fn State.offers_wanting(self, dates: [time.Date]) -> List<Text> {
   claim every id: Text {

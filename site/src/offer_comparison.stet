@@ -1,5 +1,6 @@
 // An evening's offers side by side, by the money that each raises and the work that it gains.
-import ../../share/deal { Deal }
+// An offer for several evenings counts for this one's share.
+import ../../share/evening_share { Share }
 import ../../share/money { Usd }
 import ../../src/comparison { Comparison, Rival }
 import ./rival_card { Best, RivalCard, can_be_accepted }
@@ -10,16 +11,16 @@ table Measure | label: Str {
   work        | "Work gained"
 }
 
-fn Measure.of(self, deal: Deal) -> Usd {
+fn Measure.of(self, share: Share) -> Usd {
   match self {
-    :total => deal.worth()
-    :money => deal.cash()
-    :work => deal.work()
+    :total => share.together
+    :money => share.money
+    :work => share.work
   }
 }
 
 fn Measure.highest(self, rivals: [Rival]) -> Usd {
-  rivals.map(rival => @of(rival.summary.deal)).max() else 0
+  rivals.map(rival => @of(rival.share)).max() else 0
 }
 
 // Only an offer that could be accepted is in the running, and it takes two to make a contest.
@@ -44,7 +45,7 @@ pub view OfferComparison(compared: Comparison) {
 
 view Ranking(rivals: [Rival]) {
   var measure = Measure.total
-  live ranked = rivals.sorted_by(it => (not can_be_accepted(it), -@measure.of(it.summary.deal)))
+  live ranked = rivals.sorted_by(it => (not can_be_accepted(it), -@measure.of(it.share)))
 
   // Every bar is drawn to one scale, so a dollar of work is as long as a dollar of cash.
   live scale = max(Measure.money.highest(rivals), Measure.work.highest(rivals))

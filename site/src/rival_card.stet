@@ -3,10 +3,12 @@ import calls
 import locale
 import router
 import widgets/dialog
+import ../../share/deal { Deal }
 import ../../share/money { Usd, dollars }
 import ../../src/comparison { Rival }
 import ../../src/decisions
 import ../../src/summary { Summary }
+import ./evening_parts { EveningList }
 import ./form_parts { Field, FormButtons, FormDialog }
 import ./offer_parts { Snags, StandingBadge, percent }
 
@@ -28,18 +30,21 @@ pub view RivalCard(rival: Rival, best: Best?, scale: Usd) {
         {rival.renter}
         if not @offer.purpose.is_blank() { " · {@offer.purpose}" }
       </p>
+      if @offer.deal.evenings.size > 1 {
+        <p>"This evening's share of an offer for {@offer.deal.evenings.size}"</p>
+      }
     </hgroup>
     <Gauge
       kind="cash"
       label="Money raised"
-      amount={@offer.deal.cash()}
+      amount={rival.share.money}
       most={@to_beat?.money}
       scale={scale}
     />
     <Gauge
       kind="work"
       label="Work gained"
-      amount={@offer.deal.work()}
+      amount={rival.share.work}
       most={@to_beat?.work}
       scale={scale}
     />
@@ -47,7 +52,11 @@ pub view RivalCard(rival: Rival, best: Best?, scale: Usd) {
     if rival.refusal is some(reason) {
       <p class="muted">{reason}</p>
     } else {
-      <DecisionButtons offer={@offer} may_accept={can_be_accepted(rival)}/>
+      <DecisionButtons
+        offer={@offer}
+        overlap_count={rival.overlap_count}
+        may_accept={can_be_accepted(rival)}
+      />
     }
   </li>
 }
@@ -67,7 +76,8 @@ view RivalChores(rival: Rival) {
   live offer = rival.summary
 
   <div class="rival-chores">
-    <p class="row together">"Together" <span class="end">{dollars(@offer.deal.worth())}</span></p>
+    <p class="row together">"Together" <span class="end">{dollars(rival.share.together)}</span></p>
+    if @offer.deal.evenings.size > 1 { <Whole deal={@offer.deal}/> }
     if @offer.deal.pledges.is_empty() { <p class="muted">"All in cash"</p> }
     for pledge in @offer.deal.pledges {
       <p class="row">
@@ -100,7 +110,35 @@ view RivalChores(rival: Rival) {
   </div>
 }
 
-view DecisionButtons(offer: Summary, may_accept: Bool) {
+view Whole(deal: Deal) {
+  <div class="whole">
+    <p>
+      "In all, it raises {dollars(deal.cash())} and gains {dollars(deal.work())} in work, which is {dollars(deal.worth())} together."
+    </p>
+    <EveningList evenings={deal.evenings}/>
+  </div>
+}
+
+// What the committee is told before they accept.
+fn consequences(deal: Deal, overlap_count: Int) -> Text {
+  gain = "The hall gets {dollars(deal.cash())} in cash and {dollars(deal.work())} in work"
+  count = deal.evenings.size
+  (span, same) = if count > 1 {
+    (", for {count} evenings", "one or more of them")
+  } else {
+    ("", "this evening")
+  }
+
+  others = match overlap_count {
+    0 => "No other offer wants {same}."
+    1 => "1 other offer wants {same}. It's declined, or has to be revised if it has another open evening."
+    else => "{overlap_count} other offers want {same}. Each is declined, or has to be revised if it has another open evening."
+  }
+
+  "{gain}{span}. {others}"
+}
+
+view DecisionButtons(offer: Summary, overlap_count: Int, may_accept: Bool) {
   live decision = calls.deciding_on(offer)
   var is_declining = false
 
@@ -110,10 +148,9 @@ view DecisionButtons(offer: Summary, may_accept: Bool) {
       aria-label="Accept {offer.group}"
       disabled={not may_accept}
       on.click={
-        detail = "The hall gets {dollars(offer.deal.cash())} in cash and {dollars(offer.deal.work())} in work. Any other offer for this evening is declined."
         if await dialog.confirm(
           "Book the hall for {offer.group}?",
-          detail: detail,
+          detail: consequences(offer.deal, overlap_count),
           accept: "Book it",
         ) {
           await Server.decisions.accept(@decision.seen)
@@ -127,6 +164,9 @@ view DecisionButtons(offer: Summary, may_accept: Bool) {
     if @is_declining {
       <FormDialog title="Decline this offer?" on.close={@is_declining = false}>
         <form on.submit={await Server.decisions.decline(@decision.seen, form)}>
+          if offer.deal.evenings.size > 1 {
+            <p>"That ends it for all of its evenings."</p>
+          }
           <Field label="A reason for the group, if you like" name="reason"/>
           <FormButtons submit="Decline it" on.cancel={@is_declining = false}/>
         </form>

@@ -7,7 +7,14 @@ import ../../src/offers { Proposal }
 import ./offer_form { dates_in, ticked_in }
 
 // What's in each field, whether or not it's valid yet.
-pub type Entries { group: Text, purpose: Text, dates: List<Date> = [], chore_ids: List<Text>, extra: Text }
+pub type Entries {
+  group: Text,
+  purpose: Text,
+  dates: List<Date> = [],
+  chore_ids: List<Text>,
+  extra: Text,
+}
+
 Entries is Json
 
 fn key_for(date: Date) -> Text { "visitor's offer for {date}" }
