@@ -110,3 +110,20 @@ pub fn Deal.mark(edit self, position: Size, outcome: Outcome) {
 
   @pledges[position].outcome = outcome
 }
+
+// The deal once an evening has been called off.
+pub fn Deal.without(self, position: Size) -> Deal {
+  require position < @evenings.size
+  spec price = @evenings[position].terms.price
+
+  claim identical(result, Deal { ..self, evenings: result.evenings })
+  claim result.evenings == @evenings.without(position) and result.rent() == @rent() - price
+
+  // That takes off the evening's price, or the rent that was still in cash if that's less. So it
+  // never costs the group anything, and credit never turns into cash.
+  claim result.cash() == @cash() - min(price, @cash() - @extra)
+
+  var rest = copy self
+  _ = rest.evenings.remove(position)
+  rest
+}

@@ -1,4 +1,6 @@
 // What can happen to an offer, and the words for it on the page and in mail.
+import time { Date }
+import ./dates { date_words }
 import ./deal { Note, Outcome, Title }
 import ./money { Amount, Usd, dollars }
 
@@ -14,6 +16,7 @@ pub type Event =
   | refund_taken_back(amount: Amount, note: Note)
   | canceled(reason: Note)
   | released(chore: Title)  // A "done" was undone after a cancellation, so the group owes no work.
+  | called_off(date: Date, cash_change: Usd, reason: Note)
 
 // The money that this brought the hall.
 pub fn Event.received(self) -> Usd {
@@ -45,6 +48,8 @@ pub fn Event.describe(self) -> Text {
     :refund_taken_back(amount, note) => "{dollars(amount)} of refunds taken back. {note}"
     :canceled(reason) => "Booking canceled. {reason}"
     :released(chore) => "“{chore}” no longer counts as done."
+    :called_off(date, change, reason) =>
+      "{date_words(date)} was called off.{cost_words(change)} {reason}"
   }
 }
 

@@ -1,5 +1,6 @@
 // What the committee does with an offer once it's been accepted.
 import calls { Seen }
+import time { Date }
 import server/backend { Staff, Tx, User }
 import ../share/deal { Note, Outcome }
 import ../share/money { Amount, dollars }
@@ -147,7 +148,51 @@ export mutation take_back_refund(
   opened.save(edit db, edit tx, :refund_taken_back(amount, note))
 }
 
-// Frees the evening, and any of its chores that aren't done.
+// Frees one evening, even a past one, and takes its price out of the rent.
+export mutation call_off(
+  _staff: Staff,
+  edit db: State,
+  edit tx: Tx,
+  seen: Seen<Summary>,
+  date: Date,
+  reason: Note,
+) {
+  // The booking loses just that evening. Its chores, marks, extra cash and payments stay.
+  claim if succeeds {
+    (old db).saved_offer(seen.value.id) is some(was)
+      and db.saved_offer(seen.value.id) is some(booking)
+      and booking.status is :accepted
+      and booking.deal.pledges == was.deal.pledges
+      and booking.deal.extra == was.deal.extra
+      and bill_spec.paid(booking) == bill_spec.paid(was)
+      and not booking.deal.has_evening(date)
+      and any i in 0..was.deal.evenings.size {
+        was.deal.evenings[i].date == date and booking.deal.evenings == was.deal.evenings.without(i)
+      }
+  }
+
+  // It never adds to the bill, and takes off no more than the rent that the chores had left.
+  claim if succeeds and (old db).saved_offer(seen.value.id) is some(was) {
+    -bill_spec.rent_left(was.deal) <= added_to_bill(old db, db, seen.value.id) <= 0
+  }
+
+  claim db.offers.differs_only_at(old db.offers, seen.value.id)
+
+  var opened = open_booking(db, tx, seen)
+  if opened.offer.status is :canceled { fail calls.invalid("That booking has been canceled.") }
+  position = opened.offer.deal.evenings.find_where(slot => slot.date == date)
+    else fail calls.invalid("That evening isn't part of this booking.")
+  if opened.offer.deal.evenings.size == 1 {
+    fail calls.invalid("That's this booking's only evening. Cancel the booking instead.")
+  }
+
+  rest = opened.offer.deal.without(position)
+  cash_change = rest.cash() - opened.offer.deal.cash()
+  opened.offer.deal = rest
+  opened.save(edit db, edit tx, :called_off(date, cash_change, reason))
+}
+
+// Frees all of its evenings, and any of its chores that aren't done.
 export mutation cancel(
   _staff: Staff,
   edit db: State,

@@ -3,15 +3,19 @@ import tasks
 import test_tabs { BrowserTab, css }
 import server/scenarios { TestClient, checkpoint, last_as_reply, wait }
 import ../share/hall_details { HallDetails }
-import ./account { joined }
+import ../share/money { Extra }
+import ./account { joined, signed_in }
 import ./chores { Progress, chore, listed_chore }
-import ./decisions { accept_as, summary_of }
+import ./decisions { accept_as, are_booked, summary_of }
 import ./hall
 import ./main { play }
-import ./offers { friday, newest, offer, open_hall, saturday }
+import ./offer_mail { only_mail_to }
+import ./offers {
+  friday, friday_number, fridays, newest, offer, offer_for, open_hall, open_season, saturday,
+}
 import ./people { give_role, invited }
 import ./roles { Role }
-import ./statement { bill_on }
+import ./statement { bill_on, evenings_on }
 
 with scenarios
 
@@ -397,5 +401,145 @@ test "a wrong done is undone after a cancellation, and the chore can be offered 
 
     accept_as(admin, offer(bo, saturday, "Choir", ["Porch"]))
     expect newest(bo).balance == 50
+  })
+}
+
+// ## Several evenings
+
+pub fn call_off_as(decider: TestClient, id: Str, date: Date) {
+  decider.send(Server.bookings.call_off(Seen.of(summary_of(decider, id)), date, ""))
+}
+
+// Books the first few Fridays for the Choir. Returns the admin, their renter and the offer's id.
+pub fn book_fridays(count: Int, titles: [Str], extra: Extra = 0) -> (TestClient, TestClient, Text) {
+  (admin, ann) = (open_season(), joined("ann"))
+  id = offer_for(ann, fridays(1, count), "Choir", titles, extra)
+  accept_as(admin, id)
+  (admin, ann, id)
+}
+
+test "a miss adds back what it saved on the whole rent" {
+  play(() => {
+    (admin, ann, id) = book_fridays(5, ["Roof", "Porch"], extra: 20)
+    expect newest(ann).balance == 20
+    mark_as(admin, id, "Porch", :missed)
+    expect newest(ann).balance == 120
+    mark_as(admin, id, "Roof", :missed)
+    expect newest(ann).balance == 1020
+    mark_as(admin, id, "Porch", :done)
+    expect newest(ann).balance == 870
+  })
+}
+
+fn choose_to_call_off(tab: BrowserTab, label: Str) -> Text {
+  tab.click("Call off an evening")
+  tab.type("Evening", "{label}, $200")
+  tab.texts(css(".cash-change")).join("")
+}
+
+test "calling off an evening frees it, and the bill is worked out again" with test_tabs {
+  play(() => {
+    ((admin, ann, id), bo) = (book_fridays(6, ["Roof"]), joined("bo"))
+    mark_as(admin, id, "Roof", :done)
+    pay_as(admin, id, 300)
+    wait(20s)
+    (tab, since) = (admin.open_tab("/offers/{id}"), checkpoint())
+    expect choose_to_call_off(tab, "Friday, March 12, 2027")
+      == "That takes $200 off the cash, and leaves $200 due back."
+    tab.type("A reason for the group, if you like", "The boiler is out.")
+    expect newest(ann).balance == 0
+    tab.click("Call off this evening")
+    expect bill_on(tab) == "Rent $1,000, Chore credit −$900, Paid −$300, Refund due $200"
+    second = "Friday, March 12, 2027 was called off. That takes off $200. The boiler is out."
+    expect only_mail_to("ann", since).starts_with(second)
+    accept_as(admin, offer(bo, friday_number(2), "Band", []))
+
+    expect choose_to_call_off(tab, "Friday, March 19, 2027")
+      == "That takes $100 off the cash, and leaves $300 due back."
+    tab.click("Call off this evening")
+    expect newest(ann).balance == -300
+    expect choose_to_call_off(tab, "Friday, March 26, 2027")
+      == "The chores cover the rent, so the cash doesn't change. That leaves $300 due back."
+    tab.click("Call off this evening")
+    expect newest(ann).balance == -300
+
+    mark_as(admin, id, "Roof", :missed)
+    own = ann.open_tab("/offers/{id}")
+    expect bill_on(own)
+      == "Rent $600, Chore credit −$600, Missed chores $600, Paid −$300, Cash still due $300"
+    expect own.texts(css(".history p"))[..4] == [
+      "“Roof” was missed. That adds back $600.",
+      "Friday, March 26, 2027 was called off.",
+      "Friday, March 19, 2027 was called off. That takes off $100.",
+      second,
+    ]
+    expect evenings_on(own).size == 3 and not own.is_visible("Call off an evening")
+    expect are_booked(fridays(1, 6)) == [true, true, false, false, true, true]
+
+    expect call_off_as(admin, id, friday_number(2)) fails e and e.message.contains("isn't part of")
+    expect call_off_as(admin, newest(bo).id, friday_number(2)) fails e
+      and e.message.contains("only evening")
+    expect not admin.open_tab("/offers/{newest(bo).id}").is_visible("Call off an evening")
+  })
+}
+
+test "a past evening can be called off, and a chore that's put back is due on the first that's left" {
+  play(() => {
+    (_, _, id) = book_fridays(3, ["Porch"])
+    wait(24h * 5)
+    (admin, porch) = (signed_in("admin"), listed_chore("Porch"))
+    call_off_as(admin, id, friday)
+    expect summary_of(admin, id).balance == 250
+    mark_as(admin, id, "Porch", :missed)
+    admin.send(Server.chores.remove(porch.id, Seen.of(porch.chore)))
+    admin.send(Server.bookings.mark(Seen.of(summary_of(admin, id)), porch.id, :to_do))
+    expect listed_chore("Porch").chore.due == friday_number(2)
+  })
+}
+
+test "nobody calls off an evening of their own booking, or of what isn't a standing one"
+    with test_tabs {
+  play(() => {
+    (admin, ann, id) = book_fridays(3, [])
+    give_role(admin, "ann", each(Role.all))
+    expect call_off_as(ann, id, friday) fails e and e.kind is :forbidden
+    waiting = offer_for(joined("bo"), fridays(4, 5), "Band", [])
+    expect call_off_as(admin, waiting, friday_number(4)) fails e
+      and e.message.contains("hasn't been accepted")
+
+    tab = admin.open_tab("/offers/{id}")
+    tab.click("Cancel the booking")
+    expect tab.screen().contains("This ends the whole booking, past evenings included.")
+    tab.click("Cancel every evening")
+    expect are_booked(fridays(1, 3)) == [false, false, false] and evenings_on(tab).size == 3
+    expect call_off_as(admin, id, friday) fails e and e.message.contains("canceled")
+  })
+}
+
+test "an evening isn't called off at a change in cash that's out of date" with test_tabs {
+  play(() => {
+    (admin, ann, id) = book_fridays(2, ["Roof"])
+    tab = admin.open_tab("/offers/{id}")
+    expect choose_to_call_off(tab, "Friday, March 5, 2027").contains("doesn't change")
+    mark_as(admin, id, "Roof", :missed)
+    wait(each(0s, 5s))
+    tab.click("Call off this evening")
+    expect newest(ann).balance == 400 and tab.screen().contains("That takes $200 off the cash")
+    tab.click("Call off this evening")
+    expect newest(ann).balance == 200
+  })
+}
+
+test "if two people each call off one of two evenings at once, the booking keeps one" {
+  play(() => {
+    ((admin, ann, _), (pat, _)) = (book_fridays(2, []), invited("pat", :committee))
+    (deciders, seen, dates) = ([admin, pat], Seen.of(newest(ann)), fridays(1, 2))
+    simulate(only: [], () => {
+      replies =
+        tasks.map_index(2, i => deciders[i].post_call(Server.bookings.call_off(seen, dates[i], "")))
+      expect replies.count(it => it.status() == 200) == 1 and replies.all(it => it.status() < 500)
+    })
+
+    expect newest(ann).balance == 200 and are_booked(dates).count(it => it) == 1
   })
 }

@@ -64,9 +64,18 @@ pub fn Change.keeps_what_was_offered(self) -> Bool {
   group == was.group
     and purpose == was.purpose
     and email == was.email
-    and evenings == was.deal.evenings
+    and (evenings == was.deal.evenings or @only_calls_off(was))
     and extra == was.deal.extra
     and are_same_chores(pledges, was.deal.pledges)
+}
+
+// Whether a booking has lost one evening, and has the others as they were.
+fn Change.only_calls_off(self, was: Offer) -> Bool {
+  evenings = @offer.deal.evenings
+  was.status is :accepted
+    and @offer.status is :accepted
+    and evenings.size == was.deal.evenings.size - 1
+    and evenings.all(slot => was.deal.evenings.has(slot))
 }
 
 // Ignores how they've been marked.

@@ -185,7 +185,24 @@ test "no part of an offer changes as it's accepted, or afterward" {
     else => offer.deal.pledges.clear()
   }
 
-  expect broken_by_step("pat", was, offer) == "only a revision changes what's offered"
+  expect broken_by_step("pat", was, offer).starts_with("only a revision changes what's offered")
+}
+
+test "an offer is accepted for all of its evenings, and a booking only loses one at a time" {
+  var whole = waiting()
+  whole.deal.evenings.push(slot(saturday, 200))
+  (booked, rule) = (step(whole, :accepted), "only a revision")
+  expect broken_by_step("pat", whole, booked) == ""
+  expect broken_by_step("pat", whole, accepted()).starts_with(rule)
+
+  var rest = step(booked, :accepted)
+  rest.deal = booked.deal.without(each(0, 1))
+  expect broken_by_step("pat", booked, rest) == ""
+  expect broken_by_step("ann", booked, rest).contains("right person")
+  expect broken_by_step("pat", step(booked, :canceled), step(rest, :canceled)).starts_with(rule)
+  expect broken_by_step("pat", rest, step(step(booked, :accepted), :accepted)).starts_with(rule)
+  rest.deal.evenings[0].terms = terms(900)
+  expect broken_by_step("pat", booked, rest).starts_with(rule)
 }
 
 test "a revision can change an offer's evenings, but can't send its mail elsewhere" {

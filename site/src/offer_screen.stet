@@ -9,6 +9,7 @@ import ../../src/offers
 import ../../src/statement { Statement }
 import ../../src/summary { Summary }
 import ./bill_card { BillCard }
+import ./call_off { CallOffButton }
 import ./evening_parts { when }
 import ./form_parts { Field, FormButtons, FormDialog }
 import ./history_list { HistoryList }
@@ -61,7 +62,7 @@ view OfferHeader(shown: Statement) {
     } else if shown.may_decide and @offer.standing is :waiting | :needs_revising {
       <a class="button primary" href="/evenings/{@offer.deal.first_date()}">"Compare and decide"</a>
     } else if shown.may_decide and @offer.standing is :accepted {
-      <CancelButton offer={@offer}/>
+      <div class="row"><CallOffButton offer={@offer}/><CancelButton offer={@offer}/></div>
     }
   </header>
 }
@@ -96,10 +97,14 @@ view CancelButton(offer: Summary) {
     <FormDialog title="Cancel this booking?" on.close={@is_asking = false}>
       <form on.submit={await Server.bookings.cancel(@decision.seen, form)}>
         <p>
-          "The evening and its unfinished chores open up again, and whatever was paid is due back. This can't be undone."
+          "This ends the whole booking, past evenings included. Its evenings and unfinished chores are freed, and whatever was paid is due back. This can't be undone."
         </p>
         <Field label="A reason for the group, if you like" name="reason"/>
-        <FormButtons submit="Call it off" cancel="Keep it" on.cancel={@is_asking = false}/>
+        <FormButtons
+          submit={if offer.deal.evenings.size > 1 { "Cancel every evening" } else { "Call it off" }}
+          cancel="Keep it"
+          on.cancel={@is_asking = false}
+        />
       </form>
     </FormDialog>
   }
