@@ -164,7 +164,10 @@ pub fn Opened.save(self, edit db: State, edit tx: Tx, event: Event) {
 
   var offer = copy @offer
   offer.record(Entry { at: tx.now, user_id: tx.user_id, event })
-  if @renter_id != tx.user_id { offer_mail.queue(edit tx, @id, offer, event.describe()) }
+  if @renter_id != tx.user_id {
+    offer_mail.queue(edit tx, @id, offer, offer_mail.news_of(offer, event))
+  }
+
   db.offers.put(@id, Private(@renter_id, offer))
 }
 

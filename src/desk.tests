@@ -1,11 +1,15 @@
 import test_tabs { css }
-import server/scenarios { kill, start, wait }
+import server/scenarios { checkpoint, kill, start, wait }
+import ../share/dates { date_words }
 import ./account { joined, signed_in }
-import ./bookings { book_scouts, cancel_as, mark_as, pay_as }
+import ./bookings { book_fridays, book_scouts, cancel_as, mark_as, pay_as }
 import ./chores { chore }
-import ./decisions { accept_as }
+import ./decisions { accept_as, are_booked, take_down_as }
 import ./main { play }
-import ./offers { friday, offer, saturday }
+import ./offer_mail { only_mail_to }
+import ./offers {
+  friday, friday_number, fridays, offer, offer_for, offer_six_fridays, open_season, saturday,
+}
 
 with scenarios
 
@@ -64,5 +68,74 @@ test "a booking isn't settled until its chores have been marked" with test_tabs 
     expect admin.open_tab("/desk").texts(css("tbody .status")) == ["Work due"]
     mark_as(admin, id, "Porch", :done)
     expect admin.open_tab("/desk").texts(css("tbody .status")) == ["Settled"]
+  })
+}
+
+test "six Fridays are accepted from the third, and are one booking after a restart" with test_tabs {
+  play(() => {
+    (admin, ann) = (open_season(), joined("ann"))
+    offer_six_fridays(ann.open_tab("/evenings/{friday}"))
+    (office, since) = (admin.open_tab("/evenings/{friday_number(3)}"), checkpoint())
+    office.click("Accept Choir")
+    office.click("Book it")
+    expect are_booked(fridays(1, 6)).all(it => it)
+    letter = only_mail_to("ann", since)
+    expect fridays(1, 6).all(date => letter.contains(date_words(date)))
+
+    kill()
+    start([])
+    tab = admin.open_tab("/desk")
+    expect tab.texts(css(".stats dd")) == ["$0", "$300", "$0", "$900"]
+    expect tab.texts(css("tbody td"))
+      == ["Choir", "Mar 5, 2027 · 6 evenings", "Cash due", "0 of 1 done", "$0", "$300"]
+    expect tab.count(css(".unchecked li")) == 1
+    expect ann.open_tab("/my-offers").texts(css(".evening-card small"))
+      == ["Friday, March 5, 2027 · 6 evenings", "1 chore and $300 in cash"]
+  })
+}
+
+test "the desk and an offer's page lead only to evenings where it can be decided" with test_tabs {
+  play(() => {
+    (admin, bo) = (open_season(), joined("bo"))
+    id = offer_for(joined("ann"), fridays(1, 6), "Choir", [])
+    _ = offer(bo, friday_number(4), "Band", [])
+    accept_as(admin, offer(bo, friday, "Band", []))
+    take_down_as(admin, friday_number(2))
+    tab = admin.open_tab("/desk")
+    expect tab.texts(css(".undecided a, .undecided small")) == [
+      "Friday, March 19, 2027",
+      "and 2 later evenings",
+      "Choir",
+      "Friday, March 26, 2027",
+      "Choir and Band",
+    ]
+
+    tab.visit("/offers/{id}")
+    tab.click("Compare and decide")
+    expect tab.address() == "/evenings/{friday_number(3)}"
+  })
+}
+
+test "an offer whose last open evening has passed can still be found and declined" with test_tabs {
+  play(() => {
+    admin = open_season()
+    _ = offer_for(joined("ann"), fridays(1, 2), "Choir", [])
+    take_down_as(admin, friday_number(2))
+    wait(24h * 5)
+    tab = signed_in("admin").open_tab("/desk")
+    tab.click("Friday, March 5, 2027")
+    expect tab.is_disabled("Accept Choir") and tab.is_enabled("Decline Choir")
+  })
+}
+
+test "a booking's evenings are over once the last has passed" with test_tabs {
+  play(() => {
+    _ = book_fridays(2, ["Roof"])
+    wait(24h * 5)
+    tab = signed_in("admin").open_tab("/desk")
+    expect tab.count(css(".unchecked .badge")) == 0
+    tab.close()
+    wait(24h * 7)
+    expect signed_in("admin").open_tab("/desk").is_visible("Evenings are over")
   })
 }

@@ -7,6 +7,8 @@ import zone
 import server/backend { Tx }
 import server/jobs
 import server/mail
+import ../share/dates { date_words }
+import ../share/history { Event }
 import ./mail_settings { Mailer }
 import ./offer_row { Offer }
 import ./state { database }
@@ -21,11 +23,24 @@ Letters is jobs.Queue {
   Value = Letter
 }
 
+// A decision lists every date, unless the subject has the only one.
+pub fn news_of(offer: Offer, event: Event) -> Text {
+  is_decision = event is :accepted | :declined(_) | :canceled(_)
+  if not is_decision or offer.deal.evenings.size == 1 { return event.describe() }
+  dates = offer.deal.evenings.map(slot => Text("- {date_words(slot.date)}"))
+  "{event.describe().trim()}\nThat covers these evenings:\n{dates.join("\n")}"
+}
+
+fn subject_for(offer: Offer) -> Text {
+  first = zone.format("%A, %B %-d", offer.deal.first_date().start_of_day())
+  count = offer.deal.evenings.size
+  if count == 1 { "Your offer for {first}" } else { "Your offer for {count} evenings from {first}" }
+}
+
 // The queue retries its jobs in any order, so an acceptance could arrive after its cancellation. An
 // offer therefore has one letter waiting at most, and later news goes at the end of that.
 pub fn queue(edit tx: Tx, offer_id: Str, offer: Offer, news: Str) {
-  subject = "Your offer for {zone.format("%A, %B %-d", offer.deal.first_date().start_of_day())}"
-  var letter = Letter { to: offer.email, offer_id, subject, news }
+  var letter = Letter { to: offer.email, offer_id, subject: subject_for(offer), news }
   unsent = Letters {}.first_for(tx, offer_id)
   if unsent is some(job) {
     letter.news = "{job.value.news.trim()}\n{news}"

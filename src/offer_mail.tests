@@ -7,7 +7,7 @@ import ./chores { chore, listed_chore }
 import ./decisions { accept_as }
 import ./evenings { evening }
 import ./main { play }
-import ./offers { friday, offer, open_hall, saturday }
+import ./offers { friday, fridays, newest, offer, offer_for, open_hall, open_season, saturday }
 
 with scenarios
 
@@ -49,6 +49,37 @@ test "a renter is mailed if the committee changes what their offer rests on" {
     }
 
     expect only_mail_to("ann", since).contains("Please revise your offer")
+  })
+}
+
+test "a decision on several evenings is one mail, with all the dates" {
+  decision = each(
+    "Offer accepted.",
+    "Offer declined.",
+    "Offer declined. None of its evenings is still open.",
+    "Booking canceled.",
+  )
+  play(() => {
+    (admin, ann) = (open_season(), joined("ann"))
+    id = offer_for(ann, fridays(1, 2), "Scouts", [])
+    rival = offer_for(joined("bo"), fridays(1, 3), "Choir", [])
+    if decision == "Booking canceled." { accept_as(admin, id) }
+    wait(20s)
+    since = checkpoint()
+    match decision {
+      "Offer accepted." => accept_as(admin, id)
+      "Offer declined." => admin.send(Server.decisions.decline(Seen.of(newest(ann)), ""))
+      "Booking canceled." => cancel_as(admin, id)
+      else => accept_as(admin, rival)
+    }
+
+    expect only_mail_to("ann", since).lines()[..5] == [
+      decision,
+      "That covers these evenings:",
+      "- Friday, March 5, 2027",
+      "- Friday, March 12, 2027",
+      "",
+    ]
   })
 }
 

@@ -26,6 +26,7 @@ pub data Summary {
   deal: Deal,
   standing: Standing,
   snags: List<Text>,
+  compared_on: List<Date>,  // The evenings where the committee can decide on it.
   paid: Usd,
   refunded: Usd,
   balance: Usd,
@@ -72,10 +73,21 @@ pub fn of(db: State, today: Date, opened: Opened) -> Summary {
     deal,
     standing,
     snags,
+    compared_on: if standing is :waiting | :needs_revising {
+      compared_on(db, today, deal)
+    } else {
+      []
+    },
     paid: opened.offer.paid(),
     refunded: opened.offer.refunded(),
     balance: opened.offer.balance(),
   }
+}
+
+// Those that are open. An offer with none is still in the comparison of one that passed unbooked.
+fn compared_on(db: State, today: Date, deal: Deal) -> List<Date> {
+  unbooked = deal.dates().filter(date => db.evenings.has(date) and not db.is_booked(date))
+  if unbooked.all(date => date < today) { unbooked } else { unbooked.filter(date => date >= today) }
 }
 
 fn standing_of(db: State, today: Date, opened: Opened) -> Standing {

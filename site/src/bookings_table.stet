@@ -5,15 +5,35 @@ import time { Date }
 import extra/data_table { column }
 import ../../share/money { Usd, dollars }
 import ../../src/summary { Summary }
+import ./evening_parts { count_words }
 
-data Row { id: Text, group: Text, date: Date, state: Text, chores: Text, paid: Usd, balance: Usd }
+data Row {
+  id: Text,
+  group: Text,
+  date: Date,
+  evening_count: Int,
+  state: Text,
+  chores: Text,
+  paid: Usd,
+  balance: Usd,
+}
+
 Row is fields.Fields
 
 fn row_for(booking: Summary) -> Row {
   Summary { id, group, deal, paid, balance, .. } = booking
   done = deal.pledges.count(pledge => pledge.outcome is :done)
   chores: Text = if deal.pledges.is_empty() { "None" } else { "{done} of {deal.pledges.size} done" }
-  Row { id, group, date: deal.first_date(), state: state_of(booking), chores, paid, balance }
+  Row {
+    id,
+    group,
+    date: deal.first_date(),
+    evening_count: deal.evenings.size,
+    state: state_of(booking),
+    chores,
+    paid,
+    balance,
+  }
 }
 
 fn state_of(booking: Summary) -> Text {
@@ -26,7 +46,7 @@ fn state_of(booking: Summary) -> Text {
 view Cell(row: Row, field: Text) {
   match field {
     "group" => <a class="row-link" href="/offers/{row.id}">{row.group}</a>
-    "date" => "{locale.date(row.date)}"
+    "date" => "{locale.date(row.date)}{count_words(row.evening_count)}"
     "state" => <span class="status" class.warning={row.balance != 0}>{row.state}</span>
     "chores" => "{row.chores}"
     "paid" => "{dollars(row.paid)}"

@@ -38,16 +38,37 @@ view Figures(totals: Totals) {
   </dl>
 }
 
+// Evenings that have just the same offers share a row, so that one offer doesn't fill the desk.
+data Contest { positions: List<Size>, dates: List<Date> }
+
+fn contests_among(waiting: [Summary]) -> List<Contest> {
+  var positions_on = Map<Date, List<Size>>()
+  for position, offer in waiting {
+    for date in offer.compared_on { positions_on.get_or_insert(date, []).push(position) }
+  }
+
+  var dates_for = Map<List<Size>, List<Date>>()
+  for date in positions_on.keys().sorted() {
+    dates_for.get_or_insert(positions_on[date], []).push(date)
+  }
+
+  dates_for.map((positions, dates) => Contest { positions, dates })
+}
+
 view Undecided(waiting: [Summary]) {
   if waiting.is_empty() { <p class="muted">"No offers are waiting."</p> }
   <ul class="list undecided">
-    for date in Set.of(waiting.map(it => it.deal.first_date())) key date {
-      offers = waiting.filter(it => it.deal.first_date() == date)
+    for contest in contests_among(waiting) key contest.dates[0] {
+      (date, more) = (contest.dates[0], contest.dates.size - 1)
+      offers = contest.positions.map(position => copy waiting[position])
       to_revise = offers.count(it => it.standing is :needs_revising)
       <li>
         <DateTile date={date}/>
         <div>
           <a href="/evenings/{date}">{locale.date(date, :full)}</a>
+          if more > 0 {
+            <small>"and {more.with_noun("later evening", "later evenings")}"</small>
+          }
           <small>{locale.list(offers.map(it => Text(it.group)))}</small>
         </div>
         if to_revise > 0 {
@@ -73,7 +94,11 @@ view Unchecked(bookings: [Summary], today: Date) {
           <a href="/offers/{booking.id}">{booking.group}</a>
           <small>{to_do.map(pledge => Text(pledge.job.title)).join(" · ")}</small>
         </div>
-        if booking.deal.last_date() < today { <span class="badge danger">"Evening is over"</span> }
+        if booking.deal.last_date() < today {
+          <span class="badge danger">
+            if booking.deal.evenings.size > 1 { "Evenings are over" } else { "Evening is over" }
+          </span>
+        }
       </li>
     }
   </ul>

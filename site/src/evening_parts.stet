@@ -15,6 +15,11 @@ pub fn when(deal: Deal) -> Text {
   }
 }
 
+// What follows an offer's first date in a list.
+pub fn count_words(evening_count: Int) -> Text {
+  if evening_count > 1 { " · {evening_count} evenings" } else { "" }
+}
+
 // Each evening of an offer that has several. A long list starts folded, so that the sums below it
 // stay in sight on a phone.
 pub view EveningList(evenings: [Slot]) {

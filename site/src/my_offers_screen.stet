@@ -3,7 +3,7 @@ import locale
 import ../../share/money { dollars }
 import ../../src/offers
 import ../../src/summary { Summary }
-import ./evening_parts { DateTile }
+import ./evening_parts { DateTile, count_words }
 import ./layout { Shell }
 import ./offer_parts { StandingBadge }
 
@@ -28,7 +28,9 @@ view OfferCard(offer: Summary) {
     <DateTile date={offer.deal.first_date()}/>
     <div>
       <a class="covering" href="/offers/{offer.id}">{offer.group}</a>
-      <small class="muted">{locale.date(offer.deal.first_date(), :full)}</small>
+      <small class="muted">
+        "{locale.date(offer.deal.first_date(), :full)}{count_words(offer.deal.evenings.size)}"
+      </small>
       <small class="muted mix">
         "{offer.deal.pledges.size.with_noun("chore", "chores")} and {dollars(offer.deal.cash())} in cash"
       </small>

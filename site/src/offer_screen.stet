@@ -59,8 +59,8 @@ view OfferHeader(shown: Statement) {
     </hgroup>
     if shown.may_withdraw and @offer.standing is :waiting | :needs_revising {
       <RenterButtons offer={@offer} may_revise={shown.may_revise}/>
-    } else if shown.may_decide and @offer.standing is :waiting | :needs_revising {
-      <a class="button primary" href="/evenings/{@offer.deal.first_date()}">"Compare and decide"</a>
+    } else if shown.may_decide and @offer.compared_on.first() is some(date) {
+      <a class="button primary" href="/evenings/{date}">"Compare and decide"</a>
     } else if shown.may_decide and @offer.standing is :accepted {
       <div class="row"><CallOffButton offer={@offer}/><CancelButton offer={@offer}/></div>
     }
