@@ -95,10 +95,10 @@ form > p { margin: 0 }
 .date-tile span { background: #9c2b2e; color: white; font-size: 0.75rem; font-weight: 700; text-transform: uppercase }
 .date-tile b { font: 700 1.6rem/1.5 var(--font-heading) }
 
-.evening-choices .choices { display: grid; grid-template-columns: repeat(auto-fill, minmax(min(18rem, 100%), 1fr)); gap: 0.4rem }
+.evening-choices .slots { display: grid; grid-template-columns: repeat(auto-fill, minmax(min(18rem, 100%), 1fr)); gap: 0.4rem }
 .evening-choices label {
-  display: grid;
-  grid-template-columns: auto 1fr auto;
+  display: flex;
+  flex-wrap: nowrap;
   align-items: center;
   gap: 0.75rem;
   width: auto;
@@ -112,6 +112,8 @@ form > p { margin: 0 }
   border-color: var(--cash);
   background: color-mix(in srgb, var(--cash) 10%, var(--card));
 }
+.evening-choices label > span { flex: 1 }
+.evening-choices label > b { white-space: nowrap }
 .evening-choices label .muted { display: block; font-size: 0.875rem }
 .evening-list ul { margin: 0; padding: 0; list-style: none; font-variant-numeric: tabular-nums }
 .evening-list li { display: grid; grid-template-columns: 1fr auto; column-gap: 1rem; margin: 0; padding-block: 0.2rem }
@@ -150,6 +152,8 @@ form > p { margin: 0 }
 }
 
 /* Offers */
+.snags > div { flex: 1 }
+.snags details { border: 0 }
 .badges { --gap: 0.35rem; margin-top: 0.35rem }
 h1 .badge { font-family: var(--font-sans); letter-spacing: 0; vertical-align: middle }
 .with-bill { display: grid; gap: 2rem 3rem; align-items: start; max-width: none }

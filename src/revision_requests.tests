@@ -1,6 +1,7 @@
 import calls { Edit, Seen }
 import test_tabs { css }
 import server/scenarios { Checkpoint, TestClient, checkpoint, kill, start, wait }
+import ../share/dates { date_words }
 import ../share/deal { terms }
 import ../share/hall_details { HallDetails }
 import ../share/money { Usd }
@@ -223,5 +224,18 @@ test "an offer still has to be sent again if a new time zone brings its day back
     expect mail_count("ann", since) == 0
     revise_to(ann, newest(ann), [])
     accept_as(admin, id)
+  })
+}
+
+test "a long list of reasons is folded, and has them all" with test_tabs {
+  play(() => {
+    (admin, ann) = (open_season(), joined("ann"))
+    id = offer_for(ann, fridays(1, 6), "Scouts", [])
+    accept_as(admin, offer_for(joined("bo"), fridays(1, 5), "Choir", []))
+    tab = ann.open_tab("/offers/{id}")
+    expect tab.count(css(".snags > div > p")) == 3
+    tab.click("2 more reasons")
+    expect tab.texts(css(".snags p"))
+      == fridays(1, 5).map(date => Text("{date_words(date)} is no longer available."))
   })
 }

@@ -29,10 +29,10 @@ pub view EveningChoices(edit draft: Draft<Proposal>, deal: Deal, slots: [Slot], 
       <summary>
         if fixed is none { "Choose your evenings" } else { "Add more evenings" }
       </summary>
-      <p class="muted picked">
+      <p class="muted">
         "This offer has {deal.evenings.size.with_noun("evening", "evenings")}, and can have up to {max_evenings}."
       </p>
-      <div class="choices">
+      <div class="slots">
         for slot in @choices {
           <label>
             <input

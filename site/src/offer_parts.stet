@@ -20,12 +20,21 @@ pub view StandingBadge(standing: Standing) {
   <span class="badge standing {tone}">{label}</span>
 }
 
+// An offer can lose 25 evenings at once, so a long list is folded after its first few.
 pub view Snags(snags: [Text]) {
+  live in_sight = if snags.size > 4 { 3 } else { snags.size }
+
   if not snags.is_empty() {
     <div class="alert warning snags">
       <div>
         <strong>"This has to be revised before it can be accepted."</strong>
-        for i, snag in snags key i { <p>{snag}</p> }
+        for i, snag in snags[..@in_sight] key i { <p>{snag}</p> }
+        if snags.size > @in_sight {
+          <details>
+            <summary>"{snags.size - @in_sight} more reasons"</summary>
+            for i, snag in snags[@in_sight..] key i { <p>{snag}</p> }
+          </details>
+        }
       </div>
     </div>
   }

@@ -31,7 +31,7 @@ pub view RivalCard(rival: Rival, best: Best?, scale: Usd) {
         if not @offer.purpose.is_blank() { " · {@offer.purpose}" }
       </p>
       if @offer.deal.evenings.size > 1 {
-        <p>"This evening's share of an offer for {@offer.deal.evenings.size}"</p>
+        <p>"Ranked by this evening's share"</p>
       }
     </hgroup>
     <Gauge
