@@ -10,6 +10,7 @@ pub type Person = ann | bo | pat | admin
 // Days count from the first Monday. Chores and offers are numbered in the order that they came, and
 // a number that's too big wraps round.
 pub type Day = Int where 0 <= it < 8
+pub type Days = List<Day> where it.size <= 4
 pub type Number = Int where 0 <= it < 100
 pub type Picks = List<Number> where it.size <= 3
 
@@ -20,14 +21,14 @@ pub type Step =
   | add_chore(job: Job)
   | edit_chore(chore: Number, job: Job)
   | remove_chore(chore: Number)
-  | make(day: Day, picks: Picks, extra: Extra)
+  | make(days: Days, picks: Picks, extra: Extra)
   | on_offer(offer: Number, act: Act)
   | next_day
   | seat(person: Person, is_on_committee: Bool)
   | disable(person: Person, is_disabled: Bool)
 
 pub type Act =
-  | revise(picks: Picks, extra: Extra)
+  | revise(days: Days, picks: Picks, extra: Extra)
   | withdraw
   | accept
   | decline
@@ -35,6 +36,7 @@ pub type Act =
   | pay(amount: Amount)
   | refund(amount: Amount)
   | take_back(amount: Amount)
+  | call_off(day: Day)
   | cancel
 
 pub type Refusal =
@@ -54,6 +56,11 @@ pub type Refusal =
   | no_such_evening
   | not_for_hire
   | booked
+  | no_evenings
+  | evening_twice
+  | evening_lost
+  | not_in_booking
+  | only_evening
   | price_changed
   | no_such_chore
   | chore_in_booking
@@ -75,15 +82,16 @@ pub type Refusal =
 
 pub data Promise { chore: Int, job: Job, outcome: Outcome = :to_do }
 
-// A reason to revise an offer, and the chore that it's about.
-pub data Reason { refusal: Refusal, chore: Int? = none }
+// A reason to revise an offer, and the chore or the day that it's about.
+pub data Reason { refusal: Refusal, chore: Int? = none, day: Day? = none }
+
+pub data Hire { day: Day, price: Amount }
 
 // `status` is never `needs_revising` or `lapsed`, which `Hall.standing` works out. `reasons` are
 // all that it has had since its renter last sent it.
 pub data Slip {
   renter: Person,
-  day: Day,
-  price: Amount,
+  hires: List<Hire>,  // soonest first
   promises: List<Promise>,
   extra: Extra,
   status: Standing = :waiting,
@@ -92,14 +100,20 @@ pub data Slip {
   reasons: List<Reason> = [],
 }
 
-pub fn Slip.due(self) -> Usd {
-  if @status is not :accepted { return -@paid }
-  var rent: Usd = @price
+pub fn Slip.days(self) -> List<Day> { @hires.map(it => it.day) }
+pub fn Slip.wants(self, day: Int) -> Bool { @hires.any(it => it.day == day) }
+pub fn Slip.shares_a_day(self, other: Slip) -> Bool { @hires.any(it => other.wants(it.day)) }
+
+pub fn Slip.due(self) -> Usd { if @status is :accepted { @cash() - @paid } else { -@paid } }
+
+pub fn Slip.cash(self) -> Usd {
+  var rent: Usd = 0
+  for hire in @hires { rent += hire.price }
   for promise in @promises {
     if promise.outcome is not :missed { rent -= min(rent, promise.job.credit) }
   }
 
-  rent + @extra - @paid
+  rent + @extra
 }
 
 // A chore that has been removed leaves a none in its place, and `due_days` has those that were put
@@ -116,8 +130,19 @@ pub data Hall {
 }
 
 pub fn Hall.count_on(self, day: Int, status: Standing) -> Int {
-  @slips.count(it => it.day == day and it.status == status)
+  @slips.count(it => it.wants(day) and it.status == status)
 }
+
+pub fn Hall.is_open(self, day: Int) -> Bool {
+  day >= @today and @prices.has(day) and @count_on(day, :accepted) == 0
+}
+
+// The slips that an evening shows as waiting.
+pub fn Hall.waiting_on(self, day: Int) -> List<Slip> {
+  @slips.filter(it => it.wants(day) and it.status is :waiting and @count_on(day, :accepted) == 0)
+}
+
+fn Hall.has_lapsed(self, slip: Slip) -> Bool { slip.hires.all(it => it.day < @today) }
 
 pub fn Hall.progress(self, chore: Int) -> Progress {
   for slip in @slips {
@@ -133,7 +158,8 @@ pub fn Hall.progress(self, chore: Int) -> Progress {
 
 pub fn Hall.standing(self, slip: Slip) -> Standing {
   if slip.status is not :waiting { return slip.status }
-  if slip.day < @today { return :lapsed }
+  if @has_lapsed(slip) { return :lapsed }
+  if slip.hires.any(it => it.day < @today) { return :needs_revising }
   if slip.reasons.is_empty() { :waiting } else { :needs_revising }
 }
 
@@ -163,25 +189,24 @@ pub fn Hall.take_step(edit self, who: Person, step: Step) {
     :take_down(day) => {
       @check_open(day, :no_such_evening)
       insist(not @is_offering(who, day), :competing)
-      @decline_waiting(day)
       _ = @prices.swap_remove(day)
+      @lose([day])
     }
     :add_chore(job) => @chores.push(job)
     :edit_chore(chore, job) => @change_chore(chore % @chores.size, job)
     :remove_chore(chore) => @change_chore(chore % @chores.size, none)
-    :make(day, picks, extra) => {
+    :make(days, picks, extra) => {
       insist(not @committee.has(who), :on_committee)
-      insist(not @is_offering(who, day), :too_many_offers)
-      insist(@slips.count(it => it.renter == who and it.day == day) < 10, :too_many_offers)
-      @slips.push(@write_slip(who, day, picks, extra))
+      for day in days { @check_room(who, day) }
+      @slips.push(@write_slip(who, days, picks, extra))
     }
     :on_offer(offer, act) => {
       position = offer % @slips.size
       var slip = copy @slips[position]
       @check_person(who, slip, act)
       @act_on(edit slip, act)
-      if act is :accept { @decline_waiting(slip.day) }
       @slips[position] = slip
+      if act is :accept { @lose(slip.days()) }
     }
     :next_day => @today += 1
     :seat(person, is_on_committee) => {
@@ -208,7 +233,7 @@ fn Hall.look_over_slips(edit self) {
     unheard = @reasons_against(slip).filter(it => not slip.reasons.has(it))
     if slip.status is not :waiting or unheard.is_empty() { continue }
     @slips[i].reasons += unheard
-    if slip.day >= @today { @asked_to_revise.push(slip.renter) }
+    if not @has_lapsed(slip) { @asked_to_revise.push(slip.renter) }
   }
 }
 
@@ -219,25 +244,32 @@ fn Hall.check_person(self, who: Person, slip: Slip, act: Act) {
   }
 
   insist(who != slip.renter, :own_offer)
-  insist(slip.status is not :waiting or not @is_offering(who, slip.day), :competing)
+  insist(slip.status is not :waiting or not slip.days().any(it => @is_offering(who, it)), :competing)
 }
 
 fn Hall.act_on(edit self, edit slip: Slip, act: Act) {
   match act {
     :revise(..) | :withdraw | :accept | :decline => insist(slip.status is :waiting, :not_waiting)
-    :cancel => insist(slip.status is :accepted, :not_booked)
+    :cancel | :call_off(_) => insist(slip.status is :accepted, :not_booked)
     :mark(..) | :pay(_) | :refund(_) | :take_back(_) =>
       insist(slip.status is :accepted | :canceled, :not_booked)
   }
 
   match act {
-    :revise(picks, extra) => slip = @write_slip(slip.renter, slip.day, picks, extra)
+    :revise(days, picks, extra) => {
+      insist(not @has_lapsed(slip), :passed)
+      for day in days {
+        if not slip.wants(day) { @check_room(slip.renter, day) }
+      }
+
+      slip = @write_slip(slip.renter, days, picks, extra)
+    }
     :withdraw => {
-      insist(slip.day >= @today, :passed)
+      insist(not @has_lapsed(slip), :passed)
       slip.status = :withdrawn
     }
     :accept => {
-      @check_open(slip.day, :not_for_hire)
+      insist(slip.hires.all(it => it.day >= @today), :passed)
       if @bar_on(slip.renter) is some(bar) { fail bar }
       if @reasons_against(slip).first() is some(reason) { fail reason.refusal }
       insist(slip.reasons.is_empty(), :not_sent_again)
@@ -259,6 +291,11 @@ fn Hall.act_on(edit self, edit slip: Slip, act: Act) {
       slip.paid += amount
       slip.refunded -= amount
     }
+    :call_off(day) => {
+      insist(slip.wants(day), :not_in_booking)
+      insist(slip.hires.size > 1, :only_evening)
+      slip.hires.retain(it => it.day != day)
+    }
     :cancel => slip.status = :canceled
   }
 }
@@ -274,7 +311,7 @@ fn Hall.mark(edit self, edit slip: Slip, chore: Int, outcome: Outcome) {
     insist(@progress(chore) is :open, :missed_and_taken)
     if @chores[chore] is none {
       @chores[chore] = promise.job
-      @due_days[chore] = slip.day
+      @due_days[chore] = slip.hires[0].day
     }
 
     insist(@chores[chore] == promise.job, :missed_and_changed)
@@ -283,8 +320,15 @@ fn Hall.mark(edit self, edit slip: Slip, chore: Int, outcome: Outcome) {
   promise.outcome = outcome
 }
 
-fn Hall.write_slip(self, renter: Person, day: Day, picks: Picks, extra: Extra) -> Slip {
-  @check_open(day, :not_for_hire)
+fn Hall.write_slip(self, renter: Person, days: Days, picks: Picks, extra: Extra) -> Slip {
+  insist(not days.is_empty(), :no_evenings)
+  var hires = List<Hire>()
+  for day in days.sorted() {
+    insist(hires.all(it => it.day != day), :evening_twice)
+    @check_open(day, :not_for_hire)
+    hires.push(Hire { day, price: @prices[day] })
+  }
+
   var promises = List<Promise>()
   for pick in picks {
     chore = pick % @chores.size
@@ -293,12 +337,20 @@ fn Hall.write_slip(self, renter: Person, day: Day, picks: Picks, extra: Extra) -
     promises.push(Promise { chore, job: @chores[chore] else fail Refusal.chore_removed })
   }
 
-  Slip { renter, day, price: @prices[day], promises, extra }
+  Slip { renter, hires, promises, extra }
 }
 
 fn Hall.reasons_against(self, slip: Slip) -> List<Reason> {
   var reasons = List<Reason>()
-  if @prices.get(slip.day) != slip.price { reasons.push(Reason { refusal: :price_changed }) }
+  for hire in slip.hires {
+    day = hire.day
+    if not @prices.has(day) or @count_on(day, :accepted) > 0 {
+      reasons.push(Reason { refusal: :evening_lost, day })
+    } else if @prices[day] != hire.price {
+      reasons.push(Reason { refusal: :price_changed, day })
+    }
+  }
+
   for promise in slip.promises {
     chore = promise.chore
     if @chores[chore] is none {
@@ -327,12 +379,20 @@ fn Hall.change_chore(edit self, chore: Int, job: Job?) {
 }
 
 fn Hall.is_offering(self, who: Person, day: Day) -> Bool {
-  @slips.any(it => it.renter == who and it.day == day and it.status is :waiting)
+  @slips.any(it => it.renter == who and it.wants(day) and it.status is :waiting)
 }
 
-fn Hall.decline_waiting(edit self, day: Day) {
-  for edit slip in @slips {
-    if slip.day == day and slip.status is :waiting { slip.status = :declined }
+fn Hall.check_room(self, who: Person, day: Day) {
+  insist(not @is_offering(who, day), :too_many_offers)
+  insist(@slips.count(it => it.renter == who and it.wants(day)) < 10, :too_many_offers)
+}
+
+// These days have just been booked or taken down.
+fn Hall.lose(edit self, days: [Day]) {
+  for i in 0..@slips.size {
+    slip = copy @slips[i]
+    if slip.status is not :waiting or not days.any(it => slip.wants(it)) { continue }
+    if not slip.days().any(it => @is_open(it)) { @slips[i].status = :declined }
   }
 }
 

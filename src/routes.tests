@@ -5,6 +5,7 @@ import calls { Edit, Seen }
 import time { Date }
 import server/scenarios { Checkpoint, TestClient, anonymous, checkpoint, wait }
 import ../share/deal { Deal, Job, Outcome, Pledge, slot }
+import ../share/evening_share { Share }
 import ../share/money { Extra, Usd }
 import ./account { joined, signed_in }
 import ./chores { Chore, chore }
@@ -14,7 +15,7 @@ import ./desk { Totals }
 import ./evenings { Evening, evening }
 import ./main { play }
 import ./offers { Proposal }
-import ./paper_hall { Act, Hall, Person, Picks, Refusal, Slip, Step }
+import ./paper_hall { Act, Days, Hall, Person, Picks, Refusal, Slip, Step }
 import ./people { disable, give_role }
 import ./season_steps { long_season, opening }
 import ./summary { Summary }
@@ -61,6 +62,7 @@ test "between them, the long seasons get each kind of step through, and meet eac
   var refusals = Set<Refusal>()
   var puts_a_chore_back = false
   var undoes_after_canceling = false
+  var outlives_a_loss = false, outlives_a_day = false
   for seed in 0..season_count {
     var paper = Hall {}
     for (who, step) in opening + long_season(u8(seed)) {
@@ -70,6 +72,12 @@ test "between them, the long seasons get each kind of step through, and meet eac
       }
 
       _ = allowed.add(if step is :on_offer(_, act) { act.name } else { step.name })
+      for slip in paper.slips {
+        if paper.standing(slip) is not :needs_revising { continue }
+        if slip.reasons.any(it => it.refusal is :evening_lost) { outlives_a_loss = true }
+        if slip.hires[0].day < paper.today { outlives_a_day = true }
+      }
+
       if paper.due_days.size > 0 { puts_a_chore_back = true }
       if step is :on_offer(number, :mark(..)) and paper.slips[number].status is :canceled {
         undoes_after_canceling = true
@@ -78,8 +86,8 @@ test "between them, the long seasons get each kind of step through, and meet eac
   }
 
   expect Refusal.all.filter(it => not refusals.has(it)) == []
-  expect puts_a_chore_back and undoes_after_canceling
-  expect allowed.size == 19  // nine acts on an offer, and ten other steps
+  expect puts_a_chore_back and undoes_after_canceling and outlives_a_loss and outlives_a_day
+  expect allowed.size == 20  // ten acts on an offer, and ten other steps
 }
 
 // ## Taking a step
@@ -116,8 +124,8 @@ fn Season.send(edit self, who: Person, step: Step) {
       client.send(Server.chores.update(@chore_id(number), Edit.of(@listed(number), chore_for(job))))
     :remove_chore(number) =>
       client.send(Server.chores.remove(@chore_id(number), Seen.of(@listed(number))))
-    :make(day, picks, extra) => {
-      deal = @deal_on_screen(day, picks, extra)
+    :make(days, picks, extra) => {
+      deal = @deal_on_screen(days, picks, extra)
       @offer_ids.push(client.send(Server.offers.make(Seen.of(deal), proposal_for(deal))))
     }
     :on_offer(number, act) => @send_act(client, number % @offer_ids.size, act)
@@ -142,8 +150,8 @@ fn Season.send_act(self, client: TestClient, position: Int, act: Act) {
   id = @offer_ids[position]
   seen = Seen.of(summary_of(@clients[Int(Person.admin)], id))
   match act {
-    :revise(picks, extra) => {
-      deal = @deal_on_screen(@paper.slips[position].day, picks, extra)
+    :revise(days, picks, extra) => {
+      deal = @deal_on_screen(days, picks, extra)
       change = Edit.of(proposal_for(seen.value.deal), proposal_for(deal))
       _ = client.send(Server.offers.revise(id, Seen.of(deal), change))
     }
@@ -154,6 +162,7 @@ fn Season.send_act(self, client: TestClient, position: Int, act: Act) {
     :pay(amount) => client.send(Server.bookings.record_payment(seen, amount, ""))
     :refund(amount) => client.send(Server.bookings.record_refund(seen, amount, ""))
     :take_back(amount) => client.send(Server.bookings.take_back_refund(seen, amount, ""))
+    :call_off(day) => client.send(Server.bookings.call_off(seen, date_of(day), ""))
     :cancel => client.send(Server.bookings.cancel(seen, ""))
   }
 }
@@ -180,9 +189,10 @@ fn Season.listed(self, number: Int) -> Chore {
   }
 }
 
-fn Season.deal_on_screen(self, day: Int, picks: Picks, extra: Extra) -> Deal {
+fn Season.deal_on_screen(self, days: Days, picks: Picks, extra: Extra) -> Deal {
   pledges = picks.map(it => Pledge { chore_id: @chore_id(it), job: @listed(it).job })
-  Deal { evenings: [slot(date_of(day), @evening_on(day).terms.price)], pledges, extra }
+  evenings = days.sorted().map(day => slot(date_of(day), @evening_on(day).terms.price))
+  Deal { evenings, pledges, extra }
 }
 
 fn proposal_for(deal: Deal) -> Proposal {
@@ -247,7 +257,11 @@ fn Season.deal_in(self, slip: Slip) -> Deal {
     outcome: it.outcome,
   })
 
-  Deal { evenings: [slot(date_of(slip.day), slip.price)], pledges, extra: slip.extra }
+  Deal {
+    evenings: slip.hires.map(it => slot(date_of(it.day), it.price)),
+    pledges,
+    extra: slip.extra,
+  }
 }
 
 fn Season.compare_postings(self) {
@@ -256,7 +270,7 @@ fn Season.compare_postings(self) {
   expect upcoming.map(it => (it.date, it.evening)) == days.map(it => (date_of(it), @evening_on(it)))
   for i, shown in upcoming {
     expect (shown.availability is :booked) == (@paper.count_on(days[i], :accepted) > 0)
-    expect shown.waiting_count == @paper.count_on(days[i], :waiting)
+    expect shown.waiting_count == @paper.waiting_on(days[i]).size
   }
 
   list = Map.of(anonymous().send(Server.chores.list()), it => (it.id, (it.chore, it.progress)))
@@ -267,16 +281,37 @@ fn Season.compare_postings(self) {
 
 fn Season.compare_rivals(self) {
   waiting = @paper.slips.filter(it => it.status is :waiting)
-  for day in Set.of(waiting.map(it => it.day)) {
+  for day in Set.of(waiting.flat_map(it => it.days())) {
     rivals = @clients[Int(Person.admin)].send(Server.comparison.for_evening(date_of(day))).rivals
-    slips = waiting.filter(it => it.day == day)
+    slips = @paper.waiting_on(day)
     expect rivals.map(it => (it.renter.lower_ascii(), it.summary.deal, it.record))
       == slips.map(it => (Text(it.renter.name), @deal_in(it), @record_of(it.renter)))
     for i, rival in rivals {
+      expect rival.share == share_of(slips[i], day)
+      if @paper.standing(slips[i]) is :waiting {
+        expect rival.overlap_count == waiting.count(it => it.shares_a_day(slips[i])) - 1
+      }
+
       expect (rival.bar is none) == (@paper.bar_on(slips[i].renter) is none)
       expect rival.clashes.map(it => (it.chore, it.date, it.offer_count)) == @clashes_with(slips[i])
     }
   }
+}
+
+fn share_of(slip: Slip, day: Int) -> Share {
+  (cash, work) = (slip.cash(), slip.promises.sum(it => it.job.credit))
+  Share {
+    money: part_of(cash, slip, day),
+    work: part_of(work, slip, day),
+    together: part_of(cash + work, slip, day),
+  }
+}
+
+// By long division, with one more cent if the remainder is at least half.
+fn part_of(whole: Usd, slip: Slip, day: Int) -> Usd {
+  product = whole.units * slip.hires.sum(it => if it.day == day { it.price.units } else { 0 })
+  rent = slip.hires.sum(it => it.price.units)
+  Usd.units(product / rent + if product % rent * 2 >= rent { 1 } else { 0 })
 }
 
 fn Season.record_of(self, renter: Person) -> Record {
@@ -287,15 +322,16 @@ fn Season.record_of(self, renter: Person) -> Record {
   }
 }
 
-// For each chore that other evenings' offers have too: its title, the soonest, and how many.
+// For each chore that's also in offers with another open evening: its title, the soonest, and how
+// many.
 fn Season.clashes_with(self, slip: Slip) -> List<(Text, Date, Int)> {
-  others = @paper.slips.filter(
-    it => it.day != slip.day and @paper.standing(it) is :waiting | :needs_revising
-  )
   slip.promises.filter_map(promise => {
     job = try @paper.chores[promise.chore]
-    days =
-      others.filter(it => it.promises.any(other => other.chore == promise.chore)).map(it => it.day)
+    days = @paper.slips
+      .filter(
+        it => it.status is :waiting and it.promises.any(other => other.chore == promise.chore)
+      )
+      .filter_map(it => it.days().filter(day => @paper.is_open(day) and not slip.wants(day)).min())
     some((Text(job.title), date_of(try days.min()), Int(days.size)))
   })
 }
@@ -313,5 +349,10 @@ fn Season.compare_desk(self) {
     }
   }
 
-  expect @clients[Int(Person.admin)].send(Server.desk.overview()).totals == totals
+  overview = @clients[Int(Person.admin)].send(Server.desk.overview())
+  expect overview.totals == totals
+  expect overview.bookings.size == @paper.slips.count(it => it.status is :accepted | :canceled)
+  expect overview.waiting.size
+    == @paper.slips.count(it => @paper.standing(it) is :waiting | :needs_revising)
+  expect overview.waiting.all(it => not it.compared_on.is_empty())
 }

@@ -3,19 +3,21 @@
 import random { Rng }
 import ../share/deal { Job, Outcome }
 import ../share/money { Amount, Extra, Usd }
-import ./paper_hall { Act, Day, Hall, Person, Picks, Slip, Step }
+import ./paper_hall { Act, Day, Days, Hall, Person, Picks, Slip, Step }
 
 // A booking for Friday, and two rivals for Saturday that each share a chore with it. Pat joins
-// the committee with one of those waiting.
+// the committee with one of those waiting. Two more evenings are open.
 pub const opening: List<(Person, Step)> = [
   (:admin, :post(4, 200)),
   (:admin, :post(5, 300)),
+  (:admin, :post(6, 100)),
+  (:admin, :post(7, 100)),
   (:admin, :add_chore(Job { title: "Porch", credit: 150 })),
   (:admin, :add_chore(Job { title: "Gutters", credit: 100 })),
   (:admin, :add_chore(Job { title: "Ramp", credit: 60 })),
-  (:ann, :make(4, [0, 1], 0)),
-  (:bo, :make(5, [1, 2], 0)),
-  (:pat, :make(5, [0], 0)),
+  (:ann, :make([4], [0, 1], 0)),
+  (:bo, :make([5], [1, 2], 0)),
+  (:pat, :make([5], [0], 0)),
   (:admin, :seat(:pat, true)),
   (:admin, :on_offer(0, :accept)),
 ]
@@ -53,9 +55,7 @@ fn any_step(edit rng: Rng, paper: Hall) -> Step {
     .filter(it => it.status is :waiting | :accepted)
     .flat_map(slip => slip.promises.map(it => it.chore))
   chore = mostly(edit rng, pledged, paper.chores.size)
-  open_days =
-    paper.prices.keys().filter(it => it >= paper.today and paper.count_on(it, :accepted) == 0)
-  day = mostly(edit rng, open_days, 8)
+  day = mostly(edit rng, open_days(paper), 8)
   amount = one_of(edit rng, amounts)
   job = Job { title: if rng.below(2) == 0 { "Porch" } else { "Gutters" }, credit: amount }
   match rng.below(70) {
@@ -66,7 +66,7 @@ fn any_step(edit rng: Rng, paper: Hall) -> Step {
     8..=10 => :edit_chore(chore, job)
     11..=12 => :remove_chore(chore)
     13..=14 => :next_day
-    15..=24 => :make(day, any_picks(edit rng, paper), one_of(edit rng, extras))
+    15..=24 => :make(any_days(edit rng, paper), any_picks(edit rng, paper), one_of(edit rng, extras))
     25..=27 => :seat(one_of(edit rng, Person.all), rng.below(3) == 0)
     28 => :disable(one_of(edit rng, Person.all), true)
     29..=30 => :disable(paper.disabled.first() else :bo, false)
@@ -82,13 +82,15 @@ fn any_step(edit rng: Rng, paper: Hall) -> Step {
   }
 }
 
-// Posts a price or a chore as an offer has it.
+// Posts an evening or a chore as an offer has it.
 fn putting_back(edit rng: Rng, paper: Hall) -> Step {
   snagged =
     numbers_below(paper.slips.size).filter(it => paper.standing(paper.slips[it]) is :needs_revising)
   slip = paper.slips[mostly(edit rng, snagged, paper.slips.size)]
+  hire = slip.hires.first_where(it => paper.prices.get(it.day) != it.price) else slip.hires[0]
+  if not paper.prices.has(hire.day) { return :post(hire.day, one_of(edit rng, [hire.price, 60])) }
   promise = slip.promises.first_where(it => paper.chores[it.chore] != it.job)
-    else return :reprice(slip.day, slip.price)
+    else return :reprice(hire.day, hire.price)
   :edit_chore(promise.chore, promise.job)
 }
 
@@ -101,7 +103,7 @@ fn any_act(edit rng: Rng, paper: Hall, slip: Slip) -> Act {
   is_out_of_turn = rng.below(10) == 0
   if (slip.status is :waiting) != is_out_of_turn {
     return match rng.below(10) {
-      0..=2 => :revise(any_picks(edit rng, paper), one_of(edit rng, extras))
+      0..=2 => :revise(any_days(edit rng, paper), any_picks(edit rng, paper), one_of(edit rng, extras))
       3 => :withdraw
       4 => :decline
       else => :accept
@@ -109,13 +111,29 @@ fn any_act(edit rng: Rng, paper: Hall, slip: Slip) -> Act {
   }
 
   chore = mostly(edit rng, slip.promises.map(it => it.chore), paper.chores.size)
-  match rng.below(16) {
+  match rng.below(19) {
     0..=2 => :pay(near(edit rng, slip.due()))
     3..=4 => :refund(near(edit rng, slip.paid))
     5 => :cancel
     6..=7 => :take_back(near(edit rng, slip.refunded))
+    8..=10 => :call_off(mostly(edit rng, slip.days().map(it => Int(it)), 8))
     else => :mark(chore, one_of(edit rng, [Outcome.to_do, :done, :missed, :missed]))
   }
+}
+
+fn open_days(paper: Hall) -> List<Int> { numbers_below(8).filter(it => paper.is_open(it)) }
+
+// Usually a few different open days, in any order.
+fn any_days(edit rng: Rng, paper: Hall) -> Days {
+  var left = open_days(paper), days = List<Day>()
+  for _ in 0..one_of(edit rng, [0, 1, 1, 1, 1, 2, 2, 2, 2, 3, 3, 4]) {
+    day = mostly(edit rng, left, 8)
+    days.push(day)
+    left.retain(it => it != day)
+    if left.is_empty() { break }
+  }
+
+  days
 }
 
 fn any_picks(edit rng: Rng, paper: Hall) -> Picks {
