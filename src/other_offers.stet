@@ -60,13 +60,14 @@ pub fn OtherOffers.clashes(self, db: State, deal: Deal) -> List<Clash> {
     // The offer may have an earlier wording, or a chore that has been removed.
     listed = try db.chores.get(pledge.chore_id)
     positions = try @positions_by_chore.get(pledge.chore_id)
-    left = positions.filter_map(position => some((try dates_left[position], position)))
-    (date, position) = try left.min()
-    some(Clash {
-      chore: listed.job.title,
-      group: @others[position].group,
-      date,
-      offer_count: left.size,
-    })
+    var soonest: (Date, Size)? = none, offer_count = 0
+    for position in positions {
+      date = dates_left[position] else continue
+      offer_count += 1
+      if soonest is not some((earliest, _)) or date < earliest { soonest = (date, position) }
+    }
+
+    (date, position) = try soonest
+    some(Clash { chore: listed.job.title, group: @others[position].group, date, offer_count })
   })
 }

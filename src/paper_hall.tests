@@ -104,7 +104,9 @@ pub fn Slip.days(self) -> List<Day> { @hires.map(it => it.day) }
 pub fn Slip.wants(self, day: Int) -> Bool { @hires.any(it => it.day == day) }
 pub fn Slip.shares_a_day(self, other: Slip) -> Bool { @hires.any(it => other.wants(it.day)) }
 
-pub fn Slip.due(self) -> Usd { if @status is :accepted { @cash() - @paid } else { -@paid } }
+pub fn Slip.due(self) -> Usd {
+  if @status is :accepted { @cash() - @paid } else { -@paid }
+}
 
 pub fn Slip.cash(self) -> Usd {
   var rent: Usd = 0
@@ -244,7 +246,10 @@ fn Hall.check_person(self, who: Person, slip: Slip, act: Act) {
   }
 
   insist(who != slip.renter, :own_offer)
-  insist(slip.status is not :waiting or not slip.days().any(it => @is_offering(who, it)), :competing)
+  insist(
+    slip.status is not :waiting or not slip.days().any(it => @is_offering(who, it)),
+    :competing,
+  )
 }
 
 fn Hall.act_on(edit self, edit slip: Slip, act: Act) {

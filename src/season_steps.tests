@@ -66,7 +66,8 @@ fn any_step(edit rng: Rng, paper: Hall) -> Step {
     8..=10 => :edit_chore(chore, job)
     11..=12 => :remove_chore(chore)
     13..=14 => :next_day
-    15..=24 => :make(any_days(edit rng, paper), any_picks(edit rng, paper), one_of(edit rng, extras))
+    15..=24 =>
+      :make(any_days(edit rng, paper), any_picks(edit rng, paper), one_of(edit rng, extras))
     25..=27 => :seat(one_of(edit rng, Person.all), rng.below(3) == 0)
     28 => :disable(one_of(edit rng, Person.all), true)
     29..=30 => :disable(paper.disabled.first() else :bo, false)
@@ -103,7 +104,8 @@ fn any_act(edit rng: Rng, paper: Hall, slip: Slip) -> Act {
   is_out_of_turn = rng.below(10) == 0
   if (slip.status is :waiting) != is_out_of_turn {
     return match rng.below(10) {
-      0..=2 => :revise(any_days(edit rng, paper), any_picks(edit rng, paper), one_of(edit rng, extras))
+      0..=2 =>
+        :revise(any_days(edit rng, paper), any_picks(edit rng, paper), one_of(edit rng, extras))
       3 => :withdraw
       4 => :decline
       else => :accept
