@@ -60,8 +60,7 @@ view Undecided(waiting: [Summary]) {
   <ul class="list undecided">
     for contest in contests_among(waiting) key contest.dates[0] {
       (date, more) = (contest.dates[0], contest.dates.size - 1)
-      offers = contest.positions.map(position => copy waiting[position])
-      to_revise = offers.count(it => it.standing is :needs_revising)
+      to_revise = contest.positions.count(i => waiting[i].standing is :needs_revising)
       <li>
         <DateTile date={date}/>
         <div>
@@ -69,7 +68,7 @@ view Undecided(waiting: [Summary]) {
           if more > 0 {
             <small>"and {more.with_noun("later evening", "later evenings")}"</small>
           }
-          <small>{locale.list(offers.map(it => Text(it.group)))}</small>
+          <small>{locale.list(contest.positions.map(i => Text(waiting[i].group)))}</small>
         </div>
         if to_revise > 0 {
           <span class="badge warning">"{to_revise} to be revised"</span>
