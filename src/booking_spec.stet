@@ -46,7 +46,41 @@ pub spec fn is_open(db: State, today: Date, date: Date) -> Bool {
 pub spec fn is_stranded(db: State, today: Date, lost: [Date], id: Str) -> Bool {
   db.saved_offer(id) is some(offer)
     and any date in lost { is_on(db.saved_offer(id), date, :waiting) }
-    and every slot in offer.deal.evenings { not is_open(db, today, slot.date) }
+    and not has_open_evening(db, today, offer)
+}
+
+pub spec fn has_open_evening(db: State, today: Date, offer: Offer) -> Bool {
+  any slot in offer.deal.evenings { is_open(db, today, slot.date) }
+}
+
+// Whether losing these evenings has left no offer stranded, and has declined none that still has an
+// open evening.
+pub spec fn declines_just_the_stranded(
+  before: State,
+  after: State,
+  today: Date,
+  lost: [Date],
+) -> Bool {
+  every id: Text {
+    not is_stranded(after, today, lost, id)
+      and if after.saved_offer(id) is some(offer) and offer.status is :declined {
+        before.saved_offer(id)?.status == :declined or not has_open_evening(after, today, offer)
+      }
+  }
+}
+
+pub proof fn requests_strand_nobody(
+  before: State,
+  decided: State,
+  after: State,
+  today: Date,
+  lost: [Date],
+) {
+  require identical(after, State { ..decided, revision_requests: after.revision_requests })
+  require declines_just_the_stranded(before, decided, today, lost)
+  claim declines_just_the_stranded(before, after, today, lost)
+
+  prove every date: Date { is_open(after, today, date) == is_open(decided, today, date) }
 }
 
 pub spec fn is_as_posted(db: State, deal: Deal) -> Bool {

@@ -5,7 +5,10 @@ import server/backend { Staff, Tx, User }
 import ../share/deal { Note }
 import ../share/history { Event }
 import ./access { Opened }
-import ./booking_spec { has_request_if_snagged, is_competing, is_free, is_stranded }
+import ./booking_spec {
+  declines_just_the_stranded, has_request_if_snagged, is_competing, is_free, is_on, is_waiting_with,
+  is_stranded, is_unbooked,
+}
 import ./offer_row { Offer, Status }
 import ./revision_requests
 import ./roles { Role }
@@ -23,6 +26,10 @@ export mutation accept(_staff: Staff, edit db: State, edit tx: Tx, seen: Seen<Su
   }
 
   claim if succeeds { not is_competing(old db, (old tx).user_id, seen.value.id) }
+
+  claim if succeeds {
+    declines_just_the_stranded(old db, db, (old db).today((old tx).now), seen.value.deal.dates())
+  }
 
   // The proof of `State.rules` goes by these.
   claim access.is_same_change(old tx, tx)
@@ -57,13 +64,42 @@ export mutation accept(_staff: Staff, edit db: State, edit tx: Tx, seen: Seen<Su
   decide(edit db, edit tx, opened, :accepted, :accepted)
   dates = current.deal.dates()
   decline_stranded(edit db, edit tx, dates, "The evening went to another group.")
-  revision_requests.for_evenings(edit db, edit tx, dates)
   chore_ids = current.deal.pledges.map(it => it.chore_id)
+  spec decided = db
+  prove declines_just_the_stranded(old db, db, (old db).today((old tx).now), dates)
+  prove every date: Date {
+    if not dates.has(date) and is_unbooked(old db, date) { is_unbooked(db, date) }
+  }
+
   prove every id: Text {
     if not chore_ids.has(id) and is_free(old db, id) { is_free(db, id) }
   }
 
+  // So only an offer that wants one of these evenings or chores can have been snagged.
+  prove every id: Text {
+    if has_request_if_snagged(old db, id) {
+      has_request_if_snagged(db, id)
+        or any date in dates { is_on(db.saved_offer(id), date, :waiting) }
+        or any chore_id in chore_ids { is_waiting_with(db.saved_offer(id), chore_id) }
+    }
+  }
+
+  revision_requests.for_evenings(edit db, edit tx, dates)
+  prove every id: Text {
+    if has_request_if_snagged(old db, id) {
+      has_request_if_snagged(db, id)
+        or any chore_id in chore_ids { is_waiting_with(db.saved_offer(id), chore_id) }
+    }
+  }
+
   revision_requests.for_chores(edit db, edit tx, chore_ids)
+  proof booking_spec.requests_strand_nobody(
+    old db,
+    decided,
+    db,
+    (old db).today((old tx).now),
+    dates,
+  )
 }
 
 export mutation decline(
@@ -87,6 +123,10 @@ export mutation decline(
 pub fn decline_stranded(edit db: State, edit tx: Tx, lost: [Date], reason: Note) {
   claim access.changes_only_offers(old db, db, old tx, tx)
   claim if succeeds {
+    declines_just_the_stranded(old db, db, (old db).today((old tx).now), lost)
+  }
+
+  claim if succeeds {
     every id: Text {
       if is_stranded(old db, (old db).today((old tx).now), lost, id) {
         was_decided(old db, db, old tx, id, :declined)
@@ -96,13 +136,7 @@ pub fn decline_stranded(edit db: State, edit tx: Tx, lost: [Date], reason: Note)
     }
   }
 
-  today = db.today(tx.now)
-  ids = db.offers_wanting(lost).filter(id => {
-    evenings = access.open_in(db, tx, id, :read).offer.deal.evenings
-    not evenings.any(slot => db.is_open(today, slot.date))
-  })
-
-  prove every id: Text { ids.has(id) == is_stranded(db, today, lost, id) }
+  ids = stranded_offers(db, tx, db.today(tx.now), lost)
   for done, id in ids {
     invariant every key: Text {
       if ids[..done].has(key) {
@@ -117,6 +151,27 @@ pub fn decline_stranded(edit db: State, edit tx: Tx, lost: [Date], reason: Note)
     why: Note = if is_for_one { reason } else { "None of its evenings is still open." }
     decide(edit db, edit tx, opened, :declined, :declined(why))
   }
+
+  prove every date: Date { is_unbooked(db, date) == is_unbooked(old db, date) }
+}
+
+fn stranded_offers(db: State, tx: Tx, today: Date, lost: [Date]) -> List<Text> {
+  claim if succeeds {
+    every id: Text { result.has(id) == is_stranded(db, today, lost, id) }
+  }
+
+  var stranded = List<Text>()
+  ids = db.offers_wanting(lost)
+  for done, id in ids {
+    invariant every key: Text {
+      stranded.has(key) == (ids[..done].has(key) and is_stranded(db, today, lost, key))
+    }
+
+    offer = access.open_in(db, tx, id, :read).offer
+    if not db.has_open_evening(today, offer) { stranded.push(id) }
+  }
+
+  stranded
 }
 
 fn decide(edit db: State, edit tx: Tx, take opened: Opened, status: Status, event: Event) {

@@ -84,12 +84,19 @@ export mutation take_down(
   seen: Seen<Evening>,
 ) {
   claim if succeeds { not booking_spec.is_offering(old db, (old tx).user_id, date) }
+  claim if succeeds {
+    booking_spec.declines_just_the_stranded(old db, db, (old db).today((old tx).now), [date])
+  }
 
   seen.check_unchanged(evening_to_change(db, tx.now, date))
   access.check_may_take_down(db, tx, date)
   db.evenings.remove(date)
   decisions.decline_stranded(edit db, edit tx, [date], "The evening was taken down.")
+  spec decided = db
   revision_requests.for_evenings(edit db, edit tx, [date])
+  proof booking_spec.requests_strand_nobody(old db, decided, db, (old db).today((old tx).now), [
+    date,
+  ])
 }
 
 fn listed(db: State, user: User?, today: Date, date: Date) -> ListedEvening {

@@ -185,33 +185,44 @@ fn posted_deal(db: State, now: Moment, proposal: Proposal) -> Deal {
   claim if succeeds { may_be_offered(db, db.today(now), result) }
 
   evenings = open_slots(db, db.today(now), proposal.dates)
-  if Set.of(proposal.chore_ids).size < proposal.chore_ids.size {
+  Deal { evenings, pledges: open_pledges(db, proposal.chore_ids), extra: proposal.extra else 0 }
+}
+
+fn open_pledges(db: State, chore_ids: [Text]) -> List<Pledge> {
+  claim if succeeds { may_be_pledged(db, result) }
+
+  if Set.of(chore_ids).size < chore_ids.size {
     fail calls.invalid("A chore can only be in an offer once.")
   }
 
-  pledges = proposal.chore_ids.map(id => open_pledge(db, id))
+  pledges = chore_ids.map(id => open_pledge(db, id))
   prove booking_spec.are_different_chores(pledges)
-  Deal { evenings, pledges, extra: proposal.extra else 0 }
+  pledges
 }
 
 // What the proof of `State.rules` needs to know of a deal that's being offered.
 spec fn may_be_offered(db: State, today: Date, deal: Deal) -> Bool {
-  are_open = every slot in deal.evenings { booking_spec.is_open(db, today, slot.date) }
+  may_be_hired(db, today, deal.evenings) and may_be_pledged(db, deal.pledges)
+}
 
-  are_as_listed = every pledge in deal.pledges {
+spec fn may_be_hired(db: State, today: Date, evenings: [Slot]) -> Bool {
+  every slot in evenings {
+    booking_spec.is_open(db, today, slot.date) and db.evenings.row(slot.date)?.terms == slot.terms
+  }
+}
+
+spec fn may_be_pledged(db: State, pledges: [Pledge]) -> Bool {
+  booking_spec.are_different_chores(pledges) and every pledge in pledges {
     pledge.outcome is :to_do
       and db.chores.row(pledge.chore_id)?.job == pledge.job
       and booking_spec.is_free(db, pledge.chore_id)
   }
-
-  are_open
-    and are_as_listed
-    and booking_spec.is_as_posted(db, deal)
-    and booking_spec.are_different_chores(deal.pledges)
 }
 
 // Gives the soonest first.
 fn open_slots(db: State, today: Date, dates: [Date]) -> List<Slot> {
+  claim if succeeds { may_be_hired(db, today, result) }
+
   if dates.is_empty() or dates.size > max_evenings {
     fail calls.invalid("Pick from 1 to {max_evenings} evenings.")
   }
@@ -228,6 +239,8 @@ fn open_slots(db: State, today: Date, dates: [Date]) -> List<Slot> {
 
 // Fails unless the evening is taking offers.
 fn open_slot(db: State, today: Date, dates: [Date], date: Date) -> Slot {
+  claim if succeeds { result.date == date and may_be_hired(db, today, [result]) }
+
   evening = db.evenings.get(date) else fail refusal(dates, date, "That evening isn't for hire.")
   if date < today {
     fail refusal(dates, date, "That evening has already passed.")
@@ -239,6 +252,8 @@ fn open_slot(db: State, today: Date, dates: [Date], date: Date) -> Slot {
 
 // Fails unless the chore is listed, and free.
 fn open_pledge(db: State, chore_id: Str) -> Pledge {
+  claim if succeeds { result.chore_id == chore_id }
+
   chore = db.chores.get(chore_id)
     else fail calls.invalid("One of those chores has been taken off the list. Leave it out.")
   if db.is_held(chore_id) {

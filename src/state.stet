@@ -67,6 +67,12 @@ pub fn State.is_open(self, today: time.Date, date: time.Date) -> Bool {
   date >= today and @evenings.has(date) and not @is_booked(date)
 }
 
+pub fn State.has_open_evening(self, today: time.Date, offer: Offer) -> Bool {
+  claim result == booking_spec.has_open_evening(self, today, offer)
+
+  offer.deal.evenings.any(slot => @is_open(today, slot.date))
+}
+
 // The ids of the waiting offers that haven't lapsed, each once, by their next date.
 pub fn State.live_offers(self, today: time.Date) -> List<Text> {
   Set.of(@offers.all_by(it => it.waiting_date).from(today).keys()).into_list()
