@@ -53,8 +53,8 @@ pub spec fn has_open_evening(db: State, today: Date, offer: Offer) -> Bool {
   any slot in offer.deal.evenings { is_open(db, today, slot.date) }
 }
 
-// Whether losing these evenings has left no offer stranded, and has declined none that still has an
-// open evening.
+// Whether losing these evenings has left no offer stranded, and has only declined those that wanted
+// one of them and have no open evening.
 pub spec fn declines_just_the_stranded(
   before: State,
   after: State,
@@ -64,7 +64,9 @@ pub spec fn declines_just_the_stranded(
   every id: Text {
     not is_stranded(after, today, lost, id)
       and if after.saved_offer(id) is some(offer) and offer.status is :declined {
-        before.saved_offer(id)?.status == :declined or not has_open_evening(after, today, offer)
+        wanted_one = any date in lost { is_on(before.saved_offer(id), date, :waiting) }
+        before.saved_offer(id)?.status == :declined
+          or (wanted_one and not has_open_evening(after, today, offer))
       }
   }
 }

@@ -6,8 +6,8 @@ import ../share/deal { Note }
 import ../share/history { Event }
 import ./access { Opened }
 import ./booking_spec {
-  declines_just_the_stranded, has_request_if_snagged, is_competing, is_free, is_on, is_waiting_with,
-  is_stranded, is_unbooked,
+  declines_just_the_stranded, has_request_if_snagged, is_competing, is_free, is_on, is_stranded,
+  is_unbooked, is_waiting_with,
 }
 import ./offer_row { Offer, Status }
 import ./revision_requests
