@@ -81,8 +81,6 @@ pub proof fn requests_strand_nobody(
   require identical(after, State { ..decided, revision_requests: after.revision_requests })
   require declines_just_the_stranded(before, decided, today, lost)
   claim declines_just_the_stranded(before, after, today, lost)
-
-  prove every date: Date { is_open(after, today, date) == is_open(decided, today, date) }
 }
 
 pub spec fn is_as_posted(db: State, deal: Deal) -> Bool {

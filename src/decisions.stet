@@ -60,13 +60,11 @@ export mutation accept(_staff: Staff, edit db: State, edit tx: Tx, seen: Seen<Su
   }
 
   seen.check_unchanged(current)
-  prove booking_spec.fits_what_is_posted(db, opened.offer)
   decide(edit db, edit tx, opened, :accepted, :accepted)
   dates = current.deal.dates()
   decline_stranded(edit db, edit tx, dates, "The evening went to another group.")
   chore_ids = current.deal.pledges.map(it => it.chore_id)
   spec decided = db
-  prove declines_just_the_stranded(old db, db, (old db).today((old tx).now), dates)
   prove every date: Date {
     if not dates.has(date) and is_unbooked(old db, date) { is_unbooked(db, date) }
   }

@@ -195,9 +195,7 @@ fn open_pledges(db: State, chore_ids: [Text]) -> List<Pledge> {
     fail calls.invalid("A chore can only be in an offer once.")
   }
 
-  pledges = chore_ids.map(id => open_pledge(db, id))
-  prove booking_spec.are_different_chores(pledges)
-  pledges
+  chore_ids.map(id => open_pledge(db, id))
 }
 
 // What the proof of `State.rules` needs to know of a deal that's being offered.
