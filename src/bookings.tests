@@ -6,7 +6,7 @@ import ../share/hall_details { HallDetails }
 import ../share/money { Extra }
 import ./account { joined, signed_in }
 import ./chores { Progress, chore, listed_chore }
-import ./decisions { accept_as, are_booked, summary_of }
+import ./decisions { accept_as, are_booked, summary_of, take_down_as }
 import ./hall
 import ./main { play }
 import ./offer_mail { only_mail_to }
@@ -207,7 +207,7 @@ test "a payment lowers what's due, and is due back if the booking is canceled" w
     expect ann.open_tab("/my-offers").texts(css(".badge")) == ["Booked", "$40 still due"]
 
     tab.click("Cancel the booking")
-    tab.click("Call it off")
+    tab.click("Cancel this booking")
     expect bill_on(tab) == "Paid −$100, Refund due $100"
     expect ann.open_tab("/my-offers").texts(css(".badge")) == ["Canceled", "$100 due back"]
     tab.click("Refund or correct a payment")
@@ -283,7 +283,7 @@ test "any money that's entered by mistake can be corrected, and both lines stay"
     expect bill_on(tab) != bill
     if is_canceled {
       tab.click("Cancel the booking")
-      tab.click("Call it off")
+      tab.click("Cancel this booking")
     }
 
     enter(tab, entry.remedy, "{10 * tens}")
@@ -541,5 +541,24 @@ test "if two people each call off one of two evenings at once, the booking keeps
     })
 
     expect newest(ann).balance == 200 and are_booked(dates).count(it => it) == 1
+  })
+}
+
+test "someone with an offer waiting may take down a rival's evening, and free one that they lost"
+    with test_tabs {
+  play(() => {
+    (admin, ann, bo, cy) = (open_season(), joined("ann"), joined("bo"), joined("cy"))
+    _ = offer_for(cy, fridays(1, 2), "Quilters", [])
+    _ = offer_for(bo, fridays(2, 3), "Band", [])
+    id = offer(ann, friday, "Choir", [])
+    accept_as(admin, id)
+    give_role(admin, "cy", :committee)
+    take_down_as(cy, friday_number(3))
+    expect newest(bo).snags == ["Friday, March 19, 2027 is no longer available."]
+
+    tab = cy.open_tab("/offers/{id}")
+    tab.click("Cancel the booking")
+    tab.click("Cancel this booking")
+    expect newest(ann).standing is :canceled and newest(cy).standing is :needs_revising
   })
 }

@@ -101,7 +101,7 @@ view CancelButton(offer: Summary) {
         </p>
         <Field label="A reason for the group, if you like" name="reason"/>
         <FormButtons
-          submit={if offer.deal.evenings.size > 1 { "Cancel every evening" } else { "Call it off" }}
+          submit={if offer.deal.evenings.size > 1 { "Cancel every evening" } else { "Cancel this booking" }}
           cancel="Keep it"
           on.cancel={@is_asking = false}
         />
