@@ -127,3 +127,13 @@ pub fn Deal.without(self, position: Size) -> Deal {
   _ = rest.evenings.remove(position)
   rest
 }
+
+// The deal once an evening has been moved to another date, at the same price and hours.
+pub fn Deal.moved(self, position: Size, date: Date) -> Deal {
+  require position < @evenings.size
+
+  var deal = copy self
+  deal.evenings[position].date = date
+  deal.evenings.sort_by(slot => slot.date)
+  deal
+}

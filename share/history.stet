@@ -17,6 +17,7 @@ pub type Event =
   | canceled(reason: Note)
   | released(chore: Title)  // A "done" was undone after a cancellation, so the group owes no work.
   | called_off(date: Date, cash_change: Usd, reason: Note)
+  | moved(from: Date, to: Date, reason: Note)
 
 // The money that this brought the hall.
 pub fn Event.received(self) -> Usd {
@@ -50,6 +51,7 @@ pub fn Event.describe(self) -> Text {
     :released(chore) => "“{chore}” no longer counts as done."
     :called_off(date, change, reason) =>
       "{date_words(date)} was called off.{cost_words(change)} {reason}"
+    :moved(from, to, reason) => "{date_words(from)} was moved to {date_words(to)}. {reason}"
   }
 }
 

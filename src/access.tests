@@ -126,6 +126,7 @@ fn pry(rival: TestClient, guess: Summary) {
   _ = rival.post_call(Server.bookings.record_refund(seen, 999, ""))
   _ = rival.post_call(Server.bookings.take_back_refund(seen, 999, ""))
   _ = rival.post_call(Server.bookings.call_off(seen, friday, ""))
+  _ = rival.post_call(Server.bookings.move_evening(seen, friday, saturday, Seen.of(0), ""))
   _ = rival.post_call(Server.bookings.cancel(seen, ""))
   _ = rival.post_call(Server.evenings.post(friday, evening(1)))
   _ = rival.post_call(Server.evenings.update(friday, Edit.of(evening(200), evening(1))))

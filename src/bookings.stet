@@ -2,11 +2,14 @@
 import calls { Seen }
 import time { Date }
 import server/backend { Staff, Tx, User }
+import ../share/dates { date_words }
 import ../share/deal { Note, Outcome }
 import ../share/money { Amount, dollars }
 import ./access { Opened }
 import ./bill_spec
 import ./booking_spec { has_request_if_snagged, is_free }
+import ./decisions
+import ./offers
 import ./revision_requests
 import ./state { Chore, State }
 import ./summary { Summary }
@@ -190,6 +193,46 @@ export mutation call_off(
   cash_change = rest.cash() - opened.offer.deal.cash()
   opened.offer.deal = rest
   opened.save(edit db, edit tx, :called_off(date, cash_change, reason))
+}
+
+// Frees one evening, even a past one, and books an open one in its place. The offers that wanted
+// that one lose it, as after an acceptance. `told` is how many of them the committee was told of.
+export mutation move_evening(
+  _staff: Staff,
+  edit db: State,
+  edit tx: Tx,
+  seen: Seen<Summary>,
+  from: Date,
+  to: Date,
+  told: Seen<Int>,
+  reason: Note,
+) {
+  var opened = open_booking(db, tx, seen)
+  if opened.offer.status is :canceled { fail calls.invalid("That booking has been canceled.") }
+  position = opened.offer.deal.evenings.find_where(slot => slot.date == from)
+    else fail calls.invalid("That evening isn't part of this booking.")
+  if opened.offer.deal.has_evening(to) {
+    fail calls.invalid("This booking already has {date_words(to)}.")
+  }
+
+  posted = offers.open_slot(db, db.today(tx.now), [from, to], to)
+  access.check_may_take_evening(db, tx, to)
+  if posted.terms != opened.offer.deal.evenings[position].terms {
+    fail calls.invalid(
+      "The group didn't agree to the price or hours of {date_words(to)}. Edit that evening to match the one that you're moving, or pick another."
+    )
+  }
+
+  told.check_unchanged(
+    db.offers.count_by(it => it.waiting_date, to),
+    message: "The number of offers waiting on that evening has just changed. Look it over, and try again.",
+  )
+  opened.offer.deal = opened.offer.deal.moved(position, to)
+  opened.save(edit db, edit tx, :moved(from, to, reason))
+
+  // One of those offers may be from this same group.
+  decisions.decline_stranded(edit db, edit tx, [to], "The evening went to another booking.")
+  revision_requests.for_evenings(edit db, edit tx, [to])
 }
 
 // Frees all of its evenings, and any of its chores that aren't done.

@@ -1,21 +1,25 @@
 import calls { Edit }
 import tasks
 import test_tabs { BrowserTab, css }
-import server/scenarios { TestClient, checkpoint, last_as_reply, wait }
+import server/scenarios { TestClient, checkpoint, kill, last_as_reply, start, wait }
+import ../share/deal { Terms, terms }
 import ../share/hall_details { HallDetails }
 import ../share/money { Extra }
 import ./account { joined, signed_in }
 import ./chores { Progress, chore, listed_chore }
 import ./decisions { accept_as, are_booked, summary_of, take_down_as }
+import ./evenings { evening, listed_evening }
 import ./hall
 import ./main { play }
 import ./offer_mail { only_mail_to }
 import ./offers {
-  friday, friday_number, fridays, newest, offer, offer_for, open_hall, open_season, saturday,
+  friday, friday_number, fridays, newest, offer, offer_for, open_hall, open_season, revise_for,
+  saturday,
 }
 import ./people { give_role, invited }
 import ./roles { Role }
 import ./statement { bill_on, evenings_on }
+import ./desk
 
 with scenarios
 
@@ -560,5 +564,205 @@ test "someone with an offer waiting may take down a rival's evening, and free on
     tab.click("Cancel the booking")
     tab.click("Cancel this booking")
     expect newest(ann).standing is :canceled and newest(cy).standing is :needs_revising
+  })
+}
+
+// ## Moving an evening
+
+// Moves one numbered Friday to another.
+fn move_as(mover: TestClient, id: Str, from: Int, to: Int, reason: Note = "") {
+  (old_date, new_date) = (friday_number(from), friday_number(to))
+  listed = mover.send(Server.evenings.upcoming()).first_where(it => it.date == new_date)
+  (seen, told) = (Seen.of(summary_of(mover, id)), Seen.of(listed?.waiting_count else 0))
+  mover.send(Server.bookings.move_evening(seen, old_date, new_date, told, reason))
+}
+
+test "a past evening is moved with its work and its money, and stays moved after a restart"
+    with test_tabs {
+  play(() => {
+    (earlier, _, id) = book_fridays(1, ["Porch"])
+    mark_as(earlier, id, "Porch", :done)
+    pay_as(earlier, id, 50)
+    wait(24h * 5)
+    (admin, ann, since) = (signed_in("admin"), signed_in("ann"), checkpoint())
+    move_as(admin, id, 1, 3, reason: "Snow")
+    expect are_booked(fridays(1, 3)) == [false, false, true]
+    expect listed_chore("Porch").progress is :done
+    own = ann.open_tab("/offers/{id}")
+    expect bill_on(own) == "Rent $200, Chore credit −$150, Paid −$50, Cash still due $0"
+    line = "Friday, March 5, 2027 was moved to Friday, March 19, 2027. Snow"
+    expect own.texts(css(".history p"))[0] == line and only_mail_to("ann", since).lines()[0] == line
+
+    kill()
+    start([])
+    desk = admin.open_tab("/desk")
+    expect desk.texts(css("tbody td"))
+      == ["Choir", "Mar 19, 2027", "Settled", "1 of 1 done", "$50", "$0"]
+    expect desk.texts(css(".stats dd")) == ["$50", "$0", "$150", "$0"]
+  })
+}
+
+test "after a move, the bill and the lists have a booking's evenings soonest first" with test_tabs {
+  play(() => {
+    (admin, ann, id) = book_fridays(3, ["Gutters"], extra: 20)
+    expect newest(ann).balance == 520
+    move_as(admin, id, 1, 5)
+    own = ann.open_tab("/offers/{id}")
+    expect evenings_on(own).map(line => Text(line.cut_text(" | ").0))
+      == ["Fri, Mar 12, 2027", "Fri, Mar 19, 2027", "Fri, Apr 2, 2027"]
+    expect bill_on(own) == "Rent $600, Chore credit −$100, Extra cash $20, Cash still due $520"
+    expect own.texts(css(".history p"))[0]
+      == "Friday, March 5, 2027 was moved to Friday, April 2, 2027."
+    expect admin.open_tab("/desk").texts(css("tbody td"))[1] == "Mar 12, 2027 · 3 evenings"
+    expect ann.open_tab("/my-offers").texts(css(".evening-card small"))[0]
+      == "Friday, March 12, 2027 · 3 evenings"
+
+    accept_as(admin, offer(joined("bo"), friday, "Band", []))
+    mark_as(admin, id, "Gutters", :missed)
+    expect newest(ann).balance == 620
+  })
+}
+
+test "offers lose the evening that's moved to, and moving it back doesn't restore them" {
+  play(() => {
+    ((admin, _, id), bo, cy) = (book_fridays(1, []), joined("bo"), joined("cy"))
+    _ = offer(bo, friday_number(2), "Band", [])
+    quilters = offer_for(cy, fridays(2, 3), "Quilters", [])
+    since = checkpoint()
+    move_as(admin, id, 1, 2)
+    expect newest(bo).standing is :declined and newest(cy).standing is :needs_revising
+    expect only_mail_to("bo", since).starts_with("Offer declined. The evening went to another")
+    expect only_mail_to("cy", since).starts_with("Friday, March 12, 2027 is no longer available.")
+
+    move_as(admin, id, 2, 1)
+    expect are_booked(fridays(1, 2)) == [true, false] and newest(bo).standing is :declined
+    expect accept_as(admin, quilters) fails e and e.message.contains("has to be sent again")
+    revise_for(cy, newest(cy), fridays(2, 3), [])
+    accept_as(admin, quilters)
+  })
+}
+
+test "the evening that a move frees keeps an offer waiting, and the renter's own offer isn't spared" {
+  play(() => {
+    (admin, ann, bo) = (open_season(), joined("ann"), joined("bo"))
+    _ = offer_for(bo, fridays(1, 2), "Band", [])
+    id = offer(ann, friday, "Choir", [])
+    accept_as(admin, id)
+    _ = offer(ann, friday_number(2), "Choir", [])
+    move_as(admin, id, 1, 2)
+    expect newest(bo).snags == ["Friday, March 12, 2027 is no longer available."]
+    expect newest(ann).standing is :declined and summary_of(ann, id).standing is :accepted
+  })
+}
+
+test "a move that's refused says why, and changes nothing" {
+  play(() => {
+    earlier = open_season()
+    choir = offer_for(joined("ann"), fridays(2, 3), "Choir", [])
+    band = offer(joined("bo"), friday_number(4), "Band", [])
+    for id in [choir, band] { accept_as(earlier, id) }
+    wait(24h * 5)
+    admin = signed_in("admin")
+    before = admin.send(Server.desk.overview())
+    for (from, to, why) in [
+      (2, 1, "Friday, March 5, 2027: That evening has already passed."),
+      (2, 2, "This booking already has Friday, March 12, 2027."),
+      (2, 3, "This booking already has Friday, March 19, 2027."),
+      (2, 4, "Friday, March 26, 2027: That evening has been booked."),
+      (2, 7, "Friday, April 16, 2027: That evening isn't for hire."),
+      (5, 6, "That evening isn't part of this booking."),
+    ] {
+      expect move_as(admin, choir, from, to) fails e and e.message == why
+      expect admin.send(Server.desk.overview()) == before
+    }
+
+    cancel_as(admin, band)
+    expect move_as(admin, band, 4, 6) fails e and e.message == "That booking has been canceled."
+    waiting = offer(joined("cy"), friday_number(5), "Quilters", [])
+    expect move_as(admin, waiting, 5, 6) fails e and e.message.contains("hasn't been accepted")
+    expect are_booked(fridays(1, 6)) == [false, true, true, false, false, false]
+  })
+}
+
+test "an evening isn't moved to another price or other hours, until the new one is edited to match" {
+  other = each(terms(199.99), terms(300), Terms { ..terms(200), ends: terms(200).starts.plus(1h) })
+  play(() => {
+    ((admin, ann, id), date) = (book_fridays(1, []), friday_number(2))
+    changed = evenings.Evening { terms: other, note: "Use the side door." }
+    _ = admin.send(Server.evenings.update(date, Edit.of(evening(200), changed)))
+    expect move_as(admin, id, 1, 2) fails e
+      and e.message.contains("didn't agree to the price or hours")
+    expect newest(ann).deal.dates() == [friday]
+
+    // An evening's note isn't part of the deal.
+    matching = evenings.Evening { ..changed, terms: terms(200) }
+    _ = admin.send(Server.evenings.update(date, Edit.of(changed, matching)))
+    move_as(admin, id, 1, 2)
+    expect newest(ann).deal.dates() == [date] and newest(ann).balance == 200
+  })
+}
+
+test "nobody moves their own evening, or moves one to where their own offer is waiting" {
+  play(() => {
+    ((admin, ann, id), cy) = (book_fridays(1, []), joined("cy"))
+    expect move_as(ann, id, 1, 4) fails e and e.kind is :forbidden
+    give_role(admin, "ann", :committee)
+    expect move_as(ann, id, 1, 4) fails e and e.message.contains("your own offer")
+
+    _ = offer_for(cy, each(fridays(2, 2), [friday_number(2), friday_number(5)]), "Quilters", [])
+    give_role(admin, "cy", :committee)
+    expect move_as(cy, id, 1, 2) fails e and e.message.contains("You have an offer in")
+    move_as(cy, id, 1, 3)
+    expect newest(ann).deal.dates() == [friday_number(3)] and newest(cy).standing is :waiting
+  })
+}
+
+test "if an evening is moved to and accepted at once, just one of them succeeds" {
+  play(() => {
+    ((admin, ann, _), bo, (pat, _)) =
+      (book_fridays(1, []), joined("bo"), invited("pat", :committee))
+    _ = offer(bo, friday_number(2), "Band", [])
+    (choir, band) = (Seen.of(newest(ann)), Seen.of(newest(bo)))
+    simulate(only: [], () => {
+      replies = tasks.map_index(2, i => if i == 0 {
+        admin.post_call(
+          Server.bookings.move_evening(choir, friday, friday_number(2), Seen.of(1), "")
+        )
+      } else {
+        pat.post_call(Server.decisions.accept(band))
+      })
+
+      expect replies.count(it => it.status() == 200) == 1 and replies.all(it => it.status() < 500)
+    })
+
+    if newest(bo).standing is :accepted {
+      expect newest(ann).deal.dates() == [friday] and are_booked(fridays(1, 2)) == [true, true]
+    } else {
+      expect newest(ann).deal.dates() == [friday_number(2)] and newest(bo).standing is :declined
+      expect are_booked(fridays(1, 2)) == [false, true]
+    }
+  })
+}
+
+test "a move happens whole or not at all, whatever fails" {
+  set_time_limit(5m)
+  play(() => {
+    ((admin, ann, _), bo, cy) = (book_fridays(1, ["Porch"]), joined("bo"), joined("cy"))
+    _ = offer(bo, friday_number(2), "Band", [])
+    _ = offer_for(cy, fridays(2, 3), "Quilters", [])
+    (seen, to) = (Seen.of(newest(ann)), friday_number(2))
+    var is_confirmed = false
+    simulate(() => {
+      reply = admin.post_call(Server.bookings.move_evening(seen, friday, to, Seen.of(2), ""))
+      is_confirmed = reply.end is :status(200)
+    })
+
+    found = (newest(ann).deal.dates(), newest(bo).standing, newest(cy).standing)
+    if is_confirmed or newest(ann) != seen.value {
+      expect found == ([to], :declined, :needs_revising)
+        and are_booked([friday, to]) == [false, true]
+    } else {
+      expect found == ([friday], :waiting, :waiting) and are_booked([friday, to]) == [true, false]
+    }
   })
 }

@@ -89,7 +89,7 @@ export mutation take_down(
   }
 
   seen.check_unchanged(evening_to_change(db, tx.now, date))
-  access.check_may_take_down(db, tx, date)
+  access.check_may_take_evening(db, tx, date)
   db.evenings.remove(date)
   decisions.decline_stranded(edit db, edit tx, [date], "The evening was taken down.")
   spec decided = db

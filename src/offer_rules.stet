@@ -3,7 +3,7 @@
 import time { Date }
 import server/members { Members }
 import server/private_rows { Private }
-import ../share/deal { Deal, Pledge, max_evenings }
+import ../share/deal { Deal, Pledge, Slot, max_evenings }
 import ./offer_row { Offer }
 import ./roles { Role }
 import ./state { State }
@@ -64,7 +64,7 @@ pub fn Change.keeps_what_was_offered(self) -> Bool {
   group == was.group
     and purpose == was.purpose
     and email == was.email
-    and (evenings == was.deal.evenings or @only_calls_off(was))
+    and (evenings == was.deal.evenings or @only_calls_off(was) or @only_moves(was))
     and extra == was.deal.extra
     and are_same_chores(pledges, was.deal.pledges)
 }
@@ -76,6 +76,18 @@ fn Change.only_calls_off(self, was: Offer) -> Bool {
     and @offer.status is :accepted
     and evenings.size == was.deal.evenings.size - 1
     and evenings.all(slot => was.deal.evenings.has(slot))
+}
+
+// Whether a booking has made just the move that its history ends with, and kept its marks and money.
+fn Change.only_moves(self, was: Offer) -> Bool {
+  :moved(from, to, _) = @offer.history.last()?.event else return false
+  (before, after) = (was.deal.evenings[..], @offer.deal.evenings[..])
+  was.status is :accepted
+    and @offer.status is :accepted
+    and after.size == before.size
+    and before.all(slot => after.has(if slot.date == from { Slot { ..slot, date: to } } else { slot }))
+    and @offer.deal.pledges == was.deal.pledges
+    and @offer.paid() == was.paid()
 }
 
 // Ignores how they've been marked.
@@ -142,8 +154,12 @@ pub fn Change.books_an_eligible_renter(self, members: Members) -> Bool {
   not @is_acceptance() or (renter.role < Role.committee.rank() and not renter.disabled)
 }
 
+// Whether no day that's being offered, accepted or moved to has passed.
 pub fn Change.is_in_time(self, today: Date) -> Bool {
-  not @is_commitment() or @offer.deal.evenings.all(slot => slot.date >= today)
+  @offer.deal.evenings.all(slot => {
+    slot.date >= today
+      or (not @is_commitment() and @was is some(was) and was.deal.has_evening(slot.date))
+  })
 }
 
 pub fn Change.matches_what_is_posted(self, db: State) -> Bool {

@@ -163,7 +163,7 @@ fn check_room(db: State, renter_id: Str, dates: [Date], added: [Date]) {
   }
 }
 
-// If the offer has several evenings, this says which one is at fault.
+// If the request has several evenings, this says which one is at fault.
 fn refusal(dates: [Date], date: Date, reason: Str) -> calls.CallError {
   calls.invalid(if dates.size > 1 { "{date_words(date)}: {reason}" } else { reason })
 }
@@ -235,8 +235,8 @@ fn open_slots(db: State, today: Date, dates: [Date]) -> List<Slot> {
   in_order.map(date => open_slot(db, today, dates, date))
 }
 
-// Fails unless the evening is taking offers.
-fn open_slot(db: State, today: Date, dates: [Date], date: Date) -> Slot {
+// Fails unless the evening is taking offers. `dates` are all those in the request.
+pub fn open_slot(db: State, today: Date, dates: [Date], date: Date) -> Slot {
   claim if succeeds { result.date == date and may_be_hired(db, today, [result]) }
 
   evening = db.evenings.get(date) else fail refusal(dates, date, "That evening isn't for hire.")

@@ -210,7 +210,7 @@ pub State is saved_state.Stored {
     proved require kept_unrevised_out
 
     kept_offered = tx.keeps_rule(
-      "only a revision changes what's offered, apart from calling off a booking's evening",
+      "only a revision changes what's offered, apart from moving or calling off a booked evening",
       each_change(before, after, it => it.keeps_what_was_offered()),
     )
     proved require kept_offered

@@ -205,6 +205,39 @@ test "an offer is accepted for all of its evenings, and a booking only loses one
   expect broken_by_step("pat", booked, rest).starts_with(rule)
 }
 
+test "a move changes one date of a booking, as its history says, and nothing else" {
+  (rule, move) = ("only a revision", Event.moved(friday, saturday, ""))
+  var moved = step(accepted(), :accepted, move)
+  moved.deal.evenings[0].date = saturday
+  expect broken_by_step("pat", accepted(), moved) == ""
+  expect broken_by_step("ann", accepted(), moved).contains("right person")
+  expect broken_by_step("pat", waiting(), moved).starts_with(rule)
+  expect broken_by_step(
+    "pat",
+    Offer { ..accepted(), status: :canceled },
+    Offer { ..moved, status: :canceled },
+  ).starts_with(rule)
+
+  match each("price", "both dates", "mark", "payment", "history") {
+    "price" => moved.deal.evenings[0].terms = terms(900)
+    "both dates" => moved.deal.evenings.insert(0, slot(friday, 200))
+    "mark" => moved.deal.pledges[0].outcome = :done
+    "payment" => moved = step(step(moved, :accepted, :paid(50, "")), :accepted, move)
+    else => moved = step(moved, :accepted, :moved(saturday, friday, ""))
+  }
+
+  expect broken_by_step("pat", accepted(), moved).starts_with(rule)
+}
+
+test "an evening may be moved from a day that has passed, but not to one" {
+  past = day("2027-02-26")
+  (from, to, rule) =
+    each((past, friday, ""), (friday, past, "nobody commits to a day that has passed"))
+  was = step(porch_offer(from), :accepted, :accepted)
+  moved = step(Offer { ..was, deal: porch_offer(to).deal }, :accepted, :moved(from, to, ""))
+  expect broken_by_step("pat", was, moved) == rule
+}
+
 test "a revision can change an offer's evenings, but can't send its mail elsewhere" {
   expect broken_by_step("ann", waiting(), step(porch_offer(saturday), :waiting)) == ""
   revised = Offer { ..waiting(), email: "bo@example.com" }
