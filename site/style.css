@@ -25,7 +25,7 @@ main { overflow-wrap: anywhere }
 
 /* Forms */
 form > p { margin: 0 }
-.cash-change { min-height: 3em; font-weight: 600 }
+.cash-change, .consequence { min-height: 3em; font-weight: 600 }
 .form-card { max-width: 34rem }
 .form-dialog { width: 32rem }
 .form-dialog > h2 { margin-bottom: 1rem }

@@ -21,7 +21,8 @@ pub fn check_may_offer(tx: Tx) {
   if tx.role >= Role.committee.rank() { fail calls.forbidden(committee_cannot_offer) }
 }
 
-// Taking an evening down, or moving a booking to it, takes it from the offers that are waiting there.
+// Taking an evening down, or moving a booking to it, takes it from the offers that are waiting
+// there.
 pub fn check_may_take_evening(db: State, tx: Tx, date: Date) {
   if db.is_offering(tx.user_id, date) { fail calls.forbidden(has_a_rival_offer) }
 }

@@ -766,3 +766,102 @@ test "a move happens whole or not at all, whatever fails" {
     }
   })
 }
+
+// Picks the new date, and returns what the committee is told of it.
+fn choose_new_date(tab: BrowserTab, label: Str) -> Text {
+  tab.type("New date", label)
+  tab.texts(css(".consequence")).join("")
+}
+
+test "the committee picks two dates, and is told first how many offers are waiting" with test_tabs {
+  play(() => {
+    ((admin, ann, id), bo, cy) = (book_fridays(1, []), joined("bo"), joined("cy"))
+    _ = offer(bo, friday_number(2), "Band", [])
+    _ = offer_for(cy, fridays(2, 3), "Quilters", [])
+    accept_as(admin, offer(bo, friday_number(5), "Band", []))
+    expect not ann.open_tab("/offers/{id}").is_visible("Move an evening")
+    tab = admin.open_tab("/offers/{id}")
+    tab.click("Move an evening")
+    expect tab.texts(css("label:nth-of-type(2) option")) == [
+      "Choose one",
+      "Saturday, March 6, 2027",
+      "Friday, March 12, 2027",
+      "Friday, March 19, 2027",
+      "Friday, March 26, 2027",
+      "Friday, April 9, 2027",
+    ]
+    expect choose_new_date(tab, "Saturday, March 6, 2027")
+      == "That evening is 6:00 PM to 10:00 PM for $300, but the group agreed to 6:00 PM to 10:00 PM for $200. Edit it to match first, or pick another."
+    expect choose_new_date(tab, "Friday, March 26, 2027")
+      == "No offers are waiting on that evening."
+    expect choose_new_date(tab, "Friday, March 19, 2027").starts_with("1 offer is waiting")
+    expect choose_new_date(tab, "Friday, March 12, 2027").starts_with("2 offers are waiting")
+    tab.type("A reason for the group, if you like", "Snow")
+    expect newest(ann).deal.dates() == [friday]
+    tab.click("Move this evening")
+    expect tab.count(css("dialog")) == 0
+      and tab.texts(css(".history p"))[0]
+        == "Friday, March 5, 2027 was moved to Friday, March 12, 2027. Snow"
+    expect tab.is_visible("Friday, March 12, 2027, 6:00 PM to 10:00 PM")
+
+    tab.click("Move an evening")
+    _ = choose_new_date(tab, "Friday, March 5, 2027")
+    tab.click("Move this evening")
+    expect newest(ann).deal.dates() == [friday]
+    cancel_as(admin, id)
+    wait(5s)
+    expect not tab.is_visible("Move an evening")
+  })
+}
+
+// Has the committee fill in a move of the Choir's Friday 2 to Friday 4, but not send it.
+fn about_to_move(admin: TestClient, id: Str) -> BrowserTab {
+  tab = admin.open_tab("/offers/{id}")
+  tab.click("Move an evening")
+  tab.type("Evening", "Friday, March 12, 2027")
+  expect choose_new_date(tab, "Friday, March 26, 2027").starts_with("No offers")
+  tab
+}
+
+test "an offer that the committee wasn't told of isn't declined by a move" with test_tabs {
+  play(() => {
+    ((admin, ann, id), bo) = (book_fridays(2, []), joined("bo"))
+    tab = about_to_move(admin, id)
+    _ = offer(bo, friday_number(4), "Band", [])
+    wait(each(0s, 5s))
+    tab.click("Move this evening")
+    expect newest(bo).standing is :waiting and tab.screen().contains("1 offer is waiting")
+    tab.click("Move this evening")
+    expect newest(bo).standing is :declined
+      and newest(ann).deal.dates() == [friday, friday_number(4)]
+  })
+}
+
+test "a move says why it's refused if the new evening goes while the form is open" with test_tabs {
+  is_booked = each(true, false)
+  play(() => {
+    ((admin, ann, id), date) = (book_fridays(2, []), friday_number(4))
+    tab = about_to_move(admin, id)
+    if is_booked {
+      accept_as(admin, offer(joined("bo"), date, "Band", []))
+    } else {
+      take_down_as(admin, date)
+    }
+
+    wait(each(0s, 5s))
+    tab.click("Move this evening")
+    expect tab.has_text(css("dialog"), if is_booked { "has been booked" } else { "isn't for hire" })
+    expect tab.is_visible("That evening is no longer open.")
+    expect newest(ann).deal.dates() == fridays(1, 2)
+  })
+}
+
+test "the form for a move says if no evening is open" with test_tabs {
+  play(() => {
+    (admin, _, id) = book_scouts([])
+    take_down_as(admin, saturday)
+    tab = admin.open_tab("/offers/{id}")
+    tab.click("Move an evening")
+    expect tab.is_visible("No evening is open. Post one first.")
+  })
+}

@@ -78,14 +78,17 @@ fn Change.only_calls_off(self, was: Offer) -> Bool {
     and evenings.all(slot => was.deal.evenings.has(slot))
 }
 
-// Whether a booking has made just the move that its history ends with, and kept its marks and money.
+// Whether a booking has made just the move that its history ends with, and kept its marks and
+// money.
 fn Change.only_moves(self, was: Offer) -> Bool {
   :moved(from, to, _) = @offer.history.last()?.event else return false
   (before, after) = (was.deal.evenings[..], @offer.deal.evenings[..])
   was.status is :accepted
     and @offer.status is :accepted
     and after.size == before.size
-    and before.all(slot => after.has(if slot.date == from { Slot { ..slot, date: to } } else { slot }))
+    and before.all(
+      slot => after.has(if slot.date == from { Slot { ..slot, date: to } } else { slot })
+    )
     and @offer.deal.pledges == was.deal.pledges
     and @offer.paid() == was.paid()
 }

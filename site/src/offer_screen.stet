@@ -14,6 +14,7 @@ import ./evening_parts { when }
 import ./form_parts { Field, FormButtons, FormDialog }
 import ./history_list { HistoryList }
 import ./layout { Shell }
+import ./move_evening { MoveButton }
 import ./offer_parts { Snags, StandingBadge }
 import ./pledge_list { PledgeList }
 
@@ -62,7 +63,9 @@ view OfferHeader(shown: Statement) {
     } else if shown.may_decide and @offer.compared_on.first() is some(date) {
       <a class="button primary" href="/evenings/{date}">"Compare and decide"</a>
     } else if shown.may_decide and @offer.standing is :accepted {
-      <div class="row"><CallOffButton offer={@offer}/><CancelButton offer={@offer}/></div>
+      <div class="row">
+        <MoveButton offer={@offer}/><CallOffButton offer={@offer}/><CancelButton offer={@offer}/>
+      </div>
     }
   </header>
 }
@@ -101,7 +104,13 @@ view CancelButton(offer: Summary) {
         </p>
         <Field label="A reason for the group, if you like" name="reason"/>
         <FormButtons
-          submit={if offer.deal.evenings.size > 1 { "Cancel every evening" } else { "Cancel this booking" }}
+          submit={
+            if offer.deal.evenings.size > 1 {
+              "Cancel every evening"
+            } else {
+              "Cancel this booking"
+            }
+          }
           cancel="Keep it"
           on.cancel={@is_asking = false}
         />
