@@ -37,6 +37,7 @@ pub type Act =
   | refund(amount: Amount)
   | take_back(amount: Amount)
   | call_off(day: Day)
+  | move(from: Day, to: Day)
   | cancel
 
 pub type Refusal =
@@ -61,6 +62,7 @@ pub type Refusal =
   | evening_lost
   | not_in_booking
   | only_evening
+  | other_price
   | price_changed
   | no_such_chore
   | chore_in_booking
@@ -206,9 +208,10 @@ pub fn Hall.take_step(edit self, who: Person, step: Step) {
       position = offer % @slips.size
       var slip = copy @slips[position]
       @check_person(who, slip, act)
-      @act_on(edit slip, act)
+      @act_on(who, edit slip, act)
       @slips[position] = slip
       if act is :accept { @lose(slip.days()) }
+      if act is :move(_, to) { @lose([to]) }
     }
     :next_day => @today += 1
     :seat(person, is_on_committee) => {
@@ -252,10 +255,10 @@ fn Hall.check_person(self, who: Person, slip: Slip, act: Act) {
   )
 }
 
-fn Hall.act_on(edit self, edit slip: Slip, act: Act) {
+fn Hall.act_on(edit self, who: Person, edit slip: Slip, act: Act) {
   match act {
     :revise(..) | :withdraw | :accept | :decline => insist(slip.status is :waiting, :not_waiting)
-    :cancel | :call_off(_) => insist(slip.status is :accepted, :not_booked)
+    :cancel | :call_off(_) | :move(..) => insist(slip.status is :accepted, :not_booked)
     :mark(..) | :pay(_) | :refund(_) | :take_back(_) =>
       insist(slip.status is :accepted | :canceled, :not_booked)
   }
@@ -300,6 +303,16 @@ fn Hall.act_on(edit self, edit slip: Slip, act: Act) {
       insist(slip.wants(day), :not_in_booking)
       insist(slip.hires.size > 1, :only_evening)
       slip.hires.retain(it => it.day != day)
+    }
+    :move(from, to) => {
+      price = slip.hires.first_where(it => it.day == from)?.price else fail Refusal.not_in_booking
+      @check_open(to, :not_for_hire)
+      insist(not @is_offering(who, to), :competing)
+      insist(@prices[to] == price, :other_price)
+      others = slip.hires.filter(it => it.day != from)
+      slip.hires = others.filter(it => it.day < to)
+        + [Hire { day: to, price }]
+        + others.filter(it => it.day > to)
     }
     :cancel => slip.status = :canceled
   }

@@ -18,7 +18,7 @@ import ./offers { Proposal }
 import ./paper_hall { Act, Days, Hall, Person, Picks, Refusal, Slip, Step }
 import ./people { disable, give_role }
 import ./season_steps { long_season, opening }
-import ./summary { Summary }
+import ./summary { Standing, Summary }
 
 // The ids are the server's, in the order of the paper's numbers.
 data Season {
@@ -63,9 +63,12 @@ test "between them, the long seasons get each kind of step through, and meet eac
   var puts_a_chore_back = false
   var undoes_after_canceling = false
   var outlives_a_loss = false, outlives_a_day = false
+  var left_by_moves = Set<Standing>()
+  var moves_a_past_day = false
   for seed in 0..season_count {
     var paper = Hall {}
     for (who, step) in opening + long_season(u8(seed)) {
+      earlier = copy paper.slips
       paper.take_step(who, step) catch refusal {
         _ = refusals.add(refusal)
         continue
@@ -78,6 +81,15 @@ test "between them, the long seasons get each kind of step through, and meet eac
         if slip.hires[0].day < paper.today { outlives_a_day = true }
       }
 
+      if step is :on_offer(_, :move(from, to)) {
+        if from < paper.today { moves_a_past_day = true }
+        for i, slip in earlier {
+          if slip.status is :waiting and slip.wants(to) {
+            _ = left_by_moves.add(paper.standing(paper.slips[i]))
+          }
+        }
+      }
+
       if paper.due_days.size > 0 { puts_a_chore_back = true }
       if step is :on_offer(number, :mark(..)) and paper.slips[number].status is :canceled {
         undoes_after_canceling = true
@@ -87,7 +99,8 @@ test "between them, the long seasons get each kind of step through, and meet eac
 
   expect Refusal.all.filter(it => not refusals.has(it)) == []
   expect puts_a_chore_back and undoes_after_canceling and outlives_a_loss and outlives_a_day
-  expect allowed.size == 20  // ten acts on an offer, and ten other steps
+  expect moves_a_past_day and left_by_moves.has(:declined) and left_by_moves.has(:needs_revising)
+  expect allowed.size == 21  // eleven acts on an offer, and ten other steps
 }
 
 // ## Taking a step
@@ -163,6 +176,10 @@ fn Season.send_act(self, client: TestClient, position: Int, act: Act) {
     :refund(amount) => client.send(Server.bookings.record_refund(seen, amount, ""))
     :take_back(amount) => client.send(Server.bookings.take_back_refund(seen, amount, ""))
     :call_off(day) => client.send(Server.bookings.call_off(seen, date_of(day), ""))
+    :move(from, to) => {
+      told = Seen.of(Int(@paper.waiting_on(to).size))
+      client.send(Server.bookings.move_evening(seen, date_of(from), date_of(to), told, ""))
+    }
     :cancel => client.send(Server.bookings.cancel(seen, ""))
   }
 }

@@ -58,7 +58,7 @@ fn any_step(edit rng: Rng, paper: Hall) -> Step {
   day = mostly(edit rng, open_days(paper), 8)
   amount = one_of(edit rng, amounts)
   job = Job { title: if rng.below(2) == 0 { "Porch" } else { "Gutters" }, credit: amount }
-  match rng.below(70) {
+  match rng.below(76) {
     0..=2 => :post(rng.below(8), amount)
     3..=4 => :reprice(day, amount)
     5 => :take_down(day)
@@ -72,6 +72,7 @@ fn any_step(edit rng: Rng, paper: Hall) -> Step {
     28 => :disable(one_of(edit rng, Person.all), true)
     29..=30 => :disable(paper.disabled.first() else :bo, false)
     31..=33 => putting_back(edit rng, paper)
+    34..=39 => moving(edit rng, paper)
     else => {
       live_offers = numbers_below(paper.slips.size).filter(
         it => paper.slips[it].status is :waiting | :accepted
@@ -93,6 +94,17 @@ fn putting_back(edit rng: Rng, paper: Hall) -> Step {
   promise = slip.promises.first_where(it => paper.chores[it.chore] != it.job)
     else return :reprice(hire.day, hire.price)
   :edit_chore(promise.chore, promise.job)
+}
+
+// Moves a booked evening, or first prices the new one to match.
+fn moving(edit rng: Rng, paper: Hall) -> Step {
+  booked = numbers_below(paper.slips.size).filter(it => paper.slips[it].status is :accepted)
+  number = mostly(edit rng, booked, paper.slips.size)
+  hire = one_of(edit rng, paper.slips[number].hires)
+  matching = open_days(paper).filter(it => paper.prices[it] == hire.price)
+  to = mostly(edit rng, if matching.is_empty() { open_days(paper) } else { matching }, 8)
+  if matching.is_empty() and rng.below(3) > 0 { return :reprice(to, hire.price) }
+  :on_offer(number, :move(mostly(edit rng, [hire.day], 8), to))
 }
 
 fn any_act(edit rng: Rng, paper: Hall, slip: Slip) -> Act {
