@@ -131,6 +131,16 @@ pub fn Deal.without(self, position: Size) -> Deal {
 // The deal once an evening has been moved to another date, at the same price and hours.
 pub fn Deal.moved(self, position: Size, date: Date) -> Deal {
   require position < @evenings.size
+  spec moved = Slot { ..@evenings[position], date }
+
+  claim identical(result, Deal { ..self, evenings: result.evenings })
+  claim result.evenings.size == @evenings.size
+  claim result.evenings.sum(it => it.terms.price.units) == @evenings.sum(it => it.terms.price.units)
+  claim result.evenings.has(moved)
+  claim every i in 0..@evenings.size { i == position or result.evenings.has(@evenings[i]) }
+  claim every slot in result.evenings {
+    slot == moved or any i in 0..@evenings.size { i != position and @evenings[i] == slot }
+  }
 
   var deal = copy self
   deal.evenings[position].date = date

@@ -162,6 +162,7 @@ pub fn Opened.save(self, edit db: State, edit tx: Tx, event: Event) {
     db.offers.row(@id)?.owner == @renter_id
       and db.saved_offer(@id) is some(saved)
       and saved.follows(@offer, event.received().units, event.given_back().units)
+      and saved.history[@offer.history.size].event == event
   }
 
   var offer = copy @offer

@@ -3,14 +3,16 @@ import calls { Seen }
 import time { Date }
 import server/backend { Staff, Tx, User }
 import ../share/dates { date_words }
-import ../share/deal { Note, Outcome }
+import ../share/deal { Deal, Note, Outcome, Slot }
 import ../share/money { Amount, dollars }
 import ./access { Opened }
 import ./bill_spec
-import ./booking_spec { has_request_if_snagged, is_free }
+import ./booking_spec { has_request_if_snagged, is_free, is_on, is_unbooked }
 import ./decisions
+import ./offer_row { Offer }
 import ./offers
 import ./revision_requests
+import ./roles { Role }
 import ./state { Chore, State }
 import ./summary { Summary }
 
@@ -207,6 +209,44 @@ export mutation move_evening(
   told: Seen<Int>,
   reason: Note,
 ) {
+  // The booking has the new date in place of the old, and the rest of it is as it was.
+  claim if succeeds { was_moved(old db, db, seen.value.id, from, to, reason) }
+  claim if succeeds { added_to_bill(old db, db, seen.value.id) == 0 }
+
+  // No other booking changes. The only other offers that do were waiting on the new evening.
+  claim if succeeds {
+    every id: Text {
+      id == seen.value.id
+        or identical(db.offers.row(id), (old db).offers.row(id))
+        or (is_on((old db).saved_offer(id), to, :waiting)
+          and decisions.was_decided(old db, db, old tx, id, :declined))
+    }
+  }
+
+  claim if succeeds {
+    booking_spec.declines_just_the_stranded(old db, db, (old db).today((old tx).now), [to])
+  }
+
+  claim if succeeds {
+    booking_spec.is_open(old db, (old db).today((old tx).now), to)
+      and not booking_spec.is_offering(old db, (old tx).user_id, to)
+  }
+
+  // The proof of `State.rules` goes by these.
+  claim access.is_same_change(old tx, tx)
+  claim revision_requests.only_adds_requests(State { ..old db, offers: db.offers }, db)
+  claim if succeeds {
+    tx.role >= Role.committee.rank()
+      and (old db).offers.row(seen.value.id)?.owner != tx.user_id
+      and db.offers.row(seen.value.id)?.owner == (old db).offers.row(seen.value.id)?.owner
+  }
+
+  claim if succeeds {
+    every id: Text {
+      if has_request_if_snagged(old db, id) { has_request_if_snagged(db, id) }
+    }
+  }
+
   var opened = open_booking(db, tx, seen)
   if opened.offer.status is :canceled { fail calls.invalid("That booking has been canceled.") }
   position = opened.offer.deal.evenings.find_where(slot => slot.date == from)
@@ -227,12 +267,33 @@ export mutation move_evening(
     db.offers.count_by(it => it.waiting_date, to),
     message: "The number of offers waiting on that evening has just changed. Look it over, and try again.",
   )
+  spec agreed = opened.offer.deal
   opened.offer.deal = opened.offer.deal.moved(position, to)
+  prove bill_spec.rent_left(opened.offer.deal) == bill_spec.rent_left(agreed)
   opened.save(edit db, edit tx, :moved(from, to, reason))
+  prove was_moved(old db, db, seen.value.id, from, to, reason)
+  prove added_to_bill(old db, db, seen.value.id) == 0
 
   // One of those offers may be from this same group.
   decisions.decline_stranded(edit db, edit tx, [to], "The evening went to another booking.")
+  spec decided = db
+  prove every date: Date {
+    if date != to and is_unbooked(old db, date) { is_unbooked(db, date) }
+  }
+
+  prove every id: Text {
+    if is_free(old db, id) { is_free(db, id) }
+  }
+
+  // So only an offer that wants the new evening can have been snagged.
+  prove every id: Text {
+    if has_request_if_snagged(old db, id) {
+      has_request_if_snagged(db, id) or is_on(db.saved_offer(id), to, :waiting)
+    }
+  }
+
   revision_requests.for_evenings(edit db, edit tx, [to])
+  proof booking_spec.requests_strand_nobody(old db, decided, db, (old db).today((old tx).now), [to])
 }
 
 // Frees all of its evenings, and any of its chores that aren't done.
@@ -267,6 +328,38 @@ fn open_booking(db: State, tx: Tx, seen: Seen<Summary>) -> Opened {
   }
 
   opened
+}
+
+// Whether a booking has `to` in place of `from`, at the same price and hours, which are the posted
+// ones. Its history has one more line, which says so, and nothing else in it has changed.
+spec fn was_moved(
+  before: State,
+  after: State,
+  id: Str,
+  from: Date,
+  to: Date,
+  reason: Note,
+) -> Bool {
+  before.saved_offer(id) is some(was)
+    and after.saved_offer(id) is some(booking)
+    and was.status is :accepted
+    and booking.follows(Offer { ..was, deal: booking.deal }, 0, 0)
+    and booking.history[was.history.size].event == :moved(from, to, reason)
+    and identical(booking.deal, Deal { ..was.deal, evenings: booking.deal.evenings })
+    and booking.deal.evenings.size == was.deal.evenings.size
+    and was.deal.has_evening(from)
+    and not was.deal.has_evening(to)
+    and every slot in was.deal.evenings {
+      booking.deal.evenings.has(if slot.date == from { Slot { ..slot, date: to } } else { slot })
+    }
+    and every slot in booking.deal.evenings {
+      slot.date != from
+        and if slot.date == to {
+          after.evenings.row(to)?.terms == slot.terms
+        } else {
+          was.deal.evenings.has(slot)
+        }
+    }
 }
 
 spec fn cents_due(db: State, id: Str) -> Int {

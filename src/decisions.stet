@@ -199,7 +199,7 @@ spec fn may_be_accepted(db: State, tx: Tx, id: Str) -> Bool {
 // Whether a committee member has given someone else's waiting offer this status, and left its deal
 // and its money alone. The proof of `State.rules` needs this, to follow a change that decides
 // several offers.
-spec fn was_decided(before: State, after: State, tx: Tx, id: Str, status: Status) -> Bool {
+pub spec fn was_decided(before: State, after: State, tx: Tx, id: Str, status: Status) -> Bool {
   before.saved_offer(id) is some(was)
     and after.saved_offer(id) is some(offer)
     and was.status is :waiting

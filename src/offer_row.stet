@@ -67,6 +67,7 @@ pub fn Offer.refunded(self) -> Usd {
 
 pub fn Offer.record(edit self, entry: Entry) {
   claim @follows(old self, entry.event.received().units, entry.event.given_back().units)
+  claim @history[old @history.size] == entry
 
   @history.push(entry)
 }
