@@ -86,6 +86,7 @@ fn Change.only_moves(self, was: Offer) -> Bool {
   was.status is :accepted
     and @offer.status is :accepted
     and after.size == before.size
+    and not was.deal.has_evening(to)
     and before.all(
       slot => after.has(if slot.date == from { Slot { ..slot, date: to } } else { slot })
     )

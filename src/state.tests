@@ -229,6 +229,14 @@ test "a move changes one date of a booking, as its history says, and nothing els
   expect broken_by_step("pat", accepted(), moved).starts_with(rule)
 }
 
+test "a move to a date that the booking already has can't bring in some other evening" {
+  var was = accepted()
+  was.deal.evenings.push(slot(saturday, 200))
+  var moved = step(was, :accepted, :moved(friday, saturday, ""))
+  moved.deal.evenings = [slot(saturday, 200), slot(day("2027-03-07"), 900)]
+  expect broken_by_step("pat", was, moved).starts_with("only a revision")
+}
+
 test "an evening may be moved from a day that has passed, but not to one" {
   past = day("2027-02-26")
   (from, to, rule) =
