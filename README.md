@@ -3,8 +3,8 @@
 A veterans' hall lets its evenings for a mix of cash and overdue repairs.
 
 - **Anyone** can see the evenings and the chores, and try out what a mix would cost.
-- **A renter** joins with a mailed code, and makes offers for their group. One offer can cover up to 26 evenings, on one bill. They're mailed when one is decided or needs revising, and when its bill changes.
-- **The committee** posts evenings and chores, compares offers by money raised and work gained, accepts one, marks its chores as done or missed, and records the cash. It can undo a mark, take back a refund, and call off one evening of a booking. The app takes no payments itself. Nobody on the committee can make an offer, so someone else in their group has to.
+- **A renter** joins with a mailed code, and makes offers for their group. One offer can cover up to 26 evenings, on one bill. They're mailed when one is decided or needs revising, and when its bill or its dates change.
+- **The committee** posts evenings and chores, compares offers by money raised and work gained, accepts one, marks its chores as done or missed, and records the cash. It can undo a mark, take back a refund, call off one evening of a booking, or move one to an open evening with the same price and hours. The app takes no payments itself. Nobody on the committee can make an offer, so someone else in their group has to.
 - **Admins** are on the committee, and choose the rest of it. They can demote or disable each other.
 
 The app can't know that two accounts are one person. So it can't stop someone on the committee from offering through a second account, and even accepting that offer.
@@ -27,20 +27,21 @@ Start reading at share/deal.stet for the money, src/state.stet for the data and 
 - A booking's cash still due is that total, less payments, plus the refunds that haven't been taken back. Once it's canceled, just what was paid and not refunded is due back. A group that misses nothing never owes more than it offered.
 - Marking a chore missed adds to the saved bill exactly the cash that it was saving, which is never more than its credit. No other mark adds any, and a mark on a canceled booking leaves its bill as it was.
 - Calling off an evening takes just that evening off the booking, and leaves its chores, marks, extra cash and payments. It never adds to the bill, and takes off no more than the rent that the chores had left.
+- Moving an evening leaves what's due as it was.
 - A payment, a refund or the taking back of one moves the saved bill by the amount that was sent, and a payment never takes it below zero.
 - Each bill in an offer's statement, a renter's list, an evening's rivals or the desk's bookings has those figures for the saved offer.
 - A share of a figure is worked out to the nearest cent, with halves up, and is never more than the whole. That a card gets the share for the right figure and evening is only tested.
 
-These stop at the server's reply, and for rivals at the function that builds it. That the desk leaves no offer out, and that its totals, an offer's history, the question before an evening is called off, the screens and the mail show the right figures, is only tested.
+These stop at the server's reply, and for rivals at the function that builds it. That the desk leaves no offer out, and that its totals, an offer's history, the question before an evening is moved or called off, the screens and the mail show the right figures, is only tested.
 
 **Proved of every change that the server can make.** These say what can't happen. That a valid request succeeds is tested.
 - A chore belongs to one offer at most, and a rival that includes it can't be accepted.
 - An offer is accepted for all of its evenings or for none, and no evening is in two bookings.
 - A promised or done chore is on the list, with the wording and credit that its booking has. A booked evening is posted at its booking's price and hours.
-- An offer is only made, revised or accepted at the posted terms, with each chore once, and if none of its days has passed. Working out the hall's date is only tested.
+- An offer is only made, revised or accepted at the posted terms, with each chore once, and if none of its days has passed. No evening is moved to a day that has passed. Working out the hall's date is only tested.
 - An offer that has stopped fitting what's posted, by losing an evening or by a price, hours or a chore, is never accepted until its renter has sent it again.
 - Nobody on the committee makes or revises an offer. No offer is accepted while its renter is on the committee or disabled.
-- Only a revision changes what's offered, except that a booking can lose one evening at a time. So nobody is booked for an evening, a price or hours that weren't in the offer as they last sent it.
+- Only a revision changes what's offered, except that a booking can lose or move one evening at a time. A move is in its history with both dates, and keeps its chores, marks, payments and number of evenings. So nobody is booked for a price or hours that weren't in the offer as they last sent it, and only a move gives a booking another date.
 - An offer is never erased or given to someone else, and its history only grows.
 - Chores are only marked, and money only recorded, on a booking. Once it's canceled, the only mark is to undo a "done". No more is refunded than was paid, and no more is taken back than was refunded.
 - Only the committee changes evenings, chores or the hall's details.
@@ -53,11 +54,12 @@ The rules about all the rows are in src/booking_spec.stet. They're true of a new
 - An offer's statement is sent to its renter and the committee, and to nobody else. A renter's list has all of their own offers, and none that they may not see.
 - An evening's comparison has every offer that's waiting on it, and no other rival. A booked evening's has none.
 - Accepting an offer books just the evenings and the deal that the page says it showed.
-- Accepting an offer, or taking an evening down, declines just the offers that wanted one of those evenings and have no open evening left.
+- A move that succeeds gives the booking an open evening in place of the old one, and adds one line to its history, with both dates and the reason. Nothing else in it changes, and no other booking does. That a refused or interrupted move saves nothing rests on Stet's store, and is tested with crashes.
+- Accepting an offer, moving a booking to an evening, or taking an evening down declines just the offers that wanted one of those evenings and have no open evening left.
 - A withdrawal, a decline, a cancellation or a mark that succeeds is saved. None of those, nor calling off an evening or any entry of money, changes another offer, though undoing a miss can leave one needing revision.
-- Nobody accepts or declines an offer while their own is waiting on any of its evenings, or takes down an evening that their own is waiting on. An offer can still be declined by losing its last open evening to something that they did.
+- Nobody accepts or declines an offer while their own is waiting on any of its evenings, or takes down or moves a booking to an evening that their own is waiting on. An offer can still be declined by losing its last open evening to something that they did.
 
-**Checked on every save, and not proved.** Only the committee sets someone else's name. An offer has from 1 to 26 evenings, each once. An account's offers for an evening, and their revisions, stay within their limits.
+**Checked on every save, and not proved.** Only the committee sets someone else's name. An offer has from 1 to 26 evenings, each once, soonest first. The offers that an account makes for an evening, and their revisions, stay within their limits.
 
 **Only tested.**
 - Which steps are allowed and which refused. src/routes.tests plays generated seasons on the server and on a plain model, and compares every offer, chore, evening, comparison, desk total and mailed request to revise after each step.
@@ -65,7 +67,7 @@ The rules about all the rows are in src/booking_spec.stet. They're true of a new
 - That an offer which needed revising for a passed day still does if a new time zone brings the day back.
 - That an offer which an earlier release saved is read as one for its one evening.
 - The due date and urgency of a chore that's put back on the list.
-- The ranking of rivals, how many other offers want the same evenings, why a card says that it can't be accepted, the mail and its order, the screens, and what happens with stale screens, races, lost replies and restarts.
+- The ranking of rivals, how many other offers want the same evenings or a move's new one, why a card says that it can't be accepted, the mail and its order, the screens, and what happens with stale screens, races, lost replies and restarts.
 
 ## Page parts
 The tables are extra/data_table, and the dialogs, menus and toasts are Stet's widgets. Three parts might have fitted, and were left:
@@ -83,4 +85,4 @@ For a hosting service, run `stet release --verify --target x86_64-linux-gnu` and
 - ADMIN_EMAIL and ADMIN_PASSWORD add an admin. Use an address that's yours, since its mail can reset the password. If no admin can sign in, a new address adds another.
 - SMTP is the mail relay's HOST:PORT, and SMTP_LOGIN is user:password@HOST if it needs a login. MAIL_FROM is the sender's address, and SITE_URL is where a mail's links lead.
 
-Take a backup before you upgrade. An older release won't start on data that has something new to it, and offers are now saved in a form that releases from before several evenings can't read. Going back to one of those takes that backup.
+Take a backup before you upgrade. An older release won't start on data that has something new to it, such as a moved evening, and offers are now saved in a form that releases from before several evenings can't read. Going back to one of those takes that backup.
