@@ -21,53 +21,57 @@ Open http://127.0.0.1:8081 and sign in. Set the hall's name and time zone under 
 Start reading at share/deal.stet for the money, src/state.stet for the data and its rules, and src/access.stet for who may do what. The page is in site/src.
 
 ## What's proved and what's tested
+The proofs cover what the server saves and the figures that it works out. They trust Stet's store and its sign-in, and they say what can't go wrong, not that a valid request succeeds. A person here means an account. The screens and the mail are only tested.
+
 **Proved of the money.** src/bill_spec.stet says what a bill has to come to.
-- The rent is the sum of the prices of the evenings that an offer still has. Each dollar of credit that isn't missed takes a dollar off that whole, once. What's left never goes below zero or above the rent, so credit never turns into cash.
-- The rent, less the credit, plus missed chores and extra cash, comes to the cash total.
+- The rent is the sum of the prices of the evenings that an offer still has. Each dollar of credit that isn't missed takes a dollar off it, once. What's left never goes below zero or above the rent, so credit never turns into cash.
+- The cash total is what's left of the rent, plus any extra cash. The figures for "Chore credit" and "Missed chores" agree with that total when taken together, but each by itself is only tested.
 - A booking's cash still due is that total, less payments, plus the refunds that haven't been taken back. Once it's canceled, just what was paid and not refunded is due back. A group that misses nothing never owes more than it offered.
-- Marking a chore missed adds to the saved bill exactly the cash that it was saving, which is never more than its credit. No other mark adds any, and a mark on a canceled booking leaves its bill as it was.
+- Marking a chore missed adds to the bill exactly the cash that it was saving, which is never more than its credit. No other mark adds any, and a mark on a canceled booking leaves its bill as it was.
 - Calling off an evening takes just that evening off the booking, and leaves its chores, marks, extra cash and payments. It never adds to the bill, and takes off no more than the rent that the chores had left.
 - Moving an evening leaves what's due as it was.
-- A payment, a refund or the taking back of one moves the saved bill by the amount that was sent, and a payment never takes it below zero.
-- Each bill in an offer's statement, a renter's list, an evening's rivals or the desk's bookings has those figures for the saved offer.
-- A share of a figure is worked out to the nearest cent, with halves up, and is never more than the whole. That a card gets the share for the right figure and evening is only tested.
+- A payment, a refund or the taking back of a refund changes what's due by just its amount. A payment never takes it below zero.
+- The server gives those same figures for an offer's page, a renter's list, an evening's comparison and the desk's bookings.
+- An evening's share of an offer is worked out to the nearest cent, with halves up, and is never more than the whole. That a card shows the share of the right figure and evening is only tested.
 
-These stop at the server's reply, and for rivals at the function that builds it. That the desk leaves no offer out, and that its totals, an offer's history, the question before an evening is moved or called off, the screens and the mail show the right figures, is only tested.
-
-**Proved of every change that the server can make.** These say what can't happen. That a valid request succeeds is tested.
+**Proved of every change that the server can make.**
 - A chore belongs to one offer at most, and a rival that includes it can't be accepted.
 - An offer is accepted for all of its evenings or for none, and no evening is in two bookings.
 - A promised or done chore is on the list, with the wording and credit that its booking has. A booked evening is posted at its booking's price and hours.
-- An offer is only made, revised or accepted at the posted terms, with each chore once, and if none of its days has passed. No evening is moved to a day that has passed. Working out the hall's date is only tested.
-- An offer that has stopped fitting what's posted, by losing an evening or by a price, hours or a chore, is never accepted until its renter has sent it again.
+- An offer is only made, revised or accepted at the posted prices, hours and credits, with each chore once, and if none of its days has passed. No evening is moved to a day that has passed.
+- If a waiting offer loses an evening or a chore, or one of those changes in price, hours, wording or credit, it's never accepted until its renter has sent it again.
 - Nobody on the committee makes or revises an offer. No offer is accepted while its renter is on the committee or disabled.
-- Only a revision changes what's offered, except that a booking can lose or move one evening at a time. A move is in its history with both dates, and keeps its chores, marks, payments and number of evenings. So nobody is booked for a price or hours that weren't in the offer as they last sent it, and only a move gives a booking another date.
+- Only a revision changes what's offered, except that a booking can lose or move one evening at a time. So nobody is booked for a price or hours that weren't in the offer as they last sent it.
+- Only a move gives a booking another date. It's in the history with both dates, and keeps the booking's chores, marks, payments and number of evenings.
 - An offer is never erased or given to someone else, and its history only grows.
 - Chores are only marked, and money only recorded, on a booking. Once it's canceled, the only mark is to undo a "done". No more is refunded than was paid, and no more is taken back than was refunded.
 - Only the committee changes evenings, chores or the hall's details.
 - Only its renter makes, revises or withdraws an offer. Any other change to it is made by someone else, on the committee.
 
-The rules about all the rows are in src/booking_spec.stet. They're true of a new hall, and each change keeps them true. That says nothing of rows that an earlier release saved, which a start only checks for a shared chore or evening. A start also finds every waiting offer that doesn't fit what's posted, and holds it until it's sent again. That search is proved, and that a start runs it was only tried by hand. The proofs trust Stet's store and its sign-in.
+These hold in a new hall, and each change keeps them true (src/state.stet and src/booking_spec.stet). They aren't proved of data that an earlier release saved. When the server starts, it checks such data for a chore or an evening that's in two bookings. It also holds back each waiting offer that doesn't fit what's posted, until it's sent again. That it finds them all is proved, but that it looks at each start was only tried by hand.
 
 **Proved of single requests.**
-- Making or revising an offer saves just the deal that the page says it showed.
-- An offer's statement is sent to its renter and the committee, and to nobody else. A renter's list has all of their own offers, and none that they may not see.
-- An evening's comparison has every offer that's waiting on it, and no other rival. A booked evening's has none.
-- Accepting an offer books just the evenings and the deal that the page says it showed.
+- Making, revising or accepting an offer saves just the evenings, prices, hours, chores and extra cash that the page says it showed.
+- The request for an offer's page is answered for its renter and the committee, and for nobody else. A renter's list has all of their own offers, and none that they may not see.
+- An evening's comparison has every offer that's waiting on it, and no others. A booked evening's has none.
 - A move that succeeds gives the booking an open evening in place of the old one, and adds one line to its history, with both dates and the reason. Nothing else in it changes, and no other booking does. That a refused or interrupted move saves nothing rests on Stet's store, and is tested with crashes.
-- Accepting an offer, moving a booking to an evening, or taking an evening down declines just the offers that wanted one of those evenings and have no open evening left.
-- A withdrawal, a decline, a cancellation or a mark that succeeds is saved. None of those, nor calling off an evening or any entry of money, changes another offer, though undoing a miss can leave one needing revision.
-- Nobody accepts or declines an offer while their own is waiting on any of its evenings, or takes down or moves a booking to an evening that their own is waiting on. An offer can still be declined by losing its last open evening to something that they did.
+- Accepting an offer, moving a booking to an evening, or taking an evening down declines just the offers that wanted one of those evenings and have no open evening left. An acceptance can decline an offer that the committee hasn't seen yet (REVIEWS.md).
+- A withdrawal, a decline, a cancellation or a mark that succeeds is saved. None of those changes another offer, and nor does calling off an evening or recording money. But undoing a miss can leave another offer needing revision.
+- Nobody accepts or declines an offer while their own is waiting on any of its evenings. Nor do they take down an evening that their own is waiting on, or move a booking to it. A rival can still be declined by losing its last open evening to something else that they did.
 
 **Checked on every save, and not proved.** Only the committee sets someone else's name. An offer has from 1 to 26 evenings, each once, soonest first. The offers that an account makes for an evening, and their revisions, stay within their limits.
 
 **Only tested.**
+- Who may give out roles or disable an account, and what today's date is at the hall. Every rule above about the committee or a passed day rests on those.
 - Which steps are allowed and which refused. src/routes.tests plays generated seasons on the server and on a plain model, and compares every offer, chore, evening, comparison, desk total and mailed request to revise after each step.
+- That marking one chore leaves the booking's other marks alone.
+- That the comparison is for the evening that was asked for, that the desk leaves no offer out, and that its totals and an offer's history have the right figures.
 - That no other reply or refusal tells an outsider what's in a waiting offer, or a booking's group, extra cash, payments or refunds. Those tests don't compare timing or mail.
 - That an offer which needed revising for a passed day still does if a new time zone brings the day back.
 - That an offer which an earlier release saved is read as one for its one evening.
 - The due date and urgency of a chore that's put back on the list.
-- The ranking of rivals, how many other offers want the same evenings or a move's new one, why a card says that it can't be accepted, the mail and its order, the screens, and what happens with stale screens, races, lost replies and restarts.
+- The ranking of rivals, why a card says that it can't be accepted, and what the committee is told before it accepts, moves or calls off.
+- The order of the mail, and what happens with stale screens, races, lost replies and restarts.
 
 ## Page parts
 The tables are extra/data_table, and the dialogs, menus and toasts are Stet's widgets. Three parts might have fitted, and were left:
