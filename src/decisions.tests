@@ -1,7 +1,7 @@
 import calls { Edit }
 import tasks
 import test_tabs { css }
-import server/scenarios { TestClient, wait }
+import server/scenarios { TestClient, checkpoint, wait }
 import ./account { joined, signed_in }
 import ./bookings { mark_as }
 import ./chores { chore, listed_chore }
@@ -291,5 +291,69 @@ test "when two people accept overlapping offers at once, one gets all of its eve
       expect standings == [:needs_revising, :accepted]
       expect are_booked(fridays(1, 3)) == [false, true, true]
     }
+  })
+}
+
+// ## Offers that change while the question is open
+
+const offers_changed = "The offers have changed since you read them."
+
+test "an offer that comes while the question is open stops the acceptance" with test_tabs {
+  pause = each(0s, 2m)
+  play(() => {
+    (admin, ann, bo) = (open_season(), joined("ann"), joined("bo"))
+    _ = offer(ann, friday, "Choir", ["Porch"])
+    tab = admin.open_tab("/evenings/{friday}")
+    tab.click("Accept Choir")
+    expect tab.screen().contains("No other offer wants this evening.")
+    since = checkpoint()
+    _ = offer(bo, friday, "Band", [], extra: 500)
+    wait(pause)
+    tab.click("Book it")
+    expect newest(ann).standing is :waiting and newest(bo).standing is :waiting
+    expect tab.screen().contains(offers_changed)
+    expect tab.texts(css(".rival h3")) == ["Band", "Choir"]
+    wait(20s)
+    expect since.outgoing_calls("MAIL").is_empty()
+
+    tab.click("Accept Choir")
+    expect tab.screen().contains("1 other offer wants this evening.")
+    tab.click("Book it")
+    expect newest(ann).standing is :accepted and newest(bo).standing is :declined
+  })
+}
+
+type Meanwhile = raise | replace | withdraw | offer_for_second | offer_for_third
+
+test "any change to an offer for the same evenings stops the acceptance, and no other does"
+    with test_tabs {
+  (meanwhile, pause) = (each(Meanwhile.all), each(0s, 2m))
+  play(() => {
+    (admin, ann, bo, cy) = (open_season(), joined("ann"), joined("bo"), joined("cy"))
+    _ = offer_for(ann, fridays(1, 2), "Choir", [])
+    band = offer(bo, friday, "Band", [])
+    tab = admin.open_tab("/evenings/{friday}")
+    tab.click("Accept Choir")
+    if meanwhile is :replace | :withdraw { bo.send(Server.offers.withdraw(band)) }
+    match meanwhile {
+      :raise => revise_for(bo, newest(bo), [friday], [], extra: 500)
+      :replace => _ = offer(bo, friday, "Band", [], extra: 500)
+      :withdraw => {}
+      :offer_for_second => _ = offer(cy, friday_number(2), "Quilters", [])
+      :offer_for_third => _ = offer(cy, friday_number(3), "Quilters", [])
+    }
+
+    wait(pause)
+    tab.click("Book it")
+    if meanwhile is not :offer_for_third {
+      expect newest(ann).standing is :waiting and newest(bo).standing is not :declined
+      expect tab.screen().contains(offers_changed)
+      expect tab.screen().contains("$700") == (meanwhile is :raise | :replace)
+      expect tab.screen().contains("Quilters") == (meanwhile is :offer_for_second)
+      tab.click("Accept Choir")
+      tab.click("Book it")
+    }
+
+    expect newest(ann).standing is :accepted
   })
 }

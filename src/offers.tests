@@ -80,10 +80,10 @@ pub fn revise_to(sender: TestClient, made: Summary, titles: [Str]) {
 }
 
 // The same for its evenings too.
-pub fn revise_for(sender: TestClient, made: Summary, dates: [Date], titles: [Str]) {
+pub fn revise_for(sender: TestClient, made: Summary, dates: [Date], titles: [Str], extra: Extra = 0) {
   Summary { group, purpose, deal, .. } = made
   was = proposal_in(Offer { group, purpose, deal, email: "" })
-  (shown, proposal) = fill_in(dates, group, titles)
+  (shown, proposal) = fill_in(dates, group, titles, extra)
   _ = sender.send(Server.offers.revise(made.id, shown, Edit.of(was, proposal)))
 }
 
