@@ -2,6 +2,7 @@ import calls { Edit, Seen }
 import server/access_test { Customer }
 import server/scenarios { TestClient, anonymous, checkpoint }
 import server/two_worlds
+import ../share/contenders { Reading }
 import ../share/money { Amount, Extra }
 import ./account { joined, mailed_code, signed_in }
 import ./bookings { book_scouts, cancel_as, mark_as, pay_as, refund_as }
@@ -119,7 +120,7 @@ fn pry(rival: TestClient, guess: Summary) {
   (seen, chore_id) = (Seen.of(guess), guess.deal.pledges[0].chore_id)
   _ = rival.post_call(Server.offers.withdraw(guess.id))
   revise_to(rival, guess, []) catch _ {}
-  _ = rival.post_call(Server.decisions.accept(seen))
+  _ = rival.post_call(Server.decisions.accept(seen, Seen.of(Reading {})))
   _ = rival.post_call(Server.decisions.decline(seen, ""))
   _ = rival.post_call(Server.bookings.mark(seen, chore_id, :missed))
   _ = rival.post_call(Server.bookings.record_payment(seen, 999, ""))

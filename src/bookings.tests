@@ -7,7 +7,7 @@ import ../share/hall_details { HallDetails }
 import ../share/money { Extra }
 import ./account { joined, signed_in }
 import ./chores { Progress, chore, listed_chore }
-import ./decisions { accept_as, are_booked, summary_of, take_down_as }
+import ./decisions { accept_as, are_booked, summary_of, take_down_as, told_of }
 import ./evenings { evening, listed_evening }
 import ./hall
 import ./main { play }
@@ -723,13 +723,14 @@ test "if an evening is moved to and accepted at once, just one of them succeeds"
       (book_fridays(1, []), joined("bo"), invited("pat", :committee))
     _ = offer(bo, friday_number(2), "Band", [])
     (choir, band) = (Seen.of(newest(ann)), Seen.of(newest(bo)))
+    told = told_of(pat, band.value)
     simulate(only: [], () => {
       replies = tasks.map_index(2, i => if i == 0 {
         admin.post_call(
           Server.bookings.move_evening(choir, friday, friday_number(2), Seen.of(1), "")
         )
       } else {
-        pat.post_call(Server.decisions.accept(band))
+        pat.post_call(Server.decisions.accept(band, told))
       })
 
       expect replies.count(it => it.status() == 200) == 1 and replies.all(it => it.status() < 500)

@@ -2,6 +2,7 @@
 import calls { Seen }
 import time { Date }
 import server/backend { Staff, Tx, User }
+import ../share/contenders { Reading }
 import ../share/deal { Note }
 import ../share/history { Event }
 import ./access { Opened }
@@ -17,12 +18,31 @@ import ./summary { Summary }
 
 // Books the evenings and the chores. Another offer that wanted one of these evenings is declined if
 // it has no open evening left. Any other that wanted one, or one of the chores, needs revising.
-export mutation accept(_staff: Staff, edit db: State, edit tx: Tx, seen: Seen<Summary>) {
+// `told` is how the offers for these evenings stood when they were read for the question.
+export mutation accept(
+  _staff: Staff,
+  edit db: State,
+  edit tx: Tx,
+  seen: Seen<Summary>,
+  told: Seen<Reading>,
+) {
   // The hall is booked for just the evenings and the deal that the committee was shown.
   claim if succeeds {
     db.saved_offer(seen.value.id) is some(booking)
       and booking.status is :accepted
       and booking.deal == seen.value.deal
+  }
+
+  // The offers for its evenings are just those that were read, and none has changed since.
+  claim if succeeds { is_as_read(old db, seen.value.deal.dates(), told.value) }
+
+  // So no offer is declined, or changed in any other way, unless it was read as it stands.
+  claim if succeeds {
+    every id: Text {
+      identical(db.offers.row(id), (old db).offers.row(id))
+        or ((old db).saved_offer(id) is some(was)
+          and told.value.versions.get(id) == was.history.size)
+    }
   }
 
   claim if succeeds { not is_competing(old db, (old tx).user_id, seen.value.id) }
@@ -182,6 +202,17 @@ fn decide(edit db: State, edit tx: Tx, take opened: Opened, status: Status, even
   summary.check_waiting(opened.offer)
   opened.offer.status = status
   opened.save(edit db, edit tx, event)
+}
+
+// Each change to an offer adds to its history, so one that's as long as it was hasn't changed.
+spec fn is_as_read(db: State, dates: [Date], reading: Reading) -> Bool {
+  every id: Text {
+    if any date in dates { is_on(db.saved_offer(id), date, :waiting) } {
+      db.saved_offer(id) is some(offer) and reading.versions.get(id) == offer.history.size
+    } else {
+      not reading.versions.has(id)
+    }
+  }
 }
 
 spec fn may_be_accepted(db: State, tx: Tx, id: Str) -> Bool {

@@ -2,9 +2,11 @@ import calls { Edit }
 import tasks
 import test_tabs { css }
 import server/scenarios { TestClient, checkpoint, wait }
+import ../share/contenders { reading_of }
 import ./account { joined, signed_in }
 import ./bookings { mark_as }
 import ./chores { chore, listed_chore }
+import ./comparison
 import ./evenings { evening, listed_evening }
 import ./main { play }
 import ./offers {
@@ -20,8 +22,17 @@ pub fn summary_of(reader: TestClient, id: Str) -> Summary {
   reader.send(Server.statement.of_offer(id)).summary
 }
 
+// What the page would send with an acceptance of this offer. It's empty if there's no card for it.
+pub fn told_of(decider: TestClient, made: Summary) -> Seen<Reading> {
+  date = made.compared_on.first() else return Seen.of(Reading {})
+  compared = decider.send(Server.comparison.for_evening(date))
+  rival = compared.rivals.first_where(it => it.summary.id == made.id) else panic("it has no card")
+  Seen.of(reading_of(compared.contenders, made.deal.dates(), rival.ended_count))
+}
+
 pub fn accept_as(decider: TestClient, id: Str) {
-  decider.send(Server.decisions.accept(Seen.of(summary_of(decider, id))))
+  made = summary_of(decider, id)
+  decider.send(Server.decisions.accept(Seen.of(made), told_of(decider, made)))
 }
 
 pub fn take_down_as(decider: TestClient, date: Date) {
@@ -78,9 +89,12 @@ test "when two people accept at once, an evening or a chore goes to just one off
       ),
     ]
     (deciders, seen) = ([copy admin, pat], ids.map(id => summary_of(admin, id)))
+    told = seen.map(made => told_of(admin, made))
     simulate(only: [], () => {
-      replies =
-        tasks.map_index(2, i => deciders[i].post_call(Server.decisions.accept(Seen.of(seen[i]))))
+      replies = tasks.map_index(
+        2,
+        i => deciders[i].post_call(Server.decisions.accept(Seen.of(seen[i]), told[i])),
+      )
       expect replies.count(it => it.status() == 200) == 1 and replies.all(it => it.status() < 500)
     })
 
@@ -93,7 +107,8 @@ test "an offer isn't decided on if it has been revised since it was read" {
     (admin, ann) = (open_hall(), joined("ann"))
     seen = Seen.of(summary_of(admin, offer(ann, friday, "Scouts", [], extra: 500)))
     revise_to(ann, newest(ann), [])
-    expect admin.send(Server.decisions.accept(seen)) fails e and e.code == "changed_elsewhere"
+    told = told_of(admin, newest(ann))
+    expect admin.send(Server.decisions.accept(seen, told)) fails e and e.code == "changed_elsewhere"
     expect admin.send(Server.decisions.decline(seen, "")) fails e and e.code == "changed_elsewhere"
   })
 }
@@ -113,7 +128,8 @@ test "a renter decides nothing, and nobody decides an evening that they're offer
     (scouts, own) = (offer(ann, friday, "Scouts", []), offer(pat, friday, "Pat's band", []))
     give_role(admin, "pat", :committee)
     declining = Server.decisions.decline(Seen.of(newest(ann)), "")
-    expect accept_as(ann, scouts) fails e and e.kind is :forbidden
+    accepting = Server.decisions.accept(Seen.of(newest(ann)), told_of(admin, newest(ann)))
+    expect ann.send(accepting) fails e and e.kind is :forbidden
     expect ann.send(declining) fails e and e.kind is :forbidden
     expect accept_as(pat, own) fails e and e.message.contains("your own offer")
     expect pat.send(declining) fails e and e.message.contains("You have an offer in")
@@ -278,9 +294,12 @@ test "when two people accept overlapping offers at once, one gets all of its eve
       offer_for(joined("bo"), fridays(2, 3), "Choir", []),
     ]
     (deciders, seen) = ([copy admin, pat], ids.map(id => summary_of(admin, id)))
+    told = seen.map(made => told_of(admin, made))
     simulate(only: [], () => {
-      replies =
-        tasks.map_index(2, i => deciders[i].post_call(Server.decisions.accept(Seen.of(seen[i]))))
+      replies = tasks.map_index(
+        2,
+        i => deciders[i].post_call(Server.decisions.accept(Seen.of(seen[i]), told[i])),
+      )
       expect replies.count(it => it.status() == 200) == 1 and replies.all(it => it.status() < 500)
     })
 

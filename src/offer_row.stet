@@ -118,6 +118,7 @@ pub data OfferIndexes {
   waiting_date: store.Index<Date>,
   waiting_renter: store.Index<(Text, Date)>,
   waiting_chore: store.Index<Text>,
+  ended_date: store.Index<Date>,  // of one that was withdrawn or declined
   booked_date: store.Index<Date>,
   ever_booked_date: store.Index<Date>,  // Only its first, so that a walk has each booking once.
   held_chore: store.Index<Text>,
@@ -161,6 +162,7 @@ pub OfferIndexes is store.Indexes<Text, Private<Offer>> {
     for slot in offer.deal.evenings {
       @renter_date.add((stored.owner, slot.date))
       if offer.status is :accepted { @booked_date.add_unique(slot.date) }
+      if offer.status is :withdrawn | :declined { @ended_date.add(slot.date) }
       if offer.status is :waiting {
         @waiting_date.add(slot.date)
         @waiting_renter.add_unique((stored.owner, slot.date))

@@ -80,7 +80,13 @@ pub fn revise_to(sender: TestClient, made: Summary, titles: [Str]) {
 }
 
 // The same for its evenings too.
-pub fn revise_for(sender: TestClient, made: Summary, dates: [Date], titles: [Str], extra: Extra = 0) {
+pub fn revise_for(
+  sender: TestClient,
+  made: Summary,
+  dates: [Date],
+  titles: [Str],
+  extra: Extra = 0,
+) {
   Summary { group, purpose, deal, .. } = made
   was = proposal_in(Offer { group, purpose, deal, email: "" })
   (shown, proposal) = fill_in(dates, group, titles, extra)

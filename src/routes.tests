@@ -10,7 +10,7 @@ import ../share/money { Extra, Usd }
 import ./account { joined, signed_in }
 import ./chores { Chore, chore }
 import ./comparison { Record }
-import ./decisions { summary_of }
+import ./decisions { summary_of, told_of }
 import ./desk { Totals }
 import ./evenings { Evening, evening }
 import ./main { play }
@@ -169,7 +169,8 @@ fn Season.send_act(self, client: TestClient, position: Int, act: Act) {
       _ = client.send(Server.offers.revise(id, Seen.of(deal), change))
     }
     :withdraw => client.send(Server.offers.withdraw(id))
-    :accept => client.send(Server.decisions.accept(seen))
+    :accept =>
+      client.send(Server.decisions.accept(seen, told_of(@clients[Int(Person.admin)], seen.value)))
     :decline => client.send(Server.decisions.decline(seen, ""))
     :mark(number, outcome) => client.send(Server.bookings.mark(seen, @chore_id(number), outcome))
     :pay(amount) => client.send(Server.bookings.record_payment(seen, amount, ""))

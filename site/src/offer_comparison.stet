@@ -1,5 +1,6 @@
 // An evening's offers side by side, by the money that each raises and the work that it gains.
 // An offer for several evenings counts for this one's share.
+import ../../share/contenders { Contender }
 import ../../share/evening_share { Share }
 import ../../share/money { Usd }
 import ../../src/comparison { Comparison, Rival }
@@ -39,11 +40,11 @@ pub view OfferComparison(compared: Comparison) {
   } else if compared.rivals.is_empty() {
     <p class="empty">"No offers are waiting on this evening."</p>
   } else {
-    <Ranking rivals={compared.rivals}/>
+    <Ranking rivals={compared.rivals} contenders={compared.contenders}/>
   }
 }
 
-view Ranking(rivals: [Rival]) {
+view Ranking(rivals: [Rival], contenders: [Contender]) {
   var measure = Measure.total
   live ranked = rivals.sorted_by(it => (not can_be_accepted(it), -@measure.of(it.share)))
 
@@ -63,7 +64,7 @@ view Ranking(rivals: [Rival]) {
   </div>
   <ol class="cards">
     for rival in @ranked key rival.summary.id {
-      <RivalCard rival={rival} best={best_of(rivals)} scale={@scale}/>
+      <RivalCard rival={rival} contenders={contenders} best={best_of(rivals)} scale={@scale}/>
     }
   </ol>
 }

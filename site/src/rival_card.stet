@@ -1,13 +1,13 @@
 // One of the offers that are being compared.
-import calls
+import calls { Seen }
 import locale
 import router
 import widgets/dialog
+import ../../share/contenders { Contender, reading_of }
 import ../../share/deal { Deal }
 import ../../share/money { Usd, dollars }
 import ../../src/comparison { Rival }
 import ../../src/decisions
-import ../../src/summary { Summary }
 import ./evening_parts { EveningList }
 import ./form_parts { Field, FormButtons, FormDialog }
 import ./offer_parts { Snags, StandingBadge, percent }
@@ -19,7 +19,7 @@ pub fn can_be_accepted(rival: Rival) -> Bool {
   rival.summary.standing is :waiting and rival.bar is none
 }
 
-pub view RivalCard(rival: Rival, best: Best?, scale: Usd) {
+pub view RivalCard(rival: Rival, contenders: [Contender], best: Best?, scale: Usd) {
   live offer = rival.summary
   live to_beat: Best? = if can_be_accepted(rival) { best } else { none }
 
@@ -52,11 +52,7 @@ pub view RivalCard(rival: Rival, best: Best?, scale: Usd) {
     if rival.refusal is some(reason) {
       <p class="muted">{reason}</p>
     } else {
-      <DecisionButtons
-        offer={@offer}
-        overlap_count={rival.overlap_count}
-        may_accept={can_be_accepted(rival)}
-      />
+      <DecisionButtons rival={rival} contenders={contenders}/>
     }
   </li>
 }
@@ -138,33 +134,36 @@ fn consequences(deal: Deal, overlap_count: Int) -> Text {
   "{gain}{span}. {others}"
 }
 
-view DecisionButtons(offer: Summary, overlap_count: Int, may_accept: Bool) {
-  live decision = calls.deciding_on(offer)
+view DecisionButtons(rival: Rival, contenders: [Contender]) {
+  live offer = rival.summary
+  live decision = calls.deciding_on(@offer)
   var is_declining = false
 
   <div class="row">
     <button
       class="primary"
-      aria-label="Accept {offer.group}"
-      disabled={not may_accept}
+      aria-label="Accept {@offer.group}"
+      disabled={not can_be_accepted(rival)}
       on.click={
+        // allow(unchecked-edit): The question is worded now, so its answer goes with these offers.
+        told = Seen.of(reading_of(contenders, @offer.deal.dates(), rival.ended_count))
         if await dialog.confirm(
-          "Book the hall for {offer.group}?",
-          detail: consequences(offer.deal, overlap_count),
+          "Book the hall for {@offer.group}?",
+          detail: consequences(@offer.deal, rival.overlap_count),
           accept: "Book it",
         ) {
-          await Server.decisions.accept(@decision.seen)
-          router.push("/offers/{offer.id}")
+          await Server.decisions.accept(@decision.seen, told)
+          router.push("/offers/{@offer.id}")
         }
       }
     >
       "Accept"
     </button>
-    <button aria-label="Decline {offer.group}" on.click={@is_declining = true}>"Decline"</button>
+    <button aria-label="Decline {@offer.group}" on.click={@is_declining = true}>"Decline"</button>
     if @is_declining {
       <FormDialog title="Decline this offer?" on.close={@is_declining = false}>
         <form on.submit={await Server.decisions.decline(@decision.seen, form)}>
-          if offer.deal.evenings.size > 1 {
+          if @offer.deal.evenings.size > 1 {
             <p>"That ends it for all of its evenings."</p>
           }
           <Field label="A reason for the group, if you like" name="reason"/>
