@@ -1,7 +1,7 @@
 # Notes
 
 ## Open questions about the spec
-- Should an evening be moved to one that's posted at another price or other hours? For now that's refused, since only the rule about a booking's dates gave way, and nobody is held to a price or hours that they didn't see. The committee can edit the open evening to match, and then move. If it should be allowed, whose price and hours apply?
+- Should a move or a take-down be stopped by any change to the evening's offers, as an acceptance is? Neither compares offers, so for now a move is only asked again if their number changes, and a take-down isn't.
 
 ## Rules that always hold
 **Who may see and do what**
@@ -30,6 +30,7 @@
 **Evenings and chores**
 - An offer has from 1 to 26 evenings, each once. It's accepted for all of them or for none, and declining or withdrawing ends it for all.
 - No evening is in two bookings.
+- No acceptance declines an offer that was made or revised after the offers were read for its question.
 - A move happens whole or not at all, and the booking has as many evenings as before. It loses none of the booking's chores, marks, extra cash or payments, and changes no other booking.
 - A chore belongs to at most one accepted offer. Any other offer that includes it has to be revised before it can be accepted.
 - An offer that has needed revising, for any reason, is never accepted until its renter has sent it again.
@@ -52,6 +53,8 @@
 - "Work gained" is the chores' full credit, even beyond the rent. Offers that can't be accepted are ranked last, and a tie keeps the earlier offer first.
 - An offer is in each of its evenings' comparisons, ranked by that evening's share: the whole figure, times the evening's price in the offer, divided by the rent. Money raised, work gained and the two together are each rounded to the nearest cent, with halves up. Its card also has the whole figures and all its dates.
 - Before any acceptance, the committee is told how many other offers want any of the same evenings, including those that need revising.
+- An acceptance is stopped if another offer for any of its evenings has been made, revised or ended since the offers were read for its question. Nothing is booked or mailed, and the committee is told so and can accept again. An offer that was for other evenings alone, both then and now, doesn't stop it.
+- Below an evening's comparison are the other offers for its rivals' other open evenings, each with its whole cash and work.
 - If other offers have one of an offer's chores, and would still have an open evening once it's accepted, its card names the one with the soonest such evening and counts the rest.
 - Chores can be marked before or after the evening, and count as credit until they're marked missed. A mark can be undone, unless a missed chore has since gone to another booking or is listed with other wording or credit.
 - On a canceled booking, the only mark is to undo a "done". The chore is then open again and no longer counts as work done, and the bill doesn't change.
@@ -59,7 +62,7 @@
 - A payment can't be more than what's due. A mistaken one is corrected by recording a refund.
 - A mistaken refund is taken back, on any booking, canceled or not. That can be from a cent up to what has been refunded and not yet taken back, and it counts as paid again, even if the hall then owes some back. Its note may be blank, as a payment's may.
 - The committee can call off one evening of a booking that isn't canceled, even a past one, but not its only evening. They're shown the change in cash first, and the reason may be blank. That frees the evening, and the bill is worked out again without its price. The chores, marks, extra cash and payments stay, so some cash may be due back. It's in the history, is mailed, and can't be undone.
-- The committee can move one evening of a booking that isn't canceled, even a past one or its only one, to an open evening, and later move it again or back. The reason may be blank. That frees the old evening and books the new one, and the bill comes to the same. It's in the history with both dates and the reason, and is mailed.
+- The committee can move one evening of a booking that isn't canceled, even a past one or its only one, to an open evening, and later move it again or back. A move to another price or other hours is refused. The reason may be blank. That frees the old evening and books the new one, and the bill comes to the same. It's in the history with both dates and the reason, and is mailed.
 - Before a move, the committee is told how many offers are waiting on the new evening, including those that need revising. If that number changes before they confirm, they're asked again.
 - Offers that wanted a move's new evening lose it as after an acceptance, even one from the booking's own renter. The evening that the move frees counts as open for them, unless it has passed. Moving back restores no offer.
 - Canceling ends the whole booking, past evenings included. That frees its evenings and its unfinished chores, and whatever was paid is due back.

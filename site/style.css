@@ -206,7 +206,7 @@ h1 .badge { font-family: var(--font-sans); letter-spacing: 0; vertical-align: mi
 
 /* The desk */
 .stats > div { border-top: 4px solid var(--color) }
-:is(.undecided, .unchecked) li { align-items: center }
+:is(.undecided, .unchecked, .other-evenings) li { align-items: center }
 
 /* Signing in */
 .sign-in form > button, .sign-in > button { width: 100% }

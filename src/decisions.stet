@@ -80,8 +80,9 @@ export mutation accept(
   }
 
   seen.check_unchanged(current)
-  decide(edit db, edit tx, opened, :accepted, :accepted)
   dates = current.deal.dates()
+  check_as_read(db, tx, dates, told)
+  decide(edit db, edit tx, opened, :accepted, :accepted)
   decline_stranded(edit db, edit tx, dates, "The evening went to another group.")
   chore_ids = current.deal.pledges.map(it => it.chore_id)
   spec decided = db
@@ -134,6 +135,30 @@ export mutation decline(
   opened = access.open_in(db, tx, seen.value.id, :decide)
   seen.check_unchanged(summary.of(db, db.today(tx.now), opened))
   decide(edit db, edit tx, opened, :declined, :declined(reason))
+}
+
+// Fails if an offer for any of these evenings has been made, revised or ended since it was read.
+fn check_as_read(db: State, tx: Tx, dates: [Date], told: Seen<Reading>) {
+  claim if succeeds { is_as_read(db, dates, told.value) }
+
+  ids = db.offers_wanting(dates)
+  var versions = Map<Text, Int>()
+  for done, id in ids {
+    invariant every key: Text {
+      if ids[..done].has(key) {
+        db.saved_offer(key) is some(offer) and versions.get(key) == offer.history.size
+      } else {
+        not versions.has(key)
+      }
+    }
+
+    versions[id] = access.open_in(db, tx, id, :read).offer.history.size
+  }
+
+  told.check_unchanged(
+    Reading { versions, ended_count: db.ended_count(dates) },
+    message: "The offers have changed since you read them. Nothing was booked, so look them over, and accept again.",
+  )
 }
 
 // Declines each offer that wanted one of these evenings, and has no open evening left. Call it once

@@ -342,7 +342,7 @@ test "an offer that comes while the question is open stops the acceptance" with 
   })
 }
 
-type Meanwhile = raise | replace | withdraw | offer_for_second | offer_for_third
+type Meanwhile = raise | replace | withdraw | come_and_go | offer_for_second | offer_for_third
 
 test "any change to an offer for the same evenings stops the acceptance, and no other does"
     with test_tabs {
@@ -358,6 +358,7 @@ test "any change to an offer for the same evenings stops the acceptance, and no 
       :raise => revise_for(bo, newest(bo), [friday], [], extra: 500)
       :replace => _ = offer(bo, friday, "Band", [], extra: 500)
       :withdraw => {}
+      :come_and_go => cy.send(Server.offers.withdraw(offer(cy, friday, "Quilters", [])))
       :offer_for_second => _ = offer(cy, friday_number(2), "Quilters", [])
       :offer_for_third => _ = offer(cy, friday_number(3), "Quilters", [])
     }
@@ -368,11 +369,64 @@ test "any change to an offer for the same evenings stops the acceptance, and no 
       expect newest(ann).standing is :waiting and newest(bo).standing is not :declined
       expect tab.screen().contains(offers_changed)
       expect tab.screen().contains("$700") == (meanwhile is :raise | :replace)
-      expect tab.screen().contains("Quilters") == (meanwhile is :offer_for_second)
+      quilters: List<Text> = ["Quilters", "Friday, March 12, 2027", "$200 in cash and $0 in work"]
+      expect tab.texts(css(".other-evenings a, .other-evenings small"))
+        == if meanwhile is :offer_for_second { quilters } else { [] }
       tab.click("Accept Choir")
       tab.click("Book it")
     }
 
     expect newest(ann).standing is :accepted
+  })
+}
+
+test "an offer that came while the tab was offline stops the acceptance" with test_tabs {
+  play(() => {
+    (admin, ann, bo) = (open_season(), joined("ann"), joined("bo"))
+    _ = offer(ann, friday, "Choir", [])
+    tab = admin.open_tab("/evenings/{friday}")
+    tab.set_network(:offline)
+    _ = offer(bo, friday, "Band", [], extra: 500)
+    tab.click("Accept Choir")
+    tab.set_network(:ok)
+    wait(each(0s, 2m))
+    tab.click("Book it")
+    expect newest(bo).standing is :waiting and tab.screen().contains(offers_changed)
+  })
+}
+
+test "an offer that was on the screen before the question doesn't stop it" with test_tabs {
+  play(() => {
+    (admin, ann, bo) = (open_season(), joined("ann"), joined("bo"))
+    _ = offer(ann, friday, "Choir", [])
+    tab = admin.open_tab("/evenings/{friday}")
+    _ = offer(bo, friday, "Band", [])
+    wait(20s)
+    tab.click("Accept Choir")
+    expect tab.screen().contains("1 other offer wants this evening.")
+    tab.click("Book it")
+    expect newest(ann).standing is :accepted
+  })
+}
+
+test "if an offer is raised as its rival is accepted, just one of those succeeds" {
+  play(() => {
+    (admin, ann, bo) = (open_season(), joined("ann"), joined("bo"))
+    _ = offer(ann, friday, "Choir", [])
+    _ = offer(bo, friday, "Band", [])
+    (band, accepting) =
+      (newest(bo), Server.decisions.accept(Seen.of(newest(ann)), told_of(admin, newest(ann))))
+    simulate(only: [], () => {
+      _ = tasks.map_index(2, i => {
+        if i == 0 {
+          _ = admin.post_call(accepting)
+        } else {
+          revise_for(bo, band, [friday], [], extra: 500) catch _ {}
+        }
+      })
+    })
+
+    outcome = (newest(ann).standing, newest(bo).standing, newest(bo).deal.extra == 500)
+    expect outcome is (:accepted, :declined, false) | (:waiting, :waiting, true)
   })
 }

@@ -1,9 +1,11 @@
 // An evening's offers side by side, by the money that each raises and the work that it gains.
 // An offer for several evenings counts for this one's share.
+import locale
 import ../../share/contenders { Contender }
 import ../../share/evening_share { Share }
-import ../../share/money { Usd }
+import ../../share/money { Usd, dollars }
 import ../../src/comparison { Comparison, Rival }
+import ./evening_parts { DateTile, count_words }
 import ./rival_card { Best, RivalCard, can_be_accepted }
 
 table Measure | label: Str {
@@ -41,6 +43,7 @@ pub view OfferComparison(compared: Comparison) {
     <p class="empty">"No offers are waiting on this evening."</p>
   } else {
     <Ranking rivals={compared.rivals} contenders={compared.contenders}/>
+    <OtherEvenings compared={compared}/>
   }
 }
 
@@ -67,4 +70,28 @@ view Ranking(rivals: [Rival], contenders: [Contender]) {
       <RivalCard rival={rival} contenders={contenders} best={best_of(rivals)} scale={@scale}/>
     }
   </ol>
+}
+
+// These have no card here, but an acceptance can take an evening from them.
+view OtherEvenings(compared: Comparison) {
+  live rival_ids = Set.of(compared.rivals.map(it => it.summary.id))
+  live others = compared.contenders.filter(it => not @rival_ids.has(it.id))
+
+  if not @others.is_empty() {
+    <section>
+      <h2>"Who else wants their other evenings"</h2>
+      <ul class="list other-evenings">
+        for other in @others {
+          <li>
+            <DateTile date={other.dates[0]}/>
+            <div>
+              <a href="/offers/{other.id}">{other.group}</a>
+              <small>"{locale.date(other.dates[0], :full)}{count_words(other.dates.size)}"</small>
+              <small>"{dollars(other.cash)} in cash and {dollars(other.work)} in work"</small>
+            </div>
+          </li>
+        }
+      </ul>
+    </section>
+  }
 }
