@@ -3,10 +3,14 @@ import time { Date }
 import server/backend { Now, Staff, User }
 import ../share/deal { Outcome }
 import ../share/money { Usd }
+import ./access
 import ./state { State }
 import ./summary { Summary }
 
 pub data Totals { received: Usd, still_due: Usd, due_back: Usd, work_done: Usd, work_promised: Usd }
+
+// Anyone can add to the waiting offers, so the desk reads no more of them than this.
+const max_listed = 200
 
 // Both lists are in order of date. `bookings` has the canceled ones too.
 pub data Overview { totals: Totals, waiting: List<Summary>, bookings: List<Summary>, today: Date }
@@ -15,6 +19,10 @@ export query overview(staff: Staff, db: State, now: Now) -> Overview {
   claim if succeeds {
     every shown in result.bookings { shown.has_right_bill(db) }
   }
+
+  // What it reads and sends doesn't grow with the offers that are waiting.
+  claim if succeeds { result.waiting.size <= max_listed }
+  claim if succeeds { access.open.calls.size <= result.bookings.size + max_listed }
 
   (user, today) = (User.of_staff(staff), db.today(now))
   bookings = summary.of_each(db, user, now, db.offers.all_by(it => it.ever_booked_date).keys())
