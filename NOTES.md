@@ -68,6 +68,7 @@
 - Canceling ends the whole booking, past evenings included. That frees its evenings and its unfinished chores, and whatever was paid is due back.
 - The desk's bookings and totals, and a renter's list, have an offer once, with its first date and how many evenings it has. The desk says that a booking's evenings are over once the last has passed.
 - The desk's offers to decide are listed by open evening. Evenings that have just the same offers share a row.
+- The desk lists up to 200 waiting offers, for the soonest open evenings, and says if there are more. The last evening that it lists may then have others too. Offers with no open evening are the first to be left out. Its bookings and totals are always whole.
 - An offer that needs revising may be sent again unchanged, if it fits what's posted. It says so once its reasons have gone.
 - A request to revise is only mailed for a reason that the offer hasn't had since it was last sent. Each evening's change of price or hours is one reason, however often it happens, and includes its being posted again at other terms. Each evening's loss is another, whether it's booked or taken down. So is each chore's being taken, changed or removed.
 - A decision or a cancellation is one mail, with all the offer's dates.

@@ -5,15 +5,25 @@ import ../share/deal { Outcome }
 import ../share/money { Usd }
 import ./access
 import ./state { State }
-import ./summary { Summary }
+import ./summary { Standing, Summary }
 
 pub data Totals { received: Usd, still_due: Usd, due_back: Usd, work_done: Usd, work_promised: Usd }
 
 // Anyone can add to the waiting offers, so the desk reads no more of them than this.
 const max_listed = 200
 
-// Both lists are in order of date. `bookings` has the canceled ones too.
-pub data Overview { totals: Totals, waiting: List<Summary>, bookings: List<Summary>, today: Date }
+// What the desk shows of a waiting offer.
+pub data Pending { group: Text, standing: Standing, compared_on: List<Date> }
+
+// `has_more` says that some waiting offers are left out. `bookings` are in order of date, and have
+// the canceled ones too.
+pub data Overview {
+  totals: Totals,
+  waiting: List<Pending>,
+  has_more: Bool,
+  bookings: List<Summary>,
+  today: Date,
+}
 
 export query overview(staff: Staff, db: State, now: Now) -> Overview {
   claim if succeeds {
@@ -26,12 +36,43 @@ export query overview(staff: Staff, db: State, now: Now) -> Overview {
 
   (user, today) = (User.of_staff(staff), db.today(now))
   bookings = summary.of_each(db, user, now, db.offers.all_by(it => it.ever_booked_date).keys())
-  Overview {
-    totals: totals_of(bookings),
-    waiting: summary.of_each(db, user, now, db.live_offers(today)),
-    bookings,
-    today,
+  listed = shortlist(db, today, max_listed)
+  waiting = listed.ids.keys().map(id => pending(db, user, today, id, listed.through))
+  Overview { totals: totals_of(bookings), waiting, has_more: listed.has_more, bookings, today }
+}
+
+// `through` is the evening where the room ran out. Those before it have all of their offers.
+data Shortlist { ids: Set<Text>, has_more: Bool = false, through: Date? = none }
+
+// The waiting offers for the soonest open evenings. It reads none of them, and stops once it's
+// full.
+fn shortlist(db: State, today: Date, room: Size) -> Shortlist {
+  claim result.ids.size <= room
+
+  var ids = Set<Text>()
+  for date in db.evenings.all().from(today).keys() {
+    if db.is_booked(date) { continue }
+    for row in db.offers.all_with_key(it => it.waiting_date, date) {
+      if ids.has(row.key()) { continue }
+      if ids.size == room { return Shortlist { ids, has_more: true, through: date } }
+      ids.add(row.key())
+    }
   }
+
+  // Any that are left have no open evening, but haven't lapsed, and can still be declined.
+  for row in db.offers.all_by(it => it.waiting_date).from(today) {
+    if ids.has(row.key()) { continue }
+    if ids.size == room { return Shortlist { ids, has_more: true } }
+    ids.add(row.key())
+  }
+
+  Shortlist { ids }
+}
+
+fn pending(db: State, user: User, today: Date, id: Str, through: Date?) -> Pending {
+  Summary { group, standing, compared_on, .. } =
+    summary.of(db, today, access.open(db, user, id, :read))
+  Pending { group, standing, compared_on: compared_on.filter(date => date <= (through else date)) }
 }
 
 // One group's refund doesn't pay another's rent, so the two are added up apart.

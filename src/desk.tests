@@ -1,15 +1,20 @@
 import test_tabs { css }
+import server/private_rows { Private }
 import server/scenarios { checkpoint, kill, start, wait }
 import ../share/dates { date_words }
+import ../share/deal { march, slot, terms }
 import ./account { joined, signed_in }
 import ./bookings { book_fridays, book_scouts, cancel_as, mark_as, pay_as }
 import ./chores { chore }
 import ./decisions { accept_as, are_booked, take_down_as }
+import ./evenings { evening }
 import ./main { play }
 import ./offer_mail { only_mail_to }
+import ./offer_row { Offer }
 import ./offers {
   friday, friday_number, fridays, offer, offer_for, offer_six_fridays, open_season, saturday,
 }
+import ./state { Evening }
 
 with scenarios
 
@@ -138,4 +143,84 @@ test "a booking's evenings are over once the last has passed" with test_tabs {
     wait(24h * 7)
     expect signed_in("admin").open_tab("/desk").is_visible("Evenings are over")
   })
+}
+
+// ## More offers than fit
+
+test "a crowded desk keeps its bookings and the soonest evenings, and says that there are more"
+    with test_tabs {
+  set_time_limit(2m)
+  play(() => {
+    (admin, _, id) = book_fridays(1, [])
+    pay_as(admin, id, 50)
+    _ = admin.send(Server.evenings.post(friday, evening(200), 26))
+
+    // These are 200 offers, and the latest evenings get theirs first.
+    for number in 0..8 {
+      renter = joined("junk{number}")
+      for date in fridays(2, 26).reversed() { _ = offer(renter, date, "Junk", []) }
+    }
+
+    tab = admin.open_tab("/desk")
+    expect tab.texts(css(".undecided a")) == fridays(2, 26).map(date_words)
+    expect not tab.screen().contains("More offers are waiting")
+
+    // With nine more, the room runs out on Friday 25. Friday 26 is left out, though the Band is in.
+    for date in fridays(3, 10) { _ = offer(joined("choir{date}"), date, "Choir", []) }
+    _ = offer_for(joined("bo"), [friday_number(2), friday_number(26)], "Band", [])
+    tab.reload()
+    expect tab.texts(css(".undecided a")) == fridays(2, 25).map(date_words)
+    expect tab.texts(css(".undecided small"))[0].ends_with("Junk, and Band")
+    expect tab.screen().contains("More offers are waiting")
+    expect tab.texts(css(".stats dd")) == ["$50", "$150", "$0", "$0"]
+    expect tab.count(css("tbody tr")) == 1
+  })
+}
+
+// Each evening is in March, where the 3rd is today.
+type Day = Int where 1 <= it <= 6
+type Room = Int where 0 <= it <= 6
+
+test "a shortened list has every offer for the soonest open evenings, whatever else is waiting" (
+  posted: Set<Day>,
+  booked: Set<Day>,
+  wishes: List<(Day, Day)>,
+  room: Room,
+) {
+  var db = State {}
+  for day in posted {
+    db.evenings.insert(march(day), Evening { terms: terms(200) })
+  }
+
+  for day in booked {
+    db.offers.insert("booking {day}", Private("ann", Offer {
+      ..offer_on(day, day),
+      status: :accepted,
+    }))
+  }
+
+  for i, (one, other) in wishes {
+    db.offers.insert("{i}", Private("{i}", offer_on(one, other)))
+  }
+
+  listed = shortlist(db, march(3), room)
+  live_count = wishes.count(((one, other)) => max(one, other) >= 3)
+  expect listed.ids.size == min(room, live_count) and listed.has_more == (live_count > room)
+  for i, (one, other) in wishes {
+    open_days = [one, other].filter(day => day >= 3 and posted.has(day) and not booked.has(day))
+    soonest = open_days.min().map(day => march(day))
+    if listed.through is some(last) {
+      if soonest != last {
+        expect listed.ids.has("{i}") == (soonest is some(date) and date < last)
+      }
+    } else if soonest is not none {
+      expect listed.ids.has("{i}")
+    }
+  }
+}
+
+fn offer_on(one: Day, other: Day) -> Offer {
+  var made = state.waiting()
+  made.deal.evenings = Set.of([one, other]).keys().sorted().map(day => slot(march(day), 200))
+  made
 }

@@ -372,5 +372,5 @@ fn Season.compare_desk(self) {
   expect overview.bookings.size == @paper.slips.count(it => it.status is :accepted | :canceled)
   expect overview.waiting.size
     == @paper.slips.count(it => @paper.standing(it) is :waiting | :needs_revising)
-  expect overview.waiting.all(it => not it.compared_on.is_empty())
+  expect overview.waiting.all(it => not it.compared_on.is_empty()) and not overview.has_more
 }

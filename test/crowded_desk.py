@@ -89,6 +89,7 @@ def check_desk(admin):
     assert [booking["group"] for booking in desk["bookings"]] == ["Choir"]
     assert desk["totals"] == {"received": 50, "still_due": 150, "due_back": 0, "work_done": 0, "work_promised": 0}
     assert sum(DATES[1] in offer["compared_on"] for offer in desk["waiting"]) == 11
+    assert desk["has_more"]
     assert len(admin.call("comparison/for_evening", date=DATES[1])["rivals"]) == 11
 
 

@@ -2,7 +2,7 @@
 import locale
 import time { Date }
 import ../../share/money { dollars }
-import ../../src/desk { Totals }
+import ../../src/desk { Pending, Totals }
 import ../../src/summary { Summary }
 import ./bookings_table { BookingsTable }
 import ./evening_parts { DateTile }
@@ -15,7 +15,10 @@ view DeskScreen() at "/desk" in Shell {
   <h1>"Committee desk"</h1>
   <Figures totals={@overview.totals}/>
   <div class="columns">
-    <section><h2>"Offers to decide"</h2><Undecided waiting={@overview.waiting}/></section>
+    <section>
+      <h2>"Offers to decide"</h2>
+      <Undecided waiting={@overview.waiting} has_more={@overview.has_more}/>
+    </section>
     <section>
       <h2>"Chores to check"</h2><Unchecked bookings={@overview.bookings} today={@overview.today}/>
     </section>
@@ -41,7 +44,7 @@ view Figures(totals: Totals) {
 // Evenings that have just the same offers share a row, so that one offer doesn't fill the desk.
 data Contest { positions: List<Size>, dates: List<Date> }
 
-fn contests_among(waiting: [Summary]) -> List<Contest> {
+fn contests_among(waiting: [Pending]) -> List<Contest> {
   var positions_on = Map<Date, List<Size>>()
   for position, offer in waiting {
     for date in offer.compared_on { positions_on.get_or_insert(date, []).push(position) }
@@ -55,7 +58,7 @@ fn contests_among(waiting: [Summary]) -> List<Contest> {
   dates_for.map((positions, dates) => Contest { positions, dates })
 }
 
-view Undecided(waiting: [Summary]) {
+view Undecided(waiting: [Pending], has_more: Bool) {
   if waiting.is_empty() { <p class="muted">"No offers are waiting."</p> }
   <ul class="list undecided">
     for contest in contests_among(waiting) key contest.dates[0] {
@@ -76,6 +79,11 @@ view Undecided(waiting: [Summary]) {
       </li>
     }
   </ul>
+  if has_more {
+    <p class="alert">
+      "More offers are waiting than fit here, so these are the soonest. Each evening's page has all of its own."
+    </p>
+  }
 }
 
 view Unchecked(bookings: [Summary], today: Date) {
