@@ -1,4 +1,5 @@
 // What a person has entered in a new offer lasts until they send it, wherever they go meanwhile.
+import random { Rng }
 import test_tabs { BrowserTab, css, open_tab }
 import server/scenarios
 import ./account { joined, sign_in_by_form }
@@ -71,4 +72,129 @@ test "a visitor's ticks are kept, though they've typed nothing" {
     sign_in_to_offer(tab)
     expect_ticks(tab)
   })
+}
+
+// ## Any way round the site
+
+table Box | label: Str {
+  porch   | "Porch, $150"
+  gutters | "Gutters, $100"
+  evening | "Friday, March 12, 2027, $200"
+}
+
+table Field | label: Str {
+  group     | "Your group"
+  purpose   | "What it's for"
+  extra     | "Extra dollars, to strengthen it"
+}
+
+table Words | text: Str {
+  nothing   | ""
+  small     | "50"
+  large     | "1,000"
+  letters   | "Choir"
+}
+
+// Each ends at Friday's form. `earlier_visit` goes Back to it, from a later visit by links.
+type Move =
+  | tick(Box)
+  | enter(Field, Words)
+  | links
+  | back
+  | earlier_visit
+  | reload
+  | address
+  | another_evening
+  | sign_in
+  | turn_back
+
+// Half are entries. A visitor signs in about halfway through a walk.
+fn any_move(edit rng: Rng) -> Move {
+  ways: List<Move> = [
+    :links, :back, :earlier_visit, :reload, :address, :another_evening, :turn_back,
+  ]
+  match rng.below(20) {
+    0..=4 => :tick(Box.all[rng.below(Box.all.size)])
+    5..=9 => :enter(Field.all[rng.below(Field.all.size)], Words.all[rng.below(Words.all.size)])
+    10 => :sign_in
+    else => ways[rng.below(ways.size)]
+  }
+}
+
+// What the person has done, as someone looking over their shoulder would note it.
+data Noted {
+  ticked: Set<Box> = Set(),
+  typed: Map<Field, Words> = Map(),
+  is_signed_in: Bool,
+  visits_by_link: Int = 0,
+}
+
+test "wherever someone goes, the form has what they last entered" {
+  set_time_limit(5m)
+  seed = u8(each(0..12))
+  is_signed_in = seed % 4 == 0
+  play(() => {
+    (_, ann, address) = (open_season(), joined("ann"), "/evenings/{friday}")
+    tab = if is_signed_in { ann.open_tab(address) } else { open_tab(address) }
+    var noted = Noted { is_signed_in }, rng = random.new(seed)
+    for _ in 0..40 {
+      noted.make(tab, any_move(edit rng))
+      expect tab.address() == address
+      expect Field.all.map(it => tab.value(it.label))
+        == Field.all.map(it => Text(noted.typed.get(it)?.text else ""))
+      unfold_evenings(tab)
+      expect Box.all.filter(it => tab.is_checked(it.label))
+        == Box.all.filter(it => noted.ticked.has(it))
+    }
+  })
+}
+
+fn Noted.make(edit self, tab: BrowserTab, move: Move) {
+  match move {
+    :tick(box) => {
+      unfold_evenings(tab)
+      tab.click(box.label)
+      if not @ticked.add(box) { _ = @ticked.swap_remove(box) }
+    }
+    :enter(field, words) => {
+      tab.type(field.label, words.text)
+      @typed[field] = words
+    }
+    :links => {
+      open_again(tab)
+      @visits_by_link += 1
+    }
+    :back => {
+      tab.click("Chores")
+      tab.back()
+    }
+    :earlier_visit => if @visits_by_link > 0 {
+      for _ in 0..2 { tab.back() }
+      @visits_by_link -= 1
+    }
+    :reload => tab.reload()
+    :address => {
+      tab.visit("/chores")
+      tab.visit("/evenings/{friday}")
+      @visits_by_link += 1
+    }
+    :another_evening => {
+      tab.click("Evenings")
+      tab.click("Saturday, March 6, 2027")
+      tab.type("Your group", "Scouts")
+      open_again(tab)
+      @visits_by_link = 0
+    }
+    :sign_in => if not @is_signed_in {
+      sign_in_to_offer(tab)
+      @is_signed_in = true
+      @visits_by_link = 0
+    }
+    :turn_back => if not @is_signed_in {
+      tab.click("Sign in to make an offer")
+      tab.click("Back to the hall")
+      tab.click(first_friday)
+      @visits_by_link = 0
+    }
+  }
 }
