@@ -44,7 +44,7 @@
 - There's one evening to a date. It can be posted for up to 26 weeks in a row, which skips dates that are already posted. It may end after midnight, but before 4 AM.
 - A day ends at midnight in the hall's time zone, which starts as US Eastern. A waiting offer needs revising once one of its days has passed, with no mail. When the last has passed it has lapsed, and can't be revised or withdrawn.
 - An offer belongs to one account, which may make 10 for each evening, and have one of those waiting. An offer counts toward both limits on each evening that it has now, so a revision that adds one has to fit them. A move doesn't have to. An offer may have up to 50 chores, and be revised 100 times. Those limits keep one account from filling the server. Someone with many addresses still could, unless joining is by invitation (share/joining.stet).
-- What a visitor enters in an offer stays in their tab, and is filled in for the next renter who signs in there and opens that evening.
+- An evening's form for a new offer has what was last entered in it, whether it's reached by a link, Back or a reload. A visitor's entries stay in their tab, and go to the next renter who signs in there and opens that evening. A renter's stay in their browser until they send the offer or sign out.
 - An evening is open if it's posted, isn't booked and hasn't passed. When one is booked or taken down, an offer that wanted it is declined if it has no open evening left, whoever booked it or took it down. Otherwise the offer needs revising, and its renter is told which date has gone.
 - An offer keeps a date that it has lost until it's revised. A booked evening shows no offers waiting, but the offer counts there again if the evening opens up.
 - A renter who joins the committee keeps their bookings, and can withdraw a waiting offer. While it waits, they can still see its rivals. It can be declined, and once they've left the committee it can be accepted as it stands.

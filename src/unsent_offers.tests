@@ -5,6 +5,7 @@ import server/scenarios
 import ./account { joined, sign_in_by_form }
 import ./main { play }
 import ./offers { friday, newest, open_season }
+import ./people { disable }
 import ./statement { bill_on }
 
 with scenarios, test_tabs
@@ -71,6 +72,43 @@ test "a visitor's ticks are kept, though they've typed nothing" {
     expect_ticks(tab)
     sign_in_to_offer(tab)
     expect_ticks(tab)
+  })
+}
+
+test "a renter's entries outlast their tab, and an old one doesn't bring back what they cleared" {
+  play(() => {
+    (_, ann) = (open_season(), joined("ann"))
+    first = ann.open_tab("/evenings/{friday}")
+    first.type("Your group", "Choir")
+    first.type(extra_field, "500")
+    first.close()
+
+    tab = ann.open_tab("/evenings/{friday}")
+    expect tab.value("Your group") == "Choir" and tab.value(extra_field) == "500"
+    tab.type(extra_field, "400")
+    tab.click("Porch, $150")
+    open_again(tab)
+    tab.type(extra_field, "")
+    tab.click("Porch, $150")
+    for _ in 0..2 { tab.back() }
+    expect tab.value(extra_field) == "" and not tab.is_checked("Porch, $150")
+    tab.type(extra_field, "5")
+    for _ in 0..2 { tab.forward() }
+    tab.click("Send this offer")
+    expect newest(ann).deal.cash() == 205
+  })
+}
+
+test "a session that ends loses none of a renter's entries, and doesn't leave them in the tab" {
+  play(() => {
+    (admin, ann) = (open_season(), joined("ann"))
+    tab = ann.open_tab("/evenings/{friday}")
+    tab.type("Your group", "Choir")
+    for is_disabled in [true, false] { disable(admin, "ann", is_disabled) }
+    tab.reload()
+    expect tab.value("Your group") == ""
+    sign_in_to_offer(tab)
+    expect tab.value("Your group") == "Choir"
   })
 }
 
@@ -145,6 +183,9 @@ test "wherever someone goes, the form has what they last entered" {
       unfold_evenings(tab)
       expect Box.all.filter(it => tab.is_checked(it.label))
         == Box.all.filter(it => noted.ticked.has(it))
+
+      // Nothing is said to have been lost, either.
+      expect tab.texts(css("#notices *")) == []
     }
   })
 }

@@ -8,10 +8,12 @@ import ../../share/deal { Slot }
 import ../../src/chores { ListedChore }
 import ../../src/offers { Proposal }
 import ./offer_form { OfferFields, dates_in, deal_in }
-import ./visitor_offer { Entries }
+import ./unsent_offer { Entries }
 
 pub view NewOfferForm(date: Date, slots: [Slot], choices: [ListedChore], is_signed_in: Bool) {
-  var carried: Entries? = if is_signed_in { visitor_offer.adopt(date) } else { none }
+  // This doesn't follow `is_signed_in`, so a session that ends doesn't leave an offer in the tab.
+  var is_visitors = not is_signed_in
+  var carried: Entries? = unsent_offer.recall(date, not is_signed_in)
   var draft = Draft<Proposal>.blank().preset((edit new) => {
     if @carried is some(entries) { entries.fill(edit new) }
     if not dates_in(new).has(date) { new.dates.add().set(date) }
@@ -20,23 +22,29 @@ pub view NewOfferForm(date: Date, slots: [Slot], choices: [ListedChore], is_sign
   live deal = deal_in(@draft, slots, choices)
   live decision = calls.deciding_on(@deal)
 
-  // This doesn't follow `is_signed_in`, so a session that ends doesn't leave an offer in the tab.
-  var is_visitors = not is_signed_in
-
-  task keep_for_sign_in {
-    run while @is_visitors
+  task keep_entries {
     restart on @draft
 
-    visitor_offer.keep(date, @draft)
+    unsent_offer.keep(date, @draft, @is_visitors)
   }
 
+  // Back may show a page that the browser has kept whole, since before the last entries were made.
+  task catch_up {
+    loop {
+      await Window.wait_for(["pageshow"])
+      if unsent_offer.recall(date, @is_visitors) is some(entries) { entries.fill(edit @draft) }
+    }
+  }
+
+  // The page's own keeping would put back an earlier version, or say that the text was lost.
   <form
     class="with-bill"
     edits={edit @draft}
     key={date}
+    data-never-store=""
     on.submit={
       id = await Server.offers.make(@decision.seen, form)
-      visitor_offer.forget(date)
+      unsent_offer.forget(date)
       toasts.show("Your offer is with the committee.", kind: :success)
       router.push("/offers/{id}")
     }
