@@ -265,6 +265,59 @@ test "an overstated refund is taken back, up to what's left of it" with test_tab
   })
 }
 
+test "a check for more than is due is recorded once it's confirmed, and only once" with test_tabs {
+  // The second member's screen may have caught up, and they may already be at the question.
+  (pause, is_asked_early) = (each(0s, 2m), each(false, true))
+  play(() => {
+    ((admin, ann, id), (pat, _)) = (book_fridays(3, []), invited("pat", :committee))
+    call_off_as(admin, id, friday_number(2))
+    wait(20s)
+    (tab, other, since) =
+      (admin.open_tab("/offers/{id}"), pat.open_tab("/offers/{id}"), checkpoint())
+    other.click("Record a payment")
+    other.type("Amount, in dollars", "600")
+    if is_asked_early { other.click("Record it") }
+
+    enter(tab, "Record a payment", "600", note: "Check 12")
+    expect tab.screen().contains("That leaves $200 due back to Choir.")
+    tab.click("Go back")
+    expect newest(ann).paid == 0
+    tab.click("Record it")
+    tab.click("Record it anyway")
+    expect bill_on(tab) == "Rent $400, Chore credit $0, Paid −$600, Refund due $200"
+
+    wait(pause)
+    if not is_asked_early { other.click("Record it") }
+    other.click("Record it anyway")
+    expect newest(ann).paid == 600 and other.screen().contains("changed")
+    expect ann.open_tab("/offers/{id}").texts(css(".history p"))[0] == "$600 paid. Check 12"
+    expect only_mail_to("ann", since).starts_with("$600 paid. Check 12")
+    expect admin.open_tab("/desk").texts(css(".stats .cash dd"))
+      == ["$600", "$200 of it is due back", "$0"]
+
+    refund_as(admin, id, 200)
+    expect newest(ann).balance == 0
+    expect admin.open_tab("/desk").texts(css(".stats .cash dd")) == ["$400", "$0"]
+  })
+}
+
+test "money that comes after a cancellation is recorded, and adds to what's due back"
+    with test_tabs {
+  play(() => {
+    (admin, bo) = (open_season(), joined("bo"))
+    id = offer(bo, friday_number(4), "Band", [])
+    accept_as(admin, id)
+    cancel_as(admin, id)
+    tab = admin.open_tab("/offers/{id}")
+    for (amount, due_back) in [("50", "$50"), ("20", "$70")] {
+      enter(tab, "Record a payment", amount)
+      expect tab.screen().contains("That leaves {due_back} due back to Band.")
+      tab.click("Record it anyway")
+      expect bill_on(tab) == "Paid −{due_back}, Refund due {due_back}"
+    }
+  })
+}
+
 table Entry   | button: Str                   | remedy: Str {
   payment     | "Record a payment"            | "Refund or correct a payment"
   refund      | "Refund or correct a payment" | "Take back a refund"
