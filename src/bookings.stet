@@ -4,7 +4,7 @@ import time { Date }
 import server/backend { Staff, Tx, User }
 import ../share/dates { date_words }
 import ../share/deal { Deal, Note, Outcome, Slot }
-import ../share/money { Amount, dollars }
+import ../share/money { Amount, Usd, dollars }
 import ./access { Opened }
 import ./bill_spec
 import ./booking_spec { has_request_if_snagged, is_free, is_on, is_unbooked }
@@ -87,7 +87,8 @@ export mutation mark(
   }
 }
 
-// `seen` has what was already paid, so two people can't both record the same check.
+// `seen` has what was already paid, so two people can't both record the same check. `due_back`
+// is what the committee has confirmed that this payment leaves due back.
 export mutation record_payment(
   _staff: Staff,
   edit db: State,
@@ -95,9 +96,18 @@ export mutation record_payment(
   seen: Seen<Summary>,
   amount: Amount,
   note: Note,
+  due_back: Usd = 0,
 ) {
   claim if succeeds { added_to_bill(old db, db, seen.value.id) == -amount.units }
-  claim if succeeds { cents_due(db, seen.value.id) >= 0 }
+  claim if succeeds { max(0, -cents_due(db, seen.value.id)) == due_back.units }
+
+  // It's the first change since the booking was seen, and it's one itself.
+  claim if succeeds {
+    (old db).saved_offer(seen.value.id)?.history.size == seen.value.version
+      and db.saved_offer(seen.value.id) is some(booking)
+      and booking.history.size > seen.value.version
+  }
+
   claim db.offers.differs_only_at(old db.offers, seen.value.id)
 
   opened = open_booking(db, tx, seen)

@@ -33,7 +33,7 @@ pub type Act =
   | accept
   | decline
   | mark(chore: Number, outcome: Outcome)
-  | pay(amount: Amount)
+  | pay(amount: Amount, is_confirmed: Bool)
   | refund(amount: Amount)
   | take_back(amount: Amount)
   | call_off(day: Day)
@@ -78,7 +78,7 @@ pub type Refusal =
   | canceled
   | missed_and_taken
   | missed_and_changed
-  | overpaid
+  | overpaid_unconfirmed
   | over_refunded
   | too_much_taken_back
 
@@ -259,7 +259,7 @@ fn Hall.act_on(edit self, who: Person, edit slip: Slip, act: Act) {
   match act {
     :revise(..) | :withdraw | :accept | :decline => insist(slip.status is :waiting, :not_waiting)
     :cancel | :call_off(_) | :move(..) => insist(slip.status is :accepted, :not_booked)
-    :mark(..) | :pay(_) | :refund(_) | :take_back(_) =>
+    :mark(..) | :pay(..) | :refund(_) | :take_back(_) =>
       insist(slip.status is :accepted | :canceled, :not_booked)
   }
 
@@ -285,8 +285,8 @@ fn Hall.act_on(edit self, who: Person, edit slip: Slip, act: Act) {
     }
     :decline => slip.status = :declined
     :mark(chore, outcome) => @mark(edit slip, chore % @chores.size, outcome)
-    :pay(amount) => {
-      insist(amount <= slip.due(), :overpaid)
+    :pay(amount, is_confirmed) => {
+      insist(amount <= slip.due() or is_confirmed, :overpaid_unconfirmed)
       slip.paid += amount
     }
     :refund(amount) => {

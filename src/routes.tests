@@ -65,6 +65,7 @@ test "between them, the long seasons get each kind of step through, and meet eac
   var outlives_a_loss = false, outlives_a_day = false
   var left_by_moves = Set<Standing>()
   var moves_a_past_day = false
+  var overpaid = Set<Standing>()
   for seed in 0..season_count {
     var paper = Hall {}
     for (who, step) in opening + long_season(u8(seed)) {
@@ -90,6 +91,10 @@ test "between them, the long seasons get each kind of step through, and meet eac
         }
       }
 
+      if step is :on_offer(number, :pay(..)) and paper.slips[number].due() < 0 {
+        _ = overpaid.add(paper.slips[number].status)
+      }
+
       if paper.due_days.size > 0 { puts_a_chore_back = true }
       if step is :on_offer(number, :mark(..)) and paper.slips[number].status is :canceled {
         undoes_after_canceling = true
@@ -100,6 +105,7 @@ test "between them, the long seasons get each kind of step through, and meet eac
   expect Refusal.all.filter(it => not refusals.has(it)) == []
   expect puts_a_chore_back and undoes_after_canceling and outlives_a_loss and outlives_a_day
   expect moves_a_past_day and left_by_moves.has(:declined) and left_by_moves.has(:needs_revising)
+  expect overpaid.has(:accepted) and overpaid.has(:canceled)
   expect allowed.size == 21  // eleven acts on an offer, and ten other steps
 }
 
@@ -173,7 +179,10 @@ fn Season.send_act(self, client: TestClient, position: Int, act: Act) {
       client.send(Server.decisions.accept(seen, told_of(@clients[Int(Person.admin)], seen.value)))
     :decline => client.send(Server.decisions.decline(seen, ""))
     :mark(number, outcome) => client.send(Server.bookings.mark(seen, @chore_id(number), outcome))
-    :pay(amount) => client.send(Server.bookings.record_payment(seen, amount, ""))
+    :pay(amount, is_confirmed) => {
+      due_back: Usd = if is_confirmed { max(0, amount - @paper.slips[position].due()) } else { 0 }
+      client.send(Server.bookings.record_payment(seen, amount, "", due_back))
+    }
     :refund(amount) => client.send(Server.bookings.record_refund(seen, amount, ""))
     :take_back(amount) => client.send(Server.bookings.take_back_refund(seen, amount, ""))
     :call_off(day) => client.send(Server.bookings.call_off(seen, date_of(day), ""))

@@ -113,6 +113,9 @@ fn any_act(edit rng: Rng, paper: Hall, slip: Slip) -> Act {
     return :mark(promise.chore, one_of(edit rng, Outcome.all))
   }
 
+  gone = slip.promises.first_where(it => it.outcome is :missed and paper.progress(it.chore) is not :open)
+  if gone is some(promise) and rng.below(2) == 0 { return :mark(promise.chore, :to_do) }
+
   is_out_of_turn = rng.below(10) == 0
   if (slip.status is :waiting) != is_out_of_turn {
     return match rng.below(10) {
@@ -126,7 +129,7 @@ fn any_act(edit rng: Rng, paper: Hall, slip: Slip) -> Act {
 
   chore = mostly(edit rng, slip.promises.map(it => it.chore), paper.chores.size)
   match rng.below(19) {
-    0..=2 => :pay(near(edit rng, slip.due()))
+    0..=2 => :pay(near(edit rng, slip.due()), rng.below(2) == 0)
     3..=4 => :refund(near(edit rng, slip.paid))
     5 => :cancel
     6..=7 => :take_back(near(edit rng, slip.refunded))
