@@ -25,6 +25,7 @@
 - Nobody is booked for a price or hours that weren't in the offer as they last sent it. Only a revision adds an evening, and only a move gives a booking a date that wasn't in its offer.
 - Once an offer is accepted, its prices, hours, chores, credits and extra cash are fixed. Its evenings are too, except that one can be called off, which lowers the rent by its price, or moved to an open evening with the same price and hours.
 - Chores are only marked, and money only recorded, on a booking. No more is refunded than was paid, and no more is taken back than was refunded.
+- A payment changes what's due by just its amount, and two people can't both record the same check.
 - Nothing is erased from an offer's history, which includes its payments. A correction is a new line.
 
 **Evenings and chores**
@@ -59,7 +60,7 @@
 - Chores can be marked before or after the evening, and count as credit until they're marked missed. A mark can be undone, unless a missed chore has since gone to another booking or is listed with other wording or credit.
 - On a canceled booking, the only mark is to undo a "done". The chore is then open again and no longer counts as work done, and the bill doesn't change.
 - Undoing a miss puts a removed chore back on the list as that booking's, with the booking's wording and credit, due on the first evening that it still has, and not urgent. A chore that was posted anew in the meantime is a separate one, even if it has the same title.
-- A payment can't be more than what's due. A mistaken one is corrected by recording a refund.
+- A payment can be recorded on any booking, canceled or not. If it's more than what's due, the committee is first told all that will then be due back, and has to confirm. A mistaken payment is corrected by recording a refund.
 - A mistaken refund is taken back, on any booking, canceled or not. That can be from a cent up to what has been refunded and not yet taken back, and it counts as paid again, even if the hall then owes some back. Its note may be blank, as a payment's may.
 - The committee can call off one evening of a booking that isn't canceled, even a past one, but not its only evening. They're shown the change in cash first, and the reason may be blank. That frees the evening, and the bill is worked out again without its price. The chores, marks, extra cash and payments stay, so some cash may be due back. It's in the history, is mailed, and can't be undone.
 - The committee can move one evening of a booking that isn't canceled, even a past one or its only one, to an open evening, and later move it again or back. A move to another price or other hours is refused. The reason may be blank. That frees the old evening and books the new one, and the bill comes to the same. It's in the history with both dates and the reason, and is mailed.

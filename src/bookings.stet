@@ -111,9 +111,12 @@ export mutation record_payment(
   claim db.offers.differs_only_at(old db.offers, seen.value.id)
 
   opened = open_booking(db, tx, seen)
-  due = max(0, opened.offer.balance())
-  if amount > due {
-    fail calls.invalid("That's more than the {dollars(due)} that's due.", field: "amount")
+  excess = max(0, amount - opened.offer.balance())
+  if excess != due_back {
+    fail calls.invalid(
+      "That leaves {dollars(excess)} due back, which has to be confirmed.",
+      field: "amount",
+    )
   }
 
   opened.save(edit db, edit tx, :paid(amount, note))

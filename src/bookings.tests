@@ -204,7 +204,8 @@ test "a payment lowers what's due, and is due back if the booking is canceled" w
     expect tab.value("Amount, in dollars") == "140.00"
     tab.type("Amount, in dollars", "140.01")
     tab.click("Record it")
-    expect tab.has_text(css("dialog"), "That's more than the $140 that's due.")
+    expect tab.screen().contains("That leaves $0.01 due back to Scouts.")
+    tab.click("Go back")
     tab.type("Amount, in dollars", "100")
     tab.click("Record it")
     expect bill_on(tab) == "Rent $200, Chore credit −$60, Paid −$100, Cash still due $40"
@@ -318,6 +319,27 @@ test "money that comes after a cancellation is recorded, and adds to what's due 
   })
 }
 
+test "a payment is refused on an offer that isn't a booking, or if its excess isn't confirmed"
+    with test_tabs {
+  ending = each("waiting", "declined", "withdrawn")
+  play(() => {
+    (admin, ann, _) = book_scouts([])
+    seen = Seen.of(newest(ann))
+    expect admin.send(Server.bookings.record_payment(seen, 250, "", each(0, 49.99, 250))) fails e
+      and e.message == "That leaves $50 due back, which has to be confirmed."
+
+    id = offer(ann, saturday, "Scouts", [])
+    if ending == "declined" {
+      admin.send(Server.decisions.decline(Seen.of(newest(ann)), ""))
+    }
+
+    if ending == "withdrawn" { ann.send(Server.offers.withdraw(id)) }
+    expect admin.send(Server.bookings.record_payment(Seen.of(newest(ann)), 50, "", 50)) fails e
+      and e.message == "That offer hasn't been accepted."
+    expect not admin.open_tab("/offers/{id}").is_visible("Record a payment")
+  })
+}
+
 table Entry   | button: Str                   | remedy: Str {
   payment     | "Record a payment"            | "Refund or correct a payment"
   refund      | "Refund or correct a payment" | "Take back a refund"
@@ -363,17 +385,18 @@ test "a payment is recorded once, whatever the network does" with test_tabs {
 }
 
 test "if two people record the same check at once, it counts once" {
+  (amount, due_back): (Amount, Usd) = each((50, 0), (250, 50))
   play(() => {
     ((admin, ann, _), (pat, _)) = (book_scouts([]), invited("pat", :committee))
     (treasurers, seen) = ([admin, pat], Seen.of(newest(ann)))
     simulate(only: [], () => {
       _ = tasks.map_index(
         2,
-        i => treasurers[i].post_call(Server.bookings.record_payment(seen, 50, "")),
+        i => treasurers[i].post_call(Server.bookings.record_payment(seen, amount, "", due_back)),
       )
     })
 
-    expect newest(ann).paid == 50
+    expect newest(ann).paid == amount
   })
 }
 

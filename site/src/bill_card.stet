@@ -1,7 +1,8 @@
 // An offer's bill, where the committee records payments and refunds.
 import calls
+import widgets/dialog
 import ../../share/deal { Note }
-import ../../share/money { Amount, Usd }
+import ../../share/money { Amount, Usd, dollars }
 import ../../src/bookings
 import ../../src/summary { Summary }
 import ./evening_parts { EveningList }
@@ -44,9 +45,21 @@ view MoneyButtons(offer: Summary) {
 
   <TransferButton
     label="Record a payment"
-    is_offered={offer.balance > 0}
+    is_offered={offer.standing is :accepted | :canceled}
     usual={offer.balance}
-    on.record={await Server.bookings.record_payment(@decision.seen, value.amount, value.note)}
+    on.record={
+      due_back = max(0, value.amount - offer.balance)
+      if due_back > 0 and not await dialog.confirm(
+        "Record more than is due?",
+        detail: "That leaves {dollars(due_back)} due back to {offer.group}.",
+        accept: "Record it anyway",
+        decline: "Go back",
+      ) {
+        fail calls.invalid("That wasn't recorded.")
+      }
+
+      await Server.bookings.record_payment(@decision.seen, value.amount, value.note, due_back)
+    }
   />
   <TransferButton
     label="Refund or correct a payment"
