@@ -50,7 +50,7 @@ view MoneyButtons(offer: Summary) {
     on.record={
       due_back = max(0, value.amount - offer.balance)
       if due_back > 0 and not await dialog.confirm(
-        "Record more than is due?",
+        "Record {dollars(value.amount)}, which is more than is due?",
         detail: "That leaves {dollars(due_back)} due back to {offer.group}.",
         accept: "Record it anyway",
         decline: "Go back",
