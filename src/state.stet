@@ -13,6 +13,7 @@ import ./booking_spec {
   no_chore_is_shared, no_evening_is_shared, only_refunds_are_taken_back, refunds_are_covered,
   snagged_offers_have_requests,
 }
+import ./entries { are_real_hours, is_visible, keeps_hours }
 import ./offer_row { Offer, OfferIndexes }
 import ./offer_rules { each_change }
 import ./roles { Role }
@@ -154,6 +155,30 @@ pub State is saved_state.Stored {
       "a renter's offers for an evening, and each one's evenings and revisions, are limited",
       each_change(before, after, it => it.is_within_limits(after)),
     )
+
+    has_real_hours = evenings.all_changes(before.evenings, (_, was, evening) => {
+      evening is not some(row) or keeps_hours(was?.terms, row.terms) or are_real_hours(row.terms)
+    })
+
+    tx.guard_rule("an evening's new hours make sense", has_real_hours)
+
+    // Undoing a miss puts a chore back with its booking's title, which isn't a new one.
+    has_visible_names = (hall.details.name == before.hall.details.name
+        or is_visible(hall.details.name))
+      and names.all_new_values(before.names, name => name, name => is_visible(name))
+      and chores.all_changes(before.chores, (id, was, chore) => {
+        chore?.job.title is not some(title)
+          or was?.job.title == title
+          or is_visible(title)
+          or after.is_held(id)
+      })
+      and each_change(
+        before,
+        after,
+        it => it.was?.group == it.offer.group or is_visible(it.offer.group),
+      )
+
+    tx.guard_rule("a new name or title can be seen", has_visible_names)
 
     is_posted_as_before = hall == before.hall
       and evenings.all_changes(before.evenings, (_, _, _) => false)

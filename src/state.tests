@@ -1,6 +1,6 @@
 // These tests break each rule in `State.rules` on purpose. The mutations never do, so nothing else
 // would notice if a rule were weakened or removed.
-import ../share/deal { Deal, Outcome, Pledge, slot, terms }
+import ../share/deal { Deal, Outcome, Pledge, oclock, slot, terms }
 import ../share/history { Event }
 import ../share/money { Amount }
 import ./main { day }
@@ -68,6 +68,23 @@ test "only the committee changes what's posted" {
   expect broken_by(user_id, before, db => db.chores.put("porch", porch(900))) == rule
   expect broken_by(user_id, before, db => db.evenings.remove(saturday)) == rule
   expect broken_by(user_id, before, db => { db.hall.details.name = "Bo's" }) == rule
+}
+
+test "whichever change makes them, new hours make sense and new names can be seen" {
+  before = hall_with(waiting())
+  backwards = Evening { terms: Terms { starts: oclock(2), ends: oclock(1), price: 200 } }
+  date = each(saturday, day("2027-03-07"))
+  expect broken_by("pat", before, db => db.evenings.put(date, backwards)).contains("new hours")
+
+  (blank, rule) = ("\u{3164}", "a new name or title can be seen")
+  var untitled = porch(150)
+  untitled.job.title = blank
+  renamed = Offer { ..step(waiting(), :waiting), group: blank }
+  expect broken_by("pat", before, db => { db.hall.details.name = blank }) == rule
+  expect broken_by("ann", before, db => db.names.put("ann", blank)) == rule
+  expect broken_by("pat", before, db => db.chores.put(each("porch", "new"), untitled)) == rule
+  expect broken_by_step("ann", waiting(), renamed) == rule
+  expect broken_by("bo", before, db => db.offers.put("2", Private("bo", renamed))) == rule
 }
 
 test "what's booked stays as it was posted" {
