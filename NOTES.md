@@ -42,7 +42,9 @@
 - A booking only gains a chore, by being accepted or by a miss being undone, while it's free. It's then listed as the group saw it.
 
 ## Other rules that a user would notice
-- There's one evening to a date. It can be posted for up to 26 weeks in a row, which skips dates that are already posted. It may end after midnight, but before 4 AM.
+- There's one evening to a date. It can be posted for up to 26 weeks in a row, which skips dates that are already posted. One that doesn't end later on the same day has to start at 4 AM or later, and end before 4 AM.
+- The name of a group, a person or the hall, and a chore's title, can't be blank. Spaces, U+2800 and Unicode's default ignorable characters all count as blank.
+- Hours and names that were saved before those two rules carry on, and an edit or a revision may leave them as they are. A booking with such hours can only move to an evening that already has them.
 - A day ends at midnight in the hall's time zone, which starts as US Eastern. A waiting offer needs revising once one of its days has passed, with no mail. When the last has passed it has lapsed, and can't be revised or withdrawn.
 - An offer belongs to one account, which may make 10 for each evening, and have one of those waiting. An offer counts toward both limits on each evening that it has now, so a revision that adds one has to fit them. A move doesn't have to. An offer may have up to 50 chores, and be revised 100 times. Those limits keep one account from filling the server. Someone with many addresses still could, unless joining is by invitation (share/joining.stet).
 - An evening's form for a new offer has what was last entered in it, whether it's reached by a link, Back or a reload. A visitor's entries stay in their tab, and go to the next renter who signs in there and opens that evening. A renter's stay in their browser until they send the offer or sign out.

@@ -3,6 +3,7 @@
 import time { Date, TimeOfDay }
 import ./money { Amount, Extra, Usd }
 
+// A new title, and new hours, also have to pass the checks in src/entries.stet.
 pub type Title = Text
   where not it.is_blank() and it.char_count() <= 80, "Enter from 1 to 80 characters."
 
@@ -13,7 +14,7 @@ pub data Job { title: Title, details: Note = "", credit: Amount }
 
 // An evening's hours and its rent. It may run on into the small hours.
 pub data Terms { starts: TimeOfDay, ends: TimeOfDay, price: Amount }
-  where starts < ends or ends.hour < 4, "An evening has to end after it starts."
+  where starts < ends or ends.hour < 4, "An evening has to end later on the same day, or else start at 4 AM or later and end before 4 AM."
 
 pub const max_evenings = 26
 

@@ -6,6 +6,7 @@ import ../share/deal { Note, Terms }
 import ./access
 import ./booking_spec
 import ./decisions
+import ./entries
 import ./revision_requests
 import ./state { State }
 
@@ -46,6 +47,7 @@ export mutation post(
     fail calls.invalid("That day has already passed.", field: "date")
   }
 
+  entries.check_hours(evening.terms)
   var added = List<Date>()
   for week in 0..weeks {
     next = date.plus_days(7 * week) else fail calls.invalid("That's too far off.", field: "date")
@@ -70,7 +72,9 @@ export mutation update(
   date: Date,
   change: Edit<Evening>,
 ) -> Evening {
-  evening = change.over(evening_to_change(db, tx.now, date))
+  saved = evening_to_change(db, tx.now, date)
+  evening = change.over(saved)
+  entries.check_hours(evening.terms, was: saved.terms)
   db.evenings.put(date, to_save(evening))
   revision_requests.for_evenings(edit db, edit tx, [date])
   evening

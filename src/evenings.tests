@@ -22,7 +22,7 @@ test "the committee posts three Fridays, reprices one and takes one down"
     tab.type("Date", "2027-03-19")
     tab.type("Until", "10:00")
     tab.click("Post")
-    expect tab.has_text(css("form"), "An evening has to end after it starts.")
+    expect tab.has_text(css("form"), "An evening has to end later on the same day")
     tab.type("Until", "22:00")
     tab.click("Post")
     expect tab.texts(css(".month h2")) == ["March 2027", "April 2027"]

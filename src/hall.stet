@@ -2,6 +2,7 @@
 import calls { Edit }
 import server/backend { Staff, Tx, User }
 import ../share/hall_details { HallDetails }
+import ./entries
 import ./revision_requests
 import ./state { State }
 
@@ -14,7 +15,9 @@ export mutation update(
   change: Edit<HallDetails>,
 ) -> HallDetails {
   was_today = db.today(tx.now)
-  db.hall.details = change.over(db.hall.details)
+  edited = change.over(db.hall.details)
+  entries.check_title(edited.name, "name", was: db.hall.details.name)
+  db.hall.details = edited
   revision_requests.for_days_brought_back(edit db, tx, was_today)
   db.hall.details
 }

@@ -1,10 +1,25 @@
+// Hours that can't be meant, and names that can't be seen.
+import calls { Edit, Seen }
 import test_tabs { BrowserTab, css, open_tab }
+import time { Date }
+import server/members
+import server/private_rows { Private }
+import server/saved_state
 import server/scenarios { anonymous }
+import server/store
+import ../share/deal { Deal, Job, Pledge, Slot, Terms, oclock }
 import ./account { joined, signed_in }
-import ./chores
+import ./bookings { mark_as }
+import ./chores { listed_chore }
+import ./decisions { accept_as, summary_of }
 import ./evenings { listed_evening }
-import ./main { play }
-import ./offers { friday, friday_number, newest, offer, open_hall }
+import ./hall
+import ./main { play, scene_settings }
+import ./offer_row { Offer, OfferIndexes }
+import ./offers { friday, friday_number, offer, open_hall, revise_to, saturday }
+import ./people { give_role }
+import ./roles { Role }
+import ./state { Chore, Evening, Hall, UserName }
 
 with scenarios, test_tabs
 
@@ -95,5 +110,103 @@ test "a name that's all invisible is refused as a blank one is, wherever it's en
     tab.click(naming.button)
     expect tab.count(css(".field-error, .form-error")) == 0
     expect tab.screen().contains(real_name)
+  })
+}
+
+// ## What an earlier release saved
+
+// The tables, without the rules that would now refuse nonsense.
+type Earlier {
+  hall: Hall = Hall {},
+  names: store.Table<Text, UserName> = store.Table(),
+  evenings: store.Table<Date, Evening> = store.Table(),
+  chores: store.Table<Text, Chore> = store.Table(),
+  offers: store.Table<Text, Private<Offer>, store.InMemory, OfferIndexes> = store.Table(),
+}
+
+Earlier is store.Tables
+
+Earlier is saved_state.Stored {
+  keeps_members = true
+  keeps_jobs = true
+
+  fn rules(_before: Earlier, _after: Earlier, edit _tx: saved_state.Tx) {}
+}
+
+const earlier = saved_state.Database<Earlier>.new()
+const filler = "\u{3164}"
+
+// Ann has booked Friday with a chore, and is waiting on Saturday. Both run from 2 AM to 1 AM, and
+// every name is invisible.
+fn Earlier.fill(edit self, ann_id: Str) {
+  terms = Terms { starts: oclock(2), ends: oclock(1), price: 200 }
+  job = Job { title: filler, credit: 150 }
+  @hall.details.name = filler
+  @names.insert(ann_id, filler)
+  @chores.insert("porch", Chore { job, due: friday })
+  for date in [friday, saturday] { @evenings.insert(date, Evening { terms }) }
+
+  deal = Deal { evenings: [Slot { date: saturday, terms }], pledges: [] }
+  waiting = Offer { group: filler, purpose: "", email: "ann@example.com", deal }
+  booked = Deal {
+    evenings: [Slot { date: friday, terms }],
+    pledges: [Pledge { chore_id: "porch", job }],
+  }
+
+  @offers.insert("booking", Private(ann_id, Offer { ..waiting, deal: booked, status: :accepted }))
+  @offers.insert("waiting", Private(ann_id, waiting))
+}
+
+// This adds Ann as main adds the admin, so she starts on the committee.
+fn save_as_earlier_release() {
+  with saved_state.Store = earlier.open(state.store_options) {
+    members.add_admin_from_env_with(
+      "RENTER_EMAIL",
+      "ADMIN_PASSWORD",
+      earlier,
+      Role.committee.rank(),
+      (draft, ann) => draft.state.fill(ann.id),
+    )
+  }
+}
+
+fn upgrade() -> u8 {
+  save_as_earlier_release() catch _ { panic("the earlier release didn't start") }
+  main.main()
+}
+
+test "hours and names that are already saved still load, and their offers and bookings carry on" {
+  scenarios.run(upgrade, settings: scene_settings() + ["RENTER_EMAIL=ann@example.com"], () => {
+    admin = signed_in("admin")
+    give_role(admin, "ann", :renter)
+    ann = signed_in("ann")
+    tab = admin.open_tab("/offers/booking")
+    expect tab.screen().contains("2:00 AM to 1:00 AM") and tab.screen().contains(filler)
+    tab.click("Record a payment")
+    tab.click("Record it")
+    expect summary_of(ann, "booking").paid == 50
+    expect admin.open_tab("/desk").count(css("tbody tr")) == 1
+
+    // A chore keeps its title through an edit, and goes back on the list under it.
+    mark_as(admin, "booking", filler, :missed)
+    porch = listed_chore(filler).chore
+    urgent = chores.Chore { ..porch, is_urgent: true }
+    _ = admin.send(Server.chores.update("porch", Edit.of(porch, urgent)))
+    admin.send(Server.chores.remove("porch", Seen.of(urgent)))
+    admin.send(Server.bookings.mark(Seen.of(summary_of(ann, "booking")), "porch", :done))
+
+    // So do an evening, an offer and the hall.
+    posted = listed_evening(saturday).evening
+    var dearer = copy posted
+    dearer.terms.price = 250
+    _ = admin.send(Server.evenings.update(saturday, Edit.of(posted, dearer)))
+    revise_to(ann, summary_of(ann, "waiting"), [])
+    accept_as(admin, "waiting")
+    expect summary_of(ann, "waiting").balance == 250
+
+    tab.visit("/hall")
+    tab.type("How to pay", "See Walt.")
+    tab.click("Save")
+    expect admin.send(Server.hall.details()).how_to_pay == "See Walt."
   })
 }

@@ -9,6 +9,7 @@ import ../share/money { Extra }
 import ./access
 import ./bill_spec
 import ./booking_spec
+import ./entries
 import ./offer_row { Entry, Offer }
 import ./offer_rules { max_offers_per_evening, max_revisions }
 import ./roles { Role }
@@ -85,6 +86,7 @@ export mutation make(
   }
 
   access.check_may_offer(tx)
+  entries.check_title(proposal.group, "group")
   deal = posted_deal(db, tx.now, proposal)
   check_room(db, user.id, proposal.dates, proposal.dates)
   shown.check_unchanged(deal, message: deal_has_changed)
@@ -113,6 +115,7 @@ export mutation revise(
   }
 
   proposal = change.over(proposal_in(opened.offer))
+  entries.check_title(proposal.group, "group", was: opened.offer.group)
   deal = posted_deal(db, tx.now, proposal)
   added = proposal.dates.filter(date => not opened.offer.deal.has_evening(date))
   check_room(db, opened.renter_id, proposal.dates, added)
