@@ -4,10 +4,14 @@ A veterans' hall lets its evenings for a mix of cash and overdue repairs.
 
 - **Anyone** can see the evenings and the chores, and try out what a mix would cost.
 - **A renter** joins with a mailed code, and makes offers for their group. One offer can cover up to 26 evenings, on one bill. They're mailed when one is decided or needs revising, and when its bill or its dates change.
-- **The committee** posts evenings and chores, compares offers by money raised and work gained, accepts one, marks its chores as done or missed, and records the cash. It can undo a mark, take back a refund, call off one evening of a booking, or move one to an open evening with the same price and hours. The app takes no payments itself. Nobody on the committee can make an offer, so someone else in their group has to.
+- **The committee** posts evenings and chores, compares offers by money raised and work gained, accepts one, marks its chores as done or missed, and records the cash, even if that's more than is due. It can undo a mark, take back a refund, call off one evening of a booking, or move one to an open evening with the same price and hours. The app takes no payments itself. Nobody on the committee can make an offer, so someone else in their group has to.
 - **Admins** are on the committee, and choose the rest of it. They can demote or disable each other.
 
 The app can't know that two accounts are one person. So it can't stop someone on the committee from offering through a second account, and even accepting that offer.
+
+A name or a title can't be made only of spaces, U+2800 and the characters that Unicode calls default ignorable. Other odd characters can get through, so one may still look blank, or look like someone else's.
+
+The desk opens however many offers are waiting. An evening's own page still loads all of its offers whole, so several hundred of the longest on one evening could be too much for it.
 
 NOTES.md has the rules.
 
@@ -30,7 +34,8 @@ The proofs cover what the server saves and the figures that it works out. They t
 - Marking a chore missed adds to the bill exactly the cash that it was saving, which is never more than its credit. No other mark adds any, and a mark on a canceled booking leaves its bill as it was.
 - Calling off an evening takes just that evening off the booking, and leaves its chores, marks, extra cash and payments. It never adds to the bill, and takes off no more than the rent that the chores had left.
 - Moving an evening leaves what's due as it was.
-- A payment, a refund or the taking back of a refund changes what's due by just its amount. A payment never takes it below zero.
+- A payment, a refund or the taking back of a refund changes what's due by just its amount.
+- A payment leaves due back just what the page says was confirmed. It's only recorded if nothing has been added to the booking's history since it was read, so two people who read the same bill can't both record a check on it.
 - The server gives those same figures for an offer's page, a renter's list, an evening's comparison and the desk's bookings.
 - An evening's share of an offer is worked out to the nearest cent, with halves up, and is never more than the whole. That a card shows the share of the right figure and evening is only tested.
 
@@ -55,28 +60,32 @@ These hold in a new hall, and each change keeps them true (src/state.stet and sr
 - The request for an offer's page is answered for its renter and the committee, and for nobody else. A renter's list has all of their own offers, and none that they may not see.
 - An evening's comparison has every offer that's waiting on it, and no others. A booked evening's has none.
 - A move that succeeds gives the booking an open evening in place of the old one, and adds one line to its history, with both dates and the reason. Nothing else in it changes, and no other booking does. That a refused or interrupted move saves nothing rests on Stet's store, and is tested with crashes.
-- Accepting an offer, moving a booking to an evening, or taking an evening down declines just the offers that wanted one of those evenings and have no open evening left. An acceptance can decline an offer that the committee hasn't seen yet (REVIEWS.md).
+- Accepting an offer, moving a booking to an evening, or taking an evening down declines just the offers that wanted one of those evenings and have no open evening left.
+- An acceptance only succeeds if the offers waiting on its evenings are just those that the page says it read, and none has changed since. So it declines none that was made or revised after that. That the page sends those that it read for its question is only tested, and so is stopping for an offer that came and went.
+- The desk opens no more than 200 offers besides its bookings, and lists no more than that.
 - A withdrawal, a decline, a cancellation or a mark that succeeds is saved. None of those changes another offer, and nor does calling off an evening or recording money. But undoing a miss can leave another offer needing revision.
 - Nobody accepts or declines an offer while their own is waiting on any of its evenings. Nor do they take down an evening that their own is waiting on, or move a booking to it. A rival can still be declined by losing its last open evening to something else that they did.
 
-**Checked on every save, and not proved.** Only the committee sets someone else's name. An offer has from 1 to 26 evenings, each once, soonest first. The offers that an account makes for an evening, and their revisions, stay within their limits.
+**Checked on every save, and not proved.** Only the committee sets someone else's name. An offer has from 1 to 26 evenings, each once, soonest first. The offers that an account makes for an evening, and their revisions, stay within their limits. An evening's new hours make sense, and a new name or title isn't blank.
 
 **Only tested.**
 - Who may give out roles or disable an account, and what today's date is at the hall. Every rule above about the committee or a passed day rests on those.
 - Which steps are allowed and which refused. src/routes.tests plays generated seasons on the server and on a plain model, and compares every offer, chore, evening, comparison, desk total and mailed request to revise after each step.
 - That marking one chore leaves the booking's other marks alone.
-- That the comparison is for the evening that was asked for, that the desk leaves no offer out, and that its totals and an offer's history have the right figures.
+- That the comparison is for the evening that was asked for, that the desk has every booking and the soonest evenings' offers, and that its totals and an offer's history have the right figures. test/crowded_desk.py opens it on the built server, with 3,993 offers of 50 chores waiting.
 - That no other reply or refusal tells an outsider what's in a waiting offer, or a booking's group, extra cash, payments or refunds. Those tests don't compare timing or mail.
 - That an offer which needed revising for a passed day still does if a new time zone brings the day back.
-- That an offer which an earlier release saved is read as one for its one evening.
+- That an offer which an earlier release saved is read as one for its one evening, and that hours and names which would now be refused carry on.
+- That a new offer's form has what was last entered. Only `stet test --browser src/unsent_offers.tests` covers Back to a page that the browser kept whole.
 - The due date and urgency of a chore that's put back on the list.
-- The ranking of rivals, why a card says that it can't be accepted, and what the committee is told before it accepts, moves or calls off.
+- The ranking of rivals, why a card says that it can't be accepted, and what the committee is told before it accepts, moves, calls off or records more than is due.
 - The order of the mail, and what happens with stale screens, races, lost replies and restarts.
 
 ## Page parts
-The tables are extra/data_table, and the dialogs, menus and toasts are Stet's widgets. Three parts might have fitted, and were left:
-- data_table, for rival offers. Cards put each offer's bars, chores and warnings side by side. People is still the starter's list.
+The tables are extra/data_table, and the dialogs, menus and toasts are Stet's widgets. Four parts might have fitted, and were left:
+- data_table, for rival offers. Cards put each offer's bars, chores and warnings side by side. People is still the starter's list, and the offers for other evenings are a list like the desk's.
 - MultiSelect, for picking chores and evenings. A renter needs to read every chore's details and credit, and every evening's hours and price, before choosing, so they're checkboxes.
+- drafts.Autosave, for a new offer. A visitor's draft doesn't pass to the account that they sign in to, so site/src/unsent_offer.stet keeps the entries.
 - tabs, for ranking. Those buttons reorder one list, and don't switch panels.
 
 ## Putting it online

@@ -1,5 +1,7 @@
 # Reviews
 
+The three bugs below have since been fixed. So have the first review's point 6 and the second's point 3.
+
 ## 2027-01-08, at 0ecefe3
 One bug. I found no wrong bill, lost data, leak or panic.
 
