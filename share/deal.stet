@@ -14,7 +14,8 @@ pub data Job { title: Title, details: Note = "", credit: Amount }
 
 // An evening's hours and its rent. It may run on into the small hours.
 pub data Terms { starts: TimeOfDay, ends: TimeOfDay, price: Amount }
-  where starts < ends or ends.hour < 4, "An evening has to end later on the same day, or else start at 4 AM or later and end before 4 AM."
+  where starts < ends or ends.hour < 4,
+    "An evening has to end later on the same day, or else start at 4 AM or later and end before 4 AM."
 
 pub const max_evenings = 26
 

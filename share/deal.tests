@@ -6,7 +6,9 @@ pub fn march(day: Int) -> Date {
   Date.parse("2027-03-{day.zero_pad(2)}") else panic("that's no day")
 }
 
-pub fn oclock(hour: Int) -> TimeOfDay { TimeOfDay.of(hour, 0, 0) else panic("there's no such hour") }
+pub fn oclock(hour: Int) -> TimeOfDay {
+  TimeOfDay.of(hour, 0, 0) else panic("there's no such hour")
+}
 
 fn deal(price: Amount, credits: [Amount], extra: Extra = 0) -> Deal {
   pledges = credits.map(credit => Pledge { chore_id: "", job: Job { title: "Chore", credit } })

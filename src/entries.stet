@@ -6,15 +6,23 @@ import ../share/deal { Terms }
 
 // `was` is what's saved now, which may be left as it is.
 pub fn check_hours(terms: Terms, was: Terms? = none) {
-  if not keeps_hours(was, terms) and not are_real_hours(terms) { fail calls.invalid("An evening has to end later on the same day, or else start at 4 AM or later and end before 4 AM.") }
+  if not keeps_hours(was, terms) and not are_real_hours(terms) {
+    fail calls.invalid(
+      "An evening has to end later on the same day, or else start at 4 AM or later and end before 4 AM."
+    )
+  }
 }
 
 pub fn check_title(title: Str, field: Str, was: Str? = none) {
-  if was != title and not is_visible(title) { fail calls.invalid("Enter from 1 to 80 characters.", field: field) }
+  if was != title and not is_visible(title) {
+    fail calls.invalid("Enter from 1 to 80 characters.", field: field)
+  }
 }
 
 pub fn check_user_name(name: Str) {
-  if not is_visible(name) { fail calls.invalid("Enter a name of up to 100 characters.", field: "name") }
+  if not is_visible(name) {
+    fail calls.invalid("Enter a name of up to 100 characters.", field: "name")
+  }
 }
 
 pub fn are_real_hours(terms: Terms) -> Bool {

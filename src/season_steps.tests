@@ -113,7 +113,8 @@ fn any_act(edit rng: Rng, paper: Hall, slip: Slip) -> Act {
     return :mark(promise.chore, one_of(edit rng, Outcome.all))
   }
 
-  gone = slip.promises.first_where(it => it.outcome is :missed and paper.progress(it.chore) is not :open)
+  gone =
+    slip.promises.first_where(it => it.outcome is :missed and paper.progress(it.chore) is not :open)
   if gone is some(promise) and rng.below(2) == 0 { return :mark(promise.chore, :to_do) }
 
   is_out_of_turn = rng.below(10) == 0

@@ -49,12 +49,13 @@ view MoneyButtons(offer: Summary) {
     usual={offer.balance}
     on.record={
       due_back = max(0, value.amount - offer.balance)
-      if due_back > 0 and not await dialog.confirm(
-        "Record {dollars(value.amount)}, which is more than is due?",
-        detail: "That leaves {dollars(due_back)} due back to {offer.group}.",
-        accept: "Record it anyway",
-        decline: "Go back",
-      ) {
+      if due_back > 0
+          and not await dialog.confirm(
+            "Record {dollars(value.amount)}, which is more than is due?",
+            detail: "That leaves {dollars(due_back)} due back to {offer.group}.",
+            accept: "Record it anyway",
+            decline: "Go back",
+          ) {
         fail calls.invalid("That wasn't recorded.")
       }
 
