@@ -7,12 +7,6 @@ A veterans' hall lets its evenings for a mix of cash and overdue repairs.
 - **The committee** posts evenings and chores, compares offers by money raised and work gained, accepts one, marks its chores as done or missed, and records the cash, even if that's more than is due. It can undo a mark, take back a refund, call off one evening of a booking, or move one to an open evening with the same price and hours. The app takes no payments itself. Nobody on the committee can make an offer, so someone else in their group has to.
 - **Admins** are on the committee, and choose the rest of it. They can demote or disable each other.
 
-The app can't know that two accounts are one person. So it can't stop someone on the committee from offering through a second account, and even accepting that offer.
-
-A name or a title can't be made only of spaces, U+2800 and the characters that Unicode calls default ignorable. Other odd characters can get through, so one may still look blank, or look like someone else's.
-
-The desk opens however many offers are waiting. An evening's own page still loads all of its offers whole, so several hundred of the longest on one evening could be too much for it.
-
 NOTES.md has the rules.
 
 ## Starting it
@@ -23,6 +17,30 @@ This needs Node 22.15 or later.
 Open http://127.0.0.1:8081 and sign in. Set the hall's name and time zone under Hall details, in the account menu, and then post evenings and chores. Mail is printed instead of being sent. To check a change, run `stet prove --thorough` and `stet test --thorough --scripts`, and `stet accept` if a saved type has changed.
 
 Start reading at share/deal.stet for the money, src/state.stet for the data and its rules, and src/access.stet for who may do what. The page is in site/src.
+
+## Limits
+**It trusts the committee.**
+- The app can't know that two accounts are one person. So someone on the committee could cut a price, offer through a second account, and accept that offer.
+- A renter who joins the committee with an offer waiting can read its rivals, remove their chores and disable their renters. Once they've left the committee, they can revise their offer and have it accepted.
+- An evening's note isn't part of an offer. The committee can change "Kitchen included" to "No kitchen" and then accept, and the group isn't told.
+- A move only asks again if the number of offers waiting on the new evening has changed, and taking an evening down doesn't look at its offers at all. So unlike an acceptance, either can decline an offer that came while its question was open.
+
+**Some things can't be put right.**
+- A mistaken miss stays on the bill while its chore belongs to another booking, and there's no way to write it off.
+- An evening that has passed can be moved to a later date, but not back again.
+- Canceling makes all that was paid due back, even for evenings that were used, and can't be undone.
+- A booking only moves to an evening with the same price and hours. Editing one to match is a public change, so the groups that are waiting on it are asked to revise.
+
+**An offer can look better than it is, and isn't wholly secret.**
+- Offers are ranked by the full credit of their chores, even beyond the rent. So a group can win with a large chore, and then miss it at no cost if its other chores cover the rent.
+- The public list says which chores are promised or done, so someone who watches it can tell which went with an evening. It doesn't name the group or show its cash.
+- A name made of odd characters may look blank, or look like someone else's. Only those that NOTES.md calls blank are refused.
+
+**Mail and size.**
+- Mail that's refused for good, as by a full mailbox, is dropped. Only the server's log says so.
+- Amounts are in US dollars, up to $100,000 each. An offer can have 26 evenings and 50 chores, and be revised 100 times. An account can make 10 offers for each evening, and have one of those waiting.
+- Those limits keep one account from filling the server. Someone with many addresses still could, unless joining is by invitation (share/joining.stet).
+- The desk opens however many offers are waiting, and lists up to 200 of them, with all of its bookings and totals. An evening's own page loads all of its offers whole, so several hundred of the longest on one evening could be too much for it.
 
 ## What's proved and what's tested
 The proofs cover what the server saves and the figures that it works out. They trust Stet's store and its sign-in, and they say what can't go wrong, not that a valid request succeeds. A person here means an account. The screens and the mail are only tested.
