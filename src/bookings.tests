@@ -302,6 +302,22 @@ test "a check for more than is due is recorded once it's confirmed, and only onc
   })
 }
 
+test "a miss uses up what was due back, and settles the booking" with test_tabs {
+  play(() => {
+    (admin, ann, id) = book_fridays(1, ["Porch"])
+    tab = admin.open_tab("/offers/{id}")
+    enter(tab, "Record a payment", "200")
+    expect tab.screen().contains("That leaves $150 due back to Choir.")
+    tab.click("Record it anyway")
+    tab.click("Mark Porch missed")
+    expect bill_on(ann.open_tab("/offers/{id}"))
+      == "Rent $200, Chore credit −$150, Missed chores $150, Paid −$200, Cash still due $0"
+    desk = admin.open_tab("/desk")
+    expect desk.texts(css(".stats .cash dd")) == ["$200", "$0"]
+    expect desk.texts(css("tbody .status")) == ["Settled"]
+  })
+}
+
 test "money that comes after a cancellation is recorded, and adds to what's due back"
     with test_tabs {
   play(() => {
@@ -646,7 +662,7 @@ test "someone with an offer waiting may take down a rival's evening, and free on
 // ## Moving an evening
 
 // Moves one numbered Friday to another.
-fn move_as(mover: TestClient, id: Str, from: Int, to: Int, reason: Note = "") {
+pub fn move_as(mover: TestClient, id: Str, from: Int, to: Int, reason: Note = "") {
   (old_date, new_date) = (friday_number(from), friday_number(to))
   listed = mover.send(Server.evenings.upcoming()).first_where(it => it.date == new_date)
   (seen, told) = (Seen.of(summary_of(mover, id)), Seen.of(listed?.waiting_count else 0))
@@ -911,6 +927,21 @@ test "an offer that the committee wasn't told of isn't declined by a move" with 
     tab.click("Move this evening")
     expect newest(bo).standing is :declined
       and newest(ann).deal.dates() == [friday, friday_number(4)]
+  })
+}
+
+test "a move goes ahead if one waiting offer has taken the place of another" with test_tabs {
+  play(() => {
+    ((admin, ann, id), bo, cy) = (book_fridays(1, []), joined("bo"), joined("cy"))
+    band = offer(bo, friday_number(2), "Band", [])
+    tab = admin.open_tab("/offers/{id}")
+    tab.click("Move an evening")
+    expect choose_new_date(tab, "Friday, March 12, 2027")
+      == "1 offer is waiting on that evening. It's declined, or has to be revised if it has another open evening."
+    bo.send(Server.offers.withdraw(band))
+    _ = offer(cy, friday_number(2), "Quilters", [])
+    tab.click("Move this evening")
+    expect newest(ann).deal.dates() == [friday_number(2)] and newest(cy).standing is :declined
   })
 }
 

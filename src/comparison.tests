@@ -5,7 +5,8 @@ import ./chores { Chore, chore }
 import ./evenings { evening }
 import ./main { day, play }
 import ./offers {
-  friday, friday_number, fridays, newest, offer, offer_for, open_hall, open_season, saturday,
+  friday, friday_number, fridays, newest, offer, offer_for, open_hall, open_season, revise_to,
+  saturday,
 }
 import ./statement { bill_on, evenings_on }
 
@@ -179,5 +180,21 @@ test "a shared chore is only a clash with an offer that would go on waiting" wit
     expect rivals[0].clashes
       == [Clash { chore: "Porch", group: "Cy", date: friday_number(3), offer_count: 1 }]
     expect rivals[1].clashes.is_empty()
+  })
+}
+
+test "a tie keeps the offer that was made first ahead, even once it has been revised"
+    with scenarios, test_tabs {
+  play(() => {
+    (admin, cy) = (open_season(), joined("cy"))
+    _ = offer(cy, friday, "Quilters", ["Porch"])
+    _ = offer(joined("bo"), friday, "Band", [])
+    _ = offer(joined("ann"), friday, "Choir", [])
+    revise_to(cy, newest(cy), [])
+    tab = admin.open_tab("/evenings/{friday}")
+    for measure in ["Together", "Money raised", "Work gained"] {
+      tab.click(css("button", text: measure))
+      expect tab.texts(css(".rival h3")) == ["Quilters", "Band", "Choir"]
+    }
   })
 }

@@ -430,3 +430,74 @@ test "if an offer is raised as its rival is accepted, just one of those succeeds
     expect outcome is (:accepted, :declined, false) | (:waiting, :waiting, true)
   })
 }
+
+test "an offer that only wants a rival's other evening isn't listed or counted, and may go"
+    with test_tabs {
+  play(() => {
+    (admin, ann, bo, cy) = (open_season(), joined("ann"), joined("bo"), joined("cy"))
+    _ = offer_for(ann, fridays(1, 2), "Choir", [])
+    _ = offer_for(bo, fridays(2, 3), "Band", ["Porch"])
+    quilters = offer(cy, friday_number(3), "Quilters", [])
+    tab = admin.open_tab("/evenings/{friday}")
+    expect tab.is_visible("Who else wants their other evenings")
+    expect tab.texts(css(".other-evenings a, .other-evenings small"))
+      == ["Band", "Friday, March 12, 2027 · 2 evenings", "$250 in cash and $150 in work"]
+
+    tab.click("Accept Choir")
+    expect tab.screen().contains("1 other offer wants one or more of them.")
+    cy.send(Server.offers.withdraw(quilters))
+    wait(each(0s, 2m))
+    tab.click("Book it")
+    expect newest(ann).standing is :accepted and newest(bo).standing is :needs_revising
+  })
+}
+
+test "a rival that's revised away or declined stops the acceptance" with test_tabs {
+  play(() => {
+    (admin, ann, bo) = (open_season(), joined("ann"), joined("bo"))
+    _ = offer(ann, friday, "Choir", [])
+    _ = offer(bo, friday, "Band", [])
+    tab = admin.open_tab("/evenings/{friday}")
+    tab.click("Accept Choir")
+    if each(true, false) {
+      revise_for(bo, newest(bo), [friday_number(3)], [])
+    } else {
+      admin.send(Server.decisions.decline(Seen.of(newest(bo)), ""))
+    }
+
+    wait(each(0s, 2m))
+    tab.click("Book it")
+    expect newest(ann).standing is :waiting and tab.screen().contains(offers_changed)
+  })
+}
+
+test "an offer that comes and is revised away doesn't stop the acceptance" with test_tabs {
+  play(() => {
+    (admin, ann, cy) = (open_season(), joined("ann"), joined("cy"))
+    _ = offer(ann, friday, "Choir", [])
+    _ = offer(joined("bo"), friday, "Band", [])
+    tab = admin.open_tab("/evenings/{friday}")
+    tab.click("Accept Choir")
+    _ = offer(cy, friday, "Quilters", [])
+    revise_for(cy, newest(cy), [friday_number(3)], [])
+    wait(each(0s, 2m))
+    tab.click("Book it")
+    expect newest(ann).standing is :accepted and newest(cy).standing is :waiting
+  })
+}
+
+test "an offer that comes while the question is open doesn't stop a take-down" with test_tabs {
+  play(() => {
+    (admin, cy) = (open_season(), joined("cy"))
+    tab = admin.open_tab("/evenings/{friday_number(3)}")
+    tab.click("Take down")
+    expect tab.is_visible("Take down this evening?")
+    expect tab.is_visible(
+      "An offer that's waiting on it is declined, or has to be revised if it has another open evening."
+    )
+    _ = offer(cy, friday_number(3), "Quilters", [])
+    wait(each(0s, 2m))
+    tab.click("Take it down")
+    expect newest(cy).standing is :declined
+  })
+}

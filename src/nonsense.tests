@@ -9,10 +9,10 @@ import server/scenarios { anonymous }
 import server/store
 import ../share/deal { Deal, Job, Pledge, Slot, Terms, oclock }
 import ./account { joined, signed_in }
-import ./bookings { mark_as }
+import ./bookings { mark_as, move_as }
 import ./chores { listed_chore }
 import ./decisions { accept_as, summary_of }
-import ./evenings { listed_evening }
+import ./evenings { evening, listed_evening }
 import ./hall
 import ./main { play, scene_settings }
 import ./offer_row { Offer, OfferIndexes }
@@ -136,15 +136,15 @@ Earlier is saved_state.Stored {
 const earlier = saved_state.Database<Earlier>.new()
 const filler = "\u{3164}"
 
-// Ann has booked Friday with a chore, and is waiting on Saturday. Both run from 2 AM to 1 AM, and
-// every name is invisible.
+// Ann has booked Friday with a chore, and is waiting on Saturday. Those and Friday 2 run from
+// 2 AM to 1 AM, and every name is invisible.
 fn Earlier.fill(edit self, ann_id: Str) {
   terms = Terms { starts: oclock(2), ends: oclock(1), price: 200 }
   job = Job { title: filler, credit: 150 }
   @hall.details.name = filler
   @names.insert(ann_id, filler)
   @chores.insert("porch", Chore { job, due: friday })
-  for date in [friday, saturday] { @evenings.insert(date, Evening { terms }) }
+  for date in [friday, saturday, friday_number(2)] { @evenings.insert(date, Evening { terms }) }
 
   deal = Deal { evenings: [Slot { date: saturday, terms }], pledges: [] }
   waiting = Offer { group: filler, purpose: "", email: "ann@example.com", deal }
@@ -175,8 +175,12 @@ fn upgrade() -> u8 {
   main.main()
 }
 
+fn play_after_upgrade(scene: fn()) {
+  scenarios.run(upgrade, settings: scene_settings() + ["RENTER_EMAIL=ann@example.com"], scene)
+}
+
 test "hours and names that are already saved still load, and their offers and bookings carry on" {
-  scenarios.run(upgrade, settings: scene_settings() + ["RENTER_EMAIL=ann@example.com"], () => {
+  play_after_upgrade(() => {
     admin = signed_in("admin")
     give_role(admin, "ann", :renter)
     ann = signed_in("ann")
@@ -208,5 +212,25 @@ test "hours and names that are already saved still load, and their offers and bo
     tab.type("How to pay", "See Walt.")
     tab.click("Save")
     expect admin.send(Server.hall.details()).how_to_pay == "See Walt."
+  })
+}
+
+test "a booking with such hours only moves to an evening that already has them" {
+  play_after_upgrade(() => {
+    admin = signed_in("admin")
+    _ = admin.send(Server.evenings.post(friday_number(3), evening(200)))
+    expect move_as(admin, "booking", 1, 3) fails e
+      and e.message.contains("didn't agree to the price or hours")
+
+    for (number, ends) in [(3, oclock(1)), (2, oclock(1).plus(30m))] {
+      date = friday_number(number)
+      changed = evenings.Evening { terms: Terms { starts: oclock(2), ends, price: 200 } }
+      expect admin.send(
+        Server.evenings.update(date, Edit.of(listed_evening(date).evening, changed))
+      ) fails e and e.message.contains("start at 4 AM or later and end before 4 AM")
+    }
+
+    move_as(admin, "booking", 1, 2)
+    expect summary_of(admin, "booking").deal.dates() == [friday_number(2)]
   })
 }

@@ -2,12 +2,14 @@ import calls { Edit, Seen }
 import server/scenarios { Checkpoint, checkpoint, kill, last_as_reply, set_peer, start, wait }
 import ../share/money { Usd }
 import ./account { joined }
-import ./bookings { book_scouts, cancel_as, pay_as }
+import ./bookings { book_scouts, call_off_as, cancel_as, move_as, pay_as }
 import ./chores { chore, listed_chore }
 import ./decisions { accept_as }
 import ./evenings { evening }
 import ./main { play }
-import ./offers { friday, fridays, newest, offer, offer_for, open_hall, open_season, saturday }
+import ./offers {
+  friday, friday_number, fridays, newest, offer, offer_for, open_hall, open_season, saturday,
+}
 
 with scenarios
 
@@ -79,6 +81,25 @@ test "a decision on several evenings is one mail, with all the dates" {
       "- Friday, March 5, 2027",
       "- Friday, March 12, 2027",
       "",
+    ]
+  })
+}
+
+test "a mail's subject has the evenings that the booking has by then" {
+  play(() => {
+    admin = open_season()
+    id = offer_for(joined("ann"), fridays(1, 2), "Choir", [])
+    since = checkpoint()
+    accept_as(admin, id)
+    wait(20s)
+    move_as(admin, id, 1, 3)
+    wait(20s)
+    call_off_as(admin, id, friday_number(2))
+    wait(20s)
+    expect since.outgoing_calls("MAIL ann@example.com").map(it => it.header("subject")) == [
+      "Your offer for 2 evenings from Friday, March 5",
+      "Your offer for 2 evenings from Friday, March 12",
+      "Your offer for Friday, March 19",
     ]
   })
 }
