@@ -1,5 +1,5 @@
-// The offers that a decision about some evenings rests on. An acceptance says how they stood when
-// they were read, so that it can't decline one that nobody saw.
+// The offers that an acceptance rests on. Its question counts the offers in a `Reading`, and its
+// answer sends that same Reading back, so that it can't decline an offer that nobody was told of.
 import time { Date }
 import ./money { Usd }
 
@@ -13,12 +13,22 @@ pub data Contender {
   work: Usd,
 }
 
-// `versions` has each offer that's waiting on any of the evenings, by id. `ended_count` goes up
-// when one is withdrawn or declined, so it shows an offer that has both come and gone.
+// The offers that are waiting on some evenings, and how many for each have been withdrawn or
+// declined.
+pub data Contest { contenders: List<Contender>, ended_counts: List<(Date, Int)> }
+
+// `versions` has each offer that's waiting on any of one offer's evenings, by id, including that
+// one. `ended_count` shows an offer that has both come and gone.
 pub data Reading { versions: Map<Text, Int> = Map(), ended_count: Int = 0 }
 
-// `contenders` may have other evenings' offers too.
-pub fn reading_of(contenders: [Contender], dates: [Date], ended_count: Int) -> Reading {
-  wanting = contenders.filter(contender => contender.dates.any(date => dates.has(date)))
-  Reading { versions: Map.of(wanting, it => (it.id, it.version)), ended_count }
+// For an offer that can be accepted, whose `dates` are all among the contest's.
+pub fn Contest.reading(self, dates: [Date]) -> Reading {
+  wanting = @contenders.filter(contender => contender.dates.any(date => dates.has(date)))
+  Reading {
+    versions: Map.of(wanting, it => (it.id, it.version)),
+    ended_count: @ended_counts.sum(((date, count)) => if dates.has(date) { count } else { 0 }),
+  }
 }
+
+// How many other offers want any of the same evenings.
+pub fn Reading.other_count(self) -> Int { @versions.size - 1 }

@@ -211,7 +211,7 @@ export mutation call_off(
 }
 
 // Frees one evening, even a past one, and books an open one in its place. The offers that wanted
-// that one lose it, as after an acceptance. `told` is how many of them the committee was told of.
+// that one lose it, as after an acceptance. `waiting_count` is how many the committee was told of.
 export mutation move_evening(
   _staff: Staff,
   edit db: State,
@@ -219,7 +219,7 @@ export mutation move_evening(
   seen: Seen<Summary>,
   from: Date,
   to: Date,
-  told: Seen<Int>,
+  waiting_count: Seen<Int>,
   reason: Note,
 ) {
   // The booking has the new date in place of the old, and the rest of it is as it was.
@@ -276,7 +276,7 @@ export mutation move_evening(
     )
   }
 
-  told.check_unchanged(
+  waiting_count.check_unchanged(
     db.offers.count_by(it => it.waiting_date, to),
     message: "The number of offers waiting on that evening has just changed. Look it over, and try again.",
   )

@@ -7,7 +7,7 @@ import ../share/hall_details { HallDetails }
 import ../share/money { Extra }
 import ./account { joined, signed_in }
 import ./chores { Progress, chore, listed_chore }
-import ./decisions { accept_as, are_booked, summary_of, take_down_as, told_of }
+import ./decisions { accept_as, are_booked, summary_of, take_down_as, reading_for }
 import ./evenings { evening, listed_evening }
 import ./hall
 import ./main { play }
@@ -665,8 +665,8 @@ test "someone with an offer waiting may take down a rival's evening, and free on
 pub fn move_as(mover: TestClient, id: Str, from: Int, to: Int, reason: Note = "") {
   (old_date, new_date) = (friday_number(from), friday_number(to))
   listed = mover.send(Server.evenings.upcoming()).first_where(it => it.date == new_date)
-  (seen, told) = (Seen.of(summary_of(mover, id)), Seen.of(listed?.waiting_count else 0))
-  mover.send(Server.bookings.move_evening(seen, old_date, new_date, told, reason))
+  (seen, waiting_count) = (Seen.of(summary_of(mover, id)), Seen.of(listed?.waiting_count else 0))
+  mover.send(Server.bookings.move_evening(seen, old_date, new_date, waiting_count, reason))
 }
 
 test "a past evening is moved with its work and its money, and stays moved after a restart"
@@ -815,14 +815,14 @@ test "if an evening is moved to and accepted at once, just one of them succeeds"
       (book_fridays(1, []), joined("bo"), invited("pat", :committee))
     _ = offer(bo, friday_number(2), "Band", [])
     (choir, band) = (Seen.of(newest(ann)), Seen.of(newest(bo)))
-    told = told_of(pat, band.value)
+    reading = reading_for(pat, band.value)
     simulate(only: [], () => {
       replies = tasks.map_index(2, i => if i == 0 {
         admin.post_call(
           Server.bookings.move_evening(choir, friday, friday_number(2), Seen.of(1), "")
         )
       } else {
-        pat.post_call(Server.decisions.accept(band, told))
+        pat.post_call(Server.decisions.accept(band, reading))
       })
 
       expect replies.count(it => it.status() == 200) == 1 and replies.all(it => it.status() < 500)

@@ -3,27 +3,24 @@ import time { Date }
 import server/backend { Now, Staff, User }
 import server/http
 import server/members { Members }
-import ../share/contenders { Contender }
+import ../share/contenders { Contest }
 import ../share/evening_share { Share }
 import ./access
 import ./account
 import ./booking_spec { is_on, is_unbooked }
-import ./offer_row { Offer }
-import ./other_offers { Clash, OtherOffers }
+import ./clashes { Clash, ClashFinder }
+import ./contest
 import ./state { State, database }
 import ./summary { Summary }
 
 // How the chores in a renter's bookings have gone.
 pub data Record { done: Int, missed: Int }
 
-// `overlap_count` is how many other offers want any of its evenings, and `ended_count` is for a
-// `Reading` of those. `bar` says why its renter can't be booked, and `refusal` why this person may
-// not decide on it.
+// The card for one of this evening's offers. `bar` says why its renter can't be booked, and
+// `refusal` why this person may not decide on it.
 pub data Rival {
   summary: Summary,
   share: Share,
-  overlap_count: Int,
-  ended_count: Int,
   renter: Text,
   record: Record,
   urgent_count: Int,
@@ -32,9 +29,9 @@ pub data Rival {
   refusal: Text?,
 }
 
-// The rivals are in the order that they were made. `contenders` has them again, with the offers for
-// their other evenings.
-pub data Comparison { rivals: List<Rival>, contenders: List<Contender>, booking: Summary? }
+// The rivals are in the order that they were made. `contest` is for all of their evenings, so it
+// has every offer that accepting one of them would take an evening from.
+pub data Comparison { rivals: List<Rival>, contest: Contest, booking: Summary? }
 
 // A query that takes `db` can't look at the accounts.
 export query for_evening(request: http.Request, staff: Staff, now: Now, date: Date) -> Comparison {
@@ -63,17 +60,22 @@ fn compare(db: State, members: Members, user: User, now: Moment, date: Date) -> 
 
   // Each version is the one that was saved when the rivals were read.
   claim if succeeds {
-    every shown in result.contenders { db.saved_offer(shown.id)?.history.size == shown.version }
+    every shown in result.contest.contenders {
+      db.saved_offer(shown.id)?.history.size == shown.version
+    }
   }
 
   // An offer keeps a date that it has lost until it's revised, but isn't a rival there.
   waiting: List<Text> = if db.is_booked(date) { [] } else { db.offers_wanting([date]) }
   booked = db.offers.all_with_key(it => it.booked_date, date).keys()
-  others = OtherOffers(db, user, db.today(now), date)
-  rivals = waiting.map(id => rival(db, members, user, now, id, others))
+  finder = ClashFinder(db, user, db.today(now), date)
+  rivals = waiting.map(id => rival(db, members, user, now, date, id, finder))
   dates = Set.of(rivals.flat_map(it => it.summary.compared_on)).keys().sorted()
-  contenders = db.offers_wanting(dates).map(id => contender(db, user, id))
-  Comparison { rivals, contenders, booking: summary.of_each(db, user, now, booked).first() }
+  Comparison {
+    rivals,
+    contest: contest.for_evenings(db, user, dates),
+    booking: summary.of_each(db, user, now, booked).first(),
+  }
 }
 
 fn rival(
@@ -81,8 +83,9 @@ fn rival(
   members: Members,
   user: User,
   now: Moment,
+  date: Date,
   id: Str,
-  others: OtherOffers,
+  finder: ClashFinder,
 ) -> Rival {
   claim if succeeds {
     result.summary.id == id and result.summary.has_right_bill(db)
@@ -94,29 +97,13 @@ fn rival(
   shown = summary.of(db, db.today(now), opened)
   Rival {
     summary: shown,
-    share: evening_share.of(shown.deal, others.date),
-    overlap_count: others.overlap_count(shown.deal),
-    ended_count: db.ended_count(shown.deal.dates()),
+    share: evening_share.of(shown.deal, date),
     renter: account.name_of(db, opened.renter_id),
     record: record_of(db, user, opened.renter_id),
     urgent_count: shown.deal.pledges.count(it => db.chores.get(it.chore_id)?.is_urgent == true),
-    clashes: others.clashes(db, shown.deal),
+    clashes: finder.clashes_with(db, shown.deal),
     bar: access.bar_on(members, opened.renter_id),
     refusal: opened.refusal(db, user, :decide),
-  }
-}
-
-fn contender(db: State, user: User, id: Str) -> Contender {
-  claim if succeeds { db.saved_offer(result.id)?.history.size == result.version }
-
-  Offer { group, deal, history, .. } = access.open(db, user, id, :read).offer
-  Contender {
-    id,
-    version: history.size,
-    group,
-    dates: deal.dates(),
-    cash: deal.cash(),
-    work: deal.work(),
   }
 }
 

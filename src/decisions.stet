@@ -10,6 +10,7 @@ import ./booking_spec {
   declines_just_the_stranded, has_request_if_snagged, is_competing, is_free, is_on, is_stranded,
   is_unbooked, is_waiting_with,
 }
+import ./contest { is_as_read }
 import ./offer_row { Offer, Status }
 import ./revision_requests
 import ./roles { Role }
@@ -18,13 +19,13 @@ import ./summary { Summary }
 
 // Books the evenings and the chores. Another offer that wanted one of these evenings is declined if
 // it has no open evening left. Any other that wanted one, or one of the chores, needs revising.
-// `told` is how the offers for these evenings stood when they were read for the question.
+// `reading` has the offers that the question counted, as they stood then.
 export mutation accept(
   _staff: Staff,
   edit db: State,
   edit tx: Tx,
   seen: Seen<Summary>,
-  told: Seen<Reading>,
+  reading: Seen<Reading>,
 ) {
   // The hall is booked for just the evenings and the deal that the committee was shown.
   claim if succeeds {
@@ -34,14 +35,14 @@ export mutation accept(
   }
 
   // The offers for its evenings are just those that were read, and none has changed since.
-  claim if succeeds { is_as_read(old db, seen.value.deal.dates(), told.value) }
+  claim if succeeds { is_as_read(old db, seen.value.deal.dates(), reading.value) }
 
   // So no offer is declined, or changed in any other way, unless it was read as it stands.
   claim if succeeds {
     every id: Text {
       identical(db.offers.row(id), (old db).offers.row(id))
         or ((old db).saved_offer(id) is some(was)
-          and told.value.versions.get(id) == was.history.size)
+          and reading.value.versions.get(id) == was.history.size)
     }
   }
 
@@ -81,7 +82,7 @@ export mutation accept(
 
   seen.check_unchanged(current)
   dates = current.deal.dates()
-  check_as_read(db, tx, dates, told)
+  contest.check_as_read(db, tx, dates, reading)
   decide(edit db, edit tx, opened, :accepted, :accepted)
   decline_stranded(edit db, edit tx, dates, "The evening went to another group.")
   chore_ids = current.deal.pledges.map(it => it.chore_id)
@@ -135,30 +136,6 @@ export mutation decline(
   opened = access.open_in(db, tx, seen.value.id, :decide)
   seen.check_unchanged(summary.of(db, db.today(tx.now), opened))
   decide(edit db, edit tx, opened, :declined, :declined(reason))
-}
-
-// Fails if an offer for any of these evenings has been made, revised or ended since it was read.
-fn check_as_read(db: State, tx: Tx, dates: [Date], told: Seen<Reading>) {
-  claim if succeeds { is_as_read(db, dates, told.value) }
-
-  ids = db.offers_wanting(dates)
-  var versions = Map<Text, Int>()
-  for done, id in ids {
-    invariant every key: Text {
-      if ids[..done].has(key) {
-        db.saved_offer(key) is some(offer) and versions.get(key) == offer.history.size
-      } else {
-        not versions.has(key)
-      }
-    }
-
-    versions[id] = access.open_in(db, tx, id, :read).offer.history.size
-  }
-
-  told.check_unchanged(
-    Reading { versions, ended_count: db.ended_count(dates) },
-    message: "The offers have changed since you read them. Nothing was booked, so look them over, and accept again.",
-  )
 }
 
 // Declines each offer that wanted one of these evenings, and has no open evening left. Call it once
@@ -227,17 +204,6 @@ fn decide(edit db: State, edit tx: Tx, take opened: Opened, status: Status, even
   summary.check_waiting(opened.offer)
   opened.offer.status = status
   opened.save(edit db, edit tx, event)
-}
-
-// Each change to an offer adds to its history, so one that's as long as it was hasn't changed.
-spec fn is_as_read(db: State, dates: [Date], reading: Reading) -> Bool {
-  every id: Text {
-    if any date in dates { is_on(db.saved_offer(id), date, :waiting) } {
-      db.saved_offer(id) is some(offer) and reading.versions.get(id) == offer.history.size
-    } else {
-      not reading.versions.has(id)
-    }
-  }
 }
 
 spec fn may_be_accepted(db: State, tx: Tx, id: Str) -> Bool {

@@ -2,7 +2,6 @@ import calls { Edit }
 import tasks
 import test_tabs { css }
 import server/scenarios { TestClient, checkpoint, wait }
-import ../share/contenders { reading_of }
 import ./account { joined, signed_in }
 import ./bookings { mark_as }
 import ./chores { chore, listed_chore }
@@ -23,16 +22,16 @@ pub fn summary_of(reader: TestClient, id: Str) -> Summary {
 }
 
 // What the page would send with an acceptance of this offer. It's empty if there's no card for it.
-pub fn told_of(decider: TestClient, made: Summary) -> Seen<Reading> {
+pub fn reading_for(decider: TestClient, made: Summary) -> Seen<Reading> {
   date = made.compared_on.first() else return Seen.of(Reading {})
   compared = decider.send(Server.comparison.for_evening(date))
-  rival = compared.rivals.first_where(it => it.summary.id == made.id) else panic("it has no card")
-  Seen.of(reading_of(compared.contenders, made.deal.dates(), rival.ended_count))
+  if not compared.rivals.any(it => it.summary.id == made.id) { panic("it has no card") }
+  Seen.of(compared.contest.reading(made.deal.dates()))
 }
 
 pub fn accept_as(decider: TestClient, id: Str) {
   made = summary_of(decider, id)
-  decider.send(Server.decisions.accept(Seen.of(made), told_of(decider, made)))
+  decider.send(Server.decisions.accept(Seen.of(made), reading_for(decider, made)))
 }
 
 pub fn take_down_as(decider: TestClient, date: Date) {
@@ -89,11 +88,11 @@ test "when two people accept at once, an evening or a chore goes to just one off
       ),
     ]
     (deciders, seen) = ([copy admin, pat], ids.map(id => summary_of(admin, id)))
-    told = seen.map(made => told_of(admin, made))
+    readings = seen.map(made => reading_for(admin, made))
     simulate(only: [], () => {
       replies = tasks.map_index(
         2,
-        i => deciders[i].post_call(Server.decisions.accept(Seen.of(seen[i]), told[i])),
+        i => deciders[i].post_call(Server.decisions.accept(Seen.of(seen[i]), readings[i])),
       )
       expect replies.count(it => it.status() == 200) == 1 and replies.all(it => it.status() < 500)
     })
@@ -107,8 +106,9 @@ test "an offer isn't decided on if it has been revised since it was read" {
     (admin, ann) = (open_hall(), joined("ann"))
     seen = Seen.of(summary_of(admin, offer(ann, friday, "Scouts", [], extra: 500)))
     revise_to(ann, newest(ann), [])
-    told = told_of(admin, newest(ann))
-    expect admin.send(Server.decisions.accept(seen, told)) fails e and e.code == "changed_elsewhere"
+    reading = reading_for(admin, newest(ann))
+    expect admin.send(Server.decisions.accept(seen, reading)) fails e
+      and e.code == "changed_elsewhere"
     expect admin.send(Server.decisions.decline(seen, "")) fails e and e.code == "changed_elsewhere"
   })
 }
@@ -128,7 +128,7 @@ test "a renter decides nothing, and nobody decides an evening that they're offer
     (scouts, own) = (offer(ann, friday, "Scouts", []), offer(pat, friday, "Pat's band", []))
     give_role(admin, "pat", :committee)
     declining = Server.decisions.decline(Seen.of(newest(ann)), "")
-    accepting = Server.decisions.accept(Seen.of(newest(ann)), told_of(admin, newest(ann)))
+    accepting = Server.decisions.accept(Seen.of(newest(ann)), reading_for(admin, newest(ann)))
     expect ann.send(accepting) fails e and e.kind is :forbidden
     expect ann.send(declining) fails e and e.kind is :forbidden
     expect accept_as(pat, own) fails e and e.message.contains("your own offer")
@@ -294,11 +294,11 @@ test "when two people accept overlapping offers at once, one gets all of its eve
       offer_for(joined("bo"), fridays(2, 3), "Choir", []),
     ]
     (deciders, seen) = ([copy admin, pat], ids.map(id => summary_of(admin, id)))
-    told = seen.map(made => told_of(admin, made))
+    readings = seen.map(made => reading_for(admin, made))
     simulate(only: [], () => {
       replies = tasks.map_index(
         2,
-        i => deciders[i].post_call(Server.decisions.accept(Seen.of(seen[i]), told[i])),
+        i => deciders[i].post_call(Server.decisions.accept(Seen.of(seen[i]), readings[i])),
       )
       expect replies.count(it => it.status() == 200) == 1 and replies.all(it => it.status() < 500)
     })
@@ -415,7 +415,7 @@ test "if an offer is raised as its rival is accepted, just one of those succeeds
     _ = offer(ann, friday, "Choir", [])
     _ = offer(bo, friday, "Band", [])
     (band, accepting) =
-      (newest(bo), Server.decisions.accept(Seen.of(newest(ann)), told_of(admin, newest(ann))))
+      (newest(bo), Server.decisions.accept(Seen.of(newest(ann)), reading_for(admin, newest(ann))))
     simulate(only: [], () => {
       _ = tasks.map_index(2, i => {
         if i == 0 {

@@ -9,8 +9,8 @@ import ../share/evening_share { Share }
 import ../share/money { Extra, Usd }
 import ./account { joined, signed_in }
 import ./chores { Chore, chore }
-import ./comparison { Record }
-import ./decisions { summary_of, told_of }
+import ./comparison { Comparison, Record }
+import ./decisions { summary_of, reading_for }
 import ./desk { Totals }
 import ./evenings { Evening, evening }
 import ./main { play }
@@ -175,8 +175,9 @@ fn Season.send_act(self, client: TestClient, position: Int, act: Act) {
       _ = client.send(Server.offers.revise(id, Seen.of(deal), change))
     }
     :withdraw => client.send(Server.offers.withdraw(id))
-    :accept =>
-      client.send(Server.decisions.accept(seen, told_of(@clients[Int(Person.admin)], seen.value)))
+    :accept => client.send(
+      Server.decisions.accept(seen, reading_for(@clients[Int(Person.admin)], seen.value))
+    )
     :decline => client.send(Server.decisions.decline(seen, ""))
     :mark(number, outcome) => client.send(Server.bookings.mark(seen, @chore_id(number), outcome))
     :pay(amount, is_confirmed) => {
@@ -187,8 +188,8 @@ fn Season.send_act(self, client: TestClient, position: Int, act: Act) {
     :take_back(amount) => client.send(Server.bookings.take_back_refund(seen, amount, ""))
     :call_off(day) => client.send(Server.bookings.call_off(seen, date_of(day), ""))
     :move(from, to) => {
-      told = Seen.of(Int(@paper.waiting_on(to).size))
-      client.send(Server.bookings.move_evening(seen, date_of(from), date_of(to), told, ""))
+      waiting_count = Seen.of(Int(@paper.waiting_on(to).size))
+      client.send(Server.bookings.move_evening(seen, date_of(from), date_of(to), waiting_count, ""))
     }
     :cancel => client.send(Server.bookings.cancel(seen, ""))
   }
@@ -309,14 +310,16 @@ fn Season.compare_postings(self) {
 fn Season.compare_rivals(self) {
   waiting = @paper.slips.filter(it => it.status is :waiting)
   for day in Set.of(waiting.flat_map(it => it.days())) {
-    rivals = @clients[Int(Person.admin)].send(Server.comparison.for_evening(date_of(day))).rivals
+    Comparison { rivals, contest, .. } =
+      @clients[Int(Person.admin)].send(Server.comparison.for_evening(date_of(day)))
     slips = @paper.waiting_on(day)
     expect rivals.map(it => (it.renter.lower_ascii(), it.summary.deal, it.record))
       == slips.map(it => (Text(it.renter.name), @deal_in(it), @record_of(it.renter)))
     for i, rival in rivals {
       expect rival.share == share_of(slips[i], day)
       if @paper.standing(slips[i]) is :waiting {
-        expect rival.overlap_count == waiting.count(it => it.shares_a_day(slips[i])) - 1
+        expect contest.reading(rival.summary.deal.dates()).other_count()
+          == waiting.count(it => it.shares_a_day(slips[i])) - 1
       }
 
       expect (rival.bar is none) == (@paper.bar_on(slips[i].renter) is none)

@@ -98,11 +98,6 @@ pub fn State.offers_wanting(self, dates: [time.Date]) -> List<Text> {
   ids.keys()
 }
 
-// How many offers for each of these evenings have been withdrawn or declined, added up.
-pub fn State.ended_count(self, dates: [time.Date]) -> Int {
-  dates.sum(date => @offers.count_by(it => it.ended_date, date))
-}
-
 // Whether this person has an offer waiting on an evening.
 pub fn State.is_offering(self, user_id: Str, date: time.Date) -> Bool {
   claim if booking_spec.is_offering(self, user_id, date) { result }

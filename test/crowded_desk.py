@@ -76,7 +76,7 @@ def fill_hall(admin):
 
     booking = joined("ann").offer("Choir", DATES[0], [])
     seen = lambda: admin.call("statement/of_offer", id=booking)["summary"]
-    admin.call("decisions/accept", seen=seen(), told={"versions": {booking: 1}, "ended_count": 0})
+    admin.call("decisions/accept", seen=seen(), reading={"versions": {booking: 1}, "ended_count": 0})
     admin.call("bookings/record_payment", seen=seen(), amount=50, note="")
 
     spammers = [joined(f"junk{number}") for number in range(11)]

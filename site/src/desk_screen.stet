@@ -42,9 +42,9 @@ view Figures(totals: Totals) {
 }
 
 // Evenings that have just the same offers share a row, so that one offer doesn't fill the desk.
-data Contest { positions: List<Size>, dates: List<Date> }
+data DeskRow { positions: List<Size>, dates: List<Date> }
 
-fn contests_among(waiting: [Pending]) -> List<Contest> {
+fn rows_for(waiting: [Pending]) -> List<DeskRow> {
   var positions_on = Map<Date, List<Size>>()
   for position, offer in waiting {
     for date in offer.compared_on { positions_on.get_or_insert(date, []).push(position) }
@@ -55,15 +55,15 @@ fn contests_among(waiting: [Pending]) -> List<Contest> {
     dates_for.get_or_insert(positions_on[date], []).push(date)
   }
 
-  dates_for.map((positions, dates) => Contest { positions, dates })
+  dates_for.map((positions, dates) => DeskRow { positions, dates })
 }
 
 view Undecided(waiting: [Pending], has_more: Bool) {
   if waiting.is_empty() { <p class="muted">"No offers are waiting."</p> }
   <ul class="list undecided">
-    for contest in contests_among(waiting) key contest.dates[0] {
-      (date, more) = (contest.dates[0], contest.dates.size - 1)
-      to_revise = contest.positions.count(i => waiting[i].standing is :needs_revising)
+    for row in rows_for(waiting) key row.dates[0] {
+      (date, more) = (row.dates[0], row.dates.size - 1)
+      to_revise = row.positions.count(i => waiting[i].standing is :needs_revising)
       <li>
         <DateTile date={date}/>
         <div>
@@ -71,7 +71,7 @@ view Undecided(waiting: [Pending], has_more: Bool) {
           if more > 0 {
             <small>"and {more.with_noun("later evening", "later evenings")}"</small>
           }
-          <small>{locale.list(contest.positions.map(i => Text(waiting[i].group)))}</small>
+          <small>{locale.list(row.positions.map(i => Text(waiting[i].group)))}</small>
         </div>
         if to_revise > 0 {
           <span class="badge warning">"{to_revise} to be revised"</span>

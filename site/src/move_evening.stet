@@ -10,7 +10,7 @@ import ../../src/summary { Summary }
 import ./evening_parts { hours }
 import ./form_parts { Field, FormButtons, FormDialog }
 
-data Move { from: Date, to: Date, told: Seen<Int>, reason: Note }
+data Move { from: Date, to: Date, waiting_count: Seen<Int>, reason: Note }
 
 pub view MoveButton(offer: Summary) {
   live decision = calls.deciding_on(offer)
@@ -23,8 +23,8 @@ pub view MoveButton(offer: Summary) {
         key={offer.id}
         offer={offer}
         on.move={
-          Move { from, to, told, reason } = value
-          await Server.bookings.move_evening(@decision.seen, from, to, told, reason)
+          Move { from, to, waiting_count, reason } = value
+          await Server.bookings.move_evening(@decision.seen, from, to, waiting_count, reason)
           @is_asking = false
         }
         on.cancel={@is_asking = false}
@@ -44,7 +44,7 @@ view MoveForm(offer: Summary, on.move: Move, on.cancel) {
 
   fn send(reason: Note) {
     (some(old_date), some(new_date)) = (@from, @to) else return
-    await on.move(Move { from: old_date, to: new_date, told: @waiting.seen, reason })
+    await on.move(Move { from: old_date, to: new_date, waiting_count: @waiting.seen, reason })
   }
 
   <form on.submit={await send(form)}>

@@ -1,7 +1,7 @@
 // An evening's offers side by side, by the money that each raises and the work that it gains.
 // An offer for several evenings counts for this one's share.
 import locale
-import ../../share/contenders { Contender }
+import ../../share/contenders { Contest }
 import ../../share/evening_share { Share }
 import ../../share/money { Usd, dollars }
 import ../../src/comparison { Comparison, Rival }
@@ -42,12 +42,12 @@ pub view OfferComparison(compared: Comparison) {
   } else if compared.rivals.is_empty() {
     <p class="empty">"No offers are waiting on this evening."</p>
   } else {
-    <Ranking rivals={compared.rivals} contenders={compared.contenders}/>
+    <Ranking rivals={compared.rivals} contest={compared.contest}/>
     <OtherEvenings compared={compared}/>
   }
 }
 
-view Ranking(rivals: [Rival], contenders: [Contender]) {
+view Ranking(rivals: [Rival], contest: Contest) {
   var measure = Measure.total
   live ranked = rivals.sorted_by(it => (not can_be_accepted(it), -@measure.of(it.share)))
 
@@ -67,7 +67,7 @@ view Ranking(rivals: [Rival], contenders: [Contender]) {
   </div>
   <ol class="cards">
     for rival in @ranked key rival.summary.id {
-      <RivalCard rival={rival} contenders={contenders} best={best_of(rivals)} scale={@scale}/>
+      <RivalCard rival={rival} contest={contest} best={best_of(rivals)} scale={@scale}/>
     }
   </ol>
 }
@@ -75,7 +75,7 @@ view Ranking(rivals: [Rival], contenders: [Contender]) {
 // These have no card here, but an acceptance can take an evening from them.
 view OtherEvenings(compared: Comparison) {
   live rival_ids = Set.of(compared.rivals.map(it => it.summary.id))
-  live others = compared.contenders.filter(it => not @rival_ids.has(it.id))
+  live others = compared.contest.contenders.filter(it => not @rival_ids.has(it.id))
 
   if not @others.is_empty() {
     <section>

@@ -3,7 +3,7 @@ import calls { Seen }
 import locale
 import router
 import widgets/dialog
-import ../../share/contenders { Contender, reading_of }
+import ../../share/contenders { Contest }
 import ../../share/deal { Deal }
 import ../../share/money { Usd, dollars }
 import ../../src/comparison { Rival }
@@ -19,7 +19,7 @@ pub fn can_be_accepted(rival: Rival) -> Bool {
   rival.summary.standing is :waiting and rival.bar is none
 }
 
-pub view RivalCard(rival: Rival, contenders: [Contender], best: Best?, scale: Usd) {
+pub view RivalCard(rival: Rival, contest: Contest, best: Best?, scale: Usd) {
   live offer = rival.summary
   live to_beat: Best? = if can_be_accepted(rival) { best } else { none }
 
@@ -52,7 +52,7 @@ pub view RivalCard(rival: Rival, contenders: [Contender], best: Best?, scale: Us
     if rival.refusal is some(reason) {
       <p class="muted">{reason}</p>
     } else {
-      <DecisionButtons rival={rival} contenders={contenders}/>
+      <DecisionButtons rival={rival} contest={contest}/>
     }
   </li>
 }
@@ -116,7 +116,7 @@ view Whole(deal: Deal) {
 }
 
 // What the committee is told before they accept.
-fn consequences(deal: Deal, overlap_count: Int) -> Text {
+fn consequences(deal: Deal, other_count: Int) -> Text {
   gain = "The hall gets {dollars(deal.cash())} in cash and {dollars(deal.work())} in work"
   count = deal.evenings.size
   (span, same) = if count > 1 {
@@ -125,16 +125,16 @@ fn consequences(deal: Deal, overlap_count: Int) -> Text {
     ("", "this evening")
   }
 
-  others = match overlap_count {
+  others = match other_count {
     0 => "No other offer wants {same}."
     1 => "1 other offer wants {same}. It's declined, or has to be revised if it has another open evening."
-    else => "{overlap_count} other offers want {same}. Each is declined, or has to be revised if it has another open evening."
+    else => "{other_count} other offers want {same}. Each is declined, or has to be revised if it has another open evening."
   }
 
   "{gain}{span}. {others}"
 }
 
-view DecisionButtons(rival: Rival, contenders: [Contender]) {
+view DecisionButtons(rival: Rival, contest: Contest) {
   live offer = rival.summary
   live decision = calls.deciding_on(@offer)
   var is_declining = false
@@ -146,13 +146,13 @@ view DecisionButtons(rival: Rival, contenders: [Contender]) {
       disabled={not can_be_accepted(rival)}
       on.click={
         // allow(unchecked-edit): The question is worded now, so its answer goes with these offers.
-        told = Seen.of(reading_of(contenders, @offer.deal.dates(), rival.ended_count))
+        reading = Seen.of(contest.reading(@offer.deal.dates()))
         if await dialog.confirm(
           "Book the hall for {@offer.group}?",
-          detail: consequences(@offer.deal, rival.overlap_count),
+          detail: consequences(@offer.deal, reading.value.other_count()),
           accept: "Book it",
         ) {
-          await Server.decisions.accept(@decision.seen, told)
+          await Server.decisions.accept(@decision.seen, reading)
           router.push("/offers/{@offer.id}")
         }
       }
