@@ -83,6 +83,45 @@ pub proof fn requests_strand_nobody(
   claim declines_just_the_stranded(before, after, today, lost)
 }
 
+// If one offer has gained only these evenings and chores, and nothing else has changed, then only
+// an offer that wants one of them can have been snagged.
+pub proof fn only_rivals_are_snagged(
+  before: State,
+  after: State,
+  booking_id: Str,
+  dates: [Date],
+  chore_ids: [Text],
+) {
+  spec (was, booking) = (before.saved_offer(booking_id), after.saved_offer(booking_id))
+
+  require identical(after, State { ..before, offers: after.offers })
+  require after.offers.differs_only_at(before.offers, booking_id)
+  require booking?.status == :accepted
+  require every date: Date {
+    if is_on(booking, date, :accepted) { dates.has(date) or is_on(was, date, :accepted) }
+  }
+
+  require every id: Text {
+    if has_chore(booking, id) { chore_ids.has(id) or has_chore(was, id) }
+  }
+
+  claim every id: Text {
+    if has_request_if_snagged(before, id) {
+      has_request_if_snagged(after, id)
+        or any date in dates { is_on(after.saved_offer(id), date, :waiting) }
+        or any chore_id in chore_ids { is_waiting_with(after.saved_offer(id), chore_id) }
+    }
+  }
+
+  prove every date: Date {
+    if not dates.has(date) and is_unbooked(before, date) { is_unbooked(after, date) }
+  }
+
+  prove every id: Text {
+    if not chore_ids.has(id) and is_free(before, id) { is_free(after, id) }
+  }
+}
+
 pub spec fn is_as_posted(db: State, deal: Deal) -> Bool {
   every slot in deal.evenings { db.evenings.row(slot.date)?.terms == slot.terms }
 }
@@ -108,6 +147,13 @@ pub spec fn is_waiting_with(saved: Offer?, chore_id: Str) -> Bool {
 pub spec fn has_request_if_snagged(db: State, id: Str) -> Bool {
   if db.saved_offer(id) is some(offer) and offer.status is :waiting {
     fits_what_is_posted(db, offer) or db.revision_requests.row(id) is not none
+  }
+}
+
+// Whether each offer that this change has snagged has a request to revise it.
+pub spec fn asks_all_that_it_snags(before: State, after: State) -> Bool {
+  every id: Text {
+    if has_request_if_snagged(before, id) { has_request_if_snagged(after, id) }
   }
 }
 

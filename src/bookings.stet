@@ -7,8 +7,9 @@ import ../share/deal { Deal, Note, Outcome, Slot }
 import ../share/money { Amount, Usd, dollars }
 import ./access { Opened }
 import ./bill_spec
-import ./booking_spec { has_request_if_snagged, is_free, is_on, is_unbooked }
+import ./booking_spec { is_free, is_on }
 import ./decisions
+import ./lost_evenings
 import ./offer_row { Offer }
 import ./offers
 import ./revision_requests
@@ -82,9 +83,7 @@ export mutation mark(
   }
 
   if pledge.outcome is :missed { revision_requests.for_chores(edit db, edit tx, [chore_id]) }
-  prove every id: Text {
-    if has_request_if_snagged(old db, id) { has_request_if_snagged(db, id) }
-  }
+  prove booking_spec.asks_all_that_it_snags(old db, db)
 }
 
 // `seen` has what was already paid, so two people can't both record the same check. `due_back`
@@ -254,11 +253,7 @@ export mutation move_evening(
       and db.offers.row(seen.value.id)?.owner == (old db).offers.row(seen.value.id)?.owner
   }
 
-  claim if succeeds {
-    every id: Text {
-      if has_request_if_snagged(old db, id) { has_request_if_snagged(db, id) }
-    }
-  }
+  claim if succeeds { booking_spec.asks_all_that_it_snags(old db, db) }
 
   var opened = open_booking(db, tx, seen)
   if opened.offer.status is :canceled { fail calls.invalid("That booking has been canceled.") }
@@ -286,27 +281,10 @@ export mutation move_evening(
   opened.save(edit db, edit tx, :moved(from, to, reason))
   prove was_moved(old db, db, seen.value.id, from, to, reason)
   prove added_to_bill(old db, db, seen.value.id) == 0
+  proof booking_spec.only_rivals_are_snagged(old db, db, seen.value.id, [to], [])
 
   // One of those offers may be from this same group.
-  decisions.decline_stranded(edit db, edit tx, [to], "The evening went to another booking.")
-  spec decided = db
-  prove every date: Date {
-    if date != to and is_unbooked(old db, date) { is_unbooked(db, date) }
-  }
-
-  prove every id: Text {
-    if is_free(old db, id) { is_free(db, id) }
-  }
-
-  // So only an offer that wants the new evening can have been snagged.
-  prove every id: Text {
-    if has_request_if_snagged(old db, id) {
-      has_request_if_snagged(db, id) or is_on(db.saved_offer(id), to, :waiting)
-    }
-  }
-
-  revision_requests.for_evenings(edit db, edit tx, [to])
-  proof booking_spec.requests_strand_nobody(old db, decided, db, (old db).today((old tx).now), [to])
+  lost_evenings.take_from_offers(edit db, edit tx, [to], "The evening went to another booking.")
 }
 
 // Frees all of its evenings, and any of its chores that aren't done.

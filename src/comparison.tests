@@ -142,7 +142,7 @@ test "an offer for several evenings is ranked on each by that evening's share"
     ]
     tab.click("Accept Ann")
     expect tab.screen().contains(
-      "The hall gets $400 in cash and $150 in work, for 2 evenings. 2 other offers want one or more of them."
+      "The hall gets $400 in cash and $150 in work, for 2 evenings. 2 other offers want one or more of them. Each is declined, or has to be revised if it has another open evening."
     )
     tab.click("Book it")
     expect newest(ann).balance == 400

@@ -1,16 +1,13 @@
 // The committee's answer to an offer.
 import calls { Seen }
-import time { Date }
 import server/backend { Staff, Tx, User }
 import ../share/contenders { Reading }
 import ../share/deal { Note }
 import ../share/history { Event }
 import ./access { Opened }
-import ./booking_spec {
-  declines_just_the_stranded, has_request_if_snagged, is_competing, is_free, is_on, is_stranded,
-  is_unbooked, is_waiting_with,
-}
+import ./booking_spec { declines_just_the_stranded, is_competing }
 import ./contest { is_as_read }
+import ./lost_evenings
 import ./offer_row { Offer, Status }
 import ./revision_requests
 import ./roles { Role }
@@ -55,71 +52,19 @@ export mutation accept(
   // The proof of `State.rules` goes by these.
   claim access.is_same_change(old tx, tx)
   claim revision_requests.only_adds_requests(State { ..old db, offers: db.offers }, db)
-  claim if succeeds {
-    may_be_accepted(old db, old tx, seen.value.id)
-      and was_decided(old db, db, old tx, seen.value.id, :accepted)
-      and every id: Text {
-        id == seen.value.id
-          or was_decided(old db, db, old tx, id, :declined)
-          or identical(db.offers.row(id), (old db).offers.row(id))
-      }
-  }
-
-  claim if succeeds {
-    every id: Text {
-      if has_request_if_snagged(old db, id) { has_request_if_snagged(db, id) }
-    }
-  }
+  claim if succeeds { may_be_accepted(old db, old tx, seen.value.id) }
+  claim if succeeds { accepts_just_one(old db, db, old tx, seen.value.id) }
+  claim if succeeds { booking_spec.asks_all_that_it_snags(old db, db) }
 
   opened = access.open_in(db, tx, seen.value.id, :decide)
-  summary.check_waiting(opened.offer)
-  current = summary.of(db, db.today(tx.now), opened)
-  if current.standing is :lapsed { fail calls.invalid("That evening has already passed.") }
-  if access.bar_on(tx.members, opened.renter_id) is some(bar) { fail calls.invalid(bar) }
-  if current.snags.first() is some(snag) {
-    fail calls.invalid("{snag} This offer has to be revised before it can be accepted.")
-  }
-
-  seen.check_unchanged(current)
-  dates = current.deal.dates()
+  seen.check_unchanged(acceptable(db, tx, opened))
+  (dates, chore_ids) = (opened.offer.deal.dates(), opened.offer.deal.pledges.map(it => it.chore_id))
   contest.check_as_read(db, tx, dates, reading)
+
   decide(edit db, edit tx, opened, :accepted, :accepted)
-  decline_stranded(edit db, edit tx, dates, "The evening went to another group.")
-  chore_ids = current.deal.pledges.map(it => it.chore_id)
-  spec decided = db
-  prove every date: Date {
-    if not dates.has(date) and is_unbooked(old db, date) { is_unbooked(db, date) }
-  }
-
-  prove every id: Text {
-    if not chore_ids.has(id) and is_free(old db, id) { is_free(db, id) }
-  }
-
-  // So only an offer that wants one of these evenings or chores can have been snagged.
-  prove every id: Text {
-    if has_request_if_snagged(old db, id) {
-      has_request_if_snagged(db, id)
-        or any date in dates { is_on(db.saved_offer(id), date, :waiting) }
-        or any chore_id in chore_ids { is_waiting_with(db.saved_offer(id), chore_id) }
-    }
-  }
-
-  revision_requests.for_evenings(edit db, edit tx, dates)
-  prove every id: Text {
-    if has_request_if_snagged(old db, id) {
-      has_request_if_snagged(db, id)
-        or any chore_id in chore_ids { is_waiting_with(db.saved_offer(id), chore_id) }
-    }
-  }
-
+  proof booking_spec.only_rivals_are_snagged(old db, db, seen.value.id, dates, chore_ids)
+  lost_evenings.take_from_offers(edit db, edit tx, dates, "The evening went to another group.")
   revision_requests.for_chores(edit db, edit tx, chore_ids)
-  proof booking_spec.requests_strand_nobody(
-    old db,
-    decided,
-    db,
-    (old db).today((old tx).now),
-    dates,
-  )
 }
 
 export mutation decline(
@@ -138,63 +83,21 @@ export mutation decline(
   decide(edit db, edit tx, opened, :declined, :declined(reason))
 }
 
-// Declines each offer that wanted one of these evenings, and has no open evening left. Call it once
-// they've been booked or taken down.
-pub fn decline_stranded(edit db: State, edit tx: Tx, lost: [Date], reason: Note) {
-  claim access.changes_only_offers(old db, db, old tx, tx)
-  claim if succeeds {
-    declines_just_the_stranded(old db, db, (old db).today((old tx).now), lost)
+// How the offer stands. Fails unless it can be accepted.
+fn acceptable(db: State, tx: Tx, opened: Opened) -> Summary {
+  summary.check_waiting(opened.offer)
+  current = summary.of(db, db.today(tx.now), opened)
+  if current.standing is :lapsed { fail calls.invalid("That evening has already passed.") }
+  if access.bar_on(tx.members, opened.renter_id) is some(bar) { fail calls.invalid(bar) }
+  if current.snags.first() is some(snag) {
+    fail calls.invalid("{snag} This offer has to be revised before it can be accepted.")
   }
 
-  claim if succeeds {
-    every id: Text {
-      if is_stranded(old db, (old db).today((old tx).now), lost, id) {
-        was_decided(old db, db, old tx, id, :declined)
-      } else {
-        identical(db.offers.row(id), (old db).offers.row(id))
-      }
-    }
-  }
-
-  ids = stranded_offers(db, tx, db.today(tx.now), lost)
-  for done, id in ids {
-    invariant every key: Text {
-      if ids[..done].has(key) {
-        was_decided(old db, db, old tx, key, :declined)
-      } else {
-        identical(db.offers.row(key), (old db).offers.row(key))
-      }
-    }
-
-    opened = access.open_in(db, tx, id, :close)
-    is_for_one = opened.offer.deal.evenings.size == 1
-    why: Note = if is_for_one { reason } else { "None of its evenings is still open." }
-    decide(edit db, edit tx, opened, :declined, :declined(why))
-  }
-
-  prove every date: Date { is_unbooked(db, date) == is_unbooked(old db, date) }
+  current
 }
 
-fn stranded_offers(db: State, tx: Tx, today: Date, lost: [Date]) -> List<Text> {
-  claim if succeeds {
-    every id: Text { result.has(id) == is_stranded(db, today, lost, id) }
-  }
-
-  var stranded = List<Text>()
-  ids = db.offers_wanting(lost)
-  for done, id in ids {
-    invariant every key: Text {
-      stranded.has(key) == (ids[..done].has(key) and is_stranded(db, today, lost, key))
-    }
-
-    offer = access.open_in(db, tx, id, :read).offer
-    if not db.has_open_evening(today, offer) { stranded.push(id) }
-  }
-
-  stranded
-}
-
-fn decide(edit db: State, edit tx: Tx, take opened: Opened, status: Status, event: Event) {
+// Ends a waiting offer's wait. It doesn't check that the offer can have this status.
+pub fn decide(edit db: State, edit tx: Tx, take opened: Opened, status: Status, event: Event) {
   proved require opened.is_as_saved(db) and opened.is_for_deciding(tx)
   proved require event is :accepted | :declined(_)
   claim access.changes_only_offers(old db, db, old tx, tx)
@@ -216,6 +119,15 @@ spec fn may_be_accepted(db: State, tx: Tx, id: Str) -> Bool {
     and every slot in offer.deal.evenings { slot.date >= db.today(tx.now) }
     and booking_spec.fits_what_is_posted(db, offer)
     and db.revision_requests.row(id) is none
+}
+
+// Whether this offer has been accepted, and any other that has changed has been declined.
+spec fn accepts_just_one(before: State, after: State, tx: Tx, accepted_id: Str) -> Bool {
+  was_decided(before, after, tx, accepted_id, :accepted) and every id: Text {
+    id == accepted_id
+      or was_decided(before, after, tx, id, :declined)
+      or identical(after.offers.row(id), before.offers.row(id))
+  }
 }
 
 // Whether a committee member has given someone else's waiting offer this status, and left its deal

@@ -1,6 +1,7 @@
 import calls { Edit }
 import tasks
 import test_tabs { css }
+import time { Date }
 import server/scenarios { TestClient, checkpoint, wait }
 import ./account { joined, signed_in }
 import ./bookings { mark_as }

@@ -5,8 +5,8 @@ import server/backend { Now, Staff, Tx, User }
 import ../share/deal { Note, Terms }
 import ./access
 import ./booking_spec
-import ./decisions
 import ./entries
+import ./lost_evenings
 import ./revision_requests
 import ./state { State }
 
@@ -95,12 +95,7 @@ export mutation take_down(
   seen.check_unchanged(evening_to_change(db, tx.now, date))
   access.check_may_take_evening(db, tx, date)
   db.evenings.remove(date)
-  decisions.decline_stranded(edit db, edit tx, [date], "The evening was taken down.")
-  spec decided = db
-  revision_requests.for_evenings(edit db, edit tx, [date])
-  proof booking_spec.requests_strand_nobody(old db, decided, db, (old db).today((old tx).now), [
-    date,
-  ])
+  lost_evenings.take_from_offers(edit db, edit tx, [date], "The evening was taken down.")
 }
 
 fn listed(db: State, user: User?, today: Date, date: Date) -> ListedEvening {

@@ -14,6 +14,7 @@ import ../../src/evenings { ListedEvening }
 import ./evening_forms { EditEveningDialog }
 import ./evening_parts { hours }
 import ./layout { Shell }
+import ./lost_evening { fate }
 import ./new_offer { NewOfferForm }
 import ./offer_comparison { OfferComparison }
 import ./offer_form { open_for, open_ones }
@@ -89,7 +90,7 @@ view EveningButtons(listed: ListedEvening) {
       on.click={
         if await dialog.confirm(
           "Take down this evening?",
-          detail: "An offer that's waiting on it is declined, or has to be revised if it has another open evening.",
+          detail: fate("An offer that's waiting on it is"),
           accept: "Take it down",
           is_destructive: true,
         ) {

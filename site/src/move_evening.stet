@@ -9,6 +9,7 @@ import ../../src/evenings { ListedEvening }
 import ../../src/summary { Summary }
 import ./evening_parts { hours }
 import ./form_parts { Field, FormButtons, FormDialog }
+import ./lost_evening { fate }
 
 data Move { from: Date, to: Date, waiting_count: Seen<Int>, reason: Note }
 
@@ -92,8 +93,8 @@ fn consequence(picked: ListedEvening, agreed: Terms?) -> Text {
 
   match picked.waiting_count {
     0 => "No offers are waiting on that evening."
-    1 => "1 offer is waiting on that evening. It's declined, or has to be revised if it has another open evening."
-    else => "{picked.waiting_count} offers are waiting on that evening. Each is declined, or has to be revised if it has another open evening."
+    1 => "1 offer is waiting on that evening. {fate("It's")}"
+    else => "{picked.waiting_count} offers are waiting on that evening. {fate("Each is")}"
   }
 }
 

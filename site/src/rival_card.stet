@@ -10,6 +10,7 @@ import ../../src/comparison { Rival }
 import ../../src/decisions
 import ./evening_parts { EveningList }
 import ./form_parts { Field, FormButtons, FormDialog }
+import ./lost_evening { fate }
 import ./offer_parts { Snags, StandingBadge, percent }
 
 // The most of each that any offer brings.
@@ -127,8 +128,8 @@ fn consequences(deal: Deal, other_count: Int) -> Text {
 
   others = match other_count {
     0 => "No other offer wants {same}."
-    1 => "1 other offer wants {same}. It's declined, or has to be revised if it has another open evening."
-    else => "{other_count} other offers want {same}. Each is declined, or has to be revised if it has another open evening."
+    1 => "1 other offer wants {same}. {fate("It's")}"
+    else => "{other_count} other offers want {same}. {fate("Each is")}"
   }
 
   "{gain}{span}. {others}"
