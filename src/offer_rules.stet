@@ -3,15 +3,135 @@
 import time { Date }
 import server/members { Members }
 import server/private_rows { Private }
+import server/saved_state { Tx }
 import ../share/deal { Deal, Pledge, Slot, max_evenings }
+import ./booking_spec {
+  accepts_unrevised_rival, kept_chores_are_listed, no_chore_counts_twice,
+  only_refunds_are_taken_back, refunds_are_covered, snagged_offers_have_requests,
+}
 import ./offer_row { Offer }
 import ./roles { Role }
-import ./state { State }
+import ./state { State, proved_rule }
 
 // Anyone can join, and no offer is erased, so these limit what one account can make the server
 // keep.
 pub const max_offers_per_evening = 10
 pub const max_revisions = 100
+
+pub fn enforce(before: State, after: State, edit tx: Tx, is_committee: Bool) {
+  proved_rule(
+    edit tx,
+    "an offer is never erased, or given to someone else",
+    keeps_owners(before, after),
+  )
+  proved_rule(
+    edit tx,
+    "each step of an offer is taken by the right person",
+    each_change(before, after, it => it.is_by_right_person(tx.user_id, is_committee)),
+  )
+  proved_rule(
+    edit tx,
+    "nobody on the committee makes or revises an offer",
+    not is_committee or each_change(before, after, it => it.has_stopped_waiting()),
+  )
+  proved_rule(
+    edit tx,
+    "no offer is accepted while its renter is on the committee or disabled",
+    each_change(before, after, it => it.books_an_eligible_renter(tx.members)),
+  )
+  if not tx.skips_proof {
+    proved require not accepts_unrevised_rival(before, after)
+  }
+
+  // This isn't proved, since `make` and `revise` claim nothing about how many offers there are.
+  tx.guard_rule(
+    "a renter's offers for an evening, and each one's evenings and revisions, are limited",
+    each_change(before, after, it => it.is_within_limits(after)),
+  )
+
+  enforce_revisions(before, after, edit tx)
+  enforce_bills(before, after, edit tx)
+  enforce_terms(before, after, edit tx)
+}
+
+fn enforce_revisions(before: State, after: State, edit tx: Tx) {
+  proved_rule(
+    edit tx,
+    "a request to revise stands until the offer is sent again",
+    keeps_requests(before, after),
+  )
+  proved_rule(
+    edit tx,
+    "no offer is accepted while a request to revise it stands",
+    each_change(before, after, it => it.heeds_any_request(before)),
+  )
+  proved_rule(
+    edit tx,
+    "only a revision changes what's offered, apart from moving or calling off a booked evening",
+    each_change(before, after, it => it.keeps_what_was_offered()),
+  )
+  if not tx.skips_proof {
+    proved require if snagged_offers_have_requests(before) { snagged_offers_have_requests(after) }
+  }
+}
+
+fn enforce_bills(before: State, after: State, edit tx: Tx) {
+  proved_rule(
+    edit tx,
+    "only a booking's chores are marked",
+    each_change(before, after, it => it.marks_only_a_booking()),
+  )
+  proved_rule(
+    edit tx,
+    "money is only recorded on a booking",
+    each_change(before, after, it => it.pays_only_on_a_booking()),
+  )
+  proved_rule(
+    edit tx,
+    "an offer's history only grows",
+    each_change(before, after, it => it.keeps_history()),
+  )
+
+  // These three rest on the earlier rows being right, so what's proved is that they stay right.
+  tx.guard_rule(
+    "no more is refunded than was paid",
+    each_change(before, after, it => it.refunds_only_payments()),
+  )
+  tx.guard_rule(
+    "no more is taken back than was refunded",
+    each_change(before, after, it => it.takes_back_only_refunds()),
+  )
+  tx.guard_rule(
+    "no offer counts a chore twice",
+    each_change(before, after, it => it.counts_chores_once()),
+  )
+  if not tx.skips_proof {
+    proved require if refunds_are_covered(before) { refunds_are_covered(after) }
+    proved require if only_refunds_are_taken_back(before) { only_refunds_are_taken_back(after) }
+    proved require if no_chore_counts_twice(before) { no_chore_counts_twice(after) }
+  }
+}
+
+fn enforce_terms(before: State, after: State, edit tx: Tx) {
+  proved_rule(
+    edit tx,
+    "nobody commits to a day that has passed",
+    each_change(before, after, it => it.is_in_time(after.today(tx.now))),
+  )
+  proved_rule(
+    edit tx,
+    "nobody commits to terms that aren't posted",
+    each_change(before, after, it => it.matches_what_is_posted(after)),
+  )
+  proved_rule(
+    edit tx,
+    "a booking only gains a chore as it's listed",
+    each_change(before, after, it => it.gains_only_listed_chores(after)),
+  )
+  if not tx.skips_proof {
+    proved require if kept_chores_are_listed(before) { kept_chores_are_listed(after) }
+  }
+}
 
 // One offer's change. `was` is none for a new offer.
 pub data Change { id: Text, renter_id: Text, was: Offer?, offer: Offer }
@@ -35,14 +155,26 @@ pub fn each_change(before: State, after: State, rule: fn(Change) -> Bool) -> Boo
   })
 }
 
+fn keeps_owners(before: State, after: State) -> Bool {
+  after.offers.all_changes(before.offers, (_, old_row, new_row) => {
+    new_row is some(row) and (old_row is none or old_row?.owner == row.owner)
+  })
+}
+
+fn keeps_requests(before: State, after: State) -> Bool {
+  after.revision_requests.all_changes(before.revision_requests, (id, _, request) => {
+    request is not none or is_sent_again(before, after, id)
+  })
+}
+
 // Whether an offer has changed and is still waiting, which only its renter can bring about.
-pub fn is_sent_again(before: State, after: State, id: Str) -> Bool {
+fn is_sent_again(before: State, after: State, id: Str) -> Bool {
   row = after.offers.get(id) else return false
   Change { was, offer, .. } = Change(id, before.offers.get(id), row)
   offer.status is :waiting and was?.history.size != offer.history.size
 }
 
-pub fn Change.is_by_right_person(self, user_id: Str, is_committee: Bool) -> Bool {
+fn Change.is_by_right_person(self, user_id: Str, is_committee: Bool) -> Bool {
   is_own = @renter_id == user_id
   may_decide = is_committee and not is_own
   was = @was else return is_own and @offer.status is :waiting
@@ -54,7 +186,13 @@ pub fn Change.is_by_right_person(self, user_id: Str, is_committee: Bool) -> Bool
   }
 }
 
-pub fn Change.keeps_what_was_offered(self) -> Bool {
+fn Change.has_stopped_waiting(self) -> Bool { @offer.status is not :waiting }
+
+fn Change.heeds_any_request(self, before: State) -> Bool {
+  not @is_acceptance() or not before.revision_requests.has(@id)
+}
+
+fn Change.keeps_what_was_offered(self) -> Bool {
   was = @was else return true
   if @offer.status is :waiting { return @offer.email == was.email }
 
@@ -102,7 +240,7 @@ fn are_same_chores(these: [Pledge], those: [Pledge]) -> Bool {
 }
 
 // Only the committee changes a booking, so these two keep a renter from doing either themselves.
-pub fn Change.marks_only_a_booking(self) -> Bool {
+fn Change.marks_only_a_booking(self) -> Bool {
   if @offer.status is :waiting { return @offer.deal.pledges.all(it => it.outcome is :to_do) }
   was = @was else return false
   match (was.status, @offer.status) {
@@ -119,22 +257,25 @@ fn only_undoes_done(before: [Pledge], after: [Pledge]) -> Bool {
   }
 }
 
-pub fn Change.pays_only_on_a_booking(self) -> Bool {
+fn Change.pays_only_on_a_booking(self) -> Bool {
   was = @was else return @offer.paid() == 0
   was.status is :accepted | :canceled or @offer.paid() == was.paid()
 }
 
-pub fn Change.keeps_history(self) -> Bool {
+fn Change.refunds_only_payments(self) -> Bool { @offer.paid() >= 0 }
+fn Change.takes_back_only_refunds(self) -> Bool { @offer.refunded() >= 0 }
+
+fn Change.keeps_history(self) -> Bool {
   earlier = @was?.history else return true
   earlier.size < @offer.history.size and @offer.history[..earlier.size] == earlier
 }
 
-pub fn Change.counts_chores_once(self) -> Bool {
+fn Change.counts_chores_once(self) -> Bool {
   Set.of(@offer.deal.pledges.map(pledge => pledge.chore_id)).size == @offer.deal.pledges.size
 }
 
 // A renter can only add to what's saved by making an offer, or by changing one that's waiting.
-pub fn Change.is_within_limits(self, db: State) -> Bool {
+fn Change.is_within_limits(self, db: State) -> Bool {
   if @offer.status is not :waiting { return true }
   has_room = @offer.deal.evenings.all(slot => {
     (@was is some(was) and was.deal.has_evening(slot.date))
@@ -146,27 +287,25 @@ pub fn Change.is_within_limits(self, db: State) -> Bool {
     and @offer.history.size <= 1 + max_revisions
 }
 
-pub fn Change.is_acceptance(self) -> Bool {
-  @offer.status is :accepted and @was?.status != :accepted
-}
+fn Change.is_acceptance(self) -> Bool { @offer.status is :accepted and @was?.status != :accepted }
 
 // Whether the offer is being made, revised or accepted.
 fn Change.is_commitment(self) -> Bool { @offer.status is :waiting or @is_acceptance() }
 
-pub fn Change.books_an_eligible_renter(self, members: Members) -> Bool {
+fn Change.books_an_eligible_renter(self, members: Members) -> Bool {
   renter = members.get(@renter_id) else return true
   not @is_acceptance() or (renter.role < Role.committee.rank() and not renter.disabled)
 }
 
 // Whether no day that's being offered, accepted or moved to has passed.
-pub fn Change.is_in_time(self, today: Date) -> Bool {
+fn Change.is_in_time(self, today: Date) -> Bool {
   @offer.deal.evenings.all(slot => {
     slot.date >= today
       or (not @is_commitment() and @was is some(was) and was.deal.has_evening(slot.date))
   })
 }
 
-pub fn Change.matches_what_is_posted(self, db: State) -> Bool {
+fn Change.matches_what_is_posted(self, db: State) -> Bool {
   if not @is_commitment() { return true }
   @offer.deal.evenings.all(slot => db.evenings.get(slot.date)?.terms == slot.terms)
     and @offer.deal.pledges.all(pledge => db.chores.get(pledge.chore_id)?.job == pledge.job)
@@ -174,7 +313,7 @@ pub fn Change.matches_what_is_posted(self, db: State) -> Bool {
 
 // Whether each chore that the offer gains, by being accepted or by a miss being undone, is on the
 // list just as the offer has it.
-pub fn Change.gains_only_listed_chores(self, db: State) -> Bool {
+fn Change.gains_only_listed_chores(self, db: State) -> Bool {
   @offer.deal.pledges.all(pledge => {
     not @gains(pledge) or db.chores.get(pledge.chore_id)?.job == pledge.job
   })
