@@ -1,21 +1,14 @@
 // What the hall and a group agree on, and the cash that it comes to. The page and the server both
 // work that out here, so an offer comes to the same while it's being written as on its bill.
-import time { Date, TimeOfDay }
+import time { Date }
+import ./evening_terms { Terms }
 import ./money { Amount, Extra, Usd }
-
-// A new title, and new hours, also have to pass the checks in src/entries.stet.
-pub type Title = Text
-  where not it.is_blank() and it.char_count() <= 80, "Enter from 1 to 80 characters."
+import ./naming { Title }
 
 pub type Note = Text where it.char_count() <= 500, "Keep this to 500 characters."
 
 // What a chore asks for, and how much it takes off the rent.
 pub data Job { title: Title, details: Note = "", credit: Amount }
-
-// An evening's hours and its rent. It may run on into the small hours.
-pub data Terms { starts: TimeOfDay, ends: TimeOfDay, price: Amount }
-  where starts < ends or ends.hour < 4,
-    "An evening has to end later on the same day, or else start at 4 AM or later and end before 4 AM."
 
 pub const max_evenings = 26
 

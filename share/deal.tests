@@ -1,3 +1,5 @@
+import time { TimeOfDay }
+
 pub fn terms(price: Amount) -> Terms { Terms { starts: oclock(18), ends: oclock(22), price } }
 
 pub fn slot(date: Date, price: Amount) -> Slot { Slot { date, terms: terms(price) } }

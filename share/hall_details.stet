@@ -1,5 +1,6 @@
 // What the hall says about itself.
-import ./deal { Note, Title }
+import ./deal { Note }
+import ./naming { Title }
 
 pub table Zone | label: Str | iana_name: Str {
   eastern      | "Eastern"  | "America/New_York"

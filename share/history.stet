@@ -1,8 +1,9 @@
 // What can happen to an offer, and the words for it on the page and in mail.
 import time { Date }
 import ./dates { date_words }
-import ./deal { Note, Outcome, Title }
+import ./deal { Note, Outcome }
 import ./money { Amount, Usd, dollars }
+import ./naming { Title }
 
 pub type Event =
   | made

@@ -2,7 +2,8 @@ import calls { Edit }
 import tasks
 import test_tabs { BrowserTab, css }
 import server/scenarios { TestClient, checkpoint, kill, last_as_reply, start, wait }
-import ../share/deal { Terms, terms }
+import ../share/deal { terms }
+import ../share/evening_terms { Terms }
 import ../share/hall_details { HallDetails }
 import ../share/money { Extra }
 import ./account { joined, signed_in }
@@ -356,10 +357,10 @@ test "a payment is refused on an offer that isn't a booking, or if its excess is
   })
 }
 
-table Entry   | button: Str                   | remedy: Str {
-  payment     | "Record a payment"            | "Refund or correct a payment"
-  refund      | "Refund or correct a payment" | "Take back a refund"
-  taking_back | "Take back a refund"          | "Refund or correct a payment"
+table MoneyForm | button: Str                   | remedy: Str {
+  payment       | "Record a payment"            | "Refund or correct a payment"
+  refund        | "Refund or correct a payment" | "Take back a refund"
+  taking_back   | "Take back a refund"          | "Refund or correct a payment"
 }
 
 type Tens = Int where 1 <= it <= 5
@@ -367,21 +368,21 @@ type Tens = Int where 1 <= it <= 5
 test "any money that's entered by mistake can be corrected, and both lines stay" (tens: Tens)
     with test_tabs {
   set_time_limit(5m)
-  (entry, is_canceled) = (each(Entry.all), each(false, true))
+  (form, is_canceled) = (each(MoneyForm.all), each(false, true))
   play(() => {
     (admin, ann, id) = book_scouts([])
     pay_as(admin, id, 150)
     tab = admin.open_tab("/offers/{id}")
-    enter(tab, Entry.refund.button, "50")
+    enter(tab, MoneyForm.refund.button, "50")
     (bill, lines) = (bill_on(tab), tab.count(css(".history p")))
-    enter(tab, entry.button, "{10 * tens}")
+    enter(tab, form.button, "{10 * tens}")
     expect bill_on(tab) != bill
     if is_canceled {
       tab.click("Cancel the booking")
       tab.click("Cancel this booking")
     }
 
-    enter(tab, entry.remedy, "{10 * tens}")
+    enter(tab, form.remedy, "{10 * tens}")
     expect newest(ann).paid == 100 and newest(ann).balance == if is_canceled { -100 } else { 100 }
     expect tab.count(css(".history p")) == lines + if is_canceled { 3 } else { 2 }
   })

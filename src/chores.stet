@@ -4,7 +4,7 @@ import fields
 import time
 import server/backend { Staff, Tx, User }
 import ../share/deal { Job }
-import ./entries
+import ../share/naming
 import ./revision_requests
 import ./state { State }
 
@@ -27,7 +27,7 @@ export query list(_user: User?, db: State) -> List<ListedChore> by anyone {
 }
 
 export mutation add(_staff: Staff, edit db: State, edit tx: Tx, chore: Chore) -> Text {
-  entries.check_title(chore.job.title, "job.title")
+  naming.check_title(chore.job.title, "job.title")
   id = tx.new_id()
   db.chores.insert(id, to_save(chore))
   id
@@ -42,7 +42,7 @@ export mutation update(
 ) -> Chore {
   saved = chore_to_change(db, id)
   chore = change.over(saved)
-  entries.check_title(chore.job.title, "job.title", was: saved.job.title)
+  naming.check_title(chore.job.title, "job.title", was: saved.job.title)
   db.chores.put(id, to_save(chore))
   revision_requests.for_chores(edit db, edit tx, [id])
   chore

@@ -2,10 +2,10 @@
 import calls { Edit, Seen }
 import time { Date }
 import server/backend { Now, Staff, Tx, User }
-import ../share/deal { Note, Terms }
+import ../share/deal { Note }
+import ../share/evening_terms { Terms }
 import ./access
 import ./booking_spec
-import ./entries
 import ./lost_evenings
 import ./revision_requests
 import ./state { State }
@@ -47,7 +47,7 @@ export mutation post(
     fail calls.invalid("That day has already passed.", field: "date")
   }
 
-  entries.check_hours(evening.terms)
+  evening_terms.check_hours(evening.terms)
   var added = List<Date>()
   for week in 0..weeks {
     next = date.plus_days(7 * week) else fail calls.invalid("That's too far off.", field: "date")
@@ -74,7 +74,7 @@ export mutation update(
 ) -> Evening {
   saved = evening_to_change(db, tx.now, date)
   evening = change.over(saved)
-  entries.check_hours(evening.terms, was: saved.terms)
+  evening_terms.check_hours(evening.terms, was: saved.terms)
   db.evenings.put(date, to_save(evening))
   revision_requests.for_evenings(edit db, edit tx, [date])
   evening

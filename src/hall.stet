@@ -2,7 +2,7 @@
 import calls { Edit }
 import server/backend { Staff, Tx, User }
 import ../share/hall_details { HallDetails }
-import ./entries
+import ../share/naming
 import ./revision_requests
 import ./state { State }
 
@@ -16,7 +16,7 @@ export mutation update(
 ) -> HallDetails {
   was_today = db.today(tx.now)
   edited = change.over(db.hall.details)
-  entries.check_title(edited.name, "name", was: db.hall.details.name)
+  naming.check_title(edited.name, "name", was: db.hall.details.name)
   db.hall.details = edited
   revision_requests.for_days_brought_back(edit db, tx, was_today)
   db.hall.details

@@ -1,6 +1,6 @@
 // How a saved name or title may change. `State.rules` tests every change with these.
 import server/saved_state { Tx }
-import ./entries { is_visible }
+import ../share/naming
 import ./offer_rules { each_change }
 import ./state { State }
 
@@ -13,30 +13,25 @@ pub fn enforce(before: State, after: State, edit tx: Tx, is_committee: Bool) {
   proved require kept_own_name
 
   // This isn't proved, since an invitation's name is checked before its transaction begins.
-  tx.guard_rule("a new name or title can be seen", has_visible_names(before, after))
+  tx.guard_rule("a new name or title can be seen", has_allowed_names(before, after))
 }
 
 fn sets_only_own_name(before: State, after: State, user_id: Str) -> Bool {
   after.names.all_changes(before.names, (member_id, _, _) => member_id == user_id)
 }
 
-fn has_visible_names(before: State, after: State) -> Bool {
-  (after.hall.details.name == before.hall.details.name or is_visible(after.hall.details.name))
-    and after.names.all_new_values(before.names, name => name, name => is_visible(name))
-    and has_visible_titles(before, after)
-    and each_change(
-      before,
-      after,
-      it => it.was?.group == it.offer.group or is_visible(it.offer.group),
-    )
+fn has_allowed_names(before: State, after: State) -> Bool {
+  naming.is_allowed(after.hall.details.name, was: before.hall.details.name)
+    and after.names.all_new_values(before.names, name => name, name => naming.is_allowed(name))
+    and has_allowed_titles(before, after)
+    and each_change(before, after, it => naming.is_allowed(it.offer.group, was: it.was?.group))
 }
 
 // Undoing a miss puts a chore back with its booking's title, which isn't a new one.
-fn has_visible_titles(before: State, after: State) -> Bool {
+fn has_allowed_titles(before: State, after: State) -> Bool {
   after.chores.all_changes(before.chores, (id, was, chore) => {
-    chore?.job.title is not some(title)
-      or was?.job.title == title
-      or is_visible(title)
+    chore is not some(row)
+      or naming.is_allowed(row.job.title, was: was?.job.title)
       or after.is_held(id)
   })
 }

@@ -2,9 +2,11 @@
 import time { Date }
 import server/private_rows { Private }
 import server/store
-import ../share/deal { Deal, Note, Pledge, Slot, Terms, Title }
+import ../share/deal { Deal, Note, Pledge, Slot }
+import ../share/evening_terms { Terms }
 import ../share/history { Event }
 import ../share/money { Extra, Usd }
+import ../share/naming { Title }
 import ./bill_spec
 import ./booking_spec { is_on }
 

@@ -4,12 +4,12 @@ import time { Date }
 import server/backend { Now, Tx, User }
 import server/private_rows { Private }
 import ../share/dates { date_words }
-import ../share/deal { Deal, Note, Pledge, Slot, Title, max_evenings }
+import ../share/deal { Deal, Note, Pledge, Slot, max_evenings }
 import ../share/money { Extra }
+import ../share/naming { Title }
 import ./access
 import ./bill_spec
 import ./booking_spec
-import ./entries
 import ./offer_row { Entry, Offer }
 import ./offer_rules { max_offers_per_evening, max_revisions }
 import ./roles { Role }
@@ -86,7 +86,7 @@ export mutation make(
   }
 
   access.check_may_offer(tx)
-  entries.check_title(proposal.group, "group")
+  naming.check_title(proposal.group, "group")
   deal = posted_deal(db, tx.now, proposal)
   check_room(db, user.id, proposal.dates, proposal.dates)
   shown.check_unchanged(deal, message: deal_has_changed)
@@ -115,7 +115,7 @@ export mutation revise(
   }
 
   proposal = change.over(proposal_in(opened.offer))
-  entries.check_title(proposal.group, "group", was: opened.offer.group)
+  naming.check_title(proposal.group, "group", was: opened.offer.group)
   deal = posted_deal(db, tx.now, proposal)
   added = proposal.dates.filter(date => not opened.offer.deal.has_evening(date))
   check_room(db, opened.renter_id, proposal.dates, added)

@@ -1,7 +1,8 @@
 import test_tabs { BrowserTab, css, open_tab }
 import time { TimeOfDay }
 import server/scenarios { TestClient, anonymous, kill, start, wait }
-import ../share/deal { Terms, terms }
+import ../share/deal { terms }
+import ../share/evening_terms { Terms }
 import ../share/money { Amount }
 import ./account { join_by_form, joined, sign_in_by_form, signed_in }
 import ./chores { chore, listed_chore }
@@ -384,7 +385,7 @@ test "a renter who joins the committee can't send a form that was open, and can 
 
 const text_fields: [Str] = ["Your group", "What it's for", "Extra dollars, to strengthen it"]
 
-fn entries_on(tab: BrowserTab) -> List<Text> {
+fn form_on(tab: BrowserTab) -> List<Text> {
   text_fields.map(label => tab.value(label)) + [bill_on(tab)]
 }
 
@@ -396,20 +397,20 @@ test "all that a visitor entered is there after they sign in, and isn't left for
     (_, _, _, tab) = (open_hall(), joined("ann"), joined("bo"), open_tab("/evenings/{friday}"))
     tab.click("Ramp, $60")
     for i, label in text_fields { tab.type(label, typed[i]) }
-    entered = entries_on(tab)
+    entered = form_on(tab)
     tab.click(link)
     sign_in_by_form(tab, "ann", "a-password")
     if link == "Sign in" { tab.click("Friday, March 5, 2027") }
-    expect entries_on(tab) == entered
+    expect form_on(tab) == entered
     tab.reload()
-    expect entries_on(tab) == entered
+    expect form_on(tab) == entered
 
     tab.click("Account")
     tab.click("Sign out")
     tab.click("Sign in")
     sign_in_by_form(tab, "bo", "a-password")
     tab.click("Friday, March 5, 2027")
-    expect entries_on(tab) == ["", "", "", "Rent $200, Chore credit $0, Cash still due $200"]
+    expect form_on(tab) == ["", "", "", "Rent $200, Chore credit $0, Cash still due $200"]
   })
 }
 
@@ -445,7 +446,7 @@ test "changes to a visitor's offer after they sign in last through a refresh and
     _ = admin.send(Server.evenings.post(day("2027-03-12"), evening(200)))
     wait(15s)
     if each(false, true) { tab.reload() }
-    expect entries_on(tab) == ["Cubs", "", "", "Rent $200, Chore credit −$150, Cash still due $50"]
+    expect form_on(tab) == ["Cubs", "", "", "Rent $200, Chore credit −$150, Cash still due $50"]
   })
 }
 

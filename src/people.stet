@@ -7,11 +7,9 @@
 import server/backend { After, Staff, Tx }
 import server/members
 import server/password_reset
+import ../share/naming { UserName }
 import ./account
-import ./account { UserName }
 import ./account_mail
-import ./entries
-import ./roles
 import ./roles { Role }
 import ./state { database, State }
 
@@ -54,7 +52,7 @@ export query list(staff: Staff) -> List<Person> {
 // Checking the mail settings needs a port, which a transaction can't use. So this returns `After`,
 // and Invitation's `save` is the transaction.
 export mutation invite(_: Staff, name: UserName, email: Text, role: Role) -> After<Invitation, ()> {
-  entries.check_user_name(name)
+  naming.check_user_name(name)
   account_mail.check_can_send()
   After(Invitation { name, email, role })
 }

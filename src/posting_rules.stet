@@ -1,8 +1,8 @@
 // How the evenings, the chores and the hall's details may change. `State.rules` tests every change
 // with these.
 import server/saved_state { Tx }
+import ../share/evening_terms { are_hours_allowed }
 import ./booking_spec { bookings_are_as_posted }
-import ./entries { are_real_hours, keeps_hours }
 import ./state { State, proved_rule }
 
 pub fn enforce(before: State, after: State, edit tx: Tx, is_committee: Bool) {
@@ -16,7 +16,7 @@ pub fn enforce(before: State, after: State, edit tx: Tx, is_committee: Bool) {
     "a chore in a booking keeps its wording and credit",
     keeps_held_chores(before, after),
   )
-  proved_rule(edit tx, "an evening's new hours make sense", has_real_hours(before, after))
+  proved_rule(edit tx, "an evening's new hours make sense", has_allowed_hours(before, after))
 
   // This rests on the earlier rows being right, so what's proved is that they stay right.
   tx.guard_rule("a booked evening keeps its price and hours", keeps_booked_evenings(before, after))
@@ -43,8 +43,8 @@ fn keeps_booked_evenings(before: State, after: State) -> Bool {
   })
 }
 
-fn has_real_hours(before: State, after: State) -> Bool {
+fn has_allowed_hours(before: State, after: State) -> Bool {
   after.evenings.all_changes(before.evenings, (_, was, evening) => {
-    evening is not some(row) or keeps_hours(was?.terms, row.terms) or are_real_hours(row.terms)
+    evening is not some(row) or are_hours_allowed(row.terms, was: was?.terms)
   })
 }

@@ -1,7 +1,7 @@
 // A reason that an offer has to be revised.
 import time { Date }
 import ../share/dates { date_words }
-import ../share/deal { Title }
+import ../share/naming { Title }
 
 pub type Fault = removed | taken | changed
 

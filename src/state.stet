@@ -6,8 +6,10 @@ import server/members
 import server/private_rows { Private }
 import server/saved_state
 import server/store
-import ../share/deal { Job, Note, Terms }
+import ../share/deal { Job, Note }
+import ../share/evening_terms { Terms }
 import ../share/hall_details { HallDetails }
+import ../share/naming { UserName }
 import ./booking_spec { no_chore_is_shared, no_evening_is_shared }
 import ./name_rules
 import ./offer_row { Offer, OfferIndexes }
@@ -15,10 +17,6 @@ import ./offer_rules
 import ./posting_rules
 import ./roles { Role }
 import ./snag { Snag }
-
-// A form shows the message that follows each `where`.
-pub type UserName = Text
-  where not it.is_blank() and it.char_count() <= 100, "Enter a name of up to 100 characters."
 
 // The details are public, so anything that isn't goes beside them.
 pub data Hall { details: HallDetails = HallDetails {} }

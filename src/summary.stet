@@ -4,8 +4,9 @@ import calls
 import time { Date }
 import server/backend { User }
 import ../share/dates { date_words }
-import ../share/deal { Deal, Note, Pledge, Slot, Title }
+import ../share/deal { Deal, Note, Pledge, Slot }
 import ../share/money { Usd }
+import ../share/naming { Title }
 import ./access { Opened }
 import ./bill_spec
 import ./booking_spec

@@ -75,7 +75,7 @@ test "a visitor's ticks are kept, though they've typed nothing" {
   })
 }
 
-test "a renter's entries outlast their tab, and an old one doesn't bring back what they cleared" {
+test "a renter's unsent offer outlasts their tab, and an old one doesn't bring back what they cleared" {
   play(() => {
     (_, ann) = (open_season(), joined("ann"))
     first = ann.open_tab("/evenings/{friday}")
@@ -99,7 +99,7 @@ test "a renter's entries outlast their tab, and an old one doesn't bring back wh
   })
 }
 
-test "a session that ends loses none of a renter's entries, and doesn't leave them in the tab" {
+test "a session that ends loses none of a renter's unsent offer, and doesn't leave it in the tab" {
   play(() => {
     (admin, ann) = (open_season(), joined("ann"))
     tab = ann.open_tab("/evenings/{friday}")
@@ -146,7 +146,7 @@ type Move =
   | sign_in
   | turn_back
 
-// Half are entries. A visitor signs in about halfway through a walk.
+// Half change the form. A visitor signs in about halfway through a walk.
 fn any_move(edit rng: Rng) -> Move {
   ways: List<Move> = [
     :links, :back, :earlier_visit, :reload, :address, :another_evening, :turn_back,

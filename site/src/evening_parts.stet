@@ -1,7 +1,8 @@
 // How an evening is shown, wherever it comes up.
 import locale
 import time { Date }
-import ../../share/deal { Deal, Slot, Terms }
+import ../../share/deal { Deal, Slot }
+import ../../share/evening_terms { Terms }
 import ../../share/money { dollars }
 
 pub fn hours(terms: Terms) -> Text { "{locale.time(terms.starts)} to {locale.time(terms.ends)}" }

@@ -2,7 +2,8 @@
 import calls { Seen }
 import locale
 import time { Date }
-import ../../share/deal { Note, Terms }
+import ../../share/deal { Note }
+import ../../share/evening_terms { Terms }
 import ../../share/money { dollars }
 import ../../src/bookings
 import ../../src/evenings { ListedEvening }

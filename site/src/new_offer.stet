@@ -8,31 +8,31 @@ import ../../share/deal { Slot }
 import ../../src/chores { ListedChore }
 import ../../src/offers { Proposal }
 import ./offer_form { OfferFields, dates_in, deal_in }
-import ./unsent_offer { Entries }
+import ./unsent_offer { UnsentOffer }
 
 pub view NewOfferForm(date: Date, slots: [Slot], choices: [ListedChore], is_signed_in: Bool) {
   // This doesn't follow `is_signed_in`, so a session that ends doesn't leave an offer in the tab.
   var is_visitors = not is_signed_in
-  var carried: Entries? = unsent_offer.recall(date, not is_signed_in)
+  var carried: UnsentOffer? = unsent_offer.recall(date, not is_signed_in)
   var draft = Draft<Proposal>.blank().preset((edit new) => {
-    if @carried is some(entries) { entries.fill(edit new) }
+    if @carried is some(unsent) { unsent.fill(edit new) }
     if not dates_in(new).has(date) { new.dates.add().set(date) }
   })
 
   live deal = deal_in(@draft, slots, choices)
   live decision = calls.deciding_on(@deal)
 
-  task keep_entries {
+  task keep_unsent {
     restart on @draft
 
     unsent_offer.keep(date, @draft, @is_visitors)
   }
 
-  // Back may show a page that the browser has kept whole, since before the last entries were made.
+  // Back may show a page that the browser has kept whole, since before the form was last changed.
   task catch_up {
     loop {
       await Window.wait_for(["pageshow"])
-      if unsent_offer.recall(date, @is_visitors) is some(entries) { entries.fill(edit @draft) }
+      if unsent_offer.recall(date, @is_visitors) is some(unsent) { unsent.fill(edit @draft) }
     }
   }
 

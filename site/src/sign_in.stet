@@ -3,6 +3,7 @@ import calls
 import router
 import time
 import ../../share/joining { anyone_may_join }
+import ../../share/naming { UserName }
 import ../../src/account
 import ./form_parts { Field }
 import ./layout { Doorway }
@@ -54,7 +55,7 @@ pub view SignInForm() {
 view JoinForm() {
   var needs_code = false
 
-  action join(name: account.UserName, email: Text, password: Text, code: Text?) {
+  action join(name: UserName, email: Text, password: Text, code: Text?) {
     skip if running
 
     await Server.account.join(name, email, password, code) catch error {

@@ -9,7 +9,7 @@ import ../../src/offers { Proposal }
 import ./offer_form { dates_in, ticked_in }
 
 // What's in each field, whether or not it's valid yet.
-pub type Entries {
+pub type UnsentOffer {
   group: Text = "",
   purpose: Text = "",
   dates: List<Date> = [],
@@ -18,17 +18,17 @@ pub type Entries {
   extra_as_typed: Text = "",
 }
 
-Entries is Json
+UnsentOffer is Json
 
 fn key_for(date: Date) -> Text { "unsent offer for {date}" }
 
-// A visitor's entries are the tab's, and a renter's are their account's, until they sign out.
+// A visitor's unsent offer is the tab's, and a renter's is their account's, until they sign out.
 fn area_for(is_visitor: Bool) -> StorageArea {
   if is_visitor { :tab } else { :local }
 }
 
 pub fn keep(date: Date, draft: Draft<Proposal>, is_visitor: Bool) {
-  entries = Entries {
+  unsent = UnsentOffer {
     group: draft.group.text(),
     purpose: draft.purpose.text(),
     dates: dates_in(draft),
@@ -38,25 +38,25 @@ pub fn keep(date: Date, draft: Draft<Proposal>, is_visitor: Bool) {
     extra_as_typed: draft.extra.text(),
   }
 
-  // A form that was only looked at mustn't replace the account's entries at a sign-in.
+  // A form that was only looked at mustn't replace the account's unsent offer at a sign-in.
   (area, key) = (area_for(is_visitor), key_for(date))
-  if entries == Entries { dates: [date] } and Storage.get(area, key) is none { return }
-  _ = Storage.set(area, key, json.encode(entries))
+  if unsent == UnsentOffer { dates: [date] } and Storage.get(area, key) is none { return }
+  _ = Storage.set(area, key, json.encode(unsent))
 }
 
-// A renter takes over a visitor's entries, so that the next person in this tab can't get them.
-pub fn recall(date: Date, is_visitor: Bool) -> Entries? {
+// A renter takes over a visitor's unsent offer, so that the next person in this tab can't get it.
+pub fn recall(date: Date, is_visitor: Bool) -> UnsentOffer? {
   if not is_visitor and Storage.get(:tab, key_for(date)) is some(kept) {
     _ = Storage.set(:local, key_for(date), kept)
     _ = Storage.set(:tab, key_for(date), none)
   }
 
-  json.try_decode<Entries>(try Storage.get(area_for(is_visitor), key_for(date)))
+  json.try_decode<UnsentOffer>(try Storage.get(area_for(is_visitor), key_for(date)))
 }
 
 pub fn forget(date: Date) { _ = Storage.set(:local, key_for(date), none) }
 
-pub fn Entries.fill(self, edit draft: Draft<Proposal>) {
+pub fn UnsentOffer.fill(self, edit draft: Draft<Proposal>) {
   editing.enter(edit draft.group, @group)
   editing.enter(edit draft.purpose, @purpose)
   editing.enter(edit draft.extra, @extra, shown: @extra_as_typed)

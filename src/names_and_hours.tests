@@ -1,4 +1,4 @@
-// Hours that can't be meant, and names that can't be seen.
+// Valid names and hours, as share/naming.stet and share/evening_terms.stet give them.
 import calls { Edit, Seen }
 import test_tabs { BrowserTab, css, open_tab }
 import time { Date }
@@ -7,7 +7,9 @@ import server/private_rows { Private }
 import server/saved_state
 import server/scenarios { anonymous }
 import server/store
-import ../share/deal { Deal, Job, Pledge, Slot, Terms, oclock }
+import ../share/deal { Deal, Job, Pledge, Slot, oclock }
+import ../share/evening_terms { Terms }
+import ../share/naming { UserName }
 import ./account { joined, signed_in }
 import ./bookings { mark_as, move_as }
 import ./chores { listed_chore }
@@ -19,9 +21,12 @@ import ./offer_row { Offer, OfferIndexes }
 import ./offers { friday, friday_number, offer, open_hall, revise_to, saturday }
 import ./people { give_role }
 import ./roles { Role }
-import ./state { Chore, Evening, Hall, UserName }
+import ./state { Chore, Evening, Hall }
 
 with scenarios, test_tabs
+
+const hours_refusal =
+  "An evening has to end later on the same day, or else start at 4 AM or later and end before 4 AM."
 
 test "an evening that doesn't end later that day starts at 4 AM or later, and ends before 4 AM" {
   is_edit = each(false, true)
@@ -46,23 +51,31 @@ test "an evening that doesn't end later that day starts at 4 AM or later, and en
     tab.click(if is_edit { "Save" } else { "Post" })
     posted = anonymous().send(Server.evenings.upcoming())
     expect posted.any(it => it.evening.terms.price == 75) == is_taken
-    expect tab.screen().contains("start at 4 AM or later and end before 4 AM") == not is_taken
+    expect tab.screen().contains(hours_refusal) == not is_taken
   })
 }
 
+// The ends of each of Unicode's ranges of default ignorable characters, and U+2800.
+const blanks = "\u{AD}\u{34F}\u{61C}\u{115F}\u{1160}\u{17B4}\u{17B5}\u{180B}\u{180F}\u{200B}\u{200F}\u{202A}\u{202E}\u{2060}\u{206F}\u{2800}\u{3164}\u{FE00}\u{FE0F}\u{FEFF}\u{FFA0}\u{FFF0}\u{FFF8}\u{1BCA0}\u{1BCA3}\u{1D173}\u{1D17A}\u{E0000}\u{E0FFF}"
+
+test "a name can be seen if any one of its characters can" {
+  expect not naming.is_allowed("{blanks} \t\u{A0}\u{3000}")
+  expect naming.is_allowed("{blanks}{each("a", ".", "합", "🎺", "\u{2801}")}{blanks}")
+}
+
 // Each place where a name is entered.
-table Naming | field: Str   | button: Str              | refusal: Str {
-  offer      | "Your group" | "Send this offer"        | "Enter from 1 to 80 characters."
-  revision   | "Your group" | "Send the revised offer" | "Enter from 1 to 80 characters."
-  chore      | "Chore"      | "Add to the list"        | "Enter from 1 to 80 characters."
-  chore_edit | "Chore"      | "Save"                   | "Enter from 1 to 80 characters."
-  hall       | "Name"       | "Save"                   | "Enter from 1 to 80 characters."
-  joining    | "Name"       | "Join"                   | "Enter a name of up to 100 characters."
-  invitation | "Their name" | "Invite"                 | "Enter a name of up to 100 characters."
+table NameForm | field: Str   | button: Str              | refusal: Str {
+  offer        | "Your group" | "Send this offer"        | "Enter from 1 to 80 characters."
+  revision     | "Your group" | "Send the revised offer" | "Enter from 1 to 80 characters."
+  chore        | "Chore"      | "Add to the list"        | "Enter from 1 to 80 characters."
+  chore_edit   | "Chore"      | "Save"                   | "Enter from 1 to 80 characters."
+  hall         | "Name"       | "Save"                   | "Enter from 1 to 80 characters."
+  joining      | "Name"       | "Join"                   | "Enter a name of up to 100 characters."
+  invitation   | "Their name" | "Invite"                 | "Enter a name of up to 100 characters."
 }
 
 // Opens its form, with all but the name filled in.
-fn Naming.open(self) -> BrowserTab {
+fn NameForm.open(self) -> BrowserTab {
   (admin, ann) = (open_hall(), joined("ann"))
   tab = match self {
     :offer => ann.open_tab("/evenings/{friday}")
@@ -96,18 +109,18 @@ fn Naming.open(self) -> BrowserTab {
 }
 
 test "a name that's all invisible is refused as a blank one is, wherever it's entered" {
-  (naming, real_name) = (each(Naming.all), each("합창단", "🎺"))
+  (form, real_name) = (each(NameForm.all), each("합창단", "🎺"))
   play(() => {
-    tab = naming.open()
+    tab = form.open()
     for name in [" ", "\u{3164}", "\u{2800}", "\u{AD}", " \u{3164}\u{A0}\u{2800} \u{AD}"] {
-      tab.type(naming.field, name)
-      tab.click(naming.button)
-      expect tab.texts(css(".field-error")) == [naming.refusal]
-      expect tab.attribute(naming.field, "aria-invalid") == "true"
+      tab.type(form.field, name)
+      tab.click(form.button)
+      expect tab.texts(css(".field-error")) == [form.refusal]
+      expect tab.attribute(form.field, "aria-invalid") == "true"
     }
 
-    tab.type(naming.field, real_name)
-    tab.click(naming.button)
+    tab.type(form.field, real_name)
+    tab.click(form.button)
     expect tab.count(css(".field-error, .form-error")) == 0
     expect tab.screen().contains(real_name)
   })
@@ -227,7 +240,7 @@ test "a booking with such hours only moves to an evening that already has them" 
       changed = evenings.Evening { terms: Terms { starts: oclock(2), ends, price: 200 } }
       expect admin.send(
         Server.evenings.update(date, Edit.of(listed_evening(date).evening, changed))
-      ) fails e and e.message.contains("start at 4 AM or later and end before 4 AM")
+      ) fails e and e.message == hours_refusal
     }
 
     move_as(admin, "booking", 1, 2)
