@@ -1,16 +1,4 @@
-import time { TimeOfDay }
-
-pub fn terms(price: Amount) -> Terms { Terms { starts: oclock(18), ends: oclock(22), price } }
-
-pub fn slot(date: Date, price: Amount) -> Slot { Slot { date, terms: terms(price) } }
-
-pub fn march(day: Int) -> Date {
-  Date.parse("2027-03-{day.zero_pad(2)}") else panic("that's no day")
-}
-
-pub fn oclock(hour: Int) -> TimeOfDay {
-  TimeOfDay.of(hour, 0, 0) else panic("there's no such hour")
-}
+import ./samples { march, slot }
 
 fn deal(price: Amount, credits: [Amount], extra: Extra = 0) -> Deal {
   pledges = credits.map(credit => Pledge { chore_id: "", job: Job { title: "Chore", credit } })

@@ -1,4 +1,5 @@
-import ./deal { Job, Pledge, march, slot }
+import ./deal { Job, Pledge }
+import ./samples { march, slot }
 
 test "a share is to the nearest cent, and a half goes up" {
   expect part(100, 200, 600) == 33.33 and part(500, 200, 600) == 166.67

@@ -4,14 +4,17 @@ import server/scenarios { TestClient, anonymous, checkpoint }
 import server/two_worlds
 import ../share/contenders { Reading }
 import ../share/money { Amount, Extra }
-import ./account { joined, mailed_code, signed_in }
-import ./bookings { book_scouts, cancel_as, mark_as, pay_as, refund_as }
-import ./chores { chore }
-import ./decisions { accept_as }
-import ./evenings { evening }
-import ./main { day, play }
-import ./offers { fill_in, friday, newest, offer, open_hall, revise_to, saturday }
-import ./people { invited }
+import ./bookings
+import ./chores
+import ./decisions
+import ./evenings
+import ./helpers {
+  accept_as, book_scouts, cancel_as, chore, day, evening, fill_in, friday, invited, joined,
+  mailed_code, mark_as, newest, offer, open_hall, pay_as, refund_as, revise_to, saturday, signed_in,
+}
+import ./main { play }
+import ./offers
+import ./people
 import ./summary { Summary }
 import ./reset
 

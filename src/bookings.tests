@@ -2,56 +2,26 @@ import calls { Edit }
 import tasks
 import test_tabs { BrowserTab, css }
 import server/scenarios { TestClient, checkpoint, kill, last_as_reply, start, wait }
-import ../share/deal { terms }
 import ../share/evening_terms { Terms }
 import ../share/hall_details { HallDetails }
 import ../share/money { Extra }
-import ./account { joined, signed_in }
-import ./chores { Progress, chore, listed_chore }
-import ./decisions { accept_as, are_booked, summary_of, take_down_as, reading_for }
-import ./evenings { evening, listed_evening }
+import ../share/samples { terms }
+import ./chores { Progress }
+import ./decisions
+import ./evenings
 import ./hall
-import ./main { play }
-import ./offer_mail { only_mail_to }
-import ./offers {
-  friday, friday_number, fridays, newest, offer, offer_for, open_hall, open_season, revise_for,
-  saturday,
+import ./helpers {
+  accept_as, are_booked, bill_on, book_fridays, book_scouts, call_off_as, cancel_as, chore, evening,
+  evenings_on, friday, friday_number, fridays, give_role, invited, joined, listed_chore, mark_as,
+  move_as, newest, offer, offer_for, only_mail_to, open_hall, open_season, pay_as, reading_for,
+  refund_as, revise_for, saturday, signed_in, summary_of, take_back_as, take_down_as,
 }
-import ./people { give_role, invited }
+import ./main { play }
+import ./offers
 import ./roles { Role }
-import ./statement { bill_on, evenings_on }
 import ./desk
 
 with scenarios
-
-pub fn mark_as(marker: TestClient, id: Str, title: Str, outcome: Outcome) {
-  seen = Seen.of(summary_of(marker, id))
-  marker.send(Server.bookings.mark(seen, listed_chore(title).id, outcome))
-}
-
-pub fn pay_as(treasurer: TestClient, id: Str, amount: Amount) {
-  treasurer.send(Server.bookings.record_payment(Seen.of(summary_of(treasurer, id)), amount, ""))
-}
-
-pub fn refund_as(treasurer: TestClient, id: Str, amount: Amount) {
-  treasurer.send(Server.bookings.record_refund(Seen.of(summary_of(treasurer, id)), amount, ""))
-}
-
-fn take_back_as(treasurer: TestClient, id: Str, amount: Amount) {
-  treasurer.send(Server.bookings.take_back_refund(Seen.of(summary_of(treasurer, id)), amount, ""))
-}
-
-pub fn cancel_as(decider: TestClient, id: Str) {
-  decider.send(Server.bookings.cancel(Seen.of(summary_of(decider, id)), ""))
-}
-
-// Books the $200 Friday for the Scouts. Returns the admin, their renter and the offer's id.
-pub fn book_scouts(titles: [Str]) -> (TestClient, TestClient, Text) {
-  (admin, ann) = (open_hall(), joined("ann"))
-  id = offer(ann, friday, "Scouts", titles)
-  accept_as(admin, id)
-  (admin, ann, id)
-}
 
 test "a missed chore adds back only what it saved, and the mark can be undone" with test_tabs {
   play(() => {
@@ -503,18 +473,6 @@ test "a wrong done is undone after a cancellation, and the chore can be offered 
 
 // ## Several evenings
 
-pub fn call_off_as(decider: TestClient, id: Str, date: Date) {
-  decider.send(Server.bookings.call_off(Seen.of(summary_of(decider, id)), date, ""))
-}
-
-// Books the first few Fridays for the Choir. Returns the admin, their renter and the offer's id.
-pub fn book_fridays(count: Int, titles: [Str], extra: Extra = 0) -> (TestClient, TestClient, Text) {
-  (admin, ann) = (open_season(), joined("ann"))
-  id = offer_for(ann, fridays(1, count), "Choir", titles, extra)
-  accept_as(admin, id)
-  (admin, ann, id)
-}
-
 test "a miss adds back what it saved on the whole rent" {
   play(() => {
     (admin, ann, id) = book_fridays(5, ["Roof", "Porch"], extra: 20)
@@ -661,14 +619,6 @@ test "someone with an offer waiting may take down a rival's evening, and free on
 }
 
 // ## Moving an evening
-
-// Moves one numbered Friday to another.
-pub fn move_as(mover: TestClient, id: Str, from: Int, to: Int, reason: Note = "") {
-  (old_date, new_date) = (friday_number(from), friday_number(to))
-  listed = mover.send(Server.evenings.upcoming()).first_where(it => it.date == new_date)
-  (seen, waiting_count) = (Seen.of(summary_of(mover, id)), Seen.of(listed?.waiting_count else 0))
-  mover.send(Server.bookings.move_evening(seen, old_date, new_date, waiting_count, reason))
-}
 
 test "a past evening is moved with its work and its money, and stays moved after a restart"
     with test_tabs {

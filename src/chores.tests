@@ -1,18 +1,7 @@
 import test_tabs { css, open_tab }
 import server/scenarios { TestClient, anonymous }
-import ../share/deal { Job }
-import ../share/money { Amount }
-import ./account { joined, signed_in }
-import ./main { day, play }
-
-pub fn chore(title: Str, credit: Amount) -> Chore {
-  Chore { job: Job { title, credit }, due: day("2026-10-01") }
-}
-
-pub fn listed_chore(title: Str) -> ListedChore {
-  everything = anonymous().send(Server.chores.list())
-  copy (everything.first_where(it => it.chore.job.title == title) else panic("not listed"))
-}
+import ./helpers { chore, day, joined, signed_in }
+import ./main { play }
 
 test "the committee adds, edits and removes a chore" with scenarios, test_tabs {
   play(() => {

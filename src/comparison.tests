@@ -1,14 +1,12 @@
 import test_tabs { BrowserTab, css }
 import server/scenarios { becomes_true, wait }
-import ./account { joined, signed_in }
-import ./chores { Chore, chore }
-import ./evenings { evening }
-import ./main { day, play }
-import ./offers {
-  friday, friday_number, fridays, newest, offer, offer_for, open_hall, open_season, revise_to,
-  saturday,
+import ./chores { Chore }
+import ./evenings
+import ./helpers {
+  bill_on, chore, day, evening, evenings_on, friday, friday_number, fridays, joined, newest, offer,
+  offer_for, open_hall, open_season, revise_to, saturday, signed_in,
 }
-import ./statement { bill_on, evenings_on }
+import ./main { play }
 
 fn has_bar(tab: BrowserTab, selector: Str, width: Str) -> Bool {
   (tab.attribute(css("{selector} .bar span"), "style") else "").contains(width)

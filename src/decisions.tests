@@ -1,43 +1,19 @@
 import calls { Edit }
 import tasks
 import test_tabs { css }
-import time { Date }
 import server/scenarios { TestClient, checkpoint, wait }
-import ./account { joined, signed_in }
-import ./bookings { mark_as }
-import ./chores { chore, listed_chore }
-import ./comparison
-import ./evenings { evening, listed_evening }
-import ./main { play }
-import ./offers {
-  friday, friday_number, fridays, newest, offer, offer_for, open_hall, open_season, revise_for,
-  revise_to, saturday,
+import ./chores
+import ./evenings
+import ./helpers {
+  accept_as, are_booked, chore, disable, evening, friday, friday_number, fridays, give_role,
+  invited, joined, listed_chore, listed_evening, mark_as, newest, offer, offer_for, open_hall,
+  open_season, reading_for, revise_for, revise_to, saturday, signed_in, summary_of, take_down_as,
+  waiting_counts,
 }
-import ./people { disable, give_role, invited }
-import ./statement
+import ./main { play }
+import ./offers
 
 with scenarios
-
-pub fn summary_of(reader: TestClient, id: Str) -> Summary {
-  reader.send(Server.statement.of_offer(id)).summary
-}
-
-// What the page would send with an acceptance of this offer. It's empty if there's no card for it.
-pub fn reading_for(decider: TestClient, made: Summary) -> Seen<Reading> {
-  date = made.compared_on.first() else return Seen.of(Reading {})
-  compared = decider.send(Server.comparison.for_evening(date))
-  if not compared.rivals.any(it => it.summary.id == made.id) { panic("it has no card") }
-  Seen.of(compared.contest.reading(made.deal.dates()))
-}
-
-pub fn accept_as(decider: TestClient, id: Str) {
-  made = summary_of(decider, id)
-  decider.send(Server.decisions.accept(Seen.of(made), reading_for(decider, made)))
-}
-
-pub fn take_down_as(decider: TestClient, date: Date) {
-  decider.send(Server.evenings.take_down(date, Seen.of(listed_evening(date).evening)))
-}
 
 test "accepting one offer books the evening, and declines only that evening's others" {
   play(() => {
@@ -214,16 +190,12 @@ test "what's booked can't be changed, and taking an evening down declines its of
 
 // ## Several evenings
 
-pub fn are_booked(dates: [Date]) -> List<Bool> {
-  dates.map(date => listed_evening(date).availability is :booked)
-}
-
 test "accepting books every evening of an offer, and declining ends it for them all" {
   play(() => {
     (admin, ann, bo) = (open_season(), joined("ann"), joined("bo"))
     _ = offer_for(ann, fridays(1, 2), "Scouts", [])
     admin.send(Server.decisions.decline(Seen.of(newest(ann)), ""))
-    expect offers.waiting_counts(fridays(1, 2)) == [0, 0]
+    expect waiting_counts(fridays(1, 2)) == [0, 0]
 
     _ = offer(bo, friday_number(3), "Choir", [])
     accept_as(admin, offer_for(ann, fridays(1, 3), "Scouts", []))

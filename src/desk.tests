@@ -2,18 +2,16 @@ import test_tabs { css }
 import server/private_rows { Private }
 import server/scenarios { checkpoint, kill, start, wait }
 import ../share/dates { date_words }
-import ../share/deal { march, slot, terms }
-import ./account { joined, signed_in }
-import ./bookings { book_fridays, book_scouts, cancel_as, mark_as, pay_as }
-import ./chores { chore }
-import ./decisions { accept_as, are_booked, take_down_as }
-import ./evenings { evening }
-import ./main { play }
-import ./offer_mail { only_mail_to }
-import ./offer_row { Offer }
-import ./offers {
-  friday, friday_number, fridays, offer, offer_for, offer_six_fridays, open_season, saturday,
+import ../share/samples { march, slot, terms }
+import ./chores
+import ./evenings
+import ./helpers {
+  accept_as, are_booked, book_fridays, book_scouts, cancel_as, chore, evening, friday,
+  friday_number, fridays, joined, mark_as, offer, offer_for, offer_six_fridays, only_mail_to,
+  open_season, pay_as, saturday, signed_in, take_down_as,
 }
+import ./main { play }
+import ./offer_row { Offer }
 import ./state { Evening }
 
 with scenarios
@@ -220,7 +218,7 @@ test "a shortened list has every offer for the soonest open evenings, whatever e
 }
 
 fn offer_on(one: Day, other: Day) -> Offer {
-  var made = state.waiting()
+  var made = helpers.waiting()
   made.deal.evenings = Set.of([one, other]).keys().sorted().map(day => slot(march(day), 200))
   made
 }

@@ -1,12 +1,7 @@
 import test_tabs { css, open_tab }
 import server/scenarios { anonymous, wait }
-import ../share/deal { terms }
-import ../share/money { Amount }
-import ./account { joined, signed_in }
-import ./main { day, play }
-
-pub fn evening(price: Amount) -> Evening { Evening { terms: terms(price) } }
-pub fn listed_evening(date: Date) -> ListedEvening { anonymous().send(Server.evenings.one(date)) }
+import ./helpers { day, evening, joined, signed_in }
+import ./main { play }
 
 test "the committee posts three Fridays, reprices one and takes one down"
     with scenarios, test_tabs {

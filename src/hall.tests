@@ -1,8 +1,8 @@
 import test_tabs { css, open_tab }
 import server/scenarios
 import ../share/hall_details { Zone }
-import ./account { joined, signed_in }
-import ./main { day, play }
+import ./helpers { day, joined, signed_in }
+import ./main { play }
 
 test "the committee renames the hall, and a renter can't" with scenarios, test_tabs {
   play(() => {

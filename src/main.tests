@@ -1,7 +1,7 @@
-// Scenes run the real main on a simulated network, disk and clock.
-import time
+// Scenes run the real main on a simulated network, disk and clock. `play` is here, and not in
+// helpers.tests, since this is where `stet eval src/main.stet` looks for it.
 import server/scenarios
-import ./account { joined }  // so that stet eval has it
+import ./helpers { joined }  // so that stet eval has it
 
 // Starts the server and runs a scene.
 pub fn play(scene: fn()) { scenarios.run(main, settings: scene_settings(), scene) }
@@ -16,6 +16,3 @@ pub fn scene_settings() -> List<Text> {
     "SITE_URL=https://app.example",
   ]
 }
-
-// A scene starts on Monday 2027-03-01, just after 09:00 UTC.
-pub fn day(text: Str) -> time.Date { time.Date.parse(text) else panic("that isn't a date") }

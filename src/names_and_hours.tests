@@ -7,19 +7,20 @@ import server/private_rows { Private }
 import server/saved_state
 import server/scenarios { anonymous }
 import server/store
-import ../share/deal { Deal, Job, Pledge, Slot, oclock }
+import ../share/deal { Deal, Job, Pledge, Slot }
 import ../share/evening_terms { Terms }
 import ../share/naming { UserName }
-import ./account { joined, signed_in }
-import ./bookings { mark_as, move_as }
-import ./chores { listed_chore }
-import ./decisions { accept_as, summary_of }
-import ./evenings { evening, listed_evening }
+import ../share/samples { oclock }
+import ./bookings
+import ./chores
+import ./evenings
 import ./hall
+import ./helpers {
+  accept_as, evening, friday, friday_number, give_role, joined, listed_chore, listed_evening,
+  mark_as, move_as, offer, open_hall, revise_to, saturday, signed_in, summary_of,
+}
 import ./main { play, scene_settings }
 import ./offer_row { Offer, OfferIndexes }
-import ./offers { friday, friday_number, offer, open_hall, revise_to, saturday }
-import ./people { give_role }
 import ./roles { Role }
 import ./state { Chore, Evening, Hall }
 

@@ -1,24 +1,17 @@
 import calls { Edit, Seen }
 import server/scenarios { Checkpoint, checkpoint, kill, last_as_reply, set_peer, start, wait }
 import ../share/money { Usd }
-import ./account { joined }
-import ./bookings { book_scouts, call_off_as, cancel_as, move_as, pay_as }
-import ./chores { chore, listed_chore }
-import ./decisions { accept_as }
-import ./evenings { evening }
-import ./main { play }
-import ./offers {
-  friday, friday_number, fridays, newest, offer, offer_for, open_hall, open_season, saturday,
+import ./chores
+import ./decisions
+import ./evenings
+import ./helpers {
+  accept_as, book_scouts, call_off_as, cancel_as, chore, evening, friday, friday_number, fridays,
+  joined, listed_chore, move_as, newest, offer, offer_for, only_mail_to, open_hall, open_season,
+  pay_as, saturday,
 }
+import ./main { play }
 
 with scenarios
-
-pub fn only_mail_to(name: Str, since: Checkpoint) -> Text {
-  wait(20s)
-  sent = since.outgoing_calls("MAIL {name}@example.com")
-  expect sent.size == 1
-  last_as_reply(sent).body
-}
 
 test "an acceptance is mailed to the winner, the loser and the rival who has to revise" {
   play(() => {

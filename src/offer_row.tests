@@ -1,5 +1,6 @@
-import ../share/deal { Job, slot, terms }
-import ./offers { friday }
+import ../share/deal { Job }
+import ../share/samples { slot, terms }
+import ./helpers { friday }
 
 test "an offer that was saved for one evening keeps all that it had" (status: Status) {
   pledges: List<Pledge> = [

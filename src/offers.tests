@@ -1,98 +1,17 @@
 import test_tabs { BrowserTab, css, open_tab }
 import time { TimeOfDay }
 import server/scenarios { TestClient, anonymous, kill, start, wait }
-import ../share/deal { terms }
 import ../share/evening_terms { Terms }
-import ../share/money { Amount }
-import ./account { join_by_form, joined, sign_in_by_form, signed_in }
-import ./chores { chore, listed_chore }
-import ./decisions { accept_as }
-import ./evenings { Evening, evening, listed_evening }
-import ./main { day, play }
-import ./people { give_role, invited }
-import ./statement { bill_on, evenings_on }
-
-pub const friday = day("2027-03-05")
-pub const saturday = day("2027-03-06")
-
-// Posts a Friday at $200, a Saturday and three chores. Returns the admin who did.
-pub fn open_hall(saturday_price: Amount = 300) -> TestClient {
-  admin = signed_in("admin")
-  _ = admin.send(Server.evenings.post(friday, evening(200)))
-  _ = admin.send(Server.evenings.post(saturday, evening(saturday_price)))
-  for listed in [chore("Porch", 150), chore("Gutters", 100), chore("Ramp", 60)] {
-    _ = admin.send(Server.chores.add(listed))
-  }
-
-  admin
+import ../share/samples { terms }
+import ./chores
+import ./evenings { Evening }
+import ./helpers {
+  accept_as, bill_on, chore, day, evening, evenings_on, fill_in, friday, friday_number, fridays,
+  give_role, invited, join_by_form, joined, listed_chore, listed_evening, newest, offer, offer_for,
+  offer_six_fridays, open_hall, open_season, revise_for, revise_to, saturday, sign_in_by_form,
+  signed_in, tick, waiting_counts,
 }
-
-// Friday 1 is `friday`, and the others follow it week by week.
-pub fn friday_number(number: Int) -> Date {
-  friday.plus_days(7 * (number - 1)) else panic("that's too far off")
-}
-
-pub fn fridays(first: Int, last: Int) -> List<Date> {
-  List.filled_by(last - first + 1, i => friday_number(first + i))
-}
-
-// The same hall with six Fridays at $200, and a roof to mend.
-pub fn open_season() -> TestClient {
-  admin = open_hall()
-  _ = admin.send(Server.evenings.post(friday, evening(200), 6))
-  _ = admin.send(Server.chores.add(chore("Roof", 900)))
-  admin
-}
-
-// Returns what the page would send for these evenings and chores, as things are posted now.
-pub fn fill_in(
-  dates: [Date],
-  group: Str,
-  titles: [Str],
-  extra: Extra = 0,
-) -> (Seen<Deal>, Proposal) {
-  picked = titles.map(title => listed_chore(title))
-  pledges = picked.map(it => Pledge { chore_id: it.id, job: it.chore.job })
-  evenings = dates.sorted().map(date => Slot { date, terms: listed_evening(date).evening.terms })
-  deal = Deal { evenings, pledges, extra }
-  (Seen.of(deal), Proposal { group, dates, chore_ids: picked.map(it => it.id), extra })
-}
-
-pub fn offer_for(
-  renter: TestClient,
-  dates: [Date],
-  group: Str,
-  titles: [Str],
-  extra: Extra = 0,
-) -> Text {
-  (shown, proposal) = fill_in(dates, group, titles, extra)
-  renter.send(Server.offers.make(shown, proposal))
-}
-
-pub fn offer(renter: TestClient, date: Date, group: Str, titles: [Str], extra: Extra = 0) -> Text {
-  offer_for(renter, [date], group, titles, extra)
-}
-
-pub fn newest(renter: TestClient) -> Summary { copy renter.send(Server.offers.mine())[0] }
-
-// Has `sender` try to swap an offer's chores for these.
-pub fn revise_to(sender: TestClient, made: Summary, titles: [Str]) {
-  revise_for(sender, made, made.deal.dates(), titles)
-}
-
-// The same for its evenings too.
-pub fn revise_for(
-  sender: TestClient,
-  made: Summary,
-  dates: [Date],
-  titles: [Str],
-  extra: Extra = 0,
-) {
-  Summary { group, purpose, deal, .. } = made
-  was = proposal_in(Offer { group, purpose, deal, email: "" })
-  (shown, proposal) = fill_in(dates, group, titles, extra)
-  _ = sender.send(Server.offers.revise(made.id, shown, Edit.of(was, proposal)))
-}
+import ./main { play }
 
 test "a renter makes an offer, revises it, withdraws it and may then make another" with scenarios {
   play(() => {
@@ -224,10 +143,6 @@ test "an offer is revised up to 100 times, and can then still be withdrawn" with
 }
 
 // ## Several evenings
-
-pub fn waiting_counts(dates: [Date]) -> List<Int> {
-  dates.map(it => listed_evening(it).waiting_count)
-}
 
 test "an offer has from 1 to 26 open evenings, each once, and none that the account is waiting on"
     with scenarios {
@@ -496,19 +411,6 @@ test "the bill follows each tick, even past the most chores that an offer can ha
     tab.click("Send this offer")
     expect newest(ann).deal.cash() == 150
   })
-}
-
-fn tick(tab: BrowserTab, date: Date, price: Str = "$200") {
-  tab.click("{date_words(date)}, {price}")
-}
-
-pub fn offer_six_fridays(tab: BrowserTab) {
-  tab.click("Add more evenings")
-  for date in fridays(2, 6) { tick(tab, date) }
-  tab.click("Roof, $900")
-  tab.type("Your group", "Choir")
-  expect bill_on(tab) == "Rent $1,200, Chore credit −$900, Cash still due $300"
-  tab.click("Send this offer")
 }
 
 test "a renter ticks other evenings, and the offer waits on each" with scenarios, test_tabs {

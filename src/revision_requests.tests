@@ -2,29 +2,23 @@ import calls { Edit, Seen }
 import test_tabs { css }
 import server/scenarios { Checkpoint, TestClient, checkpoint, kill, start, wait }
 import ../share/dates { date_words }
-import ../share/deal { terms }
 import ../share/hall_details { HallDetails }
 import ../share/money { Usd }
-import ./account { joined, signed_in }
-import ./bookings { cancel_as, mark_as }
-import ./chores { chore, listed_chore }
-import ./decisions { accept_as, are_booked, take_down_as }
-import ./evenings { Evening, evening, listed_evening }
+import ../share/samples { terms }
+import ./chores
+import ./evenings { Evening }
 import ./hall
-import ./main { play }
-import ./offer_mail { only_mail_to }
-import ./offers {
-  friday, friday_number, fridays, newest, offer, offer_for, open_hall, open_season, revise_for,
-  revise_to, saturday, waiting_counts,
+import ./helpers {
+  accept_as, are_booked, cancel_as, change_evening, chore, evening, friday, friday_number, fridays,
+  hall_with, joined, listed_chore, listed_evening, mark_as, newest, offer, offer_for, only_mail_to,
+  open_hall, open_season, revise_for, revise_to, saturday, signed_in, summary_of, take_down_as,
+  waiting, waiting_counts,
 }
-import ./state { hall_with, waiting }
+import ./main { play }
+import ./state
 import ./comparison
 
 with scenarios
-
-fn change_evening(admin: TestClient, date: Date, changed: Evening) {
-  _ = admin.send(Server.evenings.update(date, Edit.of(listed_evening(date).evening, changed)))
-}
 
 fn mail_count(name: Str, since: Checkpoint) -> Int {
   wait(20s)
@@ -156,7 +150,7 @@ test "an offer needs revising once a day has passed, with no mail, and lapses af
     wait(24h)
     (clerk, later_cy) = (signed_in("admin"), signed_in("cy"))
     for id in ids {
-      expect decisions.summary_of(clerk, id).standing is :needs_revising
+      expect summary_of(clerk, id).standing is :needs_revising
       expect accept_as(clerk, id) fails e
         and e.message.starts_with("Friday, March 19, 2027 has passed.")
     }

@@ -4,19 +4,19 @@
 import calls { Edit, Seen }
 import time { Date }
 import server/scenarios { Checkpoint, TestClient, anonymous, checkpoint, wait }
-import ../share/deal { Deal, Job, Outcome, Pledge, slot }
+import ../share/deal { Deal, Job, Outcome, Pledge }
 import ../share/evening_share { Share }
 import ../share/money { Extra, Usd }
-import ./account { joined, signed_in }
-import ./chores { Chore, chore }
+import ../share/samples { slot }
+import ./chores { Chore }
 import ./comparison { Comparison, Record }
-import ./decisions { summary_of, reading_for }
+import ./decisions
 import ./desk { Totals }
-import ./evenings { Evening, evening }
+import ./evenings { Evening }
+import ./helpers { chore, disable, evening, give_role, joined, reading_for, signed_in, summary_of }
 import ./main { play }
 import ./offers { Proposal }
 import ./paper_hall { Act, Days, Hall, Person, Picks, Refusal, Slip, Step }
-import ./people { disable, give_role }
 import ./season_steps { long_season, opening }
 import ./summary { Standing, Summary }
 
@@ -199,7 +199,7 @@ fn Season.send_act(self, client: TestClient, position: Int, act: Act) {
 // An evening or a chore that isn't posted gets a stand-in, so that the server is still asked.
 
 fn date_of(day: Int) -> Date {
-  main.day("2027-03-01").plus_days(day) else panic("that's this year")
+  helpers.day("2027-03-01").plus_days(day) else panic("that's this year")
 }
 
 fn chore_for(job: Job) -> Chore { Chore { ..chore("Chore", 1), job } }

@@ -1,22 +1,10 @@
 // These tests break each rule in `State.rules` on purpose. The mutations never do, so nothing else
 // would notice if a rule were weakened or removed.
-import ../share/deal { Deal, Outcome, Pledge, oclock, slot, terms }
+import ../share/deal { Deal, Outcome, Pledge }
 import ../share/history { Event }
-import ../share/money { Amount }
-import ./main { day }
+import ../share/samples { oclock, slot, terms }
+import ./helpers { day, friday, fridays, hall_with, porch, porch_offer, saturday, waiting }
 import ./offer_row { Entry, Status }
-import ./offers { friday, fridays, saturday }
-
-fn porch(credit: Amount) -> Chore { Chore { job: Job { title: "Porch", credit }, due: friday } }
-
-fn porch_offer(date: time.Date) -> Offer {
-  deal = Deal {
-    evenings: [slot(date, 200)],
-    pledges: [Pledge { chore_id: "porch", job: porch(150).job }],
-  }
-
-  Offer { group: "Scouts", purpose: "", email: "", deal }
-}
 
 // Takes an offer one step on, with a line in its history.
 fn step(take offer: Offer, status: Status, event: Event = :revised) -> Offer {
@@ -24,23 +12,11 @@ fn step(take offer: Offer, status: Status, event: Event = :revised) -> Offer {
   Offer { ..offer, status }
 }
 
-pub fn waiting() -> Offer { porch_offer(friday) }
 fn accepted() -> Offer { step(waiting(), :accepted, :accepted) }
 
 fn marked(take offer: Offer, outcome: Outcome) -> Offer {
   offer.deal.pledges[0].outcome = outcome
   step(offer, :accepted, :marked("Porch", outcome, 0))
-}
-
-pub fn hall_with(anns_offer: Offer) -> State {
-  var db = State {}
-  for date in [day("2027-02-26"), friday, saturday] {
-    db.evenings.insert(date, Evening { terms: terms(200) })
-  }
-
-  db.chores.insert("porch", porch(150))
-  db.offers.insert("1", Private("ann", anns_offer))
-  db
 }
 
 // Returns the rule that this edit breaks, or "" if there's none. Pat is on the committee.

@@ -1,19 +1,7 @@
 import test_tabs { BrowserTab, css }
 import server/scenarios
-import ./account { joined }
+import ./helpers { bill_on, friday, joined, offer, open_hall, saturday }
 import ./main { play }
-import ./offers { friday, offer, open_hall, saturday }
-
-// Reads back each line of the bill that's on the screen.
-pub fn bill_on(tab: BrowserTab) -> Text {
-  (labels, amounts) = (tab.texts(css(".bill dt")), tab.texts(css(".bill dd")))
-  List.filled_by(labels.size, i => "{labels[i]} {amounts[i]}").join(", ")
-}
-
-// Each evening's date, hours and price, as the screen lists them.
-pub fn evenings_on(tab: BrowserTab) -> List<Text> {
-  tab.texts(css(".evening-list li > *")).chunks(3).map(parts => parts.join(" | "))
-}
 
 test "a renter finds their offer, reads its bill and withdraws it" with scenarios, test_tabs {
   play(() => {

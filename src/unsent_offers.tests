@@ -2,11 +2,8 @@
 import random { Rng }
 import test_tabs { BrowserTab, css, open_tab }
 import server/scenarios
-import ./account { joined, sign_in_by_form }
+import ./helpers { bill_on, disable, friday, joined, newest, open_season, sign_in_by_form }
 import ./main { play }
-import ./offers { friday, newest, open_season }
-import ./people { disable }
-import ./statement { bill_on }
 
 with scenarios, test_tabs
 
