@@ -9,8 +9,8 @@ import ./chores
 import ./decisions
 import ./evenings
 import ./helpers {
-  accept_as, book_scouts, cancel_as, chore, day, evening, fill_in, friday, invited, joined,
-  mailed_code, mark_as, newest, offer, open_hall, pay_as, refund_as, revise_to, saturday, signed_in,
+  accept_as, book, cancel_as, chore, day, evening, fill_in, friday, invited, joined, mailed_code,
+  mark_as, newest, offer, open_hall, pay_as, refund_as, revise_as, saturday, signed_in,
 }
 import ./main { play }
 import ./offers
@@ -43,8 +43,8 @@ test "only the committee can tell what a renter's email address is" with scenari
       () => admin.post_call(Server.people.invite("Ann", "ann@example.com", :renter)),
       () => admin.post_call(Server.people.invite("Ann", "amy@example.com", :renter)),
     )
-    _ = offer(bo, friday, "Choir", ["Porch"])
-    revise_to(bo, newest(bo), ["Ramp"])
+    _ = offer(bo, [friday], "Choir", ["Porch"])
+    revise_as(bo, newest(bo), ["Ramp"])
     pry(bo, newest(bo))
   })
 }
@@ -61,8 +61,8 @@ test "a rival can't tell what's in an offer, or whose group it's for" with scena
       () => ann.post_call(Server.offers.make(in_work.0, in_work.1)),
       () => ann.post_call(Server.offers.make(in_cash.0, in_cash.1)),
     )
-    _ = offer(bo, friday, "Choir", ["Porch"])
-    revise_to(bo, newest(bo), ["Ramp"])
+    _ = offer(bo, [friday], "Choir", ["Porch"])
+    revise_as(bo, newest(bo), ["Ramp"])
     reset_a_password()
   })
 }
@@ -101,7 +101,7 @@ test "a rival can't tell what has been paid or refunded on a booking" with scena
     (Transfer.taking_back(50), false),
   )
   two_worlds.run(play, worlds => {
-    ((admin, ann, id), bo) = (book_scouts(["Porch"]), joined("bo"))
+    ((admin, ann, id), bo) = (book(open_hall(), [friday], "Scouts", ["Porch"]), joined("bo"))
     if transfer is not :payment(_) { pay_as(admin, id, 50) }
     if transfer is :taking_back(_) { refund_as(admin, id, 50) }
     earlier = Seen.of(newest(ann))
@@ -122,7 +122,7 @@ test "a rival can't tell what has been paid or refunded on a booking" with scena
 fn pry(rival: TestClient, guess: Summary) {
   (seen, chore_id) = (Seen.of(guess), guess.deal.pledges[0].chore_id)
   _ = rival.post_call(Server.offers.withdraw(guess.id))
-  revise_to(rival, guess, []) catch _ {}
+  revise_as(rival, guess, []) catch _ {}
   _ = rival.post_call(Server.decisions.accept(seen, Seen.of(Reading {})))
   _ = rival.post_call(Server.decisions.decline(seen, ""))
   _ = rival.post_call(Server.bookings.mark(seen, chore_id, :missed))
@@ -192,11 +192,11 @@ fn make_offers(admin: TestClient, renter: TestClient, name: Str) {
   _ = admin.send(Server.chores.add(chore(porch, 150)))
   _ = admin.send(Server.chores.add(chore(ramp, 60)))
 
-  id = offer(renter, first_date, "{name} band", [porch])
+  id = offer(renter, [first_date], "{name} band", [porch])
   accept_as(admin, id)
   mark_as(admin, id, porch, :done)
   pay_as(admin, id, 10)
   refund_as(admin, id, 5)
-  _ = offer(renter, next_week, "{name} club", [])
-  revise_to(renter, newest(renter), [ramp])
+  _ = offer(renter, [next_week], "{name} club", [])
+  revise_as(renter, newest(renter), [ramp])
 }

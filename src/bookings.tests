@@ -11,10 +11,10 @@ import ./decisions
 import ./evenings
 import ./hall
 import ./helpers {
-  accept_as, are_booked, bill_on, book_fridays, book_scouts, call_off_as, cancel_as, chore, evening,
+  accept_as, are_booked, bill_on, book, call_off_as, cancel_as, change_evening, chore, evening,
   evenings_on, friday, friday_number, fridays, give_role, invited, joined, listed_chore, mark_as,
-  move_as, newest, offer, offer_for, only_mail_to, open_hall, open_season, pay_as, reading_for,
-  refund_as, revise_for, saturday, signed_in, summary_of, take_back_as, take_down_as,
+  move_as, newest, offer, only_mail_to, open_hall, open_season, pay_as, reading_for, refund_as,
+  revise_as, saturday, signed_in, summary_of, take_back_as, take_down_as,
 }
 import ./main { play }
 import ./offers
@@ -25,7 +25,7 @@ with scenarios
 
 test "a missed chore adds back only what it saved, and the mark can be undone" with test_tabs {
   play(() => {
-    (admin, ann, id) = book_scouts(["Porch", "Gutters"])
+    (admin, ann, id) = book(open_hall(), [friday], "Scouts", ["Porch", "Gutters"])
     tab = admin.open_tab("/offers/{id}")
     expect tab.texts(css(".stake"))
       == ["Missing it now would add $100.", "Missing it now would add $50."]
@@ -53,7 +53,8 @@ test "a missed chore adds back only what it saved, and the mark can be undone" w
 
 test "a done chore stays taken, and a missed one can go to another offer" with test_tabs {
   play(() => {
-    ((admin, _, scouts), bo) = (book_scouts(["Porch", "Gutters", "Ramp"]), joined("bo"))
+    ((admin, _, scouts), bo) =
+      (book(open_hall(), [friday], "Scouts", ["Porch", "Gutters", "Ramp"]), joined("bo"))
     mark_as(admin, scouts, "Porch", :done)
     mark_as(admin, scouts, "Gutters", :missed)
     tab = admin.open_tab("/chores")
@@ -61,8 +62,8 @@ test "a done chore stays taken, and a missed one can go to another offer" with t
     expect tab.texts(css("tbody .status")) == ["Open", "Promised", "Done"]
     expect tab.is_visible("Edit Gutters") and not tab.is_visible("Edit Ramp")
 
-    expect offer(bo, saturday, "Choir", ["Porch"]) fails e and e.message.contains("another offer")
-    accept_as(admin, offer(bo, saturday, "Choir", ["Gutters"]))
+    expect offer(bo, [saturday], "Choir", ["Porch"]) fails e and e.message.contains("another offer")
+    accept_as(admin, offer(bo, [saturday], "Choir", ["Gutters"]))
     expect mark_as(admin, scouts, "Gutters", :done) fails e and e.message.contains("stays missed")
   })
 }
@@ -71,7 +72,8 @@ test "a miss isn't undone while its chore is reworded or repriced" {
   (outcome, changed) =
     (each(Outcome.to_do, :done), each(chore("Rebuild", 150), chore("Porch", 900)))
   play(() => {
-    ((admin, ann, id), porch) = (book_scouts(["Porch"]), listed_chore("Porch"))
+    ((admin, ann, id), porch) =
+      (book(open_hall(), [friday], "Scouts", ["Porch"]), listed_chore("Porch"))
     mark_as(admin, id, "Porch", :missed)
     _ = admin.send(Server.chores.update(porch.id, Edit.of(porch.chore, changed)))
 
@@ -94,7 +96,7 @@ test "undoing a miss puts a removed chore back on the list, for just one booking
   play(() => {
     (admin, ann, bo) = (open_hall(saturday_price: 200), joined("ann"), joined("bo"))
     for (renter, date) in [(copy ann, friday), (copy bo, saturday)] {
-      id = offer(renter, date, "Club", ["Porch"])
+      id = offer(renter, [date], "Club", ["Porch"])
       accept_as(admin, id)
       mark_as(admin, id, "Porch", :missed)
       expect newest(renter).balance == 200
@@ -118,21 +120,21 @@ test "undoing a miss puts a removed chore back on the list, for just one booking
 
 test "the committee sees how a renter's earlier chores went" with test_tabs {
   play(() => {
-    (admin, ann, id) = book_scouts(["Porch", "Gutters", "Ramp"])
+    (admin, ann, id) = book(open_hall(), [friday], "Scouts", ["Porch", "Gutters", "Ramp"])
     for title in ["Porch", "Ramp"] { mark_as(admin, id, title, :done) }
     mark_as(admin, id, "Gutters", :missed)
-    _ = offer(ann, saturday, "Scouts", [])
+    _ = offer(ann, [saturday], "Scouts", [])
     expect admin.open_tab("/evenings/{saturday}").is_visible("Past chores: 2 done, 1 missed")
   })
 }
 
 test "a chore is only marked on its booking, and never by the person who promised it" {
   play(() => {
-    ((admin, ann, scouts), pat) = (book_scouts(["Porch"]), joined("pat"))
+    ((admin, ann, scouts), pat) = (book(open_hall(), [friday], "Scouts", ["Porch"]), joined("pat"))
     expect mark_as(ann, scouts, "Porch", :done) fails e and e.kind is :forbidden
     expect mark_as(admin, scouts, "Ramp", :done) fails e and e.message.contains("isn't part of")
 
-    own = offer(pat, saturday, "Pat's band", ["Ramp"])
+    own = offer(pat, [saturday], "Pat's band", ["Ramp"])
     expect mark_as(admin, own, "Ramp", :done) fails e and e.message.contains("hasn't been accepted")
     accept_as(admin, own)
     give_role(admin, "pat", :committee)
@@ -144,7 +146,7 @@ test "a chore is only marked on its booking, and never by the person who promise
 test "a booked evening says so, and is only linked to its booking for its own renter"
     with test_tabs {
   play(() => {
-    (_, ann, _) = book_scouts([])
+    (_, ann, _) = book(open_hall(), [friday], "Scouts", [])
     expect ann.open_tab("/").texts(css(".badge")) == ["Booked for you", "Open"]
     other = joined("bo").open_tab("/")
     expect other.texts(css(".badge")) == ["Booked", "Open"]
@@ -157,7 +159,7 @@ test "a booked evening says so, and is only linked to its booking for its own re
 
 test "a bill says how to pay, until it has been paid" with test_tabs {
   play(() => {
-    (admin, ann, id) = book_scouts([])
+    (admin, ann, id) = book(open_hall(), [friday], "Scouts", [])
     _ = admin.send(
       Server.hall.update(Edit.of(HallDetails {}, HallDetails { how_to_pay: "See Walt." }))
     )
@@ -169,7 +171,7 @@ test "a bill says how to pay, until it has been paid" with test_tabs {
 
 test "a payment lowers what's due, and is due back if the booking is canceled" with test_tabs {
   play(() => {
-    (admin, ann, id) = book_scouts(["Ramp"])
+    (admin, ann, id) = book(open_hall(), [friday], "Scouts", ["Ramp"])
     tab = admin.open_tab("/offers/{id}")
     tab.click("Record a payment")
     expect tab.value("Amount, in dollars") == "140.00"
@@ -205,7 +207,7 @@ fn enter(tab: BrowserTab, button: Str, amount: Str, note: Str = "") {
 
 test "an overstated refund is taken back, up to what's left of it" with test_tabs {
   play(() => {
-    (admin, ann, id) = book_scouts(["Porch"])
+    (admin, ann, id) = book(open_hall(), [friday], "Scouts", ["Porch"])
     mark_as(admin, id, "Porch", :missed)
     pay_as(admin, id, 200)
     mark_as(admin, id, "Porch", :done)
@@ -241,7 +243,8 @@ test "a check for more than is due is recorded once it's confirmed, and only onc
   // The second member's screen may have caught up, and they may already be at the question.
   (pause, is_asked_early) = (each(0s, 2m), each(false, true))
   play(() => {
-    ((admin, ann, id), (pat, _)) = (book_fridays(3, []), invited("pat", :committee))
+    ((admin, ann, id), (pat, _)) =
+      (book(open_season(), fridays(1, 3), "Choir", []), invited("pat", :committee))
     call_off_as(admin, id, friday_number(2))
     wait(20s)
     (tab, other, since) =
@@ -275,7 +278,7 @@ test "a check for more than is due is recorded once it's confirmed, and only onc
 
 test "a miss uses up what was due back, and settles the booking" with test_tabs {
   play(() => {
-    (admin, ann, id) = book_fridays(1, ["Porch"])
+    (admin, ann, id) = book(open_season(), [friday], "Choir", ["Porch"])
     tab = admin.open_tab("/offers/{id}")
     enter(tab, "Record a payment", "200")
     expect tab.screen().contains("That leaves $150 due back to Choir.")
@@ -293,7 +296,7 @@ test "money that comes after a cancellation is recorded, and adds to what's due 
     with test_tabs {
   play(() => {
     (admin, bo) = (open_season(), joined("bo"))
-    id = offer(bo, friday_number(4), "Band", [])
+    id = offer(bo, [friday_number(4)], "Band", [])
     accept_as(admin, id)
     cancel_as(admin, id)
     tab = admin.open_tab("/offers/{id}")
@@ -310,12 +313,12 @@ test "a payment is refused on an offer that isn't a booking, or if its excess is
     with test_tabs {
   ending = each("waiting", "declined", "withdrawn")
   play(() => {
-    (admin, ann, _) = book_scouts([])
+    (admin, ann, _) = book(open_hall(), [friday], "Scouts", [])
     seen = Seen.of(newest(ann))
     expect admin.send(Server.bookings.record_payment(seen, 250, "", each(0, 49.99, 250))) fails e
       and e.message == "That leaves $50 due back, which has to be confirmed."
 
-    id = offer(ann, saturday, "Scouts", [])
+    id = offer(ann, [saturday], "Scouts", [])
     if ending == "declined" {
       admin.send(Server.decisions.decline(Seen.of(newest(ann)), ""))
     }
@@ -340,7 +343,7 @@ test "any money that's entered by mistake can be corrected, and both lines stay"
   set_time_limit(5m)
   (form, is_canceled) = (each(MoneyForm.all), each(false, true))
   play(() => {
-    (admin, ann, id) = book_scouts([])
+    (admin, ann, id) = book(open_hall(), [friday], "Scouts", [])
     pay_as(admin, id, 150)
     tab = admin.open_tab("/offers/{id}")
     enter(tab, MoneyForm.refund.button, "50")
@@ -360,7 +363,7 @@ test "any money that's entered by mistake can be corrected, and both lines stay"
 
 test "a payment is recorded once, whatever the network does" with test_tabs {
   play(() => {
-    (admin, ann, id) = book_scouts([])
+    (admin, ann, id) = book(open_hall(), [friday], "Scouts", [])
     tab = admin.open_tab("/offers/{id}")
     tab.click("Record a payment")
     tab.type("Amount, in dollars", "50")
@@ -374,7 +377,8 @@ test "a payment is recorded once, whatever the network does" with test_tabs {
 test "if two people record the same check at once, it counts once" {
   (amount, due_back): (Amount, Usd) = each((50, 0), (250, 50))
   play(() => {
-    ((admin, ann, _), (pat, _)) = (book_scouts([]), invited("pat", :committee))
+    ((admin, ann, _), (pat, _)) =
+      (book(open_hall(), [friday], "Scouts", []), invited("pat", :committee))
     (treasurers, seen) = ([admin, pat], Seen.of(newest(ann)))
     simulate(only: [], () => {
       _ = tasks.map_index(
@@ -389,7 +393,8 @@ test "if two people record the same check at once, it counts once" {
 
 test "if two people take back the same refund at once, it counts once" {
   play(() => {
-    ((admin, ann, id), (pat, _)) = (book_scouts([]), invited("pat", :committee))
+    ((admin, ann, id), (pat, _)) =
+      (book(open_hall(), [friday], "Scouts", []), invited("pat", :committee))
     pay_as(admin, id, 200)
     refund_as(admin, id, 150)
     (treasurers, seen) = ([admin, pat], Seen.of(newest(ann)))
@@ -406,7 +411,7 @@ test "if two people take back the same refund at once, it counts once" {
 
 test "nobody takes back a refund on their own booking, even from the committee" {
   play(() => {
-    (admin, ann, id) = book_scouts([])
+    (admin, ann, id) = book(open_hall(), [friday], "Scouts", [])
     pay_as(admin, id, 50)
     refund_as(admin, id, 50)
     give_role(admin, "ann", each(Role.all))
@@ -418,7 +423,7 @@ test "nobody takes back a refund on their own booking, even from the committee" 
 
 test "a renter can't record money on their booking, or cancel it" {
   play(() => {
-    (admin, ann, id) = book_scouts([])
+    (admin, ann, id) = book(open_hall(), [friday], "Scouts", [])
     pay_as(admin, id, 50)
     expect pay_as(ann, id, 150) fails e and e.kind is :forbidden
     expect ann.send(Server.bookings.record_refund(Seen.of(newest(ann)), 50, "")) fails e
@@ -429,13 +434,13 @@ test "a renter can't record money on their booking, or cancel it" {
 
 test "canceling frees the evening and the unfinished chores, but not the finished ones" {
   play(() => {
-    (admin, ann, id) = book_scouts(["Porch", "Ramp"])
+    (admin, ann, id) = book(open_hall(), [friday], "Scouts", ["Porch", "Ramp"])
     mark_as(admin, id, "Porch", :done)
     cancel_as(admin, id)
     expect cancel_as(admin, id) fails e and e.message == "That booking has been canceled."
     expect mark_as(admin, id, "Ramp", :done) fails e and e.message.contains("canceled")
     expect listed_chore("Porch").progress is :done and newest(ann).balance == 0
-    accept_as(admin, offer(joined("bo"), friday, "Choir", ["Ramp"]))
+    accept_as(admin, offer(joined("bo"), [friday], "Choir", ["Ramp"]))
   })
 }
 
@@ -443,7 +448,7 @@ test "a wrong done is undone after a cancellation, and the chore can be offered 
     with test_tabs {
   play(() => {
     (admin, ann, bo) = (open_hall(saturday_price: 200), joined("ann"), joined("bo"))
-    id = offer(ann, friday, "Scouts", ["Porch"])
+    id = offer(ann, [friday], "Scouts", ["Porch"])
     accept_as(admin, id)
     mark_as(admin, id, "Porch", :done)
     pay_as(admin, id, 50)
@@ -466,7 +471,7 @@ test "a wrong done is undone after a cancellation, and the chore can be offered 
       expect mark_as(admin, id, "Porch", outcome) fails e and e.message.contains("canceled")
     }
 
-    accept_as(admin, offer(bo, saturday, "Choir", ["Porch"]))
+    accept_as(admin, offer(bo, [saturday], "Choir", ["Porch"]))
     expect newest(bo).balance == 50
   })
 }
@@ -475,7 +480,7 @@ test "a wrong done is undone after a cancellation, and the chore can be offered 
 
 test "a miss adds back what it saved on the whole rent" {
   play(() => {
-    (admin, ann, id) = book_fridays(5, ["Roof", "Porch"], extra: 20)
+    (admin, ann, id) = book(open_season(), fridays(1, 5), "Choir", ["Roof", "Porch"], extra: 20)
     expect newest(ann).balance == 20
     mark_as(admin, id, "Porch", :missed)
     expect newest(ann).balance == 120
@@ -494,7 +499,7 @@ fn choose_to_call_off(tab: BrowserTab, label: Str) -> Text {
 
 test "calling off an evening frees it, and the bill is worked out again" with test_tabs {
   play(() => {
-    ((admin, ann, id), bo) = (book_fridays(6, ["Roof"]), joined("bo"))
+    ((admin, ann, id), bo) = (book(open_season(), fridays(1, 6), "Choir", ["Roof"]), joined("bo"))
     mark_as(admin, id, "Roof", :done)
     pay_as(admin, id, 300)
     wait(20s)
@@ -507,7 +512,7 @@ test "calling off an evening frees it, and the bill is worked out again" with te
     expect bill_on(tab) == "Rent $1,000, Chore credit −$900, Paid −$300, Refund due $200"
     second = "Friday, March 12, 2027 was called off. That takes off $200. The boiler is out."
     expect only_mail_to("ann", since).starts_with(second)
-    accept_as(admin, offer(bo, friday_number(2), "Band", []))
+    accept_as(admin, offer(bo, [friday_number(2)], "Band", []))
 
     expect choose_to_call_off(tab, "Friday, March 19, 2027")
       == "That takes $100 off the cash, and leaves $300 due back."
@@ -540,7 +545,7 @@ test "calling off an evening frees it, and the bill is worked out again" with te
 
 test "a past evening can be called off, and a chore that's put back is due on the first that's left" {
   play(() => {
-    (_, _, id) = book_fridays(3, ["Porch"])
+    (_, _, id) = book(open_season(), fridays(1, 3), "Choir", ["Porch"])
     wait(24h * 5)
     (admin, porch) = (signed_in("admin"), listed_chore("Porch"))
     call_off_as(admin, id, friday)
@@ -555,10 +560,10 @@ test "a past evening can be called off, and a chore that's put back is due on th
 test "nobody calls off an evening of their own booking, or of what isn't a standing one"
     with test_tabs {
   play(() => {
-    (admin, ann, id) = book_fridays(3, [])
+    (admin, ann, id) = book(open_season(), fridays(1, 3), "Choir", [])
     give_role(admin, "ann", each(Role.all))
     expect call_off_as(ann, id, friday) fails e and e.kind is :forbidden
-    waiting = offer_for(joined("bo"), fridays(4, 5), "Band", [])
+    waiting = offer(joined("bo"), fridays(4, 5), "Band", [])
     expect call_off_as(admin, waiting, friday_number(4)) fails e
       and e.message.contains("hasn't been accepted")
 
@@ -573,7 +578,7 @@ test "nobody calls off an evening of their own booking, or of what isn't a stand
 
 test "an evening isn't called off at a change in cash that's out of date" with test_tabs {
   play(() => {
-    (admin, ann, id) = book_fridays(2, ["Roof"])
+    (admin, ann, id) = book(open_season(), fridays(1, 2), "Choir", ["Roof"])
     tab = admin.open_tab("/offers/{id}")
     expect choose_to_call_off(tab, "Friday, March 5, 2027").contains("doesn't change")
     mark_as(admin, id, "Roof", :missed)
@@ -587,7 +592,8 @@ test "an evening isn't called off at a change in cash that's out of date" with t
 
 test "if two people each call off one of two evenings at once, the booking keeps one" {
   play(() => {
-    ((admin, ann, _), (pat, _)) = (book_fridays(2, []), invited("pat", :committee))
+    ((admin, ann, _), (pat, _)) =
+      (book(open_season(), fridays(1, 2), "Choir", []), invited("pat", :committee))
     (deciders, seen, dates) = ([admin, pat], Seen.of(newest(ann)), fridays(1, 2))
     simulate(only: [], () => {
       replies =
@@ -603,9 +609,9 @@ test "someone with an offer waiting may take down a rival's evening, and free on
     with test_tabs {
   play(() => {
     (admin, ann, bo, cy) = (open_season(), joined("ann"), joined("bo"), joined("cy"))
-    _ = offer_for(cy, fridays(1, 2), "Quilters", [])
-    _ = offer_for(bo, fridays(2, 3), "Band", [])
-    id = offer(ann, friday, "Choir", [])
+    _ = offer(cy, fridays(1, 2), "Quilters", [])
+    _ = offer(bo, fridays(2, 3), "Band", [])
+    id = offer(ann, [friday], "Choir", [])
     accept_as(admin, id)
     give_role(admin, "cy", :committee)
     take_down_as(cy, friday_number(3))
@@ -623,7 +629,7 @@ test "someone with an offer waiting may take down a rival's evening, and free on
 test "a past evening is moved with its work and its money, and stays moved after a restart"
     with test_tabs {
   play(() => {
-    (earlier, _, id) = book_fridays(1, ["Porch"])
+    (earlier, _, id) = book(open_season(), [friday], "Choir", ["Porch"])
     mark_as(earlier, id, "Porch", :done)
     pay_as(earlier, id, 50)
     wait(24h * 5)
@@ -647,7 +653,7 @@ test "a past evening is moved with its work and its money, and stays moved after
 
 test "after a move, the bill and the lists have a booking's evenings soonest first" with test_tabs {
   play(() => {
-    (admin, ann, id) = book_fridays(3, ["Gutters"], extra: 20)
+    (admin, ann, id) = book(open_season(), fridays(1, 3), "Choir", ["Gutters"], extra: 20)
     expect newest(ann).balance == 520
     move_as(admin, id, 1, 5)
     own = ann.open_tab("/offers/{id}")
@@ -660,7 +666,7 @@ test "after a move, the bill and the lists have a booking's evenings soonest fir
     expect ann.open_tab("/my-offers").texts(css(".evening-card small"))[0]
       == "Friday, March 12, 2027 · 3 evenings"
 
-    accept_as(admin, offer(joined("bo"), friday, "Band", []))
+    accept_as(admin, offer(joined("bo"), [friday], "Band", []))
     mark_as(admin, id, "Gutters", :missed)
     expect newest(ann).balance == 620
   })
@@ -668,9 +674,10 @@ test "after a move, the bill and the lists have a booking's evenings soonest fir
 
 test "offers lose the evening that's moved to, and moving it back doesn't restore them" {
   play(() => {
-    ((admin, _, id), bo, cy) = (book_fridays(1, []), joined("bo"), joined("cy"))
-    _ = offer(bo, friday_number(2), "Band", [])
-    quilters = offer_for(cy, fridays(2, 3), "Quilters", [])
+    ((admin, _, id), bo, cy) =
+      (book(open_season(), [friday], "Choir", []), joined("bo"), joined("cy"))
+    _ = offer(bo, [friday_number(2)], "Band", [])
+    quilters = offer(cy, fridays(2, 3), "Quilters", [])
     since = checkpoint()
     move_as(admin, id, 1, 2)
     expect newest(bo).standing is :declined and newest(cy).standing is :needs_revising
@@ -680,7 +687,7 @@ test "offers lose the evening that's moved to, and moving it back doesn't restor
     move_as(admin, id, 2, 1)
     expect are_booked(fridays(1, 2)) == [true, false] and newest(bo).standing is :declined
     expect accept_as(admin, quilters) fails e and e.message.contains("has to be sent again")
-    revise_for(cy, newest(cy), fridays(2, 3), [])
+    revise_as(cy, newest(cy), [], dates: fridays(2, 3))
     accept_as(admin, quilters)
   })
 }
@@ -688,10 +695,10 @@ test "offers lose the evening that's moved to, and moving it back doesn't restor
 test "the evening that a move frees keeps an offer waiting, and the renter's own offer isn't spared" {
   play(() => {
     (admin, ann, bo) = (open_season(), joined("ann"), joined("bo"))
-    _ = offer_for(bo, fridays(1, 2), "Band", [])
-    id = offer(ann, friday, "Choir", [])
+    _ = offer(bo, fridays(1, 2), "Band", [])
+    id = offer(ann, [friday], "Choir", [])
     accept_as(admin, id)
-    _ = offer(ann, friday_number(2), "Choir", [])
+    _ = offer(ann, [friday_number(2)], "Choir", [])
     move_as(admin, id, 1, 2)
     expect newest(bo).snags == ["Friday, March 12, 2027 is no longer available."]
     expect newest(ann).standing is :declined and summary_of(ann, id).standing is :accepted
@@ -701,8 +708,8 @@ test "the evening that a move frees keeps an offer waiting, and the renter's own
 test "a move that's refused says why, and changes nothing" {
   play(() => {
     earlier = open_season()
-    choir = offer_for(joined("ann"), fridays(2, 3), "Choir", [])
-    band = offer(joined("bo"), friday_number(4), "Band", [])
+    choir = offer(joined("ann"), fridays(2, 3), "Choir", [])
+    band = offer(joined("bo"), [friday_number(4)], "Band", [])
     for id in [choir, band] { accept_as(earlier, id) }
     wait(24h * 5)
     admin = signed_in("admin")
@@ -721,7 +728,7 @@ test "a move that's refused says why, and changes nothing" {
 
     cancel_as(admin, band)
     expect move_as(admin, band, 4, 6) fails e and e.message == "That booking has been canceled."
-    waiting = offer(joined("cy"), friday_number(5), "Quilters", [])
+    waiting = offer(joined("cy"), [friday_number(5)], "Quilters", [])
     expect move_as(admin, waiting, 5, 6) fails e and e.message.contains("hasn't been accepted")
     expect are_booked(fridays(1, 6)) == [false, true, true, false, false, false]
   })
@@ -730,16 +737,16 @@ test "a move that's refused says why, and changes nothing" {
 test "an evening isn't moved to another price or other hours, until the new one is edited to match" {
   other = each(terms(199.99), terms(300), Terms { ..terms(200), ends: terms(200).starts.plus(1h) })
   play(() => {
-    ((admin, ann, id), date) = (book_fridays(1, []), friday_number(2))
+    ((admin, ann, id), date) = (book(open_season(), [friday], "Choir", []), friday_number(2))
     changed = evenings.Evening { terms: other, note: "Use the side door." }
-    _ = admin.send(Server.evenings.update(date, Edit.of(evening(200), changed)))
+    change_evening(admin, date, changed)
     expect move_as(admin, id, 1, 2) fails e
       and e.message.contains("didn't agree to the price or hours")
     expect newest(ann).deal.dates() == [friday]
 
     // An evening's note isn't part of the deal.
     matching = evenings.Evening { ..changed, terms: terms(200) }
-    _ = admin.send(Server.evenings.update(date, Edit.of(changed, matching)))
+    change_evening(admin, date, matching)
     move_as(admin, id, 1, 2)
     expect newest(ann).deal.dates() == [date] and newest(ann).balance == 200
   })
@@ -747,12 +754,12 @@ test "an evening isn't moved to another price or other hours, until the new one 
 
 test "nobody moves their own evening, or moves one to where their own offer is waiting" {
   play(() => {
-    ((admin, ann, id), cy) = (book_fridays(1, []), joined("cy"))
+    ((admin, ann, id), cy) = (book(open_season(), [friday], "Choir", []), joined("cy"))
     expect move_as(ann, id, 1, 4) fails e and e.kind is :forbidden
     give_role(admin, "ann", :committee)
     expect move_as(ann, id, 1, 4) fails e and e.message.contains("your own offer")
 
-    _ = offer_for(cy, each(fridays(2, 2), [friday_number(2), friday_number(5)]), "Quilters", [])
+    _ = offer(cy, each(fridays(2, 2), [friday_number(2), friday_number(5)]), "Quilters", [])
     give_role(admin, "cy", :committee)
     expect move_as(cy, id, 1, 2) fails e and e.message.contains("You have an offer in")
     move_as(cy, id, 1, 3)
@@ -763,8 +770,8 @@ test "nobody moves their own evening, or moves one to where their own offer is w
 test "if an evening is moved to and accepted at once, just one of them succeeds" {
   play(() => {
     ((admin, ann, _), bo, (pat, _)) =
-      (book_fridays(1, []), joined("bo"), invited("pat", :committee))
-    _ = offer(bo, friday_number(2), "Band", [])
+      (book(open_season(), [friday], "Choir", []), joined("bo"), invited("pat", :committee))
+    _ = offer(bo, [friday_number(2)], "Band", [])
     (choir, band) = (Seen.of(newest(ann)), Seen.of(newest(bo)))
     reading = reading_for(pat, band.value)
     simulate(only: [], () => {
@@ -791,9 +798,10 @@ test "if an evening is moved to and accepted at once, just one of them succeeds"
 test "a move happens whole or not at all, whatever fails" {
   set_time_limit(5m)
   play(() => {
-    ((admin, ann, _), bo, cy) = (book_fridays(1, ["Porch"]), joined("bo"), joined("cy"))
-    _ = offer(bo, friday_number(2), "Band", [])
-    _ = offer_for(cy, fridays(2, 3), "Quilters", [])
+    ((admin, ann, _), bo, cy) =
+      (book(open_season(), [friday], "Choir", ["Porch"]), joined("bo"), joined("cy"))
+    _ = offer(bo, [friday_number(2)], "Band", [])
+    _ = offer(cy, fridays(2, 3), "Quilters", [])
     (seen, to) = (Seen.of(newest(ann)), friday_number(2))
     var is_confirmed = false
     simulate(() => {
@@ -819,10 +827,11 @@ fn choose_new_date(tab: BrowserTab, label: Str) -> Text {
 
 test "the committee picks two dates, and is told first how many offers are waiting" with test_tabs {
   play(() => {
-    ((admin, ann, id), bo, cy) = (book_fridays(1, []), joined("bo"), joined("cy"))
-    _ = offer(bo, friday_number(2), "Band", [])
-    _ = offer_for(cy, fridays(2, 3), "Quilters", [])
-    accept_as(admin, offer(bo, friday_number(5), "Band", []))
+    ((admin, ann, id), bo, cy) =
+      (book(open_season(), [friday], "Choir", []), joined("bo"), joined("cy"))
+    _ = offer(bo, [friday_number(2)], "Band", [])
+    _ = offer(cy, fridays(2, 3), "Quilters", [])
+    accept_as(admin, offer(bo, [friday_number(5)], "Band", []))
     expect not ann.open_tab("/offers/{id}").is_visible("Move an evening")
     tab = admin.open_tab("/offers/{id}")
     tab.click("Move an evening")
@@ -869,9 +878,9 @@ fn about_to_move(admin: TestClient, id: Str) -> BrowserTab {
 
 test "an offer that the committee wasn't told of isn't declined by a move" with test_tabs {
   play(() => {
-    ((admin, ann, id), bo) = (book_fridays(2, []), joined("bo"))
+    ((admin, ann, id), bo) = (book(open_season(), fridays(1, 2), "Choir", []), joined("bo"))
     tab = about_to_move(admin, id)
-    _ = offer(bo, friday_number(4), "Band", [])
+    _ = offer(bo, [friday_number(4)], "Band", [])
     wait(each(0s, 5s))
     tab.click("Move this evening")
     expect newest(bo).standing is :waiting and tab.screen().contains("1 offer is waiting")
@@ -883,14 +892,15 @@ test "an offer that the committee wasn't told of isn't declined by a move" with 
 
 test "a move goes ahead if one waiting offer has taken the place of another" with test_tabs {
   play(() => {
-    ((admin, ann, id), bo, cy) = (book_fridays(1, []), joined("bo"), joined("cy"))
-    band = offer(bo, friday_number(2), "Band", [])
+    ((admin, ann, id), bo, cy) =
+      (book(open_season(), [friday], "Choir", []), joined("bo"), joined("cy"))
+    band = offer(bo, [friday_number(2)], "Band", [])
     tab = admin.open_tab("/offers/{id}")
     tab.click("Move an evening")
     expect choose_new_date(tab, "Friday, March 12, 2027")
       == "1 offer is waiting on that evening. It's declined, or has to be revised if it has another open evening."
     bo.send(Server.offers.withdraw(band))
-    _ = offer(cy, friday_number(2), "Quilters", [])
+    _ = offer(cy, [friday_number(2)], "Quilters", [])
     tab.click("Move this evening")
     expect newest(ann).deal.dates() == [friday_number(2)] and newest(cy).standing is :declined
   })
@@ -899,10 +909,10 @@ test "a move goes ahead if one waiting offer has taken the place of another" wit
 test "a move says why it's refused if the new evening goes while the form is open" with test_tabs {
   is_booked = each(true, false)
   play(() => {
-    ((admin, ann, id), date) = (book_fridays(2, []), friday_number(4))
+    ((admin, ann, id), date) = (book(open_season(), fridays(1, 2), "Choir", []), friday_number(4))
     tab = about_to_move(admin, id)
     if is_booked {
-      accept_as(admin, offer(joined("bo"), date, "Band", []))
+      accept_as(admin, offer(joined("bo"), [date], "Band", []))
     } else {
       take_down_as(admin, date)
     }
@@ -917,7 +927,7 @@ test "a move says why it's refused if the new evening goes while the form is ope
 
 test "the form for a move says if no evening is open" with test_tabs {
   play(() => {
-    (admin, _, id) = book_scouts([])
+    (admin, _, id) = book(open_hall(), [friday], "Scouts", [])
     take_down_as(admin, saturday)
     tab = admin.open_tab("/offers/{id}")
     tab.click("Move an evening")

@@ -4,7 +4,7 @@ import ./chores { Chore }
 import ./evenings
 import ./helpers {
   bill_on, chore, day, evening, evenings_on, friday, friday_number, fridays, joined, newest, offer,
-  offer_for, open_hall, open_season, revise_to, saturday, signed_in,
+  open_hall, open_season, revise_as, saturday, signed_in,
 }
 import ./main { play }
 
@@ -16,9 +16,9 @@ test "offers are compared by money, by work and by both" with scenarios, test_ta
   play(() => {
     admin = open_hall()
     _ = admin.send(Server.chores.add(Chore { ..chore("Boiler", 20), is_urgent: true }))
-    _ = offer(joined("ann"), friday, "Scouts", ["Porch", "Gutters"])
-    _ = offer(joined("bo"), friday, "Choir", [], extra: 10)
-    _ = offer(joined("cy"), friday, "Quilters", ["Gutters", "Boiler"], extra: 70)
+    _ = offer(joined("ann"), [friday], "Scouts", ["Porch", "Gutters"])
+    _ = offer(joined("bo"), [friday], "Choir", [], extra: 10)
+    _ = offer(joined("cy"), [friday], "Quilters", ["Gutters", "Boiler"], extra: 70)
     tab = admin.open_tab("/evenings/{friday}")
     expect tab.texts(css(".rival h3")) == ["Quilters", "Scouts", "Choir"]
     expect tab.texts(css(".gauge.cash .price")) == ["$150", "$0", "$210"]
@@ -40,9 +40,9 @@ test "offers are compared by money, by work and by both" with scenarios, test_ta
 test "the committee is warned of a shared chore, and the rival revises" with scenarios, test_tabs {
   play(() => {
     (admin, bo) = (open_hall(), joined("bo"))
-    _ = offer(joined("ann"), friday, "Scouts", ["Porch"])
-    choir = bo.open_tab("/offers/{offer(bo, saturday, "Choir", ["Porch", "Ramp"], extra: 9)}")
-    _ = offer(joined("cy"), saturday, "Quilters", [])
+    _ = offer(joined("ann"), [friday], "Scouts", ["Porch"])
+    choir = bo.open_tab("/offers/{offer(bo, [saturday], "Choir", ["Porch", "Ramp"], extra: 9)}")
+    _ = offer(joined("cy"), [saturday], "Quilters", [])
     office = admin.open_tab("/evenings/{friday}")
     expect office.texts(css(".clash"))
       == ["Choir also offers “Porch”, for Mar 6, and would have to revise."]
@@ -67,7 +67,7 @@ test "the committee is warned of a shared chore, and the rival revises" with sce
 test "a renter is told why they were declined, and can't compare offers" with scenarios, test_tabs {
   play(() => {
     (admin, ann) = (open_hall(), joined("ann"))
-    id = offer(ann, friday, "Scouts", [])
+    id = offer(ann, [friday], "Scouts", [])
     expect ann.send(Server.comparison.for_evening(friday)) fails e and e.kind is :forbidden
     office = admin.open_tab("/evenings/{friday}")
     office.click("Decline Scouts")
@@ -81,7 +81,7 @@ test "a renter is told why they were declined, and can't compare offers" with sc
 test "an offer that has lapsed doesn't count as a clash" with scenarios {
   play(() => {
     (_, ann) = (open_hall(), joined("ann"))
-    for date in [friday, saturday] { _ = offer(ann, date, "Scouts", ["Porch"]) }
+    for date in [friday, saturday] { _ = offer(ann, [date], "Scouts", ["Porch"]) }
     wait(24h * 5)
     expect signed_in("admin")
       .send(Server.comparison.for_evening(saturday)).rivals[0].clashes
@@ -94,8 +94,8 @@ test "a chore that's offered all season gets one warning on each card" with scen
     (admin, ann, bo) = (open_hall(), joined("ann"), joined("bo"))
     _ = admin.send(Server.evenings.post(day("2027-03-12"), evening(200), 26))
     for listed in admin.send(Server.evenings.upcoming()).reversed() {
-      _ = offer(ann, listed.date, "Scouts", ["Porch", "Ramp"])
-      _ = offer(bo, listed.date, "Choir", ["Porch"])
+      _ = offer(ann, [listed.date], "Scouts", ["Porch", "Ramp"])
+      _ = offer(bo, [listed.date], "Choir", ["Porch"])
     }
 
     porch =
@@ -117,9 +117,9 @@ test "an offer for several evenings is ranked on each by that evening's share"
     with scenarios, test_tabs {
   play(() => {
     (admin, ann, bo, cy) = (open_season(), joined("ann"), joined("bo"), joined("cy"))
-    _ = offer_for(cy, fridays(1, 3), "Cy", ["Gutters"])
-    _ = offer(bo, friday, "Bo", [], extra: 10)
-    _ = offer_for(ann, [friday, saturday], "Ann", ["Porch"], extra: 50)
+    _ = offer(cy, fridays(1, 3), "Cy", ["Gutters"])
+    _ = offer(bo, [friday], "Bo", [], extra: 10)
+    _ = offer(ann, [friday, saturday], "Ann", ["Porch"], extra: 50)
     tab = admin.open_tab("/evenings/{friday}")
     expect figures_on(tab) == ["Ann $160 $60 $220", "Bo $210 $0 $210", "Cy $166.67 $33.33 $200"]
     expect tab.texts(css(".gauge .badge + .price")) == ["$60", "$210"]
@@ -158,10 +158,10 @@ test "before any acceptance, each other offer that shares an evening is counted 
   )
   play(() => {
     admin = open_season()
-    _ = offer_for(joined("ann"), fridays(1, 3), "Ann", [])
-    _ = offer_for(joined("bo"), fridays(2, 4), "Bo", [])
-    _ = offer_for(joined("cy"), fridays(4, 4), "Cy", [])
-    _ = offer(joined("di"), saturday, "Di", [])
+    _ = offer(joined("ann"), fridays(1, 3), "Ann", [])
+    _ = offer(joined("bo"), fridays(2, 4), "Bo", [])
+    _ = offer(joined("cy"), fridays(4, 4), "Cy", [])
+    _ = offer(joined("di"), [saturday], "Di", [])
     tab = admin.open_tab("/evenings/{date}")
     tab.click("Accept {group}")
     expect tab.screen().contains(told)
@@ -171,9 +171,9 @@ test "before any acceptance, each other offer that shares an evening is counted 
 test "a shared chore is only a clash with an offer that would go on waiting" with scenarios {
   play(() => {
     admin = open_season()
-    _ = offer_for(joined("ann"), fridays(1, 2), "Ann", ["Porch"])
-    _ = offer_for(joined("bo"), fridays(2, 2), "Bo", ["Porch"])
-    _ = offer_for(joined("cy"), fridays(1, 4), "Cy", ["Porch"])
+    _ = offer(joined("ann"), fridays(1, 2), "Ann", ["Porch"])
+    _ = offer(joined("bo"), fridays(2, 2), "Bo", ["Porch"])
+    _ = offer(joined("cy"), fridays(1, 4), "Cy", ["Porch"])
     rivals = admin.send(Server.comparison.for_evening(friday)).rivals
     expect rivals[0].clashes
       == [Clash { chore: "Porch", group: "Cy", date: friday_number(3), offer_count: 1 }]
@@ -185,10 +185,10 @@ test "a tie keeps the offer that was made first ahead, even once it has been rev
     with scenarios, test_tabs {
   play(() => {
     (admin, cy) = (open_season(), joined("cy"))
-    _ = offer(cy, friday, "Quilters", ["Porch"])
-    _ = offer(joined("bo"), friday, "Band", [])
-    _ = offer(joined("ann"), friday, "Choir", [])
-    revise_to(cy, newest(cy), [])
+    _ = offer(cy, [friday], "Quilters", ["Porch"])
+    _ = offer(joined("bo"), [friday], "Band", [])
+    _ = offer(joined("ann"), [friday], "Choir", [])
+    revise_as(cy, newest(cy), [])
     tab = admin.open_tab("/evenings/{friday}")
     for measure in ["Together", "Money raised", "Work gained"] {
       tab.click(css("button", text: measure))

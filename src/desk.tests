@@ -6,9 +6,9 @@ import ../share/samples { march, slot, terms }
 import ./chores
 import ./evenings
 import ./helpers {
-  accept_as, are_booked, book_fridays, book_scouts, cancel_as, chore, evening, friday,
-  friday_number, fridays, joined, mark_as, offer, offer_for, offer_six_fridays, only_mail_to,
-  open_season, pay_as, saturday, signed_in, take_down_as,
+  accept_as, are_booked, book, cancel_as, chore, evening, friday, friday_number, fridays, joined,
+  mark_as, offer, offer_six_fridays, only_mail_to, open_hall, open_season, pay_as, saturday,
+  signed_in, take_down_as,
 }
 import ./main { play }
 import ./offer_row { Offer }
@@ -29,16 +29,17 @@ test "the desk starts empty, and is only for the committee" with test_tabs {
 test "the desk adds up the money and the work, before and after a restart" with test_tabs {
   play(() => {
     // The Scouts pay $30 and fix the ramp, and their booking is then canceled.
-    ((admin, ann, scouts), bo) = (book_scouts(["Gutters", "Ramp"]), joined("bo"))
+    ((admin, ann, scouts), bo) =
+      (book(open_hall(), [friday], "Scouts", ["Gutters", "Ramp"]), joined("bo"))
     pay_as(admin, scouts, 30)
     mark_as(admin, scouts, "Ramp", :done)
     cancel_as(admin, scouts)
 
     // The Choir's $300 is $150 with the porch, and they pay $45 of that.
     _ = admin.send(Server.chores.add(chore("Boiler", 20)))
-    _ = offer(ann, friday, "Cubs", ["Porch"])
-    _ = offer(bo, friday, "Bell ringers", [])
-    choir = offer(bo, saturday, "Choir", ["Porch", "Boiler"])
+    _ = offer(ann, [friday], "Cubs", ["Porch"])
+    _ = offer(bo, [friday], "Bell ringers", [])
+    choir = offer(bo, [saturday], "Choir", ["Porch", "Boiler"])
     accept_as(admin, choir)
     mark_as(admin, choir, "Boiler", :missed)
     pay_as(admin, choir, 45)
@@ -66,7 +67,7 @@ test "the desk adds up the money and the work, before and after a restart" with 
 
 test "a booking isn't settled until its chores have been marked" with test_tabs {
   play(() => {
-    (admin, _, id) = book_scouts(["Porch"])
+    (admin, _, id) = book(open_hall(), [friday], "Scouts", ["Porch"])
     pay_as(admin, id, 50)
     expect admin.open_tab("/desk").texts(css("tbody .status")) == ["Work due"]
     mark_as(admin, id, "Porch", :done)
@@ -100,9 +101,9 @@ test "six Fridays are accepted from the third, and are one booking after a resta
 test "the desk and an offer's page lead only to evenings where it can be decided" with test_tabs {
   play(() => {
     (admin, bo) = (open_season(), joined("bo"))
-    id = offer_for(joined("ann"), fridays(1, 6), "Choir", [])
-    _ = offer(bo, friday_number(4), "Band", [])
-    accept_as(admin, offer(bo, friday, "Band", []))
+    id = offer(joined("ann"), fridays(1, 6), "Choir", [])
+    _ = offer(bo, [friday_number(4)], "Band", [])
+    accept_as(admin, offer(bo, [friday], "Band", []))
     take_down_as(admin, friday_number(2))
     tab = admin.open_tab("/desk")
     expect tab.texts(css(".undecided a, .undecided small")) == [
@@ -122,7 +123,7 @@ test "the desk and an offer's page lead only to evenings where it can be decided
 test "an offer whose last open evening has passed can still be found and declined" with test_tabs {
   play(() => {
     admin = open_season()
-    _ = offer_for(joined("ann"), fridays(1, 2), "Choir", [])
+    _ = offer(joined("ann"), fridays(1, 2), "Choir", [])
     take_down_as(admin, friday_number(2))
     wait(24h * 5)
     tab = signed_in("admin").open_tab("/desk")
@@ -133,7 +134,7 @@ test "an offer whose last open evening has passed can still be found and decline
 
 test "a booking's evenings are over once the last has passed" with test_tabs {
   play(() => {
-    _ = book_fridays(2, ["Roof"])
+    _ = book(open_season(), fridays(1, 2), "Choir", ["Roof"])
     wait(24h * 5)
     tab = signed_in("admin").open_tab("/desk")
     expect tab.count(css(".unchecked .badge")) == 0
@@ -149,14 +150,14 @@ test "a crowded desk keeps its bookings and the soonest evenings, and says that 
     with test_tabs {
   set_time_limit(2m)
   play(() => {
-    (admin, _, id) = book_fridays(1, [])
+    (admin, _, id) = book(open_season(), [friday], "Choir", [])
     pay_as(admin, id, 50)
     _ = admin.send(Server.evenings.post(friday, evening(200), 26))
 
     // These are 200 offers, and the latest evenings get theirs first.
     for number in 0..8 {
       renter = joined("junk{number}")
-      for date in fridays(2, 26).reversed() { _ = offer(renter, date, "Junk", []) }
+      for date in fridays(2, 26).reversed() { _ = offer(renter, [date], "Junk", []) }
     }
 
     tab = admin.open_tab("/desk")
@@ -164,8 +165,8 @@ test "a crowded desk keeps its bookings and the soonest evenings, and says that 
     expect not tab.screen().contains("More offers are waiting")
 
     // With nine more, the room runs out on Friday 25. Friday 26 is left out, though the Band is in.
-    for date in fridays(3, 10) { _ = offer(joined("choir{date}"), date, "Choir", []) }
-    _ = offer_for(joined("bo"), [friday_number(2), friday_number(26)], "Band", [])
+    for date in fridays(3, 10) { _ = offer(joined("choir{date}"), [date], "Choir", []) }
+    _ = offer(joined("bo"), [friday_number(2), friday_number(26)], "Band", [])
     tab.reload()
     expect tab.texts(css(".undecided a")) == fridays(2, 25).map(date_words)
     expect tab.texts(css(".undecided small"))[0].ends_with("Junk, and Band")

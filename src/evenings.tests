@@ -1,6 +1,6 @@
 import test_tabs { css, open_tab }
 import server/scenarios { anonymous, wait }
-import ./helpers { day, evening, joined, signed_in }
+import ./helpers { change_evening, day, evening, joined, signed_in, take_down_as }
 import ./main { play }
 
 test "the committee posts three Fridays, reprices one and takes one down"
@@ -48,8 +48,7 @@ test "posting never replaces an evening, and one is listed until its day is over
       == [evening(200), evening(90)]
     wait(20h)
     expect anonymous().send(Server.evenings.upcoming()).map(it => it.date) == [day("2027-03-08")]
-    expect admin.send(Server.evenings.take_down(today, Seen.of(evening(200)))) fails e
-      and e.message == "That evening has already passed."
+    expect take_down_as(admin, today) fails e and e.message == "That evening has already passed."
   })
 }
 
@@ -58,9 +57,7 @@ test "a renter can't post, change or take down an evening" with scenarios {
     (ann, date) = (joined("ann"), day("2027-03-19"))
     _ = signed_in("admin").send(Server.evenings.post(date, evening(200)))
     expect ann.send(Server.evenings.post(date, evening(1), 2)) fails e and e.kind is :forbidden
-    expect ann.send(Server.evenings.update(date, Edit.of(evening(200), evening(1)))) fails e
-      and e.kind is :forbidden
-    expect ann.send(Server.evenings.take_down(date, Seen.of(evening(200)))) fails e
-      and e.kind is :forbidden
+    expect change_evening(ann, date, evening(1)) fails e and e.kind is :forbidden
+    expect take_down_as(ann, date) fails e and e.kind is :forbidden
   })
 }

@@ -34,7 +34,6 @@ import ./summary { Summary }
 pub fn day(text: Str) -> Date { Date.parse(text) else panic("that isn't a date") }
 
 pub const friday = day("2027-03-05")
-
 pub const saturday = day("2027-03-06")
 
 // Friday 1 is `friday`, and the others follow it week by week.
@@ -173,7 +172,7 @@ pub fn fill_in(
   (Seen.of(deal), Proposal { group, dates, chore_ids: picked.map(it => it.id), extra })
 }
 
-pub fn offer_for(
+pub fn offer(
   renter: TestClient,
   dates: [Date],
   group: Str,
@@ -184,21 +183,13 @@ pub fn offer_for(
   renter.send(Server.offers.make(shown, proposal))
 }
 
-pub fn offer(renter: TestClient, date: Date, group: Str, titles: [Str], extra: Extra = 0) -> Text {
-  offer_for(renter, [date], group, titles, extra)
-}
-
-// Has `sender` try to swap an offer's chores for these.
-pub fn revise_to(sender: TestClient, made: Summary, titles: [Str]) {
-  revise_for(sender, made, made.deal.dates(), titles)
-}
-
-// The same for its evenings too.
-pub fn revise_for(
+// Has `sender` try to swap an offer's chores for these. It keeps its evenings unless `dates` is
+// given, and loses its extra cash unless `extra` is.
+pub fn revise_as(
   sender: TestClient,
   made: Summary,
-  dates: [Date],
   titles: [Str],
+  dates: [Date]? = none,
   extra: Extra = 0,
 ) {
   Summary { group, purpose, deal, .. } = made
@@ -210,7 +201,7 @@ pub fn revise_for(
     extra: if deal.extra > 0 { deal.extra } else { none },
   }
 
-  (shown, proposal) = fill_in(dates, group, titles, extra)
+  (shown, proposal) = fill_in(dates else was.dates, group, titles, extra)
   _ = sender.send(Server.offers.revise(made.id, shown, Edit.of(was, proposal)))
 }
 
@@ -235,18 +226,16 @@ pub fn accept_as(decider: TestClient, id: Str) {
   decider.send(Server.decisions.accept(Seen.of(made), reading_for(decider, made)))
 }
 
-// Books the $200 Friday for the Scouts. Returns the admin, their renter and the offer's id.
-pub fn book_scouts(titles: [Str]) -> (TestClient, TestClient, Text) {
-  (admin, ann) = (open_hall(), joined("ann"))
-  id = offer(ann, friday, "Scouts", titles)
-  accept_as(admin, id)
-  (admin, ann, id)
-}
-
-// Books the first few Fridays for the Choir. Returns the admin, their renter and the offer's id.
-pub fn book_fridays(count: Int, titles: [Str], extra: Extra = 0) -> (TestClient, TestClient, Text) {
-  (admin, ann) = (open_season(), joined("ann"))
-  id = offer_for(ann, fridays(1, count), "Choir", titles, extra)
+// Has Ann join and offer, and the admin accept. Returns the admin, Ann and the booking's id.
+pub fn book(
+  admin: TestClient,
+  dates: [Date],
+  group: Str,
+  titles: [Str],
+  extra: Extra = 0,
+) -> (TestClient, TestClient, Text) {
+  ann = joined("ann")
+  id = offer(ann, dates, group, titles, extra)
   accept_as(admin, id)
   (admin, ann, id)
 }

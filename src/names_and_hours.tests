@@ -16,8 +16,8 @@ import ./chores
 import ./evenings
 import ./hall
 import ./helpers {
-  accept_as, evening, friday, friday_number, give_role, joined, listed_chore, listed_evening,
-  mark_as, move_as, offer, open_hall, revise_to, saturday, signed_in, summary_of,
+  accept_as, change_evening, evening, friday, friday_number, give_role, joined, listed_chore,
+  listed_evening, mark_as, move_as, offer, open_hall, revise_as, saturday, signed_in, summary_of,
 }
 import ./main { play, scene_settings }
 import ./offer_row { Offer, OfferIndexes }
@@ -80,7 +80,7 @@ fn NameForm.open(self) -> BrowserTab {
   (admin, ann) = (open_hall(), joined("ann"))
   tab = match self {
     :offer => ann.open_tab("/evenings/{friday}")
-    :revision => ann.open_tab("/offers/{offer(ann, friday, "Choir", [])}/revise")
+    :revision => ann.open_tab("/offers/{offer(ann, [friday], "Choir", [])}/revise")
     :chore | :chore_edit => admin.open_tab("/chores")
     :hall => admin.open_tab("/hall")
     :joining => open_tab("/sign-in")
@@ -217,8 +217,8 @@ test "hours and names that are already saved still load, and their offers and bo
     posted = listed_evening(saturday).evening
     var dearer = copy posted
     dearer.terms.price = 250
-    _ = admin.send(Server.evenings.update(saturday, Edit.of(posted, dearer)))
-    revise_to(ann, summary_of(ann, "waiting"), [])
+    change_evening(admin, saturday, dearer)
+    revise_as(ann, summary_of(ann, "waiting"), [])
     accept_as(admin, "waiting")
     expect summary_of(ann, "waiting").balance == 250
 
@@ -239,9 +239,7 @@ test "a booking with such hours only moves to an evening that already has them" 
     for (number, ends) in [(3, oclock(1)), (2, oclock(1).plus(30m))] {
       date = friday_number(number)
       changed = evenings.Evening { terms: Terms { starts: oclock(2), ends, price: 200 } }
-      expect admin.send(
-        Server.evenings.update(date, Edit.of(listed_evening(date).evening, changed))
-      ) fails e and e.message == hours_refusal
+      expect change_evening(admin, date, changed) fails e and e.message == hours_refusal
     }
 
     move_as(admin, "booking", 1, 2)

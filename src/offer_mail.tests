@@ -3,10 +3,9 @@ import server/scenarios { Checkpoint, checkpoint, kill, last_as_reply, set_peer,
 import ../share/money { Usd }
 import ./chores
 import ./decisions
-import ./evenings
 import ./helpers {
-  accept_as, book_scouts, call_off_as, cancel_as, chore, evening, friday, friday_number, fridays,
-  joined, listed_chore, move_as, newest, offer, offer_for, only_mail_to, open_hall, open_season,
+  accept_as, book, call_off_as, cancel_as, change_evening, chore, evening, friday, friday_number,
+  fridays, joined, listed_chore, move_as, newest, offer, only_mail_to, open_hall, open_season,
   pay_as, saturday,
 }
 import ./main { play }
@@ -16,10 +15,10 @@ with scenarios
 test "an acceptance is mailed to the winner, the loser and the rival who has to revise" {
   play(() => {
     admin = open_hall()
-    id = offer(joined("ann"), friday, "Scouts", ["Porch", "Ramp"])
-    _ = offer(joined("bo"), friday, "Choir", ["Porch"])
-    _ = offer(joined("cy"), saturday, "Quilters", ["Porch", "Ramp"])
-    _ = offer(joined("di"), saturday, "Dancers", ["Gutters"])
+    id = offer(joined("ann"), [friday], "Scouts", ["Porch", "Ramp"])
+    _ = offer(joined("bo"), [friday], "Choir", ["Porch"])
+    _ = offer(joined("cy"), [saturday], "Quilters", ["Porch", "Ramp"])
+    _ = offer(joined("di"), [saturday], "Dancers", ["Gutters"])
     since = checkpoint()
     accept_as(admin, id)
     expect only_mail_to("ann", since).lines()[..3]
@@ -34,10 +33,10 @@ test "a renter is mailed if the committee changes what their offer rests on" {
   change = each("price", "credit", "removal")
   play(() => {
     admin = open_hall()
-    _ = offer(joined("ann"), friday, "Scouts", ["Ramp"])
+    _ = offer(joined("ann"), [friday], "Scouts", ["Ramp"])
     (ramp, since) = (listed_chore("Ramp"), checkpoint())
     match change {
-      "price" => _ = admin.send(Server.evenings.update(friday, Edit.of(evening(200), evening(9))))
+      "price" => change_evening(admin, friday, evening(9))
       "credit" =>
         _ = admin.send(Server.chores.update(ramp.id, Edit.of(ramp.chore, chore("Ramp", 9))))
       else => admin.send(Server.chores.remove(ramp.id, Seen.of(ramp.chore)))
@@ -56,8 +55,8 @@ test "a decision on several evenings is one mail, with all the dates" {
   )
   play(() => {
     (admin, ann) = (open_season(), joined("ann"))
-    id = offer_for(ann, fridays(1, 2), "Scouts", [])
-    rival = offer_for(joined("bo"), fridays(1, 3), "Choir", [])
+    id = offer(ann, fridays(1, 2), "Scouts", [])
+    rival = offer(joined("bo"), fridays(1, 3), "Choir", [])
     if decision == "Booking canceled." { accept_as(admin, id) }
     wait(20s)
     since = checkpoint()
@@ -81,7 +80,7 @@ test "a decision on several evenings is one mail, with all the dates" {
 test "a mail's subject has the evenings that the booking has by then" {
   play(() => {
     admin = open_season()
-    id = offer_for(joined("ann"), fridays(1, 2), "Choir", [])
+    id = offer(joined("ann"), fridays(1, 2), "Choir", [])
     since = checkpoint()
     accept_as(admin, id)
     wait(20s)
@@ -106,7 +105,7 @@ fn news_for(name: Str, since: Checkpoint) -> List<List<Text>> {
 test "a cancellation is mailed after its acceptance, even if the relay was down" {
   play(() => {
     admin = open_hall()
-    id = offer(joined("ann"), friday, "Scouts", [])
+    id = offer(joined("ann"), [friday], "Scouts", [])
     since = checkpoint()
     set_peer("smtp", :down)
     accept_as(admin, id)
@@ -125,7 +124,7 @@ type Troubles = List<(Trouble, u8)> where it.size <= 6
 test "whatever goes wrong, all of an offer's news is mailed, and in order" (troubles: Troubles) {
   set_time_limit(5m)
   play(() => {
-    (admin, _, id) = book_scouts([])
+    (admin, _, id) = book(open_hall(), [friday], "Scouts", [])
     wait(20s)
     since = checkpoint()
     for i, (trouble, seconds) in troubles {

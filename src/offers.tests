@@ -6,9 +6,9 @@ import ../share/samples { terms }
 import ./chores
 import ./evenings { Evening }
 import ./helpers {
-  accept_as, bill_on, chore, day, evening, evenings_on, fill_in, friday, friday_number, fridays,
-  give_role, invited, join_by_form, joined, listed_chore, listed_evening, newest, offer, offer_for,
-  offer_six_fridays, open_hall, open_season, revise_for, revise_to, saturday, sign_in_by_form,
+  accept_as, bill_on, change_evening, chore, day, evening, evenings_on, fill_in, friday,
+  friday_number, fridays, give_role, invited, join_by_form, joined, listed_chore, listed_evening,
+  newest, offer, offer_six_fridays, open_hall, open_season, revise_as, saturday, sign_in_by_form,
   signed_in, tick, waiting_counts,
 }
 import ./main { play }
@@ -16,17 +16,18 @@ import ./main { play }
 test "a renter makes an offer, revises it, withdraws it and may then make another" with scenarios {
   play(() => {
     (_, ann) = (open_hall(), joined("ann"))
-    id = offer(ann, friday, "Scouts", ["Porch"], extra: 5)
+    id = offer(ann, [friday], "Scouts", ["Porch"], extra: 5)
     expect newest(ann).deal.cash() == 55
-    expect offer(ann, friday, "Scouts", []) fails e and e.message.contains("already have an offer")
+    expect offer(ann, [friday], "Scouts", []) fails e
+      and e.message.contains("already have an offer")
 
-    revise_to(ann, newest(ann), ["Gutters", "Ramp"])
+    revise_as(ann, newest(ann), ["Gutters", "Ramp"])
     expect newest(ann).deal.cash() == 40
 
     ann.send(Server.offers.withdraw(id))
-    expect revise_to(ann, newest(ann), []) fails e
+    expect revise_as(ann, newest(ann), []) fails e
       and e.message == "That offer has already been withdrawn."
-    _ = offer(ann, friday, "Scouts", [])
+    _ = offer(ann, [friday], "Scouts", [])
     expect ann.send(Server.offers.mine()).map(it => it.standing) == [:waiting, :withdrawn]
   })
 }
@@ -34,13 +35,13 @@ test "a renter makes an offer, revises it, withdraws it and may then make anothe
 test "nobody else can revise or withdraw an offer, even from the committee" with scenarios {
   play(() => {
     (admin, ann, bo) = (open_hall(), joined("ann"), joined("bo"))
-    id = offer(ann, friday, "Scouts", ["Porch"])
+    id = offer(ann, [friday], "Scouts", ["Porch"])
     expect bo.send(Server.offers.mine()).is_empty()
     expect bo.send(Server.offers.withdraw(id)) fails e and e.kind is :not_found
-    expect revise_to(bo, newest(ann), []) fails e and e.kind is :not_found
+    expect revise_as(bo, newest(ann), []) fails e and e.kind is :not_found
     expect admin.send(Server.offers.withdraw(id)) fails e and e.kind is :forbidden
-    expect revise_to(admin, newest(ann), []) fails e and e.kind is :forbidden
-    expect offer(anonymous(), friday, "Nobody", []) fails e and e.kind is :signed_out
+    expect revise_as(admin, newest(ann), []) fails e and e.kind is :forbidden
+    expect offer(anonymous(), [friday], "Nobody", []) fails e and e.kind is :signed_out
   })
 }
 
@@ -48,7 +49,7 @@ test "nobody on the committee makes an offer, even an admin" with scenarios {
   play(() => {
     (admin, (tess, _)) = (open_hall(), invited("tess", :committee))
     for member in [tess, admin] {
-      expect offer(member, friday, "Band", []) fails e and e.kind is :forbidden
+      expect offer(member, [friday], "Band", []) fails e and e.kind is :forbidden
       expect member.send(Server.offers.mine()).is_empty()
     }
 
@@ -64,7 +65,7 @@ test "a caller can't name their own credit, or count a chore twice" with scenari
     forged.pledges[0].job.credit = 200
     expect ann.send(Server.offers.make(Seen.of(forged), proposal)) fails e
       and e.code == "changed_elsewhere"
-    expect offer(ann, friday, "Scouts", ["Ramp", "Ramp"]) fails e
+    expect offer(ann, [friday], "Scouts", ["Ramp", "Ramp"]) fails e
       and e.message == "A chore can only be in an offer once."
   })
 }
@@ -72,11 +73,11 @@ test "a caller can't name their own credit, or count a chore twice" with scenari
 test "an offer keeps the figures that its renter saw, and says what has changed" with scenarios {
   play(() => {
     (admin, ann) = (open_hall(), joined("ann"))
-    _ = offer(ann, friday, "Scouts", ["Gutters", "Ramp"])
+    _ = offer(ann, [friday], "Scouts", ["Gutters", "Ramp"])
     (gutters, ramp) = (listed_chore("Gutters"), listed_chore("Ramp"))
     _ = admin.send(Server.chores.update(gutters.id, Edit.of(gutters.chore, chore("Gutters", 80))))
     admin.send(Server.chores.remove(ramp.id, Seen.of(ramp.chore)))
-    _ = admin.send(Server.evenings.update(friday, Edit.of(evening(200), evening(220))))
+    change_evening(admin, friday, evening(220))
     expect newest(ann).standing is :needs_revising and newest(ann).deal.cash() == 40
     expect newest(ann).snags == [
       "The wording or the credit of “Gutters” has changed.",
@@ -84,7 +85,7 @@ test "an offer keeps the figures that its renter saw, and says what has changed"
       "The evening's price or hours have changed.",
     ]
 
-    revise_to(ann, newest(ann), ["Gutters"])
+    revise_as(ann, newest(ann), ["Gutters"])
     expect newest(ann).standing is :waiting and newest(ann).deal.cash() == 140
   })
 }
@@ -94,13 +95,14 @@ test "an evening takes offers until midnight at the hall, and then they lapse" w
     (admin, ann, monday) = (signed_in("admin"), joined("ann"), day("2027-03-01"))
     _ = admin.send(Server.evenings.post(monday, evening(200)))
     wait(19h)
-    _ = offer(ann, monday, "Scouts", [])
+    _ = offer(ann, [monday], "Scouts", [])
     expect newest(ann).standing is :waiting
     wait(1h)
     expect newest(ann).standing is :lapsed
     expect ann.send(Server.offers.withdraw(newest(ann).id)) fails e and e.message.contains("passed")
-    expect revise_to(ann, newest(ann), []) fails e and e.message.contains("already passed")
-    expect offer(joined("bo"), monday, "Choir", []) fails e and e.message.contains("already passed")
+    expect revise_as(ann, newest(ann), []) fails e and e.message.contains("already passed")
+    expect offer(joined("bo"), [monday], "Choir", []) fails e
+      and e.message.contains("already passed")
   })
 }
 
@@ -108,10 +110,10 @@ test "an offer is made once, even if it's sent again after the server is killed"
   play(() => {
     (_, ann) = (open_hall(), joined("ann"))
     same_call = ann.with_header("idempotency-key", "first-offer")
-    id = offer(same_call, friday, "Scouts", ["Porch"])
+    id = offer(same_call, [friday], "Scouts", ["Porch"])
     kill()
     start([])
-    expect offer(same_call, friday, "Scouts", ["Porch"]) == id
+    expect offer(same_call, [friday], "Scouts", ["Porch"]) == id
     expect ann.send(Server.offers.mine()).size == 1
   })
 }
@@ -120,24 +122,24 @@ test "an account makes up to ten offers for an evening, which limits nothing els
   play(() => {
     (_, ann) = (open_hall(), joined("ann"))
     for _ in 0..10 {
-      ann.send(Server.offers.withdraw(offer(ann, friday, "Scouts", ["Porch"])))
+      ann.send(Server.offers.withdraw(offer(ann, [friday], "Scouts", ["Porch"])))
     }
 
     kill()
     start([])
-    expect offer(ann, friday, "Scouts", []) fails e
+    expect offer(ann, [friday], "Scouts", []) fails e
       and e.message == "You've made 10 offers for that evening, and can't make another."
-    _ = offer(ann, saturday, "Scouts", [])
-    _ = offer(joined("bo"), friday, "Choir", [])
+    _ = offer(ann, [saturday], "Scouts", [])
+    _ = offer(joined("bo"), [friday], "Choir", [])
   })
 }
 
 test "an offer is revised up to 100 times, and can then still be withdrawn" with scenarios {
   play(() => {
     (_, ann) = (open_hall(), joined("ann"))
-    id = offer(ann, friday, "Scouts", [])
-    for _ in 0..100 { revise_to(ann, newest(ann), []) }
-    expect revise_to(ann, newest(ann), []) fails e and e.message.contains("can't be revised again")
+    id = offer(ann, [friday], "Scouts", [])
+    for _ in 0..100 { revise_as(ann, newest(ann), []) }
+    expect revise_as(ann, newest(ann), []) fails e and e.message.contains("can't be revised again")
     ann.send(Server.offers.withdraw(id))
   })
 }
@@ -148,8 +150,8 @@ test "an offer has from 1 to 26 open evenings, each once, and none that the acco
     with scenarios {
   play(() => {
     (admin, ann) = (open_season(), joined("ann"))
-    accept_as(admin, offer(joined("bo"), friday_number(6), "Choir", []))
-    _ = offer(ann, friday_number(5), "Scouts", [])
+    accept_as(admin, offer(joined("bo"), [friday_number(6)], "Choir", []))
+    _ = offer(ann, [friday_number(5)], "Scouts", [])
     _ = admin.send(Server.evenings.post(friday_number(7), evening(200), 23))
     refusals: List<(List<Date>, Text)> = [
       ([], "Pick from 1 to 26 evenings."),
@@ -163,18 +165,18 @@ test "an offer has from 1 to 26 open evenings, each once, and none that the acco
       (fridays(1, 4) + fridays(7, 29), "Pick from 1 to 26 evenings."),
     ]
     for (dates, message) in refusals {
-      expect offer_for(ann, dates, "Scouts", []) fails e and e.message == message
+      expect offer(ann, dates, "Scouts", []) fails e and e.message == message
       expect ann.send(Server.offers.mine()).size == 1 and waiting_counts([friday]) == [0]
     }
 
     // A revision is held to the same.
-    _ = offer(ann, saturday, "Scouts", [])
+    _ = offer(ann, [saturday], "Scouts", [])
     for (dates, message) in refusals {
-      expect revise_for(ann, newest(ann), dates, []) fails e and e.message == message
+      expect revise_as(ann, newest(ann), [], dates: dates) fails e and e.message == message
       expect newest(ann).deal.dates() == [saturday]
     }
 
-    _ = offer_for(ann, fridays(7, 28) + fridays(1, 4), "Scouts", [])
+    _ = offer(ann, fridays(7, 28) + fridays(1, 4), "Scouts", [])
     expect newest(ann).deal.dates() == fridays(1, 4) + fridays(7, 28)
     expect newest(ann).deal.cash() == 5200
   })
@@ -184,9 +186,9 @@ test "a revision adds and drops evenings, and a withdrawal ends the offer for th
     with scenarios {
   play(() => {
     (_, ann, dates) = (open_season(), joined("ann"), [friday, saturday, friday_number(2)])
-    id = offer_for(ann, fridays(1, 2), "Scouts", ["Porch"])
+    id = offer(ann, fridays(1, 2), "Scouts", ["Porch"])
     expect waiting_counts(dates) == [1, 0, 1]
-    revise_for(ann, newest(ann), [friday_number(2), saturday], ["Porch"])
+    revise_as(ann, newest(ann), ["Porch"], dates: [friday_number(2), saturday])
     expect waiting_counts(dates) == [0, 1, 1] and newest(ann).deal.cash() == 350
     ann.send(Server.offers.withdraw(id))
     expect waiting_counts(dates) == [0, 0, 0]
@@ -197,17 +199,17 @@ test "an offer counts toward the account's ten on each of its evenings" with sce
   play(() => {
     (_, ann) = (open_season(), joined("ann"))
     for _ in 0..9 {
-      ann.send(Server.offers.withdraw(offer_for(ann, fridays(1, 2), "Scouts", [])))
+      ann.send(Server.offers.withdraw(offer(ann, fridays(1, 2), "Scouts", [])))
     }
 
-    tenth = offer_for(ann, fridays(1, 2), "Scouts", [])
-    revise_for(ann, newest(ann), fridays(1, 3), [])
+    tenth = offer(ann, fridays(1, 2), "Scouts", [])
+    revise_as(ann, newest(ann), [], dates: fridays(1, 3))
     ann.send(Server.offers.withdraw(tenth))
 
     full = "Friday, March 12, 2027: You've made 10 offers for that evening, and can't make another."
-    expect offer_for(ann, fridays(2, 3), "Scouts", []) fails e and e.message == full
-    _ = offer_for(ann, fridays(3, 3), "Scouts", [])
-    expect revise_for(ann, newest(ann), fridays(2, 3), []) fails e and e.message == full
+    expect offer(ann, fridays(2, 3), "Scouts", []) fails e and e.message == full
+    _ = offer(ann, fridays(3, 3), "Scouts", [])
+    expect revise_as(ann, newest(ann), [], dates: fridays(2, 3)) fails e and e.message == full
   })
 }
 
@@ -279,7 +281,7 @@ test "a renter who joins the committee can't send a form that was open, and can 
     with scenarios, test_tabs {
   play(() => {
     (admin, ann) = (open_hall(), joined("ann"))
-    id = offer(ann, saturday, "Scouts", [])
+    id = offer(ann, [saturday], "Scouts", [])
     tab = ann.open_tab("/evenings/{friday}")
     tab.type("Your group", "Scouts")
     give_role(admin, "ann", :committee)
@@ -371,7 +373,7 @@ test "a price that goes up while an offer is being written stops it once"
     (admin, ann) = (open_hall(), joined("ann"))
     tab = ann.open_tab("/evenings/{friday}")
     tab.type("Your group", "Scouts")
-    _ = admin.send(Server.evenings.update(friday, Edit.of(evening(200), evening(900))))
+    change_evening(admin, friday, evening(900))
     wait(each(0s, 5s))
     tab.click("Send this offer")
     expect ann.send(Server.offers.mine()).is_empty() and tab.screen().contains("changed")
@@ -383,8 +385,8 @@ test "a price that goes up while an offer is being written stops it once"
 test "a renter agrees to a new price without changing anything else" with scenarios, test_tabs {
   play(() => {
     (admin, ann) = (open_hall(), joined("ann"))
-    id = offer(ann, friday, "Scouts", ["Porch"])
-    _ = admin.send(Server.evenings.update(friday, Edit.of(evening(200), evening(220))))
+    id = offer(ann, [friday], "Scouts", ["Porch"])
+    change_evening(admin, friday, evening(220))
     tab = ann.open_tab("/offers/{id}")
     expect tab.is_visible("The evening's price or hours have changed.")
     tab.click("Revise")
@@ -437,7 +439,7 @@ test "a visitor tries several evenings, and keeps those that they may have once 
     }
 
     _ = admin.send(Server.evenings.post(sunday, Evening { terms: late }))
-    _ = offer(ann, friday_number(2), "Scouts", [])
+    _ = offer(ann, [friday_number(2)], "Scouts", [])
     tab = open_tab("/evenings/{saturday}")
     tab.click("Add more evenings")
     for (date, price) in [(friday_number(2), "$200"), (sunday, "$75"), (friday, "$200")] {
@@ -463,8 +465,8 @@ test "a renter swaps an evening that has gone, and has to keep at least one"
     with scenarios, test_tabs {
   play(() => {
     (admin, ann) = (open_season(), joined("ann"))
-    id = offer_for(ann, fridays(1, 2), "Scouts", ["Porch"])
-    accept_as(admin, offer(joined("bo"), friday_number(2), "Choir", []))
+    id = offer(ann, fridays(1, 2), "Scouts", ["Porch"])
+    accept_as(admin, offer(joined("bo"), [friday_number(2)], "Choir", []))
     tab = ann.open_tab("/offers/{id}/revise")
     expect tab.is_visible("Friday, March 12, 2027 is no longer available.")
     tab.click("Leave them out")
@@ -487,7 +489,7 @@ test "another evening's price that goes up while an offer is being written stops
     tab.type("Your group", "Scouts")
     tab.click("Add more evenings")
     tick(tab, saturday, "$300")
-    _ = admin.send(Server.evenings.update(saturday, Edit.of(evening(300), evening(900))))
+    change_evening(admin, saturday, evening(900))
     wait(each(0s, 5s))
     tab.click("Send this offer")
     expect ann.send(Server.offers.mine()).is_empty() and tab.screen().contains("changed")

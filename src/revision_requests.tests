@@ -10,9 +10,8 @@ import ./evenings { Evening }
 import ./hall
 import ./helpers {
   accept_as, are_booked, cancel_as, change_evening, chore, evening, friday, friday_number, fridays,
-  hall_with, joined, listed_chore, listed_evening, mark_as, newest, offer, offer_for, only_mail_to,
-  open_hall, open_season, revise_for, revise_to, saturday, signed_in, summary_of, take_down_as,
-  waiting, waiting_counts,
+  hall_with, joined, listed_chore, listed_evening, mark_as, newest, offer, only_mail_to, open_hall,
+  open_season, revise_as, saturday, signed_in, summary_of, take_down_as, waiting, waiting_counts,
 }
 import ./main { play }
 import ./state
@@ -29,8 +28,8 @@ test "a rival has to be sent again even if its chore comes free, and after a res
   is_canceled = each(true, false)
   play(() => {
     (admin, ann, bo) = (open_hall(saturday_price: 200), joined("ann"), joined("bo"))
-    scouts = offer(ann, friday, "Scouts", ["Porch"])
-    choir = offer(bo, saturday, "Choir", ["Porch"])
+    scouts = offer(ann, [friday], "Scouts", ["Porch"])
+    choir = offer(bo, [saturday], "Choir", ["Porch"])
     accept_as(admin, scouts)
     if is_canceled { cancel_as(admin, scouts) } else { mark_as(admin, scouts, "Porch", :missed) }
     kill()
@@ -38,7 +37,7 @@ test "a rival has to be sent again even if its chore comes free, and after a res
     expect newest(bo).standing is :needs_revising
     expect accept_as(admin, choir) fails e and e.message.contains("has to be revised")
 
-    revise_to(bo, newest(bo), ["Porch"])
+    revise_as(bo, newest(bo), ["Porch"])
     accept_as(admin, choir)
     expect newest(bo).balance == 50
   })
@@ -47,7 +46,7 @@ test "a rival has to be sent again even if its chore comes free, and after a res
 test "an offer whose price is put back says that it only has to be sent again" with test_tabs {
   play(() => {
     (admin, bo) = (open_hall(), joined("bo"))
-    id = offer(bo, friday, "Choir", [])
+    id = offer(bo, [friday], "Choir", [])
     change_evening(admin, friday, evening(250))
     change_evening(admin, friday, evening(200))
     expect accept_as(admin, id) fails e and e.message.contains("has to be revised")
@@ -69,9 +68,9 @@ test "an offer whose price is put back says that it only has to be sent again" w
 test "an edit of an evening's note doesn't mail the same request again" {
   play(() => {
     (admin, ann, bo) = (open_hall(saturday_price: 200), joined("ann"), joined("bo"))
-    _ = offer(bo, saturday, "Choir", ["Porch"])
+    _ = offer(bo, [saturday], "Choir", ["Porch"])
     since = checkpoint()
-    accept_as(admin, offer(ann, friday, "Scouts", ["Porch"]))
+    accept_as(admin, offer(ann, [friday], "Scouts", ["Porch"]))
     expect mail_count("bo", since) == 1
     change_evening(admin, saturday, Evening { ..evening(200), note: "Use the side door." })
     expect mail_count("bo", since) == 1
@@ -81,7 +80,7 @@ test "an edit of an evening's note doesn't mail the same request again" {
 test "a request is mailed for each new reason, until the offer is sent again" {
   play(() => {
     (admin, bo) = (open_hall(), joined("bo"))
-    _ = offer(bo, friday, "Choir", ["Porch"])
+    _ = offer(bo, [friday], "Choir", ["Porch"])
     since = checkpoint()
     for changed in [evening(250), evening(300), evening(200), evening(250)] {
       change_evening(admin, friday, changed)
@@ -91,7 +90,7 @@ test "a request is mailed for each new reason, until the offer is sent again" {
     porch = listed_chore("Porch")
     _ = admin.send(Server.chores.update(porch.id, Edit.of(porch.chore, chore("Porch", 9))))
     expect mail_count("bo", since) == 2
-    revise_to(bo, newest(bo), ["Porch"])
+    revise_as(bo, newest(bo), ["Porch"])
     change_evening(admin, friday, evening(200))
     expect mail_count("bo", since) == 3
   })
@@ -114,8 +113,8 @@ test "a start saves the request for an offer that an earlier release left snagge
 test "an offer that loses one evening is told which, and waits until it's revised" with test_tabs {
   play(() => {
     (admin, ann, second) = (open_season(), joined("ann"), friday_number(2))
-    scouts = offer_for(ann, fridays(1, 3), "Scouts", ["Porch"])
-    choir = offer(joined("bo"), second, "Choir", [])
+    scouts = offer(ann, fridays(1, 3), "Scouts", ["Porch"])
+    choir = offer(joined("bo"), [second], "Choir", [])
     since = checkpoint()
     accept_as(admin, choir)
     expect only_mail_to("ann", since).lines()[..2] == [
@@ -130,7 +129,7 @@ test "an offer that loses one evening is told which, and waits until it's revise
 
     cancel_as(admin, choir)
     expect accept_as(admin, scouts) fails e and e.message.contains("has to be revised")
-    revise_for(ann, newest(ann), [friday, saturday, friday_number(3)], ["Porch"])
+    revise_as(ann, newest(ann), ["Porch"], dates: [friday, saturday, friday_number(3)])
     expect mail_count("ann", since) == 1
     accept_as(admin, scouts)
     expect newest(ann).balance == 550 and listed_evening(second).availability is :open
@@ -141,8 +140,8 @@ test "an offer needs revising once a day has passed, with no mail, and lapses af
   play(() => {
     (_, cy, di) = (open_season(), joined("cy"), joined("di"))
     ids = [
-      offer_for(cy, fridays(3, 4), "Quilters", []),
-      offer_for(di, [friday_number(3), friday_number(5)], "Dancers", []),
+      offer(cy, fridays(3, 4), "Quilters", []),
+      offer(di, [friday_number(3), friday_number(5)], "Dancers", []),
     ]
     since = checkpoint()
     wait(24h * 18)
@@ -157,8 +156,8 @@ test "an offer needs revising once a day has passed, with no mail, and lapses af
 
     change_evening(clerk, friday_number(5), Evening { ..evening(200), note: "Side door" })
     expect mail_count("cy", since) == 0 and mail_count("di", since) == 0
-    expect revise_to(later_cy, newest(later_cy), []) fails e and e.message.contains("passed")
-    revise_for(later_cy, newest(later_cy), fridays(4, 4), [])
+    expect revise_as(later_cy, newest(later_cy), []) fails e and e.message.contains("passed")
+    revise_as(later_cy, newest(later_cy), [], dates: fridays(4, 4))
     accept_as(clerk, ids[0])
     expect newest(later_cy).balance == 200
 
@@ -167,7 +166,7 @@ test "an offer needs revising once a day has passed, with no mail, and lapses af
     wait(24h)
     last_di = signed_in("di")
     expect newest(last_di).standing is :lapsed
-    expect revise_for(last_di, newest(last_di), fridays(6, 6), []) fails e
+    expect revise_as(last_di, newest(last_di), [], dates: fridays(6, 6)) fails e
       and e.message.contains("passed")
   })
 }
@@ -175,7 +174,7 @@ test "an offer needs revising once a day has passed, with no mail, and lapses af
 test "each evening's loss or change is mailed once" {
   play(() => {
     (admin, ann, bo) = (open_season(), joined("ann"), joined("bo"))
-    _ = offer_for(ann, fridays(1, 5), "Scouts", ["Porch"])
+    _ = offer(ann, fridays(1, 5), "Scouts", ["Porch"])
     since = checkpoint()
     for (number, price, count) in [(1, 250, 1), (1, 300, 1), (2, 250, 2)] {
       change_evening(admin, friday_number(number), evening(Usd.units(price * 100)))
@@ -188,7 +187,7 @@ test "each evening's loss or change is mailed once" {
     ]
 
     // Two evenings and a chore go at once, in one mail.
-    accept_as(admin, offer_for(bo, fridays(2, 3), "Choir", ["Porch"]))
+    accept_as(admin, offer(bo, fridays(2, 3), "Choir", ["Porch"]))
     expect mail_count("ann", since) == 3
     cancel_as(admin, newest(bo).id)
     take_down_as(admin, friday_number(3))
@@ -207,7 +206,7 @@ test "each evening's loss or change is mailed once" {
 test "an offer still has to be sent again if a new time zone brings its day back" {
   play(() => {
     _ = open_season()
-    id = offer_for(joined("ann"), fridays(1, 2), "Scouts", [])
+    id = offer(joined("ann"), fridays(1, 2), "Scouts", [])
 
     // It's 1 AM on Saturday in New York, and still Friday in Los Angeles.
     wait(24h * 4 + 21h)
@@ -216,7 +215,7 @@ test "an offer still has to be sent again if a new time zone brings its day back
     _ = admin.send(Server.hall.update(Edit.of(HallDetails {}, HallDetails { zone: :pacific })))
     expect accept_as(admin, id) fails e and e.message.contains("has to be revised")
     expect mail_count("ann", since) == 0
-    revise_to(ann, newest(ann), [])
+    revise_as(ann, newest(ann), [])
     accept_as(admin, id)
   })
 }
@@ -224,8 +223,8 @@ test "an offer still has to be sent again if a new time zone brings its day back
 test "a long list of reasons is folded, and has them all" with test_tabs {
   play(() => {
     (admin, ann) = (open_season(), joined("ann"))
-    id = offer_for(ann, fridays(1, 6), "Scouts", [])
-    accept_as(admin, offer_for(joined("bo"), fridays(1, 5), "Choir", []))
+    id = offer(ann, fridays(1, 6), "Scouts", [])
+    accept_as(admin, offer(joined("bo"), fridays(1, 5), "Choir", []))
     tab = ann.open_tab("/offers/{id}")
     expect tab.count(css(".snags > div > p")) == 3
     tab.click("2 more reasons")

@@ -7,8 +7,8 @@ test "a renter finds their offer, reads its bill and withdraws it" with scenario
   play(() => {
     (_, ann) = (open_hall(), joined("ann"))
     expect ann.open_tab("/my-offers").is_visible("You haven't made an offer yet.")
-    _ = offer(ann, friday, "Scouts", ["Porch"], extra: 12.50)
-    _ = offer(ann, saturday, "Cubs", ["Gutters", "Ramp"])
+    _ = offer(ann, [friday], "Scouts", ["Porch"], extra: 12.50)
+    _ = offer(ann, [saturday], "Cubs", ["Gutters", "Ramp"])
     tab = ann.open_tab("/my-offers")
     expect tab.texts(css(".mix")) == ["2 chores and $140 in cash", "1 chore and $62.50 in cash"]
 
@@ -26,7 +26,7 @@ test "a renter finds their offer, reads its bill and withdraws it" with scenario
 test "the committee can read an offer, and another renter can't" with scenarios, test_tabs {
   play(() => {
     admin = open_hall()
-    id = offer(joined("ann"), friday, "Scouts", [])
+    id = offer(joined("ann"), [friday], "Scouts", [])
     office = admin.open_tab("/offers/{id}")
     expect office.is_visible("ann@example.com") and not office.is_visible("Withdraw")
     expect joined("bo").open_tab("/offers/{id}").is_visible("There's no such offer.")
