@@ -3,7 +3,7 @@ import server/access_test { Customer }
 import server/scenarios { TestClient, anonymous, checkpoint }
 import server/two_worlds
 import ../share/contenders { Reading }
-import ../share/money { Amount, Extra }
+import ../share/money { Amount }
 import ./bookings
 import ./chores
 import ./decisions

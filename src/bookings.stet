@@ -4,7 +4,7 @@ part bookings/date_changes, bookings/marks, bookings/payments
 
 import calls { Seen }
 import time { Date }
-import server/backend { Staff, Tx, User }
+import server/backend { Staff, Tx }
 import ../share/dates { date_words }
 import ../share/deal { Deal, Note, Outcome, Slot }
 import ../share/money { Amount, Usd, dollars }

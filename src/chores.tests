@@ -1,5 +1,5 @@
 import test_tabs { css, open_tab }
-import server/scenarios { TestClient, anonymous }
+import server/scenarios
 import ./helpers { chore, day, joined, signed_in }
 import ./main { play }
 

@@ -1,10 +1,9 @@
 import test_tabs { BrowserTab, css }
-import server/scenarios { becomes_true, wait }
+import server/scenarios
 import ./chores { Chore }
-import ./evenings
 import ./helpers {
-  bill_on, chore, day, evening, evenings_on, friday, friday_number, fridays, joined, newest, offer,
-  open_hall, open_season, revise_as, saturday, signed_in,
+  chore, evenings_on, friday, fridays, joined, newest, offer, open_hall, open_season, revise_as,
+  saturday,
 }
 import ./main { play }
 
@@ -36,78 +35,6 @@ test "offers are compared by money, by work and by both" with scenarios, test_ta
     expect tab.texts(css(".rival h3")) == ["Scouts", "Quilters", "Choir"]
   })
 }
-
-test "the committee is warned of a shared chore, and the rival revises" with scenarios, test_tabs {
-  play(() => {
-    (admin, bo) = (open_hall(), joined("bo"))
-    _ = offer(joined("ann"), [friday], "Scouts", ["Porch"])
-    choir = bo.open_tab("/offers/{offer(bo, [saturday], "Choir", ["Porch", "Ramp"], extra: 9)}")
-    _ = offer(joined("cy"), [saturday], "Quilters", [])
-    office = admin.open_tab("/evenings/{friday}")
-    expect office.texts(css(".clash"))
-      == ["Choir also offers “Porch”, for Mar 6, and would have to revise."]
-    office.click("Accept Scouts")
-    office.click("Book it")
-    expect office.texts(css(".standing")) == ["Booked"]
-    office.visit("/evenings/{saturday}")
-    expect office.texts(css(".rival h3")) == ["Quilters", "Choir"]
-    expect office.is_disabled("Accept Choir") and not office.is_visible("Most")
-
-    expect becomes_true(15s, () => choir.is_visible("“Porch” has gone to another offer."))
-    choir.click("Revise")
-    expect not choir.is_visible("Porch, $150")
-    choir.click("Leave it out")
-    choir.click("Gutters, $100")
-    choir.click("Send the revised offer")
-    expect bill_on(choir) == "Rent $300, Chore credit −$160, Extra cash $9, Cash offered $149"
-    expect becomes_true(15s, () => office.is_enabled("Accept Choir"))
-  })
-}
-
-test "a renter is told why they were declined, and can't compare offers" with scenarios, test_tabs {
-  play(() => {
-    (admin, ann) = (open_hall(), joined("ann"))
-    id = offer(ann, [friday], "Scouts", [])
-    expect ann.send(Server.comparison.for_evening(friday)) fails e and e.kind is :forbidden
-    office = admin.open_tab("/evenings/{friday}")
-    office.click("Decline Scouts")
-    office.type("A reason for the group, if you like", "No campfires indoors.")
-    office.click("Decline it")
-    expect office.is_visible("No offers are waiting on this evening.")
-    expect ann.open_tab("/offers/{id}").is_visible("Offer declined. No campfires indoors.")
-  })
-}
-
-test "an offer that has lapsed doesn't count as a clash" with scenarios {
-  play(() => {
-    (_, ann) = (open_hall(), joined("ann"))
-    for date in [friday, saturday] { _ = offer(ann, [date], "Scouts", ["Porch"]) }
-    wait(24h * 5)
-    expect signed_in("admin")
-      .send(Server.comparison.for_evening(saturday)).rivals[0].clashes
-      .is_empty()
-  })
-}
-
-test "a chore that's offered all season gets one warning on each card" with scenarios, test_tabs {
-  play(() => {
-    (admin, ann, bo) = (open_hall(), joined("ann"), joined("bo"))
-    _ = admin.send(Server.evenings.post(day("2027-03-12"), evening(200), 26))
-    for listed in admin.send(Server.evenings.upcoming()).reversed() {
-      _ = offer(ann, [listed.date], "Scouts", ["Porch", "Ramp"])
-      _ = offer(bo, [listed.date], "Choir", ["Porch"])
-    }
-
-    porch =
-      "Scouts also offers “Porch”, for Mar 6, and would have to revise. So would 53 other offers."
-    ramp =
-      "Scouts also offers “Ramp”, for Mar 6, and would have to revise. So would 26 other offers."
-    warnings = admin.open_tab("/evenings/{friday}").texts(css(".clash"))
-    expect warnings.size == 3 and warnings == [porch, ramp, porch]
-  })
-}
-
-// ## Several evenings
 
 fn figures_on(tab: BrowserTab) -> List<Text> {
   tab.texts(css(".rival h3, .gauge .price, .together span")).chunks(4).map(card => card.join(" "))
@@ -148,39 +75,6 @@ test "an offer for several evenings is ranked on each by that evening's share"
   })
 }
 
-test "before any acceptance, each other offer that shares an evening is counted once"
-    with scenarios, test_tabs {
-  (date, group, told) = each(
-    (friday, "Ann", "1 other offer wants one or more of them."),
-    (friday_number(2), "Bo", "2 other offers want one or more of them."),
-    (friday_number(4), "Cy", "1 other offer wants this evening."),
-    (saturday, "Di", "No other offer wants this evening."),
-  )
-  play(() => {
-    admin = open_season()
-    _ = offer(joined("ann"), fridays(1, 3), "Ann", [])
-    _ = offer(joined("bo"), fridays(2, 4), "Bo", [])
-    _ = offer(joined("cy"), fridays(4, 4), "Cy", [])
-    _ = offer(joined("di"), [saturday], "Di", [])
-    tab = admin.open_tab("/evenings/{date}")
-    tab.click("Accept {group}")
-    expect tab.screen().contains(told)
-  })
-}
-
-test "a shared chore is only a clash with an offer that would go on waiting" with scenarios {
-  play(() => {
-    admin = open_season()
-    _ = offer(joined("ann"), fridays(1, 2), "Ann", ["Porch"])
-    _ = offer(joined("bo"), fridays(2, 2), "Bo", ["Porch"])
-    _ = offer(joined("cy"), fridays(1, 4), "Cy", ["Porch"])
-    rivals = admin.send(Server.comparison.for_evening(friday)).rivals
-    expect rivals[0].clashes
-      == [Clash { chore: "Porch", group: "Cy", date: friday_number(3), offer_count: 1 }]
-    expect rivals[1].clashes.is_empty()
-  })
-}
-
 test "a tie keeps the offer that was made first ahead, even once it has been revised"
     with scenarios, test_tabs {
   play(() => {
@@ -194,5 +88,19 @@ test "a tie keeps the offer that was made first ahead, even once it has been rev
       tab.click(css("button", text: measure))
       expect tab.texts(css(".rival h3")) == ["Quilters", "Band", "Choir"]
     }
+  })
+}
+
+test "a renter is told why they were declined, and can't compare offers" with scenarios, test_tabs {
+  play(() => {
+    (admin, ann) = (open_hall(), joined("ann"))
+    id = offer(ann, [friday], "Scouts", [])
+    expect ann.send(Server.comparison.for_evening(friday)) fails e and e.kind is :forbidden
+    office = admin.open_tab("/evenings/{friday}")
+    office.click("Decline Scouts")
+    office.type("A reason for the group, if you like", "No campfires indoors.")
+    office.click("Decline it")
+    expect office.is_visible("No offers are waiting on this evening.")
+    expect ann.open_tab("/offers/{id}").is_visible("Offer declined. No campfires indoors.")
   })
 }

@@ -1,6 +1,6 @@
 // The committee's answer to an offer.
 import calls { Seen }
-import server/backend { Staff, Tx, User }
+import server/backend { Staff, Tx }
 import ../share/contenders { Reading }
 import ../share/deal { Note }
 import ../share/history { Event }

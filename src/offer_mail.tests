@@ -1,5 +1,5 @@
 import calls { Edit, Seen }
-import server/scenarios { Checkpoint, checkpoint, kill, last_as_reply, set_peer, start, wait }
+import server/scenarios { Checkpoint, checkpoint, kill, set_peer, start, wait }
 import ../share/money { Usd }
 import ./chores
 import ./decisions

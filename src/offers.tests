@@ -1,10 +1,7 @@
-import test_tabs { BrowserTab, css, open_tab }
-import time { TimeOfDay }
-import server/scenarios { TestClient, anonymous, kill, start, wait }
-import ../share/evening_terms { Terms }
-import ../share/samples { terms }
+import test_tabs { css, open_tab }
+import server/scenarios { anonymous, kill, start, wait }
 import ./chores
-import ./evenings { Evening }
+import ./evenings
 import ./helpers {
   accept_as, bill_on, change_evening, chore, day, evening, evenings_on, fill_in, friday,
   friday_number, fridays, give_role, invited, join_by_form, joined, listed_chore, listed_evening,
@@ -12,6 +9,8 @@ import ./helpers {
   signed_in, tick, waiting_counts,
 }
 import ./main { play }
+
+// ## Making, revising and withdrawing
 
 test "a renter makes an offer, revises it, withdraws it and may then make another" with scenarios {
   play(() => {
@@ -32,41 +31,16 @@ test "a renter makes an offer, revises it, withdraws it and may then make anothe
   })
 }
 
-test "nobody else can revise or withdraw an offer, even from the committee" with scenarios {
+test "a revision adds and drops evenings, and a withdrawal ends the offer for them all"
+    with scenarios {
   play(() => {
-    (admin, ann, bo) = (open_hall(), joined("ann"), joined("bo"))
-    id = offer(ann, [friday], "Scouts", ["Porch"])
-    expect bo.send(Server.offers.mine()).is_empty()
-    expect bo.send(Server.offers.withdraw(id)) fails e and e.kind is :not_found
-    expect revise_as(bo, newest(ann), []) fails e and e.kind is :not_found
-    expect admin.send(Server.offers.withdraw(id)) fails e and e.kind is :forbidden
-    expect revise_as(admin, newest(ann), []) fails e and e.kind is :forbidden
-    expect offer(anonymous(), [friday], "Nobody", []) fails e and e.kind is :signed_out
-  })
-}
-
-test "nobody on the committee makes an offer, even an admin" with scenarios {
-  play(() => {
-    (admin, (tess, _)) = (open_hall(), invited("tess", :committee))
-    for member in [tess, admin] {
-      expect offer(member, [friday], "Band", []) fails e and e.kind is :forbidden
-      expect member.send(Server.offers.mine()).is_empty()
-    }
-
-    expect listed_evening(friday).waiting_count == 0
-  })
-}
-
-test "a caller can't name their own credit, or count a chore twice" with scenarios {
-  play(() => {
-    (_, ann) = (open_hall(), joined("ann"))
-    (shown, proposal) = fill_in([friday], "Scouts", ["Ramp"])
-    var forged = copy shown.value
-    forged.pledges[0].job.credit = 200
-    expect ann.send(Server.offers.make(Seen.of(forged), proposal)) fails e
-      and e.code == "changed_elsewhere"
-    expect offer(ann, [friday], "Scouts", ["Ramp", "Ramp"]) fails e
-      and e.message == "A chore can only be in an offer once."
+    (_, ann, dates) = (open_season(), joined("ann"), [friday, saturday, friday_number(2)])
+    id = offer(ann, fridays(1, 2), "Scouts", ["Porch"])
+    expect waiting_counts(dates) == [1, 0, 1]
+    revise_as(ann, newest(ann), ["Porch"], dates: [friday_number(2), saturday])
+    expect waiting_counts(dates) == [0, 1, 1] and newest(ann).deal.cash() == 350
+    ann.send(Server.offers.withdraw(id))
+    expect waiting_counts(dates) == [0, 0, 0]
   })
 }
 
@@ -118,33 +92,32 @@ test "an offer is made once, even if it's sent again after the server is killed"
   })
 }
 
-test "an account makes up to ten offers for an evening, which limits nothing else" with scenarios {
+// ## Who may offer, and what
+
+test "nobody else can revise or withdraw an offer, even from the committee" with scenarios {
   play(() => {
-    (_, ann) = (open_hall(), joined("ann"))
-    for _ in 0..10 {
-      ann.send(Server.offers.withdraw(offer(ann, [friday], "Scouts", ["Porch"])))
+    (admin, ann, bo) = (open_hall(), joined("ann"), joined("bo"))
+    id = offer(ann, [friday], "Scouts", ["Porch"])
+    expect bo.send(Server.offers.mine()).is_empty()
+    expect bo.send(Server.offers.withdraw(id)) fails e and e.kind is :not_found
+    expect revise_as(bo, newest(ann), []) fails e and e.kind is :not_found
+    expect admin.send(Server.offers.withdraw(id)) fails e and e.kind is :forbidden
+    expect revise_as(admin, newest(ann), []) fails e and e.kind is :forbidden
+    expect offer(anonymous(), [friday], "Nobody", []) fails e and e.kind is :signed_out
+  })
+}
+
+test "nobody on the committee makes an offer, even an admin" with scenarios {
+  play(() => {
+    (admin, (tess, _)) = (open_hall(), invited("tess", :committee))
+    for member in [tess, admin] {
+      expect offer(member, [friday], "Band", []) fails e and e.kind is :forbidden
+      expect member.send(Server.offers.mine()).is_empty()
     }
 
-    kill()
-    start([])
-    expect offer(ann, [friday], "Scouts", []) fails e
-      and e.message == "You've made 10 offers for that evening, and can't make another."
-    _ = offer(ann, [saturday], "Scouts", [])
-    _ = offer(joined("bo"), [friday], "Choir", [])
+    expect listed_evening(friday).waiting_count == 0
   })
 }
-
-test "an offer is revised up to 100 times, and can then still be withdrawn" with scenarios {
-  play(() => {
-    (_, ann) = (open_hall(), joined("ann"))
-    id = offer(ann, [friday], "Scouts", [])
-    for _ in 0..100 { revise_as(ann, newest(ann), []) }
-    expect revise_as(ann, newest(ann), []) fails e and e.message.contains("can't be revised again")
-    ann.send(Server.offers.withdraw(id))
-  })
-}
-
-// ## Several evenings
 
 test "an offer has from 1 to 26 open evenings, each once, and none that the account is waiting on"
     with scenarios {
@@ -182,16 +155,45 @@ test "an offer has from 1 to 26 open evenings, each once, and none that the acco
   })
 }
 
-test "a revision adds and drops evenings, and a withdrawal ends the offer for them all"
-    with scenarios {
+test "a caller can't name their own credit, or count a chore twice" with scenarios {
   play(() => {
-    (_, ann, dates) = (open_season(), joined("ann"), [friday, saturday, friday_number(2)])
-    id = offer(ann, fridays(1, 2), "Scouts", ["Porch"])
-    expect waiting_counts(dates) == [1, 0, 1]
-    revise_as(ann, newest(ann), ["Porch"], dates: [friday_number(2), saturday])
-    expect waiting_counts(dates) == [0, 1, 1] and newest(ann).deal.cash() == 350
-    ann.send(Server.offers.withdraw(id))
-    expect waiting_counts(dates) == [0, 0, 0]
+    (_, ann) = (open_hall(), joined("ann"))
+    (shown, proposal) = fill_in([friday], "Scouts", ["Ramp"])
+    var forged = copy shown.value
+    forged.pledges[0].job.credit = 200
+    expect ann.send(Server.offers.make(Seen.of(forged), proposal)) fails e
+      and e.code == "changed_elsewhere"
+    expect offer(ann, [friday], "Scouts", ["Ramp", "Ramp"]) fails e
+      and e.message == "A chore can only be in an offer once."
+  })
+}
+
+test "a caller can't name their own price for any of the evenings" with scenarios {
+  play(() => {
+    (_, ann) = (open_season(), joined("ann"))
+    (shown, proposal) = fill_in(fridays(1, 2), "Scouts", [])
+    var forged = copy shown.value
+    forged.evenings[each(0, 1)].terms.price = 1
+    expect ann.send(Server.offers.make(Seen.of(forged), proposal)) fails e
+      and e.code == "changed_elsewhere"
+  })
+}
+
+// ## An account's limits
+
+test "an account makes up to ten offers for an evening, which limits nothing else" with scenarios {
+  play(() => {
+    (_, ann) = (open_hall(), joined("ann"))
+    for _ in 0..10 {
+      ann.send(Server.offers.withdraw(offer(ann, [friday], "Scouts", ["Porch"])))
+    }
+
+    kill()
+    start([])
+    expect offer(ann, [friday], "Scouts", []) fails e
+      and e.message == "You've made 10 offers for that evening, and can't make another."
+    _ = offer(ann, [saturday], "Scouts", [])
+    _ = offer(joined("bo"), [friday], "Choir", [])
   })
 }
 
@@ -213,14 +215,13 @@ test "an offer counts toward the account's ten on each of its evenings" with sce
   })
 }
 
-test "a caller can't name their own price for any of the evenings" with scenarios {
+test "an offer is revised up to 100 times, and can then still be withdrawn" with scenarios {
   play(() => {
-    (_, ann) = (open_season(), joined("ann"))
-    (shown, proposal) = fill_in(fridays(1, 2), "Scouts", [])
-    var forged = copy shown.value
-    forged.evenings[each(0, 1)].terms.price = 1
-    expect ann.send(Server.offers.make(Seen.of(forged), proposal)) fails e
-      and e.code == "changed_elsewhere"
+    (_, ann) = (open_hall(), joined("ann"))
+    id = offer(ann, [friday], "Scouts", [])
+    for _ in 0..100 { revise_as(ann, newest(ann), []) }
+    expect revise_as(ann, newest(ann), []) fails e and e.message.contains("can't be revised again")
+    ann.send(Server.offers.withdraw(id))
   })
 }
 
@@ -262,6 +263,19 @@ test "a visitor tries out a mix, joins, and makes an offer" with scenarios, test
   })
 }
 
+test "a renter ticks other evenings, and the offer waits on each" with scenarios, test_tabs {
+  play(() => {
+    (_, ann) = (open_season(), joined("ann"))
+    tab = ann.open_tab("/evenings/{friday}")
+    offer_six_fridays(tab)
+    expect bill_on(tab) == "Rent $1,200, Chore credit −$900, Cash offered $300"
+    expect tab.is_visible("6 evenings, from Friday, March 5, 2027") and evenings_on(tab).size == 6
+    tab.click("Evenings")
+    expect tab.texts(css(".badge")).count(it => it == "1 offer") == 6
+    expect waiting_counts(fridays(1, 6) + [saturday]) == [1, 1, 1, 1, 1, 1, 0]
+  })
+}
+
 test "in place of the form, the committee is told who has to offer" with scenarios, test_tabs {
   play(() => {
     (_, _, tab) = (open_hall(), invited("tess", :committee), open_tab("/evenings/{friday}"))
@@ -300,73 +314,6 @@ test "a renter who joins the committee can't send a form that was open, and can 
   })
 }
 
-const text_fields: [Str] = ["Your group", "What it's for", "Extra dollars, to strengthen it"]
-
-fn form_on(tab: BrowserTab) -> List<Text> {
-  text_fields.map(label => tab.value(label)) + [bill_on(tab)]
-}
-
-test "all that a visitor entered is there after they sign in, and isn't left for the next person"
-    with scenarios, test_tabs {
-  link = each("Sign in to make an offer", "Sign in")
-  typed = each(["Scouts", "A \"big\" dance", "12.50"], ["", "", ""], ["", "Unfinished", "five"])
-  play(() => {
-    (_, _, _, tab) = (open_hall(), joined("ann"), joined("bo"), open_tab("/evenings/{friday}"))
-    tab.click("Ramp, $60")
-    for i, label in text_fields { tab.type(label, typed[i]) }
-    entered = form_on(tab)
-    tab.click(link)
-    sign_in_by_form(tab, "ann", "a-password")
-    if link == "Sign in" { tab.click("Friday, March 5, 2027") }
-    expect form_on(tab) == entered
-    tab.reload()
-    expect form_on(tab) == entered
-
-    tab.click("Account")
-    tab.click("Sign out")
-    tab.click("Sign in")
-    sign_in_by_form(tab, "bo", "a-password")
-    tab.click("Friday, March 5, 2027")
-    expect form_on(tab) == ["", "", "", "Rent $200, Chore credit $0, Cash still due $200"]
-  })
-}
-
-test "a visitor's offer is sent as it was entered, and then forgotten" with scenarios, test_tabs {
-  play(() => {
-    (_, ann, tab) = (open_hall(), joined("ann"), open_tab("/evenings/{friday}"))
-    tab.click("Ramp, $60")
-    tab.type("Your group", "Scouts")
-    tab.type("Extra dollars, to strengthen it", each("", "12.50", "1,000"))
-    cash = tab.texts(css(".bill dd")).last()
-    tab.click("Sign in to make an offer")
-    sign_in_by_form(tab, "ann", "a-password")
-    tab.click("Send this offer")
-    expect newest(ann).group == "Scouts" and tab.texts(css(".bill dd")).last() == cash
-
-    ann.send(Server.offers.withdraw(newest(ann).id))
-    tab.visit("/evenings/{friday}")
-    expect tab.value("Your group") == ""
-  })
-}
-
-test "changes to a visitor's offer after they sign in last through a refresh and a reload"
-    with scenarios, test_tabs {
-  play(() => {
-    (admin, _, tab) = (open_hall(), joined("ann"), open_tab("/evenings/{friday}"))
-    tab.click("Ramp, $60")
-    tab.type("Your group", "Scouts")
-    tab.click("Sign in to make an offer")
-    sign_in_by_form(tab, "ann", "a-password")
-    tab.click("Ramp, $60")
-    tab.click("Porch, $150")
-    tab.type("Your group", "Cubs")
-    _ = admin.send(Server.evenings.post(day("2027-03-12"), evening(200)))
-    wait(15s)
-    if each(false, true) { tab.reload() }
-    expect form_on(tab) == ["Cubs", "", "", "Rent $200, Chore credit −$150, Cash still due $50"]
-  })
-}
-
 test "a price that goes up while an offer is being written stops it once"
     with scenarios, test_tabs {
   play(() => {
@@ -382,6 +329,23 @@ test "a price that goes up while an offer is being written stops it once"
   })
 }
 
+test "another evening's price that goes up while an offer is being written stops it once"
+    with scenarios, test_tabs {
+  play(() => {
+    (admin, ann) = (open_hall(), joined("ann"))
+    tab = ann.open_tab("/evenings/{friday}")
+    tab.type("Your group", "Scouts")
+    tab.click("Add more evenings")
+    tick(tab, saturday, "$300")
+    change_evening(admin, saturday, evening(900))
+    wait(each(0s, 5s))
+    tab.click("Send this offer")
+    expect ann.send(Server.offers.mine()).is_empty() and tab.screen().contains("changed")
+    tab.click("Send this offer")
+    expect newest(ann).deal.cash() == 1100
+  })
+}
+
 test "a renter agrees to a new price without changing anything else" with scenarios, test_tabs {
   play(() => {
     (admin, ann) = (open_hall(), joined("ann"))
@@ -392,72 +356,6 @@ test "a renter agrees to a new price without changing anything else" with scenar
     tab.click("Revise")
     tab.click("Send the revised offer")
     expect newest(ann).standing is :waiting and newest(ann).deal.cash() == 70
-  })
-}
-
-test "the bill follows each tick, even past the most chores that an offer can have"
-    with scenarios, test_tabs {
-  play(() => {
-    (admin, ann) = (open_hall(), joined("ann"))
-    for n in 1..=51 { _ = admin.send(Server.chores.add(chore("Chair {n}", 1))) }
-    tab = ann.open_tab("/evenings/{friday}")
-    tab.type("Your group", "Scouts")
-    for n in 1..=51 {
-      tab.click("Chair {n}, $1")
-      expect bill_on(tab) == "Rent $200, Chore credit −${n}, Cash still due ${200 - n}"
-    }
-
-    tab.click("Send this offer")
-    expect tab.is_visible("Pick up to 50 chores.")
-    tab.click("Chair 1, $1")
-    tab.click("Send this offer")
-    expect newest(ann).deal.cash() == 150
-  })
-}
-
-test "a renter ticks other evenings, and the offer waits on each" with scenarios, test_tabs {
-  play(() => {
-    (_, ann) = (open_season(), joined("ann"))
-    tab = ann.open_tab("/evenings/{friday}")
-    offer_six_fridays(tab)
-    expect bill_on(tab) == "Rent $1,200, Chore credit −$900, Cash offered $300"
-    expect tab.is_visible("6 evenings, from Friday, March 5, 2027") and evenings_on(tab).size == 6
-    tab.click("Evenings")
-    expect tab.texts(css(".badge")).count(it => it == "1 offer") == 6
-    expect waiting_counts(fridays(1, 6) + [saturday]) == [1, 1, 1, 1, 1, 1, 0]
-  })
-}
-
-test "a visitor tries several evenings, and keeps those that they may have once they sign in"
-    with scenarios, test_tabs {
-  play(() => {
-    (admin, ann, sunday) = (open_season(), joined("ann"), day("2027-03-07"))
-    late = Terms {
-      ..terms(75),
-      starts: terms(75).ends,
-      ends: TimeOfDay.of(1, 0, 0) else panic("1 AM"),
-    }
-
-    _ = admin.send(Server.evenings.post(sunday, Evening { terms: late }))
-    _ = offer(ann, [friday_number(2)], "Scouts", [])
-    tab = open_tab("/evenings/{saturday}")
-    tab.click("Add more evenings")
-    for (date, price) in [(friday_number(2), "$200"), (sunday, "$75"), (friday, "$200")] {
-      tick(tab, date, price)
-    }
-
-    expect bill_on(tab) == "Rent $775, Chore credit $0, Cash still due $775"
-    tab.type("Your group", "Scouts")
-    tab.click("Sign in to make an offer")
-    sign_in_by_form(tab, "ann", "a-password")
-    tab.click("Leave them out")
-    tab.click("Send this offer")
-    expect evenings_on(tab) == [
-      "Fri, Mar 5, 2027 | 6:00 PM to 10:00 PM | $200",
-      "Sat, Mar 6, 2027 | 6:00 PM to 10:00 PM | $300",
-      "Sun, Mar 7, 2027 | 10:00 PM to 1:00 AM | $75",
-    ]
-    expect bill_on(tab) == "Rent $575, Chore credit $0, Cash offered $575"
   })
 }
 
@@ -481,19 +379,22 @@ test "a renter swaps an evening that has gone, and has to keep at least one"
   })
 }
 
-test "another evening's price that goes up while an offer is being written stops it once"
+test "the bill follows each tick, even past the most chores that an offer can have"
     with scenarios, test_tabs {
   play(() => {
     (admin, ann) = (open_hall(), joined("ann"))
+    for n in 1..=51 { _ = admin.send(Server.chores.add(chore("Chair {n}", 1))) }
     tab = ann.open_tab("/evenings/{friday}")
     tab.type("Your group", "Scouts")
-    tab.click("Add more evenings")
-    tick(tab, saturday, "$300")
-    change_evening(admin, saturday, evening(900))
-    wait(each(0s, 5s))
+    for n in 1..=51 {
+      tab.click("Chair {n}, $1")
+      expect bill_on(tab) == "Rent $200, Chore credit −${n}, Cash still due ${200 - n}"
+    }
+
     tab.click("Send this offer")
-    expect ann.send(Server.offers.mine()).is_empty() and tab.screen().contains("changed")
+    expect tab.is_visible("Pick up to 50 chores.")
+    tab.click("Chair 1, $1")
     tab.click("Send this offer")
-    expect newest(ann).deal.cash() == 1100
+    expect newest(ann).deal.cash() == 150
   })
 }

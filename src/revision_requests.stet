@@ -1,7 +1,7 @@
 // Asks renters to revise the offers that a change has just snagged. Call these after the change.
 // A request stands until the offer is sent again, since the group may have gone elsewhere.
 import time { Date }
-import server/backend { Staff, Tx, User }
+import server/backend { Tx }
 import server/private_rows
 import ./access
 import ./booking_spec { has_request_if_snagged, is_on, is_waiting_with }

@@ -1,6 +1,6 @@
-import calls { Edit, Seen }
+import calls { Edit }
 import test_tabs { css }
-import server/scenarios { Checkpoint, TestClient, checkpoint, kill, start, wait }
+import server/scenarios { Checkpoint, checkpoint, kill, start, wait }
 import ../share/dates { date_words }
 import ../share/hall_details { HallDetails }
 import ../share/money { Usd }
@@ -23,6 +23,8 @@ fn mail_count(name: Str, since: Checkpoint) -> Int {
   wait(20s)
   since.outgoing_calls("MAIL {name}@example.com").size
 }
+
+// ## A request stands until the offer is sent again
 
 test "a rival has to be sent again even if its chore comes free, and after a restart" {
   is_canceled = each(true, false)
@@ -65,51 +67,6 @@ test "an offer whose price is put back says that it only has to be sent again" w
   })
 }
 
-test "an edit of an evening's note doesn't mail the same request again" {
-  play(() => {
-    (admin, ann, bo) = (open_hall(saturday_price: 200), joined("ann"), joined("bo"))
-    _ = offer(bo, [saturday], "Choir", ["Porch"])
-    since = checkpoint()
-    accept_as(admin, offer(ann, [friday], "Scouts", ["Porch"]))
-    expect mail_count("bo", since) == 1
-    change_evening(admin, saturday, Evening { ..evening(200), note: "Use the side door." })
-    expect mail_count("bo", since) == 1
-  })
-}
-
-test "a request is mailed for each new reason, until the offer is sent again" {
-  play(() => {
-    (admin, bo) = (open_hall(), joined("bo"))
-    _ = offer(bo, [friday], "Choir", ["Porch"])
-    since = checkpoint()
-    for changed in [evening(250), evening(300), evening(200), evening(250)] {
-      change_evening(admin, friday, changed)
-      expect mail_count("bo", since) == 1
-    }
-
-    porch = listed_chore("Porch")
-    _ = admin.send(Server.chores.update(porch.id, Edit.of(porch.chore, chore("Porch", 9))))
-    expect mail_count("bo", since) == 2
-    revise_as(bo, newest(bo), ["Porch"])
-    change_evening(admin, friday, evening(200))
-    expect mail_count("bo", since) == 3
-  })
-}
-
-test "a start saves the request for an offer that an earlier release left snagged" {
-  var db = hall_with(waiting())
-  save_earlier_ones(edit db)
-  expect db.revision_requests.size() == 0
-
-  for changed in [terms(250), terms(200)] {
-    db.evenings.put(friday, state.Evening { terms: changed })
-    save_earlier_ones(edit db)
-    expect db.revision_requests.get("1") == RevisionRequest { snags: [:terms] }
-  }
-}
-
-// ## Several evenings
-
 test "an offer that loses one evening is told which, and waits until it's revised" with test_tabs {
   play(() => {
     (admin, ann, second) = (open_season(), joined("ann"), friday_number(2))
@@ -135,6 +92,33 @@ test "an offer that loses one evening is told which, and waits until it's revise
     expect newest(ann).balance == 550 and listed_evening(second).availability is :open
   })
 }
+
+test "a long list of reasons is folded, and has them all" with test_tabs {
+  play(() => {
+    (admin, ann) = (open_season(), joined("ann"))
+    id = offer(ann, fridays(1, 6), "Scouts", [])
+    accept_as(admin, offer(joined("bo"), fridays(1, 5), "Choir", []))
+    tab = ann.open_tab("/offers/{id}")
+    expect tab.count(css(".snags > div > p")) == 3
+    tab.click("2 more reasons")
+    expect tab.texts(css(".snags p"))
+      == fridays(1, 5).map(date => Text("{date_words(date)} is no longer available."))
+  })
+}
+
+test "a start saves the request for an offer that an earlier release left snagged" {
+  var db = hall_with(waiting())
+  save_earlier_ones(edit db)
+  expect db.revision_requests.size() == 0
+
+  for changed in [terms(250), terms(200)] {
+    db.evenings.put(friday, state.Evening { terms: changed })
+    save_earlier_ones(edit db)
+    expect db.revision_requests.get("1") == RevisionRequest { snags: [:terms] }
+  }
+}
+
+// ## Days that pass
 
 test "an offer needs revising once a day has passed, with no mail, and lapses after the last" {
   play(() => {
@@ -171,6 +155,56 @@ test "an offer needs revising once a day has passed, with no mail, and lapses af
   })
 }
 
+test "an offer still has to be sent again if a new time zone brings its day back" {
+  play(() => {
+    _ = open_season()
+    id = offer(joined("ann"), fridays(1, 2), "Scouts", [])
+
+    // It's 1 AM on Saturday in New York, and still Friday in Los Angeles.
+    wait(24h * 4 + 21h)
+    (admin, ann, since) = (signed_in("admin"), signed_in("ann"), checkpoint())
+    expect newest(ann).standing is :needs_revising
+    _ = admin.send(Server.hall.update(Edit.of(HallDetails {}, HallDetails { zone: :pacific })))
+    expect accept_as(admin, id) fails e and e.message.contains("has to be revised")
+    expect mail_count("ann", since) == 0
+    revise_as(ann, newest(ann), [])
+    accept_as(admin, id)
+  })
+}
+
+// ## One mail for each reason
+
+test "an edit of an evening's note doesn't mail the same request again" {
+  play(() => {
+    (admin, ann, bo) = (open_hall(saturday_price: 200), joined("ann"), joined("bo"))
+    _ = offer(bo, [saturday], "Choir", ["Porch"])
+    since = checkpoint()
+    accept_as(admin, offer(ann, [friday], "Scouts", ["Porch"]))
+    expect mail_count("bo", since) == 1
+    change_evening(admin, saturday, Evening { ..evening(200), note: "Use the side door." })
+    expect mail_count("bo", since) == 1
+  })
+}
+
+test "a request is mailed for each new reason, until the offer is sent again" {
+  play(() => {
+    (admin, bo) = (open_hall(), joined("bo"))
+    _ = offer(bo, [friday], "Choir", ["Porch"])
+    since = checkpoint()
+    for changed in [evening(250), evening(300), evening(200), evening(250)] {
+      change_evening(admin, friday, changed)
+      expect mail_count("bo", since) == 1
+    }
+
+    porch = listed_chore("Porch")
+    _ = admin.send(Server.chores.update(porch.id, Edit.of(porch.chore, chore("Porch", 9))))
+    expect mail_count("bo", since) == 2
+    revise_as(bo, newest(bo), ["Porch"])
+    change_evening(admin, friday, evening(200))
+    expect mail_count("bo", since) == 3
+  })
+}
+
 test "each evening's loss or change is mailed once" {
   play(() => {
     (admin, ann, bo) = (open_season(), joined("ann"), joined("bo"))
@@ -200,35 +234,5 @@ test "each evening's loss or change is mailed once" {
     expect mail_count("ann", since) == 4
     _ = admin.send(Server.evenings.post(friday_number(4), evening(250)))
     expect mail_count("ann", since) == 5
-  })
-}
-
-test "an offer still has to be sent again if a new time zone brings its day back" {
-  play(() => {
-    _ = open_season()
-    id = offer(joined("ann"), fridays(1, 2), "Scouts", [])
-
-    // It's 1 AM on Saturday in New York, and still Friday in Los Angeles.
-    wait(24h * 4 + 21h)
-    (admin, ann, since) = (signed_in("admin"), signed_in("ann"), checkpoint())
-    expect newest(ann).standing is :needs_revising
-    _ = admin.send(Server.hall.update(Edit.of(HallDetails {}, HallDetails { zone: :pacific })))
-    expect accept_as(admin, id) fails e and e.message.contains("has to be revised")
-    expect mail_count("ann", since) == 0
-    revise_as(ann, newest(ann), [])
-    accept_as(admin, id)
-  })
-}
-
-test "a long list of reasons is folded, and has them all" with test_tabs {
-  play(() => {
-    (admin, ann) = (open_season(), joined("ann"))
-    id = offer(ann, fridays(1, 6), "Scouts", [])
-    accept_as(admin, offer(joined("bo"), fridays(1, 5), "Choir", []))
-    tab = ann.open_tab("/offers/{id}")
-    expect tab.count(css(".snags > div > p")) == 3
-    tab.click("2 more reasons")
-    expect tab.texts(css(".snags p"))
-      == fridays(1, 5).map(date => Text("{date_words(date)} is no longer available."))
   })
 }

@@ -4,7 +4,7 @@
 import calls { Edit, Seen }
 import time { Date }
 import server/scenarios { Checkpoint, TestClient, anonymous, checkpoint, wait }
-import ../share/deal { Deal, Job, Outcome, Pledge }
+import ../share/deal { Deal, Job, Pledge }
 import ../share/evening_share { Share }
 import ../share/money { Extra, Usd }
 import ../share/samples { slot }

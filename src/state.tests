@@ -1,6 +1,6 @@
 // These tests break each rule in `State.rules` on purpose. The mutations never do, so nothing else
 // would notice if a rule were weakened or removed.
-import ../share/deal { Deal, Outcome, Pledge }
+import ../share/deal { Outcome }
 import ../share/history { Event }
 import ../share/samples { oclock, slot, terms }
 import ./helpers { day, friday, fridays, hall_with, porch, porch_offer, saturday, waiting }

@@ -1,4 +1,4 @@
-import test_tabs { BrowserTab, css }
+import test_tabs { css }
 import server/scenarios
 import ./helpers { bill_on, friday, joined, offer, open_hall, saturday }
 import ./main { play }

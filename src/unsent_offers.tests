@@ -1,9 +1,17 @@
 // What a person has entered in a new offer lasts until they send it, wherever they go meanwhile.
 import random { Rng }
 import test_tabs { BrowserTab, css, open_tab }
-import server/scenarios
-import ./helpers { bill_on, disable, friday, joined, newest, open_season, sign_in_by_form }
+import time { TimeOfDay }
+import server/scenarios { wait }
+import ../share/evening_terms { Terms }
+import ../share/samples { terms }
+import ./evenings { Evening }
+import ./helpers {
+  bill_on, day, disable, evening, evenings_on, friday, friday_number, joined, newest, offer,
+  open_hall, open_season, saturday, sign_in_by_form, tick,
+}
 import ./main { play }
+import ./offers
 
 with scenarios, test_tabs
 
@@ -106,6 +114,105 @@ test "a session that ends loses none of a renter's unsent offer, and doesn't lea
     expect tab.value("Your group") == ""
     sign_in_to_offer(tab)
     expect tab.value("Your group") == "Choir"
+  })
+}
+
+// ## Signing in with an offer
+
+const text_fields: [Str] = ["Your group", "What it's for", "Extra dollars, to strengthen it"]
+
+fn form_on(tab: BrowserTab) -> List<Text> {
+  text_fields.map(label => tab.value(label)) + [bill_on(tab)]
+}
+
+test "all that a visitor entered is there after they sign in, and isn't left for the next person" {
+  link = each("Sign in to make an offer", "Sign in")
+  typed = each(["Scouts", "A \"big\" dance", "12.50"], ["", "", ""], ["", "Unfinished", "five"])
+  play(() => {
+    (_, _, _, tab) = (open_hall(), joined("ann"), joined("bo"), open_tab("/evenings/{friday}"))
+    tab.click("Ramp, $60")
+    for i, label in text_fields { tab.type(label, typed[i]) }
+    entered = form_on(tab)
+    tab.click(link)
+    sign_in_by_form(tab, "ann", "a-password")
+    if link == "Sign in" { tab.click("Friday, March 5, 2027") }
+    expect form_on(tab) == entered
+    tab.reload()
+    expect form_on(tab) == entered
+
+    tab.click("Account")
+    tab.click("Sign out")
+    tab.click("Sign in")
+    sign_in_by_form(tab, "bo", "a-password")
+    tab.click("Friday, March 5, 2027")
+    expect form_on(tab) == ["", "", "", "Rent $200, Chore credit $0, Cash still due $200"]
+  })
+}
+
+test "a visitor's offer is sent as it was entered, and then forgotten" {
+  play(() => {
+    (_, ann, tab) = (open_hall(), joined("ann"), open_tab("/evenings/{friday}"))
+    tab.click("Ramp, $60")
+    tab.type("Your group", "Scouts")
+    tab.type("Extra dollars, to strengthen it", each("", "12.50", "1,000"))
+    cash = tab.texts(css(".bill dd")).last()
+    tab.click("Sign in to make an offer")
+    sign_in_by_form(tab, "ann", "a-password")
+    tab.click("Send this offer")
+    expect newest(ann).group == "Scouts" and tab.texts(css(".bill dd")).last() == cash
+
+    ann.send(Server.offers.withdraw(newest(ann).id))
+    tab.visit("/evenings/{friday}")
+    expect tab.value("Your group") == ""
+  })
+}
+
+test "changes to a visitor's offer after they sign in last through a refresh and a reload" {
+  play(() => {
+    (admin, _, tab) = (open_hall(), joined("ann"), open_tab("/evenings/{friday}"))
+    tab.click("Ramp, $60")
+    tab.type("Your group", "Scouts")
+    tab.click("Sign in to make an offer")
+    sign_in_by_form(tab, "ann", "a-password")
+    tab.click("Ramp, $60")
+    tab.click("Porch, $150")
+    tab.type("Your group", "Cubs")
+    _ = admin.send(Server.evenings.post(day("2027-03-12"), evening(200)))
+    wait(15s)
+    if each(false, true) { tab.reload() }
+    expect form_on(tab) == ["Cubs", "", "", "Rent $200, Chore credit −$150, Cash still due $50"]
+  })
+}
+
+test "a visitor tries several evenings, and keeps those that they may have once they sign in" {
+  play(() => {
+    (admin, ann, sunday) = (open_season(), joined("ann"), day("2027-03-07"))
+    late = Terms {
+      ..terms(75),
+      starts: terms(75).ends,
+      ends: TimeOfDay.of(1, 0, 0) else panic("1 AM"),
+    }
+
+    _ = admin.send(Server.evenings.post(sunday, Evening { terms: late }))
+    _ = offer(ann, [friday_number(2)], "Scouts", [])
+    tab = open_tab("/evenings/{saturday}")
+    tab.click("Add more evenings")
+    for (date, price) in [(friday_number(2), "$200"), (sunday, "$75"), (friday, "$200")] {
+      tick(tab, date, price)
+    }
+
+    expect bill_on(tab) == "Rent $775, Chore credit $0, Cash still due $775"
+    tab.type("Your group", "Scouts")
+    tab.click("Sign in to make an offer")
+    sign_in_by_form(tab, "ann", "a-password")
+    tab.click("Leave them out")
+    tab.click("Send this offer")
+    expect evenings_on(tab) == [
+      "Fri, Mar 5, 2027 | 6:00 PM to 10:00 PM | $200",
+      "Sat, Mar 6, 2027 | 6:00 PM to 10:00 PM | $300",
+      "Sun, Mar 7, 2027 | 10:00 PM to 1:00 AM | $75",
+    ]
+    expect bill_on(tab) == "Rent $575, Chore credit $0, Cash offered $575"
   })
 }
 
