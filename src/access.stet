@@ -5,20 +5,20 @@ import time { Date }
 import server/backend { Tx, User }
 import server/members { Members }
 import server/private_rows { Private }
-import ../share/history { Event }
 import ../share/offering { committee_cannot_offer }
 import ./booking_spec
-import ./offer_mail
-import ./offer_row { Entry, Offer }
+import ./offer_row { Offer }
 import ./roles { Role }
 import ./state { State }
 
-pub fn is_on_committee(user: User) -> Bool { user.role >= Role.committee.rank() }
-pub fn is_admin(user: User) -> Bool { user.role >= Role.admin.rank() }
+// This takes the rank of a `User`, a `Tx` or a member. The claims and `State.rules` compare ranks
+// for themselves, so that they'd notice a slip here.
+pub fn is_on_committee(rank: Int) -> Bool { rank >= Role.committee.rank() }
+pub fn is_admin(rank: Int) -> Bool { rank >= Role.admin.rank() }
 
 // The committee sees every offer and sets the prices, so none of them may compete.
 pub fn check_may_offer(tx: Tx) {
-  if tx.role >= Role.committee.rank() { fail calls.forbidden(committee_cannot_offer) }
+  if is_on_committee(tx.role) { fail calls.forbidden(committee_cannot_offer) }
 }
 
 // Taking an evening down, or moving a booking to it, takes it from the offers that are waiting
@@ -33,7 +33,7 @@ const has_a_rival_offer =
 // Why none of this renter's offers can be accepted for now, whatever is in them.
 pub fn bar_on(members: Members, renter_id: Str) -> Text? {
   renter = members.get(renter_id) else panic("an account that has made an offer is never removed")
-  if renter.role >= Role.committee.rank() {
+  if is_on_committee(renter.role) {
     return "This offer can't be accepted while its renter is on the committee."
   }
 
@@ -61,7 +61,9 @@ table refusal_for(action: Action, is_own: Bool, is_committee: Bool) -> Str? {
 // Who is asking. Only this module can make one.
 pub type Caller { id: Text, is_committee: Bool }
 
-fn Caller.new(user: User) -> Caller { Caller { id: user.id, is_committee: is_on_committee(user) } }
+fn Caller.new(user: User) -> Caller {
+  Caller { id: user.id, is_committee: is_on_committee(user.role) }
+}
 
 // The only way that an export can look inside an offer.
 pub fn look_inside(caller: Caller, stored: Private<Offer>) -> Offer? {
@@ -116,7 +118,7 @@ pub fn open_in(db: State, tx: Tx, id: Str, action: Action) -> Opened {
     not booking_spec.is_competing(db, tx.user_id, id)
   }
 
-  Caller { id: tx.user_id, is_committee: tx.role >= Role.committee.rank() }.open(db, id, action)
+  Caller { id: tx.user_id, is_committee: is_on_committee(tx.role) }.open(db, id, action)
 }
 
 // A stranger isn't told that the offer exists.
@@ -151,35 +153,4 @@ fn Caller.refusal(self, db: State, opened: Opened, action: Action) -> Text? {
   }
 
   none
-}
-
-// Saves the copy in place of the offer, with what happened added to its history. If someone else
-// did that, the renter is told.
-pub fn Opened.save(self, edit db: State, edit tx: Tx, event: Event) {
-  claim changes_only_offers(old db, db, old tx, tx)
-  claim db.offers.differs_only_at(old db.offers, @id)
-  claim if succeeds {
-    db.offers.row(@id)?.owner == @renter_id
-      and db.saved_offer(@id) is some(saved)
-      and saved.follows(@offer, event.received().units, event.given_back().units)
-      and saved.history[@offer.history.size].event == event
-  }
-
-  var offer = copy @offer
-  offer.record(Entry { at: tx.now, user_id: tx.user_id, event })
-  if @renter_id != tx.user_id {
-    offer_mail.queue(edit tx, @id, offer, offer_mail.news_of(offer, event))
-  }
-
-  db.offers.put(@id, Private(@renter_id, offer))
-}
-
-pub spec fn changes_only_offers(before: State, after: State, tx_before: Tx, tx: Tx) -> Bool {
-  identical(after, State { ..before, offers: after.offers }) and is_same_change(tx_before, tx)
-}
-
-// Whether who is asking, the time and the accounts are as they were.
-pub spec fn is_same_change(before: Tx, after: Tx) -> Bool {
-  (after.user_id, after.role, after.now) == (before.user_id, before.role, before.now)
-    and identical(after.members, before.members)
 }

@@ -18,8 +18,8 @@ export query viewer(user: User?, db: State) -> Viewer by anyone {
   known = user else return Viewer {}
   Viewer {
     name: name_of(db, known.id),
-    is_on_committee: access.is_on_committee(known),
-    is_admin: access.is_admin(known),
+    is_on_committee: access.is_on_committee(known.role),
+    is_admin: access.is_admin(known.role),
   }
 }
 

@@ -13,6 +13,7 @@ import ./bill_spec
 import ./booking_spec { is_free, is_on }
 import ./decisions
 import ./lost_evenings
+import ./offer_changes
 import ./offer_row { Offer }
 import ./offers
 import ./revision_requests
@@ -34,7 +35,7 @@ export mutation cancel(
   var opened = open_booking(db, tx, seen)
   if opened.offer.status is :canceled { fail calls.invalid("That booking has been canceled.") }
   opened.offer.status = :canceled
-  opened.save(edit db, edit tx, :canceled(reason))
+  offer_changes.save(edit db, edit tx, opened, :canceled(reason))
 }
 
 fn open_booking(db: State, tx: Tx, seen: Seen<Summary>) -> Opened {

@@ -8,6 +8,7 @@ import ./access { Opened }
 import ./booking_spec { declines_just_the_stranded, is_competing }
 import ./contest { is_as_read }
 import ./lost_evenings
+import ./offer_changes
 import ./offer_row { Offer, Status }
 import ./revision_requests
 import ./roles { Role }
@@ -50,7 +51,7 @@ export mutation accept(
   }
 
   // The proof of `State.rules` goes by these.
-  claim access.is_same_change(old tx, tx)
+  claim offer_changes.is_same_change(old tx, tx)
   claim revision_requests.only_adds_requests(State { ..old db, offers: db.offers }, db)
   claim if succeeds { may_be_accepted(old db, old tx, seen.value.id) }
   claim if succeeds { accepts_just_one(old db, db, old tx, seen.value.id) }
@@ -100,13 +101,13 @@ fn acceptable(db: State, tx: Tx, opened: Opened) -> Summary {
 pub fn decide(edit db: State, edit tx: Tx, take opened: Opened, status: Status, event: Event) {
   proved require opened.is_as_saved(db) and opened.is_for_deciding(tx)
   proved require event is :accepted | :declined(_)
-  claim access.changes_only_offers(old db, db, old tx, tx)
+  claim offer_changes.changes_only_offers(old db, db, old tx, tx)
   claim db.offers.differs_only_at(old db.offers, old opened.id)
   claim if succeeds { was_decided(old db, db, old tx, old opened.id, status) }
 
   summary.check_waiting(opened.offer)
   opened.offer.status = status
-  opened.save(edit db, edit tx, event)
+  offer_changes.save(edit db, edit tx, opened, event)
 }
 
 spec fn may_be_accepted(db: State, tx: Tx, id: Str) -> Bool {

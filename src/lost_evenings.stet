@@ -7,6 +7,7 @@ import ./booking_spec {
   declines_just_the_stranded, has_request_if_snagged, is_on, is_stranded, is_unbooked,
 }
 import ./decisions { was_decided }
+import ./offer_changes
 import ./revision_requests
 import ./state { State }
 
@@ -26,7 +27,7 @@ pub fn take_from_offers(edit db: State, edit tx: Tx, lost: [Date], reason: Note)
     }
   }
 
-  claim access.is_same_change(old tx, tx)
+  claim offer_changes.is_same_change(old tx, tx)
   claim revision_requests.only_adds_requests(State { ..old db, offers: db.offers }, db)
 
   decline_stranded(edit db, edit tx, lost, reason)
@@ -37,7 +38,7 @@ pub fn take_from_offers(edit db: State, edit tx: Tx, lost: [Date], reason: Note)
 
 // Declines each offer that wanted one of these evenings, and has no open evening left.
 fn decline_stranded(edit db: State, edit tx: Tx, lost: [Date], reason: Note) {
-  claim access.changes_only_offers(old db, db, old tx, tx)
+  claim offer_changes.changes_only_offers(old db, db, old tx, tx)
   claim if succeeds {
     declines_just_the_stranded(old db, db, (old db).today((old tx).now), lost)
   }

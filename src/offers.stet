@@ -10,6 +10,7 @@ import ../share/naming { Title }
 import ./access
 import ./bill_spec
 import ./booking_spec
+import ./offer_changes
 import ./offer_row { Entry, Offer }
 import ./offer_rules { max_offers_per_evening, max_revisions }
 import ./roles { Role }
@@ -72,7 +73,7 @@ export mutation make(
   claim if succeeds { db.saved_offer(result)?.deal == shown.value }
 
   // The proof of `State.rules` goes by these.
-  claim access.changes_only_offers(old db, db, old tx, tx)
+  claim offer_changes.changes_only_offers(old db, db, old tx, tx)
   claim if succeeds {
     db.offers.differs_only_at(old db.offers, result)
       and tx.role < Role.committee.rank()
@@ -121,7 +122,7 @@ export mutation revise(
   check_room(db, opened.renter_id, proposal.dates, added)
   shown.check_unchanged(deal, message: deal_has_changed)
   opened.offer = Offer { ..opened.offer, group: proposal.group, purpose: proposal.purpose, deal }
-  opened.save(edit db, edit tx, :revised)
+  offer_changes.save(edit db, edit tx, opened, :revised)
   db.revision_requests.remove(id)
   proposal_in(opened.offer)
 }
@@ -133,7 +134,7 @@ export mutation withdraw(edit db: State, edit tx: Tx, id: Text) {
   var opened = access.open_in(db, tx, id, :withdraw)
   check_changeable(opened.offer, db.today(tx.now))
   opened.offer.status = :withdrawn
-  opened.save(edit db, edit tx, :withdrawn)
+  offer_changes.save(edit db, edit tx, opened, :withdrawn)
 }
 
 const deal_has_changed =

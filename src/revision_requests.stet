@@ -5,13 +5,14 @@ import server/backend { Tx }
 import server/private_rows
 import ./access
 import ./booking_spec { has_request_if_snagged, is_on, is_waiting_with }
+import ./offer_changes
 import ./offer_mail
 import ./offer_row { Offer }
 import ./state { RevisionRequest, State }
 import ./summary
 
 pub fn for_evenings(edit db: State, edit tx: Tx, dates: [Date]) {
-  claim only_adds_requests(old db, db) and access.is_same_change(old tx, tx)
+  claim only_adds_requests(old db, db) and offer_changes.is_same_change(old tx, tx)
   claim if succeeds {
     every date in dates {
       every id: Text {
@@ -24,7 +25,7 @@ pub fn for_evenings(edit db: State, edit tx: Tx, dates: [Date]) {
 }
 
 pub fn for_chores(edit db: State, edit tx: Tx, chore_ids: [Text]) {
-  claim only_adds_requests(old db, db) and access.is_same_change(old tx, tx)
+  claim only_adds_requests(old db, db) and offer_changes.is_same_change(old tx, tx)
   claim if succeeds {
     every chore_id in chore_ids {
       every id: Text {
@@ -78,7 +79,7 @@ pub fn save_earlier_ones(edit db: State) {
 }
 
 fn ask_each(edit db: State, edit tx: Tx, offer_ids: [Text]) {
-  claim only_adds_requests(old db, db) and access.is_same_change(old tx, tx)
+  claim only_adds_requests(old db, db) and offer_changes.is_same_change(old tx, tx)
   claim if succeeds {
     every id in offer_ids { has_request_if_snagged(db, id) }
   }
@@ -87,7 +88,7 @@ fn ask_each(edit db: State, edit tx: Tx, offer_ids: [Text]) {
 }
 
 fn ask(edit db: State, edit tx: Tx, offer_id: Str) {
-  claim only_adds_requests(old db, db) and access.is_same_change(old tx, tx)
+  claim only_adds_requests(old db, db) and offer_changes.is_same_change(old tx, tx)
   claim if succeeds { has_request_if_snagged(db, offer_id) }
 
   offer = access.open_in(db, tx, offer_id, :read).offer

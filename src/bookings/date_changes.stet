@@ -42,7 +42,7 @@ export mutation call_off(
   rest = opened.offer.deal.without(position)
   cash_change = rest.cash() - opened.offer.deal.cash()
   opened.offer.deal = rest
-  opened.save(edit db, edit tx, :called_off(date, cash_change, reason))
+  offer_changes.save(edit db, edit tx, opened, :called_off(date, cash_change, reason))
 }
 
 // Frees one evening, even a past one, and books an open one in its place. The offers that wanted
@@ -81,7 +81,7 @@ export mutation move_evening(
   }
 
   // The proof of `State.rules` goes by these.
-  claim access.is_same_change(old tx, tx)
+  claim offer_changes.is_same_change(old tx, tx)
   claim revision_requests.only_adds_requests(State { ..old db, offers: db.offers }, db)
   claim if succeeds {
     tx.role >= Role.committee.rank()
@@ -114,7 +114,7 @@ export mutation move_evening(
   spec agreed = opened.offer.deal
   opened.offer.deal = opened.offer.deal.moved(position, to)
   prove bill_spec.rent_left(opened.offer.deal) == bill_spec.rent_left(agreed)
-  opened.save(edit db, edit tx, :moved(from, to, reason))
+  offer_changes.save(edit db, edit tx, opened, :moved(from, to, reason))
   prove was_moved(old db, db, seen.value.id, from, to, reason)
   prove added_to_bill(old db, db, seen.value.id) == 0
   proof booking_spec.only_rivals_are_snagged(old db, db, seen.value.id, [to], [])

@@ -57,9 +57,10 @@ export mutation mark(
   opened.offer.deal.mark(position, outcome)
   cash_change = opened.offer.balance() - due_before
   title = pledge.job.title
-  opened.save(
+  offer_changes.save(
     edit db,
     edit tx,
+    opened,
     if is_canceled { :released(title) } else { :marked(title, outcome, cash_change) },
   )
   prove every id: Text {

@@ -33,7 +33,7 @@ export mutation record_payment(
     )
   }
 
-  opened.save(edit db, edit tx, :paid(amount, note))
+  offer_changes.save(edit db, edit tx, opened, :paid(amount, note))
 }
 
 export mutation record_refund(
@@ -53,7 +53,7 @@ export mutation record_refund(
     fail calls.invalid("That's more than the {dollars(paid)} that was paid.", field: "amount")
   }
 
-  opened.save(edit db, edit tx, :refunded(amount, note))
+  offer_changes.save(edit db, edit tx, opened, :refunded(amount, note))
 }
 
 // Corrects a refund that was entered as too large. The amount counts as paid again.
@@ -77,5 +77,5 @@ export mutation take_back_refund(
     )
   }
 
-  opened.save(edit db, edit tx, :refund_taken_back(amount, note))
+  offer_changes.save(edit db, edit tx, opened, :refund_taken_back(amount, note))
 }
