@@ -18,6 +18,7 @@ import ./offer_row { Offer }
 import ./offers
 import ./revision_requests
 import ./roles { Role }
+import ./snag
 import ./state { Chore, State }
 import ./summary { Summary }
 

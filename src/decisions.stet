@@ -86,7 +86,7 @@ export mutation decline(
 
 // How the offer stands. Fails unless it can be accepted.
 fn acceptable(db: State, tx: Tx, opened: Opened) -> Summary {
-  summary.check_waiting(opened.offer)
+  opened.offer.check_waiting()
   current = summary.of(db, db.today(tx.now), opened)
   if current.standing is :lapsed { fail calls.invalid("That evening has already passed.") }
   if access.bar_on(tx.members, opened.renter_id) is some(bar) { fail calls.invalid(bar) }
@@ -105,7 +105,7 @@ pub fn decide(edit db: State, edit tx: Tx, take opened: Opened, status: Status, 
   claim db.offers.differs_only_at(old db.offers, old opened.id)
   claim if succeeds { was_decided(old db, db, old tx, old opened.id, status) }
 
-  summary.check_waiting(opened.offer)
+  opened.offer.check_waiting()
   opened.offer.status = status
   offer_changes.save(edit db, edit tx, opened, event)
 }

@@ -1,4 +1,5 @@
 // An offer as it's saved.
+import calls
 import time { Date }
 import server/private_rows { Private }
 import server/store
@@ -53,6 +54,12 @@ data OfferV1 {
 pub OfferV1 is store.Row
 
 data DealV1 { terms: Terms, pledges: List<Pledge>, extra: Extra = 0 }
+
+pub fn Offer.check_waiting(self) {
+  if @status is not :waiting {
+    fail calls.invalid("That offer has already been {@status.name}.")
+  }
+}
 
 pub fn Offer.paid(self) -> Usd {
   claim result.units == bill_spec.paid(self)

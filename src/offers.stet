@@ -14,6 +14,7 @@ import ./offer_changes
 import ./offer_row { Entry, Offer }
 import ./offer_rules { max_offers_per_evening, max_revisions }
 import ./roles { Role }
+import ./snag
 import ./state { State }
 import ./summary { Summary }
 
@@ -53,12 +54,11 @@ export query mine(user: User, db: State, now: Now) -> List<Summary> {
 pub data Revisable { proposal: Proposal, snags: List<Text> }
 
 export query to_revise(user: User, db: State, now: Now, id: Text) -> Revisable {
-  opened = access.open(db, user, id, :revise)
-  offer = opened.offer
+  offer = access.open(db, user, id, :revise).offer
   check_changeable(offer, db.today(now))
   Revisable {
     proposal: proposal_in(offer),
-    snags: summary.reasons_to_revise(db, db.today(now), opened),
+    snags: snag.reasons_to_revise(db, db.today(now), id, offer),
   }
 }
 
@@ -142,7 +142,7 @@ const deal_has_changed =
 
 // Fails if the offer has ended or lapsed.
 fn check_changeable(offer: Offer, today: Date) {
-  summary.check_waiting(offer)
+  offer.check_waiting()
   if offer.deal.last_date() < today { fail calls.invalid("That evening has already passed.") }
 }
 

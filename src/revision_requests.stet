@@ -8,8 +8,8 @@ import ./booking_spec { has_request_if_snagged, is_on, is_waiting_with }
 import ./offer_changes
 import ./offer_mail
 import ./offer_row { Offer }
+import ./snag
 import ./state { RevisionRequest, State }
-import ./summary
 
 pub fn for_evenings(edit db: State, edit tx: Tx, dates: [Date]) {
   claim only_adds_requests(old db, db) and offer_changes.is_same_change(old tx, tx)
@@ -94,7 +94,7 @@ fn ask(edit db: State, edit tx: Tx, offer_id: Str) {
   offer = access.open_in(db, tx, offer_id, :read).offer
   is_news = add_new_snags(edit db, offer_id, offer)
   if not is_news or offer.deal.last_date() < db.today(tx.now) { return }
-  reasons = summary.snags_in(db, offer).map(snag => snag.describe())
+  reasons = snag.all_in(db, offer).map(it => it.describe())
   news = "{reasons.join("\n")}\nPlease revise your offer, so that the committee can consider it."
   offer_mail.queue(edit tx, offer_id, offer, news)
 }
@@ -106,7 +106,7 @@ fn add_new_snags(edit db: State, offer_id: Str, offer: Offer) -> Bool {
     or db.revision_requests.row(offer_id) is not none
 
   known = db.revision_requests.get(offer_id)?.snags else []
-  new_snags = summary.snags_in(db, offer).filter(snag => not known.has(snag))
+  new_snags = snag.all_in(db, offer).filter(it => not known.has(it))
   if new_snags.is_empty() { return false }
   db.revision_requests.put(offer_id, RevisionRequest { snags: known + new_snags })
   true

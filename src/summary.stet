@@ -1,17 +1,15 @@
 // How an offer stands. That's worked out each time, from what's posted and any request to revise
 // it.
-import calls
 import time { Date }
 import server/backend { User }
-import ../share/dates { date_words }
-import ../share/deal { Deal, Note, Pledge, Slot }
+import ../share/deal { Deal, Note }
 import ../share/money { Usd }
 import ../share/naming { Title }
 import ./access { Opened }
 import ./bill_spec
 import ./booking_spec
 import ./offer_row { Offer }
-import ./snag { Snag }
+import ./snag
 import ./state { State }
 
 // An offer has `lapsed` if its last evening went by with no decision.
@@ -61,7 +59,7 @@ pub fn of(db: State, today: Date, opened: Opened) -> Summary {
   Offer { group, purpose, deal, history, .. } = opened.offer
   standing = standing_of(db, today, opened)
   snags: List<Text> = if standing is :needs_revising {
-    reasons_to_revise(db, today, opened)
+    snag.reasons_to_revise(db, today, opened.id, opened.offer)
   } else {
     []
   }
@@ -94,7 +92,7 @@ fn compared_on(db: State, today: Date, deal: Deal) -> List<Date> {
 fn standing_of(db: State, today: Date, opened: Opened) -> Standing {
   match opened.offer.status {
     :waiting if opened.offer.deal.last_date() < today => :lapsed
-    :waiting => if reasons_to_revise(db, today, opened).is_empty() {
+    :waiting => if snag.reasons_to_revise(db, today, opened.id, opened.offer).is_empty() {
       :waiting
     } else {
       :needs_revising
@@ -103,49 +101,5 @@ fn standing_of(db: State, today: Date, opened: Opened) -> Standing {
     :accepted => :accepted
     :declined => :declined
     :canceled => :canceled
-  }
-}
-
-// A day that has passed isn't a snag, since no change brings it about and nobody is mailed.
-pub fn reasons_to_revise(db: State, today: Date, opened: Opened) -> List<Text> {
-  passed = opened.offer.deal.evenings.filter(slot => slot.date < today)
-  reasons = snags_in(db, opened.offer).map(snag => snag.describe())
-    + passed.map(slot => "{date_words(slot.date)} has passed.")
-  if reasons.is_empty() and db.revision_requests.has(opened.id) {
-    return ["It fits what's posted now, so it only has to be sent again."]
-  }
-
-  reasons
-}
-
-// Where an offer doesn't fit what's posted now.
-pub fn snags_in(db: State, offer: Offer) -> List<Snag> {
-  claim result.is_empty() == booking_spec.fits_what_is_posted(db, offer)
-
-  Deal { evenings, pledges, .. } = offer.deal
-  pledges.filter_map(pledge => snag_in(db, pledge))
-    + evenings.filter_map(slot => snag_on(db, slot, evenings.size == 1))
-}
-
-// Why an offer can't be given this evening.
-fn snag_on(db: State, slot: Slot, is_only: Bool) -> Snag? {
-  evening = db.evenings.get(slot.date) else return :lost(slot.date)
-  if db.is_booked(slot.date) { return :lost(slot.date) }
-  if evening.terms == slot.terms { return none }
-  if is_only { :terms } else { :terms_on(slot.date) }
-}
-
-// Why an offer can't be given this chore.
-pub fn snag_in(db: State, pledge: Pledge) -> Snag? {
-  Pledge { chore_id, job, .. } = pledge
-  chore = db.chores.get(chore_id) else return :chore(chore_id, job.title, :removed)
-  if db.is_held(chore_id) { return :chore(chore_id, job.title, :taken) }
-  if chore.job != job { return :chore(chore_id, job.title, :changed) }
-  none
-}
-
-pub fn check_waiting(offer: Offer) {
-  if offer.status is not :waiting {
-    fail calls.invalid("That offer has already been {offer.status.name}.")
   }
 }

@@ -48,8 +48,8 @@ export mutation mark(
       db.chores.insert(chore_id, Chore { job: pledge.job, due: opened.offer.deal.first_date() })
     }
 
-    if summary.snag_in(db, pledge) is some(snag) {
-      fail calls.invalid("{snag.describe()} It stays missed.")
+    if snag.for_chore(db, pledge) is some(found) {
+      fail calls.invalid("{found.describe()} It stays missed.")
     }
   }
 
