@@ -8,7 +8,9 @@ import ../share/naming
 import ./revision_requests
 import ./state { State }
 
+// What the page reads and edits. It's kept apart from the saved row, as src/state.stet explains.
 pub data Chore { job: Job, due: time.Date, is_urgent: Bool = false }
+
 pub type Progress = open | promised | done
 
 pub data ListedChore { key id: Text, chore: Chore, progress: Progress }

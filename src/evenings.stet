@@ -10,6 +10,7 @@ import ./lost_evenings
 import ./revision_requests
 import ./state { State }
 
+// What the page reads and edits. It's kept apart from the saved row, as src/state.stet explains.
 pub data Evening { terms: Terms, note: Note = "" }
 
 pub type Availability = open | booked | passed

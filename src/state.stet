@@ -21,6 +21,8 @@ import ./snag { Snag }
 // The details are public, so anything that isn't goes beside them.
 pub data Hall { details: HallDetails = HallDetails {} }
 
+// These two are the saved rows. src/evenings.stet and src/chores.stet declare them again for the
+// page, so that a field that's added here isn't shown to every visitor, or set by a form.
 pub data Evening { terms: Terms, note: Note = "" }
 pub data Chore { job: Job, due: time.Date, is_urgent: Bool = false }
 

@@ -7,6 +7,7 @@ import widgets/dialog
 import ../../share/money { dollars }
 import ../../src/chores { ListedChore, Progress }
 import ./chore_forms { EditChoreDialog, NewChoreDialog }
+import ./chore_parts { ChoreText }
 import ./layout { Shell }
 import ../../src/account
 
@@ -79,16 +80,6 @@ view ChoreTable(listed: List<ListedChore>, may_change: Bool) {
   if listed.first_where(it => it.id == @edited_id) is some(edited) {
     <EditChoreDialog listed={edited} on.close={@edited_id = none}/>
   }
-}
-
-pub view ChoreText(listed: ListedChore) {
-  <span class="chore-text">
-    <span>
-      <strong>{listed.chore.job.title}</strong>
-      if listed.chore.is_urgent { " " <span class="badge danger">"Urgent"</span> }
-    </span>
-    <small class="muted">{listed.chore.job.details}</small>
-  </span>
 }
 
 view ChoreButtons(listed: ListedChore, on.edit) {

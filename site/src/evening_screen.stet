@@ -17,7 +17,7 @@ import ./layout { Shell }
 import ./lost_evening { fate }
 import ./new_offer { NewOfferForm }
 import ./offer_comparison { OfferComparison }
-import ./offer_form { open_for, open_ones }
+import ./offer_form { open_chores, offerable_slots }
 
 view EveningScreen(date: Date) at "/evenings/{date}" in Shell {
   live viewer = await Server.account.viewer()
@@ -45,8 +45,8 @@ view EveningScreen(date: Date) at "/evenings/{date}" in Shell {
     <Offering
       key={date}
       listed={@listed}
-      slots={open_for(@upcoming, none)}
-      choices={open_ones(@all_chores)}
+      slots={offerable_slots(@upcoming, none)}
+      choices={open_chores(@all_chores)}
       is_signed_in={@viewer.name is not none}
     />
   }

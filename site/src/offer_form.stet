@@ -6,17 +6,17 @@ import ../../share/money { dollars }
 import ../../src/chores { ListedChore }
 import ../../src/evenings { ListedEvening }
 import ../../src/offers { Proposal }
-import ./chores_screen { ChoreText }
+import ./chore_parts { ChoreText }
 import ./evening_choices { EveningChoices }
 import ./form_parts { Field }
 import ./offer_parts { Bill, BillLine }
 
-pub fn open_ones(listed: [ListedChore]) -> List<ListedChore> {
+pub fn open_chores(listed: [ListedChore]) -> List<ListedChore> {
   listed.filter(it => it.progress is :open)
 }
 
 // The evenings that this person's offer may have. Its id is none if it's a new one.
-pub fn open_for(upcoming: [ListedEvening], offer_id: Text?) -> List<Slot> {
+pub fn offerable_slots(upcoming: [ListedEvening], offer_id: Text?) -> List<Slot> {
   upcoming
     .filter(
       it => it.availability is :open and (it.own_offer_id is none or it.own_offer_id == offer_id)

@@ -7,15 +7,15 @@ import ../../src/evenings
 import ../../src/offers
 import ./evening_parts { when }
 import ./layout { Shell }
-import ./offer_form { OfferFields, deal_in, open_for, open_ones }
+import ./offer_form { OfferFields, deal_in, open_chores, offerable_slots }
 import ./offer_parts { Snags }
 
 view ReviseScreen(id: Text) at "/offers/{id}/revise" in Shell {
   live offer = await Server.offers.to_revise(id)
   live all_chores = await Server.chores.list()
   live upcoming = await Server.evenings.upcoming()
-  live slots = open_for(@upcoming, id)
-  live choices = open_ones(@all_chores)
+  live slots = offerable_slots(@upcoming, id)
+  live choices = open_chores(@all_chores)
   var draft = Draft.of(@offer.proposal)
   live deal = deal_in(@draft, @slots, @choices)
   live decision = calls.deciding_on(@deal)
