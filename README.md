@@ -74,7 +74,7 @@ The proofs cover what the server saves and the figures that it works out. They t
 - The screens and the mail are only tested. That includes the ranking, a bill's separate lines for credit and missed chores, the desk's totals, and the page's sending the offers that its question counted.
 - So are who may give out roles or disable an account, and what today's date is at the hall. Every proved rule about the committee or a passed day rests on those.
 - src/routes.tests plays generated seasons on the server and on a plain model, and compares what each allows and shows. That's what checks that a valid request succeeds, that a comparison is for the evening that was asked for, and that marking one chore leaves the others alone.
-- src/access.tests checks that no other reply tells an outsider what's in an offer. It doesn't compare timing or mail.
+- src/access.tests checks that no other reply tells an outsider what's in a waiting offer, or a booking's group, extra cash, payments or refunds. It doesn't compare timing or mail.
 - Other tests cover stale screens, races, lost replies, crashes, which hours make sense, and data that an earlier release saved.
 
 ## Changing it
